@@ -1,0 +1,9 @@
+// The short texts that people type in.
+
+const handle_bytes = ascii_set_where(c => c is 'a'..='z' | '0'..='9' | '-')
+
+// Names a workstation or a contestant in a path. It has one spelling, and never has the colon that
+// staff ids do.
+pub type Handle = Text
+  where 1 <= it.size <= 40 and it.bytes.all(c => handle_bytes.has(c)),
+    "must be 1 to 40 lower-case letters, digits or hyphens"
