@@ -8,10 +8,14 @@ import server/config
 import server/http
 import server/saved_state
 import ./access
+import ./check_in
 import ./state { database }
 import ./workstations
 
-fn add_routes(edit router: http.Router<Text>) { workstations.add_routes(edit router) }
+fn add_routes(edit router: http.Router<Text>) {
+  workstations.add_routes(edit router)
+  check_in.add_routes(edit router)
+}
 
 pub fn main() {
   system.private_file_modes()  // Other users of this machine mustn't read the solutions.

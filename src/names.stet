@@ -7,3 +7,5 @@ const handle_bytes = ascii_set_where(c => c is 'a'..='z' | '0'..='9' | '-')
 pub type Handle = Text
   where 1 <= it.size <= 40 and it.bytes.all(c => handle_bytes.has(c)),
     "must be 1 to 40 lower-case letters, digits or hyphens"
+
+pub type Label = Text where 1 <= it.char_count() <= 200

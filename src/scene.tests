@@ -1,12 +1,15 @@
 // Helpers for the tests that run the whole server on a simulated network, disk and clock.
 import json
 import server/scenarios { Reply, TestClient, as_user }
+import ./machine { Setup }
 import ./main
 
 const coach_token = "coach-token-0123456789"
+const judge_token = "judge-token-0123456789"
 
 pub fn with_server(scene: fn()) {
-  scenarios.run(main.main, settings: ["COACH_TOKENS=anna:{coach_token}"], scene)
+  tokens: List<Text> = ["COACH_TOKENS=anna:{coach_token}", "JUDGE_TOKENS=piotr:{judge_token}"]
+  scenarios.run(main.main, settings: tokens, scene)
 }
 
 pub fn with_token(name: Str, token: Str) -> TestClient {
@@ -14,6 +17,7 @@ pub fn with_token(name: Str, token: Str) -> TestClient {
 }
 
 pub fn coach() -> TestClient { with_token("coach", coach_token) }
+pub fn judge() -> TestClient { with_token("judge", judge_token) }
 
 pub fn add_workstation(name: Str) -> Reply {
   coach().post("/workstations", json.object().put("name", name).finish())
@@ -21,3 +25,16 @@ pub fn add_workstation(name: Str) -> Reply {
 
 // Returns a refusal as its status and code, such as "409 name_taken".
 pub fn refusal(reply: Reply) -> Text { "{reply.status()} {reply.text_at("error")}" }
+
+pub const polish = Setup { image: "oi-2027", keyboard: "pl" }
+
+pub fn check_in(pc: TestClient, setup: Setup = polish) -> Reply {
+  pc.post("/check-in", json.object().put("setup", setup).finish())
+}
+
+// Returns a workstation that has been enrolled and has checked in.
+pub fn add_machine(name: Str, setup: Setup = polish) -> TestClient {
+  pc = with_token(name, add_workstation(name).text_at("token"))
+  expect check_in(pc, setup).status() == 200
+  pc
+}

@@ -1,17 +1,35 @@
 // The stored data, and the rules that every change to it has to pass.
+import error
 import server/saved_state { Tx }
 import server/store
-
-pub data Workstation { token_hash: Text }
+import ./machine { Workstation }
 
 pub type State {
-  pub workstations: store.Table<Text, Workstation> = store.Table(),  // by name
+  // By name.
+  pub workstations: store.Table<Text, Workstation, store.InMemory, WorkstationIndexes> =
+    store.Table(),
 }
 
 pub State is store.Tables
 
 pub const database = saved_state.Database<State>.new()
 
+pub data WorkstationIndexes { token_hash: store.Index<Text> }
+
+WorkstationIndexes is store.Indexes<Text, Workstation> {
+  fn add_keys(edit self, _name: Text, workstation: Workstation) {
+    @token_hash.add_unique(workstation.token_hash)
+  }
+}
+
 pub State is saved_state.Stored {
+  // A workstation's token may be replaced while a request that used it is waiting for its turn.
+  fn check_caller(self, user: saved_state.AppUser, _now: Moment) {
+    hash = user.key_hash else return
+    if @workstations.get(user.id)?.token_hash != hash {
+      fail error.new(401, code: "token_replaced")
+    }
+  }
+
   fn rules(_before: State, _after: State, edit _tx: Tx) {}
 }

@@ -2,14 +2,21 @@
 import codec
 import error
 import json { Json }
+import time { Timestamp }
 import server/auth
 import server/http { Created, Request, Response }
 import server/verbs { Verbs }
-import ./access { Coach }
+import ./access { Coach, Official }
+import ./clock { Second, second_of, timestamp }
+import ./machine { Setup, Workstation }
 import ./names { Handle }
-import ./state { database, Workstation }
+import ./state { database }
 
-pub fn add_routes(edit router: http.Router<Text>) { router.write("POST /workstations", enroll) }
+pub fn add_routes(edit router: http.Router<Text>) {
+  router.read("GET /workstations", list)
+  router.write("POST /workstations", enroll)
+  router.write("POST /workstations/:name/token", replace_token)
+}
 
 const max_workstations = 1000
 
@@ -28,5 +35,41 @@ fn enroll(coach: Coach, request: Request, new: Named) -> Response {
 
     state.workstations.insert(new.name, Workstation { token_hash: codec.hex(token.hash) })
     Created(copy new).respond().with_token("token", token)
+  })
+}
+
+fn replace_token(coach: Coach, request: Request, name: Handle) -> Response {
+  token = auth.new_token()
+  database.write(request, coach.caller, (state, _) => {
+    var workstation = error.found(state.workstations.get(name))
+    workstation.token_hash = codec.hex(token.hash)
+    state.workstations.put(name, workstation)
+    http.json_of(200, Named { name }).with_token("token", token)
+  })
+}
+
+data WorkstationView is Json {
+  name: Text,
+  setup: Setup?,
+  last_check_in: Timestamp?,
+  is_silent: Bool,
+}
+
+data Listing is Json { workstations: List<WorkstationView> }
+
+fn view(name: Str, workstation: Workstation, now: Second) -> WorkstationView {
+  WorkstationView {
+    name,
+    setup: workstation.last_contact?.setup,
+    last_check_in: workstation.last_contact.map(contact => timestamp(contact.at)),
+    is_silent: workstation.is_silent(now),
+  }
+}
+
+fn list(_: Official, request: Request) -> Listing {
+  now = second_of(Clock.now())
+  database.read(request, state => {
+    rows = state.workstations.all().to_list()
+    Listing { workstations: rows.map(((name, workstation)) => view(name, workstation, now)) }
   })
 }
