@@ -1,9 +1,104 @@
-// Time, counted in whole seconds.
+// Time in whole seconds, and the arithmetic of a clock that stops and starts.
 import time { Timestamp }
 
 // A second, numbered from the start of 1970. The range holds every Moment.
 pub type Second = Int where -(1 << 40) <= it <= 1 << 40
 
+// How many seconds a contest lasts.
+pub type Length = Int where 1 <= it <= 7 * 24 * 3600
+
 pub fn second_of(moment: Moment) -> Second { moment.seconds() }
 
 pub fn timestamp(second: Int) -> Timestamp { Timestamp.of(Moment.from_seconds(second)) }
+
+// The seconds from `from` up to, but not including, `to`. It's empty unless `from` is earlier.
+pub data Span { from: Second, to: Second }
+
+// One contestant's clock. Its stops may overlap, and may be in any order.
+pub data Timer { start: Second, length: Length, stops: List<Span> }
+
+pub spec fn is_stopped(stops: [Span], second: Int) -> Bool {
+  any stop in stops { stop.from <= second < stop.to }
+}
+
+// Counts, one at a time, the seconds from `from` up to `to` in which the clock runs. This is what
+// "credited only once" means: a second is stopped or it isn't, however many stops cover it.
+pub spec fn running(stops: [Span], from: Int, to: Int) -> Int {
+  claim 0 <= result <= max(to - from, 0)
+  decreases max(to - from, 0)
+
+  if to <= from { return 0 }
+  running(stops, from, to - 1) + if is_stopped(stops, to - 1) { 0 } else { 1 }
+}
+
+// Returns how many seconds the clock has run before `until`, even if that's more than its length.
+fn Timer.run_before(self, until: Int) -> Int {
+  claim result == running(@stops, @start, until)
+
+  if until <= @start { return 0 }
+  stops = @stops.sorted_by(stop => stop.from)
+  var reached: Int = @start, run = 0
+  for done, stop in stops {
+    invariant @start <= reached <= until and run == running(@stops, @start, reached)
+    invariant every i in 0..done { stops[i].to <= reached or reached == until }
+
+    from = min(max(stop.from, reached), until)
+    to = min(max(stop.to, from), until)
+    proof runs_through(@stops, @start, reached, from)
+    proof stands_through(@stops, @start, from, to)
+    run += from - reached
+    reached = to
+  }
+
+  proof runs_through(@stops, @start, reached, until)
+  run + (until - reached)
+}
+
+pub fn Timer.seconds_left(self, now: Second) -> Int {
+  claim result == max(@length - running(@stops, @start, now), 0)
+
+  max(@length - @run_before(now), 0)
+}
+
+// Returns the moment at which the clock runs out.
+pub fn Timer.finish(self) -> Int {
+  claim running(@stops, @start, result) == @length
+  claim running(@stops, @start, result - 1) == @length - 1
+
+  stops = @stops.sorted_by(stop => stop.from)
+  var reached: Int = @start, left: Int = @length
+  for done, stop in stops {
+    invariant @start <= reached <= 1 << 40 and left > 0
+    invariant left == @length - running(@stops, @start, reached)
+    invariant every i in 0..done { stops[i].to <= reached }
+
+    from = max(stop.from, reached)
+    if from - reached >= left { break }
+    to = max(stop.to, from)
+    proof runs_through(@stops, @start, reached, from)
+    proof stands_through(@stops, @start, from, to)
+    left -= from - reached
+    reached = to
+  }
+
+  proof runs_through(@stops, @start, reached, reached + left)
+  proof runs_through(@stops, @start, reached, reached + left - 1)
+  reached + left
+}
+
+proof fn runs_through(stops: [Span], start: Int, from: Int, to: Int) {
+  require start <= from <= to
+  require from == to or every stop in stops { stop.to <= from or to <= stop.from }
+  claim running(stops, start, to) == running(stops, start, from) + (to - from)
+  decreases to - from
+
+  if from < to { runs_through(stops, start, from, to - 1) }
+}
+
+proof fn stands_through(stops: [Span], start: Int, from: Int, to: Int) {
+  require from == to or any stop in stops { stop.from <= from <= to <= stop.to }
+  claim running(stops, start, to) == running(stops, start, from)
+  decreases to - from
+
+  if from < to { stands_through(stops, start, from, to - 1) }
+}
