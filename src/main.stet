@@ -9,12 +9,14 @@ import server/http
 import server/saved_state
 import ./access
 import ./check_in
+import ./contests
 import ./state { database }
 import ./workstations
 
 fn add_routes(edit router: http.Router<Text>) {
   workstations.add_routes(edit router)
   check_in.add_routes(edit router)
+  contests.add_routes(edit router)
 }
 
 pub fn main() {

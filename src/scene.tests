@@ -38,3 +38,27 @@ pub fn add_machine(name: Str, setup: Setup = polish) -> TestClient {
   expect check_in(pc, setup).status() == 200
   pc
 }
+
+pub const problems = "Zadanie: Żabka"
+pub const solutions = "Rozwiązanie: dwa wskaźniki"
+
+pub fn plan(seconds: Int) -> Text {
+  json.object()
+    .put("title", "Day 1")
+    .put("duration_seconds", seconds)
+    .put("problems", problems)
+    .put("solutions", solutions)
+    .finish()
+}
+
+// Adds a contest that lasts ten minutes.
+pub fn add_contest() -> Reply { coach().post("/contests", plan(600)) }
+
+pub fn sit(contestant: Str, workstation: Str) -> Reply {
+  body = json.object().put("name", "Uczeń {contestant}").put("workstation", workstation).finish()
+  coach().put("/contests/1/contestants/{contestant}", body)
+}
+
+pub fn begin(in_seconds: Int) -> Reply {
+  coach().post("/contests/1/start", json.object().put("in_seconds", in_seconds).finish())
+}

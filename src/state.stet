@@ -2,17 +2,25 @@
 import error
 import server/saved_state { Tx }
 import server/store
+import ./contest { Contest }
 import ./machine { Workstation }
+import ./papers { Papers }
 
 pub type State {
   // By name.
   pub workstations: store.Table<Text, Workstation, store.InMemory, WorkstationIndexes> =
     store.Table(),
+  pub contests: store.Table<Int, Contest> = store.Table(),
+  pub papers: store.Table<Int, Papers> = store.Table(),  // by contest
+  // The latest contest, which is the one that the workstations follow. It's 0 before the first.
+  pub current_id: Int = 0,
 }
 
 pub State is store.Tables
 
 pub const database = saved_state.Database<State>.new()
+
+pub fn State.contest(self, id: Int) -> Contest { error.found(@contests.get(id)) }
 
 pub data WorkstationIndexes { token_hash: store.Index<Text> }
 

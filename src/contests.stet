@@ -1,0 +1,109 @@
+// The routes with which coaches set up and run a contest.
+import error
+import json { Json }
+import server/http { Created, Request, Response }
+import server/verbs { Verbs }
+import ./access { Coach, Official }
+import ./clock { Length, second_of }
+import ./contest { Contest }
+import ./names { Handle, Label }
+import ./papers { Document, Papers }
+import ./seat { Assignment }
+import ./state { database }
+import ./views { ContestView, contest_view }
+
+pub fn add_routes(edit router: http.Router<Text>) {
+  router.with(http.Options { max_body: 32 << 20, cpu: 2s }, group => {
+    group.write("POST /contests", create)
+    group.write("PUT /contests/:id", revise)
+  })
+
+  router.read("GET /contests/:id", show)
+  router.write("PUT /contests/:id/contestants/:contestant", seat_contestant)
+  router.write("DELETE /contests/:id/contestants/:contestant", unseat_contestant)
+  router.write("POST /contests/:id/start", set_start)
+}
+
+data Plan is Json {
+  title: Label,
+  duration_seconds: Length,
+  problems: Document,
+  solutions: Document,
+}
+
+fn create(coach: Coach, request: Request, plan: Plan) -> Response {
+  database.write(request, coach.caller, (state, _) => {
+    if state.contests.has(state.current_id) {
+      fail error.conflict("The last contest's solutions aren't released.", code: "room_in_use")
+    }
+
+    contest = Contest(plan.title, plan.duration_seconds)
+    state.current_id += 1
+    state.contests.insert(state.current_id, contest)
+    state.papers.insert(state.current_id, Papers(plan.problems, plan.solutions))
+    Created(contest_view(state.current_id, contest)).respond()
+  })
+}
+
+fn revise(coach: Coach, request: Request, id: Int, plan: Plan) -> Response {
+  database.write(request, coach.caller, (state, _) => {
+    var contest = state.contest(id)
+    contest.revise(plan.title, plan.duration_seconds)
+    state.contests.put(id, contest)
+    state.papers.put(id, Papers(plan.problems, plan.solutions))
+    http.json_of(200, contest_view(id, contest))
+  })
+}
+
+fn show(_: Official, request: Request, id: Int) -> ContestView {
+  database.read(request, state => contest_view(id, state.contest(id)))
+}
+
+data Seating is Json { name: Label, workstation: Handle }
+
+fn seat_contestant(
+  coach: Coach,
+  request: Request,
+  id: Int,
+  contestant: Handle,
+  seating: Seating,
+) -> Response {
+  database.write(request, coach.caller, (state, tx) => {
+    var contest = state.contest(id)
+
+    // Its setup has to be known, or no spare could be matched to it.
+    if state.workstations.get(seating.workstation)?.last_contact is none {
+      fail error.conflict("No such workstation has checked in.", code: "unknown_workstation")
+    }
+
+    contest.seat(contestant, seating.name, Assignment {
+      id: tx.new_id(),
+      workstation: seating.workstation,
+    })
+
+    state.contests.put(id, contest)
+    http.json_of(200, contest_view(id, contest))
+  })
+}
+
+fn unseat_contestant(coach: Coach, request: Request, id: Int, contestant: Handle) -> Response {
+  database.write(request, coach.caller, (state, _) => {
+    var contest = state.contest(id)
+    contest.unseat(contestant)
+    state.contests.put(id, contest)
+    http.empty(204)
+  })
+}
+
+// A countdown lets every machine hear of the start before it comes.
+type Delay = Int where 0 <= it <= 3600
+data Countdown is Json { in_seconds: Delay }
+
+fn set_start(coach: Coach, request: Request, id: Int, countdown: Countdown) -> Response {
+  database.write(request, coach.caller, (state, tx) => {
+    var contest = state.contest(id)
+    contest.start(second_of(tx.now) + countdown.in_seconds)
+    state.contests.put(id, contest)
+    http.json_of(200, contest_view(id, contest))
+  })
+}
