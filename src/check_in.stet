@@ -5,15 +5,28 @@ import server/http { Request, Response }
 import server/rules
 import server/verbs { Verbs }
 import ./access { Machine }
-import ./clock { second_of, timestamp }
+import ./clock { Second, second_of, timestamp }
 import ./machine { Contact, Setup, check_in_seconds }
-import ./state { database }
+import ./room
+import ./state { State, database }
+import ./status { Instruction, Status }
+import ./views { ContestantView, contestant_view }
 
-pub fn add_routes(edit router: http.Router<Text>) { router.write("POST /check-in", answer) }
+pub fn add_routes(edit router: http.Router<Text>) {
+  router.write("POST /check-in", answer)
+  router.read("GET /problems", send_problems)
+}
 
 data Report is Json { setup: Setup }
 
-data Orders is Json { now: Timestamp, check_in_seconds: Int }
+data Orders is Json {
+  instruction: Instruction,
+  status: Status,
+  now: Timestamp,
+  check_in_seconds: Int,
+  starts_at: Timestamp? = none,
+  contestant: ContestantView? = none,
+}
 
 fn answer(machine: Machine, request: Request, report: Report) -> Response {
   // A stored reply would be out of date, and a check-in does no harm when it's repeated.
@@ -24,6 +37,31 @@ fn answer(machine: Machine, request: Request, report: Report) -> Response {
       workstation.last_contact = Contact { at: now, setup: report.setup }
     })
 
-    http.json_of(200, Orders { now: timestamp(now), check_in_seconds })
+    http.json_of(200, orders_for(state, tx.user_id, now))
   })
+}
+
+fn orders_for(state: State, workstation: Str, now: Second) -> Orders {
+  status = room.status_of(state, workstation, now)
+  var orders = Orders {
+    instruction: status.instruction,
+    status,
+    now: timestamp(now),
+    check_in_seconds,
+  }
+
+  if room.sitting_at(state, workstation) is some(sitting) {
+    orders.starts_at = sitting.contest.starts_at.map(at => timestamp(at))
+    orders.contestant = contestant_view(sitting.contest, sitting.contestant, sitting.seat, now)
+  }
+
+  orders
+}
+
+data Problems is Json { problems: Text }
+
+fn send_problems(machine: Machine, request: Request) -> Problems {
+  now = second_of(Clock.now())
+  name = copy machine.caller.id
+  Problems { problems: database.read(request, state => room.problems_for(state, name, now)) }
 }

@@ -1,5 +1,8 @@
 import server/scenarios { wait }
-import ./scene { add_machine, check_in, coach, judge, with_server, with_token }
+import ./scene {
+  add_machine, begin, check_in, coach, judge, problems, refusal, seated_room, told, with_server,
+  with_token,
+}
 
 with scenarios
 
@@ -25,5 +28,40 @@ test "a replaced token stops working" {
     expect check_in(pc).status() == 401
     expect check_in(with_token("pc-1", token)).status() == 200
     expect coach().post("/workstations/pc-2/token", "").status() == 404
+  })
+}
+
+test "a workstation waits, opens the problems and locks, each on the second" {
+  with_server(() => {
+    pcs = seated_room()
+    expect told(pcs.zofia) == "wait before_start"
+    _ = begin(10)
+    wait(9s)
+    expect told(pcs.zofia) == "wait before_start"
+    expect check_in(pcs.zofia).text_at("starts_at") == "2027-03-01T09:00:10Z"
+    expect refusal(pcs.zofia.get("/problems")) == "403 not_open"
+
+    wait(1s)
+    expect told(pcs.zofia) == "open working" and told(pcs.spare) == "wait spare"
+    expect pcs.zofia.get("/problems").text_at("problems") == problems
+    expect refusal(pcs.spare.get("/problems")) == "403 not_open"
+
+    wait(599s)
+    last = check_in(pcs.zofia)
+    expect last.text_at("instruction") == "open" and last.int_at("contestant.seconds_left") == 1
+    expect last.text_at("contestant.finishes_at") == "2027-03-01T09:10:10Z"
+
+    wait(1s)
+    expect told(pcs.zofia) == "lock finished"
+    expect refusal(pcs.zofia.get("/problems")) == "403 not_open"
+  })
+}
+
+test "a check-in that repeats an idempotency key gets today's answer" {
+  with_server(() => {
+    pc = seated_room().zofia.with_header("idempotency-key", "same")
+    expect told(pc) == "wait before_start"
+    _ = begin(0)
+    expect told(pc) == "open working"
   })
 }

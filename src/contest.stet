@@ -1,9 +1,10 @@
 // A contest and its contestants. Nothing here reads the clock or the store.
 import error
 import server/store
-import ./clock { Length, Second }
+import ./clock { Length, Second, Timer }
 import ./names { Label }
 import ./seat { Assignment, Seat }
+import ./status { Status }
 
 pub type Contest {
   pub readonly title: Label,
@@ -32,6 +33,20 @@ pub fn Contest.contestant_at(self, workstation: Str) -> Text? {
   }
 
   none
+}
+
+// Returns none until the start is set.
+pub fn Contest.timer(self) -> Timer? { Timer { start: try @starts_at, length: @length, stops: [] } }
+
+pub fn Contest.seconds_left(self, now: Second) -> Int {
+  timer = @timer() else return @length
+  timer.seconds_left(now)
+}
+
+pub fn Contest.status(self, _seat: Seat, now: Second) -> Status {
+  if @seconds_left(now) == 0 { return :finished }
+  if not (@starts_at is some(start) and start <= now) { return :before_start }
+  :working
 }
 
 fn Contest.check_unstarted(self) {

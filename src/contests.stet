@@ -32,7 +32,7 @@ data Plan is Json {
 }
 
 fn create(coach: Coach, request: Request, plan: Plan) -> Response {
-  database.write(request, coach.caller, (state, _) => {
+  database.write(request, coach.caller, (state, tx) => {
     if state.contests.has(state.current_id) {
       fail error.conflict("The last contest's solutions aren't released.", code: "room_in_use")
     }
@@ -41,22 +41,23 @@ fn create(coach: Coach, request: Request, plan: Plan) -> Response {
     state.current_id += 1
     state.contests.insert(state.current_id, contest)
     state.papers.insert(state.current_id, Papers(plan.problems, plan.solutions))
-    Created(contest_view(state.current_id, contest)).respond()
+    Created(contest_view(state.current_id, contest, second_of(tx.now))).respond()
   })
 }
 
 fn revise(coach: Coach, request: Request, id: Int, plan: Plan) -> Response {
-  database.write(request, coach.caller, (state, _) => {
+  database.write(request, coach.caller, (state, tx) => {
     var contest = state.contest(id)
     contest.revise(plan.title, plan.duration_seconds)
     state.contests.put(id, contest)
     state.papers.put(id, Papers(plan.problems, plan.solutions))
-    http.json_of(200, contest_view(id, contest))
+    http.json_of(200, contest_view(id, contest, second_of(tx.now)))
   })
 }
 
 fn show(_: Official, request: Request, id: Int) -> ContestView {
-  database.read(request, state => contest_view(id, state.contest(id)))
+  now = second_of(Clock.now())
+  database.read(request, state => contest_view(id, state.contest(id), now))
 }
 
 data Seating is Json { name: Label, workstation: Handle }
@@ -82,7 +83,7 @@ fn seat_contestant(
     })
 
     state.contests.put(id, contest)
-    http.json_of(200, contest_view(id, contest))
+    http.json_of(200, contest_view(id, contest, second_of(tx.now)))
   })
 }
 
@@ -104,6 +105,6 @@ fn set_start(coach: Coach, request: Request, id: Int, countdown: Countdown) -> R
     var contest = state.contest(id)
     contest.start(second_of(tx.now) + countdown.in_seconds)
     state.contests.put(id, contest)
-    http.json_of(200, contest_view(id, contest))
+    http.json_of(200, contest_view(id, contest, second_of(tx.now)))
   })
 }

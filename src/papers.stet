@@ -1,10 +1,10 @@
-// A contest's problems and solutions. The fields are private, so that this module alone decides
-// when they may be read.
+// A contest's problems and solutions. The solutions are private, so that this module alone
+// decides when they may be read.
 import server/store
 
 pub type Document = Text where 1 <= it.size <= 8 << 20
 
-pub type Papers { problems: Document, solutions: Document }
+pub type Papers { pub readonly problems: Document, solutions: Document }
 pub Papers is store.Row
 
 pub fn Papers.new(problems: Document, solutions: Document) -> Papers {

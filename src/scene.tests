@@ -62,3 +62,26 @@ pub fn sit(contestant: Str, workstation: Str) -> Reply {
 pub fn begin(in_seconds: Int) -> Reply {
   coach().post("/contests/1/start", json.object().put("in_seconds", in_seconds).finish())
 }
+
+// Returns what a workstation is told when it checks in, such as "wait before_start".
+pub fn told(pc: TestClient) -> Text {
+  reply = check_in(pc)
+  "{reply.text_at("instruction")} {reply.text_at("status")}"
+}
+
+pub data Room { zofia: TestClient, jan: TestClient, spare: TestClient }
+
+// Seats Zofia at pc-1 and Jan at pc-2, with pc-3 to spare.
+pub fn seated_room() -> Room {
+  room = Room { zofia: add_machine("pc-1"), jan: add_machine("pc-2"), spare: add_machine("pc-3") }
+  expect add_contest().status() == 201
+  expect sit("zofia", "pc-1").status() == 200 and sit("jan", "pc-2").status() == 200
+  room
+}
+
+// The same, in a contest that runs from 09:00:00 to 09:10:00.
+pub fn started_room() -> Room {
+  room = seated_room()
+  expect begin(0).text_at("starts_at") == "2027-03-01T09:00:00Z"
+  room
+}

@@ -1,9 +1,10 @@
-// How a contest is shown to staff.
+// How a contest is shown to staff, and a contestant to their workstation.
 import json { Json }
 import time { Timestamp }
-import ./clock { timestamp }
+import ./clock { Second, timestamp }
 import ./contest { Contest }
 import ./seat { Seat }
+import ./status { Status }
 
 pub data ContestView is Json {
   id: Int,
@@ -13,10 +14,18 @@ pub data ContestView is Json {
   contestants: List<ContestantView>,
 }
 
-pub data ContestantView { id: Text, name: Text, workstation: Text? }
+pub data ContestantView is Json {
+  id: Text,
+  name: Text,
+  workstation: Text?,
+  status: Status,
+  seconds_left: Int,
+  finishes_at: Timestamp?,
+}
 
-pub fn contest_view(id: Int, contest: Contest) -> ContestView {
-  contestants = contest.seats.map((contestant, seat) => contestant_view(contestant, seat))
+pub fn contest_view(id: Int, contest: Contest, now: Second) -> ContestView {
+  contestants =
+    contest.seats.map((contestant, seat) => contestant_view(contest, contestant, seat, now))
   ContestView {
     id,
     title: contest.title,
@@ -26,6 +35,13 @@ pub fn contest_view(id: Int, contest: Contest) -> ContestView {
   }
 }
 
-fn contestant_view(id: Str, seat: Seat) -> ContestantView {
-  ContestantView { id, name: seat.name, workstation: seat.assignment?.workstation }
+pub fn contestant_view(contest: Contest, id: Str, seat: Seat, now: Second) -> ContestantView {
+  ContestantView {
+    id,
+    name: seat.name,
+    workstation: seat.assignment?.workstation,
+    status: contest.status(seat, now),
+    seconds_left: contest.seconds_left(now),
+    finishes_at: contest.timer().map(timer => timestamp(timer.finish())),
+  }
 }
