@@ -11,19 +11,25 @@ import ./room
 import ./state { State, database }
 import ./status { Instruction, Status }
 import ./views { ContestantView, contestant_view }
+import ./work { Receipt, Snapshot }
 
 pub fn add_routes(edit router: http.Router<Text>) {
-  router.write("POST /check-in", answer)
+  router.with(
+    http.Options { max_body: 8 << 20, cpu: 1s },
+    group => group.write("POST /check-in", answer),
+  )
   router.read("GET /problems", send_problems)
 }
 
-data Report is Json { setup: Setup }
+data Report is Json { setup: Setup, snapshot: Snapshot? }
 
 data Orders is Json {
   instruction: Instruction,
   status: Status,
   now: Timestamp,
   check_in_seconds: Int,
+  snapshot: Receipt?,
+  assignment: Text? = none,
   starts_at: Timestamp? = none,
   contestant: ContestantView? = none,
 }
@@ -37,20 +43,23 @@ fn answer(machine: Machine, request: Request, report: Report) -> Response {
       workstation.last_contact = Contact { at: now, setup: report.setup }
     })
 
-    http.json_of(200, orders_for(state, tx.user_id, now))
+    receipt = report.snapshot.map(snapshot => room.receive(edit state, tx.user_id, snapshot, now))
+    http.json_of(200, orders_for(state, tx.user_id, receipt, now))
   })
 }
 
-fn orders_for(state: State, workstation: Str, now: Second) -> Orders {
+fn orders_for(state: State, workstation: Str, receipt: Receipt?, now: Second) -> Orders {
   status = room.status_of(state, workstation, now)
   var orders = Orders {
     instruction: status.instruction,
     status,
     now: timestamp(now),
     check_in_seconds,
+    snapshot: receipt,
   }
 
   if room.sitting_at(state, workstation) is some(sitting) {
+    orders.assignment = sitting.seat.assignment?.id
     orders.starts_at = sitting.contest.starts_at.map(at => timestamp(at))
     orders.contestant = contestant_view(sitting.contest, sitting.contestant, sitting.seat, now)
   }

@@ -11,6 +11,7 @@ import ./papers { Document, Papers }
 import ./seat { Assignment }
 import ./state { database }
 import ./views { ContestView, contest_view }
+import ./work { Work }
 
 pub fn add_routes(edit router: http.Router<Text>) {
   router.with(http.Options { max_body: 32 << 20, cpu: 2s }, group => {
@@ -21,6 +22,7 @@ pub fn add_routes(edit router: http.Router<Text>) {
   router.read("GET /contests/:id", show)
   router.write("PUT /contests/:id/contestants/:contestant", seat_contestant)
   router.write("DELETE /contests/:id/contestants/:contestant", unseat_contestant)
+  router.read("GET /contests/:id/contestants/:contestant/work", show_work)
   router.write("POST /contests/:id/start", set_start)
 }
 
@@ -93,6 +95,13 @@ fn unseat_contestant(coach: Coach, request: Request, id: Int, contestant: Handle
     contest.unseat(contestant)
     state.contests.put(id, contest)
     http.empty(204)
+  })
+}
+
+fn show_work(_: Official, request: Request, id: Int, contestant: Handle) -> Work {
+  database.read(request, state => {
+    if not state.contest(id).seats.has(contestant) { fail error.not_found() }
+    state.saved_work(id, contestant)
   })
 }
 

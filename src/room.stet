@@ -5,6 +5,7 @@ import ./contest { Contest }
 import ./seat { Seat }
 import ./state { State }
 import ./status { Status }
+import ./work { Receipt, Snapshot }
 
 // A workstation's part in the current contest.
 pub data Sitting { contest: Contest, contestant: Text, seat: Seat }
@@ -35,4 +36,17 @@ pub fn problems_for(state: State, workstation: Str, now: Second) -> Text {
 
   papers = state.papers.get(state.current_id) else panic("every contest has its papers")
   papers.problems
+}
+
+pub fn receive(edit state: State, workstation: Str, snapshot: Snapshot, now: Second) -> Receipt {
+  sitting = sitting_at(state, workstation) else return :wrong_assignment
+  if sitting.seat.assignment?.id != snapshot.assignment { return :wrong_assignment }
+
+  saved = state.saved_work(state.current_id, sitting.contestant)
+  if snapshot.work() == saved { return :already_saved }
+  if sitting.contest.status(sitting.seat, now) is not :working { return :not_open }
+  if snapshot.revision <= saved.revision { return :outdated }
+
+  state.work.put((state.current_id, sitting.contestant), snapshot.work())
+  :saved
 }

@@ -3,6 +3,7 @@ import json
 import server/scenarios { Reply, TestClient, as_user }
 import ./machine { Setup }
 import ./main
+import ./work { Revision, Snapshot }
 
 const coach_token = "coach-token-0123456789"
 const judge_token = "judge-token-0123456789"
@@ -84,4 +85,24 @@ pub fn started_room() -> Room {
   room = seated_room()
   expect begin(0).text_at("starts_at") == "2027-03-01T09:00:00Z"
   room
+}
+
+pub fn assignment_of(pc: TestClient) -> Text { check_in(pc).text_at("assignment") }
+
+pub fn snapshot_report(assignment: Str, revision: Revision, content: Str) -> Text {
+  json.object()
+    .put("setup", polish)
+    .put("snapshot", Snapshot { assignment, revision, content })
+    .finish()
+}
+
+// Checks in with a snapshot, and returns what became of it.
+pub fn offer(pc: TestClient, assignment: Str, revision: Revision, content: Str) -> Text {
+  pc.post("/check-in", snapshot_report(assignment, revision, content)).text_at("snapshot")
+}
+
+// Returns a contestant's revision and content, such as "2 int main".
+pub fn saved_work(contestant: Str) -> Text {
+  reply = judge().get("/contests/1/contestants/{contestant}/work")
+  "{reply.int_at("revision")} {reply.text_at("content")}"
 }

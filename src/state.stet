@@ -2,16 +2,19 @@
 import error
 import server/saved_state { Tx }
 import server/store
+import ./clock { second_of }
 import ./contest { Contest }
 import ./machine { Workstation }
 import ./papers { Papers }
+import ./work { Work }
 
 pub type State {
   // By name.
   pub workstations: store.Table<Text, Workstation, store.InMemory, WorkstationIndexes> =
     store.Table(),
   pub contests: store.Table<Int, Contest> = store.Table(),
-  pub papers: store.Table<Int, Papers> = store.Table(),  // by contest
+  pub papers: store.Table<Int, Papers> = store.Table(),      // by contest
+  pub work: store.Table<(Int, Text), Work> = store.Table(),  // by contest and contestant
   // The latest contest, which is the one that the workstations follow. It's 0 before the first.
   pub current_id: Int = 0,
 }
@@ -21,6 +24,10 @@ pub State is store.Tables
 pub const database = saved_state.Database<State>.new()
 
 pub fn State.contest(self, id: Int) -> Contest { error.found(@contests.get(id)) }
+
+pub fn State.saved_work(self, id: Int, contestant: Str) -> Work {
+  @work.get((id, contestant)) else Work {}
+}
 
 pub data WorkstationIndexes { token_hash: store.Index<Text> }
 
@@ -39,5 +46,27 @@ pub State is saved_state.Stored {
     }
   }
 
-  fn rules(_before: State, _after: State, edit _tx: Tx) {}
+  fn rules(before: State, after: State, edit tx: Tx) {
+    // A new table won't compile until it's listed here.
+    State { work, contests: _, papers: _, workstations: _, current_id: _ } = after
+    now = second_of(tx.now)
+
+    from_own_machine = work.all_changes(before.work, ((id, contestant), _, _) => {
+      before.contests.get(id) is some(contest)
+        and contest.seats.get(contestant) is some(seat)
+        and seat.is_at(tx.user_id)
+        and contest.status(seat, now) is :working
+    })
+
+    kept_source =
+      tx.keeps_rule("work comes from its contestant's open workstation", from_own_machine)
+    proved require kept_source
+
+    moves_forward = work.all_changes(before.work, (_, old_work, new_work) => {
+      new_work is some(latest) and latest.revision > (old_work?.revision else 0)
+    })
+
+    kept_work = tx.keeps_rule("saved work gives way only to a later revision", moves_forward)
+    proved require kept_work
+  }
 }

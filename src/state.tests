@@ -1,0 +1,41 @@
+// Each test breaks a rule in `State.rules` on purpose, so that it's noticed if the rule is
+// weakened.
+import ./seat { Assignment }
+
+// Zofia is at pc-1 from second 1000 to 1600, and has saved revision 2.
+fn running_state() -> State {
+  var contest = Contest("Day 1", 600), state = State { current_id: 1 }
+  contest.seat("zofia", "Zofia", Assignment { id: "a", workstation: "pc-1" })
+  contest.start(1000)
+  state.contests.insert(1, contest)
+  state.work.insert((1, "zofia"), Work { revision: 2 })
+  state
+}
+
+fn allows(before: State, after: State, who: Str, second: Int, role: Int = 0) -> Bool {
+  var tx = saved_state.fake_tx(who, Moment.from_seconds(second), role)
+  saved_state.run_rules(before, after, edit tx)
+  tx.broken_rule is none
+}
+
+fn may_save(who: Str, second: Int, work: Work) -> Bool {
+  var after = running_state()
+  after.work.put((1, "zofia"), work)
+  allows(running_state(), after, who, second)
+}
+
+test "work comes from its contestant's workstation, while it's open" {
+  work = Work { revision: 3 }
+  expect may_save("pc-1", 1000, work) and may_save("pc-1", 1599, work)
+  expect not may_save("pc-1", 999, work) and not may_save("pc-1", 1600, work)
+  expect not may_save("pc-2", 1000, work)
+}
+
+test "saved work gives way only to a later revision" {
+  expect not may_save("pc-1", 1000, Work { revision: 1 })
+  expect not may_save("pc-1", 1000, Work { revision: 2, content: "other" })
+
+  var after = running_state()
+  after.work.remove((1, "zofia"))
+  expect not allows(running_state(), after, "pc-1", 1000)
+}
