@@ -48,6 +48,16 @@ pub Coach is verbs.Caller<Text> {
   }
 }
 
+pub check Judge { pub caller: SignedIn<Text> }
+
+pub Judge is verbs.Caller<Text> {
+  checks = ["judge"]
+  fn admit(take by: SignedIn<Text>, _given: (), edit _tx: NoDatabase) -> Judge {
+    if by.role != judge_role { fail error.forbidden("Only a judge may do this.") }
+    Judge { caller: by }
+  }
+}
+
 // A coach or a judge.
 pub check Official { pub caller: SignedIn<Text> }
 

@@ -86,6 +86,13 @@ pub fn Timer.finish(self) -> Int {
   reached + left
 }
 
+// Returns the time since the clock ran out. A late credit has to stop the clock for this too, or
+// the seconds that it gives back would already have gone by.
+pub fn Timer.lockout(self, now: Second) -> Span? {
+  finish = @finish()
+  if finish < now { Span { from: finish, to: now } } else { none }
+}
+
 proof fn runs_through(stops: [Span], start: Int, from: Int, to: Int) {
   require start <= from <= to
   require from == to or every stop in stops { stop.to <= from or to <= stop.from }

@@ -1,16 +1,20 @@
 // A contest and its contestants. Nothing here reads the clock or the store.
 import error
 import server/store
-import ./clock { Length, Second, Timer }
+import ./clock { Length, Second, Span, Timer }
 import ./names { Label }
-import ./seat { Assignment, Seat }
+import ./seat { Assignment, Credit, Seat }
 import ./status { Status }
+
+pub data Pause { since: Second, judge: Text, reason: Label }
 
 pub type Contest {
   pub readonly title: Label,
   pub readonly length: Length,
   pub readonly seats: Map<Text, Seat> = Map(),  // by contestant
   pub readonly starts_at: Second? = none,
+  pub readonly pause: Pause? = none,  // the one in progress
+  pub readonly room_credits: List<Credit> = [],
 }
   // No two contestants share a workstation.
   // allow(slow-guard): It's tested only as the store opens, and a room has at most 1,000 machines.
@@ -35,16 +39,23 @@ pub fn Contest.contestant_at(self, workstation: Str) -> Text? {
   none
 }
 
-// Returns none until the start is set.
-pub fn Contest.timer(self) -> Timer? { Timer { start: try @starts_at, length: @length, stops: [] } }
+// Returns a contestant's clock as it stands now, or none until the start is set.
+pub fn Contest.timer(self, seat: Seat, now: Second) -> Timer? {
+  start = try @starts_at
+  var stops = @room_credits.map(credit => credit.span) + seat.credits.map(credit => credit.span)
+  stops.extend(seat.lockouts)
+  if @pause is some(pause) { stops.push(Span { from: pause.since, to: now }) }
+  Timer { start, length: @length, stops }
+}
 
-pub fn Contest.seconds_left(self, now: Second) -> Int {
-  timer = @timer() else return @length
+pub fn Contest.seconds_left(self, seat: Seat, now: Second) -> Int {
+  timer = @timer(seat, now) else return @length
   timer.seconds_left(now)
 }
 
-pub fn Contest.status(self, _seat: Seat, now: Second) -> Status {
-  if @seconds_left(now) == 0 { return :finished }
+pub fn Contest.status(self, seat: Seat, now: Second) -> Status {
+  if @seconds_left(seat, now) == 0 { return :finished }
+  if @pause is not none { return :paused }
   if not (@starts_at is some(start) and start <= now) { return :before_start }
   :working
 }
@@ -83,4 +94,56 @@ pub fn Contest.start(edit self, at: Second) {
   }
 
   @starts_at = at
+}
+
+// Fails unless the contest's clocks can be changed, and returns its start.
+fn Contest.check_under_way(self) -> Second {
+  @starts_at else fail error.conflict("The contest hasn't started.", code: "not_started")
+}
+
+pub fn Contest.pause_room(edit self, pause: Pause) {
+  _ = @check_under_way()
+  if @pause is not none {
+    fail error.conflict("The room is paused.", code: "already_paused")
+  }
+
+  @pause = pause
+}
+
+pub fn Contest.resume_room(edit self, now: Second) {
+  pause = @pause.take() else fail error.conflict("The room isn't paused.", code: "not_paused")
+  span = Span { from: pause.since, to: now }
+  @room_credits.push(Credit { span, judge: pause.judge, reason: pause.reason })
+}
+
+fn Contest.check_passed(self, span: Span, now: Second) {
+  start = @check_under_way()
+  if not (start <= span.from < span.to <= now) {
+    fail error.bad_request("Lost time has to lie between the start and now.", code: "bad_span")
+  }
+}
+
+// Returns the seat with its clock stopped since its finish, if that has passed.
+fn Contest.with_lockout(self, take seat: Seat, now: Second) -> Seat {
+  if @timer(seat, now) is some(timer) and timer.lockout(now) is some(lockout) {
+    seat.lockouts.push(lockout)
+  }
+
+  seat
+}
+
+pub fn Contest.credit_contestant(edit self, contestant: Str, credit: Credit, now: Second) {
+  var seat = @with_lockout(error.found(@seats.get(contestant)), now)
+  @check_passed(credit.span, now)
+  seat.credits.push(credit)
+  @seats[contestant] = seat
+}
+
+pub fn Contest.credit_room(edit self, credit: Credit, now: Second) {
+  @check_passed(credit.span, now)
+  for contestant in @seats.keys() {
+    @seats[contestant] = @with_lockout(copy @seats[contestant], now)
+  }
+
+  @room_credits.push(credit)
 }

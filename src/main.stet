@@ -10,6 +10,7 @@ import server/saved_state
 import ./access
 import ./check_in
 import ./contests
+import ./judging
 import ./state { database }
 import ./workstations
 
@@ -17,6 +18,7 @@ fn add_routes(edit router: http.Router<Text>) {
   workstations.add_routes(edit router)
   check_in.add_routes(edit router)
   contests.add_routes(edit router)
+  judging.add_routes(edit router)
 }
 
 pub fn main() {

@@ -106,3 +106,24 @@ pub fn saved_work(contestant: Str) -> Text {
   reply = judge().get("/contests/1/contestants/{contestant}/work")
   "{reply.int_at("revision")} {reply.text_at("content")}"
 }
+
+pub fn pause_room() -> Reply { judge().post("/contests/1/pause", `{"reason":"Fire alarm"}`) }
+pub fn resume_room() -> Reply { judge().post("/contests/1/resume", "") }
+
+// Credits a contestant, or with none the whole room, for the time between two times of day.
+pub fn credit(contestant: Str?, from: Str, to: Str) -> Reply {
+  whose = if contestant is some(id) { "/contestants/{id}" } else { "" }
+  body = json.object().put("from", "2027-03-01T{from}Z").put("to", "2027-03-01T{to}Z")
+  judge().post("/contests/1{whose}/credits", body.put("reason", "Noise").finish())
+}
+
+// Returns a field of a contestant in `seated_room`, as staff see it.
+pub fn shown_for(contestant: Str, field: Str) -> Text {
+  position = if contestant == "jan" { 0 } else { 1 }
+  judge().get("/contests/1").json_at("contestants.{position}.{field}").replace(`"`, "")
+}
+
+// Returns a time of day, such as "09:10:00".
+pub fn finish_of(contestant: Str) -> Text {
+  shown_for(contestant, "finishes_at").trim_prefix("2027-03-01T").trim_suffix("Z")
+}

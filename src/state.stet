@@ -2,7 +2,8 @@
 import error
 import server/saved_state { Tx }
 import server/store
-import ./clock { second_of }
+import ./access { judge_role }
+import ./clock { Second, second_of }
 import ./contest { Contest }
 import ./machine { Workstation }
 import ./papers { Papers }
@@ -48,7 +49,7 @@ pub State is saved_state.Stored {
 
   fn rules(before: State, after: State, edit tx: Tx) {
     // A new table won't compile until it's listed here.
-    State { work, contests: _, papers: _, workstations: _, current_id: _ } = after
+    State { work, contests, papers: _, workstations: _, current_id: _ } = after
     now = second_of(tx.now)
 
     from_own_machine = work.all_changes(before.work, ((id, contestant), _, _) => {
@@ -68,5 +69,21 @@ pub State is saved_state.Stored {
 
     kept_work = tx.keeps_rule("saved work gives way only to a later revision", moves_forward)
     proved require kept_work
+
+    by_judge = tx.role == judge_role or contests.all_changes(before.contests, (_, was, contest) => {
+      was?.starts_at is none
+        or (was is some(earlier)
+          and contest is some(later)
+          and has_same_clocks(earlier, later, now))
+    })
+
+    tx.guard_rule("only a judge moves a finish", by_judge)
   }
+}
+
+fn has_same_clocks(was: Contest, contest: Contest, now: Second) -> Bool {
+  was.seats.all((contestant, old_seat) => {
+    contest.seats.get(contestant) is some(seat)
+      and contest.timer(seat, now) == was.timer(old_seat, now)
+  })
 }

@@ -1,6 +1,8 @@
 // Each test breaks a rule in `State.rules` on purpose, so that it's noticed if the rule is
 // weakened.
-import ./seat { Assignment }
+import ./clock { Span }
+import ./contest { Pause }
+import ./seat { Assignment, Credit }
 
 // Zofia is at pc-1 from second 1000 to 1600, and has saved revision 2.
 fn running_state() -> State {
@@ -38,4 +40,20 @@ test "saved work gives way only to a later revision" {
   var after = running_state()
   after.work.remove((1, "zofia"))
   expect not allows(running_state(), after, "pc-1", 1000)
+}
+
+test "only a judge moves a finish" {
+  before = running_state()
+  credit = Credit { span: Span { from: 1000, to: 1010 }, judge: "", reason: "Noise" }
+  var contest = before.contest(1), after = copy before
+  match each(0..3) {
+    0 => contest.credit_room(credit, 1100)
+    1 => contest.credit_contestant("zofia", credit, 1100)
+    else => contest.pause_room(Pause { since: 1100, judge: "", reason: "Noise" })
+  }
+
+  after.contests.put(1, contest)
+  expect allows(before, after, "judge:piotr", 1100, judge_role)
+  expect not allows(before, after, "coach:anna", 1100, 2)
+    and not allows(before, after, "pc-1", 1100)
 }

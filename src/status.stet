@@ -7,5 +7,6 @@ pub table Status | instruction: Instruction {
   spare          | :wait
   before_start   | :wait
   working        | :open
+  paused         | :wait
   finished       | :lock
 }

@@ -3,7 +3,7 @@ import json { Json }
 import time { Timestamp }
 import ./clock { Second, timestamp }
 import ./contest { Contest }
-import ./seat { Seat }
+import ./seat { Credit, Seat }
 import ./status { Status }
 
 pub data ContestView is Json {
@@ -11,6 +11,8 @@ pub data ContestView is Json {
   title: Text,
   duration_seconds: Int,
   starts_at: Timestamp?,
+  paused_since: Timestamp?,
+  room_credits: List<CreditView>,
   contestants: List<ContestantView>,
 }
 
@@ -21,7 +23,10 @@ pub data ContestantView is Json {
   status: Status,
   seconds_left: Int,
   finishes_at: Timestamp?,
+  credits: List<CreditView>,
 }
+
+pub data CreditView { from: Timestamp, to: Timestamp, judge: Text, reason: Text }
 
 pub fn contest_view(id: Int, contest: Contest, now: Second) -> ContestView {
   contestants =
@@ -31,6 +36,8 @@ pub fn contest_view(id: Int, contest: Contest, now: Second) -> ContestView {
     title: contest.title,
     duration_seconds: contest.length,
     starts_at: contest.starts_at.map(at => timestamp(at)),
+    paused_since: contest.pause.map(pause => timestamp(pause.since)),
+    room_credits: contest.room_credits.map(credit_view),
     contestants: contestants.sorted_by(contestant => contestant.id),
   }
 }
@@ -41,7 +48,17 @@ pub fn contestant_view(contest: Contest, id: Str, seat: Seat, now: Second) -> Co
     name: seat.name,
     workstation: seat.assignment?.workstation,
     status: contest.status(seat, now),
-    seconds_left: contest.seconds_left(now),
-    finishes_at: contest.timer().map(timer => timestamp(timer.finish())),
+    seconds_left: contest.seconds_left(seat, now),
+    finishes_at: contest.timer(seat, now).map(timer => timestamp(timer.finish())),
+    credits: seat.credits.map(credit_view),
+  }
+}
+
+fn credit_view(credit: Credit) -> CreditView {
+  CreditView {
+    from: timestamp(credit.span.from),
+    to: timestamp(credit.span.to),
+    judge: credit.judge,
+    reason: credit.reason,
   }
 }

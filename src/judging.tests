@@ -1,0 +1,80 @@
+import server/scenarios { kill, start, wait }
+import ./scene {
+  assignment_of, credit, finish_of, judge, offer, pause_room, refusal, resume_room, seated_room,
+  started_room, told, with_server,
+}
+
+with scenarios
+
+test "a pause stops every clock until the room resumes, even across a restart" {
+  with_server(() => {
+    pcs = started_room()
+    wait(100s)
+    expect refusal(resume_room()) == "409 not_paused"
+    expect pause_room().status() == 200
+    expect refusal(pause_room()) == "409 already_paused"
+
+    kill()
+    wait(550s)
+    start([])
+    expect told(pcs.zofia) == "wait paused" and told(pcs.jan) == "wait paused"
+    expect offer(pcs.zofia, assignment_of(pcs.zofia), 1, "x") == "not_open"
+    expect resume_room().int_at("contestants.0.seconds_left") == 500
+    expect told(pcs.zofia) == "open working"
+    expect finish_of("zofia") == "09:19:10" and finish_of("jan") == "09:19:10"
+  })
+}
+
+test "personal and room-wide credits that overlap count once" {
+  with_server(() => {
+    _ = started_room()
+    wait(300s)
+    expect credit("zofia", "09:01:00", "09:02:00").status() == 200
+    expect credit("zofia", "09:01:00", "09:02:00").status() == 200
+    expect finish_of("zofia") == "09:11:00" and finish_of("jan") == "09:10:00"
+
+    shown = credit(none, "09:01:30", "09:02:01")
+    expect finish_of("zofia") == "09:11:01" and finish_of("jan") == "09:10:31"
+    expect shown.text_at("room_credits.0.judge") == "judge:piotr"
+  })
+}
+
+test "time that's credited after the finish can still be used" {
+  with_server(() => {
+    pcs = started_room()
+    wait(900s)
+    _ = credit("zofia", "09:01:00", "09:01:20")
+    expect told(pcs.zofia) == "open working" and told(pcs.jan) == "lock finished"
+    expect finish_of("zofia") == "09:15:20"
+
+    // Zofia has had half of these seconds already.
+    wait(60s)
+    _ = credit(none, "09:01:10", "09:01:30")
+    expect finish_of("zofia") == "09:16:10" and finish_of("jan") == "09:16:20"
+
+    // These were given back before, so nobody's finish moves.
+    wait(60s)
+    _ = credit(none, "09:01:10", "09:01:30")
+    expect finish_of("zofia") == "09:16:10" and finish_of("jan") == "09:16:20"
+  })
+}
+
+test "only time that has passed in the contest can be credited" {
+  with_server(() => {
+    _ = started_room()
+    wait(60s)
+    expect refusal(credit(none, "08:59:59", "09:00:10")) == "400 bad_span"
+    expect refusal(credit("jan", "09:00:10", "09:01:01")) == "400 bad_span"
+    expect refusal(credit("jan", "09:00:10", "09:00:10")) == "400 bad_span"
+    expect credit("ola", "09:00:00", "09:01:00").status() == 404
+    expect credit("jan", "09:00:00", "09:01:00").status() == 200
+  })
+}
+
+test "there's no clock to stop until the start is set" {
+  with_server(() => {
+    _ = seated_room()
+    expect refusal(pause_room()) == "409 not_started"
+    expect refusal(credit(none, "08:00:00", "08:01:00")) == "409 not_started"
+  })
+}
