@@ -7,9 +7,11 @@ import server/verbs { Verbs }
 import ./access { Machine }
 import ./clock { Second, second_of, timestamp }
 import ./machine { Contact, Setup, check_in_seconds }
+import ./names { Label }
 import ./room
 import ./state { State, database }
 import ./status { Instruction, Status }
+import ./transfers
 import ./views { ContestantView, contestant_view }
 import ./work { Receipt, Snapshot }
 
@@ -21,7 +23,7 @@ pub fn add_routes(edit router: http.Router<Text>) {
   router.read("GET /problems", send_problems)
 }
 
-data Report is Json { setup: Setup, snapshot: Snapshot? }
+data Report is Json { setup: Setup, snapshot: Snapshot?, fault: Label? }
 
 data Orders is Json {
   instruction: Instruction,
@@ -39,11 +41,23 @@ fn answer(machine: Machine, request: Request, report: Report) -> Response {
   caller = rules.caller(machine.caller).ignore_idempotency_key()
   database.write(request, caller, (state, tx) => {
     now = second_of(tx.now)
+    receipt = report.snapshot.map(snapshot => room.receive(edit state, tx.user_id, snapshot, now))
+
+    // This comes after the snapshot, to save a failing machine's last work. It comes before the new
+    // contact, since the lost time counts from when the machine was last known to be sound.
+    if report.fault is some(reason) {
+      transfers.take_out_of_service(edit state, tx.user_id, reason)
+    }
+
     _ = state.workstations.update(tx.user_id, workstation => {
       workstation.last_contact = Contact { at: now, setup: report.setup }
     })
 
-    receipt = report.snapshot.map(snapshot => room.receive(edit state, tx.user_id, snapshot, now))
+    // Only a failure or a free machine can lead to a transfer.
+    if report.fault is not none or room.sitting_at(state, tx.user_id) is none {
+      transfers.assign_spares(edit state, edit tx)
+    }
+
     http.json_of(200, orders_for(state, tx.user_id, receipt, now))
   })
 }

@@ -2,8 +2,9 @@
 import error
 import server/store
 import ./clock { Length, Second, Span, Timer }
+import ./machine { Setup }
 import ./names { Label }
-import ./seat { Assignment, Credit, Seat }
+import ./seat { Assignment, Credit, Interruption, Seat }
 import ./status { Status }
 
 pub data Pause { since: Second, judge: Text, reason: Label }
@@ -55,6 +56,8 @@ pub fn Contest.seconds_left(self, seat: Seat, now: Second) -> Int {
 
 pub fn Contest.status(self, seat: Seat, now: Second) -> Status {
   if @seconds_left(seat, now) == 0 { return :finished }
+  if seat.assignment is none { return :needs_spare }
+  if seat.open_interruption() is not none { return :restoring }
   if @pause is not none { return :paused }
   if not (@starts_at is some(start) and start <= now) { return :before_start }
   :working
@@ -146,4 +149,30 @@ pub fn Contest.credit_room(edit self, credit: Credit, now: Second) {
   }
 
   @room_credits.push(credit)
+}
+
+// Takes away a contestant's workstation. If that was a spare on which their work hadn't been
+// restored yet, the earlier interruption goes on in place of this one.
+pub fn Contest.interrupt(edit self, contestant: Str, interruption: Interruption) {
+  edit seat = @seats[contestant]
+  seat.assignment = none
+  if seat.open_interruption() is none { seat.interruptions.push(interruption) }
+}
+
+// Returns who needs a spare and with what setup, starting with the longest wait.
+pub fn Contest.queue_for_spares(self, now: Second) -> List<(Text, Setup)> {
+  var waiting = List<(Text, Interruption)>()
+  for contestant, seat in @seats {
+    interruption = seat.open_interruption() else continue
+    if @status(seat, now) is :needs_spare { waiting.push((contestant, interruption)) }
+  }
+
+  waiting.sort_by(((_, interruption)) => interruption.from)
+  waiting.map(((contestant, interruption)) => (contestant, interruption.needs))
+}
+
+pub fn Contest.move_to_spare(edit self, contestant: Str, spare: Assignment) {
+  proved require every _, seat in @seats { not seat.is_at(spare.workstation) }
+
+  @seats[contestant].assignment = spare
 }

@@ -75,8 +75,13 @@ fn seat_contestant(
     var contest = state.contest(id)
 
     // Its setup has to be known, or no spare could be matched to it.
-    if state.workstations.get(seating.workstation)?.last_contact is none {
+    workstation = state.workstations.get(seating.workstation)
+    if workstation?.last_contact is none {
       fail error.conflict("No such workstation has checked in.", code: "unknown_workstation")
+    }
+
+    if workstation?.fault is not none {
+      fail error.conflict("That workstation has failed.", code: "out_of_service")
     }
 
     contest.seat(contestant, seating.name, Assignment {

@@ -8,7 +8,11 @@ pub data Setup is Json { image: Label, keyboard: Label }
 
 pub data Contact { at: Second, setup: Setup }
 
-pub data Workstation { token_hash: Text, last_contact: Contact? = none }
+pub data Workstation {
+  token_hash: Text,
+  last_contact: Contact? = none,
+  fault: Label? = none,  // why it's out of service
+}
 
 pub const check_in_seconds = 5
 const silent_after_seconds = 30
@@ -16,4 +20,8 @@ const silent_after_seconds = 30
 pub fn Workstation.is_silent(self, now: Second) -> Bool {
   contact = @last_contact else return true
   now - contact.at > silent_after_seconds
+}
+
+pub fn Workstation.can_stand_in(self, needs: Setup, now: Second) -> Bool {
+  @fault is none and not @is_silent(now) and @last_contact?.setup == needs
 }

@@ -18,6 +18,7 @@ pub fn sitting_at(state: State, workstation: Str) -> Sitting? {
 }
 
 pub fn status_of(state: State, workstation: Str, now: Second) -> Status {
+  if state.workstations.get(workstation)?.fault is not none { return :out_of_service }
   sitting = sitting_at(state, workstation) else return :spare
   sitting.contest.status(sitting.seat, now)
 }

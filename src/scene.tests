@@ -127,3 +127,9 @@ pub fn shown_for(contestant: Str, field: Str) -> Text {
 pub fn finish_of(contestant: Str) -> Text {
   shown_for(contestant, "finishes_at").trim_prefix("2027-03-01T").trim_suffix("Z")
 }
+
+pub fn report_failure(workstation: Str) -> Reply {
+  coach().post("/workstations/{workstation}/failure", `{"reason":"No picture"}`)
+}
+
+pub fn repair(workstation: Str) -> Reply { coach().post("/workstations/{workstation}/repair", "") }

@@ -1,5 +1,6 @@
 // One contestant's place in a contest.
-import ./clock { Span }
+import ./clock { Second, Span }
+import ./machine { Setup }
 import ./names { Label }
 
 // A contestant's turn at a workstation. Its id is never used again, so it tells this contestant's
@@ -9,9 +10,20 @@ pub data Assignment { id: Text, workstation: Text }
 // Lost time that a judge has approved.
 pub data Credit { span: Span, judge: Text, reason: Label }
 
+// It lasts from a failed machine's last check-in until the work is restored, however many spares
+// that takes.
+pub data Interruption {
+  workstation: Text,
+  reason: Label,
+  needs: Setup,
+  from: Second,
+  restored_at: Second? = none,
+}
+
 pub data Seat {
   name: Label,
-  assignment: Assignment?,
+  assignment: Assignment?,                 // none while there's no spare for them
+  interruptions: List<Interruption> = [],  // Only the last can be open.
   credits: List<Credit> = [],
   lockouts: List<Span> = [],  // each from a finish to a credit that came after it
 }
@@ -22,4 +34,9 @@ pub fn Seat.is_at(self, workstation: Str) -> Bool {
 
 pub fn Seat.shares_workstation(self, other: Seat) -> Bool {
   @assignment is some(assignment) and other.is_at(assignment.workstation)
+}
+
+pub fn Seat.open_interruption(self) -> Interruption? {
+  last = try @interruptions.last()
+  if last.restored_at is none { copy last } else { none }
 }

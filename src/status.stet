@@ -1,4 +1,4 @@
-// What a workstation is told to do, and why.
+// Where a workstation or a contestant stands, and what the machine is therefore told to do.
 
 // A machine that waits may be opened later. One that locks is done with its contestant.
 pub type Instruction = wait | open | lock
@@ -8,5 +8,8 @@ pub table Status | instruction: Instruction {
   before_start   | :wait
   working        | :open
   paused         | :wait
+  needs_spare    | :wait
+  restoring      | :wait
+  out_of_service | :lock
   finished       | :lock
 }

@@ -3,7 +3,8 @@ import json { Json }
 import time { Timestamp }
 import ./clock { Second, timestamp }
 import ./contest { Contest }
-import ./seat { Credit, Seat }
+import ./machine { Setup }
+import ./seat { Credit, Interruption, Seat }
 import ./status { Status }
 
 pub data ContestView is Json {
@@ -23,7 +24,16 @@ pub data ContestantView is Json {
   status: Status,
   seconds_left: Int,
   finishes_at: Timestamp?,
+  interruptions: List<InterruptionView>,
   credits: List<CreditView>,
+}
+
+pub data InterruptionView {
+  workstation: Text,
+  reason: Text,
+  needs: Setup,
+  from: Timestamp,
+  restored_at: Timestamp?,
 }
 
 pub data CreditView { from: Timestamp, to: Timestamp, judge: Text, reason: Text }
@@ -50,7 +60,18 @@ pub fn contestant_view(contest: Contest, id: Str, seat: Seat, now: Second) -> Co
     status: contest.status(seat, now),
     seconds_left: contest.seconds_left(seat, now),
     finishes_at: contest.timer(seat, now).map(timer => timestamp(timer.finish())),
+    interruptions: seat.interruptions.map(interruption_view),
     credits: seat.credits.map(credit_view),
+  }
+}
+
+fn interruption_view(interruption: Interruption) -> InterruptionView {
+  InterruptionView {
+    workstation: interruption.workstation,
+    reason: interruption.reason,
+    needs: interruption.needs,
+    from: timestamp(interruption.from),
+    restored_at: interruption.restored_at.map(at => timestamp(at)),
   }
 }
 

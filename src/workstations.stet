@@ -9,13 +9,18 @@ import server/verbs { Verbs }
 import ./access { Coach, Official }
 import ./clock { Second, second_of, timestamp }
 import ./machine { Setup, Workstation }
-import ./names { Handle }
-import ./state { database }
+import ./names { Handle, Label }
+import ./room
+import ./state { State, database }
+import ./status { Status }
+import ./transfers
 
 pub fn add_routes(edit router: http.Router<Text>) {
   router.read("GET /workstations", list)
   router.write("POST /workstations", enroll)
   router.write("POST /workstations/:name/token", replace_token)
+  router.write("POST /workstations/:name/failure", record_failure)
+  router.write("POST /workstations/:name/repair", record_repair)
 }
 
 const max_workstations = 1000
@@ -48,8 +53,33 @@ fn replace_token(coach: Coach, request: Request, name: Handle) -> Response {
   })
 }
 
+data Failure is Json { reason: Label }
+
+fn record_failure(
+  official: Official,
+  request: Request,
+  name: Handle,
+  failure: Failure,
+) -> Response {
+  database.write(request, official.caller, (state, tx) => {
+    transfers.take_out_of_service(edit state, name, failure.reason)
+    transfers.assign_spares(edit state, edit tx)
+    http.json_of(200, view(state, name, second_of(tx.now)))
+  })
+}
+
+// The machine becomes a spare, and its next check-in offers it to anyone who's waiting.
+fn record_repair(official: Official, request: Request, name: Handle) -> Response {
+  database.write(request, official.caller, (state, tx) => {
+    _ = state.workstations.update(name, workstation => { workstation.fault = none })
+    http.json_of(200, view(state, name, second_of(tx.now)))
+  })
+}
+
 data WorkstationView is Json {
   name: Text,
+  status: Status,
+  fault: Text?,
   setup: Setup?,
   last_check_in: Timestamp?,
   is_silent: Bool,
@@ -57,9 +87,12 @@ data WorkstationView is Json {
 
 data Listing is Json { workstations: List<WorkstationView> }
 
-fn view(name: Str, workstation: Workstation, now: Second) -> WorkstationView {
+fn view(state: State, name: Str, now: Second) -> WorkstationView {
+  workstation = error.found(state.workstations.get(name))
   WorkstationView {
     name,
+    status: room.status_of(state, name, now),
+    fault: workstation.fault,
     setup: workstation.last_contact?.setup,
     last_check_in: workstation.last_contact.map(contact => timestamp(contact.at)),
     is_silent: workstation.is_silent(now),
@@ -69,7 +102,6 @@ fn view(name: Str, workstation: Workstation, now: Second) -> WorkstationView {
 fn list(_: Official, request: Request) -> Listing {
   now = second_of(Clock.now())
   database.read(request, state => {
-    rows = state.workstations.all().to_list()
-    Listing { workstations: rows.map(((name, workstation)) => view(name, workstation, now)) }
+    Listing { workstations: state.workstations.all().keys().map(name => view(state, name, now)) }
   })
 }
