@@ -13,7 +13,7 @@ import ./state { State, database }
 import ./status { Instruction, Status }
 import ./transfers
 import ./views { ContestantView, contestant_view }
-import ./work { Receipt, Snapshot }
+import ./work { Receipt, Snapshot, Work }
 
 pub fn add_routes(edit router: http.Router<Text>) {
   router.with(
@@ -32,6 +32,7 @@ data Orders is Json {
   check_in_seconds: Int,
   snapshot: Receipt?,
   assignment: Text? = none,
+  restore: Work? = none,  // A spare loads this, and sends it back as its snapshot.
   starts_at: Timestamp? = none,
   contestant: ContestantView? = none,
 }
@@ -41,7 +42,9 @@ fn answer(machine: Machine, request: Request, report: Report) -> Response {
   caller = rules.caller(machine.caller).ignore_idempotency_key()
   database.write(request, caller, (state, tx) => {
     now = second_of(tx.now)
-    receipt = report.snapshot.map(snapshot => room.receive(edit state, tx.user_id, snapshot, now))
+    receipt = report.snapshot.map(
+      snapshot => room.receive(edit state, tx.user_id, report.setup, snapshot, now)
+    )
 
     // This comes after the snapshot, to save a failing machine's last work. It comes before the new
     // contact, since the lost time counts from when the machine was last known to be sound.
@@ -74,6 +77,10 @@ fn orders_for(state: State, workstation: Str, receipt: Receipt?, now: Second) ->
 
   if room.sitting_at(state, workstation) is some(sitting) {
     orders.assignment = sitting.seat.assignment?.id
+    if status is :restoring {
+      orders.restore = state.saved_work(state.current_id, sitting.contestant)
+    }
+
     orders.starts_at = sitting.contest.starts_at.map(at => timestamp(at))
     orders.contestant = contestant_view(sitting.contest, sitting.contestant, sitting.seat, now)
   }

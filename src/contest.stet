@@ -176,3 +176,8 @@ pub fn Contest.move_to_spare(edit self, contestant: Str, spare: Assignment) {
 
   @seats[contestant].assignment = spare
 }
+
+pub fn Contest.end_interruption(edit self, contestant: Str, now: Second) {
+  edit interruptions = @seats[contestant].interruptions
+  interruptions[interruptions.size - 1].restored_at = now
+}

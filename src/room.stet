@@ -2,10 +2,11 @@
 import error
 import ./clock { Second }
 import ./contest { Contest }
+import ./machine { Setup }
 import ./seat { Seat }
 import ./state { State }
 import ./status { Status }
-import ./work { Receipt, Snapshot }
+import ./work { Receipt, Snapshot, Work }
 
 // A workstation's part in the current contest.
 pub data Sitting { contest: Contest, contestant: Text, seat: Seat }
@@ -39,11 +40,44 @@ pub fn problems_for(state: State, workstation: Str, now: Second) -> Text {
   papers.problems
 }
 
-pub fn receive(edit state: State, workstation: Str, snapshot: Snapshot, now: Second) -> Receipt {
+// Saves a snapshot as new work, or takes it as a spare's evidence that it has restored the old.
+pub fn receive(
+  edit state: State,
+  workstation: Str,
+  setup: Setup,
+  snapshot: Snapshot,
+  now: Second,
+) -> Receipt {
+  // A snapshot that's reported as saved is stored exactly, and any other leaves all work as it was.
+  claim if result is :saved {
+    sitting_at(old state, workstation) is some(at)
+      and state.work.row((state.current_id, at.contestant)) == snapshot.work()
+  }
+
+  claim if result is not :saved { identical(state.work, old state.work) }
+
+  // Only the very work that was saved ends an interruption.
+  claim if result is :restored {
+    sitting_at(old state, workstation) is some(at)
+      and (state.work.row((state.current_id, at.contestant)) else Work {}) == snapshot.work()
+  }
+
+  claim if result is not :restored { identical(state.contests, old state.contests) }
+
   sitting = sitting_at(state, workstation) else return :wrong_assignment
   if sitting.seat.assignment?.id != snapshot.assignment { return :wrong_assignment }
 
   saved = state.saved_work(state.current_id, sitting.contestant)
+  if sitting.seat.open_interruption() is some(interruption) {
+    if snapshot.work() != saved { return :not_the_saved_work }
+    if setup != interruption.needs { return :wrong_setup }
+    _ = state.contests.update(
+      state.current_id,
+      contest => contest.end_interruption(sitting.contestant, now),
+    )
+    return :restored
+  }
+
   if snapshot.work() == saved { return :already_saved }
   if sitting.contest.status(sitting.seat, now) is not :working { return :not_open }
   if snapshot.revision <= saved.revision { return :outdated }

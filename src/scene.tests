@@ -133,3 +133,10 @@ pub fn report_failure(workstation: Str) -> Reply {
 }
 
 pub fn repair(workstation: Str) -> Reply { coach().post("/workstations/{workstation}/repair", "") }
+
+// Has a spare load the work that it's sent, and returns what became of its snapshot.
+pub fn restore(spare: TestClient) -> Text {
+  orders = check_in(spare)
+  revision = orders.int_at("restore.revision")
+  offer(spare, orders.text_at("assignment"), revision, orders.text_at("restore.content"))
+}

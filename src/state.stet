@@ -49,7 +49,7 @@ pub State is saved_state.Stored {
 
   fn rules(before: State, after: State, edit tx: Tx) {
     // A new table won't compile until it's listed here.
-    State { work, contests, papers: _, workstations: _, current_id: _ } = after
+    State { work, contests, papers: _, workstations, current_id: _ } = after
     now = second_of(tx.now)
 
     from_own_machine = work.all_changes(before.work, ((id, contestant), _, _) => {
@@ -69,6 +69,20 @@ pub State is saved_state.Stored {
 
     kept_work = tx.keeps_rule("saved work gives way only to a later revision", moves_forward)
     proved require kept_work
+
+    to_fit_spares = contests.all_changes(before.contests, (_, old_contest, new_contest) => {
+      was = old_contest else return true
+      contest = new_contest else return true
+      contest.seats.all((contestant, seat) => {
+        spare = seat.assignment else return true
+        interruption = seat.open_interruption() else return true
+        was.seats.get(contestant)?.assignment == spare
+          or (workstations.get(spare.workstation) is some(machine)
+            and machine.can_stand_in(interruption.needs, now))
+      })
+    })
+
+    tx.guard_rule("a contestant is moved only to a working spare that matches", to_fit_spares)
 
     by_judge = tx.role == judge_role or contests.all_changes(before.contests, (_, was, contest) => {
       was?.starts_at is none

@@ -2,7 +2,8 @@
 // weakened.
 import ./clock { Span }
 import ./contest { Pause }
-import ./seat { Assignment, Credit }
+import ./machine { Contact, Setup }
+import ./seat { Assignment, Credit, Interruption }
 
 // Zofia is at pc-1 from second 1000 to 1600, and has saved revision 2.
 fn running_state() -> State {
@@ -56,4 +57,34 @@ test "only a judge moves a finish" {
   expect allows(before, after, "judge:piotr", 1100, judge_role)
   expect not allows(before, after, "coach:anna", 1100, 2)
     and not allows(before, after, "pc-1", 1100)
+}
+
+const needed = Setup { image: "oi-2027", keyboard: "pl" }
+
+fn may_move_to(spare: Workstation) -> Bool {
+  var before = running_state()
+  before.workstations.insert("pc-2", spare)
+  var contest = before.contest(1), after = copy before
+  contest.interrupt("zofia", Interruption {
+    workstation: "pc-1",
+    reason: "Smoke",
+    needs: needed,
+    from: 1090,
+  })
+
+  contest.move_to_spare("zofia", Assignment { id: "b", workstation: "pc-2" })
+  after.contests.put(1, contest)
+  allows(before, after, "coach:anna", 1100, 2)
+}
+
+test "a contestant is moved only to a working spare that matches" {
+  fit = Workstation { token_hash: "", last_contact: Contact { at: 1070, setup: needed } }
+  other_setup = Setup { ..needed, keyboard: "us" }
+  expect may_move_to(fit)
+  expect not may_move_to(Workstation { ..fit, fault: "Smoke" })
+  expect not may_move_to(Workstation { ..fit, last_contact: Contact { at: 1069, setup: needed } })
+  expect not may_move_to(Workstation {
+    ..fit,
+    last_contact: Contact { at: 1070, setup: other_setup },
+  })
 }

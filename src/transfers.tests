@@ -1,7 +1,8 @@
 import server/scenarios { wait }
 import ./scene {
   add_machine, assignment_of, check_in, coach, offer, polish, refusal, repair, report_failure,
-  saved_work, seated_room, shown_for, sit, started_room, told, with_server,
+  restore, saved_work, snapshot_report, seated_room, shown_for, sit, started_room, told,
+  with_server,
 }
 
 with scenarios
@@ -68,5 +69,51 @@ test "nobody is seated at a failed workstation" {
     _ = seated_room()
     _ = report_failure("pc-3")
     expect refusal(sit("ola", "pc-3")) == "409 out_of_service"
+  })
+}
+
+test "an interruption lasts until the spare holds exactly the saved work" {
+  with_server(() => {
+    pcs = started_room()
+    _ = offer(pcs.zofia, assignment_of(pcs.zofia), 7, "int main")
+    _ = report_failure("pc-1")
+    assignment = assignment_of(pcs.spare)
+    expect offer(pcs.spare, assignment, 8, "left over") == "not_the_saved_work"
+    expect offer(pcs.spare, assignment, 7, "int mai") == "not_the_saved_work"
+    reconfigured = snapshot_report(assignment, 7, "int main").replace(`"pl"`, `"us"`)
+    expect pcs.spare.post("/check-in", reconfigured).text_at("snapshot") == "wrong_setup"
+    expect refusal(pcs.spare.get("/problems")) == "403 not_open"
+
+    wait(45s)
+    expect restore(pcs.spare) == "restored" and told(pcs.spare) == "open working"
+    expect shown_for("zofia", "interruptions.0.restored_at") == "2027-03-01T09:00:45Z"
+    expect offer(pcs.spare, assignment, 8, "int main()") == "saved"
+    expect saved_work("zofia") == "8 int main()"
+  })
+}
+
+test "a failing machine's last snapshot is the one that's restored" {
+  with_server(() => {
+    pcs = started_room()
+    report = snapshot_report(assignment_of(pcs.zofia), 1, "last words")
+    _ = pcs.zofia.post("/check-in", report.replace(`"setup"`, `"fault":"Overheating","setup"`))
+    expect check_in(pcs.spare).text_at("restore.content") == "last words"
+  })
+}
+
+test "a repaired machine can't bring back what it held before" {
+  with_server(() => {
+    pcs = started_room()
+    first = assignment_of(pcs.zofia)
+    _ = report_failure("pc-1")
+    expect restore(pcs.spare) == "restored"
+    _ = offer(pcs.spare, assignment_of(pcs.spare), 1, "newer")
+    _ = repair("pc-1")
+    _ = report_failure("pc-3")
+
+    expect shown_for("zofia", "workstation") == "pc-1"
+    expect restore(pcs.zofia) == "restored"
+    expect offer(pcs.zofia, first, 50, "older") == "wrong_assignment"
+    expect saved_work("zofia") == "1 newer" and shown_for("zofia", "interruptions.size") == "2"
   })
 }

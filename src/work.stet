@@ -14,4 +14,12 @@ pub data Snapshot is Json { assignment: Label, revision: Revision, content: Cont
 pub fn Snapshot.work(self) -> Work { Work { revision: @revision, content: @content } }
 
 // What became of a snapshot.
-pub type Receipt = saved | already_saved | outdated | not_open | wrong_assignment
+pub type Receipt =
+  | saved
+  | already_saved
+  | outdated
+  | not_open
+  | wrong_assignment
+  | restored
+  | not_the_saved_work
+  | wrong_setup
