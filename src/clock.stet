@@ -93,6 +93,19 @@ pub fn Timer.lockout(self, now: Second) -> Span? {
   if finish < now { Span { from: finish, to: now } } else { none }
 }
 
+// Returns how many seconds a credit for these spans would give back: those that they cover, that
+// aren't stopped already, and that came before the finish.
+pub fn Timer.refund(self, spans: [Span], now: Second) -> Int {
+  claim result
+    == running(@stops, @start, min(now, @finish()))
+      - running(@stops + spans, @start, min(now, @finish()))
+
+  if spans.is_empty() { return 0 }
+  until = min(now, @finish())
+  credited = Timer { ..self, stops: @stops + spans }
+  @run_before(until) - credited.run_before(until)
+}
+
 proof fn runs_through(stops: [Span], start: Int, from: Int, to: Int) {
   require start <= from <= to
   require from == to or every stop in stops { stop.to <= from or to <= stop.from }

@@ -54,10 +54,18 @@ pub fn Contest.seconds_left(self, seat: Seat, now: Second) -> Int {
   timer.seconds_left(now)
 }
 
+// Returns how many seconds the contestant would gain if every pending interruption were approved.
+pub fn Contest.pending_seconds(self, seat: Seat, now: Second) -> Int {
+  timer = @timer(seat, now) else return 0
+  timer.refund(seat.pending_spans(now), now)
+}
+
 pub fn Contest.status(self, seat: Seat, now: Second) -> Status {
-  if @seconds_left(seat, now) == 0 { return :finished }
+  is_out_of_time = @seconds_left(seat, now) == 0
+  if is_out_of_time and @pending_seconds(seat, now) == 0 { return :finished }
   if seat.assignment is none { return :needs_spare }
   if seat.open_interruption() is not none { return :restoring }
+  if is_out_of_time { return :awaiting_ruling }
   if @pause is not none { return :paused }
   if not (@starts_at is some(start) and start <= now) { return :before_start }
   :working
@@ -136,8 +144,13 @@ fn Contest.with_lockout(self, take seat: Seat, now: Second) -> Seat {
 }
 
 pub fn Contest.credit_contestant(edit self, contestant: Str, credit: Credit, now: Second) {
-  var seat = @with_lockout(error.found(@seats.get(contestant)), now)
+  if not @seats.has(contestant) { fail error.not_found() }
   @check_passed(credit.span, now)
+  @add_credit(contestant, credit, now)
+}
+
+fn Contest.add_credit(edit self, contestant: Str, credit: Credit, now: Second) {
+  var seat = @with_lockout(copy @seats[contestant], now)
   seat.credits.push(credit)
   @seats[contestant] = seat
 }
@@ -180,4 +193,30 @@ pub fn Contest.move_to_spare(edit self, contestant: Str, spare: Assignment) {
 pub fn Contest.end_interruption(edit self, contestant: Str, now: Second) {
   edit interruptions = @seats[contestant].interruptions
   interruptions[interruptions.size - 1].restored_at = now
+}
+
+fn Contest.pending_interruption(self, contestant: Str, index: Int) -> Interruption {
+  interruption = error.found(error.found(@seats.get(contestant)).interruptions.get(index))
+  _ = @check_under_way()
+  if interruption.ruling is not :pending {
+    fail error.conflict("A judge has ruled on it.", code: "already_ruled")
+  }
+
+  interruption
+}
+
+pub fn Contest.approve(edit self, contestant: Str, index: Int, judge: Str, now: Second) {
+  interruption = @pending_interruption(contestant, index)
+  to = interruption.restored_at
+    else fail error.conflict("The contestant's work hasn't been restored.", code: "not_restored")
+
+  span = Span { from: interruption.from, to }
+  @add_credit(contestant, Credit { span, judge, reason: interruption.reason }, now)
+  @seats[contestant].interruptions[index].ruling = :approved(judge)
+}
+
+// An open interruption can be rejected too, or one contestant who went home could hold up the room.
+pub fn Contest.reject(edit self, contestant: Str, index: Int, judge: Str) {
+  _ = @pending_interruption(contestant, index)
+  @seats[contestant].interruptions[index].ruling = :rejected(judge)
 }

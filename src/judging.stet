@@ -16,6 +16,7 @@ pub fn add_routes(edit router: http.Router<Text>) {
   router.write("POST /contests/:id/resume", resume)
   router.write("POST /contests/:id/credits", credit_room)
   router.write("POST /contests/:id/contestants/:contestant/credits", credit_contestant)
+  router.write("POST /contests/:id/contestants/:contestant/interruptions/:number/ruling", rule_on)
 }
 
 data Explained is Json { reason: Label }
@@ -68,6 +69,32 @@ fn credit_contestant(
     now = second_of(tx.now)
     var contest = state.contest(id)
     contest.credit_contestant(contestant, lost.approved_by(tx.user_id), now)
+    state.contests.put(id, contest)
+    http.json_of(200, contest_view(id, contest, now))
+  })
+}
+
+// A contestant's interruptions are numbered from 1.
+type Ordinal = Int where it >= 1
+type Decision = approve | reject
+data Verdict is Json { decision: Decision }
+
+fn rule_on(
+  by: Judge,
+  request: Request,
+  id: Int,
+  contestant: Handle,
+  number: Ordinal,
+  verdict: Verdict,
+) -> Response {
+  database.write(request, by.caller, (state, tx) => {
+    now = second_of(tx.now)
+    var contest = state.contest(id)
+    match verdict.decision {
+      :approve => contest.approve(contestant, number - 1, tx.user_id, now)
+      :reject => contest.reject(contestant, number - 1, tx.user_id)
+    }
+
     state.contests.put(id, contest)
     http.json_of(200, contest_view(id, contest, now))
   })

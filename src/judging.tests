@@ -1,7 +1,7 @@
 import server/scenarios { kill, start, wait }
 import ./scene {
-  assignment_of, credit, finish_of, judge, offer, pause_room, refusal, resume_room, seated_room,
-  started_room, told, with_server,
+  assignment_of, check_in, credit, decide, finish_of, interrupt_zofia, report_failure, restore,
+  shown_for, offer, pause_room, refusal, resume_room, seated_room, started_room, told, with_server,
 }
 
 with scenarios
@@ -76,5 +76,67 @@ test "there's no clock to stop until the start is set" {
     _ = seated_room()
     expect refusal(pause_room()) == "409 not_started"
     expect refusal(credit(none, "08:00:00", "08:01:00")) == "409 not_started"
+  })
+}
+
+test "an interruption moves the finish only once it's approved, and only once" {
+  with_server(() => {
+    pcs = started_room()
+    wait(60s)
+    interrupt_zofia(pcs, 45s)
+    expect finish_of("zofia") == "09:10:00" and shown_for("zofia", "pending_seconds") == "45"
+
+    expect decide("zofia", "approve").status() == 200
+    expect refusal(decide("zofia", each("approve", "reject"))) == "409 already_ruled"
+    expect finish_of("zofia") == "09:10:45" and shown_for("zofia", "pending_seconds") == "0"
+    expect finish_of("jan") == "09:10:00"
+    expect shown_for("zofia", "interruptions.0.ruling") == "approved"
+    expect decide("zofia", "approve", 2).status() == 404
+    expect decide("zofia", "approve", 0).status() == 404 and decide("ola", "reject").status() == 404
+  })
+}
+
+test "a pause during an interruption isn't owed twice" {
+  with_server(() => {
+    pcs = started_room()
+    _ = report_failure("pc-1")
+    wait(10s)
+    _ = pause_room()
+    wait(20s)
+    expect refusal(decide("zofia", "approve")) == "409 not_restored"
+    expect restore(pcs.spare) == "restored" and told(pcs.spare) == "wait paused"
+    wait(5s)
+    _ = resume_room()
+    expect shown_for("zofia", "pending_seconds") == "10"
+    _ = decide("zofia", "approve")
+    expect finish_of("zofia") == "09:10:35" and finish_of("jan") == "09:10:25"
+  })
+}
+
+test "a contestant who runs out of time waits for the ruling, and loses nothing by it" {
+  with_server(() => {
+    pcs = started_room()
+    wait(580s)
+    interrupt_zofia(pcs, 60s)
+    wait(60s)
+    expect told(pcs.spare) == "wait awaiting_ruling" and told(pcs.jan) == "lock finished"
+    expect shown_for("zofia", "pending_seconds") == "20"
+
+    _ = decide("zofia", "approve")
+    expect check_in(pcs.spare).int_at("contestant.seconds_left") == 20
+    wait(20s)
+    expect told(pcs.spare) == "lock finished"
+  })
+}
+
+test "a rejected interruption gives nothing, even while it's open" {
+  with_server(() => {
+    _ = started_room()
+    wait(590s)
+    _ = report_failure("pc-1")
+    wait(60s)
+    expect shown_for("zofia", "status") == "needs_spare"
+    expect decide("zofia", "reject").status() == 200
+    expect shown_for("zofia", "status") == "finished" and finish_of("zofia") == "09:10:00"
   })
 }

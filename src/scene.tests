@@ -1,6 +1,6 @@
 // Helpers for the tests that run the whole server on a simulated network, disk and clock.
 import json
-import server/scenarios { Reply, TestClient, as_user }
+import server/scenarios { Reply, TestClient, as_user, wait }
 import ./machine { Setup }
 import ./main
 import ./work { Revision, Snapshot }
@@ -139,4 +139,18 @@ pub fn restore(spare: TestClient) -> Text {
   orders = check_in(spare)
   revision = orders.int_at("restore.revision")
   offer(spare, orders.text_at("assignment"), revision, orders.text_at("restore.content"))
+}
+
+// Rules on a contestant's first interruption, unless another is named.
+pub fn decide(contestant: Str, decision: Str, number: Int = 1) -> Reply {
+  path = "/contests/1/contestants/{contestant}/interruptions/{number}/ruling"
+  judge().post(path, json.object().put("decision", decision).finish())
+}
+
+// Has Zofia's machine fail now, and her work come back on the spare after this long.
+pub fn interrupt_zofia(pcs: Room, lost: Duration) {
+  _ = check_in(pcs.zofia)
+  _ = report_failure("pc-1")
+  wait(lost)
+  expect restore(pcs.spare) == "restored"
 }

@@ -10,6 +10,9 @@ pub data Assignment { id: Text, workstation: Text }
 // Lost time that a judge has approved.
 pub data Credit { span: Span, judge: Text, reason: Label }
 
+// A decision names the judge who made it.
+pub type Ruling = pending | approved(Text) | rejected(Text)
+
 // It lasts from a failed machine's last check-in until the work is restored, however many spares
 // that takes.
 pub data Interruption {
@@ -18,6 +21,7 @@ pub data Interruption {
   needs: Setup,
   from: Second,
   restored_at: Second? = none,
+  ruling: Ruling = :pending,
 }
 
 pub data Seat {
@@ -39,4 +43,13 @@ pub fn Seat.shares_workstation(self, other: Seat) -> Bool {
 pub fn Seat.open_interruption(self) -> Interruption? {
   last = try @interruptions.last()
   if last.restored_at is none { copy last } else { none }
+}
+
+// Returns the lost time on which no judge has ruled.
+pub fn Seat.pending_spans(self, now: Second) -> List<Span> {
+  pending = @interruptions.filter(interruption => interruption.ruling is :pending)
+  pending.map(interruption => Span {
+    from: interruption.from,
+    to: interruption.restored_at else now,
+  })
 }

@@ -23,17 +23,21 @@ pub data ContestantView is Json {
   workstation: Text?,
   status: Status,
   seconds_left: Int,
+  pending_seconds: Int,
   finishes_at: Timestamp?,
   interruptions: List<InterruptionView>,
   credits: List<CreditView>,
 }
 
 pub data InterruptionView {
+  number: Int,
   workstation: Text,
   reason: Text,
   needs: Setup,
   from: Timestamp,
   restored_at: Timestamp?,
+  ruling: Text,
+  judge: Text?,
 }
 
 pub data CreditView { from: Timestamp, to: Timestamp, judge: Text, reason: Text }
@@ -59,19 +63,32 @@ pub fn contestant_view(contest: Contest, id: Str, seat: Seat, now: Second) -> Co
     workstation: seat.assignment?.workstation,
     status: contest.status(seat, now),
     seconds_left: contest.seconds_left(seat, now),
+    pending_seconds: contest.pending_seconds(seat, now),
     finishes_at: contest.timer(seat, now).map(timer => timestamp(timer.finish())),
-    interruptions: seat.interruptions.map(interruption_view),
+    interruptions: List.filled_by(
+      seat.interruptions.size,
+      index => interruption_view(index + 1, seat.interruptions[index]),
+    ),
     credits: seat.credits.map(credit_view),
   }
 }
 
-fn interruption_view(interruption: Interruption) -> InterruptionView {
+fn interruption_view(number: Int, interruption: Interruption) -> InterruptionView {
+  (ruling, judge) = match interruption.ruling {
+    :pending => ("pending", none)
+    :approved(by) => ("approved", some(copy by))
+    :rejected(by) => ("rejected", some(copy by))
+  }
+
   InterruptionView {
+    number,
     workstation: interruption.workstation,
     reason: interruption.reason,
     needs: interruption.needs,
     from: timestamp(interruption.from),
     restored_at: interruption.restored_at.map(at => timestamp(at)),
+    ruling,
+    judge,
   }
 }
 
