@@ -30,6 +30,7 @@ data Orders is Json {
   status: Status,
   now: Timestamp,
   check_in_seconds: Int,
+  has_solutions: Bool,
   snapshot: Receipt?,
   assignment: Text? = none,
   restore: Work? = none,  // A spare loads this, and sends it back as its snapshot.
@@ -72,6 +73,7 @@ fn orders_for(state: State, workstation: Str, receipt: Receipt?, now: Second) ->
     status,
     now: timestamp(now),
     check_in_seconds,
+    has_solutions: state.contests.get(state.current_id)?.released_at is not none,
     snapshot: receipt,
   }
 

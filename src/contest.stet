@@ -16,7 +16,10 @@ pub type Contest {
   pub readonly starts_at: Second? = none,
   pub readonly pause: Pause? = none,  // the one in progress
   pub readonly room_credits: List<Credit> = [],
+  pub readonly released_at: Second? = none,  // Nothing changes after this.
 }
+  claim @released_at is none or (@starts_at is not none and @pause is none)
+
   // No two contestants share a workstation.
   // allow(slow-guard): It's tested only as the store opens, and a room has at most 1,000 machines.
   claim every one, first in @seats {
@@ -61,6 +64,7 @@ pub fn Contest.pending_seconds(self, seat: Seat, now: Second) -> Int {
 }
 
 pub fn Contest.status(self, seat: Seat, now: Second) -> Status {
+  if @released_at is not none { return :finished }  // even if the server's clock is set back
   is_out_of_time = @seconds_left(seat, now) == 0
   if is_out_of_time and @pending_seconds(seat, now) == 0 { return :finished }
   if seat.assignment is none { return :needs_spare }
@@ -109,6 +113,10 @@ pub fn Contest.start(edit self, at: Second) {
 
 // Fails unless the contest's clocks can be changed, and returns its start.
 fn Contest.check_under_way(self) -> Second {
+  if @released_at is not none {
+    fail error.conflict("The solutions are out.", code: "released")
+  }
+
   @starts_at else fail error.conflict("The contest hasn't started.", code: "not_started")
 }
 
@@ -219,4 +227,17 @@ pub fn Contest.approve(edit self, contestant: Str, index: Int, judge: Str, now: 
 pub fn Contest.reject(edit self, contestant: Str, index: Int, judge: Str) {
   _ = @pending_interruption(contestant, index)
   @seats[contestant].interruptions[index].ruling = :rejected(judge)
+}
+
+pub fn Contest.release(edit self, now: Second) {
+  _ = @check_under_way()
+  if @pause is not none { fail error.conflict("The room is paused.", code: "paused") }
+  if @seats.any((_, seat) => @status(seat, now) is not :finished) {
+    fail error.conflict(
+      "Someone has time left, or is waiting for a ruling.",
+      code: "time_remaining",
+    )
+  }
+
+  @released_at = now
 }

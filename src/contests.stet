@@ -1,10 +1,11 @@
 // The routes with which coaches set up and run a contest.
 import error
 import json { Json }
+import time { Timestamp }
 import server/http { Created, Request, Response }
 import server/verbs { Verbs }
 import ./access { Coach, Official }
-import ./clock { Length, second_of }
+import ./clock { Length, second_of, timestamp }
 import ./contest { Contest }
 import ./names { Handle, Label }
 import ./papers { Document, Papers }
@@ -19,6 +20,7 @@ pub fn add_routes(edit router: http.Router<Text>) {
     group.write("PUT /contests/:id", revise)
   })
 
+  router.read("GET /contests", list)
   router.read("GET /contests/:id", show)
   router.write("PUT /contests/:id/contestants/:contestant", seat_contestant)
   router.write("DELETE /contests/:id/contestants/:contestant", unseat_contestant)
@@ -35,7 +37,7 @@ data Plan is Json {
 
 fn create(coach: Coach, request: Request, plan: Plan) -> Response {
   database.write(request, coach.caller, (state, tx) => {
-    if state.contests.has(state.current_id) {
+    if state.live_contest() is not none {
       fail error.conflict("The last contest's solutions aren't released.", code: "room_in_use")
     }
 
@@ -54,6 +56,23 @@ fn revise(coach: Coach, request: Request, id: Int, plan: Plan) -> Response {
     state.contests.put(id, contest)
     state.papers.put(id, Papers(plan.problems, plan.solutions))
     http.json_of(200, contest_view(id, contest, second_of(tx.now)))
+  })
+}
+
+data Summary { id: Int, title: Text, released_at: Timestamp? }
+data Listing is Json { contests: List<Summary> }
+
+fn list(_: Official, request: Request) -> Listing {
+  database.read(request, state => {
+    contests = state.contests.all().to_list().map(((id, contest)) => {
+      Summary {
+        id,
+        title: contest.title,
+        released_at: contest.released_at.map(at => timestamp(at)),
+      }
+    })
+
+    Listing { contests }
   })
 }
 

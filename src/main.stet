@@ -11,6 +11,7 @@ import ./access
 import ./check_in
 import ./contests
 import ./judging
+import ./release
 import ./state { database }
 import ./workstations
 
@@ -19,6 +20,7 @@ fn add_routes(edit router: http.Router<Text>) {
   check_in.add_routes(edit router)
   contests.add_routes(edit router)
   judging.add_routes(edit router)
+  release.add_routes(edit router)
 }
 
 pub fn main() {

@@ -1,6 +1,8 @@
 // A contest's problems and solutions. The solutions are private, so that this module alone
 // decides when they may be read.
+import error
 import server/store
+import ./contest { Contest }
 
 pub type Document = Text where 1 <= it.size <= 8 << 20
 
@@ -9,4 +11,12 @@ pub Papers is store.Row
 
 pub fn Papers.new(problems: Document, solutions: Document) -> Papers {
   Papers { problems, solutions }
+}
+
+pub fn Papers.solutions_after(self, contest: Contest) -> Text {
+  if contest.released_at is none {
+    fail error.forbidden("The solutions haven't been released.", code: "not_released")
+  }
+
+  @solutions
 }

@@ -63,12 +63,14 @@ pub fn receive(
   }
 
   claim if result is not :restored { identical(state.contests, old state.contests) }
+  claim state.keeps_contests_of(old state)
 
   sitting = sitting_at(state, workstation) else return :wrong_assignment
   if sitting.seat.assignment?.id != snapshot.assignment { return :wrong_assignment }
 
   saved = state.saved_work(state.current_id, sitting.contestant)
-  if sitting.seat.open_interruption() is some(interruption) {
+  status = sitting.contest.status(sitting.seat, now)
+  if status is :restoring and sitting.seat.open_interruption() is some(interruption) {
     if snapshot.work() != saved { return :not_the_saved_work }
     if setup != interruption.needs { return :wrong_setup }
     _ = state.contests.update(
@@ -79,7 +81,7 @@ pub fn receive(
   }
 
   if snapshot.work() == saved { return :already_saved }
-  if sitting.contest.status(sitting.seat, now) is not :working { return :not_open }
+  if status is not :working { return :not_open }
   if snapshot.revision <= saved.revision { return :outdated }
 
   state.work.put((state.current_id, sitting.contestant), snapshot.work())

@@ -154,3 +154,5 @@ pub fn interrupt_zofia(pcs: Room, lost: Duration) {
   wait(lost)
   expect restore(pcs.spare) == "restored"
 }
+
+pub fn release_contest() -> Reply { coach().post("/contests/1/release", "") }

@@ -26,6 +26,23 @@ pub const database = saved_state.Database<State>.new()
 
 pub fn State.contest(self, id: Int) -> Contest { error.found(@contests.get(id)) }
 
+// Returns the current contest, unless its solutions have been released.
+pub fn State.live_contest(self) -> Contest? {
+  contest = try @contests.get(@current_id)
+  if contest.released_at is none { contest } else { none }
+}
+
+// Whether the current contest, which was live and still is, is the only one that may have changed.
+pub spec fn State.keeps_contests_of(self, earlier: State) -> Bool {
+  @current_id == earlier.current_id
+    and (identical(@contests, earlier.contests)
+      or (@contests.differs_only_at(earlier.contests, @current_id)
+        and earlier.contests.row(@current_id) is some(was)
+        and was.released_at is none
+        and @contests.row(@current_id) is some(contest)
+        and contest.released_at is none))
+}
+
 pub fn State.saved_work(self, id: Int, contestant: Str) -> Work {
   @work.get((id, contestant)) else Work {}
 }
@@ -49,7 +66,7 @@ pub State is saved_state.Stored {
 
   fn rules(before: State, after: State, edit tx: Tx) {
     // A new table won't compile until it's listed here.
-    State { work, contests, papers: _, workstations, current_id: _ } = after
+    State { work, contests, papers: _, workstations, current_id } = after
     now = second_of(tx.now)
 
     from_own_machine = work.all_changes(before.work, ((id, contestant), _, _) => {
@@ -69,6 +86,29 @@ pub State is saved_state.Stored {
 
     kept_work = tx.keeps_rule("saved work gives way only to a later revision", moves_forward)
     proved require kept_work
+
+    all_finished = contests.all_changes(before.contests, (_, _, new_contest) => {
+      contest = new_contest else return true
+      contest.released_at is none or contest.seats.all((_, seat) => {
+        contest.seconds_left(seat, now) == 0 and contest.pending_seconds(seat, now) == 0
+      })
+    })
+
+    kept_release =
+      tx.keeps_rule("a release waits until nobody has or may be owed time", all_finished)
+    proved require kept_release
+
+    is_final = contests.all_old_rows(before.contests, contest => contest.released_at is none)
+    kept_final = tx.keeps_rule("a released contest never changes", is_final)
+    proved require kept_final
+
+    one_at_a_time = contests.all_changes(
+      before.contests,
+      (id, was, _) => was is not none or id == current_id,
+    ) and (current_id == before.current_id or before.live_contest() is none)
+
+    kept_turns = tx.keeps_rule("a contest begins only after the last one's release", one_at_a_time)
+    proved require kept_turns
 
     to_fit_spares = contests.all_changes(before.contests, (_, old_contest, new_contest) => {
       was = old_contest else return true

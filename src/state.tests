@@ -88,3 +88,35 @@ test "a contestant is moved only to a working spare that matches" {
     last_contact: Contact { at: 1070, setup: other_setup },
   })
 }
+
+fn released_state() -> State {
+  var state = running_state()
+  _ = state.contests.update(1, contest => contest.release(1600))
+  state
+}
+
+test "a release waits until nobody has or may be owed time" {
+  expect allows(running_state(), released_state(), "coach:anna", 1600, 2)
+  expect not allows(running_state(), released_state(), "coach:anna", 1599, 2)
+
+  var owed = released_state()
+  failure = Interruption { workstation: "pc-1", reason: "Smoke", needs: needed, from: 1599 }
+  _ = owed.contests.update(1, contest => contest.interrupt("zofia", failure))
+  expect not allows(running_state(), owed, "coach:anna", 1600, 2)
+}
+
+test "a released contest never changes" {
+  expect not allows(released_state(), running_state(), "judge:piotr", 1600, judge_role)
+}
+
+fn may_add_contest(before: State, current_id: Int) -> Bool {
+  var after = copy before
+  after.current_id = current_id
+  after.contests.insert(2, Contest("Day 2", 600))
+  allows(before, after, "coach:anna", 1600, 2)
+}
+
+test "a contest begins only after the last one's release" {
+  expect may_add_contest(released_state(), 2)
+  expect not may_add_contest(running_state(), 2) and not may_add_contest(released_state(), 1)
+}

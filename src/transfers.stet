@@ -10,12 +10,14 @@ import ./state { State }
 
 // A second report of the same failure changes nothing. Call `assign_spares` next.
 pub fn take_out_of_service(edit state: State, name: Str, reason: Label) {
+  claim identical(state.work, old state.work) and state.keeps_contests_of(old state)
+
   var workstation = error.found(state.workstations.get(name))
   if workstation.fault is not none { return }
   workstation.fault = reason
   state.workstations.put(name, workstation)
 
-  var contest = state.contests.get(state.current_id) else return
+  var contest = state.live_contest() else return
   contestant = contest.contestant_at(name) else return
   contact = workstation.last_contact else panic("a seated workstation has checked in")
   contest.interrupt(contestant, Interruption {
@@ -45,8 +47,10 @@ fn pick_spare(state: State, contest: Contest, needs: Setup, now: Second) -> Text
 
 // Gives a spare to each contestant for whom there is one, starting with the longest wait.
 pub fn assign_spares(edit state: State, edit tx: Tx) {
+  claim identical(state.work, old state.work) and state.keeps_contests_of(old state)
+
   now = second_of(tx.now)
-  var contest = state.contests.get(state.current_id) else return
+  var contest = state.live_contest() else return
   var has_moved = false
   for (contestant, needs) in contest.queue_for_spares(now) {
     workstation = pick_spare(state, contest, needs, now) else continue

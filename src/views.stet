@@ -13,6 +13,7 @@ pub data ContestView is Json {
   duration_seconds: Int,
   starts_at: Timestamp?,
   paused_since: Timestamp?,
+  released_at: Timestamp?,
   room_credits: List<CreditView>,
   contestants: List<ContestantView>,
 }
@@ -51,20 +52,22 @@ pub fn contest_view(id: Int, contest: Contest, now: Second) -> ContestView {
     duration_seconds: contest.length,
     starts_at: contest.starts_at.map(at => timestamp(at)),
     paused_since: contest.pause.map(pause => timestamp(pause.since)),
+    released_at: contest.released_at.map(at => timestamp(at)),
     room_credits: contest.room_credits.map(credit_view),
     contestants: contestants.sorted_by(contestant => contestant.id),
   }
 }
 
 pub fn contestant_view(contest: Contest, id: Str, seat: Seat, now: Second) -> ContestantView {
+  as_of = contest.released_at else now
   ContestantView {
     id,
     name: seat.name,
     workstation: seat.assignment?.workstation,
-    status: contest.status(seat, now),
-    seconds_left: contest.seconds_left(seat, now),
-    pending_seconds: contest.pending_seconds(seat, now),
-    finishes_at: contest.timer(seat, now).map(timer => timestamp(timer.finish())),
+    status: contest.status(seat, as_of),
+    seconds_left: contest.seconds_left(seat, as_of),
+    pending_seconds: contest.pending_seconds(seat, as_of),
+    finishes_at: contest.timer(seat, as_of).map(timer => timestamp(timer.finish())),
     interruptions: List.filled_by(
       seat.interruptions.size,
       index => interruption_view(index + 1, seat.interruptions[index]),

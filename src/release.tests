@@ -1,0 +1,84 @@
+import server/scenarios { move_clock, wait }
+import ./scene {
+  add_contest, check_in, coach, credit, decide, interrupt_zofia, pause_room, refusal,
+  release_contest, report_failure, restore, resume_room, seated_room, solutions, started_room, told,
+  with_server,
+}
+
+with scenarios
+
+fn expect_withheld(pcs: scene.Room, code: Str) {
+  expect refusal(release_contest()) == "409 {code}"
+  for client in [pcs.zofia, pcs.jan, pcs.spare, coach()] {
+    expect refusal(client.get("/solutions")) == "403 not_released"
+  }
+}
+
+test "nobody gets the solutions until the last contestant's last second has gone" {
+  with_server(() => {
+    pcs = seated_room()
+    expect_withheld(pcs, "not_started")
+    _ = scene.begin(0)
+    interrupt_zofia(pcs, 30s)
+    wait(570s)
+    expect told(pcs.jan) == "lock finished" and told(pcs.spare) == "wait awaiting_ruling"
+    expect_withheld(pcs, "time_remaining")
+
+    _ = decide("zofia", "approve")
+    wait(29s)
+    expect_withheld(pcs, "time_remaining")
+    wait(1s)
+    expect check_in(pcs.spare).json_at("has_solutions") == "false"
+    expect release_contest().text_at("released_at") == "2027-03-01T09:10:30Z"
+    expect check_in(pcs.jan).json_at("has_solutions") == "true"
+    expect pcs.jan.get("/solutions").text_at("solutions") == solutions
+  })
+}
+
+test "a machine that died unnoticed holds up the release" {
+  with_server(() => {
+    pcs = started_room()
+    wait(599s)
+    _ = check_in(pcs.zofia)
+    wait(1s)
+    _ = check_in(pcs.jan)
+    expect_withheld(pcs, "not_locked")
+    _ = report_failure("pc-1")
+    expect_withheld(pcs, "time_remaining")
+    _ = decide("zofia", "reject")
+    _ = pause_room()
+    expect_withheld(pcs, "paused")
+    _ = resume_room()
+    expect release_contest().status() == 200
+  })
+}
+
+fn released_room() -> scene.Room {
+  pcs = started_room()
+  wait(600s)
+  for pc in [pcs.zofia, pcs.jan] { _ = check_in(pc) }
+  expect release_contest().status() == 200
+  pcs
+}
+
+test "nobody gets time back after the release, even if the clock is set back" {
+  with_server(() => {
+    pcs = released_room()
+    move_clock(-5m)
+    expect told(pcs.zofia) == "lock finished"
+    expect check_in(pcs.zofia).int_at("contestant.seconds_left") == 0
+    expect refusal(credit(each(none, some("jan")), "09:01:00", "09:02:00")) == "409 released"
+    expect refusal(pause_room()) == "409 released" and refusal(release_contest()) == "409 released"
+    expect report_failure("pc-1").status() == 200 and told(pcs.spare) == "wait spare"
+  })
+}
+
+test "the next contest frees the machines, and withdraws the old solutions" {
+  with_server(() => {
+    pcs = released_room()
+    expect add_contest().int_at("id") == 2
+    expect told(pcs.zofia) == "wait spare"
+    expect refusal(pcs.zofia.get("/solutions")) == "403 not_released"
+    expect coach().get("/contests").text_at("contests.0.released_at") == "2027-03-01T09:10:00Z"
+  })
+}
