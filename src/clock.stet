@@ -106,6 +106,53 @@ pub fn Timer.refund(self, spans: [Span], now: Second) -> Int {
   @run_before(until) - credited.run_before(until)
 }
 
+// A credit, with its lockout, adds exactly its refund to the time left, however late it comes.
+pub proof fn refund_is_given_back(was: Timer, timer: Timer, span: Span, now: Second) {
+  require timer.start == was.start and timer.length == was.length
+  require every second in was.start..now {
+    is_stopped(timer.stops, second)
+      == (is_stopped(was.stops + [span], second) or was.finish() <= second)
+  }
+
+  claim timer.seconds_left(now) == was.seconds_left(now) + was.refund([span], now)
+
+  until = min(now, was.finish())
+  stopped_from(timer.stops, was.stops + [span], was.start, until, now)
+  more_stops_run_less(was.stops, was.stops + [span], was.start, until)
+  never_runs_back(was.stops, was.start, until, now)
+  never_runs_back(was.stops, was.start, until, was.finish())
+}
+
+proof fn stopped_from(stops: [Span], others: [Span], start: Int, from: Int, to: Int) {
+  require every second in start..to {
+    is_stopped(stops, second) == (is_stopped(others, second) or from <= second)
+  }
+
+  claim running(stops, start, to) == running(others, start, min(from, to))
+  decreases max(to - start, 0)
+
+  if start < to { stopped_from(stops, others, start, from, to - 1) }
+}
+
+proof fn more_stops_run_less(stops: [Span], more: [Span], start: Int, to: Int) {
+  require every second in start..to {
+    if is_stopped(stops, second) { is_stopped(more, second) }
+  }
+
+  claim running(more, start, to) <= running(stops, start, to)
+  decreases max(to - start, 0)
+
+  if start < to { more_stops_run_less(stops, more, start, to - 1) }
+}
+
+proof fn never_runs_back(stops: [Span], start: Int, earlier: Int, later: Int) {
+  require earlier <= later
+  claim running(stops, start, earlier) <= running(stops, start, later)
+  decreases later - earlier
+
+  if earlier < later { never_runs_back(stops, start, earlier, later - 1) }
+}
+
 proof fn runs_through(stops: [Span], start: Int, from: Int, to: Int) {
   require start <= from <= to
   require from == to or every stop in stops { stop.to <= from or to <= stop.from }

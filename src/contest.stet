@@ -1,7 +1,7 @@
 // A contest and its contestants. Nothing here reads the clock or the store.
 import error
 import server/store
-import ./clock { Length, Second, Span, Timer }
+import ./clock { Length, Second, Span, Timer, is_stopped, refund_is_given_back }
 import ./machine { Setup }
 import ./names { Label }
 import ./seat { Assignment, Credit, Interruption, Seat }
@@ -43,8 +43,23 @@ pub fn Contest.contestant_at(self, workstation: Str) -> Text? {
   none
 }
 
+spec fn covers(credits: [Credit], second: Int) -> Bool {
+  any credit in credits { credit.span.from <= second < credit.span.to }
+}
+
 // Returns a contestant's clock as it stands now, or none until the start is set.
 pub fn Contest.timer(self, seat: Seat, now: Second) -> Timer? {
+  claim result?.start == @starts_at
+  claim if result is some(timer) {
+    timer.length == @length and every second: Int {
+      is_stopped(timer.stops, second)
+        == (covers(@room_credits, second)
+          or covers(seat.credits, second)
+          or is_stopped(seat.lockouts, second)
+          or (@pause is some(pause) and pause.since <= second < now))
+    }
+  }
+
   start = try @starts_at
   var stops = @room_credits.map(credit => credit.span) + seat.credits.map(credit => credit.span)
   stops.extend(seat.lockouts)
@@ -64,6 +79,16 @@ pub fn Contest.pending_seconds(self, seat: Seat, now: Second) -> Int {
 }
 
 pub fn Contest.status(self, seat: Seat, now: Second) -> Status {
+  // A contestant may work exactly when their clock is running and their work is on their machine.
+  claim (result is :working)
+    == (@starts_at is some(start)
+      and start <= now
+      and @released_at is none
+      and @pause is none
+      and @seconds_left(seat, now) > 0
+      and seat.assignment is not none
+      and seat.open_interruption() is none)
+
   if @released_at is not none { return :finished }  // even if the server's clock is set back
   is_out_of_time = @seconds_left(seat, now) == 0
   if is_out_of_time and @pending_seconds(seat, now) == 0 { return :finished }
@@ -144,6 +169,11 @@ fn Contest.check_passed(self, span: Span, now: Second) {
 
 // Returns the seat with its clock stopped since its finish, if that has passed.
 fn Contest.with_lockout(self, take seat: Seat, now: Second) -> Seat {
+  claim result.assignment == old seat.assignment and result.credits == old seat.credits
+  claim if @timer(old seat, now) is some(timer) {
+    adds_lockout(old seat, result, timer.finish(), now)
+  }
+
   if @timer(seat, now) is some(timer) and timer.lockout(now) is some(lockout) {
     seat.lockouts.push(lockout)
   }
@@ -152,24 +182,110 @@ fn Contest.with_lockout(self, take seat: Seat, now: Second) -> Seat {
 }
 
 pub fn Contest.credit_contestant(edit self, contestant: Str, credit: Credit, now: Second) {
+  claim if succeeds {
+    (old self).timer((old @seats)[contestant], now) is some(was)
+      and @seconds_left(@seats[contestant], now)
+        == was.seconds_left(now) + was.refund([credit.span], now)
+  }
+
   if not @seats.has(contestant) { fail error.not_found() }
   @check_passed(credit.span, now)
   @add_credit(contestant, credit, now)
 }
 
 fn Contest.add_credit(edit self, contestant: Str, credit: Credit, now: Second) {
+  claim if (old self).timer((old @seats)[contestant], now) is some(was) {
+    @seconds_left(@seats[contestant], now) == was.seconds_left(now) + was.refund([credit.span], now)
+  }
+
+  spec earlier = self
   var seat = @with_lockout(copy @seats[contestant], now)
   seat.credits.push(credit)
   @seats[contestant] = seat
+  proof credit_is_given_back(
+    earlier,
+    earlier.seats[contestant],
+    self,
+    @seats[contestant],
+    credit,
+    now,
+  )
 }
 
 pub fn Contest.credit_room(edit self, credit: Credit, now: Second) {
-  @check_passed(credit.span, now)
-  for contestant in @seats.keys() {
-    @seats[contestant] = @with_lockout(copy @seats[contestant], now)
+  claim if succeeds {
+    every contestant, seat in old @seats {
+      (old self).timer(seat, now) is some(was)
+        and @seconds_left(@seats[contestant], now)
+          == was.seconds_left(now) + was.refund([credit.span], now)
+    }
   }
 
+  @check_passed(credit.span, now)
+  spec earlier = self
+  @seats = @seats_with_lockouts(now)
   @room_credits.push(credit)
+  prove every contestant, seat in earlier.seats {
+    earlier.timer(seat, now) is some(was)
+      and @seconds_left(@seats[contestant], now)
+        == was.seconds_left(now) + was.refund([credit.span], now)
+  } by {
+    credit_is_given_back(earlier, seat, self, @seats[contestant], credit, now)
+  }
+}
+
+fn Contest.seats_with_lockouts(self, now: Second) -> Map<Text, Seat> {
+  claim every contestant, _ in result { @seats.has(contestant) }
+  claim every contestant, seat in @seats {
+    result.get(contestant) is some(locked)
+      and locked.assignment == seat.assignment
+      and locked.credits == seat.credits
+  }
+
+  claim every contestant, seat in @seats {
+    if @timer(seat, now) is some(timer) {
+      adds_lockout(seat, result[contestant], timer.finish(), now)
+    }
+  }
+
+  var seats = Map<Text, Seat>()
+  for contestant, seat in @seats { seats[contestant] = @with_lockout(seat, now) }
+  seats
+}
+
+spec fn adds_lockout(old_seat: Seat, seat: Seat, finish: Int, now: Int) -> Bool {
+  every second: Int {
+    is_stopped(seat.lockouts, second)
+      == (is_stopped(old_seat.lockouts, second) or finish <= second < now)
+  }
+}
+
+// It makes no difference whether the credit went to the room or to the contestant.
+proof fn credit_is_given_back(
+  earlier: Contest,
+  old_seat: Seat,
+  later: Contest,
+  seat: Seat,
+  credit: Credit,
+  now: Second,
+) {
+  require later.starts_at == earlier.starts_at
+    and later.length == earlier.length
+    and later.pause == earlier.pause
+  require (later.room_credits == earlier.room_credits + [credit]
+      and seat.credits == old_seat.credits)
+    or (later.room_credits == earlier.room_credits and seat.credits == old_seat.credits + [credit])
+  require if earlier.timer(old_seat, now) is some(was) {
+    adds_lockout(old_seat, seat, was.finish(), now)
+  }
+
+  claim if earlier.timer(old_seat, now) is some(was) {
+    later.seconds_left(seat, now) == was.seconds_left(now) + was.refund([credit.span], now)
+  }
+
+  if earlier.timer(old_seat, now) is some(was) and later.timer(seat, now) is some(timer) {
+    refund_is_given_back(was, timer, credit.span, now)
+  }
 }
 
 // Takes away a contestant's workstation. If that was a spare on which their work hadn't been
@@ -214,6 +330,15 @@ fn Contest.pending_interruption(self, contestant: Str, index: Int) -> Interrupti
 }
 
 pub fn Contest.approve(edit self, contestant: Str, index: Int, judge: Str, now: Second) {
+  claim if succeeds {
+    (old @seats).get(contestant) is some(seat)
+      and seat.interruptions.get(index) is some(lost)
+      and lost.restored_at is some(end)
+      and (old self).timer(seat, now) is some(was)
+      and @seconds_left(@seats[contestant], now)
+        == was.seconds_left(now) + was.refund([Span { from: lost.from, to: end }], now)
+  }
+
   interruption = @pending_interruption(contestant, index)
   to = interruption.restored_at
     else fail error.conflict("The contestant's work hasn't been restored.", code: "not_restored")

@@ -1,5 +1,5 @@
 // One contestant's place in a contest.
-import ./clock { Second, Span }
+import ./clock { Second, Span, is_stopped }
 import ./machine { Setup }
 import ./names { Label }
 
@@ -47,6 +47,12 @@ pub fn Seat.open_interruption(self) -> Interruption? {
 
 // Returns the lost time on which no judge has ruled.
 pub fn Seat.pending_spans(self, now: Second) -> List<Span> {
+  claim every second: Int {
+    is_stopped(result, second) == any lost in @interruptions {
+      lost.ruling is :pending and lost.from <= second < (lost.restored_at else now)
+    }
+  }
+
   pending = @interruptions.filter(interruption => interruption.ruling is :pending)
   pending.map(interruption => Span {
     from: interruption.from,
