@@ -1,0 +1,180 @@
+// What judges do to a contest's clocks: pauses, credits and rulings on interruptions.
+part of contest
+
+pub fn Contest.pause_room(edit self, pause: Pause) {
+  _ = @check_under_way()
+  if @pause is not none {
+    fail error.conflict("The room is paused.", code: "already_paused")
+  }
+
+  @pause = pause
+}
+
+pub fn Contest.resume_room(edit self, now: Second) {
+  pause = @pause.take() else fail error.conflict("The room isn't paused.", code: "not_paused")
+  span = Span { from: pause.since, to: now }
+  @room_credits.push(Credit { span, judge: pause.judge, reason: pause.reason })
+}
+
+fn Contest.check_passed(self, span: Span, now: Second) {
+  start = @check_under_way()
+  if not (start <= span.from < span.to <= now) {
+    fail error.bad_request("Lost time has to lie between the start and now.", code: "bad_span")
+  }
+}
+
+pub fn Contest.credit_contestant(edit self, contestant: Str, credit: Credit, now: Second) {
+  claim if succeeds {
+    (old self).timer((old @seats)[contestant], now) is some(was)
+      and @seconds_left(@seats[contestant], now)
+        == was.seconds_left(now) + was.refund([credit.span], now)
+  }
+
+  if not @seats.has(contestant) { fail error.not_found() }
+  @check_passed(credit.span, now)
+  @add_credit(contestant, credit, now)
+}
+
+pub fn Contest.credit_room(edit self, credit: Credit, now: Second) {
+  claim if succeeds {
+    every contestant, seat in old @seats {
+      (old self).timer(seat, now) is some(was)
+        and @seconds_left(@seats[contestant], now)
+          == was.seconds_left(now) + was.refund([credit.span], now)
+    }
+  }
+
+  @check_passed(credit.span, now)
+  spec earlier = self
+  @seats = @seats_with_lockouts(now)
+  @room_credits.push(credit)
+  prove every contestant, seat in earlier.seats {
+    earlier.timer(seat, now) is some(was)
+      and @seconds_left(@seats[contestant], now)
+        == was.seconds_left(now) + was.refund([credit.span], now)
+  } by {
+    credit_is_given_back(earlier, seat, self, @seats[contestant], credit, now)
+  }
+}
+
+fn Contest.pending_interruption(self, contestant: Str, index: Int) -> Interruption {
+  interruption = error.found(error.found(@seats.get(contestant)).interruptions.get(index))
+  _ = @check_under_way()
+  if interruption.ruling is not :pending {
+    fail error.conflict("A judge has ruled on it.", code: "already_ruled")
+  }
+
+  interruption
+}
+
+pub fn Contest.approve(edit self, contestant: Str, index: Int, judge: Str, now: Second) {
+  claim if succeeds {
+    (old @seats).get(contestant) is some(seat)
+      and seat.interruptions.get(index) is some(lost)
+      and lost.restored_at is some(end)
+      and (old self).timer(seat, now) is some(was)
+      and @seconds_left(@seats[contestant], now)
+        == was.seconds_left(now) + was.refund([Span { from: lost.from, to: end }], now)
+  }
+
+  interruption = @pending_interruption(contestant, index)
+  to = interruption.restored_at
+    else fail error.conflict("The contestant's work hasn't been restored.", code: "not_restored")
+
+  span = Span { from: interruption.from, to }
+  @add_credit(contestant, Credit { span, judge, reason: interruption.reason }, now)
+  @seats[contestant].interruptions[index].ruling = :approved(judge)
+}
+
+// An open interruption can be rejected too, or one contestant who went home could hold up the room.
+pub fn Contest.reject(edit self, contestant: Str, index: Int, judge: Str) {
+  _ = @pending_interruption(contestant, index)
+  @seats[contestant].interruptions[index].ruling = :rejected(judge)
+}
+
+fn Contest.add_credit(edit self, contestant: Str, credit: Credit, now: Second) {
+  claim if (old self).timer((old @seats)[contestant], now) is some(was) {
+    @seconds_left(@seats[contestant], now) == was.seconds_left(now) + was.refund([credit.span], now)
+  }
+
+  spec earlier = self
+  var seat = @with_lockout(copy @seats[contestant], now)
+  seat.credits.push(credit)
+  @seats[contestant] = seat
+  proof credit_is_given_back(
+    earlier,
+    earlier.seats[contestant],
+    self,
+    @seats[contestant],
+    credit,
+    now,
+  )
+}
+
+// Returns the seat with its clock stopped since its finish, if that has passed.
+fn Contest.with_lockout(self, take seat: Seat, now: Second) -> Seat {
+  claim result.assignment == old seat.assignment and result.credits == old seat.credits
+  claim if @timer(old seat, now) is some(timer) {
+    adds_lockout(old seat, result, timer.finish(), now)
+  }
+
+  if @timer(seat, now) is some(timer) and timer.lockout(now) is some(lockout) {
+    seat.lockouts.push(lockout)
+  }
+
+  seat
+}
+
+fn Contest.seats_with_lockouts(self, now: Second) -> Map<Text, Seat> {
+  claim every contestant, _ in result { @seats.has(contestant) }
+  claim every contestant, seat in @seats {
+    result.get(contestant) is some(locked)
+      and locked.assignment == seat.assignment
+      and locked.credits == seat.credits
+  }
+
+  claim every contestant, seat in @seats {
+    if @timer(seat, now) is some(timer) {
+      adds_lockout(seat, result[contestant], timer.finish(), now)
+    }
+  }
+
+  var seats = Map<Text, Seat>()
+  for contestant, seat in @seats { seats[contestant] = @with_lockout(seat, now) }
+  seats
+}
+
+spec fn adds_lockout(old_seat: Seat, seat: Seat, finish: Int, now: Int) -> Bool {
+  every second: Int {
+    is_stopped(seat.lockouts, second)
+      == (is_stopped(old_seat.lockouts, second) or finish <= second < now)
+  }
+}
+
+// It makes no difference whether the credit went to the room or to the contestant.
+proof fn credit_is_given_back(
+  earlier: Contest,
+  old_seat: Seat,
+  later: Contest,
+  seat: Seat,
+  credit: Credit,
+  now: Second,
+) {
+  require later.starts_at == earlier.starts_at
+    and later.length == earlier.length
+    and later.pause == earlier.pause
+  require (later.room_credits == earlier.room_credits + [credit]
+      and seat.credits == old_seat.credits)
+    or (later.room_credits == earlier.room_credits and seat.credits == old_seat.credits + [credit])
+  require if earlier.timer(old_seat, now) is some(was) {
+    adds_lockout(old_seat, seat, was.finish(), now)
+  }
+
+  claim if earlier.timer(old_seat, now) is some(was) {
+    later.seconds_left(seat, now) == was.seconds_left(now) + was.refund([credit.span], now)
+  }
+
+  if earlier.timer(old_seat, now) is some(was) and later.timer(seat, now) is some(timer) {
+    refund_is_given_back(was, timer, credit.span, now)
+  }
+}
