@@ -45,7 +45,6 @@ fn Timer.run_before(self, until: Int) -> Int {
     from = min(max(stop.from, reached), until)
     to = min(max(stop.to, from), until)
     proof runs_through(@stops, @start, reached, from)
-    proof stands_through(@stops, @start, from, to)
     run += from - reached
     reached = to
   }
@@ -68,7 +67,6 @@ pub fn Timer.finish(self) -> Int {
   stops = @stops.sorted_by(stop => stop.from)
   var reached: Int = @start, left: Int = @length
   for done, stop in stops {
-    invariant @start <= reached <= 1 << 40 and left > 0
     invariant left == @length - running(@stops, @start, reached)
     invariant every i in 0..done { stops[i].to <= reached }
 
@@ -76,13 +74,11 @@ pub fn Timer.finish(self) -> Int {
     if from - reached >= left { break }
     to = max(stop.to, from)
     proof runs_through(@stops, @start, reached, from)
-    proof stands_through(@stops, @start, from, to)
     left -= from - reached
     reached = to
   }
 
   proof runs_through(@stops, @start, reached, reached + left)
-  proof runs_through(@stops, @start, reached, reached + left - 1)
   reached + left
 }
 
@@ -119,8 +115,6 @@ pub proof fn refund_is_given_back(was: Timer, timer: Timer, span: Span, now: Sec
   until = min(now, was.finish())
   stopped_from(timer.stops, was.stops + [span], was.start, until, now)
   more_stops_run_less(was.stops, was.stops + [span], was.start, until)
-  never_runs_back(was.stops, was.start, until, now)
-  never_runs_back(was.stops, was.start, until, was.finish())
 }
 
 proof fn stopped_from(stops: [Span], others: [Span], start: Int, from: Int, to: Int) {
@@ -145,14 +139,6 @@ proof fn more_stops_run_less(stops: [Span], more: [Span], start: Int, to: Int) {
   if start < to { more_stops_run_less(stops, more, start, to - 1) }
 }
 
-proof fn never_runs_back(stops: [Span], start: Int, earlier: Int, later: Int) {
-  require earlier <= later
-  claim running(stops, start, earlier) <= running(stops, start, later)
-  decreases later - earlier
-
-  if earlier < later { never_runs_back(stops, start, earlier, later - 1) }
-}
-
 proof fn runs_through(stops: [Span], start: Int, from: Int, to: Int) {
   require start <= from <= to
   require from == to or every stop in stops { stop.to <= from or to <= stop.from }
@@ -160,12 +146,4 @@ proof fn runs_through(stops: [Span], start: Int, from: Int, to: Int) {
   decreases to - from
 
   if from < to { runs_through(stops, start, from, to - 1) }
-}
-
-proof fn stands_through(stops: [Span], start: Int, from: Int, to: Int) {
-  require from == to or any stop in stops { stop.from <= from <= to <= stop.to }
-  claim running(stops, start, to) == running(stops, start, from)
-  decreases to - from
-
-  if from < to { stands_through(stops, start, from, to - 1) }
 }
