@@ -1,0 +1,230 @@
+// Runs generated contests on the server and on a model that has no spans or finishes. The model
+// keeps a list of the seconds that each contestant was charged for, and a credit strikes some out.
+import server/scenarios { TestClient, checkpoint, kill, move_clock, start, wait }
+import ./scene {
+  begin, check_in, coach, credit, decide, offer, pause_room, plan, release_contest, repair,
+  report_failure, restore, resume_room, saved_work, seated_room, with_server,
+}
+
+with scenarios
+
+const length = 12
+
+type Who = jan | zofia
+type Pc = Int where 0 <= it <= 2
+type Few = Int where 1 <= it <= 8
+
+type Action =
+  | pass(Few)
+  | die_unnoticed(Pc, Few)  // It's reported after that many seconds.
+  | mend(Pc)
+  | load(Who)
+  | save(Pc, Who)
+  | pause_or_resume
+  | grant(Who?, ago: Few, seconds: Few)
+  | rule(Who, is_approved: Bool)
+  | release
+  | crash
+
+type Actions = List<Action> where it.size <= 24
+
+data Outage { from: Int, to: Int? = none, is_pending: Bool = true }
+
+data Player {
+  pc: Int?,
+  assignment: Text = "",
+  revision: Int = 0,
+  charged: List<Int> = [],
+  outages: List<Outage> = [],
+}
+
+data Model {
+  now: Int = 0,
+  players: List<Player> = [Player { pc: 1 }, Player { pc: 0 }],
+  is_broken: List<Bool> = [false, false, false],
+  is_paused: Bool = false,
+  is_released: Bool = false,
+}
+
+fn Player.left(self) -> Int { length - @charged.size }
+fn Player.is_cut_off(self) -> Bool { @outages.any(outage => outage.to is none) }
+fn Player.is_done(self) -> Bool { @left() == 0 and @owed() == 0 }
+
+fn Player.strike_out(edit self, from: Int, to: Int) {
+  @charged.retain(second => not (from <= second < to))
+}
+
+fn Player.owed(self) -> Int {
+  @charged.count(
+    second => @outages.any(it => it.is_pending and it.from <= second < (it.to else second + 1))
+  )
+}
+
+fn Model.may_work(self, player: Player) -> Bool {
+  player.left() > 0 and not player.is_cut_off() and not @is_paused
+}
+
+fn Model.pass(edit self, seconds: Int) {
+  wait(Duration.from_seconds(seconds))
+  for second in @now..@now + seconds {
+    for edit player in @players {
+      if not @is_paused and player.left() > 0 { player.charged.push(second) }
+    }
+  }
+
+  @now += seconds
+}
+
+fn time_of_day(second: Int) -> Text { "09:{(second / 60).zero_pad(2)}:{(second % 60).zero_pad(2)}" }
+
+// Takes the action on both the server and the model.
+fn Model.act(edit self, pcs: [TestClient], action: Action) {
+  match action {
+    :pass(seconds) => @pass(seconds)
+    :die_unnoticed(pc, seconds) => {
+      from = @now
+      @pass(seconds)
+      expect report_failure("pc-{pc + 1}").status() == 200
+      @is_broken[pc] = true
+      for edit player in @players {
+        if player.pc != pc or @is_released { continue }
+        player.pc = none
+        if not player.is_cut_off() { player.outages.push(Outage { from }) }
+      }
+    }
+    :mend(pc) => {
+      expect repair("pc-{pc + 1}").status() == 200
+      @is_broken[pc] = false
+    }
+    :load(who) => {
+      edit player = @players[Int(who)]
+      pc = player.pc else return
+      if not player.is_cut_off() or player.is_done() { return }
+      expect check_in(pcs[pc]).int_at("restore.revision") == player.revision
+      expect restore(pcs[pc]) == "restored"
+      player.outages[player.outages.size - 1].to = @now
+    }
+    :save(pc, who) => {
+      player = @players[Int(who)]
+      is_accepted = player.pc == pc and @may_work(player)
+      expect (offer(pcs[pc], player.assignment, player.revision + 1, "code") == "saved")
+        == is_accepted
+      if is_accepted { @players[Int(who)].revision += 1 }
+    }
+    :pause_or_resume => {
+      reply = if @is_paused { resume_room() } else { pause_room() }
+      expect reply.status() == if @is_released { 409 } else { 200 }
+      @is_paused = not @is_paused and not @is_released
+    }
+    :grant(whom, ago, seconds) => {
+      from = max(@now - ago, 0)
+      to = from + seconds
+      reply = credit(whom.map(who => who.name), time_of_day(from), time_of_day(to))
+      expect reply.status() == if @is_released { 409 } else if to > @now { 400 } else { 200 }
+      for who in Who.all {
+        if reply.status() == 200 and (whom else who) == who {
+          @players[Int(who)].strike_out(from, to)
+        }
+      }
+    }
+    :rule(who, is_approved) => {
+      edit player = @players[Int(who)]
+      index = player.outages.find_where(outage => outage.is_pending) else return
+      outage = copy player.outages[index]
+      is_refused = @is_released or (is_approved and outage.to is none)
+      reply = decide(who.name, if is_approved { "approve" } else { "reject" }, index + 1)
+      expect reply.status() == if is_refused { 409 } else { 200 }
+      if is_refused { return }
+      player.outages[index].is_pending = false
+      if is_approved and outage.to is some(to) { player.strike_out(outage.from, to) }
+    }
+    :release => {
+      is_due = not @is_released and not @is_paused and @players.all(player => player.is_done())
+      expect release_contest().status() == if is_due { 200 } else { 409 }
+      @is_released = @is_released or is_due
+    }
+    :crash => {
+      kill()
+      start([])
+    }
+  }
+}
+
+// Has every machine check in, notes which spares the server picked, and compares the rest.
+fn Model.compare(edit self, pcs: [TestClient]) {
+  for pc in pcs { _ = check_in(pc) }
+  for number, pc in pcs {
+    orders = check_in(pc)
+    expect orders.text_at("now") == "2027-03-01T{time_of_day(@now)}Z"
+    var is_open = false
+    if orders.contains(`"contestant"`) and not @is_broken[number] {
+      who = Who.from_name(orders.text_at("contestant.id")) else panic("an unknown contestant")
+      expect (@players[Int(who)].pc else number) == number
+      @players[Int(who)].pc = number
+      @players[Int(who)].assignment = orders.text_at("assignment")
+      is_open = @may_work(@players[Int(who)])
+    }
+
+    expect (orders.text_at("instruction") == "open") == is_open
+  }
+
+  shown = coach().get("/contests/1")
+  has_spare = [0, 1, 2].any(pc => not @is_broken[pc] and @players.all(player => player.pc != pc))
+  for who in Who.all {
+    player = @players[Int(who)]
+    expect shown.int_at("contestants.{Int(who)}.seconds_left") == player.left()
+    expect shown.int_at("contestants.{Int(who)}.pending_seconds") == player.owed()
+    expect saved_work(who.name).starts_with("{player.revision} ")
+    expect player.pc is not none or player.is_done() or not has_spare
+    expect player.is_done() or not @is_released
+  }
+
+  expect (pcs[2].get("/solutions").status() == 200) == @is_released
+}
+
+fn play(actions: [Action]) {
+  with_server(() => {
+    room = seated_room()
+    pcs = [room.zofia, room.jan, room.spare]
+    _ = coach().put("/contests/1", plan(length))
+    _ = begin(0)
+    began = checkpoint().at
+    var model = Model {}
+    model.compare(pcs)
+    for action in actions {
+      model.act(pcs, action)
+      model.compare(pcs)
+
+      // Each request takes a few simulated milliseconds, which would add up to whole seconds.
+      move_clock(Duration.from_ms(began + model.now * 1000 - checkpoint().at))
+    }
+  })
+}
+
+test "the server agrees with a model that counts each second" (actions: Actions) {
+  set_time_limit(5m)
+  play(actions)
+}
+
+test "they agree when a second machine fails during the wait for a ruling" {
+  play([
+    :pass(8),
+    :die_unnoticed(0, 6),
+    :load(:zofia),
+    :release,
+    :die_unnoticed(2, 3),
+    :mend(0),
+    :rule(:zofia, true),
+    :pause_or_resume,
+    :pass(2),
+    :load(:zofia),
+    :pause_or_resume,
+    :pass(8),
+    :rule(:zofia, true),
+    :save(0, :zofia),
+    :grant(none, 8, 8),
+    :pass(8),
+    :release,
+    :grant(:jan, 8, 1),
+  ])
+}
