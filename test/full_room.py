@@ -1,0 +1,112 @@
+#!/usr/bin/env python3
+"""Runs the built server through a contest with the most machines and the largest texts allowed."""
+import http.client
+import json
+import os
+import subprocess
+import time
+from concurrent.futures import ThreadPoolExecutor
+
+COACH, JUDGE = "coach-token-0123456789", "judge-token-0123456789"
+ENV = dict(os.environ, COACH_TOKENS=f"anna:{COACH}", JUDGE_TOKENS=f"piotr:{JUDGE}")
+SETUP = {"image": "oi-2027", "keyboard": "pl"}
+MACHINES, SEATS, FAILURES = 1000, 950, 60
+DOCUMENT = "ż" * (4 << 20)  # 8 MiB
+CONTENT = "\x01" * (1 << 20)  # JSON writes each of these as six bytes.
+
+
+def call(token, method, path, body=None, status=200):
+    connection = http.client.HTTPConnection("127.0.0.1", int(ENV["PORT"]), timeout=60)
+    headers = {"authorization": f"Bearer {token}", "content-type": "application/json"}
+    data = None if body is None else json.dumps(body, ensure_ascii=False).encode()
+    connection.request(method, path, data, headers)
+    reply = connection.getresponse()
+    text = reply.read()
+    connection.close()
+    assert reply.status == status, (method, path, reply.status, text[:300])
+    return json.loads(text)
+
+
+def check_in(token, status=200, **more):
+    return call(token, "POST", "/check-in", {"setup": SETUP, **more}, status)
+
+
+def check_all_in(tokens):
+    with ThreadPoolExecutor(16) as pool:
+        return list(pool.map(check_in, tokens))
+
+
+def start_server():
+    server = subprocess.Popen([ENV["PROGRAM"]], env=ENV, stderr=open("server.log", "a"))
+    for _ in range(600):
+        try:
+            call(COACH, "GET", "/contests")
+            return server
+        except ConnectionError:
+            time.sleep(0.05)
+    server.kill()
+    raise SystemExit("the server didn't start")
+
+
+def set_up():
+    names = [f"pc-{n}" for n in range(MACHINES)]
+    tokens = [call(COACH, "POST", "/workstations", {"name": name}, 201)["token"] for name in names]
+    assert call(COACH, "POST", "/workstations", {"name": "extra"}, 409)["error"] == "room_full"
+    check_all_in(tokens)
+
+    plan = {"title": "Day 1", "duration_seconds": 18000, "problems": DOCUMENT, "solutions": DOCUMENT}
+    call(COACH, "POST", "/contests", {**plan, "problems": DOCUMENT + "!"}, 400)
+    call(COACH, "POST", "/contests", plan, 201)
+    for n in range(SEATS):
+        seating = {"name": "Zofia Żółć", "workstation": names[n]}
+        call(COACH, "PUT", f"/contests/1/contestants/c-{n}", seating)
+
+    call(COACH, "POST", "/contests/1/start", {"in_seconds": 0})
+    return tokens
+
+
+def fail_machines(tokens):
+    assert call(tokens[0], "GET", "/problems")["problems"] == DOCUMENT
+    snapshot = {"assignment": check_in(tokens[0])["assignment"], "revision": 1, "content": CONTENT}
+    check_in(tokens[0], 400, snapshot={**snapshot, "content": CONTENT + "!"})
+    assert check_in(tokens[0], snapshot=snapshot)["snapshot"] == "saved"
+    for n in range(FAILURES):
+        call(JUDGE, "POST", f"/workstations/pc-{n}/failure", {"reason": "A fuse blew"})
+
+
+def restore_work(tokens):
+    began = time.time()
+    orders = check_all_in(tokens)
+    print(f"{MACHINES} check-ins took {time.time() - began:.1f} s")
+    assert {told["instruction"] for told in orders[:FAILURES]} == {"lock"}
+    assert {told["instruction"] for told in orders[FAILURES:SEATS]} == {"open"}
+    for token, told in zip(tokens[SEATS:], orders[SEATS:]):
+        who = told["contestant"]["id"]
+        assert told["restore"]["content"] == (CONTENT if who == "c-0" else "")
+        after = check_in(token, snapshot={"assignment": told["assignment"], **told["restore"]})
+        assert (after["snapshot"], after["instruction"]) == ("restored", "open")
+        ruling = f"/contests/1/contestants/{who}/interruptions/1/ruling"
+        call(JUDGE, "POST", ruling, {"decision": "approve"})
+
+    statuses = [each["status"] for each in call(COACH, "GET", "/contests/1")["contestants"]]
+    assert statuses.count("needs_spare") == FAILURES - (MACHINES - SEATS)
+    assert len(call(COACH, "GET", "/workstations")["workstations"]) == MACHINES
+    assert call(COACH, "POST", "/contests/1/release", status=409)["error"] == "time_remaining"
+    call(tokens[-1], "GET", "/solutions", status=403)
+
+
+one_token_for_both = dict(ENV, JUDGE_TOKENS=f"piotr:{COACH}")
+refused = subprocess.run([ENV["PROGRAM"]], env=one_token_for_both, capture_output=True, timeout=30)
+assert refused.returncode == 2, refused
+
+server = start_server()
+try:
+    tokens = set_up()
+    fail_machines(tokens)
+    server.kill()
+    server.wait()
+    server = start_server()
+    restore_work(tokens)
+finally:
+    server.kill()
+    server.wait()
