@@ -6,13 +6,16 @@ SPEC.md is silent on these. Each has the answer that the program gives today.
 
 - **Is a silent workstation a failed one?** No. A network fault would silence the whole room, and
   move everyone for nothing. A person, or the machine itself, reports a failure, and the lost time
-  counts from the machine's last check-in.
+  counts from the machine's last check-in before the report. If a machine went down and came back
+  before anyone reported it, a judge credits that time by hand.
 - **What is a matching spare?** One with the same system image and keyboard layout. If there is
   none, the contestant waits for one.
 - **What if a judge approves lost time after the contestant's finish?** The time that they spent
   locked out is credited too, so they get the lost seconds from the moment of the ruling.
 - **Can two contests overlap?** No. There is one room, and the next contest can be set up only once
   the last one's solutions are released.
+- **Can a contest be called off, or a credit be taken back?** No. Either would take away time that a
+  contestant was promised. So once its start is set, a contest holds the room until it has run out.
 
 ## Rules that must always hold
 
@@ -25,3 +28,30 @@ SPEC.md is silent on these. Each has the answer that the program gives today.
 5. A contestant is moved only to a working spare that matches, and no two share a workstation.
 6. Only a judge moves anyone's finish.
 7. A workstation gets the problems only while its contestant may work.
+
+## Other rules
+
+- A workstation is silent once it hasn't checked in for over 30 seconds, and isn't picked as a spare.
+- Of the spares that match, the one that checked in last is picked. The contestant who has waited
+  longest is served first, and one who has finished isn't given a spare.
+- If a spare fails before the work is restored, the same interruption goes on.
+- An interruption can be approved only once the work is restored, but can be rejected at any time
+  after the start is set. A ruling is final. To give a different amount, a judge credits that and
+  then rejects the interruption.
+- A contestant whose time runs out while a ruling could give them more waits, and can't work.
+- A credit has to lie between the start and now. Fractions of a second are dropped from its ends.
+- There is no grace period: a snapshot that arrives during a pause or after the finish is refused.
+- The release is refused while the room is paused, or while a contestant's machine hasn't checked in
+  since their finish (`not_locked`). If it failed, report that and rule on it. If its contestant
+  just switched it off, switch it on.
+- Staff can't read the solutions before the release either. They're withdrawn when the next contest
+  is created.
+- A contest's details and seats are fixed once its start is set. A machine has to have checked in
+  before anyone is seated at it.
+- A coach can't act as a judge, or a judge as a coach. The server won't start if they share a token.
+- Time is the server's clock, which keeps running while the server is down. Setting it changes the
+  time left, but never reopens a released contest.
+- A room has at most 1,000 workstations. A contest lasts at most 7 days, its countdown at most an
+  hour, and its problems and solutions take at most 8 MiB each.
+- The name of a workstation, and the id of a contestant, is 1 to 40 lower-case letters, digits or
+  hyphens. Titles, people's names, reasons and the parts of a setup are 1 to 200 characters.
