@@ -59,7 +59,8 @@ pub fn Timer.seconds_left(self, now: Second) -> Int {
   max(@length - @run_before(now), 0)
 }
 
-// Returns the moment at which the clock runs out.
+// Returns the moment at which the clock runs out. It takes the stops in order, and skips whatever
+// part of each an earlier one has already `reached`.
 pub fn Timer.finish(self) -> Int {
   claim running(@stops, @start, result) == @length
   claim running(@stops, @start, result - 1) == @length - 1
@@ -114,6 +115,8 @@ pub proof fn refund_is_given_back(was: Timer, timer: Timer, span: Span, now: Sec
 
   until = min(now, was.finish())
   stopped_from(timer.stops, was.stops + [span], was.start, until, now)
+
+  // So a refund is never negative, and the clock can't have run past its length.
   more_stops_run_less(was.stops, was.stops + [span], was.start, until)
 }
 
