@@ -35,6 +35,12 @@ data Plan is Json {
   solutions: Document,
 }
 
+fn Plan.papers(self) -> Papers {
+  claim result.problems == @problems and result.has_solutions(@solutions)
+
+  Papers(@problems, @solutions)
+}
+
 fn create(coach: Coach, request: Request, plan: Plan) -> Response {
   database.write(request, coach.caller, (state, tx) => {
     if state.live_contest() is not none {
@@ -44,7 +50,7 @@ fn create(coach: Coach, request: Request, plan: Plan) -> Response {
     contest = Contest(plan.title, plan.duration_seconds)
     state.current_id += 1
     state.contests.insert(state.current_id, contest)
-    state.papers.insert(state.current_id, Papers(plan.problems, plan.solutions))
+    state.papers.insert(state.current_id, plan.papers())
     Created(contest_view(state.current_id, contest, second_of(tx.now))).respond()
   })
 }
@@ -54,7 +60,7 @@ fn revise(coach: Coach, request: Request, id: Int, plan: Plan) -> Response {
     var contest = state.contest(id)
     contest.revise(plan.title, plan.duration_seconds)
     state.contests.put(id, contest)
-    state.papers.put(id, Papers(plan.problems, plan.solutions))
+    state.papers.put(id, plan.papers())
     http.json_of(200, contest_view(id, contest, second_of(tx.now)))
   })
 }

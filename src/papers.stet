@@ -13,6 +13,9 @@ pub fn Papers.new(problems: Document, solutions: Document) -> Papers {
   Papers { problems, solutions }
 }
 
+// Lets a claim name the solutions. Code can't call it.
+pub spec fn Papers.has_solutions(self, text: Str) -> Bool { @solutions == text }
+
 pub fn Papers.solutions_after(self, contest: Contest) -> Text {
   if contest.released_at is none {
     fail error.forbidden("The solutions haven't been released.", code: "not_released")

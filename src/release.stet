@@ -44,8 +44,9 @@ fn release_solutions(coach: Coach, request: Request, id: Int) -> Response {
 
 // Only the current contest's are ever sent, so that none go out during a later contest.
 fn current_solutions(state: State) -> Text {
+  claim succeeds == (state.contests.row(state.current_id)?.released_at is not none)
   claim if succeeds {
-    state.contests.row(state.current_id)?.released_at is not none
+    state.papers.row(state.current_id) is some(current) and current.has_solutions(result)
   }
 
   contest = state.contest(state.current_id)

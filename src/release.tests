@@ -1,8 +1,8 @@
 import server/scenarios { move_clock, wait }
 import ./scene {
-  add_contest, check_in, coach, credit, decide, interrupt_zofia, pause_room, refusal,
-  release_contest, report_failure, restore, resume_room, seated_room, solutions, started_room, told,
-  with_server,
+  add_contest, assignment_of, begin, check_in, coach, credit, decide, interrupt_zofia, offer,
+  pause_room, plan, refusal, release_contest, report_failure, restore, resume_room, saved_work,
+  seated_room, sit, solutions, started_room, told, with_server,
 }
 
 with scenarios
@@ -18,7 +18,7 @@ test "nobody gets the solutions until the last contestant's last second has gone
   with_server(() => {
     pcs = seated_room()
     expect_withheld(pcs, "not_started")
-    _ = scene.begin(0)
+    _ = begin(0)
     interrupt_zofia(pcs, 30s)
     wait(570s)
     expect told(pcs.jan) == "lock finished" and told(pcs.spare) == "wait awaiting_ruling"
@@ -80,5 +80,46 @@ test "the next contest frees the machines, and withdraws the old solutions" {
     expect told(pcs.zofia) == "wait spare"
     expect refusal(pcs.zofia.get("/solutions")) == "403 not_released"
     expect coach().get("/contests").text_at("contests.0.released_at") == "2027-03-01T09:10:00Z"
+  })
+}
+
+test "a revised contest hands out its new problems, and then its new solutions" {
+  with_server(() => {
+    pcs = seated_room()
+    expect coach().put("/contests/1", plan(60, "New problems", "New solutions")).status() == 200
+    _ = begin(0)
+    expect coach().put("/contests/1", plan(60, "Too late", "Too late")).status() == 409
+    expect pcs.zofia.get("/problems").body == `{"problems":"New problems"}`
+
+    wait(60s)
+    for pc in [pcs.zofia, pcs.jan] { _ = check_in(pc) }
+    expect release_contest().status() == 200
+    expect pcs.zofia.get("/solutions").body == `{"solutions":"New solutions"}`
+  })
+}
+
+test "a second contest has its own papers and its own work" {
+  with_server(() => {
+    pcs = released_room()
+    _ = coach().post("/contests", plan(60, "Second problems", "Second solutions"))
+    _ = sit("zofia", "pc-1", contest: 2)
+    _ = begin(0, contest: 2)
+    expect pcs.zofia.get("/problems").text_at("problems") == "Second problems"
+    expect check_in(pcs.zofia).json_at("has_solutions") == "false"
+    expect refusal(pcs.zofia.get("/solutions")) == "403 not_released"
+
+    expect offer(pcs.zofia, assignment_of(pcs.zofia), 1, "day two") == "saved"
+    expect coach().get("/contests/2/contestants/zofia/work").text_at("content") == "day two"
+    expect saved_work("zofia") == "0 "
+
+    // Jan isn't in this contest, so his machine is a spare.
+    _ = report_failure("pc-1")
+    expect check_in(pcs.jan).text_at("restore.content") == "day two"
+    expect restore(pcs.jan) == "restored"
+
+    wait(60s)
+    _ = check_in(pcs.jan)
+    expect coach().post("/contests/2/release", "").status() == 200
+    expect pcs.jan.get("/solutions").text_at("solutions") == "Second solutions"
   })
 }

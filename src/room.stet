@@ -32,6 +32,8 @@ pub fn problems_for(state: State, workstation: Str, now: Second) -> Text {
     }
   }
 
+  claim if succeeds { state.papers.row(state.current_id)?.problems == result }
+
   if status_of(state, workstation, now) is not :working {
     fail error.forbidden("The problems aren't open on this workstation.", code: "not_open")
   }

@@ -43,25 +43,25 @@ pub fn add_machine(name: Str, setup: Setup = polish) -> TestClient {
 pub const problems = "Zadanie: Żabka"
 pub const solutions = "Rozwiązanie: dwa wskaźniki"
 
-pub fn plan(seconds: Int) -> Text {
+pub fn plan(seconds: Int, asked: Str = problems, answered: Str = solutions) -> Text {
   json.object()
     .put("title", "Day 1")
     .put("duration_seconds", seconds)
-    .put("problems", problems)
-    .put("solutions", solutions)
+    .put("problems", asked)
+    .put("solutions", answered)
     .finish()
 }
 
 // Adds a contest that lasts ten minutes.
 pub fn add_contest() -> Reply { coach().post("/contests", plan(600)) }
 
-pub fn sit(contestant: Str, workstation: Str) -> Reply {
+pub fn sit(contestant: Str, workstation: Str, contest: Int = 1) -> Reply {
   body = json.object().put("name", "Uczeń {contestant}").put("workstation", workstation).finish()
-  coach().put("/contests/1/contestants/{contestant}", body)
+  coach().put("/contests/{contest}/contestants/{contestant}", body)
 }
 
-pub fn begin(in_seconds: Int) -> Reply {
-  coach().post("/contests/1/start", json.object().put("in_seconds", in_seconds).finish())
+pub fn begin(in_seconds: Int, contest: Int = 1) -> Reply {
+  coach().post("/contests/{contest}/start", json.object().put("in_seconds", in_seconds).finish())
 }
 
 // Returns what a workstation is told when it checks in, such as "wait before_start".

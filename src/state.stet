@@ -66,7 +66,7 @@ pub State is saved_state.Stored {
 
   fn rules(before: State, after: State, edit tx: Tx) {
     // A new table won't compile until it's listed here.
-    State { work, contests, papers: _, workstations, current_id } = after
+    State { work, contests, papers, workstations, current_id } = after
     now = second_of(tx.now)
 
     from_own_machine = work.all_changes(before.work, ((id, contestant), _, _) => {
@@ -109,6 +109,12 @@ pub State is saved_state.Stored {
 
     kept_turns = tx.keeps_rule("a contest begins only after the last one's release", one_at_a_time)
     proved require kept_turns
+
+    before_start =
+      papers.all_changes(before.papers, (id, _, _) => before.contests.get(id)?.starts_at is none)
+
+    kept_papers = tx.keeps_rule("the papers are fixed once the start is set", before_start)
+    proved require kept_papers
 
     to_fit_spares = contests.all_changes(before.contests, (_, old_contest, new_contest) => {
       was = old_contest else return true

@@ -11,6 +11,7 @@ fn running_state() -> State {
   contest.seat("zofia", "Zofia", Assignment { id: "a", workstation: "pc-1" })
   contest.start(1000)
   state.contests.insert(1, contest)
+  state.papers.insert(1, Papers("Problems", "Solutions"))
   state.work.insert((1, "zofia"), Work { revision: 2 })
   state
 }
@@ -119,4 +120,15 @@ fn may_add_contest(before: State, current_id: Int) -> Bool {
 test "a contest begins only after the last one's release" {
   expect may_add_contest(released_state(), 2)
   expect not may_add_contest(running_state(), 2) and not may_add_contest(released_state(), 1)
+}
+
+test "the papers are fixed once the start is set" {
+  var after = running_state()
+  match each(0..3) {
+    0 => after.papers.put(1, Papers("Other", "Solutions"))
+    1 => after.papers.put(1, Papers("Problems", "Other"))
+    else => after.papers.remove(1)
+  }
+
+  expect not allows(running_state(), after, "coach:anna", 999, 2)
 }
