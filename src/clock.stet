@@ -31,6 +31,20 @@ pub spec fn running(stops: [Span], from: Int, to: Int) -> Int {
   running(stops, from, to - 1) + if is_stopped(stops, to - 1) { 0 } else { 1 }
 }
 
+// Whether this second was taken from the contestant's time.
+spec fn Timer.is_charged(self, second: Int) -> Bool {
+  @start <= second and not is_stopped(@stops, second) and running(@stops, @start, second) < @length
+}
+
+// Counts, one at a time, the seconds before `to` that lie in any of the spans and were charged.
+pub spec fn Timer.charged_in(self, spans: [Span], to: Int) -> Int {
+  claim result >= 0
+  decreases max(to - @start, 0)
+
+  if to <= @start { return 0 }
+  @charged_in(spans, to - 1) + if is_stopped(spans, to - 1) and @is_charged(to - 1) { 1 } else { 0 }
+}
+
 // Returns how many seconds the clock has run before `until`, even if that's more than its length.
 fn Timer.run_before(self, until: Int) -> Int {
   claim result == running(@stops, @start, until)
@@ -96,7 +110,9 @@ pub fn Timer.refund(self, spans: [Span], now: Second) -> Int {
   claim result
     == running(@stops, @start, min(now, @finish()))
       - running(@stops + spans, @start, min(now, @finish()))
+  claim result == @charged_in(spans, now)
 
+  proof refund_counts_charged(self, spans, now)
   if spans.is_empty() { return 0 }
   until = min(now, @finish())
   credited = Timer { ..self, stops: @stops + spans }
@@ -118,6 +134,26 @@ pub proof fn refund_is_given_back(was: Timer, timer: Timer, span: Span, now: Sec
 
   // So a refund is never negative, and the clock can't have run past its length.
   more_stops_run_less(was.stops, was.stops + [span], was.start, until)
+}
+
+proof fn refund_counts_charged(timer: Timer, spans: [Span], to: Int) {
+  claim timer.charged_in(spans, to)
+    == running(timer.stops, timer.start, min(to, timer.finish()))
+      - running(timer.stops + spans, timer.start, min(to, timer.finish()))
+  decreases max(to - timer.start, 0)
+
+  if timer.start < to {
+    refund_counts_charged(timer, spans, to - 1)
+    never_runs_back(timer.stops, timer.start, to - 1, timer.finish() - 1)
+    never_runs_back(timer.stops, timer.start, timer.finish(), to - 1)
+  }
+}
+
+proof fn never_runs_back(stops: [Span], start: Int, from: Int, to: Int) {
+  claim if from <= to { running(stops, start, from) <= running(stops, start, to) }
+  decreases max(to - from, 0)
+
+  if from < to { never_runs_back(stops, start, from, to - 1) }
 }
 
 proof fn stopped_from(stops: [Span], others: [Span], start: Int, from: Int, to: Int) {

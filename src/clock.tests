@@ -24,3 +24,11 @@ test "the time left stands still during a stop" {
   moments: List<Second> = [0, 1000, 1010, 1020, 1030, 1119, 1120, 5000]
   expect moments.map(now => stopped.seconds_left(now)) == [100, 100, 90, 90, 90, 1, 0, 0]
 }
+
+test "a refund is the seconds that were charged, whatever the spans" {
+  stopped = timer([(1010, 1030)])
+  expect stopped.refund(timer([(1020, 1040), (1005, 1035)]).stops, 1100) == 15
+  expect stopped.refund(timer([(0, 1000), (1050, 1040), (1120, 1 << 40)]).stops, 5000) == 0
+  expect stopped.refund(timer([(1119, 1 << 40)]).stops, 5000) == 1
+  expect stopped.refund(timer([(0, 1 << 40)]).stops, 1031) == 11
+}

@@ -3,7 +3,7 @@ part contest_credits
 
 import error
 import server/store
-import ./clock { Length, Second, Span, Timer, is_stopped, refund_is_given_back }
+import ./clock { Length, Second, Span, Timer, is_stopped, refund_is_given_back, running }
 import ./machine { Setup }
 import ./names { Label }
 import ./seat { Assignment, Credit, Interruption, Seat }
@@ -70,14 +70,28 @@ pub fn Contest.timer(self, seat: Seat, now: Second) -> Timer? {
 }
 
 pub fn Contest.seconds_left(self, seat: Seat, now: Second) -> Int {
+  claim match @timer(seat, now) {
+    some(theirs) => result == max(@length - running(theirs.stops, theirs.start, now), 0)
+    none => result == @length
+  }
+
   timer = @timer(seat, now) else return @length
   timer.seconds_left(now)
 }
 
 // Returns how many seconds the contestant would gain if every pending interruption were approved.
 pub fn Contest.pending_seconds(self, seat: Seat, now: Second) -> Int {
+  claim match @timer(seat, now) {
+    some(theirs) => result == theirs.charged_in(seat.pending_spans(now), now)
+    none => result == 0
+  }
+
   timer = @timer(seat, now) else return 0
   timer.refund(seat.pending_spans(now), now)
+}
+
+pub spec fn Contest.is_over_for(self, seat: Seat, now: Second) -> Bool {
+  @seconds_left(seat, now) == 0 and @pending_seconds(seat, now) == 0
 }
 
 pub fn Contest.status(self, seat: Seat, now: Second) -> Status {
@@ -90,6 +104,8 @@ pub fn Contest.status(self, seat: Seat, now: Second) -> Status {
       and @seconds_left(seat, now) > 0
       and seat.assignment is not none
       and seat.open_interruption() is none)
+
+  claim (result is :finished) == (@released_at is not none or @is_over_for(seat, now))
 
   if @released_at is not none { return :finished }  // even if the server's clock is set back
   is_out_of_time = @seconds_left(seat, now) == 0
