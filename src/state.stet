@@ -1,4 +1,6 @@
 // The stored data, and the rules that every change to it has to pass.
+part state_rules
+
 import error
 import server/saved_state { Tx }
 import server/store
@@ -66,84 +68,46 @@ pub State is saved_state.Stored {
 
   fn rules(before: State, after: State, edit tx: Tx) {
     // A new table won't compile until it's listed here.
-    State { work, contests, papers, workstations, current_id } = after
+    State { work: _, contests: _, papers: _, workstations: _, current_id: _ } = after
     now = second_of(tx.now)
 
-    from_own_machine = work.all_changes(before.work, ((id, contestant), _, _) => {
-      before.contests.get(id) is some(contest)
-        and contest.seats.get(contestant) is some(seat)
-        and seat.is_at(tx.user_id)
-        and contest.status(seat, now) is :working
-    })
-
-    kept_source =
-      tx.keeps_rule("work comes from its contestant's open workstation", from_own_machine)
+    kept_source = tx.keeps_rule(
+      "work comes from its contestant's open workstation",
+      is_work_from_own_machine(before, after, tx.user_id, now),
+    )
     proved require kept_source
 
-    moves_forward = work.all_changes(before.work, (_, old_work, new_work) => {
-      new_work is some(latest) and latest.revision > (old_work?.revision else 0)
-    })
-
-    kept_work = tx.keeps_rule("saved work gives way only to a later revision", moves_forward)
+    kept_work =
+      tx.keeps_rule("saved work gives way only to a later revision", is_work_newer(before, after))
     proved require kept_work
 
-    all_finished = contests.all_changes(before.contests, (_, _, new_contest) => {
-      contest = new_contest else return true
-      contest.released_at is none or contest.seats.all((_, seat) => {
-        contest.seconds_left(seat, now) == 0 and contest.pending_seconds(seat, now) == 0
-      })
-    })
-
-    kept_release =
-      tx.keeps_rule("a release waits until nobody has or may be owed time", all_finished)
+    kept_release = tx.keeps_rule(
+      "a release waits until nobody has or may be owed time",
+      is_release_after_finish(before, after, now),
+    )
     proved require kept_release
 
-    is_final = contests.all_old_rows(before.contests, contest => contest.released_at is none)
-    kept_final = tx.keeps_rule("a released contest never changes", is_final)
+    kept_final = tx.keeps_rule("a released contest never changes", is_release_final(before, after))
     proved require kept_final
 
-    one_at_a_time = contests.all_changes(
-      before.contests,
-      (id, was, _) => was is not none or id == current_id,
-    ) and (current_id == before.current_id or before.live_contest() is none)
-
-    kept_turns = tx.keeps_rule("a contest begins only after the last one's release", one_at_a_time)
+    kept_turns = tx.keeps_rule(
+      "a contest begins only after the last one's release",
+      is_one_contest_at_a_time(before, after),
+    )
     proved require kept_turns
 
-    before_start =
-      papers.all_changes(before.papers, (id, _, _) => before.contests.get(id)?.starts_at is none)
-
-    kept_papers = tx.keeps_rule("the papers are fixed once the start is set", before_start)
+    kept_papers =
+      tx.keeps_rule("the papers are fixed once the start is set", are_papers_fixed(before, after))
     proved require kept_papers
 
-    to_fit_spares = contests.all_changes(before.contests, (_, old_contest, new_contest) => {
-      was = old_contest else return true
-      contest = new_contest else return true
-      contest.seats.all((contestant, seat) => {
-        spare = seat.assignment else return true
-        interruption = seat.open_interruption() else return true
-        was.seats.get(contestant)?.assignment == spare
-          or (workstations.get(spare.workstation) is some(machine)
-            and machine.can_stand_in(interruption.needs, now))
-      })
-    })
+    tx.guard_rule(
+      "a contestant is moved only to a working spare that matches",
+      are_moves_to_fit_spares(before, after, now),
+    )
 
-    tx.guard_rule("a contestant is moved only to a working spare that matches", to_fit_spares)
-
-    by_judge = tx.role == judge_role or contests.all_changes(before.contests, (_, was, contest) => {
-      was?.starts_at is none
-        or (was is some(earlier)
-          and contest is some(later)
-          and has_same_clocks(earlier, later, now))
-    })
-
-    tx.guard_rule("only a judge moves a finish", by_judge)
+    tx.guard_rule(
+      "only a judge moves a finish",
+      tx.role == judge_role or are_clocks_unchanged(before, after, now),
+    )
   }
-}
-
-fn has_same_clocks(was: Contest, contest: Contest, now: Second) -> Bool {
-  was.seats.all((contestant, old_seat) => {
-    contest.seats.get(contestant) is some(seat)
-      and contest.timer(seat, now) == was.timer(old_seat, now)
-  })
 }

@@ -1,0 +1,71 @@
+// The conditions that `State.rules` names. Each reads only the rows that a change has edited.
+part of state
+
+fn is_work_from_own_machine(before: State, after: State, caller: Str, now: Second) -> Bool {
+  after.work.all_changes(before.work, ((id, contestant), _, _) => {
+    before.contests.get(id) is some(contest)
+      and contest.seats.get(contestant) is some(seat)
+      and seat.is_at(caller)
+      and contest.status(seat, now) is :working
+  })
+}
+
+fn is_work_newer(before: State, after: State) -> Bool {
+  after.work.all_changes(before.work, (_, old_work, new_work) => {
+    new_work is some(latest) and latest.revision > (old_work?.revision else 0)
+  })
+}
+
+fn is_release_after_finish(before: State, after: State, now: Second) -> Bool {
+  after.contests.all_changes(before.contests, (_, _, new_contest) => {
+    contest = new_contest else return true
+    contest.released_at is none or contest.seats.all((_, seat) => {
+      contest.seconds_left(seat, now) == 0 and contest.pending_seconds(seat, now) == 0
+    })
+  })
+}
+
+fn is_release_final(before: State, after: State) -> Bool {
+  after.contests.all_old_rows(before.contests, contest => contest.released_at is none)
+}
+
+fn is_one_contest_at_a_time(before: State, after: State) -> Bool {
+  is_new_one_current = after.contests.all_changes(
+    before.contests,
+    (id, was, _) => was is not none or id == after.current_id,
+  )
+
+  is_new_one_current and (after.current_id == before.current_id or before.live_contest() is none)
+}
+
+fn are_papers_fixed(before: State, after: State) -> Bool {
+  after.papers.all_changes(before.papers, (id, _, _) => before.contests.get(id)?.starts_at is none)
+}
+
+fn are_moves_to_fit_spares(before: State, after: State, now: Second) -> Bool {
+  after.contests.all_changes(before.contests, (_, old_contest, new_contest) => {
+    was = old_contest else return true
+    contest = new_contest else return true
+    contest.seats.all((contestant, seat) => {
+      spare = seat.assignment else return true
+      interruption = seat.open_interruption() else return true
+      was.seats.get(contestant)?.assignment == spare
+        or (after.workstations.get(spare.workstation) is some(machine)
+          and machine.can_stand_in(interruption.needs, now))
+    })
+  })
+}
+
+fn are_clocks_unchanged(before: State, after: State, now: Second) -> Bool {
+  after.contests.all_changes(before.contests, (_, was, contest) => {
+    was?.starts_at is none
+      or (was is some(earlier) and contest is some(later) and has_same_clocks(earlier, later, now))
+  })
+}
+
+fn has_same_clocks(was: Contest, contest: Contest, now: Second) -> Bool {
+  was.seats.all((contestant, old_seat) => {
+    contest.seats.get(contestant) is some(seat)
+      and contest.timer(seat, now) == was.timer(old_seat, now)
+  })
+}
