@@ -154,6 +154,8 @@ pub fn Contest.start(edit self, at: Second) {
   @starts_at = at
 }
 
+pub spec fn Contest.is_under_way(self) -> Bool { @starts_at is not none and @released_at is none }
+
 // Fails unless the contest's clocks can be changed, and returns its start.
 fn Contest.check_under_way(self) -> Second {
   if @released_at is not none {

@@ -6,6 +6,7 @@ import server/verbs { Verbs }
 import ./access { Coach }
 import ./clock { Second, second_of }
 import ./contest { Contest }
+import ./seat { Seat }
 import ./state { State, database }
 import ./views { contest_view }
 
@@ -14,9 +15,19 @@ pub fn add_routes(edit router: http.Router<Text>) {
   router.read("GET /solutions", send_solutions)
 }
 
+spec fn is_heard_from(state: State, contest: Contest, seat: Seat, now: Second) -> Bool {
+  if seat.assignment is some(assignment) {
+    state.workstations.row(assignment.workstation)?.last_contact is some(contact)
+      and contest.timer(seat, now) is some(timer)
+      and timer.finish() <= contact.at
+  }
+}
+
 // A machine that hasn't checked in since its contestant's finish may have failed unnoticed, and the
 // contestant would then be owed time.
 fn check_all_heard_from(state: State, contest: Contest, now: Second) {
+  claim succeeds == every _, seat in contest.seats { is_heard_from(state, contest, seat, now) }
+
   for _, seat in contest.seats {
     assignment = seat.assignment else continue
     timer = contest.timer(seat, now) else panic("a finished contest has started")
@@ -31,14 +42,29 @@ fn check_all_heard_from(state: State, contest: Contest, now: Second) {
   }
 }
 
+fn close_contest(edit state: State, id: Int, now: Second) {
+  // Nothing else holds up a release.
+  claim succeeds
+    == ((old state).contests.row(id) is some(was)
+      and was.is_under_way()
+      and was.pause is none
+      and every _, seat in was.seats {
+        was.is_over_for(seat, now) and is_heard_from(old state, was, seat, now)
+      })
+
+  claim if succeeds { state.contests.row(id)?.released_at == now }
+
+  var contest = state.contest(id)
+  contest.release(now)
+  check_all_heard_from(state, contest, now)
+  state.contests.put(id, contest)
+}
+
 fn release_solutions(coach: Coach, request: Request, id: Int) -> Response {
   database.write(request, coach.caller, (state, tx) => {
     now = second_of(tx.now)
-    var contest = state.contest(id)
-    contest.release(now)
-    check_all_heard_from(state, contest, now)
-    state.contests.put(id, contest)
-    http.json_of(200, contest_view(id, contest, now))
+    close_contest(edit state, id, now)
+    http.json_of(200, contest_view(id, state.contest(id), now))
   })
 }
 

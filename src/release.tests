@@ -53,6 +53,20 @@ test "a machine that died unnoticed holds up the release" {
   })
 }
 
+test "an unheard machine holds up the release though another contestant has none" {
+  with_server(() => {
+    pcs = started_room()
+    wait(600s)
+    machines = [pcs.zofia, pcs.jan]
+    failed = each(0..2)
+    _ = check_in(machines[failed])
+    _ = report_failure("pc-{failed + 1}")
+    expect_withheld(pcs, "not_locked")
+    _ = check_in(machines[1 - failed])
+    expect release_contest().status() == 200
+  })
+}
+
 fn released_room() -> scene.Room {
   pcs = started_room()
   wait(600s)

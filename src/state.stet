@@ -87,6 +87,12 @@ pub State is saved_state.Stored {
     )
     proved require kept_release
 
+    kept_heard = tx.keeps_rule(
+      "a release waits until each contestant's machine has checked in since their finish",
+      is_release_after_check_ins(before, after, now),
+    )
+    proved require kept_heard
+
     kept_final = tx.keeps_rule("a released contest never changes", is_release_final(before, after))
     proved require kept_final
 

@@ -5,21 +5,34 @@ import ./contest { Pause }
 import ./machine { Contact, Setup }
 import ./seat { Assignment, Credit, Interruption }
 
+const needed = Setup { image: "oi-2027", keyboard: "pl" }
+
+fn State.hear_from(edit self, name: Str, at: Second) {
+  contact = Contact { at, setup: needed }
+  @workstations.put(name, Workstation { token_hash: "hash of {name}", last_contact: contact })
+}
+
 // Zofia is at pc-1 from second 1000 to 1600, and has saved revision 2.
 fn running_state() -> State {
   var contest = Contest("Day 1", 600), state = State { current_id: 1 }
   contest.seat("zofia", "Zofia", Assignment { id: "a", workstation: "pc-1" })
   contest.start(1000)
+  state.hear_from("pc-1", 1090)
   state.contests.insert(1, contest)
   state.papers.insert(1, Papers("Problems", "Solutions"))
   state.work.insert((1, "zofia"), Work { revision: 2 })
   state
 }
 
-fn allows(before: State, after: State, who: Str, second: Int, role: Int = 0) -> Bool {
+// Returns the name of the first rule that the change breaks, or "" if it's allowed.
+fn broken_rule(before: State, after: State, who: Str, second: Int, role: Int = 0) -> Text {
   var tx = saved_state.fake_tx(who, Moment.from_seconds(second), role)
   saved_state.run_rules(before, after, edit tx)
-  tx.broken_rule is none
+  tx.broken_rule.map(rule => "{rule.text()}") else ""
+}
+
+fn allows(before: State, after: State, who: Str, second: Int, role: Int = 0) -> Bool {
+  broken_rule(before, after, who, second, role) == ""
 }
 
 fn may_save(who: Str, second: Int, work: Work) -> Bool {
@@ -60,8 +73,6 @@ test "only a judge moves a finish" {
     and not allows(before, after, "pc-1", 1100)
 }
 
-const needed = Setup { image: "oi-2027", keyboard: "pl" }
-
 fn may_move_to(spare: Workstation) -> Bool {
   var before = running_state()
   before.workstations.insert("pc-2", spare)
@@ -92,22 +103,30 @@ test "a contestant is moved only to a working spare that matches" {
 
 fn released_state() -> State {
   var state = running_state()
+  state.hear_from("pc-1", 1600)
   _ = state.contests.update(1, contest => contest.release(1600))
   state
 }
 
 test "a release waits until nobody has or may be owed time" {
   expect allows(running_state(), released_state(), "coach:anna", 1600, 2)
-  expect not allows(running_state(), released_state(), "coach:anna", 1599, 2)
+  expect broken_rule(running_state(), released_state(), "coach:anna", 1599, 2).contains("owed time")
 
   var owed = released_state()
   failure = Interruption { workstation: "pc-1", reason: "Smoke", needs: needed, from: 1599 }
   _ = owed.contests.update(1, contest => contest.interrupt("zofia", failure))
-  expect not allows(running_state(), owed, "coach:anna", 1600, 2)
+  expect broken_rule(running_state(), owed, "coach:anna", 1600, 2).contains("owed time")
+}
+
+test "a release waits until each contestant's machine has checked in since their finish" {
+  var unheard = released_state()
+  unheard.hear_from("pc-1", 1599)
+  expect broken_rule(running_state(), unheard, "coach:anna", 1600, 2).contains("has checked in")
 }
 
 test "a released contest never changes" {
-  expect not allows(released_state(), running_state(), "judge:piotr", 1600, judge_role)
+  expect broken_rule(released_state(), running_state(), "judge:piotr", 1600, judge_role)
+    == "a released contest never changes"
 }
 
 fn may_add_contest(before: State, current_id: Int) -> Bool {

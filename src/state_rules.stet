@@ -25,6 +25,18 @@ fn is_release_after_finish(before: State, after: State, now: Second) -> Bool {
   })
 }
 
+fn is_release_after_check_ins(before: State, after: State, now: Second) -> Bool {
+  after.contests.all_changes(before.contests, (_, _, new_contest) => {
+    contest = new_contest else return true
+    contest.released_at is none or contest.seats.all((_, seat) => {
+      assignment = seat.assignment else return true
+      after.workstations.get(assignment.workstation)?.last_contact is some(contact)
+        and contest.timer(seat, now) is some(timer)
+        and timer.finish() <= contact.at
+    })
+  })
+}
+
 fn is_release_final(before: State, after: State) -> Bool {
   after.contests.all_old_rows(before.contests, contest => contest.released_at is none)
 }
