@@ -1,4 +1,4 @@
-import server/scenarios { anonymous }
+import server/scenarios { anonymous, served_routes }
 import ./scene { coach, judge, started_room, with_server, with_token }
 
 with scenarios
@@ -9,30 +9,35 @@ const routes: List<(Text, Text)> = [
   ("GET /problems", "machine"),
   ("GET /workstations", "coach judge"),
   ("POST /workstations", "coach"),
-  ("POST /workstations/pc-9/token", "coach"),
-  ("POST /workstations/pc-9/failure", "coach judge"),
-  ("POST /workstations/pc-9/repair", "coach judge"),
+  ("POST /workstations/:name/token", "coach"),
+  ("POST /workstations/:name/failure", "coach judge"),
+  ("POST /workstations/:name/repair", "coach judge"),
   ("GET /contests", "coach judge"),
   ("POST /contests", "coach"),
-  ("GET /contests/1", "coach judge"),
-  ("PUT /contests/1", "coach"),
-  ("PUT /contests/1/contestants/jan", "coach"),
-  ("DELETE /contests/1/contestants/jan", "coach"),
-  ("GET /contests/1/contestants/jan/work", "coach judge"),
-  ("POST /contests/1/start", "coach"),
-  ("POST /contests/1/release", "coach"),
-  ("POST /contests/1/pause", "judge"),
-  ("POST /contests/1/resume", "judge"),
-  ("POST /contests/1/credits", "judge"),
-  ("POST /contests/1/contestants/jan/credits", "judge"),
-  ("POST /contests/1/contestants/jan/interruptions/1/ruling", "judge"),
+  ("GET /contests/:id", "coach judge"),
+  ("PUT /contests/:id", "coach"),
+  ("PUT /contests/:id/contestants/:contestant", "coach"),
+  ("DELETE /contests/:id/contestants/:contestant", "coach"),
+  ("GET /contests/:id/contestants/:contestant/work", "coach judge"),
+  ("POST /contests/:id/start", "coach"),
+  ("POST /contests/:id/release", "coach"),
+  ("POST /contests/:id/pause", "judge"),
+  ("POST /contests/:id/resume", "judge"),
+  ("POST /contests/:id/credits", "judge"),
+  ("POST /contests/:id/contestants/:contestant/credits", "judge"),
+  ("POST /contests/:id/contestants/:contestant/interruptions/:number/ruling", "judge"),
 ]
 
 test "each route admits only its own callers" {
   with_server(() => {
     callers = [("machine", started_room().zofia), ("coach", coach()), ("judge", judge())]
     for (route, allowed) in routes {
-      [method, path] = route.split(' ').list() else panic("a route is a method and a path")
+      [method, pattern] = route.split(' ').list() else panic("a route is a method and a path")
+      path = pattern
+        .replace(":name", "pc-9")
+        .replace(":id", "1")
+        .replace(":contestant", "jan")
+        .replace(":number", "1")
       expect anonymous().call(method, path, "").status() == 401
       expect with_token("stranger", "never-issued-0123456789").call(method, path, "").status()
         == 401
@@ -42,5 +47,13 @@ test "each route admits only its own callers" {
     }
 
     expect anonymous().get("/solutions").status() == 401
+  })
+}
+
+test "no route is missing from the list" {
+  with_server(() => {
+    served = served_routes().map(((method, path)) => "{method} {path}")
+    unlisted = served.filter(route => not routes.any(((listed, _)) => listed == route))
+    expect unlisted == ["GET /solutions"]
   })
 }

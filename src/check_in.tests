@@ -1,7 +1,8 @@
-import server/scenarios { wait }
+import tasks
+import server/scenarios { set_disk_fault, wait }
 import ./scene {
-  add_machine, begin, check_in, coach, judge, problems, refusal, seated_room, told, with_server,
-  with_token,
+  add_machine, assignment_of, begin, check_in, coach, judge, problems, refusal, saved_work,
+  seated_room, snapshot_report, started_room, told, with_server, with_token,
 }
 
 with scenarios
@@ -28,6 +29,26 @@ test "a replaced token stops working" {
     expect check_in(pc).status() == 401
     expect check_in(with_token("pc-1", token)).status() == 200
     expect coach().post("/workstations/pc-2/token", "").status() == 404
+  })
+}
+
+test "a check-in whose token is replaced while it waits its turn saves nothing" {
+  with_server(() => {
+    pc = started_room().zofia
+    report = snapshot_report(assignment_of(pc), 1, "a thief's")
+
+    // The old token still signs in while its replacement is being written.
+    set_disk_fault(:slow(2s))
+    (_, reply) = tasks.all(
+      () => coach().post("/workstations/pc-1/token", ""),
+      () => {
+        wait(1s)
+        pc.post("/check-in", report)
+      },
+    )
+
+    expect refusal(reply) == "401 token_replaced"
+    expect saved_work("zofia") == "0 "
   })
 }
 

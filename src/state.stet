@@ -60,6 +60,8 @@ WorkstationIndexes is store.Indexes<Text, Workstation> {
 pub State is saved_state.Stored {
   // A workstation's token may be replaced while a request that used it is waiting for its turn.
   fn check_caller(self, user: saved_state.AppUser, _now: Moment) {
+    claim fails == (user.key_hash is some(used) and @workstations.row(user.id)?.token_hash != used)
+
     hash = user.key_hash else return
     if @workstations.get(user.id)?.token_hash != hash {
       fail error.new(401, code: "token_replaced")
