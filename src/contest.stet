@@ -32,17 +32,30 @@ pub Contest is store.Row
 
 pub fn Contest.new(title: Label, length: Length) -> Contest { Contest { title, length } }
 
+pub spec fn Contest.has_nobody_at(self, workstation: Str) -> Bool {
+  every _, seat in @seats { not seat.is_at(workstation) }
+}
+
 pub fn Contest.contestant_at(self, workstation: Str) -> Text? {
   claim if result is some(found) { @seats.get(found) is some(seat) and seat.is_at(workstation) }
-  claim if result is none {
-    every _, seat in @seats { not seat.is_at(workstation) }
-  }
+  claim if result is none { @has_nobody_at(workstation) }
 
   for contestant, seat in @seats {
     if seat.is_at(workstation) { return contestant }
   }
 
   none
+}
+
+pub fn Contest.taken_workstations(self) -> Set<Text> {
+  claim every name: Text { result.has(name) == not @has_nobody_at(name) }
+
+  var taken = Set<Text>()
+  for _, seat in @seats {
+    if seat.assignment is some(assignment) { taken.add(assignment.workstation) }
+  }
+
+  taken
 }
 
 spec fn covers(credits: [Credit], second: Int) -> Bool {
@@ -186,7 +199,7 @@ pub fn Contest.queue_for_spares(self, now: Second) -> List<(Text, Setup)> {
 }
 
 pub fn Contest.move_to_spare(edit self, contestant: Str, spare: Assignment) {
-  proved require every _, seat in @seats { not seat.is_at(spare.workstation) }
+  proved require @has_nobody_at(spare.workstation)
 
   @seats[contestant].assignment = spare
 }

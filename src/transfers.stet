@@ -3,7 +3,7 @@ import error
 import server/saved_state { Tx }
 import ./clock { Second, second_of }
 import ./contest { Contest }
-import ./machine { Setup }
+import ./machine { Setup, Workstation }
 import ./names { Label }
 import ./seat { Assignment, Interruption }
 import ./state { State }
@@ -30,16 +30,23 @@ pub fn take_out_of_service(edit state: State, name: Str, reason: Label) {
   state.contests.put(state.current_id, contest)
 }
 
+// Returns the machines that have no contestant, in the order of their names.
+fn free_machines(state: State, contest: Contest) -> List<(Text, Workstation)> {
+  claim every (name, machine) in result {
+    state.workstations.row(name) == machine and contest.has_nobody_at(name)
+  }
+
+  taken = contest.taken_workstations()
+  state.workstations.all().to_list().filter(((name, _)) => not taken.has(name))
+}
+
 // Of the free machines that match, returns the one that was heard from last.
-fn pick_spare(state: State, contest: Contest, needs: Setup, now: Second) -> Text? {
+fn pick_spare(free: [(Text, Workstation)], needs: Setup, now: Second) -> Text? {
   var best: (Text, Second)? = none
-  for row in state.workstations.all() {
-    workstation = row.value()
+  for (name, workstation) in free {
     contact = workstation.last_contact else continue
     if best is some((_, at)) and contact.at <= at { continue }
-    if workstation.can_stand_in(needs, now) and contest.contestant_at(row.key()) is none {
-      best = (row.key(), contact.at)
-    }
+    if workstation.can_stand_in(needs, now) { best = (name, contact.at) }
   }
 
   best.map(((name, _)) => name)
@@ -51,9 +58,16 @@ pub fn assign_spares(edit state: State, edit tx: Tx) {
 
   now = second_of(tx.now)
   var contest = state.live_contest() else return
-  var has_moved = false
-  for (contestant, needs) in contest.queue_for_spares(now) {
-    workstation = pick_spare(state, contest, needs, now) else continue
+  queue = contest.queue_for_spares(now)
+  if queue.is_empty() { return }
+
+  // Every writer waits for this, so the seats are searched once, however long the queue is.
+  var free = free_machines(state, contest), has_moved = false
+  for (contestant, needs) in queue {
+    invariant every (name, _) in free { contest.has_nobody_at(name) }
+
+    workstation = pick_spare(free, needs, now) else continue
+    free.retain(((name, _)) => name != workstation)
     contest.move_to_spare(contestant, Assignment { id: tx.new_id(), workstation })
     has_moved = true
   }

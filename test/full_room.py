@@ -95,6 +95,23 @@ def restore_work(tokens):
     call(tokens[-1], "GET", "/solutions", status=403)
 
 
+def time_check_ins(tokens):
+    began = time.time()
+    check_all_in(tokens)
+    return time.time() - began
+
+
+def lose_half_the_room(tokens):
+    """Each failed machine's check-in looks for spares, which mustn't crowd out the others' work."""
+    half = MACHINES // 2
+    for n in range(FAILURES, half):
+        call(JUDGE, "POST", f"/workstations/pc-{n}/failure", {"reason": "Another fuse blew"})
+
+    working, failed = time_check_ins(tokens[half:]), time_check_ins(tokens[:half])
+    print(f"the working half checked in in {working:.1f} s, and the failed half in {failed:.1f} s")
+    assert failed < 5 + 20 * working, "the search for spares is too slow"
+
+
 one_token_for_both = dict(ENV, JUDGE_TOKENS=f"piotr:{COACH}")
 refused = subprocess.run([ENV["PROGRAM"]], env=one_token_for_both, capture_output=True, timeout=30)
 assert refused.returncode == 2, refused
@@ -107,6 +124,7 @@ try:
     server.wait()
     server = start_server()
     restore_work(tokens)
+    lose_half_the_room(tokens)
 finally:
     server.kill()
     server.wait()
