@@ -4,7 +4,6 @@ part contest_credits
 import error
 import server/store
 import ./clock { Length, Second, Span, Timer, is_stopped, refund_is_given_back, running }
-import ./machine { Setup }
 import ./names { Label }
 import ./seat { Assignment, Credit, Interruption, Seat }
 import ./status { Status }
@@ -186,16 +185,31 @@ pub fn Contest.interrupt(edit self, contestant: Str, interruption: Interruption)
   if seat.open_interruption() is none { seat.interruptions.push(interruption) }
 }
 
-// Returns who needs a spare and with what setup, starting with the longest wait.
-pub fn Contest.queue_for_spares(self, now: Second) -> List<(Text, Setup)> {
-  var waiting = List<(Text, Interruption)>()
-  for contestant, seat in @seats {
-    interruption = seat.open_interruption() else continue
-    if @status(seat, now) is :needs_spare { waiting.push((contestant, interruption)) }
+// Returns the contestant's open interruption, if they need a spare.
+fn Contest.wait_for_spare(self, seat: Seat, now: Second) -> Interruption? {
+  interruption = try seat.open_interruption()
+  if @status(seat, now) is :needs_spare { interruption } else { none }
+}
+
+// Returns who needs a spare and why, starting with the longest wait.
+pub fn Contest.queue_for_spares(self, now: Second) -> List<(Text, Interruption)> {
+  claim every (who, open) in result {
+    @seats.get(who) is some(theirs) and @wait_for_spare(theirs, now) == open
   }
 
-  waiting.sort_by(((_, interruption)) => interruption.from)
-  waiting.map(((contestant, interruption)) => (contestant, interruption.needs))
+  claim every who, theirs in @seats {
+    if @wait_for_spare(theirs, now) is some(open) { result.has((who, open)) }
+  }
+
+  claim every i in 1..result.size { result[i - 1].1.from <= result[i].1.from }
+
+  var waiting = List<(Text, Interruption)>()
+  for contestant, seat in @seats {
+    interruption = @wait_for_spare(seat, now) else continue
+    waiting.push((contestant, interruption))
+  }
+
+  waiting.sorted_by(((_, interruption)) => interruption.from)
 }
 
 pub fn Contest.move_to_spare(edit self, contestant: Str, spare: Assignment) {

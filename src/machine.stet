@@ -23,5 +23,11 @@ pub fn Workstation.is_silent(self, now: Second) -> Bool {
 }
 
 pub fn Workstation.can_stand_in(self, needs: Setup, now: Second) -> Bool {
+  claim result
+    == (@fault is none
+      and @last_contact is some(last)
+      and last.setup == needs
+      and now <= last.at + 30)
+
   @fault is none and not @is_silent(now) and @last_contact?.setup == needs
 }

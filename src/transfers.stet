@@ -36,20 +36,46 @@ fn free_machines(state: State, contest: Contest) -> List<(Text, Workstation)> {
     state.workstations.row(name) == machine and contest.has_nobody_at(name)
   }
 
+  claim every name: Text {
+    if state.workstations.row(name) is some(machine) and contest.has_nobody_at(name) {
+      result.has((name, machine))
+    }
+  }
+
   taken = contest.taken_workstations()
   state.workstations.all().to_list().filter(((name, _)) => not taken.has(name))
 }
 
+spec fn is_best_spare(
+  spare: Workstation,
+  free: [(Text, Workstation)],
+  needs: Setup,
+  now: Second,
+) -> Bool {
+  spare.can_stand_in(needs, now)
+    and spare.last_contact is some(latest)
+    and every (_, other) in free {
+      if other.can_stand_in(needs, now) and other.last_contact is some(contact) {
+        contact.at <= latest.at
+      }
+    }
+}
+
 // Of the free machines that match, returns the one that was heard from last.
 fn pick_spare(free: [(Text, Workstation)], needs: Setup, now: Second) -> Text? {
-  var best: (Text, Second)? = none
-  for (name, workstation) in free {
-    contact = workstation.last_contact else continue
-    if best is some((_, at)) and contact.at <= at { continue }
-    if workstation.can_stand_in(needs, now) { best = (name, contact.at) }
+  claim (result is not none) == any (_, machine) in free { machine.can_stand_in(needs, now) }
+  claim if result is some(picked) {
+    any (its_name, machine) in free {
+      its_name == picked and is_best_spare(machine, free, needs, now)
+    }
   }
 
-  best.map(((name, _)) => name)
+  matching = free.filter(((_, workstation)) => workstation.can_stand_in(needs, now))
+  (name, _) = try matching.max_by(((_, workstation)) => {
+    workstation.last_contact?.at else panic("a machine that matches has checked in")
+  })
+
+  name
 }
 
 // Gives a spare to each contestant for whom there is one, starting with the longest wait.
@@ -63,10 +89,10 @@ pub fn assign_spares(edit state: State, edit tx: Tx) {
 
   // Every writer waits for this, so the seats are searched once, however long the queue is.
   var free = free_machines(state, contest), has_moved = false
-  for (contestant, needs) in queue {
+  for (contestant, interruption) in queue {
     invariant every (name, _) in free { contest.has_nobody_at(name) }
 
-    workstation = pick_spare(free, needs, now) else continue
+    workstation = pick_spare(free, interruption.needs, now) else continue
     free.retain(((name, _)) => name != workstation)
     contest.move_to_spare(contestant, Assignment { id: tx.new_id(), workstation })
     has_moved = true

@@ -1,8 +1,8 @@
 import server/scenarios { wait }
 import ./scene {
-  add_machine, assignment_of, check_in, coach, offer, polish, refusal, repair, report_failure,
-  restore, saved_work, snapshot_report, seated_room, shown_for, sit, started_room, told,
-  with_server,
+  add_machine, add_workstation, assignment_of, check_in, coach, offer, polish, refusal, repair,
+  report_failure, restore, saved_work, snapshot_report, seated_room, shown_for, sit, started_room,
+  told, with_server,
 }
 
 with scenarios
@@ -23,6 +23,41 @@ test "a failed workstation locks, and its contestant moves to a spare that match
     expect shown_for("zofia", "workstation") == "pc-3"
     expect shown_for("zofia", "interruptions.size") == "1"
     expect shown_for("zofia", "interruptions.0.from") == "2027-03-01T09:00:00Z"
+  })
+}
+
+test "of the spares that match, the one that checked in last is picked" {
+  with_server(() => {
+    spares = [started_room().spare, add_machine("pc-4"), add_machine("pc-5")]
+    last = each(0..3)
+    wait(1s)
+    _ = check_in(spares[last])
+    wait(1s)
+    _ = add_machine("pc-6", Setup { ..polish, keyboard: "us" })
+    _ = add_workstation("pc-7")
+    _ = report_failure("pc-1")
+    expect shown_for("zofia", "workstation") == "pc-{last + 3}"
+  })
+}
+
+test "of spares that checked in during the same second, the first by name is picked" {
+  with_server(() => {
+    _ = started_room()
+    for name in ["pc-0", "pc-4"] { _ = add_machine(name) }
+    _ = report_failure("pc-1")
+    expect shown_for("zofia", "workstation") == "pc-0"
+  })
+}
+
+test "a contestant whom no spare matches doesn't hold up the next in the queue" {
+  with_server(() => {
+    pcs = started_room()
+    _ = check_in(pcs.zofia, Setup { ..polish, keyboard: "us" })
+    wait(1s)
+    _ = check_in(pcs.jan)
+    for name in ["pc-1", "pc-2"] { _ = report_failure(name) }
+    expect shown_for("zofia", "status") == "needs_spare"
+    expect shown_for("jan", "workstation") == "pc-3"
   })
 }
 
