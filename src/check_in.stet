@@ -9,7 +9,7 @@ import ./clock { Second, second_of, timestamp }
 import ./machine { Contact, Setup, check_in_seconds }
 import ./names { Label }
 import ./room
-import ./state { State, database }
+import ./state { State, database, transfers_add_up }
 import ./status { Instruction, Status }
 import ./transfers
 import ./views { ContestantView, contestant_view }
@@ -43,9 +43,11 @@ fn answer(machine: Machine, request: Request, report: Report) -> Response {
   caller = rules.caller(machine.caller).ignore_idempotency_key()
   database.write(request, caller, (state, tx) => {
     now = second_of(tx.now)
+    spec at_first = state
     receipt = report.snapshot.map(
       snapshot => room.receive(edit state, tx.user_id, report.setup, snapshot, now)
     )
+    spec received = state
 
     // This comes after the snapshot, to save a failing machine's last work. It comes before the new
     // contact, since the lost time counts from when the machine was last known to be sound.
@@ -57,11 +59,15 @@ fn answer(machine: Machine, request: Request, report: Report) -> Response {
       workstation.last_contact = Contact { at: now, setup: report.setup }
     })
 
+    spec recorded = state
+    proof transfers_add_up(at_first, received, recorded)
+
     // Only a failure or a free machine can lead to a transfer.
     if report.fault is not none or room.sitting_at(state, tx.user_id) is none {
       transfers.assign_spares(edit state, edit tx)
     }
 
+    proof transfers_add_up(at_first, recorded, state)
     http.json_of(200, orders_for(state, tx.user_id, receipt, now))
   })
 }

@@ -5,7 +5,7 @@ import error
 import server/store
 import ./clock { Length, Second, Span, Timer, is_stopped, refund_is_given_back, running }
 import ./names { Label }
-import ./seat { Assignment, Credit, Interruption, Seat }
+import ./seat { Assignment, Credit, Interruption, Ruling, Seat }
 import ./status { Status }
 
 pub data Pause { since: Second, judge: Text, reason: Label }

@@ -67,6 +67,27 @@ fn Contest.pending_interruption(self, contestant: Str, index: Int) -> Interrupti
   interruption
 }
 
+// Whether this one interruption went from pending to that ruling, and no other changed.
+pub spec fn Contest.has_one_new_ruling(
+  self,
+  was: Contest,
+  contestant: Str,
+  index: Int,
+  ruling: Ruling,
+) -> Bool {
+  every who, old_seat in was.seats {
+    @seats.get(who) is some(seat)
+      and seat.interruptions.size == old_seat.interruptions.size
+      and every i, lost in old_seat.interruptions {
+        if who == contestant and i == index {
+          lost.ruling is :pending and seat.interruptions[i] == Interruption { ..lost, ruling }
+        } else {
+          seat.interruptions[i] == lost
+        }
+      }
+  }
+}
+
 pub fn Contest.approve(edit self, contestant: Str, index: Int, judge: Str, now: Second) {
   claim if succeeds {
     (old @seats).get(contestant) is some(seat)
@@ -75,6 +96,10 @@ pub fn Contest.approve(edit self, contestant: Str, index: Int, judge: Str, now: 
       and (old self).timer(seat, now) is some(was)
       and @seconds_left(@seats[contestant], now)
         == was.seconds_left(now) + was.refund([Span { from: lost.from, to: end }], now)
+  }
+
+  claim if succeeds {
+    @has_one_new_ruling(old self, contestant, index, :approved(judge))
   }
 
   interruption = @pending_interruption(contestant, index)
@@ -88,6 +113,10 @@ pub fn Contest.approve(edit self, contestant: Str, index: Int, judge: Str, now: 
 
 // An open interruption can be rejected too, or one contestant who went home could hold up the room.
 pub fn Contest.reject(edit self, contestant: Str, index: Int, judge: Str) {
+  claim if succeeds {
+    @has_one_new_ruling(old self, contestant, index, :rejected(judge))
+  }
+
   _ = @pending_interruption(contestant, index)
   @seats[contestant].interruptions[index].ruling = :rejected(judge)
 }
@@ -113,7 +142,7 @@ fn Contest.add_credit(edit self, contestant: Str, credit: Credit, now: Second) {
 
 // Returns the seat with its clock stopped since its finish, if that has passed.
 fn Contest.with_lockout(self, take seat: Seat, now: Second) -> Seat {
-  claim result.assignment == old seat.assignment and result.credits == old seat.credits
+  claim has_only_more_lockouts(old seat, result)
   claim if @timer(old seat, now) is some(timer) {
     adds_lockout(old seat, result, timer.finish(), now)
   }
@@ -128,9 +157,7 @@ fn Contest.with_lockout(self, take seat: Seat, now: Second) -> Seat {
 fn Contest.seats_with_lockouts(self, now: Second) -> Map<Text, Seat> {
   claim every contestant, _ in result { @seats.has(contestant) }
   claim every contestant, seat in @seats {
-    result.get(contestant) is some(locked)
-      and locked.assignment == seat.assignment
-      and locked.credits == seat.credits
+    result.get(contestant) is some(locked) and has_only_more_lockouts(seat, locked)
   }
 
   claim every contestant, seat in @seats {
@@ -142,6 +169,10 @@ fn Contest.seats_with_lockouts(self, now: Second) -> Map<Text, Seat> {
   var seats = Map<Text, Seat>()
   for contestant, seat in @seats { seats[contestant] = @with_lockout(seat, now) }
   seats
+}
+
+spec fn has_only_more_lockouts(was: Seat, seat: Seat) -> Bool {
+  identical(seat, Seat { ..was, lockouts: seat.lockouts })
 }
 
 spec fn adds_lockout(old_seat: Seat, seat: Seat, finish: Int, now: Int) -> Bool {

@@ -1,11 +1,12 @@
 // The routes with which judges stop the clock and give time back.
+import error
 import json { Json }
 import time { Timestamp }
 import server/http { Request, Response }
 import server/verbs { Verbs }
-import ./access { Judge }
-import ./clock { Span, second_of }
-import ./contest { Pause }
+import ./access { Judge, judge_role }
+import ./clock { Second, Span, second_of }
+import ./contest { Contest, Pause }
 import ./names { Handle, Label }
 import ./seat { Credit }
 import ./state { database }
@@ -19,26 +20,35 @@ pub fn add_routes(edit router: http.Router<Text>) {
   router.write("POST /contests/:id/contestants/:contestant/interruptions/:number/ruling", rule_on)
 }
 
-data Explained is Json { reason: Label }
-
-fn pause(by: Judge, request: Request, id: Int, why: Explained) -> Response {
+// Edits a contest, given the judge's id and the time, and replies with how it then stands.
+inline fn judge_contest(
+  by: Judge,
+  request: Request,
+  id: Int,
+  decide: fn(edit Contest, Str, Second) fails error.Error,
+) -> Response {
   database.write(request, by.caller, (state, tx) => {
+    // The proofs of the rules can't see that `by` has this role.
+    if tx.role != judge_role { panic("a Judge has a judge's role") }
+
     now = second_of(tx.now)
     var contest = state.contest(id)
-    contest.pause_room(Pause { since: now, judge: tx.user_id, reason: why.reason })
+    decide(edit contest, tx.user_id, now)
     state.contests.put(id, contest)
     http.json_of(200, contest_view(id, contest, now))
   })
 }
 
-fn resume(by: Judge, request: Request, id: Int) -> Response {
-  database.write(request, by.caller, (state, tx) => {
-    now = second_of(tx.now)
-    var contest = state.contest(id)
-    contest.resume_room(now)
-    state.contests.put(id, contest)
-    http.json_of(200, contest_view(id, contest, now))
+data Explained is Json { reason: Label }
+
+fn pause(by: Judge, request: Request, id: Int, why: Explained) -> Response {
+  judge_contest(by, request, id, (contest, judge, now) => {
+    contest.pause_room(Pause { since: now, judge, reason: why.reason })
   })
+}
+
+fn resume(by: Judge, request: Request, id: Int) -> Response {
+  judge_contest(by, request, id, (contest, _, now) => contest.resume_room(now))
 }
 
 data LostTime is Json { from: Timestamp, to: Timestamp, reason: Label }
@@ -49,12 +59,8 @@ fn LostTime.approved_by(self, judge: Str) -> Credit {
 }
 
 fn credit_room(by: Judge, request: Request, id: Int, lost: LostTime) -> Response {
-  database.write(request, by.caller, (state, tx) => {
-    now = second_of(tx.now)
-    var contest = state.contest(id)
-    contest.credit_room(lost.approved_by(tx.user_id), now)
-    state.contests.put(id, contest)
-    http.json_of(200, contest_view(id, contest, now))
+  judge_contest(by, request, id, (contest, judge, now) => {
+    contest.credit_room(lost.approved_by(judge), now)
   })
 }
 
@@ -65,12 +71,8 @@ fn credit_contestant(
   contestant: Handle,
   lost: LostTime,
 ) -> Response {
-  database.write(request, by.caller, (state, tx) => {
-    now = second_of(tx.now)
-    var contest = state.contest(id)
-    contest.credit_contestant(contestant, lost.approved_by(tx.user_id), now)
-    state.contests.put(id, contest)
-    http.json_of(200, contest_view(id, contest, now))
+  judge_contest(by, request, id, (contest, judge, now) => {
+    contest.credit_contestant(contestant, lost.approved_by(judge), now)
   })
 }
 
@@ -87,15 +89,8 @@ fn rule_on(
   number: Ordinal,
   verdict: Verdict,
 ) -> Response {
-  database.write(request, by.caller, (state, tx) => {
-    now = second_of(tx.now)
-    var contest = state.contest(id)
-    match verdict.decision {
-      :approve => contest.approve(contestant, number - 1, tx.user_id, now)
-      :reject => contest.reject(contestant, number - 1, tx.user_id)
-    }
-
-    state.contests.put(id, contest)
-    http.json_of(200, contest_view(id, contest, now))
+  judge_contest(by, request, id, (contest, judge, now) => match verdict.decision {
+    :approve => contest.approve(contestant, number - 1, judge, now)
+    :reject => contest.reject(contestant, number - 1, judge)
   })
 }

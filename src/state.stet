@@ -9,6 +9,7 @@ import ./clock { Second, second_of }
 import ./contest { Contest }
 import ./machine { Workstation }
 import ./papers { Papers }
+import ./seat { Interruption, Seat }
 import ./work { Work }
 
 pub type State {
@@ -34,7 +35,7 @@ pub fn State.live_contest(self) -> Contest? {
   if contest.released_at is none { contest } else { none }
 }
 
-// Whether the current contest, which was live and still is, is the only one that may have changed.
+// Whether the contests are unchanged, but for transfers in the current one while it's live.
 pub spec fn State.keeps_contests_of(self, earlier: State) -> Bool {
   @current_id == earlier.current_id
     and (identical(@contests, earlier.contests)
@@ -42,7 +43,30 @@ pub spec fn State.keeps_contests_of(self, earlier: State) -> Bool {
         and earlier.contests.row(@current_id) is some(was)
         and was.released_at is none
         and @contests.row(@current_id) is some(contest)
-        and contest.released_at is none))
+        and has_only_transfers(was, contest)))
+}
+
+// Whether all that has happened is that machines failed, spares were given and work was restored.
+pub spec fn has_only_transfers(was: Contest, contest: Contest) -> Bool {
+  contest.title == was.title
+    and contest.length == was.length
+    and contest.starts_at == was.starts_at
+    and contest.pause == was.pause
+    and contest.room_credits == was.room_credits
+    and contest.released_at == was.released_at
+    and contest.seats.size == was.seats.size
+    and every who, old_seat in was.seats {
+      contest.seats.get(who) is some(seat)
+        and seat.name == old_seat.name
+        and seat.credits == old_seat.credits
+        and seat.lockouts == old_seat.lockouts
+        and keeps_interruptions(old_seat.interruptions, seat.interruptions, is_judge: false)
+    }
+}
+
+pub proof fn transfers_add_up(first: State, second: State, third: State) {
+  require second.keeps_contests_of(first) and third.keeps_contests_of(second)
+  claim third.keeps_contests_of(first)
 }
 
 pub fn State.saved_work(self, id: Int, contestant: Str) -> Work {
@@ -107,6 +131,12 @@ pub State is saved_state.Stored {
     kept_papers =
       tx.keeps_rule("the papers are fixed once the start is set", are_papers_fixed(before, after))
     proved require kept_papers
+
+    kept_interruptions = tx.keeps_rule(
+      "an interruption stays pending until a judge rules on it, and the ruling is final",
+      are_interruptions_kept(before, after, tx.role == judge_role),
+    )
+    proved require kept_interruptions
 
     tx.guard_rule(
       "a contestant is moved only to a working spare that matches",

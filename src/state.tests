@@ -151,3 +151,39 @@ test "the papers are fixed once the start is set" {
 
   expect not allows(running_state(), after, "coach:anna", 999, 2)
 }
+
+const smoke = Interruption { workstation: "pc-1", reason: "Smoke", needs: needed, from: 1090 }
+
+// Returns a copy of the state with its contest changed.
+fn State.changed<E>(self, change: fn(edit Contest) fails E) -> State {
+  var state = copy self
+  _ = state.contests.update(1, change)
+  state
+}
+
+fn interrupted_state(interruption: Interruption = smoke) -> State {
+  running_state().changed(contest => contest.interrupt("zofia", interruption))
+}
+
+test "only a judge rules on an interruption" {
+  rejected = interrupted_state().changed(contest => contest.reject("zofia", 0, "judge:piotr"))
+  expect allows(interrupted_state(), rejected, "judge:piotr", 1100, judge_role)
+  for before in [interrupted_state(), running_state()] {
+    expect broken_rule(before, rejected, "coach:anna", 1100, 2).contains("stays pending")
+    expect broken_rule(before, rejected, "pc-1", 1100).contains("stays pending")
+  }
+}
+
+test "not even a judge drops or shortens an interruption, or changes a ruling" {
+  settled = Interruption { ..smoke, restored_at: 1095, ruling: :rejected("judge:piotr") }
+  (before, after) = match each(0..5) {
+    0 => (smoke, running_state())
+    1 => (smoke, interrupted_state(Interruption { ..smoke, from: 1091 }))
+    2 => (smoke, interrupted_state(Interruption { ..smoke, needs: Setup { ..needed, image: "x" } }))
+    3 => (settled, interrupted_state(Interruption { ..settled, restored_at: 1094 }))
+    else => (settled, interrupted_state(Interruption { ..settled, ruling: :pending }))
+  }
+
+  expect broken_rule(interrupted_state(before), after, "judge:piotr", 1100, judge_role)
+    .contains("stays pending")
+}

@@ -54,6 +54,46 @@ fn are_papers_fixed(before: State, after: State) -> Bool {
   after.papers.all_changes(before.papers, (id, _, _) => before.contests.get(id)?.starts_at is none)
 }
 
+// Tests each edited contest whose start was already set, before and after. None may be removed.
+inline fn all_started_contests(
+  before: State,
+  after: State,
+  rule: fn(Contest, Contest) -> Bool,
+) -> Bool {
+  after.contests.all_changes(before.contests, (_, old_contest, new_contest) => {
+    was = old_contest else return true
+    was.starts_at is none or (new_contest is some(contest) and rule(was, contest))
+  })
+}
+
+// The same, for each seat in those contests.
+inline fn all_started_seats(before: State, after: State, rule: fn(Seat, Seat) -> Bool) -> Bool {
+  all_started_contests(before, after, (was, contest) => {
+    was.seats.all((who, old_seat) => contest.seats.get(who) is some(seat) and rule(old_seat, seat))
+  })
+}
+
+fn are_interruptions_kept(before: State, after: State, is_judge: Bool) -> Bool {
+  all_started_seats(
+    before,
+    after,
+    (was, seat) => keeps_interruptions(was.interruptions, seat.interruptions, is_judge),
+  )
+}
+
+fn keeps_interruptions(was: [Interruption], all: [Interruption], is_judge: Bool) -> Bool {
+  was.size <= all.size
+    and every i in 0..was.size { is_same_interruption(was[i], all[i], is_judge) }
+    and every i in was.size..all.size { all[i].ruling is :pending }
+}
+
+fn is_same_interruption(was: Interruption, lost: Interruption, is_judge: Bool) -> Bool {
+  lost.from == was.from
+    and lost.needs == was.needs
+    and (was.restored_at is none or lost.restored_at == was.restored_at)
+    and (lost.ruling == was.ruling or (is_judge and was.ruling is :pending))
+}
+
 fn are_moves_to_fit_spares(before: State, after: State, now: Second) -> Bool {
   after.contests.all_changes(before.contests, (_, old_contest, new_contest) => {
     was = old_contest else return true

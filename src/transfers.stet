@@ -6,7 +6,7 @@ import ./contest { Contest }
 import ./machine { Setup, Workstation }
 import ./names { Label }
 import ./seat { Assignment, Interruption }
-import ./state { State }
+import ./state { State, has_only_transfers }
 
 // A second report of the same failure changes nothing. Call `assign_spares` next.
 pub fn take_out_of_service(edit state: State, name: Str, reason: Label) {
@@ -89,7 +89,9 @@ pub fn assign_spares(edit state: State, edit tx: Tx) {
 
   // Every writer waits for this, so the seats are searched once, however long the queue is.
   var free = free_machines(state, contest), has_moved = false
+  spec earlier = contest
   for (contestant, interruption) in queue {
+    invariant has_only_transfers(earlier, contest)
     invariant every (name, _) in free { contest.has_nobody_at(name) }
 
     workstation = pick_spare(free, interruption.needs, now) else continue
