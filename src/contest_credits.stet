@@ -173,6 +173,8 @@ fn Contest.seats_with_lockouts(self, now: Second) -> Map<Text, Seat> {
 
 spec fn has_only_more_lockouts(was: Seat, seat: Seat) -> Bool {
   identical(seat, Seat { ..was, lockouts: seat.lockouts })
+    and was.lockouts.size <= seat.lockouts.size
+    and every i, lockout in was.lockouts { seat.lockouts[i] == lockout }
 }
 
 spec fn adds_lockout(old_seat: Seat, seat: Seat, finish: Int, now: Int) -> Bool {

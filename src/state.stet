@@ -5,7 +5,7 @@ import error
 import server/saved_state { Tx }
 import server/store
 import ./access { judge_role }
-import ./clock { Second, second_of }
+import ./clock { Second, Span, second_of }
 import ./contest { Contest }
 import ./machine { Workstation }
 import ./papers { Papers }
@@ -54,7 +54,7 @@ pub spec fn has_only_transfers(was: Contest, contest: Contest) -> Bool {
     and contest.pause == was.pause
     and contest.room_credits == was.room_credits
     and contest.released_at == was.released_at
-    and contest.seats.size == was.seats.size
+    and every who, _ in contest.seats { was.seats.has(who) }
     and every who, old_seat in was.seats {
       contest.seats.get(who) is some(seat)
         and seat.name == old_seat.name
@@ -143,9 +143,20 @@ pub State is saved_state.Stored {
       are_moves_to_fit_spares(before, after, now),
     )
 
-    tx.guard_rule(
+    kept_clocks = tx.keeps_rule(
       "only a judge moves a finish",
       tx.role == judge_role or are_clocks_unchanged(before, after, now),
     )
+    proved require kept_clocks
+
+    kept_details = tx.keeps_rule(
+      "a contest's details and contestants are fixed once its start is set",
+      are_details_fixed(before, after),
+    )
+    proved require kept_details
+
+    kept_credits =
+      tx.keeps_rule("no pause or credit is taken back", are_credits_kept(before, after, now))
+    proved require kept_credits
   }
 }

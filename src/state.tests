@@ -69,8 +69,8 @@ test "only a judge moves a finish" {
 
   after.contests.put(1, contest)
   expect allows(before, after, "judge:piotr", 1100, judge_role)
-  expect not allows(before, after, "coach:anna", 1100, 2)
-    and not allows(before, after, "pc-1", 1100)
+  expect broken_rule(before, after, "coach:anna", 1100, 2) == "only a judge moves a finish"
+  expect broken_rule(before, after, "pc-1", 1100) == "only a judge moves a finish"
 }
 
 fn may_move_to(spare: Workstation) -> Bool {
@@ -186,4 +186,39 @@ test "not even a judge drops or shortens an interruption, or changes a ruling" {
 
   expect broken_rule(interrupted_state(before), after, "judge:piotr", 1100, judge_role)
     .contains("stays pending")
+}
+
+test "not even a judge changes a contest's details or contestants once its start is set" {
+  change = each(0..6)
+  var contest =
+    Contest(if change == 0 { "Day 2" } else { "Day 1" }, if change == 1 { 599 } else { 600 })
+  name = if change == 2 { "Zosia" } else { "Zofia" }
+  contest.seat("zofia", name, Assignment { id: "a", workstation: "pc-1" })
+  if change == 3 {
+    contest.seat("jan", "Jan", Assignment { id: "b", workstation: "pc-2" })
+  }
+
+  contest.start(if change == 4 { 999 } else { 1000 })
+
+  var after = running_state()
+  if change == 5 { after.contests.remove(1) } else { after.contests.put(1, contest) }
+  expect not are_details_fixed(running_state(), after)
+  expect not allows(running_state(), after, "judge:piotr", 1100, judge_role)
+}
+
+test "not even a judge takes back a pause or a credit" {
+  credit = Credit { span: Span { from: 1000, to: 1010 }, judge: "", reason: "Noise" }
+  paused =
+    running_state().changed(it => it.pause_room(Pause { since: 1050, judge: "", reason: "Noise" }))
+  credited = running_state().changed(it => it.credit_contestant("zofia", credit, 1100))
+  (before, after) = match each(0..5) {
+    0 => (running_state().changed(it => it.credit_room(credit, 1100)), running_state())
+    1 => (credited, running_state())
+    2 => (running_state().changed(it => it.credit_contestant("zofia", credit, 1700)), credited)
+    3 => (paused, running_state())
+    else => (paused, paused.changed(it => it.resume_room(1699)))
+  }
+
+  expect broken_rule(before, after, "judge:piotr", 1700, judge_role)
+    == "no pause or credit is taken back"
 }

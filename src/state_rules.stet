@@ -109,10 +109,7 @@ fn are_moves_to_fit_spares(before: State, after: State, now: Second) -> Bool {
 }
 
 fn are_clocks_unchanged(before: State, after: State, now: Second) -> Bool {
-  after.contests.all_changes(before.contests, (_, was, contest) => {
-    was?.starts_at is none
-      or (was is some(earlier) and contest is some(later) and has_same_clocks(earlier, later, now))
-  })
+  all_started_contests(before, after, (was, contest) => has_same_clocks(was, contest, now))
 }
 
 fn has_same_clocks(was: Contest, contest: Contest, now: Second) -> Bool {
@@ -120,4 +117,34 @@ fn has_same_clocks(was: Contest, contest: Contest, now: Second) -> Bool {
     contest.seats.get(contestant) is some(seat)
       and contest.timer(seat, now) == was.timer(old_seat, now)
   })
+}
+
+fn are_details_fixed(before: State, after: State) -> Bool {
+  all_started_contests(before, after, (was, contest) => {
+    contest.title == was.title
+      and contest.length == was.length
+      and contest.starts_at == was.starts_at
+      and contest.seats.all((who, _) => was.seats.has(who))
+      and was.seats.all((who, seat) => contest.seats.get(who)?.name == seat.name)
+  })
+}
+
+fn are_credits_kept(before: State, after: State, now: Second) -> Bool {
+  keeps_personal = all_started_seats(before, after, (was, seat) => {
+    begins_with(seat.credits, was.credits) and begins_with(seat.lockouts, was.lockouts)
+  })
+
+  keeps_personal and all_started_contests(before, after, (was, contest) => {
+    begins_with(contest.room_credits, was.room_credits) and keeps_pause(was, contest, now)
+  })
+}
+
+// A pause either goes on, or is credited in full.
+fn keeps_pause(was: Contest, contest: Contest, now: Second) -> Bool {
+  pause = was.pause else return true
+  contest.pause == pause or contest.room_credits.last()?.span == Span { from: pause.since, to: now }
+}
+
+fn begins_with<T: Equal>(all: [T], first: [T]) -> Bool {
+  first.size <= all.size and every i in 0..first.size { all[i] == first[i] }
 }
