@@ -9,7 +9,7 @@ import ./clock { Second, second_of, timestamp }
 import ./machine { Contact, Setup, check_in_seconds }
 import ./names { Label }
 import ./room
-import ./state { State, database, transfers_add_up }
+import ./state { State, database, transfers_add_up, transfers_keep_interruptions }
 import ./status { Instruction, Status }
 import ./transfers
 import ./views { ContestantView, contestant_view }
@@ -60,14 +60,16 @@ fn answer(machine: Machine, request: Request, report: Report) -> Response {
     })
 
     spec recorded = state
-    proof transfers_add_up(at_first, received, recorded)
+    proof transfers_add_up(at_first, received, recorded, now)
 
     // Only a failure or a free machine can lead to a transfer.
     if report.fault is not none or room.sitting_at(state, tx.user_id) is none {
       transfers.assign_spares(edit state, edit tx)
     }
 
-    proof transfers_add_up(at_first, recorded, state)
+    proof transfers_add_up(at_first, recorded, state, now)
+    proof transfers_keep_interruptions(at_first, state)
+    prove state.has_only_fit_moves(at_first, now)
     http.json_of(200, orders_for(state, tx.user_id, receipt, now))
   })
 }

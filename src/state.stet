@@ -1,5 +1,5 @@
 // The stored data, and the rules that every change to it has to pass.
-part state_rules
+part state_rules, state_transfers
 
 import error
 import server/saved_state { Tx }
@@ -33,40 +33,6 @@ pub fn State.contest(self, id: Int) -> Contest { error.found(@contests.get(id)) 
 pub fn State.live_contest(self) -> Contest? {
   contest = try @contests.get(@current_id)
   if contest.released_at is none { contest } else { none }
-}
-
-// Whether the contests are unchanged, but for transfers in the current one while it's live.
-pub spec fn State.keeps_contests_of(self, earlier: State) -> Bool {
-  @current_id == earlier.current_id
-    and (identical(@contests, earlier.contests)
-      or (@contests.differs_only_at(earlier.contests, @current_id)
-        and earlier.contests.row(@current_id) is some(was)
-        and was.released_at is none
-        and @contests.row(@current_id) is some(contest)
-        and has_only_transfers(was, contest)))
-}
-
-// Whether all that has happened is that machines failed, spares were given and work was restored.
-pub spec fn has_only_transfers(was: Contest, contest: Contest) -> Bool {
-  contest.title == was.title
-    and contest.length == was.length
-    and contest.starts_at == was.starts_at
-    and contest.pause == was.pause
-    and contest.room_credits == was.room_credits
-    and contest.released_at == was.released_at
-    and every who, _ in contest.seats { was.seats.has(who) }
-    and every who, old_seat in was.seats {
-      contest.seats.get(who) is some(seat)
-        and seat.name == old_seat.name
-        and seat.credits == old_seat.credits
-        and seat.lockouts == old_seat.lockouts
-        and keeps_interruptions(old_seat.interruptions, seat.interruptions, is_judge: false)
-    }
-}
-
-pub proof fn transfers_add_up(first: State, second: State, third: State) {
-  require second.keeps_contests_of(first) and third.keeps_contests_of(second)
-  claim third.keeps_contests_of(first)
 }
 
 pub fn State.saved_work(self, id: Int, contestant: Str) -> Work {
@@ -138,10 +104,11 @@ pub State is saved_state.Stored {
     )
     proved require kept_interruptions
 
-    tx.guard_rule(
+    kept_spares = tx.keeps_rule(
       "a contestant is moved only to a working spare that matches",
       are_moves_to_fit_spares(before, after, now),
     )
+    proved require kept_spares
 
     kept_clocks = tx.keeps_rule(
       "only a judge moves a finish",

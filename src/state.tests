@@ -101,6 +101,14 @@ test "a contestant is moved only to a working spare that matches" {
   })
 }
 
+test "nobody is moved without having their work restored" {
+  var before = running_state()
+  before.hear_from("pc-2", 1100)
+  after =
+    before.changed(it => it.move_to_spare("zofia", Assignment { id: "b", workstation: "pc-2" }))
+  expect broken_rule(before, after, "coach:anna", 1100, 2).contains("is moved only")
+}
+
 fn released_state() -> State {
   var state = running_state()
   state.hear_from("pc-1", 1600)

@@ -98,13 +98,19 @@ fn are_moves_to_fit_spares(before: State, after: State, now: Second) -> Bool {
   after.contests.all_changes(before.contests, (_, old_contest, new_contest) => {
     was = old_contest else return true
     contest = new_contest else return true
-    contest.seats.all((contestant, seat) => {
-      spare = seat.assignment else return true
-      interruption = seat.open_interruption() else return true
-      was.seats.get(contestant)?.assignment == spare
-        or (after.workstations.get(spare.workstation) is some(machine)
-          and machine.can_stand_in(interruption.needs, now))
-    })
+    after.has_fit_spares(was, contest, now)
+  })
+}
+
+// Once the start is set, a move also needs an open interruption, or the contestant could carry on
+// without their work being restored.
+pub fn State.has_fit_spares(self, was: Contest, contest: Contest, now: Second) -> Bool {
+  contest.seats.all((contestant, seat) => {
+    spare = seat.assignment else return true
+    if was.seats.get(contestant)?.assignment == spare { return true }
+    interruption = seat.open_interruption() else return was.starts_at is none
+    @workstations.get(spare.workstation) is some(machine)
+      and machine.can_stand_in(interruption.needs, now)
   })
 }
 

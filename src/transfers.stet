@@ -11,6 +11,7 @@ import ./state { State, has_only_transfers }
 // A second report of the same failure changes nothing. Call `assign_spares` next.
 pub fn take_out_of_service(edit state: State, name: Str, reason: Label) {
   claim identical(state.work, old state.work) and state.keeps_contests_of(old state)
+  claim state.has_moved_nobody(old state)
 
   var workstation = error.found(state.workstations.get(name))
   if workstation.fault is not none { return }
@@ -81,6 +82,7 @@ fn pick_spare(free: [(Text, Workstation)], needs: Setup, now: Second) -> Text? {
 // Gives a spare to each contestant for whom there is one, starting with the longest wait.
 pub fn assign_spares(edit state: State, edit tx: Tx) {
   claim identical(state.work, old state.work) and state.keeps_contests_of(old state)
+  claim state.has_only_fit_moves(old state, second_of(tx.now))
 
   now = second_of(tx.now)
   var contest = state.live_contest() else return
@@ -92,7 +94,14 @@ pub fn assign_spares(edit state: State, edit tx: Tx) {
   spec earlier = contest
   for (contestant, interruption) in queue {
     invariant has_only_transfers(earlier, contest)
-    invariant every (name, _) in free { contest.has_nobody_at(name) }
+    invariant state.has_fit_spares(earlier, contest, now)
+    invariant every (name, machine) in free {
+      state.workstations.row(name) == machine and contest.has_nobody_at(name)
+    }
+
+    invariant every (who, open) in queue {
+      contest.seats.get(who) is some(seat) and seat.open_interruption() == open
+    }
 
     workstation = pick_spare(free, interruption.needs, now) else continue
     free.retain(((name, _)) => name != workstation)

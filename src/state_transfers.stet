@@ -1,0 +1,60 @@
+// What the steps of a transfer claim, so that a change made of several is proved to keep the rules.
+part of state
+
+// Whether the contests are unchanged, but for transfers in the current one while it's live.
+pub spec fn State.keeps_contests_of(self, earlier: State) -> Bool {
+  @current_id == earlier.current_id
+    and (identical(@contests, earlier.contests)
+      or (@contests.differs_only_at(earlier.contests, @current_id)
+        and earlier.contests.row(@current_id) is some(was)
+        and was.released_at is none
+        and @contests.row(@current_id) is some(contest)
+        and has_only_transfers(was, contest)))
+}
+
+// Whether all that has happened is that machines failed, spares were given and work was restored.
+pub spec fn has_only_transfers(was: Contest, contest: Contest) -> Bool {
+  contest.title == was.title
+    and contest.length == was.length
+    and contest.starts_at == was.starts_at
+    and contest.pause == was.pause
+    and contest.room_credits == was.room_credits
+    and contest.released_at == was.released_at
+    and every who, _ in contest.seats { was.seats.has(who) }
+    and every who, old_seat in was.seats {
+      contest.seats.get(who) is some(seat)
+        and seat.name == old_seat.name
+        and seat.credits == old_seat.credits
+        and seat.lockouts == old_seat.lockouts
+        and keeps_interruptions(old_seat.interruptions, seat.interruptions, is_judge: false)
+    }
+}
+
+// Whether nobody in the current contest has been given a machine.
+pub spec fn State.has_moved_nobody(self, earlier: State) -> Bool {
+  if @contests.row(@current_id) is some(contest) {
+    earlier.contests.row(@current_id) is some(was) and every who, seat in contest.seats {
+      seat.assignment is none or was.seats.get(who)?.assignment == seat.assignment
+    }
+  }
+}
+
+pub spec fn State.has_only_fit_moves(self, earlier: State, now: Second) -> Bool {
+  if @contests.row(@current_id) is some(contest) {
+    earlier.contests.row(@current_id) is some(was) and @has_fit_spares(was, contest, now)
+  }
+}
+
+pub proof fn transfers_add_up(first: State, second: State, third: State, now: Second) {
+  require second.keeps_contests_of(first) and second.has_moved_nobody(first)
+  require third.keeps_contests_of(second)
+  claim third.keeps_contests_of(first)
+  claim if third.has_moved_nobody(second) { third.has_moved_nobody(first) }
+  claim if third.has_only_fit_moves(second, now) { third.has_only_fit_moves(first, now) }
+}
+
+pub proof fn transfers_keep_interruptions(before: State, after: State) {
+  require after.keeps_contests_of(before)
+  claim are_interruptions_kept(before, after, is_judge: false)
+  claim are_interruptions_kept(before, after, is_judge: true)
+}
