@@ -117,6 +117,12 @@ pub fn Contest.status(self, seat: Seat, now: Second) -> Status {
       and seat.assignment is not none
       and seat.open_interruption() is none)
 
+  claim (result is :restoring)
+    == (result is not :finished
+      and seat.assignment is not none
+      and seat.open_interruption() is not none)
+
+  claim (result is :needs_spare) == (result is not :finished and seat.assignment is none)
   claim (result is :finished) == (@released_at is not none or @is_over_for(seat, now))
 
   if @released_at is not none { return :finished }  // even if the server's clock is set back

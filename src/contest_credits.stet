@@ -2,6 +2,9 @@
 part of contest
 
 pub fn Contest.pause_room(edit self, pause: Pause) {
+  claim succeeds == ((old self).is_under_way() and old @pause is none)
+  claim if succeeds { @pause == pause }
+
   _ = @check_under_way()
   if @pause is not none {
     fail error.conflict("The room is paused.", code: "already_paused")
@@ -11,9 +14,15 @@ pub fn Contest.pause_room(edit self, pause: Pause) {
 }
 
 pub fn Contest.resume_room(edit self, now: Second) {
+  claim succeeds == (old @pause is not none) and @pause is none
+
   pause = @pause.take() else fail error.conflict("The room isn't paused.", code: "not_paused")
   span = Span { from: pause.since, to: now }
   @room_credits.push(Credit { span, judge: pause.judge, reason: pause.reason })
+}
+
+pub spec fn Contest.has_passed(self, span: Span, now: Second) -> Bool {
+  @starts_at is some(start) and start <= span.from and span.from < span.to and span.to <= now
 }
 
 fn Contest.check_passed(self, span: Span, now: Second) {
@@ -23,7 +32,19 @@ fn Contest.check_passed(self, span: Span, now: Second) {
   }
 }
 
+// Whether nobody but this contestant has been given anything.
+pub spec fn Contest.keeps_others_of(self, was: Contest, contestant: Str) -> Bool {
+  @room_credits == was.room_credits
+    and @pause == was.pause
+    and every who, seat in was.seats { who == contestant or @seats.get(who) == seat }
+}
+
 pub fn Contest.credit_contestant(edit self, contestant: Str, credit: Credit, now: Second) {
+  claim succeeds
+    == ((old self).is_under_way()
+      and (old self).has_passed(credit.span, now)
+      and (old @seats).has(contestant))
+  claim @keeps_others_of(old self, contestant)
   claim if succeeds {
     (old self).timer((old @seats)[contestant], now) is some(was)
       and @seconds_left(@seats[contestant], now)
@@ -36,6 +57,7 @@ pub fn Contest.credit_contestant(edit self, contestant: Str, credit: Credit, now
 }
 
 pub fn Contest.credit_room(edit self, credit: Credit, now: Second) {
+  claim succeeds == ((old self).is_under_way() and (old self).has_passed(credit.span, now))
   claim if succeeds {
     every contestant, seat in old @seats {
       (old self).timer(seat, now) is some(was)
@@ -55,6 +77,12 @@ pub fn Contest.credit_room(edit self, credit: Credit, now: Second) {
   } by {
     credit_is_given_back(earlier, seat, self, @seats[contestant], credit, now)
   }
+}
+
+pub spec fn Contest.awaiting_ruling(self, contestant: Str, index: Int) -> Interruption? {
+  seat = try @seats.get(contestant)
+  lost = try seat.interruptions.get(index)
+  if @is_under_way() and lost.ruling is :pending { lost } else { none }
 }
 
 fn Contest.pending_interruption(self, contestant: Str, index: Int) -> Interruption {
@@ -89,6 +117,8 @@ pub spec fn Contest.has_one_new_ruling(
 }
 
 pub fn Contest.approve(edit self, contestant: Str, index: Int, judge: Str, now: Second) {
+  claim succeeds == ((old self).awaiting_ruling(contestant, index)?.restored_at is not none)
+  claim @keeps_others_of(old self, contestant)
   claim if succeeds {
     (old @seats).get(contestant) is some(seat)
       and seat.interruptions.get(index) is some(lost)
@@ -113,6 +143,7 @@ pub fn Contest.approve(edit self, contestant: Str, index: Int, judge: Str, now: 
 
 // An open interruption can be rejected too, or one contestant who went home could hold up the room.
 pub fn Contest.reject(edit self, contestant: Str, index: Int, judge: Str) {
+  claim succeeds == ((old self).awaiting_ruling(contestant, index) is not none)
   claim if succeeds {
     @has_one_new_ruling(old self, contestant, index, :rejected(judge))
   }

@@ -12,6 +12,16 @@ import ./work { Receipt, Snapshot, Work }
 pub data Sitting { contest: Contest, contestant: Text, seat: Seat }
 
 pub fn sitting_at(state: State, workstation: Str) -> Sitting? {
+  claim match result {
+    some(at) => state.contests.row(state.current_id) is some(current)
+      and identical(at.contest, current)
+      and current.seats.get(at.contestant) == at.seat
+      and at.seat.is_at(workstation)
+    none => if state.contests.row(state.current_id) is some(current) {
+      current.has_nobody_at(workstation)
+    }
+  }
+
   contest = try state.contests.get(state.current_id)
   contestant = try contest.contestant_at(workstation)
   seat = contest.seats[contestant]
@@ -32,6 +42,14 @@ pub fn problems_for(state: State, workstation: Str, now: Second) -> Text {
     }
   }
 
+  // And then it does get them, unless it has failed.
+  claim if state.contests.row(state.current_id) is some(contest)
+      and state.workstations.row(workstation)?.fault is none {
+    every _, seat in contest.seats {
+      if seat.is_at(workstation) and contest.status(seat, now) is :working { succeeds }
+    }
+  }
+
   claim if succeeds { state.papers.row(state.current_id)?.problems == result }
 
   if status_of(state, workstation, now) is not :working {
@@ -42,6 +60,10 @@ pub fn problems_for(state: State, workstation: Str, now: Second) -> Text {
   papers.problems
 }
 
+pub spec fn work_of(state: State, sitting: Sitting) -> Work {
+  state.work.row((state.current_id, sitting.contestant)) else Work {}
+}
+
 // Saves a snapshot as new work, or takes it as a spare's evidence that it has restored the old.
 pub fn receive(
   edit state: State,
@@ -50,6 +72,13 @@ pub fn receive(
   snapshot: Snapshot,
   now: Second,
 ) -> Receipt {
+  // A later revision from an open workstation, under its current assignment, is always saved.
+  claim (result is :saved)
+    == (sitting_at(old state, workstation) is some(at)
+      and at.seat.assignment?.id == snapshot.assignment
+      and at.contest.status(at.seat, now) is :working
+      and snapshot.revision > work_of(old state, at).revision)
+
   // A snapshot that's reported as saved is stored exactly, and any other leaves all work as it was.
   claim if result is :saved {
     sitting_at(old state, workstation) is some(at)
@@ -58,10 +87,19 @@ pub fn receive(
 
   claim if result is not :saved { identical(state.work, old state.work) }
 
-  // Only the very work that was saved ends an interruption.
+  // The very work that was saved ends an interruption, on a spare that still matches.
+  claim (result is :restored)
+    == (sitting_at(old state, workstation) is some(at)
+      and at.seat.assignment?.id == snapshot.assignment
+      and at.contest.status(at.seat, now) is :restoring
+      and at.seat.open_interruption()?.needs == setup
+      and snapshot.work() == work_of(old state, at))
+
   claim if result is :restored {
     sitting_at(old state, workstation) is some(at)
-      and (state.work.row((state.current_id, at.contestant)) else Work {}) == snapshot.work()
+      and state.contests.row(state.current_id) is some(current)
+      and current.seats.get(at.contestant) is some(seat)
+      and seat.interruptions.last()?.restored_at == now
   }
 
   claim if result is not :restored { identical(state.contests, old state.contests) }
