@@ -47,6 +47,10 @@ fn answer(machine: Machine, request: Request, report: Report) -> Response {
     receipt = report.snapshot.map(
       snapshot => room.receive(edit state, tx.user_id, report.setup, snapshot, now)
     )
+
+    // A spare that has just restored the work was sound until now, with the setup that's needed.
+    contact = Contact { at: now, setup: report.setup }
+    if receipt is some(:restored) { record_contact(edit state, tx.user_id, contact) }
     spec received = state
 
     // This comes after the snapshot, to save a failing machine's last work. It comes before the new
@@ -55,10 +59,7 @@ fn answer(machine: Machine, request: Request, report: Report) -> Response {
       transfers.take_out_of_service(edit state, tx.user_id, reason)
     }
 
-    _ = state.workstations.update(tx.user_id, workstation => {
-      workstation.last_contact = Contact { at: now, setup: report.setup }
-    })
-
+    record_contact(edit state, tx.user_id, contact)
     spec recorded = state
     proof transfers_add_up(at_first, received, recorded, now)
 
@@ -72,6 +73,10 @@ fn answer(machine: Machine, request: Request, report: Report) -> Response {
     prove state.has_only_fit_moves(at_first, now)
     http.json_of(200, orders_for(state, tx.user_id, receipt, now))
   })
+}
+
+fn record_contact(edit state: State, name: Str, contact: Contact) {
+  _ = state.workstations.update(name, workstation => { workstation.last_contact = contact })
 }
 
 fn orders_for(state: State, workstation: Str, receipt: Receipt?, now: Second) -> Orders {

@@ -136,6 +136,24 @@ test "a failing machine's last snapshot is the one that's restored" {
   })
 }
 
+test "a spare that fails as it restores the work passes on the setup that was needed" {
+  with_server(() => {
+    pcs = started_room()
+    _ = report_failure("pc-1")
+    american = Setup { ..polish, keyboard: "us" }
+    _ = add_machine("pc-4", american)
+    _ = add_machine("pc-5")
+    assignment = check_in(pcs.spare, american).text_at("assignment")
+
+    wait(5s)
+    report = snapshot_report(assignment, 0, "").replace(`"setup"`, `"fault":"Smoke","setup"`)
+    expect pcs.spare.post("/check-in", report).text_at("snapshot") == "restored"
+    expect shown_for("zofia", "workstation") == "pc-5"
+    expect shown_for("zofia", "interruptions.1.from") == "2027-03-01T09:00:05Z"
+    expect shown_for("zofia", "pending_seconds") == "5"
+  })
+}
+
 test "a repaired machine can't bring back what it held before" {
   with_server(() => {
     pcs = started_room()
