@@ -41,6 +41,9 @@ pub fn Seat.shares_workstation(self, other: Seat) -> Bool {
 }
 
 pub fn Seat.open_interruption(self) -> Interruption? {
+  claim (result is not none) == (@interruptions.last() is some(lost) and lost.restored_at is none)
+  claim result is none or result == @interruptions.last()
+
   last = try @interruptions.last()
   if last.restored_at is none { copy last } else { none }
 }

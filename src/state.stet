@@ -104,6 +104,11 @@ pub State is saved_state.Stored {
     )
     proved require kept_interruptions
 
+    tx.guard_rule(
+      "only the contestant's spare ends an interruption",
+      are_restores_from_own_machine(before, after, tx.user_id, now),
+    )
+
     kept_spares = tx.keeps_rule(
       "a contestant is moved only to a working spare that matches",
       are_moves_to_fit_spares(before, after, now),

@@ -182,6 +182,16 @@ test "only a judge rules on an interruption" {
   }
 }
 
+test "only the contestant's spare ends an interruption, at the second that it asks" {
+  spare = Assignment { id: "b", workstation: "pc-2" }
+  before = interrupted_state().changed(contest => contest.move_to_spare("zofia", spare))
+  after = before.changed(contest => contest.end_interruption("zofia", 1100))
+  expect allows(before, after, "pc-2", 1100)
+  expect broken_rule(before, after, "pc-2", 1101).contains("ends an interruption")
+  expect broken_rule(before, after, "pc-1", 1100).contains("ends an interruption")
+  expect not allows(before, after, "judge:piotr", 1100, judge_role)
+}
+
 test "not even a judge drops or shortens an interruption, or changes a ruling" {
   settled = Interruption { ..smoke, restored_at: 1095, ruling: :rejected("judge:piotr") }
   (before, after) = match each(0..5) {

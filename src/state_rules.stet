@@ -94,6 +94,15 @@ fn is_same_interruption(was: Interruption, lost: Interruption, is_judge: Bool) -
     and (lost.ruling == was.ruling or (is_judge and was.ruling is :pending))
 }
 
+fn are_restores_from_own_machine(before: State, after: State, caller: Str, now: Second) -> Bool {
+  all_started_seats(before, after, (was, seat) => {
+    every i, lost in seat.interruptions {
+      lost.restored_at == was.interruptions.get(i)?.restored_at
+        or (was.is_at(caller) and lost.restored_at == now)
+    }
+  })
+}
+
 fn are_moves_to_fit_spares(before: State, after: State, now: Second) -> Bool {
   after.contests.all_changes(before.contests, (_, old_contest, new_contest) => {
     was = old_contest else return true

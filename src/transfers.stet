@@ -5,13 +5,40 @@ import ./clock { Second, second_of }
 import ./contest { Contest }
 import ./machine { Setup, Workstation }
 import ./names { Label }
-import ./seat { Assignment, Interruption }
+import ./seat { Assignment, Interruption, Seat }
 import ./state { State, has_only_transfers }
+
+// The contestant has lost their machine, and is interrupted from its last check-in, unless they
+// were already.
+pub spec fn is_cut_off(was: Seat, seat: Seat, machine: Workstation) -> Bool {
+  seat.assignment is none and match was.open_interruption() {
+    some(_) => seat.interruptions == was.interruptions
+    none => seat.open_interruption() is some(lost)
+      and machine.last_contact is some(contact)
+      and lost.from == contact.at
+      and lost.needs == contact.setup
+  }
+}
 
 // A second report of the same failure changes nothing. Call `assign_spares` next.
 pub fn take_out_of_service(edit state: State, name: Str, reason: Label) {
   claim identical(state.work, old state.work) and state.keeps_contests_of(old state)
   claim state.has_moved_nobody(old state)
+  claim succeeds == ((old state).workstations.row(name) is not none)
+  claim if succeeds { state.workstations.row(name)?.fault is not none }
+  claim if (old state).workstations.row(name) is some(machine)
+      and machine.fault is none
+      and (old state).contests.row(state.current_id) is some(was)
+      and was.released_at is none {
+    state.contests.row(state.current_id) is some(later) and every who, old_seat in was.seats {
+      later.seats.get(who) is some(seat)
+        and if old_seat.is_at(name) {
+          is_cut_off(old_seat, seat, machine)
+        } else {
+          seat == old_seat
+        }
+    }
+  }
 
   var workstation = error.found(state.workstations.get(name))
   if workstation.fault is not none { return }

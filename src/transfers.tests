@@ -89,6 +89,21 @@ test "a spare that reports a fault is replaced within the same interruption" {
   })
 }
 
+test "a machine that reports its own fault is owed the time since the check-in before" {
+  with_server(() => {
+    pcs = started_room()
+    wait(10s)
+    _ = check_in(pcs.zofia)
+    wait(15s)
+    _ = pcs.zofia.post(
+      "/check-in",
+      `{"setup":{"image":"rescue","keyboard":"us"},"fault":"No disk"}`,
+    )
+    expect shown_for("zofia", "pending_seconds") == "15"
+    expect shown_for("zofia", "workstation") == "pc-3"
+  })
+}
+
 test "a contestant who has finished doesn't use up a spare" {
   with_server(() => {
     pcs = started_room()
