@@ -25,7 +25,7 @@ pub fn add_routes(edit router: http.Router<Text>) {
 
 data Report is Json { setup: Setup, snapshot: Snapshot?, fault: Label? }
 
-data Orders is Json {
+pub data Orders is Json {
   instruction: Instruction,
   status: Status,
   now: Timestamp,
@@ -79,7 +79,7 @@ fn record_contact(edit state: State, name: Str, contact: Contact) {
   _ = state.workstations.update(name, workstation => { workstation.last_contact = contact })
 }
 
-fn orders_for(state: State, workstation: Str, receipt: Receipt?, now: Second) -> Orders {
+pub fn orders_for(state: State, workstation: Str, receipt: Receipt?, now: Second) -> Orders {
   status = room.status_of(state, workstation, now)
   var orders = Orders {
     instruction: status.instruction,

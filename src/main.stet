@@ -12,6 +12,7 @@ import ./check_in
 import ./contests
 import ./judging
 import ./release
+import ./secrets
 import ./state { database }
 import ./workstations
 

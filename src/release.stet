@@ -69,7 +69,7 @@ fn release_solutions(coach: Coach, request: Request, id: Int) -> Response {
 }
 
 // Only the current contest's are ever sent, so that none go out during a later contest.
-fn current_solutions(state: State) -> Text {
+pub fn current_solutions(state: State) -> Text {
   claim succeeds == (state.contests.row(state.current_id)?.released_at is not none)
   claim if succeeds {
     state.papers.row(state.current_id) is some(current) and current.has_solutions(result)

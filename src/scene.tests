@@ -43,9 +43,14 @@ pub fn add_machine(name: Str, setup: Setup = polish) -> TestClient {
 pub const problems = "Zadanie: Żabka"
 pub const solutions = "Rozwiązanie: dwa wskaźniki"
 
-pub fn plan(seconds: Int, asked: Str = problems, answered: Str = solutions) -> Text {
+pub fn plan(
+  seconds: Int,
+  asked: Str = problems,
+  answered: Str = solutions,
+  title: Str = "Day 1",
+) -> Text {
   json.object()
-    .put("title", "Day 1")
+    .put("title", title)
     .put("duration_seconds", seconds)
     .put("problems", asked)
     .put("solutions", answered)

@@ -1,0 +1,80 @@
+// Each test plays a scene in two worlds that differ in a secret. The outsiders then try every
+// route, and have to be sent the same in both. Someone has to be able to tell the worlds apart, so
+// where nobody may read the secret, the contest's title differs too.
+import server/scenarios { anonymous, wait }
+import server/two_worlds
+import ./scene {
+  assignment_of, begin, check_in, coach, credit, judge, offer, plan, report_failure, seated_room,
+  snapshot_report, told, with_server,
+}
+
+with scenarios
+
+test "no workstation can tell what the papers are during the countdown" {
+  set_time_limit(5m)
+  two_worlds.run(with_server, worlds => {
+    pcs = seated_room()
+    _ = worlds.secretly_either(
+      owner: coach(),
+      outsiders: [pcs.zofia, pcs.spare, anonymous()],
+      () => coach().put("/contests/1", plan(600, "Frogs", "Greedy")),
+      () => coach().put("/contests/1", plan(600, "Bridges", "Two pointers", title: "Day 2")),
+    )
+
+    _ = begin(3600)
+    expect told(pcs.zofia) == "wait before_start"
+  })
+}
+
+test "nobody else can tell what the papers are while one contestant still has time" {
+  set_time_limit(5m)
+  two_worlds.run(with_server, worlds => {
+    pcs = seated_room()
+    _ = worlds.secretly_either(
+      owner: pcs.zofia,
+      outsiders: [pcs.jan, coach(), judge()],
+      () => coach().put("/contests/1", plan(600, "Frogs", "Greedy")),
+      () => coach().put("/contests/1", plan(600, "Bridges", "Two pointers")),
+    )
+
+    _ = begin(0)
+    wait(600s)
+    _ = credit("zofia", "09:01:00", "09:10:00")
+    expect told(pcs.zofia) == "open working" and told(pcs.jan) == "lock finished"
+  })
+}
+
+test "a contestant who is working can't tell what the solutions are" {
+  set_time_limit(5m)
+  two_worlds.run(with_server, worlds => {
+    pcs = seated_room()
+    _ = worlds.secretly_either(
+      owner: coach(),
+      outsiders: [pcs.zofia],
+      () => coach().put("/contests/1", plan(600, "Frogs", "Greedy")),
+      () => coach().put("/contests/1", plan(600, "Frogs", "Two pointers", title: "Day 2")),
+    )
+
+    _ = begin(0)
+    expect told(pcs.zofia) == "open working"
+  })
+}
+
+test "no other workstation can tell that a contestant has saved" {
+  set_time_limit(5m)
+  two_worlds.run(with_server, worlds => {
+    pcs = seated_room()
+    _ = begin(0)
+    hers = assignment_of(pcs.zofia)
+    _ = worlds.secretly(
+      owner: judge(),
+      outsiders: [pcs.jan, pcs.spare],
+      () => pcs.zofia.post("/check-in", snapshot_report(hers, 1, "int main")),
+    )
+
+    worlds.also_get(["/contests/1/contestants/zofia/work"])
+    expect offer(pcs.jan, hers, 1, "int main") == "wrong_assignment"
+    _ = report_failure("pc-2")
+    expect check_in(pcs.spare).text_at("restore.content") == ""
+  })
+}
