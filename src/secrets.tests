@@ -1,7 +1,7 @@
 // Each test plays a scene in two worlds that differ in a secret. The outsiders then try every
 // route, and have to be sent the same in both. Someone has to be able to tell the worlds apart, so
 // where nobody may read the secret, the contest's title differs too.
-import server/scenarios { anonymous, wait }
+import server/scenarios { TestClient, anonymous, wait }
 import server/two_worlds
 import ./scene {
   assignment_of, begin, check_in, coach, credit, judge, offer, plan, report_failure, seated_room,
@@ -9,6 +9,19 @@ import ./scene {
 }
 
 with scenarios
+
+// Sends the requests that two_worlds can't make up.
+fn try_other_routes(outsiders: [TestClient]) {
+  lost = `{"from":"2027-03-01T09:01:00Z","to":"2027-03-01T09:02:00Z","reason":"Noise"}`
+  for outsider in outsiders {
+    _ = outsider.post("/contests/1/release", "")
+    _ = outsider.delete("/contests/1/contestants/jan")
+    _ = outsider.post("/contests/1/contestants/zofia/credits", lost)
+
+    // This one is empty, so that it doesn't reopen an outsider's machine.
+    _ = outsider.post("/contests/1/credits", lost.replace("09:02:00", "09:01:00"))
+  }
+}
 
 test "no workstation can tell what the papers are during the countdown" {
   set_time_limit(5m)
@@ -23,6 +36,7 @@ test "no workstation can tell what the papers are during the countdown" {
 
     _ = begin(3600)
     expect told(pcs.zofia) == "wait before_start"
+    try_other_routes([pcs.zofia, pcs.spare, anonymous()])
   })
 }
 
@@ -41,6 +55,7 @@ test "nobody else can tell what the papers are while one contestant still has ti
     wait(600s)
     _ = credit("zofia", "09:01:00", "09:10:00")
     expect told(pcs.zofia) == "open working" and told(pcs.jan) == "lock finished"
+    try_other_routes([pcs.jan, coach(), judge()])
   })
 }
 
@@ -57,6 +72,7 @@ test "a contestant who is working can't tell what the solutions are" {
 
     _ = begin(0)
     expect told(pcs.zofia) == "open working"
+    try_other_routes([pcs.zofia])
   })
 }
 
@@ -76,5 +92,6 @@ test "no other workstation can tell that a contestant has saved" {
     expect offer(pcs.jan, hers, 1, "int main") == "wrong_assignment"
     _ = report_failure("pc-2")
     expect check_in(pcs.spare).text_at("restore.content") == ""
+    try_other_routes([pcs.jan, pcs.spare])
   })
 }
