@@ -1,10 +1,12 @@
 // Tests of the whole server, with callers who act at once and a disk that fails.
 import tasks
+import server/access_test { Customer }
+import server/request_search
 import server/scenarios { move_clock }
 import ./scene {
-  assignment_of, check_in, coach, credit, decide, finish_of, interrupt_zofia, judge, offer,
-  release_contest, report_failure, saved_work, shown_for, snapshot_report, started_room,
-  with_server,
+  add_contest, add_machine, assignment_of, begin, check_in, coach, credit, decide, finish_of,
+  interrupt_zofia, judge, offer, pause_room, plan, release_contest, repair, report_failure, restore,
+  resume_room, saved_work, shown_for, sit, snapshot_report, started_room, with_server,
 }
 
 with scenarios
@@ -70,4 +72,35 @@ test "whatever fails, an approval that's sent again counts once" {
     _ = decide("zofia", "approve")
     expect finish_of("zofia") == "09:10:45" and shown_for("zofia", "credits.size") == "1"
   })
+}
+
+// Leaves a contest running, with an interruption pending. There is one room, so a second call only
+// adds spares.
+fn set_up_search(name: Str) -> Customer {
+  (first, second) = ("{name.lower_ascii()}-1", "{name.lower_ascii()}-2")
+  (pc, spare) = (add_machine(first), add_machine(second))
+  if add_contest().status() == 201 {
+    _ = coach().put("/contests/1", plan(60))
+    _ = sit("jan", second)
+    _ = coach().delete("/contests/1/contestants/jan")
+    _ = sit("zofia", first)
+    _ = begin(0)
+    expect offer(pc, assignment_of(pc), 1, "int main") == "saved"
+    _ = report_failure(first)
+    _ = pause_room()
+    move_clock(20s)
+    _ = resume_room()
+    expect restore(spare) == "restored" and decide("zofia", "approve").status() == 200
+    for whom in [none, some("zofia")] { _ = credit(whom, "09:00:10", "09:00:15") }
+    _ = repair(first)
+    _ = report_failure(second)
+  }
+
+  Customer { people: [coach(), judge(), pc, spare] }
+}
+
+// The proofs say nothing of a request that panics.
+test "no request panics or breaks a rule" (seed: request_search.Seed) {
+  set_time_limit(5m)
+  request_search.run(with_server, seed, set_up_search)
 }
