@@ -74,33 +74,37 @@ test "whatever fails, an approval that's sent again counts once" {
   })
 }
 
-// Leaves a contest running, with an interruption pending. There is one room, so a second call only
-// adds spares.
-fn set_up_search(name: Str) -> Customer {
+type Stage = empty | seated | interrupted
+
+// Takes the room to a stage. There is one room, so a second call only adds spares.
+fn set_up_search(name: Str, stage: Stage) -> Customer {
   (first, second) = ("{name.lower_ascii()}-1", "{name.lower_ascii()}-2")
   (pc, spare) = (add_machine(first), add_machine(second))
-  if add_contest().status() == 201 {
-    _ = coach().put("/contests/1", plan(60))
-    _ = sit("jan", second)
-    _ = coach().delete("/contests/1/contestants/jan")
-    _ = sit("zofia", first)
-    _ = begin(0)
-    expect offer(pc, assignment_of(pc), 1, "int main") == "saved"
-    _ = report_failure(first)
-    _ = pause_room()
-    move_clock(20s)
-    _ = resume_room()
-    expect restore(spare) == "restored" and decide("zofia", "approve").status() == 200
-    for whom in [none, some("zofia")] { _ = credit(whom, "09:00:10", "09:00:15") }
-    _ = repair(first)
-    _ = report_failure(second)
-  }
+  everyone = Customer { people: [coach(), judge(), pc, spare] }
+  if stage is :empty or add_contest().status() != 201 { return everyone }
 
-  Customer { people: [coach(), judge(), pc, spare] }
+  _ = coach().put("/contests/1", plan(60))
+  _ = sit("jan", second)
+  _ = coach().delete("/contests/1/contestants/jan")
+  _ = sit("zofia", first)
+  if stage is :seated { return everyone }
+
+  _ = begin(0)
+  expect offer(pc, assignment_of(pc), 1, "int main") == "saved"
+  _ = report_failure(first)
+  _ = pause_room()
+  move_clock(20s)
+  _ = resume_room()
+  expect restore(spare) == "restored" and decide("zofia", "approve").status() == 200
+  for whom in [none, some("zofia")] { _ = credit(whom, "09:00:10", "09:00:15") }
+  _ = repair(first)
+  _ = report_failure(second)
+  everyone
 }
 
 // The proofs say nothing of a request that panics.
 test "no request panics or breaks a rule" (seed: request_search.Seed) {
   set_time_limit(5m)
-  request_search.run(with_server, seed, set_up_search)
+  stage = each(Stage.all)
+  request_search.run(with_server, seed, name => set_up_search(name, stage))
 }
