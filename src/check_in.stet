@@ -68,9 +68,11 @@ fn answer(machine: Machine, request: Request, report: Report) -> Response {
       transfers.assign_spares(edit state, edit tx)
     }
 
+    // The rules compare the start of the change with its end, so the steps' claims are joined.
     proof transfers_add_up(at_first, recorded, state, now)
     proof transfers_keep_interruptions(at_first, state)
     prove state.has_only_fit_moves(at_first, now)
+
     http.json_of(200, orders_for(state, tx.user_id, receipt, now))
   })
 }

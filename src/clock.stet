@@ -142,18 +142,7 @@ proof fn refund_counts_charged(timer: Timer, spans: [Span], to: Int) {
       - running(timer.stops + spans, timer.start, min(to, timer.finish()))
   decreases max(to - timer.start, 0)
 
-  if timer.start < to {
-    refund_counts_charged(timer, spans, to - 1)
-    never_runs_back(timer.stops, timer.start, to - 1, timer.finish() - 1)
-    never_runs_back(timer.stops, timer.start, timer.finish(), to - 1)
-  }
-}
-
-proof fn never_runs_back(stops: [Span], start: Int, from: Int, to: Int) {
-  claim if from <= to { running(stops, start, from) <= running(stops, start, to) }
-  decreases max(to - from, 0)
-
-  if from < to { never_runs_back(stops, start, from, to - 1) }
+  if timer.start < to { refund_counts_charged(timer, spans, to - 1) }
 }
 
 proof fn stopped_from(stops: [Span], others: [Span], start: Int, from: Int, to: Int) {

@@ -215,6 +215,11 @@ pub fn Contest.queue_for_spares(self, now: Second) -> List<(Text, Interruption)>
     waiting.push((contestant, interruption))
   }
 
+  // This keeps the proof of the loop apart from that of the sort.
+  prove every who, theirs in @seats {
+    if @wait_for_spare(theirs, now) is some(open) { waiting.has((who, open)) }
+  }
+
   waiting.sorted_by(((_, interruption)) => interruption.from)
 }
 

@@ -126,10 +126,6 @@ pub fn assign_spares(edit state: State, edit tx: Tx) {
       state.workstations.row(name) == machine and contest.has_nobody_at(name)
     }
 
-    invariant every (who, open) in queue {
-      contest.seats.get(who) is some(seat) and seat.open_interruption() == open
-    }
-
     workstation = pick_spare(free, interruption.needs, now) else continue
     free.retain(((name, _)) => name != workstation)
     contest.move_to_spare(contestant, Assignment { id: tx.new_id(), workstation })
