@@ -76,6 +76,21 @@ test "whatever fails, an approval that's sent again counts once" {
 
 type Stage = empty | seated | interrupted
 
+// The stage from which the search has to get each of these routes to save something.
+const staged_routes: List<(Stage, Text)> = [
+  (:empty, "POST /contests"),
+  (:seated, "PUT /contests/:id"),
+  (:seated, "PUT /contests/:id/contestants/:contestant"),
+  (:seated, "DELETE /contests/:id/contestants/:contestant"),
+  (:seated, "POST /contests/:id/start"),
+  (:interrupted, "POST /contests/:id/pause"),
+  (:interrupted, "POST /contests/:id/resume"),
+  (:interrupted, "POST /contests/:id/credits"),
+  (:interrupted, "POST /contests/:id/contestants/:contestant/credits"),
+  (:interrupted, "POST /contests/:id/contestants/:contestant/interruptions/:number/ruling"),
+  (:interrupted, "POST /contests/:id/release"),
+]
+
 // Takes the room to a stage. There is one room, so a second call only adds spares.
 fn set_up_search(name: Str, stage: Stage) -> Customer {
   (first, second) = ("{name.lower_ascii()}-1", "{name.lower_ascii()}-2")
@@ -106,5 +121,7 @@ fn set_up_search(name: Str, stage: Stage) -> Customer {
 test "no request panics or breaks a rule" (seed: request_search.Seed) {
   set_time_limit(5m)
   stage = each(Stage.all)
-  request_search.run(with_server, seed, name => set_up_search(name, stage))
+  elsewhere = staged_routes.filter(((its_stage, _)) => its_stage != stage)
+  except = elsewhere.map(((_, route)) => route[..])
+  request_search.run(with_server, seed, name => set_up_search(name, stage), except)
 }
