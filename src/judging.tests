@@ -140,3 +140,25 @@ test "a rejected interruption gives nothing, even while it's open" {
     expect shown_for("zofia", "status") == "finished" and finish_of("zofia") == "09:10:00"
   })
 }
+
+test "staff see each pause, credit and ruling, and who made it" {
+  with_server(() => {
+    interrupt_zofia(started_room(), 10s)
+    expect pause_room().text_at("paused_since") == "2027-03-01T09:00:10Z"
+    wait(20s)
+    resumed = resume_room()
+    expect not resumed.contains("paused_since")
+    expect resumed.text_at("room_credits.0.judge") == "judge:piotr"
+    expect resumed.text_at("room_credits.0.reason") == "Fire alarm"
+
+    _ = credit("jan", "09:00:01.9", "09:00:03.9")
+    expect shown_for("jan", "credits.0.from") == "2027-03-01T09:00:01Z"
+    expect shown_for("jan", "credits.0.to") == "2027-03-01T09:00:03Z"
+
+    expect shown_for("zofia", "interruptions.0.ruling") == "pending"
+    _ = decide("zofia", "reject")
+    fields = ["number", "workstation", "reason", "ruling", "judge"]
+    expect fields.map(field => shown_for("zofia", "interruptions.0.{field}"))
+      == ["1", "pc-1", "No picture", "rejected", "judge:piotr"]
+  })
+}
