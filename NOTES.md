@@ -8,8 +8,9 @@ SPEC.md is silent on these. Each has the answer that the program gives today.
   move everyone for nothing. A person, or the machine itself, reports a failure, and the lost time
   counts from the machine's last check-in before the report. If a machine went down and came back
   before anyone reported it, a judge credits that time by hand.
-- **What is a matching spare?** One with the same system image and keyboard layout. If there is
-  none, the contestant waits for one.
+- **What is a matching spare?** One with the system image and keyboard layout that the failed machine
+  had at its last check-in before the report, even if those had changed since the contestant was
+  seated. If there is none, the contestant waits for one.
 - **What if a judge approves lost time after the contestant's finish?** The time that they spent
   locked out is credited too, so they get the lost seconds from the moment of the ruling.
 - **Can two contests overlap?** No. There is one room, and the next contest can be set up only once
@@ -26,15 +27,20 @@ SPEC.md is silent on these. Each has the answer that the program gives today.
 4. Saved work is never lost or replaced by older work, and a contestant who is moved carries on
    from exactly what was saved.
 5. A contestant is moved only to a working spare that matches, and no two share a workstation.
-6. Only a judge moves anyone's finish.
+6. Only a judge moves anyone's finish or rules on an interruption. Once the start is set, no
+   interruption, ruling or credit is taken back.
 7. A workstation gets the problems only while its contestant may work.
+8. A contest's papers, details and contestants are fixed once its start is set.
+9. A workstation learns nothing of another contestant's work.
 
 ## Other rules
 
 - A workstation is silent once it hasn't checked in for over 30 seconds, and isn't picked as a spare.
-- Of the spares that match, the one that checked in last is picked. The contestant who has waited
-  longest is served first, and one who has finished isn't given a spare.
-- If a spare fails before the work is restored, the same interruption goes on.
+- Of the spares that match, the one that checked in last is picked, or the first by name of those
+  in the same second. The contestant who has waited longest is served first, and one who has
+  finished isn't given a spare.
+- If a spare fails before the work is restored, the same interruption goes on. If it restores the
+  work and reports a fault in one check-in, a new interruption begins at that second.
 - An interruption can be approved only once the work is restored, but can be rejected at any time
   after the start is set. A ruling is final. To give a different amount, a judge credits that and
   then rejects the interruption.
@@ -46,8 +52,9 @@ SPEC.md is silent on these. Each has the answer that the program gives today.
   just switched it off, switch it on.
 - Staff can't read the solutions before the release either. They're withdrawn when the next contest
   is created.
-- A contest's details and seats are fixed once its start is set. A machine has to have checked in
-  before anyone is seated at it.
+- A coach can't reseat anyone once the start is set. A machine has to have checked in before anyone
+  is seated at it.
+- A check-in that's still waiting when its workstation's token is replaced gets 401.
 - A coach can't act as a judge, or a judge as a coach. The server won't start if they share a token.
 - Time is the server's clock, which keeps running while the server is down. Setting it changes the
   time left, but never reopens a released contest.

@@ -88,28 +88,55 @@ refusal looks like `{"error": "time_remaining", "message": "…"}`.
 
 ## What's proved
 
-- The finish and the time left are what counting second by second gives, where a second is left out
-  once if any pause or credit covers it.
-- An approval or a credit adds to the time left exactly the seconds in it that the contestant had
-  been charged for, even if it comes after their finish.
-- Whatever the route, a contestant's work changes only at the request of the one workstation that's
-  assigned to them, only while their clock is running and their work is restored, and only to a
-  later revision. No two contestants share a workstation.
-- A snapshot ends an interruption only if it equals the saved work.
-- `GET /solutions` answers only once the latest contest is released. Whatever the route, a contest
-  is released only when nobody has time left or would gain any from a pending interruption. It never
-  changes after that, and the next can't be created before it.
-- `GET /problems` answers only a workstation whose contestant may work.
+**Whatever the route,** including any that's added later (the rules in src/state.stet):
 
-The proofs take the store library on trust, and cover what's decided and saved, not how it's written
-as JSON.
+- A contestant's work changes only at the request of the one workstation that's assigned to them,
+  and only to a later revision. The contest has to have begun and not be paused, and they have to
+  have time left and their work restored. No two contestants share a workstation.
+- A contest is released only when nobody has time left or would gain any from a pending
+  interruption, and each contestant's machine has checked in since their finish. It never changes
+  after that, and the next can't be created before it.
+- Once the start is set:
+  - The papers, the title, the length, the start and who takes part don't change.
+  - Only a judge moves a finish or rules on an interruption. Nobody can drop an interruption, change
+    a ruling or take back a credit, and a pause that ends is credited in full.
+  - A contestant is moved only during an interruption, and only to a spare that matches, hasn't
+    failed and has checked in within 30 seconds.
+
+**Of the functions that make each decision:**
+
+- The finish and the time left are what counting second by second gives, where a second is left out
+  once if any pause or credit covers it. `pending_seconds` counts the seconds that the contestant
+  was charged for and that a pending interruption covers.
+- An approval or a credit adds to the time left exactly the seconds in it that the contestant had
+  been charged for, even if it comes after their finish. A personal one gives nobody else anything.
+- A failure takes away the contestant's machine, and interrupts them from its last check-in, unless
+  they're interrupted already. A snapshot ends the interruption only if it equals the saved work.
+- The queue for spares has each interrupted contestant who needs one, with the longest wait first.
+  If a free machine matches, one is picked, and none that matches has checked in later.
+- A workstation gets the problems only while its contestant may work, and anyone gets the solutions
+  only once the latest contest is released. Each is the text that's stored for that contest.
+- A workstation's orders, its snapshot's receipt, and the answer or refusal when it asks for the
+  papers don't depend on unreleased solutions, on problems that aren't open to it, or on another
+  contestant's work (src/secrets.stet).
+- A valid snapshot, restore, pause, resume, credit, ruling, release or request for the papers isn't
+  refused.
+- A change is refused if its workstation's token has been replaced by the time of its turn.
+
+**Where the proofs stop.** They take the store library on trust, and start from the caller and the
+time that they're given. They say nothing of a call that panics, of how long a reply takes, or of
+how it's written as JSON. That each route passes the right values to the functions in the second
+list, and saves or sends what they return, is only tested.
 
 ## What's checked at run time, or only tested
 
-Two rules are checked on every change to the data: only a judge moves a finish, and a contestant is
-moved only to a working spare that matches.
+The rules in the first list are checked on every change as well. One more is checked there and isn't
+proved: once the start is set, only the contestant's spare ends an interruption.
 
-The rest is only tested. That includes when an interruption or a pause begins and ends, that a failed
-machine loses its contestant, who gets which spare, that a silent machine holds up the release, and
-who may call each route. The tests compare generated contests with a model that counts each second,
-try races, crashes and disk faults, and run the built server with 1,000 machines.
+The rest is only tested. That includes who may call each route, that the papers are stored as the
+coach sent them, that spares are handed out in the queue's order as soon as there is one, what staff
+are shown, and that no reply to staff gives away the papers before the release.
+
+The tests compare generated contests with a model that counts each second, and compare the replies in
+two worlds that differ in a secret. They search for a request that panics, try races, crashes and
+disk faults, and run the built server with 1,000 machines, half of which fail.
