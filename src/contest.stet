@@ -193,6 +193,13 @@ pub fn Contest.interrupt(edit self, contestant: Str, interruption: Interruption)
 
 // Returns the contestant's open interruption, if they need a spare.
 fn Contest.wait_for_spare(self, seat: Seat, now: Second) -> Interruption? {
+  claim result
+    == if seat.assignment is none and @status(seat, now) is not :finished {
+      seat.open_interruption()
+    } else {
+      none
+    }
+
   interruption = try seat.open_interruption()
   if @status(seat, now) is :needs_spare { interruption } else { none }
 }

@@ -31,6 +31,9 @@ pub fn State.contest(self, id: Int) -> Contest { error.found(@contests.get(id)) 
 
 // Returns the current contest, unless its solutions have been released.
 pub fn State.live_contest(self) -> Contest? {
+  claim (result is not none)
+    == (@contests.row(@current_id) is some(current) and current.released_at is none)
+
   contest = try @contests.get(@current_id)
   if contest.released_at is none { contest } else { none }
 }

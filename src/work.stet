@@ -11,7 +11,11 @@ pub data Work is Json { revision: Revision = 0, content: Content = "" }
 // The latest work on a machine, and the assignment under which the machine holds it.
 pub data Snapshot is Json { assignment: Label, revision: Revision, content: Content }
 
-pub fn Snapshot.work(self) -> Work { Work { revision: @revision, content: @content } }
+pub fn Snapshot.work(self) -> Work {
+  claim result.revision == @revision and result.content == @content
+
+  Work { revision: @revision, content: @content }
+}
 
 // What became of a snapshot.
 pub type Receipt =
