@@ -123,5 +123,5 @@ test "no request panics or breaks a rule" (seed: request_search.Seed) {
   stage = each(Stage.all)
   elsewhere = staged_routes.filter(((its_stage, _)) => its_stage != stage)
   except = elsewhere.map(((_, route)) => route[..])
-  request_search.run(with_server, seed, name => set_up_search(name, stage), except, requests: 250)
+  request_search.run(with_server, seed, name => set_up_search(name, stage), except)
 }
