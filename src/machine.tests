@@ -1,0 +1,57 @@
+// The server's clock is an hour fast while the room is set up, and is put right before the start.
+// So a machine that dies before then has a last check-in that's dated in the future.
+import server/scenarios { move_clock, wait }
+import ./scene {
+  add_machine, begin, check_in, decide, finish_of, judge, refusal, release_contest, report_failure,
+  restore, seated_room, shown_for, with_server,
+}
+
+with scenarios
+
+fn room_with_corrected_clock() -> scene.Room {
+  move_clock(1h)
+  pcs = seated_room()
+  move_clock(-1h)
+  expect begin(0).text_at("starts_at") == "2027-03-01T09:00:00Z"
+  pcs
+}
+
+test "a check-in that's dated in the future doesn't cancel the time that's owed" {
+  with_server(() => {
+    pcs = room_with_corrected_clock()
+    _ = report_failure("pc-1")
+    wait(45s)
+    expect restore(pcs.spare) == "restored"
+    expect decide("zofia", "approve").status() == 200
+    expect finish_of("zofia") == "09:10:45"
+  })
+}
+
+test "a check-in that's dated in the future doesn't get a dead spare picked" {
+  with_server(() => {
+    pcs = room_with_corrected_clock()
+    _ = check_in(pcs.zofia)
+    _ = add_machine("pc-4")
+    _ = report_failure("pc-1")
+    expect shown_for("zofia", "workstation") == "pc-4"
+  })
+}
+
+test "a check-in that's dated in the future doesn't hide a machine's silence" {
+  with_server(() => {
+    _ = room_with_corrected_clock()
+    wait(31s)
+    expect judge().get("/workstations").json_at("workstations.0.is_silent") == "true"
+  })
+}
+
+test "a check-in that's dated in the future doesn't let the solutions out" {
+  with_server(() => {
+    pcs = room_with_corrected_clock()
+    wait(600s)
+    _ = check_in(pcs.jan)
+    expect refusal(release_contest()) == "409 not_locked"
+    _ = check_in(pcs.zofia)
+    expect release_contest().status() == 200
+  })
+}
