@@ -27,7 +27,7 @@ pub fn Workstation.can_stand_in(self, needs: Setup, now: Second) -> Bool {
     == (@fault is none
       and @last_contact is some(last)
       and last.setup == needs
-      and now <= last.at + 30)
+      and now - 30 <= last.at <= now)
 
   @fault is none and not @is_silent(now) and @last_contact?.setup == needs
 }

@@ -19,7 +19,7 @@ spec fn is_heard_from(state: State, contest: Contest, seat: Seat, now: Second) -
   if seat.assignment is some(assignment) {
     state.workstations.row(assignment.workstation)?.last_contact is some(contact)
       and contest.timer(seat, now) is some(timer)
-      and timer.finish() <= contact.at
+      and timer.finish() <= contact.at <= now
   }
 }
 

@@ -107,6 +107,12 @@ pub State is saved_state.Stored {
     )
     proved require kept_interruptions
 
+    kept_begun = tx.keeps_rule(
+      "an interruption begins no later than it's reported",
+      are_new_interruptions_begun(before, after, now),
+    )
+    proved require kept_begun
+
     tx.guard_rule(
       "only the contestant's spare ends an interruption",
       are_restores_from_own_machine(before, after, tx.user_id, now),

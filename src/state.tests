@@ -128,7 +128,7 @@ test "a release waits until nobody has or may be owed time" {
 
 test "a release waits until each contestant's machine has checked in since their finish" {
   var unheard = released_state()
-  unheard.hear_from("pc-1", 1599)
+  unheard.hear_from("pc-1", each(1599, 1601))
   expect broken_rule(running_state(), unheard, "coach:anna", 1600, 2).contains("has checked in")
 }
 
@@ -171,6 +171,12 @@ fn State.changed<E>(self, change: fn(edit Contest) fails E) -> State {
 
 fn interrupted_state(interruption: Interruption = smoke) -> State {
   running_state().changed(contest => contest.interrupt("zofia", interruption))
+}
+
+test "an interruption begins no later than it's reported" {
+  expect allows(running_state(), interrupted_state(), "coach:anna", 1090, 2)
+  expect broken_rule(running_state(), interrupted_state(), "coach:anna", 1089, 2)
+    == "an interruption begins no later than it's reported"
 }
 
 test "only a judge rules on an interruption" {

@@ -32,7 +32,7 @@ fn is_release_after_check_ins(before: State, after: State, now: Second) -> Bool 
       assignment = seat.assignment else return true
       after.workstations.get(assignment.workstation)?.last_contact is some(contact)
         and contest.timer(seat, now) is some(timer)
-        and timer.finish() <= contact.at
+        and timer.finish() <= contact.at <= now
     })
   })
 }
@@ -92,6 +92,21 @@ fn is_same_interruption(was: Interruption, lost: Interruption, is_judge: Bool) -
     and lost.needs == was.needs
     and (was.restored_at is none or lost.restored_at == was.restored_at)
     and (lost.ruling == was.ruling or (is_judge and was.ruling is :pending))
+}
+
+fn are_new_interruptions_begun(before: State, after: State, now: Second) -> Bool {
+  after.contests.all_changes(before.contests, (_, old_contest, new_contest) => {
+    was = old_contest else return true
+    contest = new_contest else return true
+    was.seats.all((who, old_seat) => {
+      seat = contest.seats.get(who) else return true
+      adds_only_begun(old_seat.interruptions, seat.interruptions, now)
+    })
+  })
+}
+
+fn adds_only_begun(was: [Interruption], all: [Interruption], now: Second) -> Bool {
+  every i in was.size..all.size { all[i].from <= now }
 }
 
 fn are_restores_from_own_machine(before: State, after: State, caller: Str, now: Second) -> Bool {
