@@ -58,6 +58,9 @@ SPEC.md is silent on these. Each has the answer that the program gives today.
 - A coach can't act as a judge, or a judge as a coach. The server won't start if they share a token.
 - Time is the server's clock, which keeps running while the server is down. Setting it changes the
   time left, but never reopens a released contest.
+- If the clock is set back, a machine's last check-in may be dated in the future. While it is, the
+  machine isn't picked as a spare and holds up the release, and a failure counts from its report.
+  It's shown as silent if the date is over a minute ahead.
 - A room has at most 1,000 workstations. A contest lasts at most 7 days, its countdown at most an
   hour, and its problems and solutions take at most 8 MiB each.
 - The name of a workstation, and the id of a contestant, is 1 to 40 lower-case letters, digits or

@@ -93,15 +93,16 @@ refusal looks like `{"error": "time_remaining", "message": "…"}`.
 - A contestant's work changes only at the request of the one workstation that's assigned to them,
   and only to a later revision. The contest has to have begun and not be paused, and they have to
   have time left and their work restored. No two contestants share a workstation.
+- An interruption begins no later than it's reported.
 - A contest is released only when nobody has time left or would gain any from a pending
-  interruption, and each contestant's machine has checked in since their finish. It never changes
-  after that, and the next can't be created before it.
+  interruption, and the last check-in of each contestant's machine is dated between their finish
+  and now. It never changes after that, and the next can't be created before it.
 - Once the start is set:
   - The papers, the title, the length, the start and who takes part don't change.
   - Only a judge moves a finish or rules on an interruption. Nobody can drop an interruption, change
     a ruling or take back a credit, and a pause that ends is credited in full.
-  - A contestant is moved only during an interruption, and only to a spare that matches, hasn't
-    failed and has checked in within 30 seconds.
+  - A contestant is moved only during an interruption, and only to a spare that matches and hasn't
+    failed, and whose last check-in is dated in the past 30 seconds.
 
 **Of the functions that make each decision:**
 
@@ -110,8 +111,9 @@ refusal looks like `{"error": "time_remaining", "message": "…"}`.
   was charged for and that a pending interruption covers.
 - An approval or a credit adds to the time left exactly the seconds in it that the contestant had
   been charged for, even if it comes after their finish. A personal one gives nobody else anything.
-- A failure takes away the contestant's machine, and interrupts them from its last check-in, unless
-  they're interrupted already. A snapshot ends the interruption only if it equals the saved work.
+- A failure takes away the contestant's machine, and interrupts them from its last check-in or from
+  now, whichever is earlier, unless they're interrupted already. A snapshot ends the interruption
+  only if it equals the saved work.
 - The queue for spares has each interrupted contestant who needs one, with the longest wait first.
   If a free machine matches, one is picked, and none that matches has checked in later.
 - A workstation gets the problems only while its contestant may work, and anyone gets the solutions

@@ -56,7 +56,7 @@ fn answer(machine: Machine, request: Request, report: Report) -> Response {
     // This comes after the snapshot, to save a failing machine's last work. It comes before the new
     // contact, since the lost time counts from when the machine was last known to be sound.
     if report.fault is some(reason) {
-      transfers.take_out_of_service(edit state, tx.user_id, reason)
+      transfers.take_out_of_service(edit state, tx.user_id, reason, now)
     }
 
     record_contact(edit state, tx.user_id, contact)
@@ -70,7 +70,7 @@ fn answer(machine: Machine, request: Request, report: Report) -> Response {
 
     // The rules compare the start of the change with its end, so the steps' claims are joined.
     proof transfers_add_up(at_first, recorded, state, now)
-    proof transfers_keep_interruptions(at_first, state)
+    proof transfers_keep_interruptions(at_first, state, now)
     prove state.has_only_fit_moves(at_first, now)
 
     http.json_of(200, orders_for(state, tx.user_id, receipt, now))

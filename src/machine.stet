@@ -17,9 +17,16 @@ pub data Workstation {
 pub const check_in_seconds = 5
 const silent_after_seconds = 30
 
+// The store's time stands still through a step back of up to a minute, and a read's doesn't.
+const max_read_lag_seconds = 60
+
+// Both ends count. A check-in can be dated after now, if the server's clock has been set back.
+pub fn Workstation.was_last_heard_between(self, from: Int, to: Int) -> Bool {
+  @last_contact is some(contact) and from <= contact.at <= to
+}
+
 pub fn Workstation.is_silent(self, now: Second) -> Bool {
-  contact = @last_contact else return true
-  now - contact.at > silent_after_seconds
+  not @was_last_heard_between(now - silent_after_seconds, now + max_read_lag_seconds)
 }
 
 pub fn Workstation.can_stand_in(self, needs: Setup, now: Second) -> Bool {
@@ -29,5 +36,7 @@ pub fn Workstation.can_stand_in(self, needs: Setup, now: Second) -> Bool {
       and last.setup == needs
       and now - 30 <= last.at <= now)
 
-  @fault is none and not @is_silent(now) and @last_contact?.setup == needs
+  @fault is none
+    and @was_last_heard_between(now - silent_after_seconds, now)
+    and @last_contact?.setup == needs
 }

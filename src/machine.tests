@@ -55,3 +55,12 @@ test "a check-in that's dated in the future doesn't let the solutions out" {
     expect release_contest().status() == 200
   })
 }
+
+test "a machine that checks in isn't shown as silent while the clock catches up a small step" {
+  with_server(() => {
+    pc = add_machine("pc-1")
+    move_clock(each(-1s, -60s, -61s))
+    _ = check_in(pc)
+    expect judge().get("/workstations").json_at("workstations.0.is_silent") == "false"
+  })
+}

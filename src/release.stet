@@ -31,9 +31,9 @@ fn check_all_heard_from(state: State, contest: Contest, now: Second) {
   for _, seat in contest.seats {
     assignment = seat.assignment else continue
     timer = contest.timer(seat, now) else panic("a finished contest has started")
-    contact = state.workstations.get(assignment.workstation)?.last_contact
-      else panic("a seated workstation has checked in")
-    if contact.at < timer.finish() {
+    workstation =
+      state.workstations.get(assignment.workstation) else panic("a seated workstation is enrolled")
+    if not workstation.was_last_heard_between(timer.finish(), now) {
       fail error.conflict(
         "A workstation hasn't checked in since its contestant's finish.",
         code: "not_locked",

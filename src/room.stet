@@ -103,7 +103,7 @@ pub fn receive(
   }
 
   claim if result is not :restored { identical(state.contests, old state.contests) }
-  claim state.keeps_contests_of(old state) and state.has_moved_nobody(old state)
+  claim state.keeps_contests_of(old state, now) and state.has_moved_nobody(old state)
 
   sitting = sitting_at(state, workstation) else return :wrong_assignment
   if sitting.seat.assignment?.id != snapshot.assignment { return :wrong_assignment }

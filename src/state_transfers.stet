@@ -2,18 +2,18 @@
 part of state
 
 // Whether the contests are unchanged, but for transfers in the current one while it's live.
-pub spec fn State.keeps_contests_of(self, earlier: State) -> Bool {
+pub spec fn State.keeps_contests_of(self, earlier: State, now: Second) -> Bool {
   @current_id == earlier.current_id
     and (identical(@contests, earlier.contests)
       or (@contests.differs_only_at(earlier.contests, @current_id)
         and earlier.contests.row(@current_id) is some(was)
         and was.released_at is none
         and @contests.row(@current_id) is some(contest)
-        and has_only_transfers(was, contest)))
+        and has_only_transfers(was, contest, now)))
 }
 
 // Whether all that has happened is that machines failed, spares were given and work was restored.
-pub spec fn has_only_transfers(was: Contest, contest: Contest) -> Bool {
+pub spec fn has_only_transfers(was: Contest, contest: Contest, now: Second) -> Bool {
   contest.title == was.title
     and contest.length == was.length
     and contest.starts_at == was.starts_at
@@ -27,6 +27,7 @@ pub spec fn has_only_transfers(was: Contest, contest: Contest) -> Bool {
         and seat.credits == old_seat.credits
         and seat.lockouts == old_seat.lockouts
         and keeps_interruptions(old_seat.interruptions, seat.interruptions, is_judge: false)
+        and adds_only_begun(old_seat.interruptions, seat.interruptions, now)
     }
 }
 
@@ -46,15 +47,16 @@ pub spec fn State.has_only_fit_moves(self, earlier: State, now: Second) -> Bool 
 }
 
 pub proof fn transfers_add_up(first: State, second: State, third: State, now: Second) {
-  require second.keeps_contests_of(first) and second.has_moved_nobody(first)
-  require third.keeps_contests_of(second)
-  claim third.keeps_contests_of(first)
+  require second.keeps_contests_of(first, now) and second.has_moved_nobody(first)
+  require third.keeps_contests_of(second, now)
+  claim third.keeps_contests_of(first, now)
   claim if third.has_moved_nobody(second) { third.has_moved_nobody(first) }
   claim if third.has_only_fit_moves(second, now) { third.has_only_fit_moves(first, now) }
 }
 
-pub proof fn transfers_keep_interruptions(before: State, after: State) {
-  require after.keeps_contests_of(before)
+pub proof fn transfers_keep_interruptions(before: State, after: State, now: Second) {
+  require after.keeps_contests_of(before, now)
   claim are_interruptions_kept(before, after, is_judge: false)
   claim are_interruptions_kept(before, after, is_judge: true)
+  claim are_new_interruptions_begun(before, after, now)
 }

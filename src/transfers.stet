@@ -10,19 +10,19 @@ import ./state { State, has_only_transfers }
 
 // The contestant has lost their machine, and is interrupted from its last check-in, unless they
 // were already.
-pub spec fn is_cut_off(was: Seat, seat: Seat, machine: Workstation) -> Bool {
+pub spec fn is_cut_off(was: Seat, seat: Seat, machine: Workstation, now: Second) -> Bool {
   seat.assignment is none and match was.open_interruption() {
     some(_) => seat.interruptions == was.interruptions
     none => seat.open_interruption() is some(lost)
       and machine.last_contact is some(contact)
-      and lost.from == contact.at
+      and lost.from == min(contact.at, now)
       and lost.needs == contact.setup
   }
 }
 
 // A second report of the same failure changes nothing. Call `assign_spares` next.
-pub fn take_out_of_service(edit state: State, name: Str, reason: Label) {
-  claim identical(state.work, old state.work) and state.keeps_contests_of(old state)
+pub fn take_out_of_service(edit state: State, name: Str, reason: Label, now: Second) {
+  claim identical(state.work, old state.work) and state.keeps_contests_of(old state, now)
   claim state.has_moved_nobody(old state)
   claim succeeds == ((old state).workstations.row(name) is not none)
   claim if succeeds { state.workstations.row(name)?.fault is not none }
@@ -33,7 +33,7 @@ pub fn take_out_of_service(edit state: State, name: Str, reason: Label) {
     state.contests.row(state.current_id) is some(later) and every who, old_seat in was.seats {
       later.seats.get(who) is some(seat)
         and if old_seat.is_at(name) {
-          is_cut_off(old_seat, seat, machine)
+          is_cut_off(old_seat, seat, machine, now)
         } else {
           seat == old_seat
         }
@@ -52,7 +52,7 @@ pub fn take_out_of_service(edit state: State, name: Str, reason: Label) {
     workstation: name,
     reason,
     needs: contact.setup,
-    from: contact.at,
+    from: min(contact.at, now),  // The server's clock may have been set back.
   })
 
   state.contests.put(state.current_id, contest)
@@ -108,7 +108,8 @@ fn pick_spare(free: [(Text, Workstation)], needs: Setup, now: Second) -> Text? {
 
 // Gives a spare to each contestant for whom there is one, starting with the longest wait.
 pub fn assign_spares(edit state: State, edit tx: Tx) {
-  claim identical(state.work, old state.work) and state.keeps_contests_of(old state)
+  claim identical(state.work, old state.work)
+    and state.keeps_contests_of(old state, second_of(tx.now))
   claim state.has_only_fit_moves(old state, second_of(tx.now))
 
   now = second_of(tx.now)
@@ -120,7 +121,7 @@ pub fn assign_spares(edit state: State, edit tx: Tx) {
   var free = free_machines(state, contest), has_moved = false
   spec earlier = contest
   for (contestant, interruption) in queue {
-    invariant has_only_transfers(earlier, contest)
+    invariant has_only_transfers(earlier, contest, now)
     invariant state.has_fit_spares(earlier, contest, now)
     invariant every (name, machine) in free {
       state.workstations.row(name) == machine and contest.has_nobody_at(name)

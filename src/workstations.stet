@@ -62,9 +62,10 @@ fn record_failure(
   failure: Failure,
 ) -> Response {
   database.write(request, official.caller, (state, tx) => {
-    transfers.take_out_of_service(edit state, name, failure.reason)
+    now = second_of(tx.now)
+    transfers.take_out_of_service(edit state, name, failure.reason, now)
     transfers.assign_spares(edit state, edit tx)
-    http.json_of(200, view(state, name, second_of(tx.now)))
+    http.json_of(200, view(state, name, now))
   })
 }
 
