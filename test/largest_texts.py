@@ -1,13 +1,77 @@
 #!/usr/bin/env python3
-"""Sends the built server the largest texts that NOTES.md allows."""
-from built_server import COACH, call, start_server
+"""Sends the largest texts that NOTES.md allows through each route, however JSON spells them."""
+import time
 
-DOCUMENT = "ż" * (4 << 20)  # 8 MiB
+from built_server import COACH, JUDGE, call, check_in, start_server
+
+MIB = 1 << 20
+
+# One of each size in UTF-8, and those that JSON has to escape in two bytes and in six.
+CHARACTERS = ["x", "ż", "≤", "😀", '"', "\x01"]
+
+
+def fill(character, size):
+    count, rest = divmod(size, len(character.encode()))
+    return character * count + "." * rest
+
+
+def send(token, method, path, body=None, status=200):
+    return call(token, method, path, body, status, ascii_only=True)
+
+
+def start_contest(character, seconds):
+    plan = {
+        "title": character * 200,
+        "duration_seconds": seconds,
+        "problems": "P" + fill(character, 8 * MIB - 1),
+        "solutions": "S" + fill(character, 8 * MIB - 1),
+    }
+    path = f"/contests/{send(COACH, 'POST', '/contests', plan, 201)['id']}"
+    send(COACH, "PUT", path, plan)
+    send(COACH, "PUT", path, {**plan, "solutions": plan["solutions"] + "!"}, 400)
+    send(COACH, "PUT", f"{path}/contestants/zofia", {"name": character * 200, "workstation": "pc-1"})
+    send(COACH, "POST", f"{path}/start", {"in_seconds": 0})
+    return path, plan
+
+
+def release_solutions(pc, character):
+    path, plan = start_contest(character, 1)
+    while check_in(pc)["status"] != "finished":
+        time.sleep(0.1)
+
+    send(COACH, "POST", f"{path}/release")
+    assert send(pc, "GET", "/solutions")["solutions"] == plan["solutions"]
+
+
+def move_work(pc, spare):
+    path, plan = start_contest(CHARACTERS[-1], 18000)
+    assert send(pc, "GET", "/problems")["problems"] == plan["problems"]
+
+    assignment = check_in(pc)["assignment"]
+    for revision, character in enumerate(CHARACTERS, 1):
+        setup = {"image": character * 200, "keyboard": character * 200}
+        work = {"revision": revision, "content": fill(character, MIB)}
+        report = {"setup": setup, "snapshot": {"assignment": assignment, **work}}
+        assert send(pc, "POST", "/check-in", report)["snapshot"] == "saved"
+        assert send(JUDGE, "GET", f"{path}/contestants/zofia/work") == work
+
+    send(pc, "POST", "/check-in", {**report, "fault": "😀" * 200})
+    assert check_in(spare, setup=setup)["restore"] == work
+
+
+def add_machine(name):
+    token = send(COACH, "POST", "/workstations", {"name": name}, 201)["token"]
+    check_in(token)
+    return token
+
 
 server = start_server()
 try:
-    plan = {"title": "Day 1", "duration_seconds": 1, "problems": DOCUMENT, "solutions": DOCUMENT}
-    call(COACH, "POST", "/contests", plan, 201, ascii_only=True)
+    pc, spare = add_machine("pc-1"), add_machine("pc-2")
+    for character in CHARACTERS:
+        release_solutions(pc, character)
+
+    move_work(pc, spare)
 finally:
     server.kill()
     server.wait()
