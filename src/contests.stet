@@ -8,14 +8,17 @@ import ./access { Coach, Official }
 import ./clock { Length, second_of, timestamp }
 import ./contest { Contest }
 import ./names { Handle, Label }
-import ./papers { Document, Papers }
+import ./papers { Document, Papers, max_document_bytes }
 import ./seat { Assignment }
 import ./state { database }
 import ./views { ContestView, contest_view }
 import ./work { Work }
 
+// A plan has two documents and a few short fields, and JSON may spell each byte as six.
+const max_plan_bytes = 2 * 6 * max_document_bytes + 65_536
+
 pub fn add_routes(edit router: http.Router<Text>) {
-  router.with(http.Options { max_body: 32 << 20, cpu: 2s }, group => {
+  router.with(http.Options { max_body: max_plan_bytes, cpu: 2s }, group => {
     group.write("POST /contests", create)
     group.write("PUT /contests/:id", revise)
   })

@@ -4,7 +4,9 @@ import error
 import server/store
 import ./contest { Contest }
 
-pub type Document = Text where 1 <= it.size <= 8 << 20
+pub const max_document_bytes = 8 << 20
+
+pub type Document = Text where 1 <= it.size <= max_document_bytes
 
 pub type Papers { pub readonly problems: Document, solutions: Document }
 pub Papers is store.Row
