@@ -1,5 +1,9 @@
-import server/scenarios { anonymous, served_routes }
-import ./scene { coach, judge, started_room, with_server, with_token }
+import tasks
+import server/scenarios { TestClient, anonymous, served_routes, wait }
+import ./scene {
+  assignment_of, check_in, coach, judge, snapshot_report, started_room, told, with_server,
+  with_token,
+}
 
 with scenarios
 
@@ -55,5 +59,38 @@ test "no route is missing from the list" {
     served = served_routes().map(((method, path)) => "{method} {path}")
     unlisted = served.filter(route => not routes.any(((listed, _)) => listed == route))
     expect unlisted == ["GET /solutions"]
+  })
+}
+
+// Sends these calls at once, with bodies that take a while, and returns their statuses.
+fn post_slowly(client: TestClient, count: Int, path: Str, body: Str) -> List<Int> {
+  tasks.map_index(count, _ => client.with_slow_body(10s).post(path, body).status())
+}
+
+test "a workstation with eight calls open gets no more on any route, and nobody else is held up" {
+  with_server(() => {
+    pcs = started_room()
+    report = snapshot_report(assignment_of(pcs.zofia), 1, "int main")
+    (held, _) = tasks.all(
+      () => post_slowly(pcs.zofia, 8, "/check-in", report),
+      () => {
+        wait(1s)
+        expect check_in(pcs.zofia).status() == 429
+        for path in ["/problems", "/solutions"] { expect pcs.zofia.get(path).status() == 429 }
+        expect told(pcs.jan) == "open working" and judge().get("/contests/1").status() == 200
+      },
+    )
+
+    expect held == List.filled(8, 200) and told(pcs.zofia) == "open working"
+  })
+}
+
+test "staff may have many more calls open than a workstation" {
+  with_server(() => {
+    _ = started_room()
+    for official in [coach(), judge()] {
+      statuses = post_slowly(official, 40, "/workstations/pc-1/failure", `{"reason":"Smoke"}`)
+      expect statuses == List.filled(40, 200)
+    }
   })
 }

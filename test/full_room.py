@@ -33,13 +33,17 @@ def set_up():
     return tokens
 
 
+def report_failure(n):
+    call(JUDGE, "POST", f"/workstations/pc-{n}/failure", {"reason": "A fuse blew"})
+
+
 def fail_machines(tokens):
     assert call(tokens[0], "GET", "/problems")["problems"] == DOCUMENT
     snapshot = {"assignment": check_in(tokens[0])["assignment"], "revision": 1, "content": CONTENT}
     check_in(tokens[0], 400, snapshot={**snapshot, "content": CONTENT + "!"})
     assert check_in(tokens[0], snapshot=snapshot)["snapshot"] == "saved"
     for n in range(FAILURES):
-        call(JUDGE, "POST", f"/workstations/pc-{n}/failure", {"reason": "A fuse blew"})
+        report_failure(n)
 
 
 def restore_work(tokens):
@@ -72,8 +76,8 @@ def time_check_ins(tokens):
 def lose_half_the_room(tokens):
     """Each failed machine's check-in looks for spares, which mustn't crowd out the others' work."""
     half = MACHINES // 2
-    for n in range(FAILURES, half):
-        call(JUDGE, "POST", f"/workstations/pc-{n}/failure", {"reason": "Another fuse blew"})
+    with ThreadPoolExecutor(half) as pool:
+        list(pool.map(report_failure, range(FAILURES, half)))
 
     working, failed = time_check_ins(tokens[half:]), time_check_ins(tokens[:half])
     print(f"the working half checked in in {working:.1f} s, and the failed half in {failed:.1f} s")
