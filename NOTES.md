@@ -55,6 +55,7 @@ SPEC.md is silent on these. Each has the answer that the program gives today.
 - A coach can't reseat anyone once the start is set. A machine has to have checked in before anyone
   is seated at it.
 - A check-in that's still waiting when its workstation's token is replaced gets 401.
+- A workstation may have 8 calls open at once, and a member of staff 8,000. One more gets 429.
 - A coach can't act as a judge, or a judge as a coach. The server won't start if they share a token.
 - Time is the server's clock, which keeps running while the server is down. Setting it changes the
   time left, but never reopens a released contest.

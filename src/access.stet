@@ -6,11 +6,15 @@ import server/auth
 import server/config
 import server/http { SignedIn }
 import server/verbs { NoDatabase }
+import ./machine { max_workstations }
 import ./state { database }
 
 const workstation_role = 0
 pub const judge_role = 1
 const coach_role = 2
+
+// How many calls may be open at once, so that no contestant can fill the server's memory.
+pub const calls_per_workstation = 8
 
 pub type StaffTokens { coaches: config.Tokens, judges: config.Tokens }
 
@@ -21,14 +25,19 @@ pub fn read_staff_tokens() -> StaffTokens {
   StaffTokens { coaches, judges }
 }
 
-// A caller's id is "coach:NAME", "judge:NAME" or a workstation's name.
+// A caller's id is "coach:NAME", "judge:NAME" or a workstation's name. Each member of staff may
+// have as many calls open as a whole room.
 pub fn sign_in(staff: StaffTokens, request: http.SignInRequest) -> auth.SignIn<Text> {
   if auth.verify_token(request.bearer(), staff.coaches) is some(proof) {
-    return auth.by_proof_lookup(proof, coach => :found("coach:{coach.subject}", coach_role))
+    return auth
+      .by_proof_lookup(proof, coach => :found("coach:{coach.subject}", coach_role))
+      .with_tenant_size(_ => max_workstations)
   }
 
   if auth.verify_token(request.bearer(), staff.judges) is some(proof) {
-    return auth.by_proof_lookup(proof, judge => :found("judge:{judge.subject}", judge_role))
+    return auth
+      .by_proof_lookup(proof, judge => :found("judge:{judge.subject}", judge_role))
+      .with_tenant_size(_ => max_workstations)
   }
 
   auth.by_hash(request.bearer(), hash => {

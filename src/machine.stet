@@ -14,6 +14,7 @@ pub data Workstation {
   fault: Label? = none,  // why it's out of service
 }
 
+pub const max_workstations = 1000
 pub const check_in_seconds = 5
 const silent_after_seconds = 30
 

@@ -8,7 +8,7 @@ import server/http { Created, Request, Response }
 import server/verbs { Verbs }
 import ./access { Coach, Official }
 import ./clock { Second, second_of, timestamp }
-import ./machine { Setup, Workstation }
+import ./machine { Setup, Workstation, max_workstations }
 import ./names { Handle, Label }
 import ./room
 import ./state { State, database }
@@ -22,8 +22,6 @@ pub fn add_routes(edit router: http.Router<Text>) {
   router.write("POST /workstations/:name/failure", record_failure)
   router.write("POST /workstations/:name/repair", record_repair)
 }
-
-const max_workstations = 1000
 
 data Named is Json { name: Handle }
 
