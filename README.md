@@ -93,6 +93,7 @@ refusal looks like `{"error": "time_remaining", "message": "…"}`.
 - A contestant's work changes only at the request of the one workstation that's assigned to them,
   and only to a later revision. The contest has to have begun and not be paused, and they have to
   have time left and their work restored. No two contestants share a workstation.
+- A workstation's last check-in changes only at its own request, and is dated by the server's clock.
 - An interruption begins no later than it's reported.
 - A contest is released only when nobody has time left or would gain any from a pending
   interruption, and the last check-in of each contestant's machine is dated between their finish

@@ -76,6 +76,12 @@ pub State is saved_state.Stored {
       tx.keeps_rule("saved work gives way only to a later revision", is_work_newer(before, after))
     proved require kept_work
 
+    kept_check_ins = tx.keeps_rule(
+      "only a workstation's own request records its check-in",
+      are_check_ins_from_own_machine(before, after, tx.user_id, now),
+    )
+    proved require kept_check_ins
+
     kept_release = tx.keeps_rule(
       "a release waits until nobody has or may be owed time",
       is_release_after_finish(before, after, now),

@@ -57,6 +57,16 @@ test "saved work gives way only to a later revision" {
   expect not allows(running_state(), after, "pc-1", 1000)
 }
 
+test "only a workstation's own request records its check-in, at the second that it asks" {
+  var after = running_state()
+  name = each("pc-1", "pc-new")
+  after.hear_from(name, 1100)
+  expect allows(running_state(), after, name, 1100)
+  for (who, second) in [(name, 1099), (name, 1101), ("pc-2", 1100), ("coach:anna", 1100)] {
+    expect broken_rule(running_state(), after, who, second).contains("records its check-in")
+  }
+}
+
 test "only a judge moves a finish" {
   before = running_state()
   credit = Credit { span: Span { from: 1000, to: 1010 }, judge: "", reason: "Noise" }
@@ -109,31 +119,36 @@ test "nobody is moved without having their work restored" {
   expect broken_rule(before, after, "coach:anna", 1100, 2).contains("is moved only")
 }
 
-fn released_state() -> State {
+fn heard_state(at: Second = 1600) -> State {
   var state = running_state()
-  state.hear_from("pc-1", 1600)
+  state.hear_from("pc-1", at)
+  state
+}
+
+fn released_state(heard_at: Second = 1600) -> State {
+  var state = heard_state(heard_at)
   _ = state.contests.update(1, contest => contest.release(1600))
   state
 }
 
 test "a release waits until nobody has or may be owed time" {
-  expect allows(running_state(), released_state(), "coach:anna", 1600, 2)
-  expect broken_rule(running_state(), released_state(), "coach:anna", 1599, 2).contains("owed time")
+  expect allows(heard_state(), released_state(), "coach:anna", 1600, 2)
+  expect broken_rule(heard_state(), released_state(), "coach:anna", 1599, 2).contains("owed time")
 
   var owed = released_state()
   failure = Interruption { workstation: "pc-1", reason: "Smoke", needs: needed, from: 1599 }
   _ = owed.contests.update(1, contest => contest.interrupt("zofia", failure))
-  expect broken_rule(running_state(), owed, "coach:anna", 1600, 2).contains("owed time")
+  expect broken_rule(heard_state(), owed, "coach:anna", 1600, 2).contains("owed time")
 }
 
 test "a release waits until each contestant's machine has checked in since their finish" {
-  var unheard = released_state()
-  unheard.hear_from("pc-1", each(1599, 1601))
-  expect broken_rule(running_state(), unheard, "coach:anna", 1600, 2).contains("has checked in")
+  at = each(1599, 1601)
+  expect broken_rule(heard_state(at), released_state(at), "coach:anna", 1600, 2)
+    .contains("has checked in")
 }
 
 test "a released contest never changes" {
-  expect broken_rule(released_state(), running_state(), "judge:piotr", 1600, judge_role)
+  expect broken_rule(released_state(), heard_state(), "judge:piotr", 1600, judge_role)
     == "a released contest never changes"
 }
 

@@ -16,6 +16,13 @@ fn is_work_newer(before: State, after: State) -> Bool {
   })
 }
 
+fn are_check_ins_from_own_machine(before: State, after: State, caller: Str, now: Second) -> Bool {
+  after.workstations.all_changes(before.workstations, (name, was, machine) => {
+    machine?.last_contact == was?.last_contact
+      or (name == caller and machine?.last_contact is some(contact) and contact.at == now)
+  })
+}
+
 fn is_release_after_finish(before: State, after: State, now: Second) -> Bool {
   after.contests.all_changes(before.contests, (_, _, new_contest) => {
     contest = new_contest else return true
