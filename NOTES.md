@@ -6,24 +6,37 @@ SPEC.md is silent on these. Each has the answer that the program gives today.
 
 - **Is a silent workstation a failed one?** No. A network fault would silence the whole room, and
   move everyone for nothing. A person, or the machine itself, reports a failure, and the lost time
-  counts from the machine's last check-in before the report. If a machine went down and came back
-  before anyone reported it, a judge credits that time by hand.
+  counts from the machine's last check-in before the report.
+- **Is a machine that went down, and came back before anyone reported it, owed that time?** Only if
+  a judge credits it by hand. Its next check-in erases the gap, however long, so staff aren't shown
+  it and the release doesn't wait. The alternative is a pending interruption for each gap of over
+  30 seconds, which after a network fault means a ruling for every contestant.
+- **Does a machine that lost its files get the saved work back?** Only if it reports a fault.
+  Otherwise it stays open, and its snapshots replace the saved work once their revision is higher.
+  The alternatives are to send the saved work with `outdated`, or to keep earlier revisions.
 - **What is a matching spare?** One with the system image and keyboard layout that the failed machine
   had at its last check-in before the report, even if those had changed since the contestant was
-  seated. If there is none, the contestant waits for one.
+  seated. If there is none, the contestant waits for one, and staff can't override that. So one
+  check-in from a rescue image strands them while good spares stand idle. The alternatives are to
+  match the setup that they were seated at, or to let a judge name a spare.
+- **Does a rejection cover time that's lost after it?** Yes, if the interruption is still open. Until
+  the work is restored nothing more is pending, even if a spare fails or a later credit runs out
+  unused. The alternative is to begin a new pending interruption at either of those.
 - **What if a judge approves lost time after the contestant's finish?** The time that they spent
   locked out is credited too, so they get the lost seconds from the moment of the ruling.
 - **Can two contests overlap?** No. There is one room, and the next contest can be set up only once
   the last one's solutions are released.
 - **Can a contest be called off, or a credit be taken back?** No. Either would take away time that a
-  contestant was promised. So once its start is set, a contest holds the room until it has run out.
+  contestant was promised. So once its start is set, a contest holds the room until it has run out,
+  even if its length was mistyped as 7 days. The alternative is to let a judge call one off.
 
 ## Rules that must always hold
 
 1. Every second that a judge credits is given back once, however many interruptions and pauses
    cover it, and however late the ruling comes.
 2. A contestant's work is accepted from only one workstation at a time, and only while they may work.
-3. No machine gets the solutions while anyone has time left, or may still be owed some.
+3. No machine gets the solutions while anyone has time left, may be owed some for a reported
+   failure, or has a machine that hasn't checked in since their finish.
 4. Saved work is never lost or replaced by older work, and a contestant who is moved carries on
    from exactly what was saved.
 5. A contestant is moved only to a working spare that matches, and no two share a workstation.
@@ -39,6 +52,8 @@ SPEC.md is silent on these. Each has the answer that the program gives today.
 - Of the spares that match, the one that checked in last is picked, or the first by name of those
   in the same second. The contestant who has waited longest is served first, and one who has
   finished isn't given a spare.
+- A machine stays with its contestant until its failure is reported, even if they have finished, or
+  it's a spare that has gone silent or changed its setup. To free one, report it and then repair it.
 - If a spare fails before the work is restored, the same interruption goes on. If it restores the
   work and reports a fault in one check-in, a new interruption begins at that second.
 - An interruption can be approved only once the work is restored, but can be rejected at any time
@@ -58,7 +73,9 @@ SPEC.md is silent on these. Each has the answer that the program gives today.
 - A workstation may have 8 calls open at once, and a member of staff 8,000. One more gets 429.
 - A coach can't act as a judge, or a judge as a coach. The server won't start if they share a token.
 - Time is the server's clock, which keeps running while the server is down. Setting it changes the
-  time left, but never reopens a released contest.
+  time left, but never reopens a released contest. After a step back of up to a minute, check-ins
+  and other changes keep the earlier reading until the clock catches up, while reads follow it at
+  once. So just after the start, a machine that's `open` may be refused the problems for that long.
 - If the clock is set back, a machine's last check-in may be dated in the future. While it is, the
   machine isn't picked as a spare and holds up the release, and a failure counts from its report.
   It's shown as silent if the date is over a minute ahead.

@@ -41,9 +41,9 @@ This starts a contest, has a machine fail, and restores the work on a spare:
 Every 5 seconds, and whenever its contestant saves, it sends `POST /check-in` with:
 
 - `setup`: its `image` and `keyboard`.
-- `snapshot`, if it has a contestant: the `assignment` that it was given, a `revision` that rises
-  with each save, and the `content`, which is any text of up to 1 MiB. A larger one gets the whole
-  check-in a 400, so the machine should then check in without it.
+- `snapshot`, if it has a contestant: the `assignment` that it was given, a `revision` that starts
+  at 1 and rises with each save, and the `content`, which is any text of up to 1 MiB. A larger one
+  gets the whole check-in a 400, so the machine should then check in without it.
 - `fault`, to report its own failure.
 
 The reply has an `instruction`, the `status` behind it, and the contestant's clock.
@@ -60,7 +60,7 @@ anyone with a token may `GET /solutions`.
 
 The reply's `snapshot` says what became of the one that was sent: `saved`, `already_saved`,
 `outdated`, `not_open` or `wrong_assignment`, or on a spare `restored`, `not_the_saved_work` or
-`wrong_setup`.
+`wrong_setup`. A machine whose latest work is `outdated` has lost some, and should report a fault.
 
 ## What staff do
 
@@ -127,19 +127,24 @@ refusal looks like `{"error": "time_remaining", "message": "…"}`.
 - A change is refused if its workstation's token has been replaced by the time of its turn.
 
 **Where the proofs stop.** They take the store library on trust, and start from the caller and the
-time that they're given. They say nothing of a call that panics, of how long a reply takes, or of
-how it's written as JSON. That each route passes the right values to the functions in the second
-list, and saves or sends what they return, is only tested.
+time that they're given. A workstation is whoever has its token, so two computers that share one
+count as one. A check-in that a fast clock dated counts again once the corrected clock reaches that
+date. The proofs say nothing of a call that panics or passes one of the server's limits, of how long
+a reply takes, or of how it's written as JSON. That each route passes the right values to the
+functions in the second list, and saves or sends what they return, is only tested.
 
 ## What's checked at run time, or only tested
 
-The rules in the first list are checked on every change as well. One more is checked there and isn't
+The rules in the first list are checked on every change as well, except the one against sharing a
+workstation, which is checked as the store opens. One more is checked on every change and isn't
 proved: once the start is set, only the contestant's spare ends an interruption.
 
 The rest is only tested. That includes who may call each route, that the papers are stored as the
-coach sent them, that spares are handed out in the queue's order as soon as there is one, what staff
-are shown, and that no reply to staff gives away the papers before the release.
+coach sent them, that spares are handed out in the queue's order as soon as there is one, which
+instruction and saved work a machine is sent, what staff are shown, and that no reply to staff gives
+away the papers before the release.
 
 The tests compare generated contests with a model that counts each second, and compare the replies in
-two worlds that differ in a secret. They search for a request that panics, try races, crashes and
-disk faults, and run the built server with 1,000 machines, half of which fail.
+two worlds that differ in a secret. They search for a request that panics, and try races, crashes,
+disk faults and a clock that's set back. Scripts run the built server with 1,000 machines, half of
+which fail, with the largest texts, and with a workstation that never reads its replies.
