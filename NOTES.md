@@ -4,9 +4,6 @@
 
 SPEC.md is silent on these. Each has the answer that the program gives today.
 
-- **Is a silent workstation a failed one?** No. A network fault would silence the whole room, and
-  move everyone for nothing. A person, or the machine itself, reports a failure, and the lost time
-  counts from the machine's last check-in before the report.
 - **Is a machine that went down, and came back before anyone reported it, owed that time?** Only if
   a judge credits it by hand. Its next check-in erases the gap, however long, so staff aren't shown
   it and the release doesn't wait. The alternative is a pending interruption for each gap of over
@@ -19,16 +16,6 @@ SPEC.md is silent on these. Each has the answer that the program gives today.
   seated. If there is none, the contestant waits for one, and staff can't override that. So one
   check-in from a rescue image strands them while good spares stand idle. The alternatives are to
   match the setup that they were seated at, or to let a judge name a spare.
-- **Does a rejection cover time that's lost after it?** Yes, if the interruption is still open. Until
-  the work is restored nothing more is pending, even if a spare fails or a later credit runs out
-  unused. The alternative is to begin a new pending interruption at either of those.
-- **What if a judge approves lost time after the contestant's finish?** The time that they spent
-  locked out is credited too, so they get the lost seconds from the moment of the ruling.
-- **Can two contests overlap?** No. There is one room, and the next contest can be set up only once
-  the last one's solutions are released.
-- **Can a contest be called off, or a credit be taken back?** No. Either would take away time that a
-  contestant was promised. So once its start is set, a contest holds the room until it has run out,
-  even if its length was mistyped as 7 days. The alternative is to let a judge call one off.
 
 ## Rules that must always hold
 
@@ -49,6 +36,8 @@ SPEC.md is silent on these. Each has the answer that the program gives today.
 ## Other rules
 
 - A workstation is silent once it hasn't checked in for over 30 seconds, and isn't picked as a spare.
+- Silence alone never moves anyone or takes a machine out of service. A person, or the machine
+  itself, reports a failure, and the lost time counts from its last check-in before the report.
 - Of the spares that match, the one that checked in last is picked, or the first by name of those
   in the same second. The contestant who has waited longest is served first, and one who has
   finished isn't given a spare.
@@ -59,6 +48,10 @@ SPEC.md is silent on these. Each has the answer that the program gives today.
 - An interruption can be approved only once the work is restored, but can be rejected at any time
   after the start is set. A ruling is final. To give a different amount, a judge credits that and
   then rejects the interruption.
+- Rejecting an open interruption waives all of it, until the work is restored. It's meant for
+  someone who has gone home, and a judge can still credit the time.
+- An approval that comes after the contestant's finish gives them the lost seconds from the moment
+  of the ruling.
 - A contestant whose time runs out while a ruling could give them more waits, and can't work.
 - A credit has to lie between the start and now. Fractions of a second are dropped from its ends.
 - There is no grace period: a snapshot that arrives during a pause or after the finish is refused.
@@ -67,6 +60,8 @@ SPEC.md is silent on these. Each has the answer that the program gives today.
   just switched it off, switch it on.
 - Staff can't read the solutions before the release either. They're withdrawn when the next contest
   is created.
+- There's one contest at a time, and the next can be created only once the last one's solutions are
+  released. A contest can't be called off, and no credit is taken back.
 - A coach can't reseat anyone once the start is set. A machine has to have checked in before anyone
   is seated at it.
 - A check-in that's still waiting when its workstation's token is replaced gets 401.

@@ -86,6 +86,10 @@ Times are RFC 3339. A contestant's `finishes_at` and `seconds_left` count what h
 `pending_seconds` is what approving the rest would add. One who has no machine is `needs_spare`. A
 refusal looks like `{"error": "time_remaining", "message": "…"}`.
 
+**Reject an open interruption only for someone who has gone home.** That waives all of it, including
+whatever they lose from then until their work is restored, even if a spare fails too. None of that
+time holds up the release. The ruling is final, but a judge can still credit the time.
+
 ## What's proved
 
 **Whatever the route,** including any that's added later (the rules in src/state.stet):

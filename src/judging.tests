@@ -141,6 +141,21 @@ test "a rejected interruption gives nothing, even while it's open" {
   })
 }
 
+test "a rejection waives an open interruption until the restore, and a judge can still credit it" {
+  with_server(() => {
+    pcs = started_room()
+    _ = report_failure("pc-1")
+    wait(10s)
+    _ = decide("zofia", "reject")
+    wait(50s)
+    expect restore(pcs.spare) == "restored"
+    expect shown_for("zofia", "pending_seconds") == "0" and finish_of("zofia") == "09:10:00"
+
+    _ = credit("zofia", "09:00:00", "09:01:00")
+    expect finish_of("zofia") == "09:11:00"
+  })
+}
+
 test "staff see each pause, credit and ruling, and who made it" {
   with_server(() => {
     interrupt_zofia(started_room(), 10s)
