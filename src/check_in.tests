@@ -1,8 +1,8 @@
 import tasks
 import server/scenarios { set_disk_fault, wait }
 import ./scene {
-  add_machine, assignment_of, begin, check_in, coach, judge, problems, refusal, saved_work,
-  seated_room, snapshot_report, started_room, told, with_server, with_token,
+  add_machine, assignment_of, begin, check_in, coach, judge, problems, refusal, run_until,
+  saved_work, seated_room, snapshot_report, started_room, told, with_server, with_token,
 }
 
 with scenarios
@@ -67,7 +67,7 @@ test "a workstation waits, opens the problems and locks, each on the second" {
     expect pcs.zofia.get("/problems").text_at("problems") == problems
     expect refusal(pcs.spare.get("/problems")) == "403 not_open"
 
-    wait(599s)
+    run_until(609, [pcs.zofia])
     last = check_in(pcs.zofia)
     expect last.text_at("instruction") == "open" and last.int_at("contestant.seconds_left") == 1
     expect last.text_at("contestant.finishes_at") == "2027-03-01T09:10:10Z"

@@ -1,7 +1,8 @@
 import server/scenarios { kill, start, wait }
 import ./scene {
-  assignment_of, check_in, credit, decide, finish_of, interrupt_zofia, report_failure, restore,
-  shown_for, offer, pause_room, refusal, resume_room, seated_room, started_room, told, with_server,
+  assignment_of, check_in, credit, decide, finish_of, interrupt_zofia, offer, pause_room, refusal,
+  report_failure, restore, resume_room, run_until, seated_room, shown_for, started_room, told,
+  with_server,
 }
 
 with scenarios
@@ -42,7 +43,7 @@ test "personal and room-wide credits that overlap count once" {
 test "time that's credited after the finish can still be used" {
   with_server(() => {
     pcs = started_room()
-    wait(900s)
+    run_until(900, [pcs.zofia, pcs.jan])
     _ = credit("zofia", "09:01:00", "09:01:20")
     expect told(pcs.zofia) == "open working" and told(pcs.jan) == "lock finished"
     expect finish_of("zofia") == "09:15:20"
@@ -82,7 +83,7 @@ test "there's no clock to stop until the start is set" {
 test "an interruption moves the finish only once it's approved, and only once" {
   with_server(() => {
     pcs = started_room()
-    wait(60s)
+    run_until(60, [pcs.zofia])
     interrupt_zofia(pcs, 45s)
     expect finish_of("zofia") == "09:10:00" and shown_for("zofia", "pending_seconds") == "45"
 
@@ -116,7 +117,7 @@ test "a pause during an interruption isn't owed twice" {
 test "a contestant who runs out of time waits for the ruling, and loses nothing by it" {
   with_server(() => {
     pcs = started_room()
-    wait(580s)
+    run_until(580, [pcs.zofia, pcs.jan])
     interrupt_zofia(pcs, 60s)
     wait(60s)
     expect told(pcs.spare) == "wait awaiting_ruling" and told(pcs.jan) == "lock finished"

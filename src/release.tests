@@ -1,8 +1,8 @@
 import server/scenarios { move_clock, wait }
 import ./scene {
   add_contest, assignment_of, begin, check_in, coach, credit, decide, interrupt_zofia, offer,
-  pause_room, plan, refusal, release_contest, report_failure, restore, resume_room, saved_work,
-  seated_room, sit, solutions, started_room, told, with_server,
+  pause_room, plan, refusal, release_contest, report_failure, restore, resume_room, run_until,
+  saved_work, seated_room, sit, solutions, started_room, told, with_server,
 }
 
 with scenarios
@@ -20,7 +20,7 @@ test "nobody gets the solutions until the last contestant's last second has gone
     expect_withheld(pcs, "not_started")
     _ = begin(0)
     interrupt_zofia(pcs, 30s)
-    wait(570s)
+    run_until(600, [pcs.spare, pcs.jan])
     expect told(pcs.jan) == "lock finished" and told(pcs.spare) == "wait awaiting_ruling"
     expect_withheld(pcs, "time_remaining")
 
@@ -38,10 +38,8 @@ test "nobody gets the solutions until the last contestant's last second has gone
 test "a machine that died unnoticed holds up the release" {
   with_server(() => {
     pcs = started_room()
-    wait(599s)
-    _ = check_in(pcs.zofia)
-    wait(1s)
-    _ = check_in(pcs.jan)
+    run_until(599, [pcs.zofia, pcs.jan])
+    run_until(600, [pcs.jan])
     expect_withheld(pcs, "not_locked")
     _ = report_failure("pc-1")
     expect_withheld(pcs, "time_remaining")
@@ -56,8 +54,9 @@ test "a machine that died unnoticed holds up the release" {
 test "an unheard machine holds up the release though another contestant has none" {
   with_server(() => {
     pcs = started_room()
-    wait(600s)
     machines = [pcs.zofia, pcs.jan]
+    run_until(599, machines)
+    wait(1s)
     failed = each(0..2)
     _ = check_in(machines[failed])
     _ = report_failure("pc-{failed + 1}")
@@ -69,8 +68,7 @@ test "an unheard machine holds up the release though another contestant has none
 
 fn released_room() -> scene.Room {
   pcs = started_room()
-  wait(600s)
-  for pc in [pcs.zofia, pcs.jan] { _ = check_in(pc) }
+  run_until(600, [pcs.zofia, pcs.jan])
   expect release_contest().status() == 200
   pcs
 }
@@ -105,8 +103,7 @@ test "a revised contest hands out its new problems, and then its new solutions" 
     expect coach().put("/contests/1", plan(60, "Too late", "Too late")).status() == 409
     expect pcs.zofia.get("/problems").body == `{"problems":"New problems"}`
 
-    wait(60s)
-    for pc in [pcs.zofia, pcs.jan] { _ = check_in(pc) }
+    run_until(60, [pcs.zofia, pcs.jan])
     expect release_contest().status() == 200
     expect pcs.zofia.get("/solutions").body == `{"solutions":"New solutions"}`
   })
@@ -131,8 +128,7 @@ test "a second contest has its own papers and its own work" {
     expect check_in(pcs.jan).text_at("restore.content") == "day two"
     expect restore(pcs.jan) == "restored"
 
-    wait(60s)
-    _ = check_in(pcs.jan)
+    run_until(660, [pcs.jan])
     expect coach().post("/contests/2/release", "").status() == 200
     expect pcs.jan.get("/solutions").text_at("solutions") == "Second solutions"
   })

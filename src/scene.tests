@@ -1,6 +1,7 @@
 // Helpers for the tests that run the whole server on a simulated network, disk and clock.
 import json
-import server/scenarios { Reply, TestClient, as_user, wait }
+import time
+import server/scenarios { Reply, TestClient, as_user, checkpoint, wait }
 import ./machine { Setup }
 import ./main
 import ./work { Revision, Snapshot }
@@ -92,6 +93,21 @@ pub fn started_room() -> Room {
   room
 }
 
+fn ms_since_nine() -> Int {
+  nine = time.parse("2027-03-01T09:00:00Z") else panic("that's a valid time")
+  checkpoint().at - nine.ms()
+}
+
+// Lets time pass until this many seconds after 09:00:00. These machines check in every five
+// seconds, and at the end. The others are silent.
+pub fn run_until(second: Int, pcs: [TestClient]) {
+  while ms_since_nine() < second * 1000 {
+    next = min((ms_since_nine() + 1).round_up(5000), second * 1000)
+    wait(Duration.from_ms(next - ms_since_nine()))
+    for pc in pcs { expect check_in(pc).status() == 200 }
+  }
+}
+
 pub fn assignment_of(pc: TestClient) -> Text { check_in(pc).text_at("assignment") }
 
 pub fn snapshot_report(assignment: Str, revision: Revision, content: Str) -> Text {
@@ -152,11 +168,12 @@ pub fn decide(contestant: Str, decision: Str, number: Int = 1) -> Reply {
   judge().post(path, json.object().put("decision", decision).finish())
 }
 
-// Has Zofia's machine fail now, and her work come back on the spare after this long.
+// Has Zofia's machine fail now, and her work come back on the spare after this long. Jan's
+// machine goes on checking in.
 pub fn interrupt_zofia(pcs: Room, lost: Duration) {
   _ = check_in(pcs.zofia)
   _ = report_failure("pc-1")
-  wait(lost)
+  run_until(ms_since_nine() / 1000 + lost.seconds(), [pcs.jan])
   expect restore(pcs.spare) == "restored"
 }
 

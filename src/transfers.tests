@@ -1,8 +1,8 @@
 import server/scenarios { wait }
 import ./scene {
   add_machine, add_workstation, assignment_of, check_in, coach, offer, polish, refusal, repair,
-  report_failure, restore, saved_work, snapshot_report, seated_room, shown_for, sit, started_room,
-  told, with_server,
+  report_failure, restore, run_until, saved_work, seated_room, shown_for, sit, snapshot_report,
+  started_room, told, with_server,
 }
 
 with scenarios
@@ -107,8 +107,7 @@ test "a machine that reports its own fault is owed the time since the check-in b
 test "a contestant who has finished doesn't use up a spare" {
   with_server(() => {
     pcs = started_room()
-    wait(600s)
-    _ = check_in(pcs.zofia)
+    run_until(600, [pcs.zofia])
     _ = report_failure("pc-1")
     expect told(pcs.spare) == "wait spare"
   })
