@@ -3,7 +3,7 @@
 import server/scenarios { TestClient, checkpoint, kill, move_clock, start, wait }
 import ./scene {
   begin, check_in, coach, credit, decide, offer, pause_room, plan, release_contest, repair,
-  report_failure, restore, resume_room, saved_work, seated_room, with_server,
+  report_failure, restore, resume_room, saved_work, seated_room, time_of_day, with_server,
 }
 
 with scenarios
@@ -74,8 +74,6 @@ fn Model.pass(edit self, seconds: Int) {
 
   @now += seconds
 }
-
-fn time_of_day(second: Int) -> Text { "09:{(second / 60).zero_pad(2)}:{(second % 60).zero_pad(2)}" }
 
 // Takes the action on both the server and the model.
 fn Model.act(edit self, pcs: [TestClient], action: Action) {

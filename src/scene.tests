@@ -93,10 +93,13 @@ pub fn started_room() -> Room {
   room
 }
 
-fn ms_since_nine() -> Int {
-  nine = time.parse("2027-03-01T09:00:00Z") else panic("that's a valid time")
-  checkpoint().at - nine.ms()
+pub fn time_of_day(second: Int) -> Text {
+  "09:{(second / 60).zero_pad(2)}:{(second % 60).zero_pad(2)}"
 }
+
+fn moment_of(date: Str) -> Moment { time.parse(date) else panic("dates are RFC 3339") }
+fn nine() -> Moment { moment_of("2027-03-01T09:00:00Z") }
+fn ms_since_nine() -> Int { checkpoint().at - nine().ms() }
 
 // Lets time pass until this many seconds after 09:00:00. These machines check in every five
 // seconds, and at the end. The others are silent.
@@ -138,15 +141,37 @@ pub fn credit(contestant: Str?, from: Str, to: Str) -> Reply {
   judge().post("/contests/1{whose}/credits", body.put("reason", "Noise").finish())
 }
 
+fn position_of(contestant: Str) -> Int {
+  if contestant == "jan" { 0 } else { 1 }
+}
+
 // Returns a field of a contestant in `seated_room`, as staff see it.
 pub fn shown_for(contestant: Str, field: Str) -> Text {
-  position = if contestant == "jan" { 0 } else { 1 }
-  judge().get("/contests/1").json_at("contestants.{position}.{field}").replace(`"`, "")
+  path = "contestants.{position_of(contestant)}.{field}"
+  judge().get("/contests/1").json_at(path).replace(`"`, "")
 }
 
 // Returns a time of day, such as "09:10:00".
 pub fn finish_of(contestant: Str) -> Text {
   shown_for(contestant, "finishes_at").trim_prefix("2027-03-01T").trim_suffix("Z")
+}
+
+// Returns such texts as "Smoke 10 to 90" or "Smoke 10 onward", in seconds after 09:00:00.
+pub fn interruptions_of(contestant: Str) -> List<Text> {
+  path = "contestants.{position_of(contestant)}.interruptions"
+  shown = judge().get("/contests/1")
+  List.filled_by(shown.int_at("{path}.size"), i => {
+    reason = shown.text_at("{path}.{i}.reason")
+    from = second_at(shown, "{path}.{i}.from")
+    if not shown.json_at("{path}.{i}").contains("restored_at") { return "{reason} {from} onward" }
+    "{reason} {from} to {second_at(shown, "{path}.{i}.restored_at")}"
+  })
+}
+
+fn second_at(reply: Reply, path: Str) -> Int { (moment_of(reply.text_at(path)) - nine()).seconds() }
+
+pub fn report_own_fault(pc: TestClient, setup: Setup = polish) -> Reply {
+  pc.post("/check-in", json.object().put("setup", setup).put("fault", "Smoke").finish())
 }
 
 pub fn report_failure(workstation: Str) -> Reply {
