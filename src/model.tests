@@ -2,21 +2,24 @@
 // keeps a list of the seconds that each contestant was charged for, and a credit strikes some out.
 import server/scenarios { TestClient, checkpoint, kill, move_clock, start, wait }
 import ./scene {
-  begin, check_in, coach, credit, decide, offer, pause_room, plan, release_contest, repair,
-  report_failure, restore, resume_room, saved_work, seated_room, time_of_day, with_server,
+  begin, check_in, coach, credit, decide, interruptions_of, offer, pause_room, plan,
+  release_contest, repair, report_failure, report_own_fault, restore, resume_room, saved_work,
+  seated_room, time_of_day, with_server,
 }
 
 with scenarios
 
-const length = 12
-
 type Who = jan | zofia
 type Pc = Int where 0 <= it <= 2
 type Few = Int where 1 <= it <= 8
+type Gap = Int where 29 <= it <= 33  // around the longest that goes unnoticed
 
 type Action =
   | pass(Few)
+  | report_own(Pc, Gap)     // The whole room was silent until then.
   | die_unnoticed(Pc, Few)  // It's reported after that many seconds.
+  | go_silent(Pc, Gap)      // Nobody reports it, and the others go on checking in.
+  | stop_server(Gap)
   | mend(Pc)
   | load(Who)
   | save(Pc, Who)
@@ -28,9 +31,10 @@ type Action =
 
 type Actions = List<Action> where it.size <= 24
 
-data Outage { from: Int, to: Int? = none, is_pending: Bool = true }
+data Outage { reason: Text, from: Int, to: Int? = none, is_pending: Bool = true }
 
 data Player {
+  length: Int,
   pc: Int?,
   assignment: Text = "",
   revision: Int = 0,
@@ -40,13 +44,18 @@ data Player {
 
 data Model {
   now: Int = 0,
-  players: List<Player> = [Player { pc: 1 }, Player { pc: 0 }],
+  players: List<Player>,
+  heard_at: List<Int> = [0, 0, 0],
   is_broken: List<Bool> = [false, false, false],
   is_paused: Bool = false,
   is_released: Bool = false,
 }
 
-fn Player.left(self) -> Int { length - @charged.size }
+fn Outage.describe(self) -> Text {
+  if @to is some(to) { "{@reason} {@from} to {to}" } else { "{@reason} {@from} onward" }
+}
+
+fn Player.left(self) -> Int { @length - @charged.size }
 fn Player.is_cut_off(self) -> Bool { @outages.any(outage => outage.to is none) }
 fn Player.is_done(self) -> Bool { @left() == 0 and @owed() == 0 }
 
@@ -75,20 +84,52 @@ fn Model.pass(edit self, seconds: Int) {
   @now += seconds
 }
 
+fn Model.hear_from(edit self, pcs: [TestClient], pc: Int) {
+  expect check_in(pcs[pc]).status() == 200
+  from = replace(edit @heard_at[pc], @now)
+  for edit player in @players {
+    if player.pc != pc or player.is_cut_off() or @now - from <= 30 { continue }
+    if player.charged.any(second => from <= second) {
+      player.outages.push(Outage { reason: "silent", from, to: @now })
+    }
+  }
+}
+
+fn Model.break_down(edit self, pc: Int, reason: Str) {
+  @is_broken[pc] = true
+  for edit player in @players {
+    if player.pc != pc or @is_released { continue }
+    player.pc = none
+    if not player.is_cut_off() { player.outages.push(Outage { reason, from: @heard_at[pc] }) }
+  }
+}
+
 // Takes the action on both the server and the model.
 fn Model.act(edit self, pcs: [TestClient], action: Action) {
   match action {
     :pass(seconds) => @pass(seconds)
+    :report_own(pc, seconds) => {
+      @pass(seconds)
+      expect report_own_fault(pcs[pc]).status() == 200
+      @break_down(pc, "Smoke")
+    }
     :die_unnoticed(pc, seconds) => {
-      from = @now
       @pass(seconds)
       expect report_failure("pc-{pc + 1}").status() == 200
-      @is_broken[pc] = true
-      for edit player in @players {
-        if player.pc != pc or @is_released { continue }
-        player.pc = none
-        if not player.is_cut_off() { player.outages.push(Outage { from }) }
+      @break_down(pc, "No picture")
+    }
+    :go_silent(pc, seconds) => {
+      @pass(15)
+      for other in 0..pcs.size {
+        if other != pc { @hear_from(pcs, other) }
       }
+
+      @pass(seconds - 15)
+    }
+    :stop_server(seconds) => {
+      kill()
+      @pass(seconds)
+      start([])
     }
     :mend(pc) => {
       expect repair("pc-{pc + 1}").status() == 200
@@ -150,7 +191,7 @@ fn Model.act(edit self, pcs: [TestClient], action: Action) {
 
 // Has every machine check in, notes which spares the server picked, and compares the rest.
 fn Model.compare(edit self, pcs: [TestClient]) {
-  for pc in pcs { _ = check_in(pc) }
+  for pc in 0..pcs.size { @hear_from(pcs, pc) }
   for number, pc in pcs {
     orders = check_in(pc)
     expect orders.text_at("now") == "2027-03-01T{time_of_day(@now)}Z"
@@ -172,6 +213,7 @@ fn Model.compare(edit self, pcs: [TestClient]) {
     player = @players[Int(who)]
     expect shown.int_at("contestants.{Int(who)}.seconds_left") == player.left()
     expect shown.int_at("contestants.{Int(who)}.pending_seconds") == player.owed()
+    expect interruptions_of(who.name) == player.outages.map(outage => outage.describe())
     expect saved_work(who.name).starts_with("{player.revision} ")
     expect player.pc is not none or player.is_done() or not has_spare
     expect player.is_done() or not @is_released
@@ -180,14 +222,14 @@ fn Model.compare(edit self, pcs: [TestClient]) {
   expect (pcs[2].get("/solutions").status() == 200) == @is_released
 }
 
-fn play(actions: [Action]) {
+fn play(length: Int, actions: [Action]) {
   with_server(() => {
     room = seated_room()
     pcs = [room.zofia, room.jan, room.spare]
     _ = coach().put("/contests/1", plan(length))
     _ = begin(0)
     began = checkpoint().at
-    var model = Model {}
+    var model = Model { players: [Player { length, pc: 1 }, Player { length, pc: 0 }] }
     model.compare(pcs)
     for action in actions {
       model.act(pcs, action)
@@ -201,11 +243,11 @@ fn play(actions: [Action]) {
 
 test "the server agrees with a model that counts each second" (actions: Actions) {
   set_time_limit(5m)
-  play(actions)
+  play(each(12, 75), actions)  // One ends within a gap, and the other has room for two.
 }
 
 test "they agree when a second machine fails during the wait for a ruling" {
-  play([
+  play(12, [
     :pass(8),
     :die_unnoticed(0, 6),
     :load(:zofia),
@@ -224,5 +266,28 @@ test "they agree when a second machine fails during the wait for a ruling" {
     :pass(8),
     :release,
     :grant(:jan, 8, 1),
+  ])
+}
+
+test "they agree when silences overlap a pause, a failure and a late credit" {
+  play(75, [
+    :go_silent(0, 30),
+    :stop_server(31),
+    :pause_or_resume,
+    :go_silent(1, 33),
+    :pause_or_resume,
+    :report_own(0, 32),
+    :go_silent(2, 31),
+    :load(:zofia),
+    :rule(:zofia, false),
+    :rule(:zofia, false),
+    :rule(:jan, false),
+    :release,
+    :rule(:jan, true),
+    :go_silent(1, 31),
+    :release,
+    :rule(:jan, false),
+    :release,
+    :stop_server(33),
   ])
 }

@@ -82,6 +82,12 @@ pub State is saved_state.Stored {
     )
     proved require kept_check_ins
 
+    kept_silences = tx.keeps_rule(
+      "a check-in doesn't erase a silence for which its contestant was charged",
+      are_silences_recorded(before, after, now),
+    )
+    proved require kept_silences
+
     kept_release = tx.keeps_rule(
       "a release waits until nobody has or may be owed time",
       is_release_after_finish(before, after, now),

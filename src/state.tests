@@ -194,6 +194,20 @@ test "an interruption begins no later than it's reported" {
     == "an interruption begins no later than it's reported"
 }
 
+test "a check-in doesn't erase a silence for which its contestant was charged" {
+  expect allows(running_state(), heard_state(1120), "pc-1", 1120)
+  expect allows(heard_state(1600), heard_state(1700), "pc-1", 1700)
+  for (from, to) in [(1090, 1121), (1599, 1700), (900, 1001)] {
+    expect broken_rule(heard_state(from), heard_state(to), "pc-1", to).contains("a silence")
+  }
+
+  for from in [1090, 1091] {
+    var after = interrupted_state(Interruption { ..smoke, from })
+    after.hear_from("pc-1", 1121)
+    expect allows(running_state(), after, "pc-1", 1121) == (from == 1090)
+  }
+}
+
 test "only a judge rules on an interruption" {
   rejected = interrupted_state().changed(contest => contest.reject("zofia", 0, "judge:piotr"))
   expect allows(interrupted_state(), rejected, "judge:piotr", 1100, judge_role)
