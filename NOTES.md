@@ -4,10 +4,10 @@
 
 SPEC.md is silent on these. Each has the answer that the program gives today.
 
-- **Is a machine that went down, and came back before anyone reported it, owed that time?** Only if
-  a judge credits it by hand. Its next check-in erases the gap, however long, so staff aren't shown
-  it and the release doesn't wait. The alternative is a pending interruption for each gap of over
-  30 seconds, which after a network fault means a ruling for every contestant.
+- **Is a gap noticed if the server's clock was set back during it?** Only as far as the dates show
+  it. If the earlier check-in is still dated in the future, there's no interruption and the release
+  doesn't wait, so a judge has to credit the time by hand. The alternative is to count such a gap
+  from the start, which after a step back in mid-contest means a ruling for every contestant.
 - **Does a machine that lost its files get the saved work back?** Only if it reports a fault.
   Otherwise it stays open, and its snapshots replace the saved work once their revision is higher.
   The alternatives are to send the saved work with `outdated`, or to keep earlier revisions.
@@ -22,8 +22,9 @@ SPEC.md is silent on these. Each has the answer that the program gives today.
 1. Every second that a judge credits is given back once, however many interruptions and pauses
    cover it, and however late the ruling comes.
 2. A contestant's work is accepted from only one workstation at a time, and only while they may work.
-3. No machine gets the solutions while anyone has time left, may be owed some for a reported
-   failure, or has a machine that hasn't checked in since their finish.
+3. No machine gets the solutions while anyone has time left or may be owed some, whether their
+   machine was reported or was only silent for over 30 seconds, or while anyone's machine hasn't
+   checked in since their finish.
 4. Saved work is never lost or replaced by older work, and a contestant who is moved carries on
    from exactly what was saved.
 5. A contestant is moved only to a working spare that matches, and no two share a workstation.
@@ -38,6 +39,9 @@ SPEC.md is silent on these. Each has the answer that the program gives today.
 - A workstation is silent once it hasn't checked in for over 30 seconds, and isn't picked as a spare.
 - Silence alone never moves anyone or takes a machine out of service. A person, or the machine
   itself, reports a failure, and the lost time counts from its last check-in before the report.
+- Between the start and the release, a gap of over 30 seconds between two check-ins of a
+  contestant's machine becomes their next interruption, if they were charged for a second of it.
+  None is added if they're interrupted already, or if the later check-in reports a fault.
 - Of the spares that match, the one that checked in last is picked, or the first by name of those
   in the same second. The contestant who has waited longest is served first, and one who has
   finished isn't given a spare.

@@ -62,6 +62,11 @@ The reply's `snapshot` says what became of the one that was sent: `saved`, `alre
 `outdated`, `not_open` or `wrong_assignment`, or on a spare `restored`, `not_the_saved_work` or
 `wrong_setup`. A machine whose latest work is `outdated` has lost some, and should report a fault.
 
+A contestant's machine that checks in over 30 seconds after its previous check-in gives them an
+interruption for that gap, if they were charged for any of it. Time when the server was down counts
+too. It has the reason `silent`, and is already restored, so they stay where they are. A judge rules
+on it like any other. **A gap of 30 seconds or less isn't noticed.**
+
 ## What staff do
 
 | Who | Route | Body, or what it does |
@@ -86,6 +91,10 @@ Times are RFC 3339. A contestant's `finishes_at` and `seconds_left` count what h
 `pending_seconds` is what approving the rest would add. One who has no machine is `needs_spare`. A
 refusal looks like `{"error": "time_remaining", "message": "…"}`.
 
+After a room-wide outage, each contestant has a `silent` interruption. One room credit can settle
+them all, since an interruption that would add no time doesn't hold up the release. Machines check in
+at different moments, so credit from the earliest `from` to the latest `restored_at`.
+
 **Reject an open interruption only for someone who has gone home.** That waives all of it, including
 whatever they lose from then until their work is restored, even if a spare fails too. None of that
 time holds up the release. The ruling is final, but a judge can still credit the time.
@@ -98,6 +107,9 @@ time holds up the release. The ruling is final, but a judge can still credit the
   and only to a later revision. The contest has to have begun and not be paused, and they have to
   have time left and their work restored. No two contestants share a workstation.
 - A workstation's last check-in changes only at its own request, and is dated by the server's clock.
+- If a contestant's machine is in service, and its check-in is dated over 30 seconds after the one
+  before, they get a pending interruption from the earlier one, unless they were interrupted already
+  or weren't charged for any of the gap.
 - An interruption begins no later than it's reported.
 - A contest is released only when nobody has time left or would gain any from a pending
   interruption, and the last check-in of each contestant's machine is dated between their finish
@@ -141,10 +153,11 @@ functions in the second list, and saves or sends what they return, is only teste
 
 The rules in the first list are checked on every change as well, except the one against sharing a
 workstation, which is checked as the store opens. One more is checked on every change and isn't
-proved: once the start is set, only the contestant's spare ends an interruption.
+proved: once the start is set, only the contestant's own machine ends an interruption.
 
 The rest is only tested. That includes who may call each route, that the papers are stored as the
-coach sent them, that spares are handed out in the queue's order as soon as there is one, which
+coach sent them, that spares are handed out in the queue's order as soon as there is one, that a
+silence takes away nobody's machine and that no other gap becomes an interruption, which
 instruction and saved work a machine is sent, what staff are shown, and that no reply to staff gives
 away the papers before the release.
 

@@ -9,7 +9,10 @@ import ./clock { Second, second_of, timestamp }
 import ./machine { Contact, Setup, check_in_seconds }
 import ./names { Label }
 import ./room
-import ./state { State, database, transfers_add_up, transfers_keep_interruptions }
+import ./silences
+import ./state {
+  State, database, transfers_add_up, transfers_keep_interruptions, transfers_keep_silence,
+}
 import ./status { Instruction, Status }
 import ./transfers
 import ./views { ContestantView, contestant_view }
@@ -44,24 +47,8 @@ fn answer(machine: Machine, request: Request, report: Report) -> Response {
   database.write(request, caller, (state, tx) => {
     now = second_of(tx.now)
     spec at_first = state
-    receipt = report.snapshot.map(
-      snapshot => room.receive(edit state, tx.user_id, report.setup, snapshot, now)
-    )
-
-    // A spare that has just restored the work was sound until now, with the setup that's needed.
-    contact = Contact { at: now, setup: report.setup }
-    if receipt is some(:restored) { record_contact(edit state, tx.user_id, contact) }
-    spec received = state
-
-    // This comes after the snapshot, to save a failing machine's last work. It comes before the new
-    // contact, since the lost time counts from when the machine was last known to be sound.
-    if report.fault is some(reason) {
-      transfers.take_out_of_service(edit state, tx.user_id, reason, now)
-    }
-
-    record_contact(edit state, tx.user_id, contact)
+    receipt = record_report(edit state, tx.user_id, report, now)
     spec recorded = state
-    proof transfers_add_up(at_first, received, recorded, now)
 
     // Only a failure or a free machine can lead to a transfer.
     if report.fault is not none or room.sitting_at(state, tx.user_id) is none {
@@ -71,10 +58,41 @@ fn answer(machine: Machine, request: Request, report: Report) -> Response {
     // The rules compare the start of the change with its end, so the steps' claims are joined.
     proof transfers_add_up(at_first, recorded, state, now)
     proof transfers_keep_interruptions(at_first, state, now)
+    proof transfers_keep_silence(at_first, recorded, state, tx.user_id, now)
     prove state.has_only_fit_moves(at_first, now)
 
     http.json_of(200, orders_for(state, tx.user_id, receipt, now))
   })
+}
+
+fn record_report(edit state: State, name: Str, report: Report, now: Second) -> Receipt? {
+  claim if succeeds {
+    state.keeps_contests_of(old state, now)
+      and state.has_moved_nobody(old state)
+      and state.has_recorded_silence(old state, name, now)
+  }
+
+  spec at_first = state
+  receipt =
+    report.snapshot.map(snapshot => room.receive(edit state, name, report.setup, snapshot, now))
+
+  // A spare that has just restored the work was sound until now, with the setup that's needed.
+  contact = Contact { at: now, setup: report.setup }
+  if receipt is some(:restored) { record_contact(edit state, name, contact) }
+  spec received = state
+
+  // This comes after the snapshot, to save a failing machine's last work. It comes before the new
+  // contact, since the lost time counts from when the machine was last known to be sound.
+  match report.fault {
+    some(reason) => transfers.take_out_of_service(edit state, name, reason, now)
+    none => silences.record_gap(edit state, name, now)
+  }
+
+  proof transfers_add_up(at_first, received, state, now)
+  proof transfers_keep_silence(at_first, received, state, name, now)
+
+  record_contact(edit state, name, contact)
+  receipt
 }
 
 fn record_contact(edit state: State, name: Str, contact: Contact) {

@@ -4,6 +4,7 @@ part contest_credits
 import error
 import server/store
 import ./clock { Length, Second, Span, Timer, is_stopped, refund_is_given_back, running }
+import ./machine { silent_after_seconds }
 import ./names { Label }
 import ./seat { Assignment, Credit, Interruption, Ruling, Seat }
 import ./status { Status }
@@ -189,6 +190,36 @@ pub fn Contest.interrupt(edit self, contestant: Str, interruption: Interruption)
   edit seat = @seats[contestant]
   seat.assignment = none
   if seat.open_interruption() is none { seat.interruptions.push(interruption) }
+}
+
+// Returns the contestant who may be owed time, if this workstation hasn't been heard from since
+// then.
+pub fn Contest.charged_for_silence(self, workstation: Str, since: Second, now: Second) -> Text? {
+  claim every who: Text {
+    (result == who)
+      == (now - since > 30
+        and @released_at is none
+        and @seats.get(who) is some(theirs)
+        and theirs.is_at(workstation)
+        and theirs.open_interruption() is none
+        and @timer(theirs, now) is some(their_timer)
+        and their_timer.charged_in([Span { from: since, to: now }], now) > 0)
+  }
+
+  if now - since <= silent_after_seconds or @released_at is not none { return none }
+  contestant = try @contestant_at(workstation)
+  seat = @seats[contestant]
+  if seat.open_interruption() is not none { return none }
+  timer = try @timer(seat, now)
+  if timer.refund([Span { from: since, to: now }], now) > 0 { contestant } else { none }
+}
+
+// Records lost time that's already over, so the contestant keeps their workstation.
+pub fn Contest.add_past_interruption(edit self, contestant: Str, interruption: Interruption) {
+  proved require interruption.restored_at is not none
+  proved require @seats.get(contestant) is some(seat) and seat.open_interruption() is none
+
+  @seats[contestant].interruptions.push(interruption)
 }
 
 // Returns the contestant's open interruption, if they need a spare.

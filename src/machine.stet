@@ -16,7 +16,7 @@ pub data Workstation {
 
 pub const max_workstations = 1000
 pub const check_in_seconds = 5
-const silent_after_seconds = 30
+pub const silent_after_seconds = 30
 
 // The store's time stands still through a step back of up to a minute, and a read's doesn't.
 const max_read_lag_seconds = 60

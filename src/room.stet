@@ -102,6 +102,7 @@ pub fn receive(
       and seat.interruptions.last()?.restored_at == now
   }
 
+  claim if result is :restored { state.has_recorded_silence(old state, workstation, now) }
   claim if result is not :restored { identical(state.contests, old state.contests) }
   claim state.keeps_contests_of(old state, now) and state.has_moved_nobody(old state)
 

@@ -14,7 +14,7 @@ pub data Credit { span: Span, judge: Text, reason: Label }
 pub type Ruling = pending | approved(Text) | rejected(Text)
 
 // It lasts from a failed machine's last check-in until the work is restored, however many spares
-// that takes.
+// that takes. One for a silence lasts from one check-in to the next, and is never open.
 pub data Interruption {
   workstation: Text,
   reason: Label,

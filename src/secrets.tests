@@ -12,14 +12,14 @@ with scenarios
 
 // Sends the requests that two_worlds can't make up.
 fn try_other_routes(outsiders: [TestClient]) {
-  lost = `{"from":"2027-03-01T09:01:00Z","to":"2027-03-01T09:02:00Z","reason":"Noise"}`
+  lost = `{"from":"2027-03-01T09:00:10Z","to":"2027-03-01T09:00:20Z","reason":"Noise"}`
   for outsider in outsiders {
     _ = outsider.post("/contests/1/release", "")
     _ = outsider.delete("/contests/1/contestants/jan")
     _ = outsider.post("/contests/1/contestants/zofia/credits", lost)
 
     // This one is empty, so that it doesn't reopen an outsider's machine.
-    _ = outsider.post("/contests/1/credits", lost.replace("09:02:00", "09:01:00"))
+    _ = outsider.post("/contests/1/credits", lost.replace("09:00:20", "09:00:10"))
   }
 }
 
@@ -47,13 +47,14 @@ test "nobody else can tell what the papers are while one contestant still has ti
     _ = worlds.secretly_either(
       owner: pcs.zofia,
       outsiders: [pcs.jan, coach(), judge()],
-      () => coach().put("/contests/1", plan(600, "Frogs", "Greedy")),
-      () => coach().put("/contests/1", plan(600, "Bridges", "Two pointers")),
+      () => coach().put("/contests/1", plan(20, "Frogs", "Greedy")),
+      () => coach().put("/contests/1", plan(20, "Bridges", "Two pointers")),
     )
 
+    // A longer contest would need regular check-ins, which are too many steps for two_worlds.
     _ = begin(0)
-    wait(600s)
-    _ = credit("zofia", "09:01:00", "09:10:00")
+    wait(20s)
+    _ = credit("zofia", "09:00:05", "09:00:20")
     expect told(pcs.zofia) == "open working" and told(pcs.jan) == "lock finished"
     try_other_routes([pcs.jan, coach(), judge()])
   })

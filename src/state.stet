@@ -126,7 +126,7 @@ pub State is saved_state.Stored {
     proved require kept_begun
 
     tx.guard_rule(
-      "only the contestant's spare ends an interruption",
+      "only the contestant's own machine ends an interruption",
       are_restores_from_own_machine(before, after, tx.user_id, now),
     )
 

@@ -24,28 +24,27 @@ fn are_check_ins_from_own_machine(before: State, after: State, caller: Str, now:
 }
 
 fn are_silences_recorded(before: State, after: State, now: Second) -> Bool {
-  after.workstations.all_changes(before.workstations, (name, was, machine) => {
-    machine?.last_contact == was?.last_contact or after.has_recorded_silence(before, name, now)
+  after.workstations.all_changes(before.workstations, (name, old_machine, new_machine) => {
+    machine = old_machine else return true
+    last = machine.last_contact else return true
+    if new_machine?.last_contact == last { return true }
+    if machine.fault is not none { return true }  // Its failure took its contestant away.
+
+    was = before.contests.get(before.current_id) else return true
+    who = was.charged_for_silence(name, last.at, now) else return true
+    after.has_pending_gap(was, who, last.at, now)
   })
 }
 
-// Whether the time since this machine's `earlier` check-in is left for a judge to rule on, if it's
-// over 30 seconds and has cost a contestant who wasn't interrupted already.
-pub fn State.has_recorded_silence(self, earlier: State, name: Str, now: Second) -> Bool {
-  last = earlier.workstations.get(name)?.last_contact else return true
-  if now - last.at <= 30 { return true }
-  was = earlier.live_contest() else return true
-  contest = @contests.get(earlier.current_id) else return false
-  was.seats.all((who, old_seat) => {
-    if not old_seat.is_at(name) or old_seat.open_interruption() is not none { return true }
-    timer = was.timer(old_seat, now) else return true
-    if timer.seconds_left(now) >= timer.seconds_left(last.at) { return true }
-    contest.seats.get(who) is some(seat)
-      and seat.interruptions.get(old_seat.interruptions.size) is some(lost)
-      and lost.from == last.at
-      and (lost.restored_at else now) == now
-      and lost.ruling is :pending
-  })
+// Whether the contestant's next interruption leaves the time from then until now for a judge.
+fn State.has_pending_gap(self, was: Contest, who: Str, from: Second, now: Second) -> Bool {
+  was.seats.get(who) is some(old_seat)
+    and @contests.get(@current_id) is some(contest)
+    and contest.seats.get(who) is some(seat)
+    and seat.interruptions.get(old_seat.interruptions.size) is some(lost)
+    and lost.from == from
+    and (lost.restored_at else now) == now
+    and lost.ruling is :pending
 }
 
 fn is_release_after_finish(before: State, after: State, now: Second) -> Bool {

@@ -12,7 +12,8 @@ pub spec fn State.keeps_contests_of(self, earlier: State, now: Second) -> Bool {
         and has_only_transfers(was, contest, now)))
 }
 
-// Whether all that has happened is that machines failed, spares were given and work was restored.
+// Whether all that has happened is that machines failed or were silent, spares were given and work
+// was restored.
 pub spec fn has_only_transfers(was: Contest, contest: Contest, now: Second) -> Bool {
   contest.title == was.title
     and contest.length == was.length
@@ -28,7 +29,15 @@ pub spec fn has_only_transfers(was: Contest, contest: Contest, now: Second) -> B
         and seat.lockouts == old_seat.lockouts
         and keeps_interruptions(old_seat.interruptions, seat.interruptions, is_judge: false)
         and adds_only_begun(old_seat.interruptions, seat.interruptions, now)
+        and ends_only_now(old_seat.interruptions, seat.interruptions, now)
     }
+}
+
+spec fn ends_only_now(was: [Interruption], all: [Interruption], now: Second) -> Bool {
+  every i, lost in was {
+    all.get(i) is some(later)
+      and (later.restored_at == lost.restored_at or later.restored_at == now)
+  }
 }
 
 // Whether nobody in the current contest has been given a machine.
@@ -46,6 +55,16 @@ pub spec fn State.has_only_fit_moves(self, earlier: State, now: Second) -> Bool 
   }
 }
 
+pub spec fn State.has_recorded_silence(self, earlier: State, name: Str, now: Second) -> Bool {
+  if earlier.workstations.row(name) is some(machine)
+      and machine.fault is none
+      and machine.last_contact is some(last)
+      and earlier.contests.row(earlier.current_id) is some(was)
+      and was.charged_for_silence(name, last.at, now) returns some(who) {
+    @has_pending_gap(was, who, last.at, now)
+  }
+}
+
 pub proof fn transfers_add_up(first: State, second: State, third: State, now: Second) {
   require second.keeps_contests_of(first, now) and second.has_moved_nobody(first)
   require third.keeps_contests_of(second, now)
@@ -59,4 +78,22 @@ pub proof fn transfers_keep_interruptions(before: State, after: State, now: Seco
   claim are_interruptions_kept(before, after, is_judge: false)
   claim are_interruptions_kept(before, after, is_judge: true)
   claim are_new_interruptions_begun(before, after, now)
+}
+
+// Either of two steps may record a silence, so long as the first doesn't hide it from the second.
+pub proof fn transfers_keep_silence(
+  first: State,
+  second: State,
+  third: State,
+  name: Str,
+  now: Second,
+) {
+  require second.current_id == first.current_id and third.keeps_contests_of(second, now)
+  require second.has_recorded_silence(first, name, now)
+    or (identical(second.contests, first.contests)
+      and identical(second.workstations, first.workstations)
+      and third.has_recorded_silence(second, name, now))
+  claim third.has_recorded_silence(first, name, now) by {
+    cases second.has_recorded_silence(first, name, now)
+  }
 }

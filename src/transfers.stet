@@ -24,6 +24,7 @@ pub spec fn is_cut_off(was: Seat, seat: Seat, machine: Workstation, now: Second)
 pub fn take_out_of_service(edit state: State, name: Str, reason: Label, now: Second) {
   claim identical(state.work, old state.work) and state.keeps_contests_of(old state, now)
   claim state.has_moved_nobody(old state)
+  claim state.has_recorded_silence(old state, name, now)
   claim succeeds == ((old state).workstations.row(name) is not none)
   claim if succeeds { state.workstations.row(name)?.fault is not none }
   claim if (old state).workstations.row(name) is some(machine)
