@@ -113,16 +113,27 @@ pub fn run_until(second: Int, pcs: [TestClient]) {
 
 pub fn assignment_of(pc: TestClient) -> Text { check_in(pc).text_at("assignment") }
 
-pub fn snapshot_report(assignment: Str, revision: Revision, content: Str) -> Text {
+pub fn snapshot_report(
+  assignment: Str,
+  revision: Revision,
+  content: Str,
+  setup: Setup = polish,
+) -> Text {
   json.object()
-    .put("setup", polish)
+    .put("setup", setup)
     .put("snapshot", Snapshot { assignment, revision, content })
     .finish()
 }
 
 // Checks in with a snapshot, and returns what became of it.
-pub fn offer(pc: TestClient, assignment: Str, revision: Revision, content: Str) -> Text {
-  pc.post("/check-in", snapshot_report(assignment, revision, content)).text_at("snapshot")
+pub fn offer(
+  pc: TestClient,
+  assignment: Str,
+  revision: Revision,
+  content: Str,
+  setup: Setup = polish,
+) -> Text {
+  pc.post("/check-in", snapshot_report(assignment, revision, content, setup)).text_at("snapshot")
 }
 
 // Returns a contestant's revision and content, such as "2 int main".
@@ -181,10 +192,10 @@ pub fn report_failure(workstation: Str) -> Reply {
 pub fn repair(workstation: Str) -> Reply { coach().post("/workstations/{workstation}/repair", "") }
 
 // Has a spare load the work that it's sent, and returns what became of its snapshot.
-pub fn restore(spare: TestClient) -> Text {
-  orders = check_in(spare)
+pub fn restore(spare: TestClient, setup: Setup = polish) -> Text {
+  orders = check_in(spare, setup)
   revision = orders.int_at("restore.revision")
-  offer(spare, orders.text_at("assignment"), revision, orders.text_at("restore.content"))
+  offer(spare, orders.text_at("assignment"), revision, orders.text_at("restore.content"), setup)
 }
 
 // Rules on a contestant's first interruption, unless another is named.

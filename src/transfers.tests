@@ -1,8 +1,8 @@
-import server/scenarios { wait }
+import server/scenarios { kill, start, wait }
 import ./scene {
-  add_machine, add_workstation, assignment_of, check_in, coach, offer, polish, refusal, repair,
-  report_failure, restore, run_until, saved_work, seated_room, shown_for, sit, snapshot_report,
-  started_room, told, with_server,
+  add_machine, add_workstation, assignment_of, begin, check_in, coach, interruptions_of, offer,
+  polish, refusal, repair, report_failure, report_own_fault, restore, run_until, saved_work,
+  seated_room, shown_for, sit, snapshot_report, started_room, told, with_server,
 }
 
 with scenarios
@@ -182,5 +182,69 @@ test "a repaired machine can't bring back what it held before" {
     expect restore(pcs.zofia) == "restored"
     expect offer(pcs.zofia, first, 50, "older") == "wrong_assignment"
     expect saved_work("zofia") == "1 newer" and shown_for("zofia", "interruptions.size") == "2"
+  })
+}
+
+const rescue = Setup { image: "rescue", keyboard: "us" }
+const upgraded = Setup { ..polish, image: "oi-2028" }
+
+test "a contestant needs the setup that their machine had when the start was set" {
+  with_server(() => {
+    pcs = seated_room()
+    _ = check_in(pcs.zofia, upgraded)
+    _ = begin(each(0, 60))
+    _ = check_in(pcs.zofia, rescue)
+    kill()
+    start([])
+
+    _ = add_machine("pc-4", rescue)
+    spare = add_machine("pc-5", upgraded)
+    _ = report_failure("pc-1")
+    expect shown_for("zofia", "workstation") == "pc-5"
+    expect restore(spare, upgraded) == "restored"
+
+    _ = check_in(spare, rescue)
+    _ = report_failure("pc-5")
+    expect shown_for("zofia", "status") == "needs_spare"
+    expect shown_for("zofia", "interruptions.1.needs") == `{image:oi-2028,keyboard:pl}`
+  })
+}
+
+test "one who is interrupted when the start is set keeps the setup that they're waiting for" {
+  with_server(() => {
+    pcs = seated_room()
+    _ = check_in(pcs.zofia, upgraded)
+    _ = report_failure("pc-1")
+    expect shown_for("zofia", "status") == "needs_spare"
+
+    has_spare = each(false, true)
+    if has_spare {
+      expect check_in(pcs.spare, upgraded).text_at("status") == "restoring"
+      _ = check_in(pcs.spare, rescue)
+    }
+
+    expect begin(0).status() == 200
+    expect restore(pcs.spare, upgraded) == "restored"
+    _ = check_in(pcs.spare, rescue)
+    wait(31s)
+    _ = check_in(pcs.spare, rescue)
+    _ = report_own_fault(pcs.spare, rescue)
+    expect interruptions_of("zofia") == ["No picture 0 to 0", "silent 0 to 31", "Smoke 31 onward"]
+    for i in 0..3 {
+      expect shown_for("zofia", "interruptions.{i}.needs.image") == "oi-2028"
+    }
+  })
+}
+
+test "one whose work was restored before the start is set needs their new machine's setup" {
+  with_server(() => {
+    pcs = seated_room()
+    _ = report_failure("pc-1")
+    expect restore(pcs.spare) == "restored"
+    _ = check_in(pcs.spare, upgraded)
+    _ = begin(0)
+    _ = check_in(pcs.spare, rescue)
+    _ = report_failure("pc-3")
+    expect shown_for("zofia", "interruptions.1.needs.image") == "oi-2028"
   })
 }
