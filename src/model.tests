@@ -1,10 +1,11 @@
 // Runs generated contests on the server and on a model that has no spans or finishes. The model
 // keeps a list of the seconds that each contestant was charged for, and a credit strikes some out.
 import server/scenarios { TestClient, checkpoint, kill, move_clock, start, wait }
+import ./machine { Setup }
 import ./scene {
-  begin, check_in, coach, credit, decide, interruptions_of, offer, pause_room, plan,
-  release_contest, repair, report_failure, report_own_fault, restore, resume_room, saved_work,
-  seated_room, time_of_day, with_server,
+  begin, check_in, coach, credit, decide, interruptions_of, offer, pause_room, plan, polish,
+  release_contest, repair, report_failure, report_own_fault, rescue, restore, resume_room,
+  saved_work, seated_room, time_of_day, with_server,
 }
 
 with scenarios
@@ -20,6 +21,7 @@ type Action =
   | die_unnoticed(Pc, Few)  // It's reported after that many seconds.
   | go_silent(Pc, Gap)      // Nobody reports it, and the others go on checking in.
   | stop_server(Gap)
+  | reimage(Pc)  // to the rescue image, or back
   | mend(Pc)
   | load(Who)
   | save(Pc, Who)
@@ -46,6 +48,7 @@ data Model {
   now: Int = 0,
   players: List<Player>,
   heard_at: List<Int> = [0, 0, 0],
+  setups: List<Setup> = [polish, polish, polish],
   is_broken: List<Bool> = [false, false, false],
   is_paused: Bool = false,
   is_released: Bool = false,
@@ -85,7 +88,7 @@ fn Model.pass(edit self, seconds: Int) {
 }
 
 fn Model.hear_from(edit self, pcs: [TestClient], pc: Int) {
-  expect check_in(pcs[pc]).status() == 200
+  expect check_in(pcs[pc], @setups[pc]).status() == 200
   from = replace(edit @heard_at[pc], @now)
   for edit player in @players {
     if player.pc != pc or player.is_cut_off() or @now - from <= 30 { continue }
@@ -110,7 +113,7 @@ fn Model.act(edit self, pcs: [TestClient], action: Action) {
     :pass(seconds) => @pass(seconds)
     :report_own(pc, seconds) => {
       @pass(seconds)
-      expect report_own_fault(pcs[pc]).status() == 200
+      expect report_own_fault(pcs[pc], @setups[pc]).status() == 200
       @break_down(pc, "Smoke")
     }
     :die_unnoticed(pc, seconds) => {
@@ -131,6 +134,7 @@ fn Model.act(edit self, pcs: [TestClient], action: Action) {
       @pass(seconds)
       start([])
     }
+    :reimage(pc) => @setups[pc] = if @setups[pc] == polish { rescue } else { polish }
     :mend(pc) => {
       expect repair("pc-{pc + 1}").status() == 200
       @is_broken[pc] = false
@@ -139,15 +143,16 @@ fn Model.act(edit self, pcs: [TestClient], action: Action) {
       edit player = @players[Int(who)]
       pc = player.pc else return
       if not player.is_cut_off() or player.is_done() { return }
-      expect check_in(pcs[pc]).int_at("restore.revision") == player.revision
-      expect restore(pcs[pc]) == "restored"
-      player.outages[player.outages.size - 1].to = @now
+      expect check_in(pcs[pc], @setups[pc]).int_at("restore.revision") == player.revision
+      is_match = @setups[pc] == polish
+      expect restore(pcs[pc], @setups[pc]) == if is_match { "restored" } else { "wrong_setup" }
+      if is_match { player.outages[player.outages.size - 1].to = @now }
     }
     :save(pc, who) => {
       player = @players[Int(who)]
       is_accepted = player.pc == pc and @may_work(player)
-      expect (offer(pcs[pc], player.assignment, player.revision + 1, "code") == "saved")
-        == is_accepted
+      receipt = offer(pcs[pc], player.assignment, player.revision + 1, "code", @setups[pc])
+      expect (receipt == "saved") == is_accepted
       if is_accepted { @players[Int(who)].revision += 1 }
     }
     :pause_or_resume => {
@@ -193,12 +198,15 @@ fn Model.act(edit self, pcs: [TestClient], action: Action) {
 fn Model.compare(edit self, pcs: [TestClient]) {
   for pc in 0..pcs.size { @hear_from(pcs, pc) }
   for number, pc in pcs {
-    orders = check_in(pc)
+    orders = check_in(pc, @setups[number])
     expect orders.text_at("now") == "2027-03-01T{time_of_day(@now)}Z"
     var is_open = false
     if orders.contains(`"contestant"`) and not @is_broken[number] {
       who = Who.from_name(orders.text_at("contestant.id")) else panic("an unknown contestant")
       expect (@players[Int(who)].pc else number) == number
+
+      // Both were at this setup when the start was set.
+      if @players[Int(who)].pc is none { expect @setups[number] == polish }
       @players[Int(who)].pc = number
       @players[Int(who)].assignment = orders.text_at("assignment")
       is_open = @may_work(@players[Int(who)])
@@ -208,7 +216,10 @@ fn Model.compare(edit self, pcs: [TestClient]) {
   }
 
   shown = coach().get("/contests/1")
-  has_spare = [0, 1, 2].any(pc => not @is_broken[pc] and @players.all(player => player.pc != pc))
+  has_spare = [0, 1, 2].any(pc => {
+    not @is_broken[pc] and @setups[pc] == polish and @players.all(player => player.pc != pc)
+  })
+
   for who in Who.all {
     player = @players[Int(who)]
     expect shown.int_at("contestants.{Int(who)}.seconds_left") == player.left()
@@ -289,5 +300,21 @@ test "they agree when silences overlap a pause, a failure and a late credit" {
     :rule(:jan, false),
     :release,
     :stop_server(33),
+  ])
+}
+
+test "they agree when machines change their setups before and after a move" {
+  play(75, [
+    :reimage(0),
+    :die_unnoticed(0, 2),
+    :reimage(2),
+    :load(:zofia),
+    :reimage(2),
+    :load(:zofia),
+    :reimage(2),
+    :mend(0),
+    :report_own(2, 29),
+    :reimage(0),
+    :load(:zofia),
   ])
 }

@@ -29,6 +29,7 @@ pub fn add_workstation(name: Str) -> Reply {
 pub fn refusal(reply: Reply) -> Text { "{reply.status()} {reply.text_at("error")}" }
 
 pub const polish = Setup { image: "oi-2027", keyboard: "pl" }
+pub const rescue = Setup { image: "rescue", keyboard: "us" }
 
 pub fn check_in(pc: TestClient, setup: Setup = polish) -> Reply {
   pc.post("/check-in", json.object().put("setup", setup).finish())

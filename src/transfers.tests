@@ -1,7 +1,7 @@
 import server/scenarios { kill, start, wait }
 import ./scene {
   add_machine, add_workstation, assignment_of, begin, check_in, coach, interruptions_of, offer,
-  polish, refusal, repair, report_failure, report_own_fault, restore, run_until, saved_work,
+  polish, refusal, repair, report_failure, report_own_fault, rescue, restore, run_until, saved_work,
   seated_room, shown_for, sit, snapshot_report, started_room, told, with_server,
 }
 
@@ -185,7 +185,6 @@ test "a repaired machine can't bring back what it held before" {
   })
 }
 
-const rescue = Setup { image: "rescue", keyboard: "us" }
 const upgraded = Setup { ..polish, image: "oi-2028" }
 
 test "a contestant needs the setup that their machine had when the start was set" {
