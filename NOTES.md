@@ -11,11 +11,6 @@ SPEC.md is silent on these. Each has the answer that the program gives today.
 - **Does a machine that lost its files get the saved work back?** Only if it reports a fault.
   Otherwise it stays open, and its snapshots replace the saved work once their revision is higher.
   The alternatives are to send the saved work with `outdated`, or to keep earlier revisions.
-- **What is a matching spare?** One with the system image and keyboard layout that the failed machine
-  had at its last check-in before the report, even if those had changed since the contestant was
-  seated. If there is none, the contestant waits for one, and staff can't override that. So one
-  check-in from a rescue image strands them while good spares stand idle. The alternatives are to
-  match the setup that they were seated at, or to let a judge name a spare.
 
 ## Rules that must always hold
 
@@ -33,6 +28,7 @@ SPEC.md is silent on these. Each has the answer that the program gives today.
 7. A workstation gets the problems only while its contestant may work.
 8. A contest's papers, details and contestants are fixed once its start is set.
 9. A workstation learns nothing of another contestant's work.
+10. Once the start is set, nothing that a machine reports changes the setup that a contestant needs.
 
 ## Other rules
 
@@ -42,6 +38,11 @@ SPEC.md is silent on these. Each has the answer that the program gives today.
 - Between the start and the release, a gap of over 30 seconds between two check-ins of a
   contestant's machine becomes their next interruption, if they were charged for a second of it.
   None is added if they're interrupted already, or if the later check-in reports a fault.
+- A spare matches if it has the image and keyboard that the contestant's machine had last reported
+  when the coach set the start. One who was interrupted then keeps the setup that they were waiting
+  for. If no spare matches, the contestant waits, and staff can't override that.
+- Until the start is set, a spare has to match the failed machine's last check-in before the report.
+  That also goes, in spite of rule 10, for a contest whose start was set by a version without it.
 - Of the spares that match, the one that checked in last is picked, or the first by name of those
   in the same second. The contestant who has waited longest is served first, and one who has
   finished isn't given a spare.

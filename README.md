@@ -40,7 +40,8 @@ This starts a contest, has a machine fail, and restores the work on a spare:
 
 Every 5 seconds, and whenever its contestant saves, it sends `POST /check-in` with:
 
-- `setup`: its `image` and `keyboard`.
+- `setup`: its `image` and `keyboard`. What it had last reported when the coach set the start is what
+  its contestant needs on a spare, for the whole contest.
 - `snapshot`, if it has a contestant: the `assignment` that it was given, a `revision` that starts
   at 1 and rises with each save, and the `content`, which is any text of up to 1 MiB. A larger one
   gets the whole check-in a 400, so the machine should then check in without it.

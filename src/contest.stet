@@ -4,7 +4,7 @@ part contest_credits
 import error
 import server/store
 import ./clock { Length, Second, Span, Timer, is_stopped, refund_is_given_back, running }
-import ./machine { silent_after_seconds }
+import ./machine { Setup, silent_after_seconds }
 import ./names { Label }
 import ./seat { Assignment, Credit, Interruption, Ruling, Seat }
 import ./status { Status }
@@ -164,10 +164,19 @@ pub fn Contest.unseat(edit self, contestant: Str) {
   _ = error.found(@seats.swap_remove(contestant))
 }
 
-pub fn Contest.start(edit self, at: Second) {
+// Also fixes the setup that each contestant needs, given what each workstation last reported.
+pub fn Contest.start(edit self, at: Second, setup_of: fn(Str) -> Setup) {
   @check_unstarted()
   if @seats.is_empty() {
     fail error.conflict("Nobody is seated.", code: "no_contestants")
+  }
+
+  for _, edit seat in @seats {
+    seat.needs = match seat.open_interruption() {
+      some(interruption) => interruption.needs
+      none =>
+        setup_of(seat.assignment?.workstation else panic("only an interruption unseats anyone"))
+    }
   }
 
   @starts_at = at

@@ -145,7 +145,11 @@ data Countdown is Json { in_seconds: Delay }
 fn set_start(coach: Coach, request: Request, id: Int, countdown: Countdown) -> Response {
   database.write(request, coach.caller, (state, tx) => {
     var contest = state.contest(id)
-    contest.start(second_of(tx.now) + countdown.in_seconds)
+    contest.start(second_of(tx.now) + countdown.in_seconds, name => {
+      state.workstations.get(name)?.last_contact?.setup
+        else panic("a seated workstation has checked in")
+    })
+
     state.contests.put(id, contest)
     http.json_of(200, contest_view(id, contest, second_of(tx.now)))
   })

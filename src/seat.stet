@@ -30,7 +30,11 @@ pub data Seat {
   interruptions: List<Interruption> = [],  // Only the last can be open.
   credits: List<Credit> = [],
   lockouts: List<Span> = [],  // each from a finish to a credit that came after it
+  needs: Setup? = none,  // fixed when the start is set, except in contests older than this field
 }
+
+// Returns the setup that a new interruption needs, given the one that its machine last reported.
+pub fn Seat.needed_setup(self, reported: Setup) -> Setup { @needs else reported }
 
 pub fn Seat.is_at(self, workstation: Str) -> Bool {
   @assignment is some(assignment) and assignment.workstation == workstation

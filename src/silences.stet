@@ -17,7 +17,7 @@ pub fn record_gap(edit state: State, name: Str, now: Second) {
   contest.add_past_interruption(contestant, Interruption {
     workstation: name,
     reason: "silent",
-    needs: last.setup,
+    needs: current.seats[contestant].needed_setup(last.setup),
     from: last.at,
     restored_at: now,
   })

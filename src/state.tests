@@ -16,7 +16,7 @@ fn State.hear_from(edit self, name: Str, at: Second) {
 fn running_state() -> State {
   var contest = Contest("Day 1", 600), state = State { current_id: 1 }
   contest.seat("zofia", "Zofia", Assignment { id: "a", workstation: "pc-1" })
-  contest.start(1000)
+  contest.start(1000, _ => needed)
   state.hear_from("pc-1", 1090)
   state.contests.insert(1, contest)
   state.papers.insert(1, Papers("Problems", "Solutions"))
@@ -251,7 +251,7 @@ test "not even a judge changes a contest's details or contestants once its start
     contest.seat("jan", "Jan", Assignment { id: "b", workstation: "pc-2" })
   }
 
-  contest.start(if change == 4 { 999 } else { 1000 })
+  contest.start(if change == 4 { 999 } else { 1000 }, _ => needed)
 
   var after = running_state()
   if change == 5 { after.contests.remove(1) } else { after.contests.put(1, contest) }

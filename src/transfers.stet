@@ -16,7 +16,7 @@ pub spec fn is_cut_off(was: Seat, seat: Seat, machine: Workstation, now: Second)
     none => seat.open_interruption() is some(lost)
       and machine.last_contact is some(contact)
       and lost.from == min(contact.at, now)
-      and lost.needs == contact.setup
+      and lost.needs == (was.needs else contact.setup)
   }
 }
 
@@ -52,7 +52,7 @@ pub fn take_out_of_service(edit state: State, name: Str, reason: Label, now: Sec
   contest.interrupt(contestant, Interruption {
     workstation: name,
     reason,
-    needs: contact.setup,
+    needs: contest.seats[contestant].needed_setup(contact.setup),
     from: min(contact.at, now),  // The server's clock may have been set back.
   })
 

@@ -51,8 +51,9 @@ test "of spares that checked in during the same second, the first by name is pic
 
 test "a contestant whom no spare matches doesn't hold up the next in the queue" {
   with_server(() => {
-    pcs = started_room()
+    pcs = seated_room()
     _ = check_in(pcs.zofia, Setup { ..polish, keyboard: "us" })
+    _ = begin(0)
     wait(1s)
     _ = check_in(pcs.jan)
     for name in ["pc-1", "pc-2"] { _ = report_failure(name) }
