@@ -119,6 +119,9 @@ time holds up the release. The ruling is final, but a judge can still credit the
   - The papers, the title, the length, the start and who takes part don't change.
   - Only a judge moves a finish or rules on an interruption. Nobody can drop an interruption, change
     a ruling or take back a credit, and a pause that ends is credited in full.
+  - Each new interruption needs the setup that the contestant's machine had last reported when the
+    start was set, or that they were then waiting for. That leaves out a contest whose start was set
+    by a version that didn't store it.
   - A contestant is moved only during an interruption, and only to a spare that matches and hasn't
     failed, and whose last check-in is dated in the past 30 seconds.
 

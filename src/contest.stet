@@ -165,7 +165,18 @@ pub fn Contest.unseat(edit self, contestant: Str) {
 }
 
 // Also fixes the setup that each contestant needs, given what each workstation last reported.
-pub fn Contest.start(edit self, at: Second, setup_of: fn(Str) -> Setup) {
+pub fn Contest.start(edit self, at: Second, setups: Map<Text, Setup>) {
+  claim if succeeds {
+    every _, theirs in @seats {
+      match theirs.open_interruption() {
+        some(open) => theirs.needs == open.needs
+        none => theirs.assignment is some(held)
+          and setups.get(held.workstation) is some(setup)
+          and theirs.needs == setup
+      }
+    }
+  }
+
   @check_unstarted()
   if @seats.is_empty() {
     fail error.conflict("Nobody is seated.", code: "no_contestants")
@@ -174,8 +185,10 @@ pub fn Contest.start(edit self, at: Second, setup_of: fn(Str) -> Setup) {
   for _, edit seat in @seats {
     seat.needs = match seat.open_interruption() {
       some(interruption) => interruption.needs
-      none =>
-        setup_of(seat.assignment?.workstation else panic("only an interruption unseats anyone"))
+      none => {
+        assignment = seat.assignment else panic("only an interruption takes a machine away")
+        setups.get(assignment.workstation) else panic("a seated workstation has checked in")
+      }
     }
   }
 

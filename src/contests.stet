@@ -7,10 +7,11 @@ import server/verbs { Verbs }
 import ./access { Coach, Official }
 import ./clock { Length, second_of, timestamp }
 import ./contest { Contest }
+import ./machine { Setup }
 import ./names { Handle, Label }
 import ./papers { Document, Papers, max_document_bytes }
 import ./seat { Assignment }
-import ./state { database }
+import ./state { State, database }
 import ./views { ContestView, contest_view }
 import ./work { Work }
 
@@ -145,12 +146,21 @@ data Countdown is Json { in_seconds: Delay }
 fn set_start(coach: Coach, request: Request, id: Int, countdown: Countdown) -> Response {
   database.write(request, coach.caller, (state, tx) => {
     var contest = state.contest(id)
-    contest.start(second_of(tx.now) + countdown.in_seconds, name => {
-      state.workstations.get(name)?.last_contact?.setup
-        else panic("a seated workstation has checked in")
-    })
-
+    contest.start(second_of(tx.now) + countdown.in_seconds, last_setups(state))
     state.contests.put(id, contest)
     http.json_of(200, contest_view(id, contest, second_of(tx.now)))
   })
+}
+
+fn last_setups(state: State) -> Map<Text, Setup> {
+  claim every its_name, setup in result {
+    state.workstations.row(its_name)?.last_contact?.setup == setup
+  }
+
+  var setups = Map<Text, Setup>()
+  for (name, workstation) in state.workstations.all().to_list() {
+    if workstation.last_contact is some(contact) { setups[name] = contact.setup }
+  }
+
+  setups
 }

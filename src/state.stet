@@ -130,6 +130,18 @@ pub State is saved_state.Stored {
       are_restores_from_own_machine(before, after, tx.user_id, now),
     )
 
+    kept_first_needs = tx.keeps_rule(
+      "setting the start fixes the setup that each contestant needs",
+      are_needs_set_at_start(before, after),
+    )
+    proved require kept_first_needs
+
+    kept_needs = tx.keeps_rule(
+      "a contestant needs the same setup for the whole contest",
+      are_needs_kept(before, after),
+    )
+    proved require kept_needs
+
     kept_spares = tx.keeps_rule(
       "a contestant is moved only to a working spare that matches",
       are_moves_to_fit_spares(before, after, now),

@@ -12,11 +12,13 @@ fn State.hear_from(edit self, name: Str, at: Second) {
   @workstations.put(name, Workstation { token_hash: "hash of {name}", last_contact: contact })
 }
 
+fn all_with(setup: Setup) -> Map<Text, Setup> { Map.of_pairs([("pc-1", setup), ("pc-2", setup)]) }
+
 // Zofia is at pc-1 from second 1000 to 1600, and has saved revision 2.
 fn running_state() -> State {
   var contest = Contest("Day 1", 600), state = State { current_id: 1 }
   contest.seat("zofia", "Zofia", Assignment { id: "a", workstation: "pc-1" })
-  contest.start(1000, _ => needed)
+  contest.start(1000, all_with(needed))
   state.hear_from("pc-1", 1090)
   state.contests.insert(1, contest)
   state.papers.insert(1, Papers("Problems", "Solutions"))
@@ -208,6 +210,41 @@ test "a check-in doesn't erase a silence for which its contestant was charged" {
   }
 }
 
+const rescue = Setup { image: "rescue", keyboard: "us" }
+
+fn seated_state() -> State {
+  running_state().changed(contest => {
+    contest = Contest("Day 1", 600)
+    contest.seat("zofia", "Zofia", Assignment { id: "a", workstation: "pc-1" })
+  })
+}
+
+test "setting the start fixes the setup that each contestant needs" {
+  waiting =
+    seated_state().changed(it => it.interrupt("zofia", Interruption { ..smoke, needs: rescue }))
+  expect allows(
+    waiting,
+    waiting.changed(it => it.start(1000, all_with(needed))),
+    "coach:anna",
+    1000,
+    2,
+  )
+  expect allows(seated_state(), running_state(), "coach:anna", 1000, 2)
+
+  mismatched = seated_state().changed(it => it.start(1000, all_with(rescue)))
+  expect broken_rule(seated_state(), mismatched, "coach:anna", 1000, 2).contains("fixes the setup")
+}
+
+test "a contestant needs the same setup for the whole contest" {
+  after = each(
+    seated_state().changed(it => it.start(1000, all_with(rescue))),
+    interrupted_state(Interruption { ..smoke, needs: rescue }),
+  )
+
+  expect broken_rule(running_state(), after, "judge:piotr", 1100, judge_role)
+    .contains("the same setup")
+}
+
 test "only a judge rules on an interruption" {
   rejected = interrupted_state().changed(contest => contest.reject("zofia", 0, "judge:piotr"))
   expect allows(interrupted_state(), rejected, "judge:piotr", 1100, judge_role)
@@ -251,7 +288,7 @@ test "not even a judge changes a contest's details or contestants once its start
     contest.seat("jan", "Jan", Assignment { id: "b", workstation: "pc-2" })
   }
 
-  contest.start(if change == 4 { 999 } else { 1000 }, _ => needed)
+  contest.start(if change == 4 { 999 } else { 1000 }, all_with(needed))
 
   var after = running_state()
   if change == 5 { after.contests.remove(1) } else { after.contests.put(1, contest) }

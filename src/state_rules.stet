@@ -149,6 +149,31 @@ fn are_restores_from_own_machine(before: State, after: State, caller: Str, now: 
   })
 }
 
+fn are_needs_set_at_start(before: State, after: State) -> Bool {
+  after.contests.all_changes(before.contests, (_, old_contest, new_contest) => {
+    contest = new_contest else return true
+    if contest.starts_at is none or old_contest?.starts_at is not none { return true }
+    contest.seats.all((_, seat) => {
+      if seat.open_interruption() is some(open) { return seat.needs == open.needs }
+      seat.assignment is some(assignment)
+        and before.workstations.get(assignment.workstation)?.last_contact is some(contact)
+        and seat.needs == contact.setup
+    })
+  })
+}
+
+fn are_needs_kept(before: State, after: State) -> Bool {
+  all_started_seats(before, after, (was, seat) => keeps_needs(was, seat))
+}
+
+fn keeps_needs(was: Seat, seat: Seat) -> Bool {
+  if seat.needs != was.needs { return false }
+  fixed = was.needs else return true
+  every i in was.interruptions.size..seat.interruptions.size {
+    seat.interruptions[i].needs == fixed
+  }
+}
+
 fn are_moves_to_fit_spares(before: State, after: State, now: Second) -> Bool {
   after.contests.all_changes(before.contests, (_, old_contest, new_contest) => {
     was = old_contest else return true

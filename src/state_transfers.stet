@@ -27,6 +27,7 @@ pub spec fn has_only_transfers(was: Contest, contest: Contest, now: Second) -> B
         and seat.name == old_seat.name
         and seat.credits == old_seat.credits
         and seat.lockouts == old_seat.lockouts
+        and keeps_needs(old_seat, seat)
         and keeps_interruptions(old_seat.interruptions, seat.interruptions, is_judge: false)
         and adds_only_begun(old_seat.interruptions, seat.interruptions, now)
         and ends_only_now(old_seat.interruptions, seat.interruptions, now)
@@ -78,6 +79,7 @@ pub proof fn transfers_keep_interruptions(before: State, after: State, now: Seco
   claim are_interruptions_kept(before, after, is_judge: false)
   claim are_interruptions_kept(before, after, is_judge: true)
   claim are_new_interruptions_begun(before, after, now)
+  claim are_needs_kept(before, after)
 }
 
 // Either of two steps may record a silence, so long as the first doesn't hide it from the second.
