@@ -126,6 +126,8 @@ pub fn snapshot_report(
     .finish()
 }
 
+pub fn with_fault(report: Str) -> Text { report.replace(`"setup"`, `"fault":"Smoke","setup"`) }
+
 // Checks in with a snapshot, and returns what became of it.
 pub fn offer(
   pc: TestClient,

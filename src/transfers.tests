@@ -2,7 +2,7 @@ import server/scenarios { kill, start, wait }
 import ./scene {
   add_machine, add_workstation, assignment_of, begin, check_in, coach, interruptions_of, offer,
   polish, refusal, repair, report_failure, report_own_fault, rescue, restore, run_until, saved_work,
-  seated_room, shown_for, sit, snapshot_report, started_room, told, with_server,
+  seated_room, shown_for, sit, snapshot_report, started_room, told, with_fault, with_server,
 }
 
 with scenarios
@@ -161,7 +161,7 @@ test "a spare that fails as it restores the work passes on the setup that was ne
     assignment = check_in(pcs.spare, american).text_at("assignment")
 
     wait(5s)
-    report = snapshot_report(assignment, 0, "").replace(`"setup"`, `"fault":"Smoke","setup"`)
+    report = with_fault(snapshot_report(assignment, 0, ""))
     expect pcs.spare.post("/check-in", report).text_at("snapshot") == "restored"
     expect shown_for("zofia", "workstation") == "pc-5"
     expect shown_for("zofia", "interruptions.1.from") == "2027-03-01T09:00:05Z"

@@ -1,6 +1,7 @@
 import server/scenarios { power_loss, start, wait }
 import ./scene {
-  assignment_of, begin, coach, offer, saved_work, seated_room, sit, started_room, with_server,
+  assignment_of, begin, coach, interruptions_of, offer, saved_work, seated_room, sit,
+  snapshot_report, started_room, with_fault, with_server,
 }
 
 with scenarios
@@ -49,5 +50,44 @@ test "work needs the right workstation and its current assignment" {
     expect offer(pcs.jan, current, 1, "a neighbor's") == "wrong_assignment"
     expect offer(pcs.spare, current, 1, "a spare's") == "wrong_assignment"
     expect saved_work("zofia") == "0 " and saved_work("jan") == "0 "
+  })
+}
+
+const three = `{"revision":3,"content":"three"}`
+
+test "a machine that has lost its files is sent the saved work, and no other machine is" {
+  with_server(() => {
+    pcs = started_room()
+    hers = assignment_of(pcs.zofia)
+    _ = offer(pcs.zofia, hers, 3, "three")
+    for report in [snapshot_report(hers, 0, ""), snapshot_report(hers, 1, "new")] {
+      reply = pcs.zofia.post("/check-in", report)
+      expect reply.text_at("snapshot") == "outdated" and reply.json_at("restore") == three
+      expect reply.text_at("instruction") == "open" and reply.text_at("status") == "working"
+    }
+
+    loaded = pcs.zofia.post("/check-in", snapshot_report(hers, 3, "three"))
+    expect loaded.text_at("snapshot") == "already_saved" and not loaded.contains(`"restore"`)
+    expect interruptions_of("zofia").is_empty()
+
+    for other in [pcs.jan, pcs.spare] {
+      reply = other.post("/check-in", snapshot_report(hers, 0, ""))
+      expect reply.text_at("snapshot") == "wrong_assignment" and not reply.contains(`"restore"`)
+    }
+  })
+}
+
+test "an outdated snapshot gets the saved work even if it comes with a fault, but only that once" {
+  with_server(() => {
+    pc = started_room().zofia
+    hers = assignment_of(pc)
+    _ = offer(pc, hers, 3, "three")
+    report = with_fault(snapshot_report(hers, 0, ""))
+    reply = pc.post("/check-in", report)
+    expect reply.text_at("snapshot") == "outdated" and reply.json_at("restore") == three
+    expect reply.text_at("status") == "out_of_service"
+
+    again = pc.post("/check-in", report)
+    expect again.text_at("snapshot") == "wrong_assignment" and not again.contains(`"restore"`)
   })
 }
