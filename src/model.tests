@@ -1,11 +1,11 @@
 // Runs generated contests on the server and on a model that has no spans or finishes. The model
 // keeps a list of the seconds that each contestant was charged for, and a credit strikes some out.
-import server/scenarios { TestClient, checkpoint, kill, move_clock, start, wait }
+import server/scenarios { Reply, TestClient, checkpoint, kill, move_clock, start, wait }
 import ./machine { Setup }
 import ./scene {
   begin, check_in, coach, credit, decide, interruptions_of, offer, pause_room, plan, polish,
   release_contest, repair, report_failure, report_own_fault, rescue, restore, resume_room,
-  saved_work, seated_room, time_of_day, with_server,
+  saved_work, seated_room, snapshot_report, time_of_day, with_fault, with_server,
 }
 
 with scenarios
@@ -13,6 +13,7 @@ with scenarios
 type Who = jan | zofia
 type Pc = Int where 0 <= it <= 2
 type Few = Int where 1 <= it <= 8
+type Lag = Int where 0 <= it <= 2    // in revisions
 type Gap = Int where 29 <= it <= 33  // around the longest that goes unnoticed
 
 type Action =
@@ -25,6 +26,7 @@ type Action =
   | mend(Pc)
   | load(Who)
   | save(Pc, Who)
+  | fall_behind(Pc, Who, Lag, has_fault: Bool)
   | pause_or_resume
   | grant(Who?, ago: Few, seconds: Few)
   | rule(Who, is_approved: Bool)
@@ -72,6 +74,10 @@ fn Player.owed(self) -> Int {
   )
 }
 
+fn code_of(who: Who, revision: Int) -> Text {
+  if revision == 0 { "" } else { "{who.name} {revision}" }
+}
+
 fn Model.may_work(self, player: Player) -> Bool {
   player.left() > 0 and not player.is_cut_off() and not @is_paused
 }
@@ -105,6 +111,24 @@ fn Model.break_down(edit self, pc: Int, reason: Str) {
     player.pc = none
     if not player.is_cut_off() { player.outages.push(Outage { reason, from: @heard_at[pc] }) }
   }
+}
+
+fn Model.restoring_at(self, pc: Int) -> Who? {
+  for who in Who.all {
+    player = @players[Int(who)]
+    if player.pc == pc and player.is_cut_off() and not player.is_done() { return who }
+  }
+
+  none
+}
+
+// Expects the reply to carry this contestant's saved work, or with none, nobody's.
+fn Model.expect_work(self, reply: Reply, whose: Who?) {
+  expect reply.contains(`"restore"`) == (whose is not none)
+  who = whose else return
+  revision = @players[Int(who)].revision
+  expect reply.int_at("restore.revision") == revision
+  expect reply.text_at("restore.content") == code_of(who, revision)
 }
 
 // Takes the action on both the server and the model.
@@ -151,9 +175,25 @@ fn Model.act(edit self, pcs: [TestClient], action: Action) {
     :save(pc, who) => {
       player = @players[Int(who)]
       is_accepted = player.pc == pc and @may_work(player)
-      receipt = offer(pcs[pc], player.assignment, player.revision + 1, "code", @setups[pc])
+      receipt = offer(
+        pcs[pc],
+        player.assignment,
+        player.revision + 1,
+        code_of(who, player.revision + 1),
+        @setups[pc],
+      )
       expect (receipt == "saved") == is_accepted
       if is_accepted { @players[Int(who)].revision += 1 }
+    }
+    :fall_behind(pc, who, lag, has_fault) => {
+      player = @players[Int(who)]
+      report =
+        snapshot_report(player.assignment, max(player.revision - lag, 0), "stale", @setups[pc])
+      reply = pcs[pc].post("/check-in", if has_fault { with_fault(report) } else { report })
+      is_outdated = player.pc == pc and @may_work(player)
+      expect (reply.text_at("snapshot") == "outdated") == is_outdated
+      if has_fault { @break_down(pc, "Smoke") }
+      @expect_work(reply, if is_outdated { who } else { @restoring_at(pc) })
     }
     :pause_or_resume => {
       reply = if @is_paused { resume_room() } else { pause_room() }
@@ -213,6 +253,7 @@ fn Model.compare(edit self, pcs: [TestClient]) {
     }
 
     expect (orders.text_at("instruction") == "open") == is_open
+    @expect_work(orders, @restoring_at(number))
   }
 
   shown = coach().get("/contests/1")
