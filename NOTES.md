@@ -8,9 +8,6 @@ SPEC.md is silent on these. Each has the answer that the program gives today.
   it. If the earlier check-in is still dated in the future, there's no interruption and the release
   doesn't wait, so a judge has to credit the time by hand. The alternative is to count such a gap
   from the start, which after a step back in mid-contest means a ruling for every contestant.
-- **Does a machine that lost its files get the saved work back?** Only if it reports a fault.
-  Otherwise it stays open, and its snapshots replace the saved work once their revision is higher.
-  The alternatives are to send the saved work with `outdated`, or to keep earlier revisions.
 
 ## Rules that must always hold
 
@@ -59,6 +56,8 @@ SPEC.md is silent on these. Each has the answer that the program gives today.
   of the ruling.
 - A contestant whose time runs out while a ruling could give them more waits, and can't work.
 - A credit has to lie between the start and now. Fractions of a second are dropped from its ends.
+- Every reply that says `outdated` carries the saved work, even if that check-in reported a fault.
+  A machine that isn't open is told `not_open`, and gets the work only once it's open again.
 - There is no grace period: a snapshot that arrives during a pause or after the finish is refused.
 - The release is refused while the room is paused, or while a contestant's machine hasn't checked in
   since their finish (`not_locked`). If it failed, report that and rule on it. If its contestant

@@ -61,7 +61,14 @@ anyone with a token may `GET /solutions`.
 
 The reply's `snapshot` says what became of the one that was sent: `saved`, `already_saved`,
 `outdated`, `not_open` or `wrong_assignment`, or on a spare `restored`, `not_the_saved_work` or
-`wrong_setup`. A machine whose latest work is `outdated` has lost some, and should report a fault.
+`wrong_setup`.
+
+A reply that says `outdated` also has the saved work as `restore`. The server can't tell lost files
+from a late message, so the rest is up to the machine:
+
+- One that has no files sends revision 0 with empty content.
+- It loads this `restore` only if the outdated snapshot was its latest work.
+- One that ignores it can still overwrite the saved work, once its own revision is higher.
 
 A contestant's machine that checks in over 30 seconds after its previous check-in gives them an
 interruption for that gap, if they were charged for any of it. Time when the server was down counts
@@ -135,11 +142,12 @@ time holds up the release. The ruling is final, but a judge can still credit the
 - A failure takes away the contestant's machine, and interrupts them from its last check-in or from
   now, whichever is earlier, unless they're interrupted already. A snapshot ends the interruption
   only if it equals the saved work.
+- An `outdated` snapshot is answered with its contestant's saved work.
 - The queue for spares has each interrupted contestant who needs one, with the longest wait first.
   If a free machine matches, one is picked, and none that matches has checked in later.
 - A workstation gets the problems only while its contestant may work, and anyone gets the solutions
   only once the latest contest is released. Each is the text that's stored for that contest.
-- A workstation's orders, its snapshot's receipt, and the answer or refusal when it asks for the
+- A workstation's orders, the answer to its snapshot, and the answer or refusal when it asks for the
   papers don't depend on unreleased solutions, on problems that aren't open to it, or on another
   contestant's work (src/secrets.stet).
 - A valid snapshot, restore, pause, resume, credit, ruling, release or request for the papers isn't

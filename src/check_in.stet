@@ -16,7 +16,7 @@ import ./state {
 import ./status { Instruction, Status }
 import ./transfers
 import ./views { ContestantView, contestant_view }
-import ./work { Receipt, Snapshot, Work }
+import ./work { Outcome, Receipt, Snapshot, Work }
 
 pub fn add_routes(edit router: http.Router<Text>) {
   router.with(
@@ -36,7 +36,7 @@ pub data Orders is Json {
   has_solutions: Bool,
   snapshot: Receipt?,
   assignment: Text? = none,
-  restore: Work? = none,  // A spare loads this, and sends it back as its snapshot.
+  restore: Work? = none,  // the saved work, for a spare or after an outdated snapshot
   starts_at: Timestamp? = none,
   contestant: ContestantView? = none,
 }
@@ -47,7 +47,7 @@ fn answer(machine: Machine, request: Request, report: Report) -> Response {
   database.write(request, caller, (state, tx) => {
     now = second_of(tx.now)
     spec at_first = state
-    receipt = record_report(edit state, tx.user_id, report, now)
+    outcome = record_report(edit state, tx.user_id, report, now)
     spec recorded = state
 
     // Only a failure or a free machine can lead to a transfer.
@@ -61,11 +61,12 @@ fn answer(machine: Machine, request: Request, report: Report) -> Response {
     proof transfers_keep_silence(at_first, recorded, state, tx.user_id, now)
     prove state.has_only_fit_moves(at_first, now)
 
-    http.json_of(200, orders_for(state, tx.user_id, receipt, now))
+    http.json_of(200, orders_for(state, tx.user_id, outcome, now))
   })
 }
 
-fn record_report(edit state: State, name: Str, report: Report, now: Second) -> Receipt? {
+fn record_report(edit state: State, name: Str, report: Report, now: Second) -> Outcome? {
+  claim state.workstations.differs_only_at(old state.workstations, name)
   claim if succeeds {
     state.keeps_contests_of(old state, now)
       and state.has_moved_nobody(old state)
@@ -73,12 +74,13 @@ fn record_report(edit state: State, name: Str, report: Report, now: Second) -> R
   }
 
   spec at_first = state
-  receipt =
-    report.snapshot.map(snapshot => room.receive(edit state, name, report.setup, snapshot, now))
+  outcome = report.snapshot.map(
+    snapshot => room.answer_snapshot(edit state, name, report.setup, snapshot, now)
+  )
 
   // A spare that has just restored the work was sound until now, with the setup that's needed.
   contact = Contact { at: now, setup: report.setup }
-  if receipt is some(:restored) { record_contact(edit state, name, contact) }
+  if outcome?.receipt is some(:restored) { record_contact(edit state, name, contact) }
   spec received = state
 
   // This comes after the snapshot, to save a failing machine's last work. It comes before the new
@@ -92,14 +94,14 @@ fn record_report(edit state: State, name: Str, report: Report, now: Second) -> R
   proof transfers_keep_silence(at_first, received, state, name, now)
 
   record_contact(edit state, name, contact)
-  receipt
+  outcome
 }
 
 fn record_contact(edit state: State, name: Str, contact: Contact) {
   _ = state.workstations.update(name, workstation => { workstation.last_contact = contact })
 }
 
-pub fn orders_for(state: State, workstation: Str, receipt: Receipt?, now: Second) -> Orders {
+pub fn orders_for(state: State, workstation: Str, outcome: Outcome?, now: Second) -> Orders {
   status = room.status_of(state, workstation, now)
   var orders = Orders {
     instruction: status.instruction,
@@ -107,7 +109,8 @@ pub fn orders_for(state: State, workstation: Str, receipt: Receipt?, now: Second
     now: timestamp(now),
     check_in_seconds,
     has_solutions: state.contests.get(state.current_id)?.released_at is not none,
-    snapshot: receipt,
+    snapshot: outcome?.receipt,
+    restore: outcome?.restore,
   }
 
   if room.sitting_at(state, workstation) is some(sitting) {

@@ -6,7 +6,7 @@ import ./machine { Setup }
 import ./seat { Seat }
 import ./state { State }
 import ./status { Status }
-import ./work { Receipt, Snapshot, Work }
+import ./work { Outcome, Receipt, Snapshot, Work }
 
 // A workstation's part in the current contest.
 pub data Sitting { contest: Contest, contestant: Text, seat: Seat }
@@ -127,4 +127,24 @@ pub fn receive(
 
   state.work.put((state.current_id, sitting.contestant), snapshot.work())
   :saved
+}
+
+// The saved work is read here, since a fault in the same check-in will take the contestant away.
+pub fn answer_snapshot(
+  edit state: State,
+  workstation: Str,
+  setup: Setup,
+  snapshot: Snapshot,
+  now: Second,
+) -> Outcome {
+  claim if result.receipt is :outdated {
+    sitting_at(old state, workstation) is some(at) and result.restore == work_of(old state, at)
+  } else {
+    result.restore is none
+  }
+
+  receipt = receive(edit state, workstation, setup, snapshot, now)
+  if receipt is not :outdated { return Outcome { receipt } }
+  sitting = sitting_at(state, workstation) else panic("only a contestant's work can be outdated")
+  Outcome { receipt, restore: state.saved_work(state.current_id, sitting.contestant) }
 }

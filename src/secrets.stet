@@ -8,24 +8,24 @@ import ./papers { Document, Papers }
 import ./release
 import ./room
 import ./state { State }
-import ./work { Receipt, Snapshot, Work }
+import ./work { Outcome, Snapshot, Work }
 
 // Each part of a reply to a workstation. Add a case for each new route that one may call.
-pub type Question = orders(Receipt?) | receipt(Setup, Snapshot) | problems | solutions
+pub type Question = orders(Outcome?) | outcome(Setup, Snapshot) | problems | solutions
 
 pub data Asking { workstation: Text, question: Question, now: Second }
 
-type Answer = orders(Orders) | receipt(Receipt) | text(Text) | refused(error.Error)
+type Answer = orders(Orders) | outcome(Outcome) | text(Text) | refused(error.Error)
 
 fn answer_to(state: State, asking: Asking) -> Answer {
   Asking { workstation, question, now } = asking
   match question {
-    :orders(receipt) => :orders(check_in.orders_for(state, workstation, receipt, now))
-    :receipt(setup, snapshot) => {
+    :orders(outcome) => :orders(check_in.orders_for(state, workstation, outcome, now))
+    :outcome(setup, snapshot) => {
       var draft = copy state
 
-      // allow(lost-edit): Only the receipt is sent.
-      :receipt(room.receive(edit draft, workstation, setup, snapshot, now))
+      // allow(lost-edit): Only the outcome is sent.
+      :outcome(room.answer_snapshot(edit draft, workstation, setup, snapshot, now))
     }
     :problems => :text(room.problems_for(state, workstation, now) catch e { return :refused(e) })
     :solutions => :text(release.current_solutions(state) catch e { return :refused(e) })

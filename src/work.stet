@@ -27,3 +27,6 @@ pub type Receipt =
   | restored
   | not_the_saved_work
   | wrong_setup
+
+// A receipt, with the saved work if the machine may have lost it.
+pub data Outcome { receipt: Receipt, restore: Work? = none }

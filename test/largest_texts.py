@@ -54,6 +54,8 @@ def move_work(pc, spare):
         report = {"setup": setup, "snapshot": {"assignment": assignment, **work}}
         assert send(pc, "POST", "/check-in", report)["snapshot"] == "saved"
         assert send(JUDGE, "GET", f"{path}/contestants/zofia/work") == work
+        no_files = {"assignment": assignment, "revision": 0, "content": ""}
+        assert check_in(pc, snapshot=no_files)["restore"] == work
 
     send(pc, "POST", "/check-in", {**report, "fault": "😀" * 200})
     assert check_in(spare, setup=setup)["restore"] == work
