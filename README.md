@@ -103,6 +103,10 @@ After a room-wide outage, each contestant has a `silent` interruption. One room 
 them all, since an interruption that would add no time doesn't hold up the release. Machines check in
 at different moments, so credit from the earliest `from` to the latest `restored_at`.
 
+Each recorded gap saves the whole contest again. With 1,000 contestants, catching up takes about 10
+seconds after the first room-wide outage and 4 more after each later one. From about the seventh in
+one contest, that delay is itself over 30 seconds, and goes on adding interruptions.
+
 **Reject an open interruption only for someone who has gone home.** That waives all of it, including
 whatever they lose from then until their work is restored, even if a spare fails too. None of that
 time holds up the release. The ruling is final, but a judge can still credit the time.

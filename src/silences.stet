@@ -1,5 +1,6 @@
 // Recording an outage that nobody reported, once the machine is heard from again.
 import ./clock { Second }
+import ./machine { silent_after_seconds }
 import ./seat { Interruption }
 import ./state { State }
 
@@ -10,14 +11,14 @@ pub fn record_gap(edit state: State, name: Str, now: Second) {
   claim state.keeps_contests_of(old state, now) and state.has_moved_nobody(old state)
 
   last = state.workstations.get(name)?.last_contact else return
-  current = state.contests.get(state.current_id) else return
-  contestant = current.charged_for_silence(name, last.at, now) else return
+  if now - last.at <= silent_after_seconds { return }  // Most check-ins needn't copy the contest.
 
-  var contest = copy current
+  var contest = state.contests.get(state.current_id) else return
+  contestant = contest.charged_for_silence(name, last.at, now) else return
   contest.add_past_interruption(contestant, Interruption {
     workstation: name,
     reason: "silent",
-    needs: current.seats[contestant].needed_setup(last.setup),
+    needs: contest.seats[contestant].needed_setup(last.setup),
     from: last.at,
     restored_at: now,
   })

@@ -27,7 +27,7 @@ fn are_silences_recorded(before: State, after: State, now: Second) -> Bool {
   after.workstations.all_changes(before.workstations, (name, old_machine, new_machine) => {
     machine = old_machine else return true
     last = machine.last_contact else return true
-    if new_machine?.last_contact == last { return true }
+    if new_machine?.last_contact == last or now - last.at <= 30 { return true }
     if machine.fault is not none { return true }  // Its failure took its contestant away.
 
     was = before.contests.get(before.current_id) else return true
