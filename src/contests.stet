@@ -19,7 +19,7 @@ import ./work { Work }
 const max_plan_bytes = 2 * 6 * max_document_bytes + 65_536
 
 pub fn add_routes(edit router: http.Router<Text>) {
-  router.with(http.Options { max_body: max_plan_bytes, cpu: 2s }, group => {
+  router.with(http.Options { max_body: max_plan_bytes, cpu: 10s }, group => {
     group.write("POST /contests", create)
     group.write("PUT /contests/:id", revise)
   })
