@@ -12,7 +12,8 @@ keeps, and the choices that it makes where [SPEC.md](SPEC.md) is silent.
 
 Each list of tokens is `name:token` pairs with commas between them. The server listens on `HOST` and
 `PORT` (127.0.0.1:8080), and keeps its data in `DATA` (data/). It speaks plain HTTP, so put a TLS
-proxy in front of it on a network that contestants can watch.
+proxy in front of it on a network that contestants can watch. Back up `DATA` before an upgrade, since
+an earlier version may refuse what a later one has written.
 
 This starts a contest, has a machine fail, and restores the work on a spare:
 
@@ -146,7 +147,8 @@ time holds up the release. The ruling is final, but a judge can still credit the
 - A failure takes away the contestant's machine, and interrupts them from its last check-in or from
   now, whichever is earlier, unless they're interrupted already. A snapshot ends the interruption
   only if it equals the saved work.
-- An `outdated` snapshot is answered with its contestant's saved work.
+- The answer to an `outdated` snapshot holds its contestant's saved work. Copying that into the reply
+  is only tested.
 - The queue for spares has each interrupted contestant who needs one, with the longest wait first.
   If a free machine matches, one is picked, and none that matches has checked in later.
 - A workstation gets the problems only while its contestant may work, and anyone gets the solutions
@@ -180,4 +182,5 @@ away the papers before the release.
 The tests compare generated contests with a model that counts each second, and compare the replies in
 two worlds that differ in a secret. They search for a request that panics, and try races, crashes,
 disk faults and a clock that's set back. Scripts run the built server with 1,000 machines, half of
-which fail, with the largest texts, and with a workstation that never reads its replies.
+which fail, with the largest texts, and with a workstation that never reads its replies. One in slow/, which
+is run by hand, takes 1,000 contestants through an outage of the server.

@@ -214,8 +214,7 @@ pub fn Contest.interrupt(edit self, contestant: Str, interruption: Interruption)
   if seat.open_interruption() is none { seat.interruptions.push(interruption) }
 }
 
-// Returns the contestant who may be owed time, if this workstation hasn't been heard from since
-// then.
+// Returns the contestant who may be owed time, given this workstation's last check-in.
 pub fn Contest.charged_for_silence(self, workstation: Str, since: Second, now: Second) -> Text? {
   claim every who: Text {
     (result == who)

@@ -56,6 +56,7 @@ pub spec fn State.has_only_fit_moves(self, earlier: State, now: Second) -> Bool 
   }
 }
 
+// What `are_silences_recorded` asks of one machine.
 pub spec fn State.has_recorded_silence(self, earlier: State, name: Str, now: Second) -> Bool {
   if earlier.workstations.row(name) is some(machine)
       and machine.fault is none

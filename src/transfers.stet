@@ -122,6 +122,7 @@ pub fn assign_spares(edit state: State, edit tx: Tx) {
   var free = free_machines(state, contest), has_moved = false
   spec earlier = contest
   for (contestant, interruption) in queue {
+    // Handing out spares keeps everyone's clock, interruptions and needed setup.
     invariant has_only_transfers(earlier, contest, now)
     invariant state.has_fit_spares(earlier, contest, now)
     invariant every (name, machine) in free {
