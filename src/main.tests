@@ -6,7 +6,7 @@ import server/scenarios { move_clock }
 import ./scene {
   add_contest, add_machine, assignment_of, begin, check_in, coach, credit, decide, finish_of,
   interrupt_zofia, judge, offer, pause_room, plan, release_contest, repair, report_failure, restore,
-  resume_room, run_until, saved_work, shown_for, sit, snapshot_report, started_room, with_server,
+  resume_room, saved_work, seated_room, shown_for, sit, snapshot_report, started_room, with_server,
 }
 
 with scenarios
@@ -38,11 +38,14 @@ test "a snapshot that races its machine's failure is either restored or refused"
 
 test "of a credit and a release that race, only one succeeds" {
   with_server(() => {
-    pcs = started_room()
-    run_until(600, [pcs.zofia, pcs.jan])
+    pcs = seated_room()
+    _ = coach().put("/contests/1", plan(20))
+    _ = begin(0)
+    move_clock(20s)
+    for pc in [pcs.zofia, pcs.jan] { _ = check_in(pc) }
     statuses = simulate(only: [], () => {
       tasks.all(
-        () => credit("jan", "09:01:00", "09:02:00").status(),
+        () => credit("jan", "09:00:05", "09:00:20").status(),
         () => release_contest().status(),
       )
     })

@@ -145,8 +145,10 @@ test "one room credit settles a room-wide outage" {
 
 test "check-ins that race the release add one interruption each, and the release is refused" {
   with_server(() => {
-    pcs = room_in_countdown(8)
-    run_until(35, [])
+    pcs = seated_room()
+    _ = coach().put("/contests/1", plan(8))
+    _ = begin(0)
+    move_clock(35s)
     machines = [pcs.zofia, pcs.jan, pcs.zofia]
     (_, status) = simulate(only: [], () => {
       tasks.all(
@@ -156,6 +158,6 @@ test "check-ins that race the release add one interruption each, and the release
     })
 
     expect status == 409
-    for who in ["zofia", "jan"] { expect interruptions_of(who) == ["silent -60 to 35"] }
+    for who in ["zofia", "jan"] { expect interruptions_of(who) == ["silent 0 to 35"] }
   })
 }
