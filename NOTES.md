@@ -4,10 +4,10 @@
 
 SPEC.md is silent on these. Each has the answer that the program gives today.
 
-- **Is a gap noticed if the server's clock was set back during it?** Only as far as the dates show
-  it. If the earlier check-in is still dated in the future, there's no interruption and the release
-  doesn't wait, so a judge has to credit the time by hand. The alternative is to count such a gap
-  from the start, which after a step back in mid-contest means a ruling for every contestant.
+- **Should a placing also show a setup that the judge accepted, if the machine hadn't reported it?**
+  It doesn't. If a machine matches when someone is moved to it, and then restores with a different
+  `accept_setup`, that's allowed, and the placing shows only the setup that matched. The alternatives
+  are to show the acceptance too, or to ignore one that the move didn't need.
 
 ## Rules that must always hold
 
@@ -16,16 +16,20 @@ SPEC.md is silent on these. Each has the answer that the program gives today.
 2. A contestant's work is accepted from only one workstation at a time, and only while they may work.
 3. No machine gets the solutions while anyone has time left or may be owed some, whether their
    machine was reported or was only silent for over 30 seconds, or while anyone's machine hasn't
-   checked in since their finish.
+   checked in since their finish. A silence counts only as far as the server's clock shows it.
 4. Saved work is never lost or replaced by older work, and a contestant who is moved carries on
    from exactly what was saved.
-5. A contestant is moved only to a working spare that matches, and no two share a workstation.
+5. A contestant is moved only to a working spare that matches, or whose setup a judge accepts for
+   that one assignment. No two share a workstation.
 6. Only a judge moves anyone's finish or rules on an interruption. Once the start is set, no
    interruption, ruling or credit is taken back.
 7. A workstation gets the problems only while its contestant may work.
-8. A contest's papers, details and contestants are fixed once its start is set.
+8. A contest's papers, details and contestants are fixed once its start is set, except that a judge
+   may admit a latecomer.
 9. A workstation learns nothing of another contestant's work.
 10. Once the start is set, nothing that a machine reports changes the setup that a contestant needs.
+11. Once the start is set, nobody joins, or is given a machine that doesn't match, without a judge's
+    placing on record for that machine and setup. No placing is ever changed or removed.
 
 ## Other rules
 
@@ -37,14 +41,25 @@ SPEC.md is silent on these. Each has the answer that the program gives today.
   None is added if they're interrupted already, or if the later check-in reports a fault.
 - A spare matches if it has the image and keyboard that the contestant's machine had last reported
   when the coach set the start. One who was interrupted then keeps the setup that they were waiting
-  for. If no spare matches, the contestant waits, and staff can't override that.
+  for. If no spare matches, the contestant waits, unless a judge moves them and accepts its setup.
 - Until the start is set, a spare has to match the failed machine's last check-in before the report.
   That also goes, in spite of rule 10, for a contest whose start was set by a version without it.
+  Even there, what a contestant needs doesn't change while they're under a judge's acceptance.
 - Of the spares that match, the one that checked in last is picked, or the first by name of those
   in the same second. The contestant who has waited longest is served first, and one who has
   finished isn't given a spare.
-- A machine stays with its contestant until its failure is reported, even if they have finished, or
-  it's a spare that has gone silent or changed its setup. To free one, report it and then repair it.
+- A machine stays with its contestant until its failure is reported or a judge moves them, even if
+  they have finished, or it's a spare that has gone silent or changed its setup. To free one, report
+  it and then repair it.
+- From when the start is set until the release, a judge may move anyone who hasn't finished, or admit
+  a latecomer, to a free machine that's in service and isn't silent, whoever else is waiting for it.
+- A move counts as a report of the machine that's left. The new one may restore with the setup that's
+  needed or the one that the judge accepted. Later automatic transfers match only the one that's needed.
+- A latecomer needs the setup that their machine had last reported. Their clock counts from the start,
+  without the room's pauses and credits, and they have a pending interruption from the start, or from
+  their admission if that's earlier, until the machine restores empty work.
+- If a room credit came after the others' finish, their wait for it isn't left out of the clock of
+  someone who is admitted later. Approving the latecomer's interruption still gives the full length.
 - If a spare fails before the work is restored, the same interruption goes on. If it restores the
   work and reports a fault in one check-in, a new interruption begins at that second.
 - An interruption can be approved only once the work is restored, but can be rejected at any time
@@ -78,6 +93,9 @@ SPEC.md is silent on these. Each has the answer that the program gives today.
 - If the clock is set back, a machine's last check-in may be dated in the future. While it is, the
   machine isn't picked as a spare and holds up the release, and a failure counts from its report.
   It's shown as silent if the date is over a minute ahead.
+- A gap during which the clock was set back is noticed only as far as the dates show it. If the
+  earlier check-in is still dated in the future when the machine is back, there's no interruption and
+  the release doesn't wait, so a judge has to credit the time by hand.
 - A room has at most 1,000 workstations. A contest lasts at most 7 days, its countdown at most an
   hour, and its problems and solutions take at most 8 MiB each.
 - The name of a workstation, and the id of a contestant, is 1 to 40 lower-case letters, digits or

@@ -76,6 +76,10 @@ interruption for that gap, if they were charged for any of it. Time when the ser
 too. It has the reason `silent`, and is already restored, so they stay where they are. A judge rules
 on it like any other. **A gap of 30 seconds or less isn't noticed.**
 
+**Setting the server's clock back can hide a gap,** which is measured between the dates of the two
+check-ins. If the earlier one is still dated in the future when the machine is back, there's no
+interruption and the release doesn't wait. A judge has to credit that time by hand.
+
 ## What staff do
 
 | Who | Route | Body, or what it does |
