@@ -98,6 +98,7 @@ interruption and the release doesn't wait. A judge has to credit that time by ha
 | Judge | `POST /contests/:id/credits` | `from`, `to`, `reason`. Gives the room back time that has passed |
 | Judge | `POST /contests/:id/contestants/:who/credits` | The same, for one contestant |
 | Judge | `POST /contests/:id/contestants/:who/interruptions/:number/ruling` | `decision`: `approve` or `reject` |
+| Judge | `POST /contests/:id/contestants/:who/move` | `workstation`, `reason` |
 | Coach | `POST /contests/:id/release` | Releases the solutions, and closes the contest for good |
 
 Times are RFC 3339. A contestant's `finishes_at` and `seconds_left` count what has been approved, and
@@ -115,6 +116,32 @@ one contest, that delay is itself over 30 seconds, and goes on adding interrupti
 **Reject an open interruption only for someone who has gone home.** That waives all of it, including
 whatever they lose from then until their work is restored, even if a spare fails too. None of that
 time holds up the release. The ruling is final, but a judge can still credit the time.
+
+## Placing a contestant
+
+From when the start is set until the release, even during a pause, a judge can put someone at a chosen
+machine, whoever else is waiting for it. The reply is the contest.
+
+**Have a contestant save before they're moved,** and before any pause, since no work is accepted
+during one. They carry on from what the server has saved, and their old machine can send no more.
+
+A **move** takes the machine that they leave out of service, as a report with that `reason` would. So
+an interruption begins at its last check-in, unless one is open, which goes on with its ruling
+unchanged. The new machine is `restoring` until it sends back the saved work.
+
+Each contestant's `placings` lists these, oldest first, with `at`, `judge`, `workstation`, `reason`
+and the `setup` that the machine had last reported. Automatic transfers and a coach's seating add none.
+
+A refusal changes nothing. Bad fields get 400, and an unknown contest, or moving an unknown
+contestant, gets 404. Otherwise it's 409, with the first of these that applies:
+
+1. `not_started` or `released`.
+2. `finished`, for moving someone with that status.
+3. `unknown_workstation`, if no such machine has checked in.
+4. `out_of_service`.
+5. `workstation_taken`, even by this contestant or one who has finished.
+6. `silent_workstation`, unless its last check-in is dated in the past 30 seconds.
+7. `wrong_setup`, for a move.
 
 ## What's proved
 

@@ -30,6 +30,7 @@ const routes: List<(Text, Text)> = [
   ("POST /contests/:id/credits", "judge"),
   ("POST /contests/:id/contestants/:contestant/credits", "judge"),
   ("POST /contests/:id/contestants/:contestant/interruptions/:number/ruling", "judge"),
+  ("POST /contests/:id/contestants/:contestant/move", "judge"),
 ]
 
 test "each route admits only its own callers" {

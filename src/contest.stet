@@ -6,7 +6,7 @@ import server/store
 import ./clock { Length, Second, Span, Timer, is_stopped, refund_is_given_back, running }
 import ./machine { Setup, silent_after_seconds }
 import ./names { Label }
-import ./seat { Assignment, Credit, Interruption, Ruling, Seat }
+import ./seat { Assignment, Credit, Interruption, Placing, Ruling, Seat }
 import ./status { Status }
 
 pub data Pause { since: Second, judge: Text, reason: Label }
@@ -198,7 +198,7 @@ pub fn Contest.start(edit self, at: Second, setups: Map<Text, Setup>) {
 pub spec fn Contest.is_under_way(self) -> Bool { @starts_at is not none and @released_at is none }
 
 // Fails unless the contest's clocks can be changed, and returns its start.
-fn Contest.check_under_way(self) -> Second {
+pub fn Contest.check_under_way(self) -> Second {
   if @released_at is not none {
     fail error.conflict("The solutions are out.", code: "released")
   }
@@ -286,6 +286,20 @@ pub fn Contest.move_to_spare(edit self, contestant: Str, spare: Assignment) {
   proved require @has_nobody_at(spare.workstation)
 
   @seats[contestant].assignment = spare
+}
+
+// Gives an interrupted contestant the machine that a judge chose.
+pub fn Contest.place(edit self, contestant: Str, assignment: Assignment, placing: Placing) {
+  proved require @has_nobody_at(assignment.workstation)
+
+  edit seat = @seats[contestant]
+  interruption = seat.open_interruption() else panic("one who has left a machine is interrupted")
+  if placing.setup != interruption.needs {
+    fail error.conflict("That workstation has another setup.", code: "wrong_setup")
+  }
+
+  seat.assignment = assignment
+  seat.placings.push(placing)
 }
 
 pub fn Contest.end_interruption(edit self, contestant: Str, now: Second) {

@@ -104,15 +104,7 @@ fn seat_contestant(
     var contest = state.contest(id)
 
     // Its setup has to be known, or no spare could be matched to it.
-    workstation = state.workstations.get(seating.workstation)
-    if workstation?.last_contact is none {
-      fail error.conflict("No such workstation has checked in.", code: "unknown_workstation")
-    }
-
-    if workstation?.fault is not none {
-      fail error.conflict("That workstation has failed.", code: "out_of_service")
-    }
-
+    _ = state.workstation_in_service(seating.workstation)
     contest.seat(contestant, seating.name, Assignment {
       id: tx.new_id(),
       workstation: seating.workstation,

@@ -1,15 +1,17 @@
-// The routes with which judges stop the clock and give time back.
+// The routes with which judges stop the clock, give time back and place contestants.
 import error
 import json { Json }
 import time { Timestamp }
 import server/http { Request, Response }
+import server/saved_state { Tx }
 import server/verbs { Verbs }
 import ./access { Judge, judge_role }
 import ./clock { Second, Span, second_of }
 import ./contest { Contest, Pause }
 import ./names { Handle, Label }
-import ./seat { Credit }
-import ./state { database }
+import ./placings { Choice }
+import ./seat { Assignment, Credit }
+import ./state { State, database }
 import ./views { contest_view }
 
 pub fn add_routes(edit router: http.Router<Text>) {
@@ -18,24 +20,36 @@ pub fn add_routes(edit router: http.Router<Text>) {
   router.write("POST /contests/:id/credits", credit_room)
   router.write("POST /contests/:id/contestants/:contestant/credits", credit_contestant)
   router.write("POST /contests/:id/contestants/:contestant/interruptions/:number/ruling", rule_on)
+  router.write("POST /contests/:id/contestants/:contestant/move", move_contestant)
 }
 
-// Edits a contest, given the judge's id and the time, and replies with how it then stands.
+// Makes a judge's change, and replies with how the contest then stands.
+inline fn write_as_judge(
+  by: Judge,
+  request: Request,
+  id: Int,
+  change: fn(edit State, edit Tx) fails error.Error,
+) -> Response {
+  database.write(request, by.caller, (state, tx) => {
+    // The proofs of the rules can't see that `by` has this role.
+    if tx.role != judge_role { panic("a Judge has a judge's role") }
+
+    change(edit state, edit tx)
+    http.json_of(200, contest_view(id, state.contest(id), second_of(tx.now)))
+  })
+}
+
+// The same for an edit of the contest alone, which is given the judge's id and the time.
 inline fn judge_contest(
   by: Judge,
   request: Request,
   id: Int,
   decide: fn(edit Contest, Str, Second) fails error.Error,
 ) -> Response {
-  database.write(request, by.caller, (state, tx) => {
-    // The proofs of the rules can't see that `by` has this role.
-    if tx.role != judge_role { panic("a Judge has a judge's role") }
-
-    now = second_of(tx.now)
+  write_as_judge(by, request, id, (state, tx) => {
     var contest = state.contest(id)
-    decide(edit contest, tx.user_id, now)
+    decide(edit contest, tx.user_id, second_of(tx.now))
     state.contests.put(id, contest)
-    http.json_of(200, contest_view(id, contest, now))
   })
 }
 
@@ -92,5 +106,21 @@ fn rule_on(
   judge_contest(by, request, id, (contest, judge, now) => match verdict.decision {
     :approve => contest.approve(contestant, number - 1, judge, now)
     :reject => contest.reject(contestant, number - 1, judge)
+  })
+}
+
+data Move is Json { workstation: Handle, reason: Label }
+
+fn move_contestant(
+  by: Judge,
+  request: Request,
+  id: Int,
+  contestant: Handle,
+  move: Move,
+) -> Response {
+  write_as_judge(by, request, id, (state, tx) => {
+    assignment = Assignment { id: tx.new_id(), workstation: move.workstation }
+    choice = Choice { judge: tx.user_id, reason: move.reason, assignment }
+    placings.move_contestant(edit state, id, contestant, choice, second_of(tx.now))
   })
 }

@@ -30,6 +30,10 @@ pub fn Workstation.is_silent(self, now: Second) -> Bool {
   not @was_last_heard_between(now - silent_after_seconds, now + max_read_lag_seconds)
 }
 
+pub fn Workstation.was_heard_lately(self, now: Second) -> Bool {
+  @was_last_heard_between(now - silent_after_seconds, now)
+}
+
 pub fn Workstation.can_stand_in(self, needs: Setup, now: Second) -> Bool {
   claim result
     == (@fault is none
@@ -37,7 +41,5 @@ pub fn Workstation.can_stand_in(self, needs: Setup, now: Second) -> Bool {
       and last.setup == needs
       and now - 30 <= last.at <= now)
 
-  @fault is none
-    and @was_last_heard_between(now - silent_after_seconds, now)
-    and @last_contact?.setup == needs
+  @fault is none and @was_heard_lately(now) and @last_contact?.setup == needs
 }

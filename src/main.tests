@@ -5,8 +5,9 @@ import server/request_search
 import server/scenarios { move_clock }
 import ./scene {
   add_contest, add_machine, assignment_of, begin, check_in, coach, credit, decide, finish_of,
-  interrupt_zofia, judge, offer, pause_room, plan, release_contest, repair, report_failure, restore,
-  resume_room, saved_work, seated_room, shown_for, sit, snapshot_report, started_room, with_server,
+  interrupt_zofia, judge, move_to, offer, pause_room, plan, release_contest, repair, report_failure,
+  restore, resume_room, saved_work, seated_room, shown_for, sit, snapshot_report, started_room,
+  with_server,
 }
 
 with scenarios
@@ -28,6 +29,22 @@ test "a snapshot that races its machine's failure is either restored or refused"
       tasks.all(
         () => offer(pcs.zofia, assignment, 1, "last"),
         () => report_failure("pc-1").status(),
+      )
+    })
+
+    sent = check_in(pcs.spare).text_at("restore.content")
+    expect (receipt == "saved" and sent == "last") or (receipt == "wrong_assignment" and sent == "")
+  })
+}
+
+test "a snapshot that races a move is either restored or refused" {
+  with_server(() => {
+    pcs = started_room()
+    assignment = assignment_of(pcs.zofia)
+    (receipt, _) = simulate(only: [], () => {
+      tasks.all(
+        () => offer(pcs.zofia, assignment, 1, "last"),
+        () => move_to("zofia", "pc-3").status(),
       )
     })
 
@@ -90,6 +107,7 @@ const staged_routes: List<(Stage, Text)> = [
   (:interrupted, "POST /contests/:id/credits"),
   (:interrupted, "POST /contests/:id/contestants/:contestant/credits"),
   (:interrupted, "POST /contests/:id/contestants/:contestant/interruptions/:number/ruling"),
+  (:interrupted, "POST /contests/:id/contestants/:contestant/move"),
   (:interrupted, "POST /contests/:id/release"),
 ]
 
@@ -109,6 +127,11 @@ fn set_up_search(name: Str, stage: Stage) -> Customer {
   _ = begin(0)
   expect offer(pc, assignment_of(pc), 1, "int main") == "saved"
   _ = report_failure(first)
+  for workstation in [first, second] {
+    _ = repair(workstation)
+    expect move_to("zofia", workstation).status() == 200
+  }
+
   _ = pause_room()
   move_clock(20s)
   _ = resume_room()

@@ -155,14 +155,15 @@ pub fn credit(contestant: Str?, from: Str, to: Str) -> Reply {
   judge().post("/contests/1{whose}/credits", body.put("reason", "Noise").finish())
 }
 
-fn position_of(contestant: Str) -> Int {
-  if contestant == "jan" { 0 } else { 1 }
+fn path_to(contestant: Str, contest: Reply) -> Text {
+  paths = List.filled_by(contest.int_at("contestants.size"), i => "contestants.{i}")
+  paths.first_where(path => contest.text_at("{path}.id") == contestant) else panic("not seated")
 }
 
-// Returns a field of a contestant in `seated_room`, as staff see it.
+// Returns a field of a contestant, as staff see it.
 pub fn shown_for(contestant: Str, field: Str) -> Text {
-  path = "contestants.{position_of(contestant)}.{field}"
-  judge().get("/contests/1").json_at(path).replace(`"`, "")
+  shown = judge().get("/contests/1")
+  shown.json_at("{path_to(contestant, shown)}.{field}").replace(`"`, "")
 }
 
 // Returns a time of day, such as "09:10:00".
@@ -172,8 +173,8 @@ pub fn finish_of(contestant: Str) -> Text {
 
 // Returns such texts as "Smoke 10 to 90" or "Smoke 10 onward", in seconds after 09:00:00.
 pub fn interruptions_of(contestant: Str) -> List<Text> {
-  path = "contestants.{position_of(contestant)}.interruptions"
   shown = judge().get("/contests/1")
+  path = "{path_to(contestant, shown)}.interruptions"
   List.filled_by(shown.int_at("{path}.size"), i => {
     reason = shown.text_at("{path}.{i}.reason")
     from = second_at(shown, "{path}.{i}.from")
@@ -214,6 +215,22 @@ pub fn interrupt_zofia(pcs: Room, lost: Duration) {
   _ = report_failure("pc-1")
   run_until(ms_since_nine() / 1000 + lost.seconds(), [pcs.jan])
   expect restore(pcs.spare) == "restored"
+}
+
+pub fn move_to(contestant: Str, workstation: Str) -> Reply {
+  body = json.object().put("workstation", workstation).put("reason", "Leak")
+  judge().post("/contests/1/contestants/{contestant}/move", body.finish())
+}
+
+// Returns such texts as "pc-3 at 22 with pl", which ends with the machine's keyboard.
+pub fn placings_of(contestant: Str) -> List<Text> {
+  shown = judge().get("/contests/1")
+  path = "{path_to(contestant, shown)}.placings"
+  List.filled_by(shown.int_at("{path}.size"), i => {
+    workstation = shown.text_at("{path}.{i}.workstation")
+    keyboard = shown.text_at("{path}.{i}.setup.keyboard")
+    "{workstation} at {second_at(shown, "{path}.{i}.at")} with {keyboard}"
+  })
 }
 
 pub fn release_contest() -> Reply { coach().post("/contests/1/release", "") }

@@ -24,6 +24,9 @@ pub data Interruption {
   ruling: Ruling = :pending,
 }
 
+// The record of a judge's move or admission, with the setup that the machine had last reported.
+pub data Placing { at: Second, judge: Text, workstation: Text, reason: Label, setup: Setup }
+
 pub data Seat {
   name: Label,
   assignment: Assignment?,                 // none while there's no spare for them
@@ -31,6 +34,7 @@ pub data Seat {
   credits: List<Credit> = [],
   lockouts: List<Span> = [],  // each from a finish to a credit that came after it
   needs: Setup? = none,  // fixed when the start is set, except in contests older than this field
+  placings: List<Placing> = [],
 }
 
 // Returns the setup that a new interruption needs, given the one that its machine last reported.

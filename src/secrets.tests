@@ -17,6 +17,7 @@ fn try_other_routes(outsiders: [TestClient]) {
     _ = outsider.post("/contests/1/release", "")
     _ = outsider.delete("/contests/1/contestants/jan")
     _ = outsider.post("/contests/1/contestants/zofia/credits", lost)
+    _ = outsider.post("/contests/1/contestants/jan/move", `{"workstation":"pc-3","reason":"Leak"}`)
 
     // This one is empty, so that it doesn't reopen an outsider's machine.
     _ = outsider.post("/contests/1/credits", lost.replace("09:00:20", "09:00:10"))

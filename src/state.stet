@@ -29,6 +29,16 @@ pub const database = saved_state.Database<State>.new()
 
 pub fn State.contest(self, id: Int) -> Contest { error.found(@contests.get(id)) }
 
+// Fails unless the machine has checked in, and hasn't failed.
+pub fn State.workstation_in_service(self, name: Str) -> Workstation {
+  if @workstations.get(name) is some(workstation) and workstation.last_contact is not none {
+    if workstation.fault is none { return workstation }
+    fail error.conflict("That workstation has failed.", code: "out_of_service")
+  }
+
+  fail error.conflict("No such workstation has checked in.", code: "unknown_workstation")
+}
+
 // Returns the current contest, unless its solutions have been released.
 pub fn State.live_contest(self) -> Contest? {
   claim (result is not none)

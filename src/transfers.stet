@@ -20,7 +20,8 @@ pub spec fn is_cut_off(was: Seat, seat: Seat, machine: Workstation, now: Second)
   }
 }
 
-// A second report of the same failure changes nothing. Call `assign_spares` next.
+// A second report of the same failure changes nothing. Call `assign_spares` next, unless a judge
+// has chosen the contestant's next machine.
 pub fn take_out_of_service(edit state: State, name: Str, reason: Label, now: Second) {
   claim identical(state.work, old state.work) and state.keeps_contests_of(old state, now)
   claim state.has_moved_nobody(old state)

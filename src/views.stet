@@ -4,7 +4,7 @@ import time { Timestamp }
 import ./clock { Second, timestamp }
 import ./contest { Contest }
 import ./machine { Setup }
-import ./seat { Credit, Interruption, Seat }
+import ./seat { Credit, Interruption, Placing, Seat }
 import ./status { Status }
 
 pub data ContestView is Json {
@@ -28,6 +28,7 @@ pub data ContestantView is Json {
   finishes_at: Timestamp?,
   interruptions: List<InterruptionView>,
   credits: List<CreditView>,
+  placings: List<PlacingView>,
 }
 
 pub data InterruptionView {
@@ -42,6 +43,8 @@ pub data InterruptionView {
 }
 
 pub data CreditView { from: Timestamp, to: Timestamp, judge: Text, reason: Text }
+
+pub data PlacingView { at: Timestamp, judge: Text, workstation: Text, reason: Text, setup: Setup }
 
 pub fn contest_view(id: Int, contest: Contest, now: Second) -> ContestView {
   contestants =
@@ -73,6 +76,7 @@ pub fn contestant_view(contest: Contest, id: Str, seat: Seat, now: Second) -> Co
       index => interruption_view(index + 1, seat.interruptions[index]),
     ),
     credits: seat.credits.map(credit_view),
+    placings: seat.placings.map(placing_view),
   }
 }
 
@@ -101,5 +105,15 @@ fn credit_view(credit: Credit) -> CreditView {
     to: timestamp(credit.span.to),
     judge: credit.judge,
     reason: credit.reason,
+  }
+}
+
+fn placing_view(placing: Placing) -> PlacingView {
+  PlacingView {
+    at: timestamp(placing.at),
+    judge: placing.judge,
+    workstation: placing.workstation,
+    reason: placing.reason,
+    setup: placing.setup,
   }
 }

@@ -1,0 +1,181 @@
+// A judge's moves and admissions. Times are seconds from the start, and the contest lasts 100.
+import server/scenarios { TestClient, move_clock }
+import ./machine { Setup }
+import ./scene {
+  add_machine, add_workstation, assignment_of, begin, check_in, coach, decide, finish_of,
+  interruptions_of, judge, move_to, offer, pause_room, placings_of, plan, polish, refusal,
+  release_contest, repair, report_failure, restore, resume_room, run_until, saved_work, shown_for,
+  sit, snapshot_report, time_of_day, told, with_server,
+}
+
+with scenarios
+
+const american = Setup { ..polish, keyboard: "us" }
+
+// Seats Ala at the first of three machines.
+fn room_with_ala() -> (TestClient, TestClient, TestClient) {
+  move_clock(-60s)
+  pcs = (add_machine("pc-1"), add_machine("pc-2"), add_machine("pc-3"))
+  expect coach().post("/contests", plan(100)).status() == 201 and sit("ala", "pc-1").status() == 200
+  pcs
+}
+
+fn count_down() {
+  expect begin(60).text_at("starts_at") == "2027-03-01T09:00:00Z"
+}
+
+// Lets time pass, while these machines check in at every multiple of five and at no other time.
+fn reach(second: Int, pcs: [TestClient]) {
+  run_until(second - second.floor_mod(5), pcs)
+  run_until(second, [])
+}
+
+test "a move locks the old machine, and the chosen one carries on from the saved work" {
+  with_server(() => {
+    (pc1, pc2, pc3) = room_with_ala()
+    count_down()
+    reach(20, [pc1, pc2, pc3])
+    first = assignment_of(pc1)
+    expect offer(pc1, first, 3, "three") == "saved"
+
+    reach(22, [])
+    moved = move_to("ala", "pc-3")
+    expect moved.status() == 200 and moved.text_at("contestants.0.status") == "restoring"
+    expect moved.text_at("contestants.0.workstation") == "pc-3"
+    expect moved.text_at("contestants.0.placings.0.judge") == "judge:piotr"
+    expect moved.text_at("contestants.0.placings.0.reason") == "Leak"
+    expect moved.text_at("contestants.0.interruptions.0.workstation") == "pc-1"
+    expect placings_of("ala") == ["pc-3 at 22 with pl"]
+    expect interruptions_of("ala") == ["Leak 20 onward"]
+    expect judge().get("/workstations").text_at("workstations.0.fault") == "Leak"
+
+    reach(23, [])
+    late = pc1.post("/check-in", snapshot_report(first, 4, "four"))
+    expect late.text_at("snapshot") == "wrong_assignment" and not late.contains(`"restore"`)
+    expect late.text_at("status") == "out_of_service"
+
+    reach(25, [pc1, pc2, pc3])
+    expect check_in(pc3).json_at("restore") == `{"revision":3,"content":"three"}`
+    expect offer(pc3, first, 3, "three") == "wrong_assignment" and restore(pc3) == "restored"
+    reach(30, [pc1, pc2, pc3])
+    _ = decide("ala", "approve")
+    expect finish_of("ala") == time_of_day(105) and saved_work("ala") == "3 three"
+  })
+}
+
+test "a move from a spare that never answered goes on with the same interruption and ruling" {
+  with_server(() => {
+    (pc1, pc2, pc3) = room_with_ala()
+    count_down()
+    reach(12, [pc1, pc2, pc3])
+    _ = report_failure("pc-1")
+    expect shown_for("ala", "workstation") == "pc-2" and placings_of("ala").is_empty()
+    is_rejected = each(false, true)
+    if is_rejected { _ = decide("ala", "reject") }
+
+    reach(51, [pc1, pc3])
+    _ = move_to("ala", "pc-3")
+    reach(55, [pc1, pc3])
+    expect restore(pc3) == "restored" and told(pc2) == "lock out_of_service"
+    expect placings_of("ala") == ["pc-3 at 51 with pl"]
+    expect interruptions_of("ala") == ["No picture 10 to 55"]
+    expect shown_for("ala", "pending_seconds") == if is_rejected { "0" } else { "45" }
+  })
+}
+
+test "a move from a silent machine during a pause makes one interruption" {
+  with_server(() => {
+    (pc1, pc2, _) = room_with_ala()
+    count_down()
+    reach(10, [pc1, pc2])
+    reach(40, [pc2])
+    _ = pause_room()
+    reach(51, [pc2])
+    _ = move_to("ala", "pc-2")
+    reach(55, [pc2])
+    expect restore(pc2) == "restored" and told(pc2) == "wait paused"
+
+    reach(60, [pc2])
+    _ = resume_room()
+    reach(70, [pc1, pc2])
+    expect interruptions_of("ala") == ["Leak 10 to 55"]
+    expect shown_for("ala", "pending_seconds") == "30" and finish_of("ala") == time_of_day(120)
+    _ = decide("ala", "approve")
+    expect finish_of("ala") == time_of_day(150)
+  })
+}
+
+test "a move takes the chosen machine though someone else is waiting for one" {
+  with_server(() => {
+    (pc1, pc2, _) = room_with_ala()
+    _ = sit("jan", "pc-2")
+    count_down()
+    reach(10, [pc1, pc2])
+    _ = report_failure("pc-2")
+    _ = repair("pc-2")
+    expect move_to("ala", "pc-2").status() == 200
+    expect check_in(pc2).text_at("contestant.id") == "ala"
+    expect shown_for("jan", "status") == "needs_spare"
+  })
+}
+
+test "a move is refused for the first thing that's wrong with the machine, and changes nothing" {
+  with_server(() => {
+    (pc1, pc2, pc3) = room_with_ala()
+    _ = sit("jan", "pc-3")
+    count_down()
+    first = assignment_of(pc1)
+    reach(10, [pc1, pc2, pc3])
+    _ = check_in(pc2, american)
+    _ = add_workstation("pc-4")
+    _ = report_failure("pc-4")
+    reach(40, [pc1])
+    expect refusal(move_to("ala", "pc-2")) == "409 wrong_setup"
+
+    reach(41, [])
+    expect_unfit("pc-9", "unknown_workstation")
+    expect_unfit("pc-4", "unknown_workstation")
+    expect_unfit("pc-1", "workstation_taken")
+    expect_unfit("pc-3", "workstation_taken")
+    expect_unfit("pc-2", "silent_workstation")
+    _ = report_failure("pc-2")
+    expect_unfit("pc-2", "out_of_service")
+
+    expect told(pc1) == "open working" and assignment_of(pc1) == first
+    expect interruptions_of("ala").is_empty() and placings_of("ala").is_empty()
+  })
+}
+
+fn expect_unfit(workstation: Str, code: Str) {
+  expect refusal(move_to("ala", workstation)) == "409 {code}"
+}
+
+test "nobody is placed at a machine whose last check-in is dated in the future" {
+  with_server(() => {
+    (pc1, pc2, _) = room_with_ala()
+    count_down()
+    reach(80, [pc1, pc2])
+    move_clock(-70s)
+    expect_unfit("pc-2", "silent_workstation")
+  })
+}
+
+test "a move needs a contest that's under way, and a contestant who hasn't finished" {
+  with_server(() => {
+    (pc1, pc2, _) = room_with_ala()
+    expect refusal(move_to("ala", "pc-9")) == "409 not_started"
+    expect move_to("ola", "pc-2").status() == 404
+    count_down()
+    path = "/contests/2/contestants/ala/move"
+    expect judge().post(path, `{"workstation":"pc-2","reason":"Leak"}`).status() == 404
+    expect judge().post(path, `{"workstation":"pc-2","reason":""}`).status() == 400
+    expect move_to("ala", "PC 2").status() == 400
+
+    reach(101, [pc1, pc2])
+    for name in ["pc-2", "pc-9"] { expect refusal(move_to("ala", name)) == "409 finished" }
+    expect release_contest().status() == 200
+    expect refusal(move_to("ala", "pc-2")) == "409 released"
+    expect coach().post("/contests", plan(100)).status() == 201
+    expect refusal(move_to("ala", "pc-2")) == "409 released"
+  })
+}
