@@ -158,6 +158,16 @@ pub State is saved_state.Stored {
     )
     proved require kept_spares
 
+    kept_new_placings = tx.keeps_rule(
+      "a placing records the machine that a judge has just given",
+      are_new_placings_true(before, after, tx.user_id, tx.role == judge_role, now),
+    )
+    proved require kept_new_placings
+
+    kept_placings =
+      tx.keeps_rule("no placing is changed or removed", are_placings_kept(before, after))
+    proved require kept_placings
+
     kept_clocks = tx.keeps_rule(
       "only a judge moves a finish",
       tx.role == judge_role or are_clocks_unchanged(before, after, now),

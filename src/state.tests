@@ -3,7 +3,7 @@
 import ./clock { Span }
 import ./contest { Pause }
 import ./machine { Contact, Setup }
-import ./seat { Assignment, Credit, Interruption }
+import ./seat { Assignment, Credit, Interruption, Placing }
 
 const needed = Setup { image: "oi-2027", keyboard: "pl" }
 
@@ -311,4 +311,56 @@ test "not even a judge takes back a pause or a credit" {
 
   expect broken_rule(before, after, "judge:piotr", 1700, judge_role)
     == "no pause or credit is taken back"
+}
+
+const second_desk = Assignment { id: "b", workstation: "pc-2" }
+
+const leak = Placing {
+  at: 1100,
+  judge: "judge:piotr",
+  workstation: "pc-2",
+  reason: "Leak",
+  setup: needed,
+}
+
+// Zofia has lost pc-1, and pc-2 is free.
+fn waiting_state(setup: Setup = needed) -> State {
+  var state = interrupted_state()
+  state.workstations.put("pc-2", Workstation {
+    token_hash: "",
+    last_contact: Contact { at: 1100, setup },
+  })
+
+  state
+}
+
+fn State.placed(self, placing: Placing, assignment: Assignment = second_desk) -> State {
+  @changed(contest => contest.place("zofia", assignment, placing))
+}
+
+fn broken_by_judge(before: State, after: State) -> Text {
+  broken_rule(before, after, "judge:piotr", 1100, judge_role)
+}
+
+test "a placing records the machine that a judge has just given" {
+  before = waiting_state()
+  expect broken_by_judge(before, before.placed(leak)) == ""
+  untrue = each(
+    Placing { ..leak, at: 1099 },
+    Placing { ..leak, judge: "judge:ewa" },
+    Placing { ..leak, workstation: "pc-1" },
+  )
+  expect broken_by_judge(before, before.placed(untrue)).contains("a placing records")
+
+  other = waiting_state(rescue)
+  expect broken_by_judge(other, other.placed(leak)) != ""
+  expect not are_new_placings_true(other, other.placed(leak), "judge:piotr", true, 1100)
+
+  by_coach = before.placed(Placing { ..leak, judge: "coach:anna" })
+  expect broken_rule(before, by_coach, "coach:anna", 1100, 2).contains("a placing records")
+}
+
+test "not even a judge changes or removes a placing" {
+  after = each(waiting_state(), waiting_state().placed(Placing { ..leak, reason: "Noise" }))
+  expect broken_by_judge(waiting_state().placed(leak), after) == "no placing is changed or removed"
 }

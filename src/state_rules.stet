@@ -194,6 +194,39 @@ pub fn State.has_fit_spares(self, was: Contest, contest: Contest, now: Second) -
   })
 }
 
+// Tests each seat of each edited contest, along with what it was, unless it's new.
+inline fn all_edited_seats(before: State, after: State, rule: fn(Seat?, Seat) -> Bool) -> Bool {
+  after.contests.all_changes(before.contests, (_, old_contest, new_contest) => {
+    contest = new_contest else return true
+    was = old_contest else return contest.seats.all((_, seat) => rule(none, seat))
+    contest.seats.all((who, seat) => rule(was.seats.get(who), seat))
+  })
+}
+
+fn are_new_placings_true(
+  before: State,
+  after: State,
+  caller: Str,
+  is_judge: Bool,
+  now: Second,
+) -> Bool {
+  all_edited_seats(before, after, (was, seat) => {
+    count = was?.placings.size else 0
+    placing = seat.placings.get(count) else return true
+    seat.placings.size == count + 1
+      and is_judge
+      and placing.judge == caller
+      and placing.at == now
+      and seat.assignment != was?.assignment
+      and seat.is_at(placing.workstation)
+      and before.workstations.get(placing.workstation)?.last_contact?.setup == placing.setup
+  })
+}
+
+fn are_placings_kept(before: State, after: State) -> Bool {
+  all_started_seats(before, after, (was, seat) => begins_with(seat.placings, was.placings))
+}
+
 fn are_clocks_unchanged(before: State, after: State, now: Second) -> Bool {
   all_started_contests(before, after, (was, contest) => has_same_clocks(was, contest, now))
 }

@@ -27,6 +27,7 @@ pub spec fn has_only_transfers(was: Contest, contest: Contest, now: Second) -> B
         and seat.name == old_seat.name
         and seat.credits == old_seat.credits
         and seat.lockouts == old_seat.lockouts
+        and seat.placings == old_seat.placings
         and keeps_needs(old_seat, seat)
         and keeps_interruptions(old_seat.interruptions, seat.interruptions, is_judge: false)
         and adds_only_begun(old_seat.interruptions, seat.interruptions, now)
