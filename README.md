@@ -98,7 +98,7 @@ interruption and the release doesn't wait. A judge has to credit that time by ha
 | Judge | `POST /contests/:id/credits` | `from`, `to`, `reason`. Gives the room back time that has passed |
 | Judge | `POST /contests/:id/contestants/:who/credits` | The same, for one contestant |
 | Judge | `POST /contests/:id/contestants/:who/interruptions/:number/ruling` | `decision`: `approve` or `reject` |
-| Judge | `POST /contests/:id/contestants/:who/move` | `workstation`, `reason` |
+| Judge | `POST /contests/:id/contestants/:who/move` | `workstation`, `reason`, and optionally `accept_setup` |
 | Coach | `POST /contests/:id/release` | Releases the solutions, and closes the contest for good |
 
 Times are RFC 3339. A contestant's `finishes_at` and `seconds_left` count what has been approved, and
@@ -128,6 +128,10 @@ during one. They carry on from what the server has saved, and their old machine 
 A **move** takes the machine that they leave out of service, as a report with that `reason` would. So
 an interruption begins at its last check-in, unless one is open, which goes on with its ruling
 unchanged. The new machine is `restoring` until it sends back the saved work.
+
+That machine's last reported setup has to be the one that they need, or equal `accept_setup`, which
+has an `image` and a `keyboard`. It may restore with either, and with no other. An acceptance lasts for
+that assignment alone: what they need doesn't change, and automatic transfers still match it exactly.
 
 Each contestant's `placings` lists these, oldest first, with `at`, `judge`, `workstation`, `reason`
 and the `setup` that the machine had last reported. Automatic transfers and a coach's seating add none.

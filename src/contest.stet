@@ -294,7 +294,7 @@ pub fn Contest.place(edit self, contestant: Str, assignment: Assignment, placing
 
   edit seat = @seats[contestant]
   interruption = seat.open_interruption() else panic("one who has left a machine is interrupted")
-  if placing.setup != interruption.needs {
+  if not assignment.allows(placing.setup, interruption.needs) {
     fail error.conflict("That workstation has another setup.", code: "wrong_setup")
   }
 

@@ -13,6 +13,7 @@ import ./placings { Choice }
 import ./seat { Assignment, Credit }
 import ./state { State, database }
 import ./views { contest_view }
+import ./machine { Setup }
 
 pub fn add_routes(edit router: http.Router<Text>) {
   router.write("POST /contests/:id/pause", pause)
@@ -109,7 +110,7 @@ fn rule_on(
   })
 }
 
-data Move is Json { workstation: Handle, reason: Label }
+data Move is Json { workstation: Handle, reason: Label, accept_setup: Setup? }
 
 fn move_contestant(
   by: Judge,
@@ -119,7 +120,12 @@ fn move_contestant(
   move: Move,
 ) -> Response {
   write_as_judge(by, request, id, (state, tx) => {
-    assignment = Assignment { id: tx.new_id(), workstation: move.workstation }
+    assignment = Assignment {
+      id: tx.new_id(),
+      workstation: move.workstation,
+      accepted: move.accept_setup,
+    }
+
     choice = Choice { judge: tx.user_id, reason: move.reason, assignment }
     placings.move_contestant(edit state, id, contestant, choice, second_of(tx.now))
   })

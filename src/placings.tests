@@ -1,11 +1,11 @@
 // A judge's moves and admissions. Times are seconds from the start, and the contest lasts 100.
-import server/scenarios { TestClient, move_clock }
+import server/scenarios { TestClient, kill, move_clock, start }
 import ./machine { Setup }
 import ./scene {
   add_machine, add_workstation, assignment_of, begin, check_in, coach, decide, finish_of,
   interruptions_of, judge, move_to, offer, pause_room, placings_of, plan, polish, refusal,
-  release_contest, repair, report_failure, restore, resume_room, run_until, saved_work, shown_for,
-  sit, snapshot_report, time_of_day, told, with_server,
+  release_contest, repair, report_failure, rescue, restore, resume_room, run_until, saved_work,
+  shown_for, sit, snapshot_report, time_of_day, told, with_server,
 }
 
 with scenarios
@@ -177,5 +177,68 @@ test "a move needs a contest that's under way, and a contestant who hasn't finis
     expect refusal(move_to("ala", "pc-2")) == "409 released"
     expect coach().post("/contests", plan(100)).status() == 201
     expect refusal(move_to("ala", "pc-2")) == "409 released"
+  })
+}
+
+test "an accepted setup survives a restart, and lasts for that assignment alone" {
+  with_server(() => {
+    (pc1, pc2, _) = room_with_ala()
+    count_down()
+    reach(12, [pc1])
+    _ = check_in(pc2, american)
+    _ = report_failure("pc-1")
+    reach(21, [pc1])
+    for accepted in [none, some(Setup { ..polish, keyboard: "de" })] {
+      expect refusal(move_to("ala", "pc-2", accepted)) == "409 wrong_setup"
+    }
+
+    expect move_to("ala", "pc-2", american).status() == 200
+    kill()
+    start([])
+    reach(30, [pc1])
+    expect restore(pc2, rescue) == "wrong_setup" and restore(pc2, american) == "restored"
+
+    reach(50, [pc1])
+    _ = check_in(pc2, american)
+    reach(52, [])
+    _ = report_failure("pc-2")
+    _ = repair("pc-2")
+    _ = check_in(pc2, american)
+    expect shown_for("ala", "status") == "needs_spare"
+    expect interruptions_of("ala") == ["No picture 10 to 30", "No picture 50 onward"]
+    for i in 0..2 {
+      expect shown_for("ala", "interruptions.{i}.needs") == `{image:oi-2027,keyboard:pl}`
+    }
+
+    // The same machine comes back to her by an automatic transfer.
+    expect told(pc2) == "wait restoring" and restore(pc2, american) == "wrong_setup"
+    expect placings_of("ala") == ["pc-2 at 21 with us"]
+  })
+}
+
+test "whichever of the two setups a machine had at the move, it may restore with either" {
+  with_server(() => {
+    (_, pc2, _) = room_with_ala()
+    count_down()
+    reported = each(polish, american)
+    _ = check_in(pc2, reported)
+    _ = move_to("ala", "pc-2", american)
+    expect restore(pc2, each(polish, american)) == "restored"
+    expect placings_of("ala") == ["pc-2 at -60 with {reported.keyboard}"]
+  })
+}
+
+test "a second move needs its own acceptance, and adds its own placing" {
+  with_server(() => {
+    (_, pc2, pc3) = room_with_ala()
+    count_down()
+    for pc in [pc2, pc3] { _ = check_in(pc, american) }
+    _ = move_to("ala", "pc-2", american)
+    if each(false, true) { expect restore(pc2, american) == "restored" }
+
+    reach(-55, [])
+    expect refusal(move_to("ala", "pc-3")) == "409 wrong_setup"
+    expect move_to("ala", "pc-3", american).status() == 200
+    expect placings_of("ala") == ["pc-2 at -60 with us", "pc-3 at -55 with us"]
   })
 }

@@ -87,12 +87,13 @@ pub fn receive(
 
   claim if result is not :saved { identical(state.work, old state.work) }
 
-  // The very work that was saved ends an interruption, on a spare that still matches.
+  // The very work that was saved ends an interruption, on a spare that still matches or has the
+  // setup that a judge accepted.
   claim (result is :restored)
     == (sitting_at(old state, workstation) is some(at)
       and at.seat.assignment?.id == snapshot.assignment
       and at.contest.status(at.seat, now) is :restoring
-      and at.seat.open_interruption()?.needs == setup
+      and (at.seat.open_interruption()?.needs == setup or at.seat.assignment?.accepted == setup)
       and snapshot.work() == work_of(old state, at))
 
   claim if result is :restored {
@@ -107,13 +108,14 @@ pub fn receive(
   claim state.keeps_contests_of(old state, now) and state.has_moved_nobody(old state)
 
   sitting = sitting_at(state, workstation) else return :wrong_assignment
-  if sitting.seat.assignment?.id != snapshot.assignment { return :wrong_assignment }
+  assignment = sitting.seat.assignment else panic("whoever is at a workstation was assigned to it")
+  if assignment.id != snapshot.assignment { return :wrong_assignment }
 
   saved = state.saved_work(state.current_id, sitting.contestant)
   status = sitting.contest.status(sitting.seat, now)
   if status is :restoring and sitting.seat.open_interruption() is some(interruption) {
     if snapshot.work() != saved { return :not_the_saved_work }
-    if setup != interruption.needs { return :wrong_setup }
+    if not assignment.allows(setup, interruption.needs) { return :wrong_setup }
     _ = state.contests.update(
       state.current_id,
       contest => contest.end_interruption(sitting.contestant, now),

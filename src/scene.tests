@@ -217,8 +217,9 @@ pub fn interrupt_zofia(pcs: Room, lost: Duration) {
   expect restore(pcs.spare) == "restored"
 }
 
-pub fn move_to(contestant: Str, workstation: Str) -> Reply {
-  body = json.object().put("workstation", workstation).put("reason", "Leak")
+pub fn move_to(contestant: Str, workstation: Str, accepted: Setup? = none) -> Reply {
+  var body = json.object().put("workstation", workstation).put("reason", "Leak")
+  if accepted is some(setup) { body = body.put("accept_setup", setup) }
   judge().post("/contests/1/contestants/{contestant}/move", body.finish())
 }
 

@@ -5,7 +5,15 @@ import ./names { Label }
 
 // A contestant's turn at a workstation. Its id is never used again, so it tells this contestant's
 // work from whatever else the machine has held.
-pub data Assignment { id: Text, workstation: Text }
+pub data Assignment {
+  id: Text,
+  workstation: Text,
+  accepted: Setup? = none,  // by a judge, as well as the one that's needed
+}
+
+pub fn Assignment.allows(self, setup: Setup, needs: Setup) -> Bool {
+  setup == needs or @accepted == setup
+}
 
 // Lost time that a judge has approved.
 pub data Credit { span: Span, judge: Text, reason: Label }
@@ -38,7 +46,13 @@ pub data Seat {
 }
 
 // Returns the setup that a new interruption needs, given the one that its machine last reported.
-pub fn Seat.needed_setup(self, reported: Setup) -> Setup { @needs else reported }
+pub fn Seat.needed_setup(self, reported: Setup) -> Setup {
+  if @needs is some(fixed) { return fixed }
+
+  // In an older contest, an accepted setup mustn't become the one that's needed.
+  if @assignment?.accepted is not none and @interruptions.last() is some(last) { return last.needs }
+  reported
+}
 
 pub fn Seat.is_at(self, workstation: Str) -> Bool {
   @assignment is some(assignment) and assignment.workstation == workstation

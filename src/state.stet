@@ -153,10 +153,16 @@ pub State is saved_state.Stored {
     proved require kept_needs
 
     kept_spares = tx.keeps_rule(
-      "a contestant is moved only to a working spare that matches",
+      "a contestant is moved only to a working spare that matches or is accepted",
       are_moves_to_fit_spares(before, after, now),
     )
     proved require kept_spares
+
+    kept_acceptances = tx.keeps_rule(
+      "another setup is accepted only with a placing",
+      are_acceptances_on_record(before, after),
+    )
+    proved require kept_acceptances
 
     kept_new_placings = tx.keeps_rule(
       "a placing records the machine that a judge has just given",

@@ -364,3 +364,24 @@ test "not even a judge changes or removes a placing" {
   after = each(waiting_state(), waiting_state().placed(Placing { ..leak, reason: "Noise" }))
   expect broken_by_judge(waiting_state().placed(leak), after) == "no placing is changed or removed"
 }
+
+test "a machine that doesn't match is given only with an acceptance of its setup, and a placing" {
+  before = waiting_state(rescue)
+  accepting = Assignment { ..second_desk, accepted: rescue }
+  after = before.placed(Placing { ..leak, setup: rescue }, accepting)
+  expect broken_by_judge(before, after) == ""
+
+  other = Assignment { ..second_desk, accepted: Setup { ..rescue, keyboard: "de" } }
+  expect broken_by_judge(before, before.placed(leak, other)).contains("is moved only")
+
+  unrecorded = before.changed(it => it.move_to_spare("zofia", accepting))
+  expect broken_by_judge(before, unrecorded).contains("only with a placing")
+
+  // The earlier placing doesn't cover a later assignment.
+  again = after.changed(contest => {
+    contest.interrupt("zofia", smoke)
+    contest.move_to_spare("zofia", Assignment { ..accepting, id: "c" })
+  })
+
+  expect broken_by_judge(after, again).contains("only with a placing")
+}

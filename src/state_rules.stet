@@ -190,16 +190,29 @@ pub fn State.has_fit_spares(self, was: Contest, contest: Contest, now: Second) -
     if was.seats.get(contestant)?.assignment == spare { return true }
     interruption = seat.open_interruption() else return was.starts_at is none
     @workstations.get(spare.workstation) is some(machine)
-      and machine.can_stand_in(interruption.needs, now)
+      and (machine.can_stand_in(interruption.needs, now)
+        or (spare.accepted is some(accepted) and machine.can_stand_in(accepted, now)))
   })
 }
 
 // Tests each seat of each edited contest, along with what it was, unless it's new.
-inline fn all_edited_seats(before: State, after: State, rule: fn(Seat?, Seat) -> Bool) -> Bool {
+inline fn all_edited_seats(
+  before: State,
+  after: State,
+  rule: fn(read Seat?, Seat) -> Bool,
+) -> Bool {
   after.contests.all_changes(before.contests, (_, old_contest, new_contest) => {
     contest = new_contest else return true
     was = old_contest else return contest.seats.all((_, seat) => rule(none, seat))
     contest.seats.all((who, seat) => rule(was.seats.get(who), seat))
+  })
+}
+
+fn are_acceptances_on_record(before: State, after: State) -> Bool {
+  all_edited_seats(before, after, (was, seat) => {
+    seat.assignment?.accepted is none
+      or seat.assignment == was?.assignment
+      or seat.placings.size > (was?.placings.size else 0)
   })
 }
 

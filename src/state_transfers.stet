@@ -28,6 +28,7 @@ pub spec fn has_only_transfers(was: Contest, contest: Contest, now: Second) -> B
         and seat.credits == old_seat.credits
         and seat.lockouts == old_seat.lockouts
         and seat.placings == old_seat.placings
+        and (seat.assignment?.accepted is none or seat.assignment == old_seat.assignment)
         and keeps_needs(old_seat, seat)
         and keeps_interruptions(old_seat.interruptions, seat.interruptions, is_judge: false)
         and adds_only_begun(old_seat.interruptions, seat.interruptions, now)

@@ -16,7 +16,17 @@ pub spec fn is_cut_off(was: Seat, seat: Seat, machine: Workstation, now: Second)
     none => seat.open_interruption() is some(lost)
       and machine.last_contact is some(contact)
       and lost.from == min(contact.at, now)
-      and lost.needs == (was.needs else contact.setup)
+      and lost.needs == (settled_needs(was) else contact.setup)
+  }
+}
+
+// The setup that was fixed at the start, or else the one in place of which a judge accepted
+// another.
+spec fn settled_needs(seat: Seat) -> Setup? {
+  if seat.needs is none and seat.assignment?.accepted is not none {
+    seat.interruptions.last()?.needs
+  } else {
+    seat.needs
   }
 }
 
