@@ -99,6 +99,7 @@ interruption and the release doesn't wait. A judge has to credit that time by ha
 | Judge | `POST /contests/:id/contestants/:who/credits` | The same, for one contestant |
 | Judge | `POST /contests/:id/contestants/:who/interruptions/:number/ruling` | `decision`: `approve` or `reject` |
 | Judge | `POST /contests/:id/contestants/:who/move` | `workstation`, `reason`, and optionally `accept_setup` |
+| Judge | `POST /contests/:id/contestants/:who/admit` | `name`, `workstation`, `reason` |
 | Coach | `POST /contests/:id/release` | Releases the solutions, and closes the contest for good |
 
 Times are RFC 3339. A contestant's `finishes_at` and `seconds_left` count what has been approved, and
@@ -133,6 +134,11 @@ That machine's last reported setup has to be the one that they need, or equal `a
 has an `image` and a `keyboard`. It may restore with either, and with no other. An acceptance lasts for
 that assignment alone: what they need doesn't change, and automatic transfers still match it exactly.
 
+An **admission** adds a latecomer, who needs the setup that this machine last reported, for the whole
+contest. Their clock counts from the start, leaving out all of the room's pauses and credits. Their
+interruption 1 runs from the start, or from now if that's earlier, until the machine sends back
+revision 0 with empty content. Approving it gives them the full length.
+
 Each contestant's `placings` lists these, oldest first, with `at`, `judge`, `workstation`, `reason`
 and the `setup` that the machine had last reported. Automatic transfers and a coach's seating add none.
 
@@ -140,7 +146,8 @@ A refusal changes nothing. Bad fields get 400, and an unknown contest, or moving
 contestant, gets 404. Otherwise it's 409, with the first of these that applies:
 
 1. `not_started` or `released`.
-2. `finished`, for moving someone with that status.
+2. `finished`, for moving someone with that status, or `already_seated`, for admitting an id that's
+   in the contest.
 3. `unknown_workstation`, if no such machine has checked in.
 4. `out_of_service`.
 5. `workstation_taken`, even by this contestant or one who has finished.

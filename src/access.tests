@@ -31,6 +31,7 @@ const routes: List<(Text, Text)> = [
   ("POST /contests/:id/contestants/:contestant/credits", "judge"),
   ("POST /contests/:id/contestants/:contestant/interruptions/:number/ruling", "judge"),
   ("POST /contests/:id/contestants/:contestant/move", "judge"),
+  ("POST /contests/:id/contestants/:contestant/admit", "judge"),
 ]
 
 test "each route admits only its own callers" {

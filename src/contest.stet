@@ -302,6 +302,33 @@ pub fn Contest.place(edit self, contestant: Str, assignment: Assignment, placing
   seat.placings.push(placing)
 }
 
+// Adds a latecomer, who is interrupted for all of the contest so far.
+pub fn Contest.admit(
+  edit self,
+  contestant: Str,
+  name: Label,
+  assignment: Assignment,
+  placing: Placing,
+) {
+  proved require @has_nobody_at(assignment.workstation) and not @seats.has(contestant)
+
+  start = @check_under_way()
+  absence = Interruption {
+    workstation: placing.workstation,
+    reason: placing.reason,
+    needs: placing.setup,
+    from: min(start, placing.at),
+  }
+
+  @seats[contestant] = Seat {
+    name,
+    assignment,
+    interruptions: [absence],
+    needs: placing.setup,
+    placings: [placing],
+  }
+}
+
 pub fn Contest.end_interruption(edit self, contestant: Str, now: Second) {
   edit interruptions = @seats[contestant].interruptions
   interruptions[interruptions.size - 1].restored_at = now

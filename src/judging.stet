@@ -22,6 +22,7 @@ pub fn add_routes(edit router: http.Router<Text>) {
   router.write("POST /contests/:id/contestants/:contestant/credits", credit_contestant)
   router.write("POST /contests/:id/contestants/:contestant/interruptions/:number/ruling", rule_on)
   router.write("POST /contests/:id/contestants/:contestant/move", move_contestant)
+  router.write("POST /contests/:id/contestants/:contestant/admit", admit_latecomer)
 }
 
 // Makes a judge's change, and replies with how the contest then stands.
@@ -128,5 +129,21 @@ fn move_contestant(
 
     choice = Choice { judge: tx.user_id, reason: move.reason, assignment }
     placings.move_contestant(edit state, id, contestant, choice, second_of(tx.now))
+  })
+}
+
+data Admission is Json { name: Label, workstation: Handle, reason: Label }
+
+fn admit_latecomer(
+  by: Judge,
+  request: Request,
+  id: Int,
+  contestant: Handle,
+  admission: Admission,
+) -> Response {
+  write_as_judge(by, request, id, (state, tx) => {
+    assignment = Assignment { id: tx.new_id(), workstation: admission.workstation }
+    choice = Choice { judge: tx.user_id, reason: admission.reason, assignment }
+    placings.admit_latecomer(edit state, id, contestant, admission.name, choice, second_of(tx.now))
   })
 }

@@ -4,10 +4,10 @@ import server/access_test { Customer }
 import server/request_search
 import server/scenarios { move_clock }
 import ./scene {
-  add_contest, add_machine, assignment_of, begin, check_in, coach, credit, decide, finish_of,
-  interrupt_zofia, judge, move_to, offer, pause_room, plan, release_contest, repair, report_failure,
-  restore, resume_room, saved_work, seated_room, shown_for, sit, snapshot_report, started_room,
-  with_server,
+  add_contest, add_machine, admit_at, assignment_of, begin, check_in, coach, credit, decide,
+  finish_of, interrupt_zofia, judge, move_to, offer, pause_room, plan, release_contest, repair,
+  report_failure, restore, resume_room, saved_work, seated_room, shown_for, sit, snapshot_report,
+  started_room, with_server,
 }
 
 with scenarios
@@ -53,6 +53,24 @@ test "a snapshot that races a move is either restored or refused" {
   })
 }
 
+test "of a move, an admission and a failure that race, only one gets the last spare" {
+  with_server(() => {
+    pcs = started_room()
+    (moved, admitted, _) = simulate(only: [], () => {
+      tasks.all(
+        () => move_to("zofia", "pc-3").status(),
+        () => admit_at("ola", "pc-3").status(),
+        () => report_failure("pc-2").status(),
+      )
+    })
+
+    winner = check_in(pcs.spare).text_at("contestant.id")
+    expect moved == if winner == "zofia" { 200 } else { 409 }
+    expect admitted == if winner == "ola" { 200 } else { 409 }
+    expect shown_for("zofia", "status") == if winner == "zofia" { "restoring" } else { "working" }
+  })
+}
+
 test "of a credit and a release that race, only one succeeds" {
   with_server(() => {
     pcs = seated_room()
@@ -93,7 +111,19 @@ test "whatever fails, an approval that's sent again counts once" {
   })
 }
 
-type Stage = empty | seated | interrupted
+test "whatever fails, a move that's sent again is made once" {
+  with_server(() => {
+    pcs = started_room()
+    _ = simulate(() => move_to("zofia", "pc-3"))
+    _ = check_in(pcs.spare)  // A fault can last long enough to leave it silent.
+    _ = move_to("zofia", "pc-3")
+    expect shown_for("zofia", "workstation") == "pc-3"
+    expect shown_for("zofia", "placings.size") == "1"
+      and shown_for("zofia", "interruptions.size") == "1"
+  })
+}
+
+type Stage = empty | seated | interrupted | finished
 
 // The stage from which the search has to get each of these routes to save something.
 const staged_routes: List<(Stage, Text)> = [
@@ -108,7 +138,8 @@ const staged_routes: List<(Stage, Text)> = [
   (:interrupted, "POST /contests/:id/contestants/:contestant/credits"),
   (:interrupted, "POST /contests/:id/contestants/:contestant/interruptions/:number/ruling"),
   (:interrupted, "POST /contests/:id/contestants/:contestant/move"),
-  (:interrupted, "POST /contests/:id/release"),
+  (:finished, "POST /contests/:id/contestants/:contestant/admit"),
+  (:finished, "POST /contests/:id/release"),
 ]
 
 // Takes the room to a stage. There is one room, so a second call only adds spares.
@@ -126,6 +157,16 @@ fn set_up_search(name: Str, stage: Stage) -> Customer {
 
   _ = begin(0)
   expect offer(pc, assignment_of(pc), 1, "int main") == "saved"
+  if stage is :finished {
+    expect admit_at("ola", second).status() == 200
+    _ = report_failure(second)
+    move_clock(60s)
+    for machine in [pc, spare] { _ = check_in(machine) }
+    for who in ["ola", "zofia"] { expect decide(who, "reject").status() == 200 }
+    _ = repair(second)
+    return everyone
+  }
+
   _ = report_failure(first)
   for workstation in [first, second] {
     _ = repair(workstation)

@@ -46,3 +46,22 @@ pub fn move_contestant(edit state: State, id: Int, contestant: Str, choice: Choi
   interrupted.place(contestant, choice.assignment, placing)
   state.contests.put(id, interrupted)
 }
+
+pub fn admit_latecomer(
+  edit state: State,
+  id: Int,
+  contestant: Str,
+  name: Label,
+  choice: Choice,
+  now: Second,
+) {
+  var contest = state.contest(id)
+  _ = contest.check_under_way()
+  if contest.seats.has(contestant) {
+    fail error.conflict("That contestant is in the contest.", code: "already_seated")
+  }
+
+  placing = placing_for(state, contest, choice, now)
+  contest.admit(contestant, name, choice.assignment, placing)
+  state.contests.put(id, contest)
+}

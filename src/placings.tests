@@ -2,10 +2,10 @@
 import server/scenarios { TestClient, kill, move_clock, start }
 import ./machine { Setup }
 import ./scene {
-  add_machine, add_workstation, assignment_of, begin, check_in, coach, decide, finish_of,
-  interruptions_of, judge, move_to, offer, pause_room, placings_of, plan, polish, refusal,
-  release_contest, repair, report_failure, rescue, restore, resume_room, run_until, saved_work,
-  shown_for, sit, snapshot_report, time_of_day, told, with_server,
+  add_machine, add_workstation, admit_at, assignment_of, begin, check_in, coach, credit, decide,
+  finish_of, interruptions_of, judge, move_to, offer, pause_room, placings_of, plan, polish,
+  refusal, release_contest, repair, report_failure, rescue, restore, resume_room, run_until,
+  saved_work, shown_for, sit, snapshot_report, time_of_day, told, with_server,
 }
 
 with scenarios
@@ -119,7 +119,7 @@ test "a move takes the chosen machine though someone else is waiting for one" {
   })
 }
 
-test "a move is refused for the first thing that's wrong with the machine, and changes nothing" {
+test "a placing is refused for the first thing that's wrong with the machine, and changes nothing" {
   with_server(() => {
     (pc1, pc2, pc3) = room_with_ala()
     _ = sit("jan", "pc-3")
@@ -148,6 +148,8 @@ test "a move is refused for the first thing that's wrong with the machine, and c
 
 fn expect_unfit(workstation: Str, code: Str) {
   expect refusal(move_to("ala", workstation)) == "409 {code}"
+  expect refusal(admit_at("ola", workstation)) == "409 {code}"
+  expect not judge().get("/contests/1").contains(`"ola"`)
 }
 
 test "nobody is placed at a machine whose last check-in is dated in the future" {
@@ -240,5 +242,124 @@ test "a second move needs its own acceptance, and adds its own placing" {
     expect refusal(move_to("ala", "pc-3")) == "409 wrong_setup"
     expect move_to("ala", "pc-3", american).status() == 200
     expect placings_of("ala") == ["pc-2 at -60 with us", "pc-3 at -55 with us"]
+  })
+}
+
+test "a latecomer's clock counts from the start, and approving gives them the full length" {
+  with_server(() => {
+    (pc1, _, pc3) = room_with_ala()
+    count_down()
+    reach(10, [pc1])
+    _ = pause_room()
+    reach(20, [pc1])
+    _ = resume_room()
+    reach(30, [pc1])
+    _ = check_in(pc3, american)
+
+    reach(31, [])
+    expect refusal(sit("ola", "pc-3")) == "409 already_started"
+    admitted = admit_at("ola", "pc-3")
+    expect admitted.status() == 200 and admitted.text_at("contestants.1.name") == "Uczeń ola"
+    expect clock_of("ola") == "restoring, 79 left, 21 pending"
+    expect placings_of("ola") == ["pc-3 at 31 with us"]
+    expect interruptions_of("ola") == ["Late bus 0 onward"]
+    expect shown_for("ola", "interruptions.0.workstation") == "pc-3"
+    expect shown_for("ola", "interruptions.0.needs") == `{image:oi-2027,keyboard:us}`
+
+    reach(35, [pc1])
+    expect check_in(pc3, american).json_at("restore") == `{"revision":0,"content":""}`
+    expect restore(pc3) == "wrong_setup" and refusal(pc3.get("/problems")) == "403 not_open"
+    expect restore(pc3, american) == "restored" and pc3.get("/problems").status() == 200
+    expect shown_for("ola", "status") == "working"
+
+    reach(40, [pc1])
+    expect finish_of("ola") == time_of_day(110)
+    (decision, finish) = each(("approve", 135), ("reject", 110))
+    expect decide("ola", decision).status() == 200
+    expect finish_of("ola") == time_of_day(finish) and finish_of("ala") == time_of_day(110)
+  })
+}
+
+fn clock_of(who: Str) -> Text {
+  (left, pending) = (shown_for(who, "seconds_left"), shown_for(who, "pending_seconds"))
+  "{shown_for(who, "status")}, {left} left, {pending} pending"
+}
+
+test "someone admitted after the others have finished holds up the release" {
+  with_server(() => {
+    (pc1, _, pc3) = room_with_ala()
+    count_down()
+    reach(111, [pc1, pc3])
+    expect refusal(admit_at("ola", "pc-1")) == "409 workstation_taken"
+    _ = admit_at("ola", "pc-3")
+    expect clock_of("ola") == "restoring, 0 left, 100 pending"
+    expect refusal(release_contest()) == "409 time_remaining"
+
+    reach(115, [pc1, pc3])
+    expect restore(pc3) == "restored" and told(pc3) == "wait awaiting_ruling"
+    reach(120, [pc1, pc3])
+    _ = decide("ola", "approve")
+    expect told(pc3) == "open working" and finish_of("ola") == time_of_day(220)
+  })
+}
+
+test "someone admitted during the countdown needs no ruling" {
+  with_server(() => {
+    (pc1, _, pc3) = room_with_ala()
+    count_down()
+    reach(-19, [pc1, pc3])
+    _ = admit_at("ola", "pc-3")
+    reach(-15, [pc1, pc3])
+    expect restore(pc3) == "restored" and clock_of("ola") == "before_start, 100 left, 0 pending"
+    expect interruptions_of("ola") == ["Late bus -19 to -15"]
+
+    reach(106, [pc1, pc3])
+    expect finish_of("ola") == time_of_day(100) and release_contest().status() == 200
+  })
+}
+
+test "a room credit that came after the finish still leaves a latecomer the full length" {
+  with_server(() => {
+    (pc1, _, pc3) = room_with_ala()
+    count_down()
+    reach(120, [pc1, pc3])
+    _ = credit(none, time_of_day(10), time_of_day(20))
+    reach(125, [pc1, pc3])
+    _ = admit_at("ola", "pc-3")
+    expect restore(pc3) == "restored" and clock_of("ola") == "awaiting_ruling, 0 left, 100 pending"
+    _ = decide("ola", "approve")
+    expect finish_of("ola") == time_of_day(225) and finish_of("ala") == time_of_day(130)
+  })
+}
+
+test "a latecomer needs their first machine's setup for the whole contest" {
+  with_server(() => {
+    (_, _, pc3) = room_with_ala()
+    count_down()
+    _ = check_in(pc3, american)
+    _ = admit_at("ola", "pc-3")
+    expect restore(pc3, american) == "restored"
+    _ = check_in(pc3, polish)
+    _ = report_failure("pc-3")
+    expect shown_for("ola", "status") == "needs_spare"
+    _ = add_machine("pc-4", american)
+    expect shown_for("ola", "workstation") == "pc-4" and placings_of("ola").size == 1
+  })
+}
+
+test "an admission needs a contest that's under way, and an id that isn't in it" {
+  with_server(() => {
+    (pc1, pc2, _) = room_with_ala()
+    for who in ["ala", "ola"] { expect refusal(admit_at(who, "pc-2")) == "409 not_started" }
+    count_down()
+    expect refusal(admit_at("ala", "pc-9")) == "409 already_seated"
+    body = `{"name":"Ola","workstation":"pc-2","reason":"Late bus"}`
+    expect judge().post("/contests/2/contestants/ola/admit", body).status() == 404
+    expect judge().post("/contests/1/contestants/ola/admit", body.replace("Ola", "")).status()
+      == 400
+
+    reach(100, [pc1, pc2])
+    expect release_contest().status() == 200
+    for who in ["ala", "ola"] { expect refusal(admit_at(who, "pc-2")) == "409 released" }
   })
 }

@@ -223,6 +223,12 @@ pub fn move_to(contestant: Str, workstation: Str, accepted: Setup? = none) -> Re
   judge().post("/contests/1/contestants/{contestant}/move", body.finish())
 }
 
+pub fn admit_at(contestant: Str, workstation: Str) -> Reply {
+  body = json.object().put("name", "Uczeń {contestant}").put("workstation", workstation)
+  judge()
+    .post("/contests/1/contestants/{contestant}/admit", body.put("reason", "Late bus").finish())
+}
+
 // Returns such texts as "pc-3 at 22 with pl", which ends with the machine's keyboard.
 pub fn placings_of(contestant: Str) -> List<Text> {
   shown = judge().get("/contests/1")

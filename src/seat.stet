@@ -22,7 +22,8 @@ pub data Credit { span: Span, judge: Text, reason: Label }
 pub type Ruling = pending | approved(Text) | rejected(Text)
 
 // It lasts from a failed machine's last check-in until the work is restored, however many spares
-// that takes. One for a silence lasts from one check-in to the next, and is never open.
+// that takes. One for a silence lasts from one check-in to the next, and is never open. A
+// latecomer's first begins at the start, or at their admission if that's earlier.
 pub data Interruption {
   workstation: Text,
   reason: Label,
@@ -41,7 +42,7 @@ pub data Seat {
   interruptions: List<Interruption> = [],  // Only the last can be open.
   credits: List<Credit> = [],
   lockouts: List<Span> = [],  // each from a finish to a credit that came after it
-  needs: Setup? = none,  // fixed when the start is set, except in contests older than this field
+  needs: Setup? = none,       // fixed at the start or at admission, unless that predates this field
   placings: List<Placing> = [],
 }
 

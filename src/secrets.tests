@@ -13,11 +13,13 @@ with scenarios
 // Sends the requests that two_worlds can't make up.
 fn try_other_routes(outsiders: [TestClient]) {
   lost = `{"from":"2027-03-01T09:00:10Z","to":"2027-03-01T09:00:20Z","reason":"Noise"}`
+  late = `{"name":"Ola","workstation":"pc-3","reason":"Late bus"}`
   for outsider in outsiders {
     _ = outsider.post("/contests/1/release", "")
     _ = outsider.delete("/contests/1/contestants/jan")
     _ = outsider.post("/contests/1/contestants/zofia/credits", lost)
     _ = outsider.post("/contests/1/contestants/jan/move", `{"workstation":"pc-3","reason":"Leak"}`)
+    _ = outsider.post("/contests/1/contestants/ola/admit", late)
 
     // This one is empty, so that it doesn't reopen an outsider's machine.
     _ = outsider.post("/contests/1/credits", lost.replace("09:00:20", "09:00:10"))

@@ -181,7 +181,7 @@ pub State is saved_state.Stored {
     proved require kept_clocks
 
     kept_details = tx.keeps_rule(
-      "a contest's details and contestants are fixed once its start is set",
+      "a contest's details and contestants are fixed once its start is set, but for admissions",
       are_details_fixed(before, after),
     )
     proved require kept_details

@@ -385,3 +385,35 @@ test "a machine that doesn't match is given only with an acceptance of its setup
 
   expect broken_by_judge(after, again).contains("only with a placing")
 }
+
+test "only a judge admits a latecomer, and only with a placing for their machine and its setup" {
+  before = waiting_state()
+  admitted = before.changed(it => it.admit("ola", "Ola", second_desk, leak))
+  expect broken_by_judge(before, admitted) == ""
+
+  by_coach = before.changed(it => it.admit("ola", "Ola", second_desk, Placing {
+    ..leak,
+    judge: "coach:anna",
+  }))
+
+  expect broken_rule(before, by_coach, "coach:anna", 1100, 2).contains("a placing records")
+
+  untrue = each(Placing { ..leak, workstation: "pc-1" }, Placing { ..leak, setup: rescue })
+  expect broken_by_judge(before, before.changed(it => it.admit("ola", "Ola", second_desk, untrue)))
+    != ""
+}
+
+test "a latecomer starts with a placing, its setup and one open interruption from the start" {
+  contest = waiting_state().changed(it => it.admit("ola", "Ola", second_desk, leak)).contest(1)
+  ola = contest.seats["ola"]
+  absence = ola.interruptions[0]
+  wrong = each(
+    Seat { ..ola, placings: [] },
+    Seat { ..ola, needs: rescue },
+    Seat { ..ola, interruptions: [] },
+    Seat { ..ola, interruptions: [Interruption { ..absence, from: 1001 }] },
+    Seat { ..ola, interruptions: [Interruption { ..absence, restored_at: 1100 }] },
+  )
+
+  expect is_newly_admitted(ola, contest) and not is_newly_admitted(wrong, contest)
+}

@@ -256,9 +256,23 @@ fn are_details_fixed(before: State, after: State) -> Bool {
     contest.title == was.title
       and contest.length == was.length
       and contest.starts_at == was.starts_at
-      and contest.seats.all((who, _) => was.seats.has(who))
+      and contest.seats.all((who, seat) => was.seats.has(who) or is_newly_admitted(seat, was))
       and was.seats.all((who, seat) => contest.seats.get(who)?.name == seat.name)
   })
+}
+
+// A latecomer has a placing, needs its setup, and has been given no time yet.
+fn is_newly_admitted(seat: Seat, contest: Contest) -> Bool {
+  seat.placings is [placing]
+    and seat.needs == placing.setup
+    and seat.credits.is_empty()
+    and seat.lockouts.is_empty()
+    and contest.starts_at is some(start)
+    and seat.interruptions is [absence]
+    and absence.from == min(start, placing.at)
+    and absence.needs == placing.setup
+    and absence.restored_at is none
+    and absence.ruling is :pending
 }
 
 fn are_credits_kept(before: State, after: State, now: Second) -> Bool {
