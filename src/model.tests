@@ -3,14 +3,15 @@
 import server/scenarios { Reply, TestClient, checkpoint, kill, move_clock, start, wait }
 import ./machine { Setup }
 import ./scene {
-  begin, check_in, coach, credit, decide, interruptions_of, offer, pause_room, plan, polish,
-  release_contest, repair, report_failure, report_own_fault, rescue, restore, resume_room,
-  saved_work, seated_room, snapshot_report, time_of_day, with_fault, with_server,
+  admit_at, begin, check_in, coach, credit, decide, interruptions_of, move_to, offer, pause_room,
+  placings_of, plan, polish, refusal, release_contest, repair, report_failure, report_own_fault,
+  rescue, restore, resume_room, saved_work, seated_room, snapshot_report, time_of_day, with_fault,
+  with_server,
 }
 
 with scenarios
 
-type Who = jan | zofia
+type Who = jan | zofia | zuzanna  // The last is a latecomer.
 type Pc = Int where 0 <= it <= 2
 type Few = Int where 1 <= it <= 8
 type Lag = Int where 0 <= it <= 2    // in revisions
@@ -24,6 +25,8 @@ type Action =
   | stop_server(Gap)
   | reimage(Pc)  // to the rescue image, or back
   | mend(Pc)
+  | move(Who, Pc, accepts_rescue: Bool, silence: Gap?)  // The whole room was silent until then.
+  | admit(Pc, silence: Gap?)
   | load(Who)
   | save(Pc, Who)
   | fall_behind(Pc, Who, Lag, has_fault: Bool)
@@ -44,11 +47,15 @@ data Player {
   revision: Int = 0,
   charged: List<Int> = [],
   outages: List<Outage> = [],
+  needs: Setup = polish,
+  accepted: Setup? = none,
+  placings: List<Text> = [],
 }
 
 data Model {
   now: Int = 0,
   players: List<Player>,
+  room_seconds: List<Int> = [],  // those that weren't paused or credited to the room
   heard_at: List<Int> = [0, 0, 0],
   setups: List<Setup> = [polish, polish, polish],
   is_broken: List<Bool> = [false, false, false],
@@ -78,6 +85,8 @@ fn code_of(who: Who, revision: Int) -> Text {
   if revision == 0 { "" } else { "{who.name} {revision}" }
 }
 
+fn Model.present(self) -> List<Who> { Who.all.filter(who => Int(who) < @players.size) }
+
 fn Model.may_work(self, player: Player) -> Bool {
   player.left() > 0 and not player.is_cut_off() and not @is_paused
 }
@@ -85,6 +94,7 @@ fn Model.may_work(self, player: Player) -> Bool {
 fn Model.pass(edit self, seconds: Int) {
   wait(Duration.from_seconds(seconds))
   for second in @now..@now + seconds {
+    if not @is_paused { @room_seconds.push(second) }
     for edit player in @players {
       if not @is_paused and player.left() > 0 { player.charged.push(second) }
     }
@@ -109,12 +119,13 @@ fn Model.break_down(edit self, pc: Int, reason: Str) {
   for edit player in @players {
     if player.pc != pc or @is_released { continue }
     player.pc = none
+    player.accepted = none
     if not player.is_cut_off() { player.outages.push(Outage { reason, from: @heard_at[pc] }) }
   }
 }
 
 fn Model.restoring_at(self, pc: Int) -> Who? {
-  for who in Who.all {
+  for who in @present() {
     player = @players[Int(who)]
     if player.pc == pc and player.is_cut_off() and not player.is_done() { return who }
   }
@@ -131,8 +142,53 @@ fn Model.expect_work(self, reply: Reply, whose: Who?) {
   expect reply.text_at("restore.content") == code_of(who, revision)
 }
 
+fn Model.objection_to(self, pc: Int) -> Text? {
+  if @is_broken[pc] { return "out_of_service" }
+  if @players.any(player => player.pc == pc) { return "workstation_taken" }
+  if @now - @heard_at[pc] > 30 { return "silent_workstation" }
+  none
+}
+
+fn Model.objection_to_move(self, player: Player, pc: Int, accepted: Setup?) -> Text? {
+  if @is_released { return "released" }
+  if player.is_done() { return "finished" }
+  if @objection_to(pc) is some(code) { return code }
+  if @setups[pc] != player.needs and accepted != @setups[pc] { return "wrong_setup" }
+  none
+}
+
+fn Model.objection_to_admission(self, pc: Int) -> Text? {
+  if @is_released { return "released" }
+  if @present().has(:zuzanna) { return "already_seated" }
+  @objection_to(pc)
+}
+
+fn expect_answer(reply: Reply, objection: Text?) {
+  match objection {
+    some(code) => { expect refusal(reply) == "409 {code}" }
+    none => { expect reply.status() == 200 }
+  }
+}
+
+fn Model.place(edit self, who: Who, pc: Int, accepted: Setup?) {
+  edit player = @players[Int(who)]
+  player.pc = pc
+  player.accepted = accepted
+  player.placings.push("pc-{pc + 1} at {@now} with {@setups[pc].keyboard}")
+}
+
+fn Action.contestant(self) -> Who? {
+  match self {
+    :move(who, _, _, _) | :load(who) | :save(_, who) | :fall_behind(_, who, _, _) | :rule(who, _) =>
+      who
+    :grant(whom, _, _) => whom
+    else => none
+  }
+}
+
 // Takes the action on both the server and the model.
 fn Model.act(edit self, pcs: [TestClient], action: Action) {
+  if action.contestant() is some(named) and not @present().has(named) { return }
   match action {
     :pass(seconds) => @pass(seconds)
     :report_own(pc, seconds) => {
@@ -163,12 +219,37 @@ fn Model.act(edit self, pcs: [TestClient], action: Action) {
       expect repair("pc-{pc + 1}").status() == 200
       @is_broken[pc] = false
     }
+    :move(who, pc, accepts_rescue, silence) => {
+      @pass(silence else 0)
+      accepted = if accepts_rescue { some(rescue) } else { none }
+      objection = @objection_to_move(@players[Int(who)], pc, accepted)
+      expect_answer(move_to(who.name, "pc-{pc + 1}", accepted), objection)
+      if objection is not none { return }
+      if @players[Int(who)].pc is some(left) { @break_down(left, "Leak") }
+      @place(who, pc, accepted)
+    }
+    :admit(pc, silence) => {
+      @pass(silence else 0)
+      objection = @objection_to_admission(pc)
+      expect_answer(admit_at("zuzanna", "pc-{pc + 1}"), objection)
+      if objection is not none { return }
+      length = @players[0].length
+      @players.push(Player {
+        length,
+        pc,
+        charged: @room_seconds.first_items(length),
+        outages: [Outage { reason: "Late bus", from: 0 }],
+        needs: @setups[pc],
+      })
+
+      @place(:zuzanna, pc, none)
+    }
     :load(who) => {
       edit player = @players[Int(who)]
       pc = player.pc else return
       if not player.is_cut_off() or player.is_done() { return }
       expect check_in(pcs[pc], @setups[pc]).int_at("restore.revision") == player.revision
-      is_match = @setups[pc] == polish
+      is_match = @setups[pc] == player.needs or player.accepted == @setups[pc]
       expect restore(pcs[pc], @setups[pc]) == if is_match { "restored" } else { "wrong_setup" }
       if is_match { player.outages[player.outages.size - 1].to = @now }
     }
@@ -205,7 +286,11 @@ fn Model.act(edit self, pcs: [TestClient], action: Action) {
       to = from + seconds
       reply = credit(whom.map(who => who.name), time_of_day(from), time_of_day(to))
       expect reply.status() == if @is_released { 409 } else if to > @now { 400 } else { 200 }
-      for who in Who.all {
+      if reply.status() == 200 and whom is none {
+        @room_seconds.retain(second => not (from <= second < to))
+      }
+
+      for who in @present() {
         if reply.status() == 200 and (whom else who) == who {
           @players[Int(who)].strike_out(from, to)
         }
@@ -244,9 +329,7 @@ fn Model.compare(edit self, pcs: [TestClient]) {
     if orders.contains(`"contestant"`) and not @is_broken[number] {
       who = Who.from_name(orders.text_at("contestant.id")) else panic("an unknown contestant")
       expect (@players[Int(who)].pc else number) == number
-
-      // Both were at this setup when the start was set.
-      if @players[Int(who)].pc is none { expect @setups[number] == polish }
+      if @players[Int(who)].pc is none { expect @setups[number] == @players[Int(who)].needs }
       @players[Int(who)].pc = number
       @players[Int(who)].assignment = orders.text_at("assignment")
       is_open = @may_work(@players[Int(who)])
@@ -257,16 +340,15 @@ fn Model.compare(edit self, pcs: [TestClient]) {
   }
 
   shown = coach().get("/contests/1")
-  has_spare = [0, 1, 2].any(pc => {
-    not @is_broken[pc] and @setups[pc] == polish and @players.all(player => player.pc != pc)
-  })
-
-  for who in Who.all {
+  for who in @present() {
     player = @players[Int(who)]
     expect shown.int_at("contestants.{Int(who)}.seconds_left") == player.left()
     expect shown.int_at("contestants.{Int(who)}.pending_seconds") == player.owed()
     expect interruptions_of(who.name) == player.outages.map(outage => outage.describe())
     expect saved_work(who.name).starts_with("{player.revision} ")
+    expect placings_of(who.name) == player.placings
+
+    has_spare = [0, 1, 2].any(pc => @objection_to(pc) is none and @setups[pc] == player.needs)
     expect player.pc is not none or player.is_done() or not has_spare
     expect player.is_done() or not @is_released
   }
@@ -357,5 +439,30 @@ test "they agree when machines change their setups before and after a move" {
     :report_own(2, 29),
     :reimage(0),
     :load(:zofia),
+  ])
+}
+
+test "they agree when a judge moves one contestant twice, and admits another after the finish" {
+  play(12, [
+    :save(0, :zofia),
+    :reimage(2),
+    :move(:zofia, 2, false, none),
+    :move(:zofia, 2, true, none),
+    :save(0, :zofia),
+    :pass(3),
+    :load(:zofia),
+    :mend(0),
+    :move(:zofia, 0, false, 30),
+    :grant(none, 8, 8),
+    :mend(2),
+    :admit(2, 31),
+    :admit(2, 30),
+    :release,
+    :load(:zuzanna),
+    :rule(:zuzanna, true),
+    :save(2, :zuzanna),
+    :die_unnoticed(2, 4),
+    :mend(2),
+    :load(:zuzanna),
   ])
 }
