@@ -136,6 +136,15 @@ pub proof fn refund_is_given_back(was: Timer, timer: Timer, span: Span, now: Sec
   more_stops_run_less(was.stops, was.stops + [span], was.start, until)
 }
 
+// Spans that cover everything since the start hold every second that was charged.
+pub proof fn all_is_charged_in(timer: Timer, spans: [Span], to: Int) {
+  require every second in timer.start..to { is_stopped(spans, second) }
+  claim timer.charged_in(spans, to) == min(running(timer.stops, timer.start, to), timer.length)
+  decreases max(to - timer.start, 0)
+
+  if timer.start < to { all_is_charged_in(timer, spans, to - 1) }
+}
+
 proof fn refund_counts_charged(timer: Timer, spans: [Span], to: Int) {
   claim timer.charged_in(spans, to)
     == running(timer.stops, timer.start, min(to, timer.finish()))

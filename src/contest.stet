@@ -3,7 +3,9 @@ part contest_credits
 
 import error
 import server/store
-import ./clock { Length, Second, Span, Timer, is_stopped, refund_is_given_back, running }
+import ./clock {
+  Length, Second, Span, Timer, all_is_charged_in, is_stopped, refund_is_given_back, running,
+}
 import ./machine { Setup, silent_after_seconds }
 import ./names { Label }
 import ./seat { Assignment, Credit, Interruption, Placing, Ruling, Seat }
@@ -312,6 +314,12 @@ pub fn Contest.admit(
 ) {
   proved require @has_nobody_at(assignment.workstation) and not @seats.has(contestant)
 
+  // However late they come, each second of the contest is either left or waits for a ruling.
+  claim if succeeds {
+    @seats.get(contestant) is some(theirs)
+      and @seconds_left(theirs, placing.at) + @pending_seconds(theirs, placing.at) == @length
+  }
+
   start = @check_under_way()
   absence = Interruption {
     workstation: placing.workstation,
@@ -326,6 +334,21 @@ pub fn Contest.admit(
     interruptions: [absence],
     needs: placing.setup,
     placings: [placing],
+  }
+
+  proof absence_is_pending(self, @seats[contestant], placing.at)
+}
+
+proof fn absence_is_pending(contest: Contest, seat: Seat, now: Second) {
+  require contest.starts_at is some(start)
+    and seat.interruptions is [absence]
+    and absence.from <= start
+    and absence.restored_at is none
+    and absence.ruling is :pending
+  claim contest.seconds_left(seat, now) + contest.pending_seconds(seat, now) == contest.length
+
+  if contest.timer(seat, now) is some(timer) {
+    all_is_charged_in(timer, seat.pending_spans(now), now)
   }
 }
 

@@ -15,6 +15,15 @@ pub spec fn State.keeps_contests_of(self, earlier: State, now: Second) -> Bool {
 // Whether all that has happened is that machines failed or were silent, spares were given and work
 // was restored.
 pub spec fn has_only_transfers(was: Contest, contest: Contest, now: Second) -> Bool {
+  keeps_history(was, contest, now) and every who, old_seat in was.seats {
+    contest.seats.get(who) is some(seat)
+      and seat.placings == old_seat.placings
+      and (seat.assignment?.accepted is none or seat.assignment == old_seat.assignment)
+  }
+}
+
+// Whether the details, contestants and clocks are the same, and interruptions only began or ended.
+pub spec fn keeps_history(was: Contest, contest: Contest, now: Second) -> Bool {
   contest.title == was.title
     and contest.length == was.length
     and contest.starts_at == was.starts_at
@@ -27,8 +36,6 @@ pub spec fn has_only_transfers(was: Contest, contest: Contest, now: Second) -> B
         and seat.name == old_seat.name
         and seat.credits == old_seat.credits
         and seat.lockouts == old_seat.lockouts
-        and seat.placings == old_seat.placings
-        and (seat.assignment?.accepted is none or seat.assignment == old_seat.assignment)
         and keeps_needs(old_seat, seat)
         and keeps_interruptions(old_seat.interruptions, seat.interruptions, is_judge: false)
         and adds_only_begun(old_seat.interruptions, seat.interruptions, now)

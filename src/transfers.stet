@@ -22,7 +22,7 @@ pub spec fn is_cut_off(was: Seat, seat: Seat, machine: Workstation, now: Second)
 
 // The setup that was fixed at the start, or else the one in place of which a judge accepted
 // another.
-spec fn settled_needs(seat: Seat) -> Setup? {
+pub spec fn settled_needs(seat: Seat) -> Setup? {
   if seat.needs is none and seat.assignment?.accepted is not none {
     seat.interruptions.last()?.needs
   } else {
@@ -35,6 +35,7 @@ spec fn settled_needs(seat: Seat) -> Setup? {
 pub fn take_out_of_service(edit state: State, name: Str, reason: Label, now: Second) {
   claim identical(state.work, old state.work) and state.keeps_contests_of(old state, now)
   claim state.has_moved_nobody(old state)
+  claim state.workstations.differs_only_at(old state.workstations, name)
   claim state.has_recorded_silence(old state, name, now)
   claim succeeds == ((old state).workstations.row(name) is not none)
   claim if succeeds { state.workstations.row(name)?.fault is not none }

@@ -11,7 +11,7 @@ import ./clock { Second, second_of, timestamp }
 import ./machine { Setup, Workstation, max_workstations }
 import ./names { Handle, Label }
 import ./room
-import ./state { State, database }
+import ./state { State, database, transfers_add_up, transfers_keep_interruptions }
 import ./status { Status }
 import ./transfers
 
@@ -61,8 +61,12 @@ fn record_failure(
 ) -> Response {
   database.write(request, official.caller, (state, tx) => {
     now = second_of(tx.now)
+    spec at_first = state
     transfers.take_out_of_service(edit state, name, failure.reason, now)
+    spec reported = state
     transfers.assign_spares(edit state, edit tx)
+    proof transfers_add_up(at_first, reported, state, now)
+    proof transfers_keep_interruptions(at_first, state, now)
     http.json_of(200, view(state, name, now))
   })
 }
