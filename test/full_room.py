@@ -67,6 +67,26 @@ def restore_work(tokens):
     call(tokens[-1], "GET", "/solutions", status=403)
 
 
+def place_contestants(tokens):
+    """A judge takes two repaired machines with the longest setup, while others wait for spares."""
+    label = "😀" * 200
+    setup = {"image": label, "keyboard": label}
+    placings = [("c-0", "move", {"accept_setup": setup}, CONTENT), ("z" * 40, "admit", {"name": label}, "")]
+    for n, (who, route, fields, content) in enumerate(placings):
+        call(JUDGE, "POST", f"/workstations/pc-{n}/repair")
+        check_in(tokens[n], setup=setup)
+        began = time.time()
+        body = {"workstation": f"pc-{n}", "reason": label, **fields}
+        call(JUDGE, "POST", f"/contests/1/contestants/{who}/{route}", body, ascii_only=True)
+        print(f"{route} took {time.time() - began:.2f} s")
+
+        told = check_in(tokens[n], setup=setup)
+        assert told["restore"]["content"] == content
+        assert [placing["setup"] for placing in told["contestant"]["placings"]] == [setup]
+        snapshot = {"assignment": told["assignment"], **told["restore"]}
+        assert check_in(tokens[n], setup=setup, snapshot=snapshot)["instruction"] == "open"
+
+
 def time_check_ins(tokens):
     began = time.time()
     check_all_in(tokens)
@@ -96,6 +116,7 @@ try:
     server.wait()
     server = start_server()
     restore_work(tokens)
+    place_contestants(tokens)
     lose_half_the_room(tokens)
 finally:
     server.kill()
