@@ -166,18 +166,24 @@ contestant, gets 404. Otherwise it's 409, with the first of these that applies:
   before, they get a pending interruption from the earlier one, unless they were interrupted already
   or weren't charged for any of the gap.
 - An interruption begins no later than it's reported.
+- Only a judge adds a placing. It has their name, the time, the machine that they have just given and
+  the setup that it had last reported.
 - A contest is released only when nobody has time left or would gain any from a pending
   interruption, and the last check-in of each contestant's machine is dated between their finish
   and now. It never changes after that, and the next can't be created before it.
 - Once the start is set:
-  - The papers, the title, the length, the start and who takes part don't change.
+  - The papers, the title, the length and the start don't change, and nobody is removed or renamed.
+  - Nobody joins without a placing. They need its setup, and have one open, pending interruption from
+    the start, or from the placing if that's earlier.
+  - No placing is changed or removed.
   - Only a judge moves a finish or rules on an interruption. Nobody can drop an interruption, change
     a ruling or take back a credit, and a pause that ends is credited in full.
   - Each new interruption needs the setup that the contestant's machine had last reported when the
-    start was set, or that they were then waiting for. That leaves out a contest whose start was set
-    by a version that didn't store it.
-  - A contestant is moved only during an interruption, and only to a spare that matches and hasn't
-    failed, and whose last check-in is dated in the past 30 seconds.
+    start was set, or that they were then waiting for, or that they were admitted with. That leaves
+    out those seated in a contest whose start was set by a version that didn't store it.
+  - A contestant is moved only during an interruption, and only to a spare that hasn't failed, and
+    whose last check-in is dated in the past 30 seconds. Either it matches, or its setup is accepted
+    for that assignment and a new placing records it.
 
 **Of the functions that make each decision:**
 
@@ -188,7 +194,12 @@ contestant, gets 404. Otherwise it's 409, with the first of these that applies:
   been charged for, even if it comes after their finish. A personal one gives nobody else anything.
 - A failure takes away the contestant's machine, and interrupts them from its last check-in or from
   now, whichever is earlier, unless they're interrupted already. A snapshot ends the interruption
-  only if it equals the saved work.
+  only if it equals the saved work, and comes with the needed or the accepted setup.
+- A move gives the contestant the chosen machine and one placing, and changes no saved work and nobody
+  else. The machine that they leave goes out of service, and they're interrupted as by a failure.
+- When a latecomer is admitted, their time left and their pending seconds add up to the full length.
+- A move or an admission is refused exactly when the contest or the contestant to move is unknown, or
+  one of the seven reasons above applies. Which one the reply names is only tested.
 - The answer to an `outdated` snapshot holds its contestant's saved work. Copying that into the reply
   is only tested.
 - The queue for spares has each interrupted contestant who needs one, with the longest wait first.
