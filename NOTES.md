@@ -2,12 +2,7 @@
 
 ## Open questions
 
-SPEC.md is silent on these. Each has the answer that the program gives today.
-
-- **Should a placing also show a setup that the judge accepted, if the machine hadn't reported it?**
-  It doesn't. If a machine matches when someone is moved to it, and then restores with a different
-  `accept_setup`, that's allowed, and the placing shows only the setup that matched. The alternatives
-  are to show the acceptance too, or to ignore one that the move didn't need.
+None.
 
 ## Rules that must always hold
 
@@ -55,6 +50,8 @@ SPEC.md is silent on these. Each has the answer that the program gives today.
   a latecomer, to a free machine that's in service and isn't silent, whoever else is waiting for it.
 - A move counts as a report of the machine that's left. The new one may restore with the setup that's
   needed or the one that the judge accepted. Later automatic transfers match only the one that's needed.
+- A placing shows only the setup that the machine had last reported, even if the judge accepted
+  another that the move didn't need, and the machine then restores with that one.
 - A latecomer needs the setup that their machine had last reported. Their clock counts from the start,
   without the room's pauses and credits, and they have a pending interruption from the start, or from
   their admission if that's earlier, until the machine restores empty work.
