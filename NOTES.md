@@ -2,7 +2,15 @@
 
 ## Open questions
 
-None.
+Each has the answer that the program gives today.
+
+- **May a workstation read an earlier contest's solutions during a later contest?** It may not. The
+  ticket for `GET /contests/:id/solutions` gives them to anyone with a token, but SPEC.md and rule 3
+  say that no machine gets solutions while someone has time left, and the ticket doesn't lift that.
+  To allow it, rule 3 would have to speak only of the contest that the solutions belong to.
+- **Should that refusal cover staff too, or begin once someone is seated?** It does neither. Rule 3
+  speaks of machines, and the server can't tell where a member of staff is sitting. Nobody has a
+  finish until the start is set, so a coach can seat tomorrow's contestants while the room reads.
 
 ## Rules that must always hold
 
@@ -12,6 +20,7 @@ None.
 3. No machine gets the solutions while anyone has time left or may be owed some, whether their
    machine was reported or was only silent for over 30 seconds, or while anyone's machine hasn't
    checked in since their finish. A silence counts only as far as the server's clock shows it.
+   Once a contest's start is set, this goes for every earlier contest's solutions too.
 4. Saved work is never lost or replaced by older work, and a contestant who is moved carries on
    from exactly what was saved.
 5. A contestant is moved only to a working spare that matches, or whose setup a judge accepts for
@@ -25,6 +34,8 @@ None.
 10. Once the start is set, nothing that a machine reports changes the setup that a contestant needs.
 11. Once the start is set, nobody joins, or is given a machine that doesn't match, without a judge's
     placing on record for that machine and setup. No placing is ever changed or removed.
+12. The solutions sent for a contest's id are exactly the text that was stored for that contest.
+13. Asking for solutions changes nothing.
 
 ## Other rules
 
@@ -74,8 +85,8 @@ None.
 - The release is refused while the room is paused, or while a contestant's machine hasn't checked in
   since their finish (`not_locked`). If it failed, report that and rule on it. If its contestant
   just switched it off, switch it on.
-- Staff can't read the solutions before the release either. They're withdrawn when the next contest
-  is created.
+- Staff can't read a contest's solutions before its release either. After it, they always can by the
+  contest's id. So can any workstation, except while rule 3 forbids it (403 `time_remaining`).
 - There's one contest at a time, and the next can be created only once the last one's solutions are
   released. A contest can't be called off, and no credit is taken back.
 - A coach can't reseat anyone once the start is set. A machine has to have checked in before anyone
