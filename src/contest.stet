@@ -357,10 +357,14 @@ pub fn Contest.end_interruption(edit self, contestant: Str, now: Second) {
   interruptions[interruptions.size - 1].restored_at = now
 }
 
+pub fn Contest.has_everyone_finished(self, now: Second) -> Bool {
+  @seats.all((_, seat) => @status(seat, now) is :finished)
+}
+
 pub fn Contest.release(edit self, now: Second) {
   _ = @check_under_way()
   if @pause is not none { fail error.conflict("The room is paused.", code: "paused") }
-  if @seats.any((_, seat) => @status(seat, now) is not :finished) {
+  if not @has_everyone_finished(now) {
     fail error.conflict(
       "Someone has time left, or is waiting for a ruling.",
       code: "time_remaining",

@@ -25,21 +25,18 @@ spec fn is_heard_from(state: State, contest: Contest, seat: Seat, now: Second) -
 
 // A machine that hasn't checked in since its contestant's finish may have failed unnoticed, and the
 // contestant would then be owed time.
-fn check_all_heard_from(state: State, contest: Contest, now: Second) {
-  claim succeeds == every _, seat in contest.seats { is_heard_from(state, contest, seat, now) }
+fn are_all_heard_from(state: State, contest: Contest, now: Second) -> Bool {
+  claim result == every _, seat in contest.seats { is_heard_from(state, contest, seat, now) }
 
   for _, seat in contest.seats {
     assignment = seat.assignment else continue
     timer = contest.timer(seat, now) else panic("a finished contest has started")
     workstation =
       state.workstations.get(assignment.workstation) else panic("a seated workstation is enrolled")
-    if not workstation.was_last_heard_between(timer.finish(), now) {
-      fail error.conflict(
-        "A workstation hasn't checked in since its contestant's finish.",
-        code: "not_locked",
-      )
-    }
+    if not workstation.was_last_heard_between(timer.finish(), now) { return false }
   }
+
+  true
 }
 
 fn close_contest(edit state: State, id: Int, now: Second) {
@@ -56,7 +53,13 @@ fn close_contest(edit state: State, id: Int, now: Second) {
 
   var contest = state.contest(id)
   contest.release(now)
-  check_all_heard_from(state, contest, now)
+  if not are_all_heard_from(state, contest, now) {
+    fail error.conflict(
+      "A workstation hasn't checked in since its contestant's finish.",
+      code: "not_locked",
+    )
+  }
+
   state.contests.put(id, contest)
 }
 
