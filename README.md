@@ -80,6 +80,19 @@ on it like any other. **A gap of 30 seconds or less isn't noticed.**
 check-ins. If the earlier one is still dated in the future when the machine is back, there's no
 interruption and the release doesn't wait. A judge has to credit that time by hand.
 
+## Reading an earlier contest's solutions
+
+`GET /solutions` and `has_solutions` speak of the latest contest alone. `GET /contests/:id/solutions`
+sends any released contest's, in the same form: `{"solutions": "…"}`. It's for anyone with a token,
+including a spare and a machine that's out of service. A call without a valid token gets 401, an
+unknown contest 404, and one that hasn't been released 403 `not_released`, for staff too.
+
+**During a later contest, every workstation gets 403 `time_remaining`,** since no machine gets
+solutions while someone has time left. That begins when the coach sets its start, and holds while
+anyone has time left or would gain some from a ruling, or their machine hasn't checked in since their
+finish. Creating a contest and seating its contestants hold nothing back. Staff can read earlier
+solutions throughout.
+
 ## What staff do
 
 | Who | Route | Body, or what it does |

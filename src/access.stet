@@ -67,15 +67,17 @@ pub Judge is verbs.Caller<Text> {
   }
 }
 
+pub fn is_official(caller: SignedIn<Text>) -> Bool {
+  caller.role == coach_role or caller.role == judge_role
+}
+
 // A coach or a judge.
 pub check Official { pub caller: SignedIn<Text> }
 
 pub Official is verbs.Caller<Text> {
   checks = ["official"]
   fn admit(take by: SignedIn<Text>, _given: (), edit _tx: NoDatabase) -> Official {
-    if by.role != coach_role and by.role != judge_role {
-      fail error.forbidden("Only a coach or a judge may do this.")
-    }
+    if not is_official(by) { fail error.forbidden("Only a coach or a judge may do this.") }
 
     Official { caller: by }
   }

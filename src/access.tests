@@ -7,7 +7,7 @@ import ./scene {
 
 with scenarios
 
-// Every route but GET /solutions, which is for everyone who is signed in, and who may call it.
+// Every route and who may call it, but for the solutions, which are for everyone who is signed in.
 const routes: List<(Text, Text)> = [
   ("POST /check-in", "machine"),
   ("GET /problems", "machine"),
@@ -52,7 +52,9 @@ test "each route admits only its own callers" {
       }
     }
 
-    expect anonymous().get("/solutions").status() == 401
+    for path in ["/solutions", "/contests/1/solutions"] {
+      expect anonymous().get(path).status() == 401
+    }
   })
 }
 
@@ -60,7 +62,7 @@ test "no route is missing from the list" {
   with_server(() => {
     served = served_routes().map(((method, path)) => "{method} {path}")
     unlisted = served.filter(route => not routes.any(((listed, _)) => listed == route))
-    expect unlisted == ["GET /solutions"]
+    expect unlisted == ["GET /solutions", "GET /contests/:id/solutions"]
   })
 }
 
@@ -78,7 +80,10 @@ test "a workstation with eight calls open gets no more on any route, and nobody 
       () => {
         wait(1s)
         expect check_in(pcs.zofia).status() == 429
-        for path in ["/problems", "/solutions"] { expect pcs.zofia.get(path).status() == 429 }
+        for path in ["/problems", "/solutions", "/contests/1/solutions"] {
+          expect pcs.zofia.get(path).status() == 429
+        }
+
         expect told(pcs.jan) == "open working" and judge().get("/contests/1").status() == 200
       },
     )

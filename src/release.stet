@@ -3,7 +3,7 @@ import error
 import json { Json }
 import server/http { Request, Response, SignedIn }
 import server/verbs { Verbs }
-import ./access { Coach }
+import ./access { Coach, is_official }
 import ./clock { Second, second_of }
 import ./contest { Contest }
 import ./seat { Seat }
@@ -13,6 +13,7 @@ import ./views { contest_view }
 pub fn add_routes(edit router: http.Router<Text>) {
   router.write("POST /contests/:id/release", release_solutions)
   router.read("GET /solutions", send_solutions)
+  router.read("GET /contests/:id/solutions", send_solutions_of)
 }
 
 spec fn is_heard_from(state: State, contest: Contest, seat: Seat, now: Second) -> Bool {
@@ -71,7 +72,6 @@ fn release_solutions(coach: Coach, request: Request, id: Int) -> Response {
   })
 }
 
-// Only the current contest's are ever sent, so that none go out during a later contest.
 pub fn current_solutions(state: State) -> Text {
   claim succeeds == (state.contests.row(state.current_id)?.released_at is not none)
   claim if succeeds {
@@ -88,4 +88,33 @@ data Solutions is Json { solutions: Text }
 // Staff wait for the release too, since they may be sitting at one of the machines.
 fn send_solutions(_: SignedIn<Text>, request: Request) -> Solutions {
   Solutions { solutions: database.read(request, state => current_solutions(state)) }
+}
+
+// Whether anyone has time left or may be owed some. Nobody has until the start is set.
+fn may_time_remain(state: State, now: Second) -> Bool {
+  contest = state.live_contest() else return false
+  if contest.starts_at is none { return false }
+  not (contest.has_everyone_finished(now) and are_all_heard_from(state, contest, now))
+}
+
+pub fn solutions_of(state: State, id: Int, is_for_staff: Bool, now: Second) -> Text {
+  contest = state.contest(id)
+
+  // No machine gets solutions while time may remain, even an earlier contest's (NOTES.md, rule 3).
+  if contest.released_at is not none and not is_for_staff and may_time_remain(state, now) {
+    fail error.forbidden(
+      "Someone in a later contest has time left, or may be owed some.",
+      code: "time_remaining",
+    )
+  }
+
+  papers = state.papers.get(id) else panic("every contest has its papers")
+  papers.solutions_after(contest)
+}
+
+fn send_solutions_of(caller: SignedIn<Text>, request: Request, id: Int) -> Solutions {
+  now = second_of(Clock.now())
+  is_for_staff = is_official(caller)
+  solutions = database.read(request, state => solutions_of(state, id, is_for_staff, now))
+  Solutions { solutions }
 }

@@ -1,8 +1,9 @@
-import server/scenarios { move_clock, wait }
+import server/scenarios { TestClient, anonymous, kill, move_clock, start, stored_rows, wait }
 import ./scene {
-  add_contest, assignment_of, begin, check_in, coach, credit, decide, interrupt_zofia, offer,
-  pause_room, plan, refusal, release_contest, report_failure, restore, resume_room, run_until,
-  saved_work, seated_room, sit, solutions, started_room, told, with_server,
+  add_contest, add_machine, add_workstation, assignment_of, begin, check_in, coach, credit, decide,
+  interrupt_zofia, judge, offer, pause_room, plan, refusal, release_contest, report_failure,
+  restore, resume_room, run_until, saved_work, seated_room, sit, solutions, started_room, told,
+  with_server, with_token,
 }
 
 with scenarios
@@ -85,7 +86,7 @@ test "nobody gets time back after the release, even if the clock is set back" {
   })
 }
 
-test "the next contest frees the machines, and withdraws the old solutions" {
+test "the next contest frees the machines, and takes over GET /solutions" {
   with_server(() => {
     pcs = released_room()
     expect add_contest().int_at("id") == 2
@@ -131,5 +132,172 @@ test "a second contest has its own papers and its own work" {
     run_until(660, [pcs.jan])
     expect coach().post("/contests/2/release", "").status() == 200
     expect pcs.jan.get("/solutions").text_at("solutions") == "Second solutions"
+  })
+}
+
+// Returns the body that's sent for a contest's solutions, or the refusal.
+fn ask(client: TestClient, id: Int) -> Text {
+  reply = client.get("/contests/{id}/solutions")
+  if reply.status() == 200 { reply.body } else { refusal(reply) }
+}
+
+const day_one = `{"solutions":"Dzień 1"}`
+const day_two = `{"solutions":"Dzień 2"}`
+
+// Adds a contest that lasts a minute.
+fn add_day(day: Int) {
+  expect coach().post("/contests", plan(60, answered: "Dzień {day}")).int_at("id") == day
+}
+
+fn start_day(day: Int) {
+  expect sit("ala", "pc-1", contest: day).status() == 200
+  expect begin(0, contest: day).status() == 200
+}
+
+fn release_day(day: Int) {
+  expect coach().post("/contests/{day}/release", "").status() == 200
+}
+
+// Has Ala sit contest 1 until 09:01:00, and returns her machine and a spare.
+fn finish_day_one() -> (TestClient, TestClient) {
+  (pc1, pc2) = (add_machine("pc-1"), add_machine("pc-2"))
+  add_day(1)
+  start_day(1)
+  run_until(60, [pc1])
+  (pc1, pc2)
+}
+
+// The same, with contest 1 released and contest 2 just created.
+fn reach_evening() -> (TestClient, TestClient) {
+  pcs = finish_day_one()
+  release_day(1)
+  add_day(2)
+  pcs
+}
+
+test "nobody gets a contest's solutions by its id until it's released" {
+  with_server(() => {
+    (pc1, _) = finish_day_one()
+    for client in [pc1, coach(), judge()] { expect ask(client, 1) == "403 not_released" }
+    release_day(1)
+    for client in [pc1, coach(), judge()] { expect ask(client, 1) == day_one }
+  })
+}
+
+test "the room can read today's solutions once tomorrow's contest is created" {
+  with_server(() => {
+    (pc1, pc2) = reach_evening()
+    for client in [pc1, pc2, coach()] {
+      expect ask(client, 1) == day_one
+      expect ask(client, 2) == "403 not_released"
+      expect refusal(client.get("/solutions")) == "403 not_released"
+    }
+
+    expect check_in(pc1).json_at("has_solutions") == "false"
+  })
+}
+
+test "each contest's solutions outlast a restart, and go even to a failed or an unheard machine" {
+  with_server(() => {
+    (pc1, pc2) = reach_evening()
+    start_day(2)
+    run_until(120, [pc1])
+    release_day(2)
+    kill()
+    start([])
+    expect ask(pc1, 1) == day_one and ask(pc1, 2) == day_two
+    expect pc1.get("/solutions").body == day_two
+
+    expect report_failure("pc-2").status() == 200
+    pc3 = with_token("pc-3", add_workstation("pc-3").text_at("token"))
+    for pc in [pc2, pc3] { expect ask(pc, 1) == day_one }
+  })
+}
+
+test "asking for solutions needs a contest that exists and a valid token" {
+  with_server(() => {
+    (pc1, _) = finish_day_one()
+    release_day(1)
+    for id in ["2", "0", "-1", "{Int.max_value()}", "first"] {
+      expect pc1.get("/contests/{id}/solutions").status() == 404
+    }
+
+    expect coach().post("/workstations/pc-1/token", "").status() == 200
+    for client in [anonymous(), pc1] { expect client.get("/contests/1/solutions").status() == 401 }
+  })
+}
+
+test "asking for solutions changes nothing" {
+  with_server(() => {
+    (pc1, pc2) = reach_evening()
+    if each(false, true) { start_day(2) }
+    wait(40s)
+    rows = stored_rows()
+    for client in [pc1, pc2, coach(), judge()] {
+      for id in 1..=3 { _ = ask(client, id) }
+    }
+
+    expect not rows.is_empty() and stored_rows() == rows
+  })
+}
+
+fn expect_only_staff_get_day_one(pcs: [TestClient]) {
+  for pc in pcs {
+    expect ask(pc, 1) == "403 time_remaining" and ask(pc, 2) == "403 not_released"
+  }
+
+  for official in [coach(), judge()] { expect ask(official, 1) == day_one }
+}
+
+test "no machine gets earlier solutions from when a later start is set until everyone is locked" {
+  with_server(() => {
+    (pc1, pc2) = reach_evening()
+    expect sit("ala", "pc-1", contest: 2).status() == 200
+    expect ask(pc1, 1) == day_one
+
+    expect begin(10, contest: 2).status() == 200
+    for second in [60, 70, 129] {
+      run_until(second, [pc1])
+      expect_only_staff_get_day_one([pc1, pc2])
+    }
+
+    wait(1s)
+    expect_only_staff_get_day_one([pc1, pc2])
+    expect told(pc1) == "lock finished"
+    expect ask(pc1, 1) == day_one and ask(pc2, 1) == day_one
+
+    move_clock(-5s)
+    expect_only_staff_get_day_one([pc1, pc2])
+  })
+}
+
+test "no machine gets earlier solutions while one contestant may be owed time, or is using it" {
+  with_server(() => {
+    (pc1, pc2) = reach_evening()
+    expect sit("jan", "pc-2", contest: 2).status() == 200 and told(pc2) == "wait before_start"
+    start_day(2)
+    run_until(80, [pc1, pc2])
+    run_until(120, [pc2])
+    expect told(pc2) == "lock finished" and told(pc1) == "wait awaiting_ruling"
+    expect_only_staff_get_day_one([pc1, pc2])
+
+    ruling = "/contests/2/contestants/ala/interruptions/1/ruling"
+    expect judge().post(ruling, `{"decision":"approve"}`).status() == 200
+    run_until(159, [pc1])
+    expect_only_staff_get_day_one([pc1, pc2])
+    run_until(160, [pc1])
+    expect ask(pc2, 1) == day_one
+  })
+}
+
+test "a pause holds back earlier solutions only if someone has time left" {
+  with_server(() => {
+    (pc1, pc2) = reach_evening()
+    start_day(2)
+    left = each(0, 1)
+    run_until(120 - left, [pc1])
+    expect judge().post("/contests/2/pause", `{"reason":"Fire alarm"}`).status() == 200
+    run_until(130, [pc1])
+    expect ask(pc2, 1) == if left == 0 { day_one } else { "403 time_remaining" }
   })
 }
