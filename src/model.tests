@@ -353,7 +353,9 @@ fn Model.compare(edit self, pcs: [TestClient]) {
     expect player.is_done() or not @is_released
   }
 
-  expect (pcs[2].get("/solutions").status() == 200) == @is_released
+  for path in ["/solutions", "/contests/1/solutions"] {
+    expect (pcs[2].get(path).status() == 200) == @is_released
+  }
 }
 
 fn play(length: Int, actions: [Action]) {

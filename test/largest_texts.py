@@ -19,14 +19,21 @@ def send(token, method, path, body=None, status=200):
     return call(token, method, path, body, status, ascii_only=True)
 
 
-def start_contest(character, seconds):
+def create_contest(character, seconds):
     plan = {
         "title": character * 200,
         "duration_seconds": seconds,
         "problems": "P" + fill(character, 8 * MIB - 1),
         "solutions": "S" + fill(character, 8 * MIB - 1),
     }
-    path = f"/contests/{send(COACH, 'POST', '/contests', plan, 201)['id']}"
+    return f"/contests/{send(COACH, 'POST', '/contests', plan, 201)['id']}", plan
+
+
+def start_contest(pc, character, seconds, released):
+    path, plan = create_contest(character, seconds)
+    for earlier, solutions in released:
+        assert send(pc, "GET", earlier) == {"solutions": solutions}
+
     send(COACH, "PUT", path, plan)
     send(COACH, "PUT", path, {**plan, "solutions": plan["solutions"] + "!"}, 400)
     send(COACH, "PUT", f"{path}/contestants/zofia", {"name": character * 200, "workstation": "pc-1"})
@@ -34,17 +41,18 @@ def start_contest(character, seconds):
     return path, plan
 
 
-def release_solutions(pc, character):
-    path, plan = start_contest(character, 1)
+def release_solutions(pc, character, released):
+    path, plan = start_contest(pc, character, 1, released)
     while check_in(pc)["status"] != "finished":
         time.sleep(0.1)
 
     send(COACH, "POST", f"{path}/release")
     assert send(pc, "GET", "/solutions")["solutions"] == plan["solutions"]
+    return f"{path}/solutions", plan["solutions"]
 
 
-def move_work(pc, spare):
-    path, plan = start_contest(CHARACTERS[-1], 18000)
+def move_work(pc, spare, released):
+    path, plan = start_contest(pc, CHARACTERS[-1], 18000, released)
     assert send(pc, "GET", "/problems")["problems"] == plan["problems"]
 
     assignment = check_in(pc)["assignment"]
@@ -70,10 +78,11 @@ def add_machine(name):
 server = start_server()
 try:
     pc, spare = add_machine("pc-1"), add_machine("pc-2")
+    released = []
     for character in CHARACTERS:
-        release_solutions(pc, character)
+        released.append(release_solutions(pc, character, released))
 
-    move_work(pc, spare)
+    move_work(pc, spare, released)
 finally:
     server.kill()
     server.wait()
