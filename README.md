@@ -217,8 +217,11 @@ contestant, gets 404. Otherwise it's 409, with the first of these that applies:
   is only tested.
 - The queue for spares has each interrupted contestant who needs one, with the longest wait first.
   If a free machine matches, one is picked, and none that matches has checked in later.
-- A workstation gets the problems only while its contestant may work, and anyone gets the solutions
-  only once the latest contest is released. Each is the text that's stored for that contest.
+- A workstation gets the problems only while its contestant may work, and anyone gets a contest's
+  solutions only once it's released. Each is the text that's stored for that contest.
+- A workstation is refused a released contest's solutions by id exactly when the latest contest is
+  unreleased with its start set, and someone in it has time left, would gain some from a pending
+  interruption, or has a machine whose last check-in isn't dated between their finish and now.
 - A workstation's orders, the answer to its snapshot, and the answer or refusal when it asks for the
   papers don't depend on unreleased solutions, on problems that aren't open to it, or on another
   contestant's work (src/secrets.stet).
@@ -243,7 +246,8 @@ The rest is only tested. That includes who may call each route, that the papers 
 coach sent them, that spares are handed out in the queue's order as soon as there is one, that a
 silence takes away nobody's machine and that no other gap becomes an interruption, which
 instruction and saved work a machine is sent, what staff are shown, and that no reply to staff gives
-away the papers before the release.
+away the papers before the release. That asking for solutions changes nothing is tested too, and the
+compiler checks that those routes save nothing.
 
 The tests compare generated contests with a model that counts each second, and compare the replies in
 two worlds that differ in a secret. They search for a request that panics, and try races, crashes,

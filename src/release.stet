@@ -90,6 +90,14 @@ fn send_solutions(_: SignedIn<Text>, request: Request) -> Solutions {
   Solutions { solutions: database.read(request, state => current_solutions(state)) }
 }
 
+spec fn is_room_done(state: State, now: Second) -> Bool {
+  if state.contests.row(state.current_id) is some(latest) and latest.is_under_way() {
+    every _, seat in latest.seats {
+      latest.is_over_for(seat, now) and is_heard_from(state, latest, seat, now)
+    }
+  }
+}
+
 // Whether anyone has time left or may be owed some. Nobody has until the start is set.
 fn may_time_remain(state: State, now: Second) -> Bool {
   contest = state.live_contest() else return false
@@ -98,6 +106,21 @@ fn may_time_remain(state: State, now: Second) -> Bool {
 }
 
 pub fn solutions_of(state: State, id: Int, is_for_staff: Bool, now: Second) -> Text {
+  claim succeeds
+    == (state.contests.row(id)?.released_at is not none
+      and (is_for_staff or is_room_done(state, now)))
+
+  claim if succeeds {
+    state.papers.row(id) is some(stored) and stored.has_solutions(result)
+  }
+
+  // Nobody who is still competing could read them on a neighbor's screen.
+  claim if succeeds and not is_for_staff {
+    if state.contests.row(state.current_id) is some(latest) and latest.starts_at is not none {
+      every _, seat in latest.seats { latest.status(seat, now) is :finished }
+    }
+  }
+
   contest = state.contest(id)
 
   // No machine gets solutions while time may remain, even an earlier contest's (NOTES.md, rule 3).

@@ -11,7 +11,12 @@ import ./state { State }
 import ./work { Outcome, Snapshot, Work }
 
 // Each part of a reply to a workstation. Add a case for each new route that one may call.
-pub type Question = orders(Outcome?) | outcome(Setup, Snapshot) | problems | solutions
+pub type Question =
+  | orders(Outcome?)
+  | outcome(Setup, Snapshot)
+  | problems
+  | solutions
+  | solutions_of(Int)
 
 pub data Asking { workstation: Text, question: Question, now: Second }
 
@@ -29,6 +34,9 @@ fn answer_to(state: State, asking: Asking) -> Answer {
     }
     :problems => :text(room.problems_for(state, workstation, now) catch e { return :refused(e) })
     :solutions => :text(release.current_solutions(state) catch e { return :refused(e) })
+    :solutions_of(id) => :text(release.solutions_of(state, id, is_for_staff: false, now) catch e {
+      return :refused(e)
+    })
   }
 }
 
@@ -42,7 +50,8 @@ pub fn hides_unreleased_solutions(
 ) -> ProofOnly<Bool> fails nothing {
   claim result
 
-  if id == state.current_id and state.contests.get(id)?.released_at is not none {
+  is_named = asking.question is :solutions_of(named) and named == id
+  if (id == state.current_id or is_named) and state.contests.get(id)?.released_at is not none {
     return proof_only(true)
   }
 
