@@ -169,15 +169,19 @@ contestant, gets 404. Otherwise it's 409, with the first of these that applies:
 
 ## What's proved
 
+A contestant is *charged* for each second that comes off their time. An interruption is *open* until
+the work is restored, and *pending* until a judge rules on it. A *placing* is the record of a judge's
+move or admission.
+
 **Whatever the route,** including any that's added later (the rules in src/state.stet):
 
 - A contestant's work changes only at the request of the one workstation that's assigned to them,
   and only to a later revision. The contest has to have begun and not be paused, and they have to
   have time left and their work restored. No two contestants share a workstation.
 - A workstation's last check-in changes only at its own request, and is dated by the server's clock.
-- If a contestant's machine is in service, and its check-in is dated over 30 seconds after the one
-  before, they get a pending interruption from the earlier one, unless they were interrupted already
-  or weren't charged for any of the gap.
+- If two check-ins in a row from a contestant's machine are dated over 30 seconds apart, the gap
+  becomes a pending interruption, unless they were interrupted already or weren't charged for any of
+  it, or the machine was out of service.
 - An interruption begins no later than it's reported.
 - Only a judge adds a placing. It has their name, the time, the machine that they have just given and
   the setup that it had last reported.
@@ -186,14 +190,15 @@ contestant, gets 404. Otherwise it's 409, with the first of these that applies:
   and now. It never changes after that, and the next can't be created before it.
 - Once the start is set:
   - The papers, the title, the length and the start don't change, and nobody is removed or renamed.
-  - Nobody joins without a placing. They need its setup, and have one open, pending interruption from
-    the start, or from the placing if that's earlier.
+  - Nobody joins without a placing. A latecomer needs the setup that it records, and begins with one
+    open, pending interruption from the start, or from their admission if that's earlier.
   - No placing is changed or removed.
   - Only a judge moves a finish or rules on an interruption. Nobody can drop an interruption, change
     a ruling or take back a credit, and a pause that ends is credited in full.
-  - Each new interruption needs the setup that the contestant's machine had last reported when the
-    start was set, or that they were then waiting for, or that they were admitted with. That leaves
-    out those seated in a contest whose start was set by a version that didn't store it.
+  - The setup that a contestant needs on a spare never changes. It's the one that their machine had
+    last reported when the start was set, or that they were then waiting for, or that they were
+    admitted with. This doesn't cover those seated in a contest that an older version started without
+    storing their setups.
   - A contestant is moved only during an interruption, and only to a spare that hasn't failed, and
     whose last check-in is dated in the past 30 seconds. Either it matches, or its setup is accepted
     for that assignment and a new placing records it.
@@ -201,8 +206,8 @@ contestant, gets 404. Otherwise it's 409, with the first of these that applies:
 **Of the functions that make each decision:**
 
 - The finish and the time left are what counting second by second gives, where a second is left out
-  once if any pause or credit covers it. `pending_seconds` counts the seconds that the contestant
-  was charged for and that a pending interruption covers.
+  once if any pause or credit covers it. The wait between a finish and a later credit or approval is
+  left out too. `pending_seconds` counts the charged seconds that a pending interruption covers.
 - An approval or a credit adds to the time left exactly the seconds in it that the contestant had
   been charged for, even if it comes after their finish. A personal one gives nobody else anything.
 - A failure takes away the contestant's machine, and interrupts them from its last check-in or from
@@ -213,21 +218,22 @@ contestant, gets 404. Otherwise it's 409, with the first of these that applies:
 - When a latecomer is admitted, their time left and their pending seconds add up to the full length.
 - A move or an admission is refused exactly when the contest or the contestant to move is unknown, or
   one of the seven reasons above applies. Which one the reply names is only tested.
-- The answer to an `outdated` snapshot holds its contestant's saved work. Copying that into the reply
-  is only tested.
+- A snapshot that's answered `saved` is stored exactly, and the answer `outdated` comes with its
+  contestant's saved work. The choice among answers other than `saved` and `restored` is only tested,
+  so it isn't proved that work answered `already_saved` is really stored.
 - The queue for spares has each interrupted contestant who needs one, with the longest wait first.
   If a free machine matches, one is picked, and none that matches has checked in later.
 - A workstation gets the problems only while its contestant may work, and anyone gets a contest's
   solutions only once it's released. Each is the text that's stored for that contest.
-- A workstation is refused a released contest's solutions by id exactly when the latest contest is
-  unreleased with its start set, and someone in it has time left, would gain some from a pending
-  interruption, or has a machine whose last check-in isn't dated between their finish and now.
-- A workstation's orders, the answer to its snapshot, and the answer or refusal when it asks for the
-  papers don't depend on unreleased solutions, on problems that aren't open to it, or on another
-  contestant's work (src/secrets.stet).
+- Staff always get a released contest's solutions by id. So does a workstation, except between the
+  setting of a later contest's start and its release. Then it's refused exactly while someone has
+  time left, would gain some from a pending interruption, or has a machine whose last check-in isn't
+  dated between their finish and now.
+- What a workstation is told when it checks in or asks for the papers doesn't depend on unreleased
+  solutions, on problems that aren't open to it, or on another contestant's work (src/secrets.stet).
 - A valid snapshot, restore, pause, resume, credit, ruling, release or request for the papers isn't
   refused.
-- A change is refused if its workstation's token has been replaced by the time of its turn.
+- A check-in that's still waiting when its workstation's token is replaced is refused.
 
 **Where the proofs stop.** They take the store library on trust, and start from the caller and the
 time that they're given. A workstation is whoever has its token, so two computers that share one
