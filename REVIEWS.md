@@ -45,3 +45,49 @@ These are settled in NOTES.md or README.md, and behave as they say:
 - A machine that ignores `restore` replaces real work with empty work, once its revision is higher.
 - A machine that fails during a pause has its last snapshot refused, so the spare gets older work.
 - A contest started with 180,000 seconds for 18,000 can't be corrected or replaced for 50 hours.
+
+## 2027-01-08, again, at fd7247e
+
+**No new bug was found.** This looked where the review above didn't, all on the built server:
+
+- Time as the machines see it: twelve random contests in real time, with failures, repairs, pauses,
+  moves, latecomers, new tokens and crashes, and every interruption approved. Each of the 41 contestants
+  was told `open` for exactly the contest's 40 seconds, and every restore had their last saved work.
+- Upgrades: data written by 88ce07b, d647dc3 and 30bf3ac, in the middle of a transfer and a pause, with
+  8 MiB of solutions already released. All of it carried over. A version that would drop placings or
+  setups refuses newer data.
+- Storage: a limit on file size, the log or its folder replaced while in use, and 25 kills amid 1 MiB
+  saves. A save that couldn't be kept was refused, and no kill lost one that was answered `saved`.
+  After twenty contests and a restart, each earlier one still had its own solutions.
+- Callers: idempotency keys shared by two judges and reused after a restart, `HEAD` and `Range` on the
+  papers, work that isn't UTF-8, a save whose body arrives after the finish, and a server frozen past
+  the finish. Machines that stall uploads, flood saves or post 96 MiB to a coach's route held up nobody.
+- Load: 900 of 1,000 machines fetch 8 MiB of problems at once, save 1 MiB, report a fault and are
+  repaired. Everyone was restored, with no false interruption.
+
+### For the owner to decide
+
+1. **A broken machine that still checks in is owed nothing, and doesn't hold up the release.** Let `pc-1`
+   check in for the whole contest, as one with a dead screen or keyboard would, and report it after the
+   finish. Its interruption is pending with 0 seconds, and the release goes ahead without a ruling.
+   This follows NOTES.md, so a judge has to credit the time by hand first. Should a report be able to
+   say when the failure began?
+2. **The start can fix yesterday's setup.** Seat `ala` at `pc-1`, which is silent, give the room a new
+   image, and set the start. `pc-1` checks in during the countdown with the new image, and opens. When
+   it fails, `ala` is `needs_spare` beside a free spare with that same image. This follows NOTES.md, and
+   a judge can move her with `accept_setup`. Should the start be refused while a seated machine is silent?
+3. **A staff token may be short enough to guess.** The server starts with `JUDGE_TOKENS=piotr:4711`, and
+   trying all 10,000 such tokens took 3 seconds, with no limit. README.md's example makes long ones, but
+   doesn't say that they have to be. Should a short one be refused?
+4. **A machine's own failure isn't recorded if its `fault` is empty or over 200 characters.** The whole
+   check-in gets 400, as it does for work that isn't UTF-8, such as a file in ISO-8859-2. README.md warns
+   of that only for work over 1 MiB. Should a long fault be cut short instead?
+5. **Old contests stay in memory, and can't be removed.** With `STET_MEMORY=512M` and 30 contestants who
+   each save 1 MiB, the twelfth contest started, and then a save got 503 while the machine was `working`.
+   With 20 KB each, twenty contests took 23 MB. Should README.md say how much memory to allow?
+6. **Eight stalled uploads shut their own machine out for a minute.** Send the start of eight check-ins
+   and no more, as a bad cable might. New check-ins got 429 for 60 seconds. This follows NOTES.md's
+   limit, and the time became an interruption, so it was owed. Should stalled calls be dropped sooner?
+
+One harmless mismatch: README.md and NOTES.md say that a report and a repair make a machine a spare.
+After the release it stays `finished`, with its contestant, since a released contest never changes.
