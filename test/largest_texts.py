@@ -37,6 +37,7 @@ def start_contest(pc, character, seconds, released):
     send(COACH, "PUT", path, plan)
     send(COACH, "PUT", path, {**plan, "solutions": plan["solutions"] + "!"}, 400)
     send(COACH, "PUT", f"{path}/contestants/zofia", {"name": character * 200, "workstation": "pc-1"})
+    check_in(pc)  # If the uploads took over 30 seconds, that silence would become an interruption.
     send(COACH, "POST", f"{path}/start", {"in_seconds": 0})
     return path, plan
 
@@ -65,6 +66,7 @@ def move_work(pc, spare, released):
         no_files = {"assignment": assignment, "revision": 0, "content": ""}
         assert check_in(pc, snapshot=no_files)["restore"] == work
 
+    check_in(spare)  # It may have been silent for over 30 seconds, and then it wouldn't be picked.
     send(pc, "POST", "/check-in", {**report, "fault": "😀" * 200})
     assert check_in(spare, setup=setup)["restore"] == work
 
