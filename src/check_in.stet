@@ -8,6 +8,7 @@ import ./access { Machine }
 import ./clock { Second, second_of, timestamp }
 import ./machine { Contact, Setup, check_in_seconds }
 import ./names { Label }
+import ./papers { document_reply_cpu }
 import ./room
 import ./silences
 import ./state {
@@ -23,7 +24,10 @@ pub fn add_routes(edit router: http.Router<Text>) {
     http.Options { max_body: 8 << 20, cpu: 1s },
     group => group.write("POST /check-in", answer),
   )
-  router.read("GET /problems", send_problems)
+  router.with(
+    http.Options { cpu: document_reply_cpu },
+    group => group.read("GET /problems", send_problems),
+  )
 }
 
 data Report is Json { setup: Setup, snapshot: Snapshot?, fault: Label? }

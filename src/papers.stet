@@ -6,6 +6,10 @@ import ./contest { Contest }
 
 pub const max_document_bytes = 8 << 20
 
+// The CPU time for a reply that holds a document. JSON may spell each byte in six, and writing all
+// of that can take over the usual 250 ms.
+pub const document_reply_cpu = 2s
+
 pub type Document = Text where 1 <= it.size <= max_document_bytes
 
 pub type Papers { pub readonly problems: Document, solutions: Document }

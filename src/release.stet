@@ -6,14 +6,17 @@ import server/verbs { Verbs }
 import ./access { Coach, is_official }
 import ./clock { Second, second_of }
 import ./contest { Contest }
+import ./papers { document_reply_cpu }
 import ./seat { Seat }
 import ./state { State, database }
 import ./views { contest_view }
 
 pub fn add_routes(edit router: http.Router<Text>) {
   router.write("POST /contests/:id/release", release_solutions)
-  router.read("GET /solutions", send_solutions)
-  router.read("GET /contests/:id/solutions", send_solutions_of)
+  router.with(http.Options { cpu: document_reply_cpu }, group => {
+    group.read("GET /solutions", send_solutions)
+    group.read("GET /contests/:id/solutions", send_solutions_of)
+  })
 }
 
 spec fn is_heard_from(state: State, contest: Contest, seat: Seat, now: Second) -> Bool {
