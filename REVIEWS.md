@@ -48,7 +48,12 @@ These are settled in NOTES.md or README.md, and behave as they say:
 
 ## 2027-01-08, again, at fd7247e
 
-**No new bug was found.** This looked where the review above didn't, all on the built server:
+**One bug was seen, by a test after the review, and it's mended.** Store 8 MiB of U+0001 as a contest's
+papers, and ask for `GET /problems`, `GET /solutions` or `GET /contests/:id/solutions` on a slow or busy
+machine. NOTES.md allows that size, so the text should come back, but some requests got 500 `over_cpu`.
+It wasn't seen with plain text. Since it could fail the gate, those routes were given more CPU time.
+
+The review itself found no new bug. It looked where the one above didn't, all on the built server:
 
 - Time as the machines see it: twelve random contests in real time, with failures, repairs, pauses,
   moves, latecomers, new tokens and crashes, and every interruption approved. Each of the 41 contestants
