@@ -1,8 +1,9 @@
 import server/scenarios { kill, start, wait }
 import ./scene {
-  add_machine, add_workstation, assignment_of, begin, check_in, coach, interruptions_of, offer,
-  polish, refusal, repair, report_failure, report_own_fault, rescue, restore, run_until, saved_work,
-  seated_room, shown_for, sit, snapshot_report, started_room, told, with_fault, with_server,
+  add_machine, add_workstation, assignment_of, begin, check_in, coach, decide, interruptions_of,
+  move_to, offer, polish, refusal, repair, report_failure, report_own_fault, rescue, restore,
+  run_until, saved_work, seated_room, shown_for, sit, snapshot_report, started_room, told,
+  with_fault, with_server,
 }
 
 with scenarios
@@ -246,5 +247,53 @@ test "one whose work was restored before the start is set needs their new machin
     _ = check_in(pcs.spare, rescue)
     _ = report_failure("pc-3")
     expect shown_for("zofia", "interruptions.1.needs.image") == "oi-2028"
+  })
+}
+
+test "someone who has gone home gets no spare until a judge moves them and their work is restored" {
+  with_server(() => {
+    pcs = started_room()
+    _ = report_failure("pc-3")
+    _ = report_failure("pc-1")
+    expect decide("zofia", "reject").status() == 200
+    run_until(2, [pcs.jan])
+    _ = report_failure("pc-2")
+    expect check_in(add_machine("pc-4")).text_at("contestant.id") == "jan"
+
+    spare = add_machine("pc-5")
+    if each(false, true) {
+      kill()
+      start([])
+    }
+
+    expect told(spare) == "wait spare" and shown_for("zofia", "status") == "needs_spare"
+
+    expect move_to("zofia", "pc-5").status() == 200 and restore(spare) == "restored"
+    expect shown_for("zofia", "status") == "working"
+    expect shown_for("zofia", "interruptions.0.ruling") == "rejected"
+
+    next = add_machine("pc-6")
+    _ = report_failure("pc-5")
+    expect shown_for("zofia", "interruptions.1.ruling") == "pending"
+    expect told(next) == "wait restoring" and shown_for("zofia", "workstation") == "pc-6"
+  })
+}
+
+test "someone who has gone home keeps the spare that they have, but doesn't get it back" {
+  with_server(() => {
+    pcs = started_room()
+    _ = report_failure("pc-1")
+    expect decide("zofia", "reject").status() == 200
+    _ = report_failure("pc-2")
+    expect shown_for("zofia", "workstation") == "pc-3"
+    expect shown_for("jan", "status") == "needs_spare"
+
+    _ = report_failure("pc-3")
+    _ = repair("pc-3")
+    orders = check_in(pcs.spare)
+    expect orders.text_at("status") == "restoring" and orders.text_at("contestant.id") == "jan"
+
+    run_until(600, [])
+    expect shown_for("zofia", "status") == "finished"
   })
 }
