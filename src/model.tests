@@ -69,6 +69,7 @@ fn Outage.describe(self) -> Text {
 
 fn Player.left(self) -> Int { @length - @charged.size }
 fn Player.is_cut_off(self) -> Bool { @outages.any(outage => outage.to is none) }
+fn Player.has_left(self) -> Bool { @outages.any(it => it.to is none and not it.is_pending) }
 fn Player.is_done(self) -> Bool { @left() == 0 and @owed() == 0 }
 
 fn Player.strike_out(edit self, from: Int, to: Int) {
@@ -329,7 +330,10 @@ fn Model.compare(edit self, pcs: [TestClient]) {
     if orders.contains(`"contestant"`) and not @is_broken[number] {
       who = Who.from_name(orders.text_at("contestant.id")) else panic("an unknown contestant")
       expect (@players[Int(who)].pc else number) == number
-      if @players[Int(who)].pc is none { expect @setups[number] == @players[Int(who)].needs }
+      if @players[Int(who)].pc is none {
+        expect @setups[number] == @players[Int(who)].needs and not @players[Int(who)].has_left()
+      }
+
       @players[Int(who)].pc = number
       @players[Int(who)].assignment = orders.text_at("assignment")
       is_open = @may_work(@players[Int(who)])
@@ -349,7 +353,7 @@ fn Model.compare(edit self, pcs: [TestClient]) {
     expect placings_of(who.name) == player.placings
 
     has_spare = [0, 1, 2].any(pc => @objection_to(pc) is none and @setups[pc] == player.needs)
-    expect player.pc is not none or player.is_done() or not has_spare
+    expect player.pc is not none or player.is_done() or player.has_left() or not has_spare
     expect player.is_done() or not @is_released
   }
 

@@ -158,6 +158,12 @@ pub State is saved_state.Stored {
     )
     proved require kept_spares
 
+    kept_absences = tx.keeps_rule(
+      "only a placing gives a machine to someone whose open interruption is rejected",
+      are_absentees_only_placed(before, after),
+    )
+    proved require kept_absences
+
     kept_acceptances = tx.keeps_rule(
       "another setup is accepted only with a placing",
       are_acceptances_on_record(before, after),

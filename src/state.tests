@@ -360,6 +360,13 @@ test "a placing records the machine that a judge has just given" {
   expect broken_rule(before, by_coach, "coach:anna", 1100, 2).contains("a placing records")
 }
 
+test "only a placing gives a machine to someone whose open interruption is rejected" {
+  before = waiting_state().changed(it => it.reject("zofia", 0, "judge:piotr"))
+  expect broken_by_judge(before, before.placed(leak)) == ""
+  expect broken_by_judge(before, before.changed(it => it.move_to_spare("zofia", second_desk)))
+    .contains("is rejected")
+}
+
 test "not even a judge changes or removes a placing" {
   after = each(waiting_state(), waiting_state().placed(Placing { ..leak, reason: "Noise" }))
   expect broken_by_judge(waiting_state().placed(leak), after) == "no placing is changed or removed"

@@ -208,6 +208,15 @@ inline fn all_edited_seats(
   })
 }
 
+fn are_absentees_only_placed(before: State, after: State) -> Bool {
+  all_edited_seats(before, after, (was, seat) => {
+    seat.open_interruption()?.ruling is not some(:rejected(_))
+      or seat.assignment is none
+      or seat.assignment == was?.assignment
+      or seat.placings.size > (was?.placings.size else 0)
+  })
+}
+
 fn are_acceptances_on_record(before: State, after: State) -> Bool {
   all_edited_seats(before, after, (was, seat) => {
     seat.assignment?.accepted is none
