@@ -36,6 +36,7 @@ Each has the answer that the program gives today.
     placing on record for that machine and setup. No placing is ever changed or removed.
 12. The solutions sent for a contest's id are exactly the text that was stored for that contest.
 13. Asking for solutions changes nothing.
+14. Nobody is given a spare automatically while their open interruption stands rejected.
 
 ## Other rules
 

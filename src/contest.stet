@@ -245,16 +245,14 @@ pub fn Contest.add_past_interruption(edit self, contestant: Str, interruption: I
   @seats[contestant].interruptions.push(interruption)
 }
 
-// Returns the contestant's open interruption, if they need a spare.
+// Returns the contestant's open interruption, if they're due a spare. One who has gone home isn't.
 fn Contest.wait_for_spare(self, seat: Seat, now: Second) -> Interruption? {
+  spec is_waiting = seat.assignment is none and @status(seat, now) is not :finished
   claim result
-    == if seat.assignment is none and @status(seat, now) is not :finished {
-      seat.open_interruption()
-    } else {
-      none
-    }
+    == if is_waiting and not seat.has_gone_home() { seat.open_interruption() } else { none }
 
   interruption = try seat.open_interruption()
+  if seat.has_gone_home() { return none }
   if @status(seat, now) is :needs_spare { interruption } else { none }
 }
 

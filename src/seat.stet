@@ -71,6 +71,9 @@ pub fn Seat.open_interruption(self) -> Interruption? {
   if last.restored_at is none { copy last } else { none }
 }
 
+// That's what a judge means by rejecting an interruption while it's open.
+pub fn Seat.has_gone_home(self) -> Bool { @open_interruption()?.ruling is some(:rejected(_)) }
+
 // Returns the lost time on which no judge has ruled.
 pub fn Seat.pending_spans(self, now: Second) -> List<Span> {
   claim every second: Int {
