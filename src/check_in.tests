@@ -2,7 +2,8 @@ import tasks
 import server/scenarios { set_disk_fault, wait }
 import ./scene {
   add_machine, assignment_of, begin, check_in, coach, judge, problems, refusal, run_until,
-  saved_work, seated_room, snapshot_report, started_room, told, with_server, with_token,
+  saved_work, seated_room, shown_for, snapshot_report, started_room, told, with_fault, with_server,
+  with_token,
 }
 
 with scenarios
@@ -84,5 +85,38 @@ test "a check-in that repeats an idempotency key gets today's answer" {
     expect told(pc) == "wait before_start"
     _ = begin(0)
     expect told(pc) == "open working"
+  })
+}
+
+test "a long fault is cut to 200 characters, and the work that came with it is saved" {
+  with_server(() => {
+    pcs = started_room()
+    kept = "ż".repeat(200)
+    report = snapshot_report(assignment_of(pcs.zofia), 1, "last")
+    reply = pcs.zofia.post("/check-in", with_fault(report, kept + "x".repeat(5000)))
+    expect reply.status() == 200
+    expect reply.text_at("snapshot") == "saved" and reply.text_at("status") == "out_of_service"
+    expect judge().get("/workstations").text_at("workstations.0.fault") == kept
+    expect shown_for("zofia", "interruptions.0.reason") == kept
+
+    orders = check_in(pcs.spare)
+    expect orders.int_at("restore.revision") == 1 and orders.text_at("restore.content") == "last"
+  })
+}
+
+test "an empty fault, one that isn't UTF-8 and a person's long reason record nothing" {
+  with_server(() => {
+    pc = started_room().jan
+    report = snapshot_report(assignment_of(pc), 1, "last")
+    expect pc.post("/check-in", with_fault(report, "")).status() == 400
+
+    // The bad byte is past the part that would be kept.
+    latin2 = with_fault(report, "x".repeat(300) + "~").bytes.replace("~", [0xbf])
+    expect pc.call_with_bytes("POST", "/check-in", latin2).status() == 400
+
+    reason = json.object().put("reason", "ż".repeat(201)).finish()
+    expect coach().post("/workstations/pc-2/failure", reason).status() == 400
+    expect shown_for("jan", "status") == "working" and saved_work("jan") == "0 "
+    expect pc.call_with_bytes("POST", "/check-in", report).text_at("snapshot") == "saved"
   })
 }

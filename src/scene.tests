@@ -126,7 +126,9 @@ pub fn snapshot_report(
     .finish()
 }
 
-pub fn with_fault(report: Str) -> Text { report.replace(`"setup"`, `"fault":"Smoke","setup"`) }
+pub fn with_fault(report: Str, fault: Str = "Smoke") -> Text {
+  report.replace_first(`"setup"`, "\"fault\":{json.quote(fault)},\"setup\"")
+}
 
 // Checks in with a snapshot, and returns what became of it.
 pub fn offer(
