@@ -120,3 +120,19 @@ test "an empty fault, one that isn't UTF-8 and a person's long reason record not
     expect pc.call_with_bytes("POST", "/check-in", report).text_at("snapshot") == "saved"
   })
 }
+
+type Phrase = Text where not it.is_empty()
+
+test "whatever a fault says, the work is saved and the machine fails" (phrase: Phrase) {
+  fault = phrase.repeat(each(1, 200, 201))
+  var kept = ""
+  for character in fault.char_list().first_items(200) { kept.push_char(character) }
+
+  with_server(() => {
+    pcs = started_room()
+    report = with_fault(snapshot_report(assignment_of(pcs.zofia), 1, "last"), fault)
+    expect pcs.zofia.post("/check-in", report).text_at("snapshot") == "saved"
+    expect judge().get("/workstations").text_at("workstations.0.fault") == kept
+    expect check_in(pcs.spare).text_at("restore.content") == "last"
+  })
+}
