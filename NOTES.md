@@ -11,6 +11,8 @@ Each has the answer that the program gives today.
 - **Should that refusal cover staff too, or begin once someone is seated?** It does neither. Rule 3
   speaks of machines, and the server can't tell where a member of staff is sitting. Nobody has a
   finish until the start is set, so a coach can seat tomorrow's contestants while the room reads.
+- **Does rule 15 lift the limit on a check-in's size?** It doesn't. A body over 8 MiB still gets 413,
+  so that no machine can fill the server's memory. That takes a `fault` of about 2 MiB at the least.
 
 ## Rules that must always hold
 
@@ -37,6 +39,7 @@ Each has the answer that the program gives today.
 12. The solutions sent for a contest's id are exactly the text that was stored for that contest.
 13. Asking for solutions changes nothing.
 14. Nobody is given a spare automatically while their open interruption stands rejected.
+15. A fault's length never costs a contestant the work that came with it.
 
 ## Other rules
 

@@ -46,7 +46,11 @@ Every 5 seconds, and whenever its contestant saves, it sends `POST /check-in` wi
 - `snapshot`, if it has a contestant: the `assignment` that it was given, a `revision` that starts
   at 1 and rises with each save, and the `content`, which is any text of up to 1 MiB. A larger one
   gets the whole check-in a 400, so the machine should then check in without it.
-- `fault`, to report its own failure.
+- `fault`, to report its own failure. Only its first 200 characters are kept.
+
+**A 400 records nothing of the check-in:** not the work, the fault or that the machine was heard. An
+empty `fault` gets one, and so does a body that isn't UTF-8. A body over 8 MiB gets 413, and records
+nothing either. That leaves nearly 2 MiB for a `fault` beside the largest work.
 
 The reply has an `instruction`, the `status` behind it, and the contestant's clock.
 

@@ -7,7 +7,7 @@ import server/verbs { Verbs }
 import ./access { Machine }
 import ./clock { Second, second_of, timestamp }
 import ./machine { Contact, Setup, check_in_seconds }
-import ./names { Label }
+import ./names { Fault, label_of }
 import ./papers { document_reply_cpu }
 import ./room
 import ./silences
@@ -30,7 +30,7 @@ pub fn add_routes(edit router: http.Router<Text>) {
   )
 }
 
-data Report is Json { setup: Setup, snapshot: Snapshot?, fault: Label? }
+data Report is Json { setup: Setup, snapshot: Snapshot?, fault: Fault? }
 
 pub data Orders is Json {
   instruction: Instruction,
@@ -90,7 +90,7 @@ fn record_report(edit state: State, name: Str, report: Report, now: Second) -> O
   // This comes after the snapshot, to save a failing machine's last work. It comes before the new
   // contact, since the lost time counts from when the machine was last known to be sound.
   match report.fault {
-    some(reason) => transfers.take_out_of_service(edit state, name, reason, now)
+    some(fault) => transfers.take_out_of_service(edit state, name, label_of(fault), now)
     none => silences.record_gap(edit state, name, now)
   }
 

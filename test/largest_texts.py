@@ -1,5 +1,6 @@
 #!/usr/bin/env python3
 """Sends the largest texts that NOTES.md allows through each route, however JSON spells them."""
+import json
 import time
 
 from built_server import COACH, JUDGE, call, check_in, start_server
@@ -67,7 +68,10 @@ def move_work(pc, spare, released):
         assert check_in(pc, snapshot=no_files)["restore"] == work
 
     check_in(spare)  # It may have been silent for over 30 seconds, and then it wouldn't be picked.
-    send(pc, "POST", "/check-in", {**report, "fault": "😀" * 200})
+    last = {**report, "fault": "😀" * 200}
+    last["fault"] += "x" * (8 * MIB - len(json.dumps(last)))  # This fills the largest body.
+    send(pc, "POST", "/check-in", last)
+    assert send(JUDGE, "GET", "/workstations")["workstations"][0]["fault"] == "😀" * 200
     assert check_in(spare, setup=setup)["restore"] == work
 
 
