@@ -1,5 +1,7 @@
+import json
 import tasks
-import server/scenarios { TestClient, anonymous, served_routes, wait }
+import server/scenarios { TestClient, anonymous, main_host, served_routes, start_command, wait }
+import ./main
 import ./scene {
   assignment_of, check_in, coach, judge, snapshot_report, started_room, told, with_server,
   with_token,
@@ -98,6 +100,47 @@ test "staff may have many more calls open than a workstation" {
     for official in [coach(), judge()] {
       statuses = post_slowly(official, 40, "/workstations/pc-1/failure", `{"reason":"Smoke"}`)
       expect statuses == List.filled(40, 200)
+    }
+  })
+}
+
+// A token is one character over and over, and then its place in the list.
+type Filler = letter | colon | polish
+type TokenSize = Int where 13 <= it <= 18
+type TokenList = List<(Filler, TokenSize)> where 1 <= it.size <= 3
+
+fn token_of(filler: Filler, bytes: Int, place: Int) -> Text {
+  body = match filler {
+    :letter => "q".repeat(bytes - 1)
+    :colon => ":".repeat(bytes - 1)
+    :polish => "ż".repeat((bytes - 1) / 2) + "q".repeat((bytes - 1) % 2)
+  }
+
+  "{body}{place}"
+}
+
+test "the server starts only if every staff token has at least 16 bytes" (drawn: TokenList) {
+  setting = each("COACH_TOKENS", "JUDGE_TOKENS")
+  tokens = List.filled_by(drawn.size, i => token_of(drawn[i].0, drawn[i].1, i))
+  name = "a-name-that-is-longer-than-any-token"
+  value = each(
+    tokens.map(token => "{name}:{token}").join(","),
+    " " + json.encode(Map.of(tokens, token => (copy token, copy name))).replace("q", `\u0071`),
+  )
+
+  other = if setting == "COACH_TOKENS" { "JUDGE_TOKENS" } else { "COACH_TOKENS" }
+  settings: List<Text> = ["{setting}={value}", "{other}=\{}", "PORT=8090", "DATA=data"]
+  scenarios.run(main.main, autostart: false, settings, () => {
+    server = start_command("")
+    if drawn.all(((_, bytes)) => bytes >= 16) {
+      expect server.wait_for_exit(10s) is none
+      for token in tokens {
+        expect with_token("staff", token).get("/contests").status() == 200
+      }
+    } else {
+      expect server.wait_for_exit(10s) == 2 and server.stderr().contains(setting)
+      expect not tokens.any(token => (server.stdout() + server.stderr()).contains(token))
+      expect not main_host().edit_disk(disk => disk.is_folder("data"))
     }
   })
 }
