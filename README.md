@@ -10,10 +10,13 @@ keeps, and the choices that it makes where [SPEC.md](SPEC.md) is silent.
     COACH=$(openssl rand -hex 16) JUDGE=$(openssl rand -hex 16)
     COACH_TOKENS=anna:$COACH JUDGE_TOKENS=piotr:$JUDGE tmp/main &
 
-Each list of tokens is `name:token` pairs with commas between them. The server listens on `HOST` and
-`PORT` (127.0.0.1:8080), and keeps its data in `DATA` (data/). It speaks plain HTTP, so put a TLS
-proxy in front of it on a network that contestants can watch. Back up `DATA` before an upgrade, since
-an earlier version may refuse what a later one has written.
+Each list of tokens is `name:token` pairs with commas between them. **A token needs at least 16
+bytes,** and should be random. If one is shorter, the server names the setting and exits with status
+2, without touching the data.
+
+The server listens on `HOST` and `PORT` (127.0.0.1:8080), and keeps its data in `DATA` (data/). It
+speaks plain HTTP, so put a TLS proxy in front of it on a network that contestants can watch. Back up
+`DATA` before an upgrade, since an earlier version may refuse what a later one has written.
 
 This starts a contest, has a machine fail, and restores the work on a spare:
 

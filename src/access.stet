@@ -1,6 +1,7 @@
 // Who is calling. The roles aren't ranks: each kind of caller admits exactly the roles it names.
 import codec
 import error
+import json
 import settings
 import server/auth
 import server/config
@@ -18,9 +19,33 @@ pub const calls_per_workstation = 8
 
 pub type StaffTokens { coaches: config.Tokens, judges: config.Tokens }
 
+const min_token_bytes = 16
+
+// Takes a list that the library has accepted, as name:token pairs or as JSON from token to name.
+fn has_short_token(list: Str) -> Bool {
+  if list.trim().starts_with("\{") {
+    names = json.try_decode<Map<Text, Text>>(list) else panic("the library has read it as JSON")
+    return names.any((token, _) => token.size < min_token_bytes)
+  }
+
+  list.split(',')
+    .any(pair => not (pair.cut(':').1 is some(token) and token.size >= min_token_bytes))
+}
+
+// The library only warns of a token that can be guessed, and keeps nothing but its hash.
+fn read_tokens(setting: Literal) -> config.Tokens {
+  tokens = config.tokens_from_env(setting)
+  list = settings.secret(setting) else panic("the library refuses a list that isn't set")
+  if has_short_token(list.expose()) {
+    fail settings.invalid(setting, "has a token under {min_token_bytes} bytes")
+  }
+
+  tokens
+}
+
 pub fn read_staff_tokens() -> StaffTokens {
-  coaches = config.tokens_from_env("COACH_TOKENS")
-  judges = config.tokens_from_env("JUDGE_TOKENS")
+  coaches = read_tokens("COACH_TOKENS")
+  judges = read_tokens("JUDGE_TOKENS")
   if judges.overlaps(coaches) { fail settings.invalid("JUDGE_TOKENS", "has a coach's token") }
   StaffTokens { coaches, judges }
 }

@@ -129,18 +129,19 @@ test "the server starts only if every staff token has at least 16 bytes" (drawn:
   )
 
   other = if setting == "COACH_TOKENS" { "JUDGE_TOKENS" } else { "COACH_TOKENS" }
-  settings: List<Text> = ["{setting}={value}", "{other}=\{}", "PORT=8090", "DATA=data"]
+  settings: List<Text> = ["{setting}={value}", "{other}=\{}", "PORT=8090", "DATA=unmade"]
   scenarios.run(main.main, autostart: false, settings, () => {
     server = start_command("")
     if drawn.all(((_, bytes)) => bytes >= 16) {
       expect server.wait_for_exit(10s) is none
+      expect main_host().edit_disk(disk => disk.is_folder("unmade"))
       for token in tokens {
         expect with_token("staff", token).get("/contests").status() == 200
       }
     } else {
       expect server.wait_for_exit(10s) == 2 and server.stderr().contains(setting)
       expect not tokens.any(token => (server.stdout() + server.stderr()).contains(token))
-      expect not main_host().edit_disk(disk => disk.is_folder("data"))
+      expect not main_host().edit_disk(disk => disk.is_folder("unmade"))
     }
   })
 }
