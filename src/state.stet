@@ -146,6 +146,12 @@ pub State is saved_state.Stored {
     )
     proved require kept_first_needs
 
+    kept_fresh = tx.keeps_rule(
+      "the start is set only while each contestant's machine has checked in lately",
+      is_start_after_check_ins(before, after, now),
+    )
+    proved require kept_fresh
+
     kept_needs = tx.keeps_rule(
       "a contestant needs the same setup for the whole contest",
       are_needs_kept(before, after),

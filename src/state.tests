@@ -226,13 +226,19 @@ test "setting the start fixes the setup that each contestant needs" {
     waiting,
     waiting.changed(it => it.start(1000, all_with(needed))),
     "coach:anna",
-    1000,
+    1090,
     2,
   )
-  expect allows(seated_state(), running_state(), "coach:anna", 1000, 2)
+  expect allows(seated_state(), running_state(), "coach:anna", 1090, 2)
 
   mismatched = seated_state().changed(it => it.start(1000, all_with(rescue)))
-  expect broken_rule(seated_state(), mismatched, "coach:anna", 1000, 2).contains("fixes the setup")
+  expect broken_rule(seated_state(), mismatched, "coach:anna", 1090, 2).contains("fixes the setup")
+}
+
+test "the start is set only while each contestant's machine has checked in lately" {
+  expect allows(seated_state(), running_state(), "coach:anna", 1120, 2)
+  expect broken_rule(seated_state(), running_state(), "coach:anna", each(1089, 1121), 2)
+    .contains("has checked in lately")
 }
 
 test "a contestant needs the same setup for the whole contest" {

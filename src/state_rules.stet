@@ -162,6 +162,18 @@ fn are_needs_set_at_start(before: State, after: State) -> Bool {
   })
 }
 
+fn is_start_after_check_ins(before: State, after: State, now: Second) -> Bool {
+  after.contests.all_changes(before.contests, (_, old_contest, new_contest) => {
+    contest = new_contest else return true
+    if contest.starts_at is none or old_contest?.starts_at is not none { return true }
+    contest.seats.all((_, seat) => {
+      assignment = seat.assignment else return true
+      before.workstations.get(assignment.workstation)?.last_contact is some(contact)
+        and now - 30 <= contact.at <= now
+    })
+  })
+}
+
 fn are_needs_kept(before: State, after: State) -> Bool {
   all_started_seats(before, after, (was, seat) => keeps_needs(was, seat))
 }
