@@ -13,6 +13,9 @@ Each has the answer that the program gives today.
   finish until the start is set, so a coach can seat tomorrow's contestants while the room reads.
 - **Does rule 15 lift the limit on a check-in's size?** It doesn't. A body over 8 MiB still gets 413,
   so that no machine can fill the server's memory. That takes a `fault` of about 2 MiB at the least.
+- **Does rule 16 cover a machine that was reported before the start?** It doesn't. Its contestant has no
+  machine, so doesn't hold up the start, and keeps the setup that they were waiting for, however old
+  that is. If the room has a new image, the coach should seat them at another machine first.
 
 ## Rules that must always hold
 
@@ -40,6 +43,7 @@ Each has the answer that the program gives today.
 13. Asking for solutions changes nothing.
 14. Nobody is given a spare automatically while their open interruption stands rejected.
 15. A fault's length never costs a contestant the work that came with it.
+16. The start fixes no setup from a machine that's silent.
 
 ## Other rules
 
@@ -103,8 +107,8 @@ Each has the answer that the program gives today.
   and other changes keep the earlier reading until the clock catches up, while reads follow it at
   once. So just after the start, a machine that's `open` may be refused the problems for that long.
 - If the clock is set back, a machine's last check-in may be dated in the future. While it is, the
-  machine isn't picked as a spare and holds up the release, and a failure counts from its report.
-  It's shown as silent if the date is over a minute ahead.
+  machine isn't picked as a spare and holds up the start and the release, and a failure counts from
+  its report. It's shown as silent if the date is over a minute ahead.
 - A gap during which the clock was set back is noticed only as far as the dates show it. If the
   earlier check-in is still dated in the future when the machine is back, there's no interruption and
   the release doesn't wait, so a judge has to credit the time by hand.

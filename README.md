@@ -126,6 +126,11 @@ Times are RFC 3339. A contestant's `finishes_at` and `seconds_left` count what h
 `pending_seconds` is what approving the rest would add. One who has no machine is `needs_spare`. A
 refusal looks like `{"error": "time_remaining", "message": "…"}`.
 
+Setting the start fixes the setup that each contestant needs. So it gets 409 `silent_workstation`,
+and changes nothing, unless every contestant's machine has a last check-in dated in the past 30
+seconds. The message gives the silent machine whose name sorts first. `already_started` and
+`no_contestants` come before it. Silent spares, and contestants who have no machine, don't hold it up.
+
 After a room-wide outage, each contestant has a `silent` interruption. One room credit can settle
 them all, since an interruption that would add no time doesn't hold up the release. Machines check in
 at different moments, so credit from the earliest `from` to the latest `restored_at`.

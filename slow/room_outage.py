@@ -25,6 +25,9 @@ def start_contest():
         check_in(tokens[-1])
         call(COACH, "PUT", f"/contests/1/contestants/c-{n}", {"name": "Ala", "workstation": f"pc-{n}"})
 
+    for token in tokens:
+        check_in(token)  # Seating may have taken over 30 seconds, and a silence holds up the start.
+
     call(COACH, "POST", "/contests/1/start", {"in_seconds": 0})
     return tokens
 

@@ -5,7 +5,7 @@ import time { Timestamp }
 import server/http { Created, Request, Response }
 import server/verbs { Verbs }
 import ./access { Coach, Official }
-import ./clock { Length, second_of, timestamp }
+import ./clock { Length, Second, second_of, timestamp }
 import ./contest { Contest }
 import ./machine { Setup }
 import ./names { Handle, Label }
@@ -137,11 +137,32 @@ data Countdown is Json { in_seconds: Delay }
 
 fn set_start(coach: Coach, request: Request, id: Int, countdown: Countdown) -> Response {
   database.write(request, coach.caller, (state, tx) => {
+    now = second_of(tx.now)
     var contest = state.contest(id)
-    contest.start(second_of(tx.now) + countdown.in_seconds, last_setups(state))
+    contest.start(now + countdown.in_seconds, last_setups(state))
+
+    // Its setup may have changed since it was last reported.
+    if silent_machines(state, contest, now).min() is some(name) {
+      // A coach chose the name, and it's a Handle, so it's safe in the log.
+      message = error.any_text("Workstation {name} hasn't checked in lately.")
+      fail error.conflict(message, code: "silent_workstation")
+    }
+
     state.contests.put(id, contest)
-    http.json_of(200, contest_view(id, contest, second_of(tx.now)))
+    http.json_of(200, contest_view(id, contest, now))
   })
+}
+
+// Returns the contestants' machines whose last check-in isn't dated in the past 30 seconds.
+fn silent_machines(state: State, contest: Contest, now: Second) -> List<Text> {
+  var silent = List<Text>()
+  for _, seat in contest.seats {
+    name = seat.assignment?.workstation else continue
+    workstation = state.workstations.get(name) else panic("a seated workstation is enrolled")
+    if not workstation.was_heard_lately(now) { silent.push(name) }
+  }
+
+  silent
 }
 
 fn last_setups(state: State) -> Map<Text, Setup> {

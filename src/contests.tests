@@ -81,3 +81,14 @@ test "a silent spare and a contestant who has no machine don't hold up the start
     expect refusal(begin(0)) == "409 already_started"
   })
 }
+
+test "the start's refusal names the first silent machine, even one that's restoring" {
+  with_server(() => {
+    _ = seated_room()
+    _ = add_machine("pc-10")
+    _ = report_failure("pc-1")
+    expect shown_for("zofia", "workstation") == "pc-10"
+    wait(31s)
+    expect begin(0).text_at("message") == "Workstation pc-10 hasn't checked in lately."
+  })
+}

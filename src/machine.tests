@@ -1,19 +1,33 @@
-// The server's clock is an hour fast while the room is set up, and is put right before the start.
-// So a machine that dies before then has a last check-in that's dated in the future.
+// The server's clock is set back by an hour, to the contest's start. So a machine that dies before
+// then has a last check-in that's dated in the future.
 import server/scenarios { move_clock, wait }
 import ./scene {
   add_machine, begin, check_in, decide, finish_of, judge, refusal, release_contest, report_failure,
-  restore, seated_room, shown_for, with_server,
+  restore, run_until, seated_room, shown_for, started_room, with_server,
 }
 
 with scenarios
 
 fn room_with_corrected_clock() -> scene.Room {
-  move_clock(1h)
-  pcs = seated_room()
+  pcs = started_room()
+  all = [pcs.zofia, pcs.jan, pcs.spare]
+  run_until(600, all)
+  move_clock(50m)
+  for pc in all { _ = check_in(pc) }
   move_clock(-1h)
-  expect begin(0).text_at("starts_at") == "2027-03-01T09:00:00Z"
   pcs
+}
+
+test "a check-in that's dated in the future holds up the start" {
+  with_server(() => {
+    move_clock(1h)
+    pcs = seated_room()
+    move_clock(-1h)
+    _ = check_in(pcs.zofia)
+    expect begin(0).text_at("message").contains("pc-2")
+    _ = check_in(pcs.jan)
+    expect begin(0).status() == 200
+  })
 }
 
 test "a check-in that's dated in the future doesn't cancel the time that's owed" {

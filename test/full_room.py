@@ -29,6 +29,7 @@ def set_up():
         seating = {"name": "Zofia Żółć", "workstation": names[n]}
         call(COACH, "PUT", f"/contests/1/contestants/c-{n}", seating)
 
+    check_all_in(tokens)  # Seating may have taken over 30 seconds, and a silence holds up the start.
     call(COACH, "POST", "/contests/1/start", {"in_seconds": 0})
     return tokens
 

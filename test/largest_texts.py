@@ -38,7 +38,7 @@ def start_contest(pc, character, seconds, released):
     send(COACH, "PUT", path, plan)
     send(COACH, "PUT", path, {**plan, "solutions": plan["solutions"] + "!"}, 400)
     send(COACH, "PUT", f"{path}/contestants/zofia", {"name": character * 200, "workstation": "pc-1"})
-    check_in(pc)  # If the uploads took over 30 seconds, that silence would become an interruption.
+    check_in(pc)  # If the uploads took over 30 seconds, that silence would hold up the start.
     send(COACH, "POST", f"{path}/start", {"in_seconds": 0})
     return path, plan
 
