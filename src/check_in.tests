@@ -1,9 +1,9 @@
 import tasks
-import server/scenarios { set_disk_fault, wait }
+import server/scenarios { count_writes_containing, set_disk_fault, wait }
 import ./scene {
-  add_machine, assignment_of, begin, check_in, coach, judge, problems, refusal, run_until,
-  saved_work, seated_room, shown_for, snapshot_report, started_room, told, with_fault, with_server,
-  with_token,
+  add_machine, assignment_of, begin, check_in, coach, judge, offer, problems, refusal, repair,
+  report_own_fault, restore, run_until, saved_work, seated_room, shown_for, snapshot_report,
+  started_room, told, with_fault, with_server, with_token,
 }
 
 with scenarios
@@ -134,5 +134,36 @@ test "whatever a fault says, the work is saved and the machine fails" (phrase: P
     expect pcs.zofia.post("/check-in", report).text_at("snapshot") == "saved"
     expect judge().get("/workstations").text_at("workstations.0.fault") == kept
     expect check_in(pcs.spare).text_at("restore.content") == "last"
+  })
+}
+
+type Deed = stay_silent | save | report_fault | restore | get_repaired
+type Deeds = List<(Bool, Deed)> where it.size <= 12
+
+// If one saved the whole room again, then the time for everyone's would grow with its square.
+test "no check-in saves anything of a contestant whom it doesn't concern" (deeds: Deeds) {
+  with_server(() => {
+    pcs = started_room()
+    writes_of_jan = count_writes_containing("Uczeń jan")
+    expect writes_of_jan > 0
+
+    // Zofia goes back and forth between these two machines.
+    for revision, (is_first, deed) in deeds {
+      (name, pc) = if is_first { ("pc-1", pcs.zofia) } else { ("pc-3", pcs.spare) }
+      if deed is :stay_silent { wait(31s) }
+      orders = check_in(pc)
+      status = orders.text_at("status")
+      match deed {
+        :save if status == "working" => {
+          expect offer(pc, orders.text_at("assignment"), revision + 1, "int main") == "saved"
+        }
+        :restore if status == "restoring" => { expect restore(pc) == "restored" }
+        :report_fault => { expect report_own_fault(pc).status() == 200 }
+        :get_repaired => { expect repair(name).status() == 200 }
+        else => {}
+      }
+
+      expect count_writes_containing("Uczeń jan") == writes_of_jan
+    }
   })
 }
