@@ -208,13 +208,7 @@ pub fn Contest.check_under_way(self) -> Second {
   @starts_at else fail error.conflict("The contest hasn't started.", code: "not_started")
 }
 
-// Takes away a contestant's workstation. If that was a spare on which their work hadn't been
-// restored yet, the earlier interruption goes on in place of this one.
-pub fn Contest.interrupt(edit self, contestant: Str, interruption: Interruption) {
-  edit seat = @seats[contestant]
-  seat.assignment = none
-  if seat.open_interruption() is none { seat.interruptions.push(interruption) }
-}
+pub fn Contest.put_seat(edit self, contestant: Str, take seat: Seat) { @seats[contestant] = seat }
 
 // Returns the contestant who may be owed time, given this workstation's last check-in.
 pub fn Contest.charged_for_silence(self, workstation: Str, since: Second, now: Second) -> Text? {
@@ -235,14 +229,6 @@ pub fn Contest.charged_for_silence(self, workstation: Str, since: Second, now: S
   if seat.open_interruption() is not none { return none }
   timer = try @timer(seat, now)
   if timer.refund([Span { from: since, to: now }], now) > 0 { contestant } else { none }
-}
-
-// Records lost time that's already over, so the contestant keeps their workstation.
-pub fn Contest.add_past_interruption(edit self, contestant: Str, interruption: Interruption) {
-  proved require interruption.restored_at is not none
-  proved require @seats.get(contestant) is some(seat) and seat.open_interruption() is none
-
-  @seats[contestant].interruptions.push(interruption)
 }
 
 // Returns the contestant's open interruption, if they're due a spare. One who has gone home isn't.
@@ -282,40 +268,11 @@ pub fn Contest.queue_for_spares(self, now: Second) -> List<(Text, Interruption)>
   waiting.sorted_by(((_, interruption)) => interruption.from)
 }
 
-pub fn Contest.move_to_spare(edit self, contestant: Str, spare: Assignment) {
-  proved require @has_nobody_at(spare.workstation)
-
-  @seats[contestant].assignment = spare
-}
-
-// Gives an interrupted contestant the machine that a judge chose.
-pub fn Contest.place(edit self, contestant: Str, assignment: Assignment, placing: Placing) {
-  proved require @has_nobody_at(assignment.workstation)
-
-  edit seat = @seats[contestant]
-  interruption = seat.open_interruption() else panic("one who has left a machine is interrupted")
-  if not assignment.allows(placing.setup, interruption.needs) {
-    fail error.conflict("That workstation has another setup.", code: "wrong_setup")
-  }
-
-  seat.assignment = assignment
-  seat.placings.push(placing)
-}
-
-// Adds a latecomer, who is interrupted for all of the contest so far.
-pub fn Contest.admit(
-  edit self,
-  contestant: Str,
-  name: Label,
-  assignment: Assignment,
-  placing: Placing,
-) {
-  proved require @has_nobody_at(assignment.workstation) and not @seats.has(contestant)
-
+// Returns the seat of a latecomer, who is interrupted for all of the contest so far.
+pub fn Contest.late_seat(self, name: Label, assignment: Assignment, placing: Placing) -> Seat {
   // However late they come, each second of the contest is either left or waits for a ruling.
   claim if succeeds {
-    @seats.get(contestant) is some(theirs)
-      and @seconds_left(theirs, placing.at) + @pending_seconds(theirs, placing.at) == @length
+    @seconds_left(result, placing.at) + @pending_seconds(result, placing.at) == @length
   }
 
   start = @check_under_way()
@@ -326,7 +283,7 @@ pub fn Contest.admit(
     from: min(start, placing.at),
   }
 
-  @seats[contestant] = Seat {
+  seat = Seat {
     name,
     assignment,
     interruptions: [absence],
@@ -334,7 +291,8 @@ pub fn Contest.admit(
     placings: [placing],
   }
 
-  proof absence_is_pending(self, @seats[contestant], placing.at)
+  proof absence_is_pending(self, seat, placing.at)
+  seat
 }
 
 proof fn absence_is_pending(contest: Contest, seat: Seat, now: Second) {
@@ -348,11 +306,6 @@ proof fn absence_is_pending(contest: Contest, seat: Seat, now: Second) {
   if contest.timer(seat, now) is some(timer) {
     all_is_charged_in(timer, seat.pending_spans(now), now)
   }
-}
-
-pub fn Contest.end_interruption(edit self, contestant: Str, now: Second) {
-  edit interruptions = @seats[contestant].interruptions
-  interruptions[interruptions.size - 1].restored_at = now
 }
 
 pub fn Contest.has_everyone_finished(self, now: Second) -> Bool {

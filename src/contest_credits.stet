@@ -32,28 +32,15 @@ fn Contest.check_passed(self, span: Span, now: Second) {
   }
 }
 
-// Whether nobody but this contestant has been given anything.
-pub spec fn Contest.keeps_others_of(self, was: Contest, contestant: Str) -> Bool {
-  @room_credits == was.room_credits
-    and @pause == was.pause
-    and every who, seat in was.seats { who == contestant or @seats.get(who) == seat }
-}
-
-pub fn Contest.credit_contestant(edit self, contestant: Str, credit: Credit, now: Second) {
-  claim succeeds
-    == ((old self).is_under_way()
-      and (old self).has_passed(credit.span, now)
-      and (old @seats).has(contestant))
-  claim @keeps_others_of(old self, contestant)
+pub fn Contest.credit_contestant(self, edit seat: Seat, credit: Credit, now: Second) {
+  claim succeeds == (@is_under_way() and @has_passed(credit.span, now))
   claim if succeeds {
-    (old self).timer((old @seats)[contestant], now) is some(was)
-      and @seconds_left(@seats[contestant], now)
-        == was.seconds_left(now) + was.refund([credit.span], now)
+    @timer(old seat, now) is some(was)
+      and @seconds_left(seat, now) == was.seconds_left(now) + was.refund([credit.span], now)
   }
 
-  if not @seats.has(contestant) { fail error.not_found() }
   @check_passed(credit.span, now)
-  @add_credit(contestant, credit, now)
+  @add_credit(edit seat, credit, now)
 }
 
 pub fn Contest.credit_room(edit self, credit: Credit, now: Second) {
@@ -79,14 +66,13 @@ pub fn Contest.credit_room(edit self, credit: Credit, now: Second) {
   }
 }
 
-pub spec fn Contest.awaiting_ruling(self, contestant: Str, index: Int) -> Interruption? {
-  seat = try @seats.get(contestant)
+pub spec fn Contest.awaiting_ruling(self, seat: Seat, index: Int) -> Interruption? {
   lost = try seat.interruptions.get(index)
   if @is_under_way() and lost.ruling is :pending { lost } else { none }
 }
 
-fn Contest.pending_interruption(self, contestant: Str, index: Int) -> Interruption {
-  interruption = error.found(error.found(@seats.get(contestant)).interruptions.get(index))
+fn Contest.pending_interruption(self, seat: Seat, index: Int) -> Interruption {
+  interruption = error.found(seat.interruptions.get(index))
   _ = @check_under_way()
   if interruption.ruling is not :pending {
     fail error.conflict("A judge has ruled on it.", code: "already_ruled")
@@ -96,79 +82,55 @@ fn Contest.pending_interruption(self, contestant: Str, index: Int) -> Interrupti
 }
 
 // Whether this one interruption went from pending to that ruling, and no other changed.
-pub spec fn Contest.has_one_new_ruling(
-  self,
-  was: Contest,
-  contestant: Str,
-  index: Int,
-  ruling: Ruling,
-) -> Bool {
-  every who, old_seat in was.seats {
-    @seats.get(who) is some(seat)
-      and seat.interruptions.size == old_seat.interruptions.size
-      and every i, lost in old_seat.interruptions {
-        if who == contestant and i == index {
-          lost.ruling is :pending and seat.interruptions[i] == Interruption { ..lost, ruling }
-        } else {
-          seat.interruptions[i] == lost
-        }
-      }
+pub spec fn has_one_new_ruling(was: Seat, seat: Seat, index: Int, ruling: Ruling) -> Bool {
+  seat.interruptions.size == was.interruptions.size and every i, lost in was.interruptions {
+    if i == index {
+      lost.ruling is :pending and seat.interruptions[i] == Interruption { ..lost, ruling }
+    } else {
+      seat.interruptions[i] == lost
+    }
   }
 }
 
-pub fn Contest.approve(edit self, contestant: Str, index: Int, judge: Str, now: Second) {
-  claim succeeds == ((old self).awaiting_ruling(contestant, index)?.restored_at is not none)
-  claim @keeps_others_of(old self, contestant)
+pub fn Contest.approve(self, edit seat: Seat, index: Int, judge: Str, now: Second) {
+  claim succeeds == (@awaiting_ruling(old seat, index)?.restored_at is not none)
   claim if succeeds {
-    (old @seats).get(contestant) is some(seat)
-      and seat.interruptions.get(index) is some(lost)
+    (old seat).interruptions.get(index) is some(lost)
       and lost.restored_at is some(end)
-      and (old self).timer(seat, now) is some(was)
-      and @seconds_left(@seats[contestant], now)
+      and @timer(old seat, now) is some(was)
+      and @seconds_left(seat, now)
         == was.seconds_left(now) + was.refund([Span { from: lost.from, to: end }], now)
   }
 
-  claim if succeeds {
-    @has_one_new_ruling(old self, contestant, index, :approved(judge))
-  }
+  claim if succeeds { has_one_new_ruling(old seat, seat, index, :approved(judge)) }
 
-  interruption = @pending_interruption(contestant, index)
+  interruption = @pending_interruption(seat, index)
   to = interruption.restored_at
     else fail error.conflict("The contestant's work hasn't been restored.", code: "not_restored")
 
   span = Span { from: interruption.from, to }
-  @add_credit(contestant, Credit { span, judge, reason: interruption.reason }, now)
-  @seats[contestant].interruptions[index].ruling = :approved(judge)
+  @add_credit(edit seat, Credit { span, judge, reason: interruption.reason }, now)
+  seat.interruptions[index].ruling = :approved(judge)
 }
 
 // An open interruption can be rejected too, or one contestant who went home could hold up the room.
-pub fn Contest.reject(edit self, contestant: Str, index: Int, judge: Str) {
-  claim succeeds == ((old self).awaiting_ruling(contestant, index) is not none)
-  claim if succeeds {
-    @has_one_new_ruling(old self, contestant, index, :rejected(judge))
-  }
+pub fn Contest.reject(self, edit seat: Seat, index: Int, judge: Str) {
+  claim succeeds == (@awaiting_ruling(old seat, index) is not none)
+  claim if succeeds { has_one_new_ruling(old seat, seat, index, :rejected(judge)) }
 
-  _ = @pending_interruption(contestant, index)
-  @seats[contestant].interruptions[index].ruling = :rejected(judge)
+  _ = @pending_interruption(seat, index)
+  seat.interruptions[index].ruling = :rejected(judge)
 }
 
-fn Contest.add_credit(edit self, contestant: Str, credit: Credit, now: Second) {
-  claim if (old self).timer((old @seats)[contestant], now) is some(was) {
-    @seconds_left(@seats[contestant], now) == was.seconds_left(now) + was.refund([credit.span], now)
+fn Contest.add_credit(self, edit seat: Seat, credit: Credit, now: Second) {
+  claim if @timer(old seat, now) is some(was) {
+    @seconds_left(seat, now) == was.seconds_left(now) + was.refund([credit.span], now)
   }
 
-  spec earlier = self
-  var seat = @with_lockout(copy @seats[contestant], now)
+  spec earlier = seat
+  seat = @with_lockout(seat, now)
   seat.credits.push(credit)
-  @seats[contestant] = seat
-  proof credit_is_given_back(
-    earlier,
-    earlier.seats[contestant],
-    self,
-    @seats[contestant],
-    credit,
-    now,
-  )
+  proof credit_is_given_back(self, earlier, self, seat, credit, now)
 }
 
 // Returns the seat with its clock stopped since its finish, if that has passed.
@@ -241,4 +203,11 @@ proof fn credit_is_given_back(
   if earlier.timer(old_seat, now) is some(was) and later.timer(seat, now) is some(timer) {
     refund_is_given_back(was, timer, credit.span, now)
   }
+}
+
+// Whether nobody but this contestant has been given anything.
+pub spec fn Contest.keeps_others_of(self, was: Contest, contestant: Str) -> Bool {
+  @room_credits == was.room_credits
+    and @pause == was.pause
+    and every who, seat in was.seats { who == contestant or @seats.get(who) == seat }
 }

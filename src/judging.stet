@@ -10,7 +10,7 @@ import ./clock { Second, Span, second_of }
 import ./contest { Contest, Pause }
 import ./names { Handle, Label }
 import ./placings { Choice }
-import ./seat { Assignment, Credit }
+import ./seat { Assignment, Credit, Seat }
 import ./state { State, database }
 import ./views { contest_view }
 import ./machine { Setup }
@@ -55,6 +55,21 @@ inline fn judge_contest(
   })
 }
 
+// The same for an edit of one contestant's seat alone.
+inline fn judge_seat(
+  by: Judge,
+  request: Request,
+  id: Int,
+  contestant: Str,
+  decide: fn(Contest, edit Seat, Str, Second) fails error.Error,
+) -> Response {
+  judge_contest(by, request, id, (contest, judge, now) => {
+    var seat = error.found(contest.seats.get(contestant))
+    decide(contest, edit seat, judge, now)
+    contest.put_seat(contestant, seat)
+  })
+}
+
 data Explained is Json { reason: Label }
 
 fn pause(by: Judge, request: Request, id: Int, why: Explained) -> Response {
@@ -87,8 +102,8 @@ fn credit_contestant(
   contestant: Handle,
   lost: LostTime,
 ) -> Response {
-  judge_contest(by, request, id, (contest, judge, now) => {
-    contest.credit_contestant(contestant, lost.approved_by(judge), now)
+  judge_seat(by, request, id, contestant, (contest, seat, judge, now) => {
+    contest.credit_contestant(edit seat, lost.approved_by(judge), now)
   })
 }
 
@@ -105,9 +120,9 @@ fn rule_on(
   number: Ordinal,
   verdict: Verdict,
 ) -> Response {
-  judge_contest(by, request, id, (contest, judge, now) => match verdict.decision {
-    :approve => contest.approve(contestant, number - 1, judge, now)
-    :reject => contest.reject(contestant, number - 1, judge)
+  judge_seat(by, request, id, contestant, (contest, seat, judge, now) => match verdict.decision {
+    :approve => contest.approve(edit seat, number - 1, judge, now)
+    :reject => contest.reject(edit seat, number - 1, judge)
   })
 }
 

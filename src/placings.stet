@@ -121,7 +121,9 @@ pub fn move_contestant(edit state: State, id: Int, contestant: Str, choice: Choi
     other.assignment is none or contest.seats.get(who)?.assignment == other.assignment
   }
 
-  interrupted.place(contestant, choice.assignment, placing)
+  var moved = copy interrupted.seats[contestant]
+  moved.place(choice.assignment, placing)
+  interrupted.put_seat(contestant, moved)
   state.contests.put(id, interrupted)
 }
 
@@ -147,6 +149,6 @@ pub fn admit_latecomer(
   }
 
   placing = placing_for(state, contest, choice, now)
-  contest.admit(contestant, name, choice.assignment, placing)
+  contest.put_seat(contestant, contest.late_seat(name, choice.assignment, placing))
   state.contests.put(id, contest)
 }

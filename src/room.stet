@@ -116,9 +116,11 @@ pub fn receive(
   if status is :restoring and sitting.seat.open_interruption() is some(interruption) {
     if snapshot.work() != saved { return :not_the_saved_work }
     if not assignment.allows(setup, interruption.needs) { return :wrong_setup }
+    var seat = copy sitting.seat
+    seat.end_interruption(now)
     _ = state.contests.update(
       state.current_id,
-      contest => contest.end_interruption(sitting.contestant, now),
+      contest => contest.put_seat(sitting.contestant, seat),
     )
     return :restored
   }

@@ -1,4 +1,5 @@
 // One contestant's place in a contest.
+import error
 import ./clock { Second, Span, is_stopped }
 import ./machine { Setup }
 import ./names { Label }
@@ -87,4 +88,33 @@ pub fn Seat.pending_spans(self, now: Second) -> List<Span> {
     from: interruption.from,
     to: interruption.restored_at else now,
   })
+}
+
+// Takes away the contestant's workstation. If that was a spare on which their work hadn't been
+// restored yet, the earlier interruption goes on in place of this one.
+pub fn Seat.interrupt(edit self, interruption: Interruption) {
+  @assignment = none
+  if @open_interruption() is none { @interruptions.push(interruption) }
+}
+
+// Records lost time that's already over, so the contestant keeps their workstation.
+pub fn Seat.add_past_interruption(edit self, interruption: Interruption) {
+  proved require interruption.restored_at is not none and @open_interruption() is none
+
+  @interruptions.push(interruption)
+}
+
+pub fn Seat.end_interruption(edit self, now: Second) {
+  @interruptions[@interruptions.size - 1].restored_at = now
+}
+
+// Gives an interrupted contestant the machine that a judge chose.
+pub fn Seat.place(edit self, assignment: Assignment, placing: Placing) {
+  interruption = @open_interruption() else panic("one who has left a machine is interrupted")
+  if not assignment.allows(placing.setup, interruption.needs) {
+    fail error.conflict("That workstation has another setup.", code: "wrong_setup")
+  }
+
+  @assignment = assignment
+  @placings.push(placing)
 }

@@ -15,13 +15,15 @@ pub fn record_gap(edit state: State, name: Str, now: Second) {
 
   var contest = state.contests.get(state.current_id) else return
   contestant = contest.charged_for_silence(name, last.at, now) else return
-  contest.add_past_interruption(contestant, Interruption {
+  var seat = copy contest.seats[contestant]
+  seat.add_past_interruption(Interruption {
     workstation: name,
     reason: "silent",
-    needs: contest.seats[contestant].needed_setup(last.setup),
+    needs: seat.needed_setup(last.setup),
     from: last.at,
     restored_at: now,
   })
 
+  contest.put_seat(contestant, seat)
   state.contests.put(state.current_id, contest)
 }

@@ -72,14 +72,12 @@ test "only a workstation's own request records its check-in, at the second that 
 test "only a judge moves a finish" {
   before = running_state()
   credit = Credit { span: Span { from: 1000, to: 1010 }, judge: "", reason: "Noise" }
-  var contest = before.contest(1), after = copy before
-  match each(0..3) {
-    0 => contest.credit_room(credit, 1100)
-    1 => contest.credit_contestant("zofia", credit, 1100)
-    else => contest.pause_room(Pause { since: 1100, judge: "", reason: "Noise" })
-  }
+  after = each(
+    before.with_room_credit(credit, 1100),
+    before.with_credit(credit, 1100),
+    before.changed(it => it.pause_room(Pause { since: 1100, judge: "", reason: "Noise" })),
+  )
 
-  after.contests.put(1, contest)
   expect allows(before, after, "judge:piotr", 1100, judge_role)
   expect broken_rule(before, after, "coach:anna", 1100, 2) == "only a judge moves a finish"
   expect broken_rule(before, after, "pc-1", 1100) == "only a judge moves a finish"
@@ -88,16 +86,7 @@ test "only a judge moves a finish" {
 fn may_move_to(spare: Workstation) -> Bool {
   var before = running_state()
   before.workstations.insert("pc-2", spare)
-  var contest = before.contest(1), after = copy before
-  contest.interrupt("zofia", Interruption {
-    workstation: "pc-1",
-    reason: "Smoke",
-    needs: needed,
-    from: 1090,
-  })
-
-  contest.move_to_spare("zofia", Assignment { id: "b", workstation: "pc-2" })
-  after.contests.put(1, contest)
+  after = before.with_seat(seat => seat.interrupt(smoke)).with_spare(second_desk)
   allows(before, after, "coach:anna", 1100, 2)
 }
 
@@ -116,8 +105,7 @@ test "a contestant is moved only to a working spare that matches" {
 test "nobody is moved without having their work restored" {
   var before = running_state()
   before.hear_from("pc-2", 1100)
-  after =
-    before.changed(it => it.move_to_spare("zofia", Assignment { id: "b", workstation: "pc-2" }))
+  after = before.with_spare(second_desk)
   expect broken_rule(before, after, "coach:anna", 1100, 2).contains("is moved only")
 }
 
@@ -137,9 +125,7 @@ test "a release waits until nobody has or may be owed time" {
   expect allows(heard_state(), released_state(), "coach:anna", 1600, 2)
   expect broken_rule(heard_state(), released_state(), "coach:anna", 1599, 2).contains("owed time")
 
-  var owed = released_state()
-  failure = Interruption { workstation: "pc-1", reason: "Smoke", needs: needed, from: 1599 }
-  _ = owed.contests.update(1, contest => contest.interrupt("zofia", failure))
+  owed = released_state().with_seat(seat => seat.interrupt(Interruption { ..smoke, from: 1599 }))
   expect broken_rule(heard_state(), owed, "coach:anna", 1600, 2).contains("owed time")
 }
 
@@ -186,8 +172,31 @@ fn State.changed<E>(self, change: fn(edit Contest) fails E) -> State {
   state
 }
 
+// The same, with Zofia's seat changed.
+fn State.with_seat<E>(self, change: fn(edit Seat) fails E) -> State {
+  var seat = copy @contest(1).seats["zofia"]
+  change(edit seat)
+  @changed(contest => contest.put_seat("zofia", seat))
+}
+
+fn State.with_spare(self, spare: Assignment) -> State {
+  @with_seat(seat => { seat.assignment = spare })
+}
+
+fn State.with_rejection(self) -> State {
+  @with_seat(seat => @contest(1).reject(edit seat, 0, "judge:piotr"))
+}
+
+fn State.with_credit(self, credit: Credit, now: Second) -> State {
+  @with_seat(seat => @contest(1).credit_contestant(edit seat, credit, now))
+}
+
+fn State.with_room_credit(self, credit: Credit, now: Second) -> State {
+  @changed(contest => contest.credit_room(credit, now))
+}
+
 fn interrupted_state(interruption: Interruption = smoke) -> State {
-  running_state().changed(contest => contest.interrupt("zofia", interruption))
+  running_state().with_seat(seat => seat.interrupt(interruption))
 }
 
 test "an interruption begins no later than it's reported" {
@@ -221,7 +230,7 @@ fn seated_state() -> State {
 
 test "setting the start fixes the setup that each contestant needs" {
   waiting =
-    seated_state().changed(it => it.interrupt("zofia", Interruption { ..smoke, needs: rescue }))
+    seated_state().with_seat(seat => seat.interrupt(Interruption { ..smoke, needs: rescue }))
   expect allows(
     waiting,
     waiting.changed(it => it.start(1000, all_with(needed))),
@@ -252,7 +261,7 @@ test "a contestant needs the same setup for the whole contest" {
 }
 
 test "only a judge rules on an interruption" {
-  rejected = interrupted_state().changed(contest => contest.reject("zofia", 0, "judge:piotr"))
+  rejected = interrupted_state().with_rejection()
   expect allows(interrupted_state(), rejected, "judge:piotr", 1100, judge_role)
   for before in [interrupted_state(), running_state()] {
     expect broken_rule(before, rejected, "coach:anna", 1100, 2).contains("stays pending")
@@ -262,8 +271,8 @@ test "only a judge rules on an interruption" {
 
 test "only the contestant's spare ends an interruption, at the second that it asks" {
   spare = Assignment { id: "b", workstation: "pc-2" }
-  before = interrupted_state().changed(contest => contest.move_to_spare("zofia", spare))
-  after = before.changed(contest => contest.end_interruption("zofia", 1100))
+  before = interrupted_state().with_spare(spare)
+  after = before.with_seat(seat => seat.end_interruption(1100))
   expect allows(before, after, "pc-2", 1100)
   expect broken_rule(before, after, "pc-2", 1101).contains("ends an interruption")
   expect broken_rule(before, after, "pc-1", 1100).contains("ends an interruption")
@@ -306,11 +315,11 @@ test "not even a judge takes back a pause or a credit" {
   credit = Credit { span: Span { from: 1000, to: 1010 }, judge: "", reason: "Noise" }
   paused =
     running_state().changed(it => it.pause_room(Pause { since: 1050, judge: "", reason: "Noise" }))
-  credited = running_state().changed(it => it.credit_contestant("zofia", credit, 1100))
+  credited = running_state().with_credit(credit, 1100)
   (before, after) = match each(0..5) {
-    0 => (running_state().changed(it => it.credit_room(credit, 1100)), running_state())
+    0 => (running_state().with_room_credit(credit, 1100), running_state())
     1 => (credited, running_state())
-    2 => (running_state().changed(it => it.credit_contestant("zofia", credit, 1700)), credited)
+    2 => (running_state().with_credit(credit, 1700), credited)
     3 => (paused, running_state())
     else => (paused, paused.changed(it => it.resume_room(1699)))
   }
@@ -341,7 +350,11 @@ fn waiting_state(setup: Setup = needed) -> State {
 }
 
 fn State.placed(self, placing: Placing, assignment: Assignment = second_desk) -> State {
-  @changed(contest => contest.place("zofia", assignment, placing))
+  @with_seat(seat => seat.place(assignment, placing))
+}
+
+fn State.with_latecomer(self, placing: Placing) -> State {
+  @changed(it => it.put_seat("ola", it.late_seat("Ola", second_desk, placing)))
 }
 
 fn broken_by_judge(before: State, after: State) -> Text {
@@ -367,10 +380,9 @@ test "a placing records the machine that a judge has just given" {
 }
 
 test "only a placing gives a machine to someone whose open interruption is rejected" {
-  before = waiting_state().changed(it => it.reject("zofia", 0, "judge:piotr"))
+  before = waiting_state().with_rejection()
   expect broken_by_judge(before, before.placed(leak)) == ""
-  expect broken_by_judge(before, before.changed(it => it.move_to_spare("zofia", second_desk)))
-    .contains("is rejected")
+  expect broken_by_judge(before, before.with_spare(second_desk)).contains("is rejected")
 }
 
 test "not even a judge changes or removes a placing" {
@@ -387,38 +399,30 @@ test "a machine that doesn't match is given only with an acceptance of its setup
   other = Assignment { ..second_desk, accepted: Setup { ..rescue, keyboard: "de" } }
   expect broken_by_judge(before, before.placed(leak, other)).contains("is moved only")
 
-  unrecorded = before.changed(it => it.move_to_spare("zofia", accepting))
+  unrecorded = before.with_spare(accepting)
   expect broken_by_judge(before, unrecorded).contains("only with a placing")
 
   // The earlier placing doesn't cover a later assignment.
-  again = after.changed(contest => {
-    contest.interrupt("zofia", smoke)
-    contest.move_to_spare("zofia", Assignment { ..accepting, id: "c" })
-  })
-
+  again =
+    after.with_seat(seat => seat.interrupt(smoke)).with_spare(Assignment { ..accepting, id: "c" })
   expect broken_by_judge(after, again).contains("only with a placing")
 }
 
 test "only a judge admits a latecomer, and only with a placing for their machine and its setup" {
   before = waiting_state()
-  admitted = before.changed(it => it.admit("ola", "Ola", second_desk, leak))
+  admitted = before.with_latecomer(leak)
   expect broken_by_judge(before, admitted) == ""
 
-  by_coach = before.changed(it => it.admit("ola", "Ola", second_desk, Placing {
-    ..leak,
-    judge: "coach:anna",
-  }))
-
+  by_coach = before.with_latecomer(Placing { ..leak, judge: "coach:anna" })
   expect broken_rule(before, by_coach, "coach:anna", 1100, 2).contains("a placing records")
 
   untrue = each(Placing { ..leak, workstation: "pc-1" }, Placing { ..leak, setup: rescue })
-  expect broken_by_judge(before, before.changed(it => it.admit("ola", "Ola", second_desk, untrue)))
-    != ""
+  expect broken_by_judge(before, before.with_latecomer(untrue)) != ""
 }
 
 test "a latecomer starts with a placing, its setup and one open interruption from the start" {
-  contest = waiting_state().changed(it => it.admit("ola", "Ola", second_desk, leak)).contest(1)
-  ola = contest.seats["ola"]
+  contest = waiting_state().contest(1)
+  ola = contest.late_seat("Ola", second_desk, leak)
   absence = ola.interruptions[0]
   wrong = each(
     Seat { ..ola, placings: [] },

@@ -61,13 +61,15 @@ pub fn take_out_of_service(edit state: State, name: Str, reason: Label, now: Sec
   var contest = state.live_contest() else return
   contestant = contest.contestant_at(name) else return
   contact = workstation.last_contact else panic("a seated workstation has checked in")
-  contest.interrupt(contestant, Interruption {
+  var seat = copy contest.seats[contestant]
+  seat.interrupt(Interruption {
     workstation: name,
     reason,
-    needs: contest.seats[contestant].needed_setup(contact.setup),
+    needs: seat.needed_setup(contact.setup),
     from: min(contact.at, now),  // The server's clock may have been set back.
   })
 
+  contest.put_seat(contestant, seat)
   state.contests.put(state.current_id, contest)
 }
 
@@ -143,7 +145,8 @@ pub fn assign_spares(edit state: State, edit tx: Tx) {
 
     workstation = pick_spare(free, interruption.needs, now) else continue
     free.retain(((name, _)) => name != workstation)
-    contest.move_to_spare(contestant, Assignment { id: tx.new_id(), workstation })
+    assignment = Assignment { id: tx.new_id(), workstation }
+    contest.put_seat(contestant, Seat { ..contest.seats[contestant], assignment })
     has_moved = true
   }
 
