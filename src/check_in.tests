@@ -1,5 +1,5 @@
 import tasks
-import server/scenarios { count_writes_containing, set_disk_fault, wait }
+import server/scenarios { count_writes_containing, move_clock, set_disk_fault, wait }
 import ./scene {
   add_machine, assignment_of, begin, check_in, coach, judge, offer, problems, refusal, repair,
   report_own_fault, restore, run_until, saved_work, seated_room, shown_for, snapshot_report,
@@ -150,7 +150,9 @@ test "no check-in saves anything of a contestant whom it doesn't concern" (deeds
     // Zofia goes back and forth between these two machines.
     for revision, (is_first, deed) in deeds {
       (name, pc) = if is_first { ("pc-1", pcs.zofia) } else { ("pc-3", pcs.spare) }
-      if deed is :stay_silent { wait(31s) }
+
+      // A real wait would let the store compact its journal, which writes every row.
+      if deed is :stay_silent { move_clock(31s) }
       orders = check_in(pc)
       status = orders.text_at("status")
       match deed {

@@ -1,4 +1,5 @@
-// A contest and its contestants. Nothing here reads the clock or the store.
+// A contest, and what it decides about its contestants' seats. Nothing here reads the clock or the
+// store.
 part contest_credits
 
 import error
@@ -16,49 +17,19 @@ pub data Pause { since: Second, judge: Text, reason: Label }
 pub type Contest {
   pub readonly title: Label,
   pub readonly length: Length,
-  pub readonly seats: Map<Text, Seat> = Map(),  // by contestant
   pub readonly starts_at: Second? = none,
   pub readonly pause: Pause? = none,  // the one in progress
   pub readonly room_credits: List<Credit> = [],
   pub readonly released_at: Second? = none,  // Nothing changes after this.
+  old_seats: Map<Text, Seat> = Map(),        // An earlier version stored them here, by contestant.
 }
   claim @released_at is none or (@starts_at is not none and @pause is none)
 
-  // No two contestants share a workstation.
-  // allow(slow-guard): It's tested only as the store opens, and a room has at most 1,000 machines.
-  claim every one, first in @seats {
-    every other, second in @seats { one == other or not first.shares_workstation(second) }
-  }
-
-pub Contest is store.Row
+pub Contest is store.Row { old_seats as "seats" }
 
 pub fn Contest.new(title: Label, length: Length) -> Contest { Contest { title, length } }
 
-pub spec fn Contest.has_nobody_at(self, workstation: Str) -> Bool {
-  every _, seat in @seats { not seat.is_at(workstation) }
-}
-
-pub fn Contest.contestant_at(self, workstation: Str) -> Text? {
-  claim if result is some(found) { @seats.get(found) is some(seat) and seat.is_at(workstation) }
-  claim if result is none { @has_nobody_at(workstation) }
-
-  for contestant, seat in @seats {
-    if seat.is_at(workstation) { return contestant }
-  }
-
-  none
-}
-
-pub fn Contest.taken_workstations(self) -> Set<Text> {
-  claim every name: Text { result.has(name) == not @has_nobody_at(name) }
-
-  var taken = Set<Text>()
-  for _, seat in @seats {
-    if seat.assignment is some(assignment) { taken.add(assignment.workstation) }
-  }
-
-  taken
-}
+pub fn Contest.take_old_seats(edit self) -> Map<Text, Seat> { replace(edit @old_seats, Map()) }
 
 spec fn covers(credits: [Credit], second: Int) -> Bool {
   any credit in credits { credit.span.from <= second < credit.span.to }
@@ -139,7 +110,7 @@ pub fn Contest.status(self, seat: Seat, now: Second) -> Status {
   :working
 }
 
-fn Contest.check_unstarted(self) {
+pub fn Contest.check_unstarted(self) {
   if @starts_at is not none {
     fail error.conflict("The contest's start is already set.", code: "already_started")
   }
@@ -151,25 +122,10 @@ pub fn Contest.revise(edit self, title: Label, length: Length) {
   @length = length
 }
 
-// Adds a contestant, or moves one who is already seated.
-pub fn Contest.seat(edit self, contestant: Str, name: Label, assignment: Assignment) {
-  @check_unstarted()
-  if @contestant_at(assignment.workstation) is some(occupant) and occupant != contestant {
-    fail error.conflict("Another contestant has that workstation.", code: "workstation_taken")
-  }
-
-  @seats[contestant] = Seat { name, assignment }
-}
-
-pub fn Contest.unseat(edit self, contestant: Str) {
-  @check_unstarted()
-  _ = error.found(@seats.swap_remove(contestant))
-}
-
 // Also fixes the setup that each contestant needs, given what each workstation last reported.
-pub fn Contest.start(edit self, at: Second, setups: Map<Text, Setup>) {
+pub fn Contest.start(edit self, edit seats: Map<Text, Seat>, at: Second, setups: Map<Text, Setup>) {
   claim if succeeds {
-    every _, theirs in @seats {
+    every _, theirs in seats {
       match theirs.open_interruption() {
         some(open) => theirs.needs == open.needs
         none => theirs.assignment is some(held)
@@ -180,11 +136,11 @@ pub fn Contest.start(edit self, at: Second, setups: Map<Text, Setup>) {
   }
 
   @check_unstarted()
-  if @seats.is_empty() {
+  if seats.is_empty() {
     fail error.conflict("Nobody is seated.", code: "no_contestants")
   }
 
-  for _, edit seat in @seats {
+  for _, edit seat in seats {
     seat.needs = match seat.open_interruption() {
       some(interruption) => interruption.needs
       none => {
@@ -208,31 +164,23 @@ pub fn Contest.check_under_way(self) -> Second {
   @starts_at else fail error.conflict("The contest hasn't started.", code: "not_started")
 }
 
-pub fn Contest.put_seat(edit self, contestant: Str, take seat: Seat) { @seats[contestant] = seat }
+// Whether the contestant may be owed time, given their workstation's last check-in.
+pub fn Contest.is_charged_for_silence(self, seat: Seat, since: Second, now: Second) -> Bool {
+  claim result
+    == (now - since > 30
+      and @released_at is none
+      and seat.open_interruption() is none
+      and @timer(seat, now) is some(theirs)
+      and theirs.charged_in([Span { from: since, to: now }], now) > 0)
 
-// Returns the contestant who may be owed time, given this workstation's last check-in.
-pub fn Contest.charged_for_silence(self, workstation: Str, since: Second, now: Second) -> Text? {
-  claim every who: Text {
-    (result == who)
-      == (now - since > 30
-        and @released_at is none
-        and @seats.get(who) is some(theirs)
-        and theirs.is_at(workstation)
-        and theirs.open_interruption() is none
-        and @timer(theirs, now) is some(their_timer)
-        and their_timer.charged_in([Span { from: since, to: now }], now) > 0)
-  }
-
-  if now - since <= silent_after_seconds or @released_at is not none { return none }
-  contestant = try @contestant_at(workstation)
-  seat = @seats[contestant]
-  if seat.open_interruption() is not none { return none }
-  timer = try @timer(seat, now)
-  if timer.refund([Span { from: since, to: now }], now) > 0 { contestant } else { none }
+  if now - since <= silent_after_seconds or @released_at is not none { return false }
+  if seat.open_interruption() is not none { return false }
+  timer = @timer(seat, now) else return false
+  timer.refund([Span { from: since, to: now }], now) > 0
 }
 
 // Returns the contestant's open interruption, if they're due a spare. One who has gone home isn't.
-fn Contest.wait_for_spare(self, seat: Seat, now: Second) -> Interruption? {
+pub fn Contest.wait_for_spare(self, seat: Seat, now: Second) -> Interruption? {
   spec is_waiting = seat.assignment is none and @status(seat, now) is not :finished
   claim result
     == if is_waiting and not seat.has_gone_home() { seat.open_interruption() } else { none }
@@ -240,32 +188,6 @@ fn Contest.wait_for_spare(self, seat: Seat, now: Second) -> Interruption? {
   interruption = try seat.open_interruption()
   if seat.has_gone_home() { return none }
   if @status(seat, now) is :needs_spare { interruption } else { none }
-}
-
-// Returns who needs a spare and why, starting with the longest wait.
-pub fn Contest.queue_for_spares(self, now: Second) -> List<(Text, Interruption)> {
-  claim every (who, open) in result {
-    @seats.get(who) is some(theirs) and @wait_for_spare(theirs, now) == open
-  }
-
-  claim every who, theirs in @seats {
-    if @wait_for_spare(theirs, now) is some(open) { result.has((who, open)) }
-  }
-
-  claim every i in 1..result.size { result[i - 1].1.from <= result[i].1.from }
-
-  var waiting = List<(Text, Interruption)>()
-  for contestant, seat in @seats {
-    interruption = @wait_for_spare(seat, now) else continue
-    waiting.push((contestant, interruption))
-  }
-
-  // This keeps the proof of the loop apart from that of the sort.
-  prove every who, theirs in @seats {
-    if @wait_for_spare(theirs, now) is some(open) { waiting.has((who, open)) }
-  }
-
-  waiting.sorted_by(((_, interruption)) => interruption.from)
 }
 
 // Returns the seat of a latecomer, who is interrupted for all of the contest so far.
@@ -308,14 +230,14 @@ proof fn absence_is_pending(contest: Contest, seat: Seat, now: Second) {
   }
 }
 
-pub fn Contest.has_everyone_finished(self, now: Second) -> Bool {
-  @seats.all((_, seat) => @status(seat, now) is :finished)
+pub fn Contest.has_everyone_finished(self, seats: Map<Text, Seat>, now: Second) -> Bool {
+  seats.all((_, seat) => @status(seat, now) is :finished)
 }
 
-pub fn Contest.release(edit self, now: Second) {
+pub fn Contest.release(edit self, seats: Map<Text, Seat>, now: Second) {
   _ = @check_under_way()
   if @pause is not none { fail error.conflict("The room is paused.", code: "paused") }
-  if not @has_everyone_finished(now) {
+  if not @has_everyone_finished(seats, now) {
     fail error.conflict(
       "Someone has time left, or is waiting for a ruling.",
       code: "time_remaining",

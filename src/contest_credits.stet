@@ -43,26 +43,27 @@ pub fn Contest.credit_contestant(self, edit seat: Seat, credit: Credit, now: Sec
   @add_credit(edit seat, credit, now)
 }
 
-pub fn Contest.credit_room(edit self, credit: Credit, now: Second) {
+pub fn Contest.credit_room(edit self, edit seats: Map<Text, Seat>, credit: Credit, now: Second) {
   claim succeeds == ((old self).is_under_way() and (old self).has_passed(credit.span, now))
   claim if succeeds {
-    every contestant, seat in old @seats {
+    every contestant, seat in old seats {
       (old self).timer(seat, now) is some(was)
-        and @seconds_left(@seats[contestant], now)
+        and @seconds_left(seats[contestant], now)
           == was.seconds_left(now) + was.refund([credit.span], now)
     }
   }
 
   @check_passed(credit.span, now)
   spec earlier = self
-  @seats = @seats_with_lockouts(now)
+  spec earlier_seats = seats
+  seats = @with_lockouts(seats, now)
   @room_credits.push(credit)
-  prove every contestant, seat in earlier.seats {
+  prove every contestant, seat in earlier_seats {
     earlier.timer(seat, now) is some(was)
-      and @seconds_left(@seats[contestant], now)
+      and @seconds_left(seats[contestant], now)
         == was.seconds_left(now) + was.refund([credit.span], now)
   } by {
-    credit_is_given_back(earlier, seat, self, @seats[contestant], credit, now)
+    credit_is_given_back(earlier, seat, self, seats[contestant], credit, now)
   }
 }
 
@@ -147,21 +148,21 @@ fn Contest.with_lockout(self, take seat: Seat, now: Second) -> Seat {
   seat
 }
 
-fn Contest.seats_with_lockouts(self, now: Second) -> Map<Text, Seat> {
-  claim every contestant, _ in result { @seats.has(contestant) }
-  claim every contestant, seat in @seats {
+fn Contest.with_lockouts(self, seats: Map<Text, Seat>, now: Second) -> Map<Text, Seat> {
+  claim every contestant, _ in result { seats.has(contestant) }
+  claim every contestant, seat in seats {
     result.get(contestant) is some(locked) and has_only_more_lockouts(seat, locked)
   }
 
-  claim every contestant, seat in @seats {
+  claim every contestant, seat in seats {
     if @timer(seat, now) is some(timer) {
       adds_lockout(seat, result[contestant], timer.finish(), now)
     }
   }
 
-  var seats = Map<Text, Seat>()
-  for contestant, seat in @seats { seats[contestant] = @with_lockout(seat, now) }
-  seats
+  var locked_out = Map<Text, Seat>()
+  for contestant, seat in seats { locked_out[contestant] = @with_lockout(seat, now) }
+  locked_out
 }
 
 spec fn has_only_more_lockouts(was: Seat, seat: Seat) -> Bool {
@@ -203,11 +204,4 @@ proof fn credit_is_given_back(
   if earlier.timer(old_seat, now) is some(was) and later.timer(seat, now) is some(timer) {
     refund_is_given_back(was, timer, credit.span, now)
   }
-}
-
-// Whether nobody but this contestant has been given anything.
-pub spec fn Contest.keeps_others_of(self, was: Contest, contestant: Str) -> Bool {
-  @room_credits == was.room_credits
-    and @pause == was.pause
-    and every who, seat in was.seats { who == contestant or @seats.get(who) == seat }
 }

@@ -10,7 +10,7 @@ import ./contest { Contest }
 import ./machine { Setup }
 import ./names { Handle, Label }
 import ./papers { Document, Papers, max_document_bytes }
-import ./seat { Assignment }
+import ./seat { Assignment, Seat }
 import ./state { State, database }
 import ./views { ContestView, contest_view }
 import ./work { Work }
@@ -55,7 +55,7 @@ fn create(coach: Coach, request: Request, plan: Plan) -> Response {
     state.current_id += 1
     state.contests.insert(state.current_id, contest)
     state.papers.insert(state.current_id, plan.papers())
-    Created(contest_view(state.current_id, contest, second_of(tx.now))).respond()
+    Created(contest_view(state, state.current_id, second_of(tx.now))).respond()
   })
 }
 
@@ -65,7 +65,7 @@ fn revise(coach: Coach, request: Request, id: Int, plan: Plan) -> Response {
     contest.revise(plan.title, plan.duration_seconds)
     state.contests.put(id, contest)
     state.papers.put(id, plan.papers())
-    http.json_of(200, contest_view(id, contest, second_of(tx.now)))
+    http.json_of(200, contest_view(state, id, second_of(tx.now)))
   })
 }
 
@@ -88,7 +88,7 @@ fn list(_: Official, request: Request) -> Listing {
 
 fn show(_: Official, request: Request, id: Int) -> ContestView {
   now = second_of(Clock.now())
-  database.read(request, state => contest_view(id, state.contest(id), now))
+  database.read(request, state => contest_view(state, id, now))
 }
 
 data Seating is Json { name: Label, workstation: Handle }
@@ -101,32 +101,32 @@ fn seat_contestant(
   seating: Seating,
 ) -> Response {
   database.write(request, coach.caller, (state, tx) => {
-    var contest = state.contest(id)
+    contest = state.contest(id)
 
     // Its setup has to be known, or no spare could be matched to it.
     _ = state.workstation_in_service(seating.workstation)
-    contest.seat(contestant, seating.name, Assignment {
-      id: tx.new_id(),
-      workstation: seating.workstation,
-    })
+    contest.check_unstarted()
+    if state.seat_at(id, seating.workstation) is some((occupant, _)) and occupant != contestant {
+      fail error.conflict("Another contestant has that workstation.", code: "workstation_taken")
+    }
 
-    state.contests.put(id, contest)
-    http.json_of(200, contest_view(id, contest, second_of(tx.now)))
+    assignment = Assignment { id: tx.new_id(), workstation: seating.workstation }
+    state.add_seat(id, contestant, Seat { name: seating.name, assignment })
+    http.json_of(200, contest_view(state, id, second_of(tx.now)))
   })
 }
 
 fn unseat_contestant(coach: Coach, request: Request, id: Int, contestant: Handle) -> Response {
   database.write(request, coach.caller, (state, _) => {
-    var contest = state.contest(id)
-    contest.unseat(contestant)
-    state.contests.put(id, contest)
+    state.contest(id).check_unstarted()
+    state.remove_seat(id, contestant)
     http.empty(204)
   })
 }
 
 fn show_work(_: Official, request: Request, id: Int, contestant: Handle) -> Work {
   database.read(request, state => {
-    if not state.contest(id).seats.has(contestant) { fail error.not_found() }
+    if not state.seats.has((id, contestant)) { fail error.not_found() }
     state.saved_work(id, contestant)
   })
 }
@@ -138,25 +138,26 @@ data Countdown is Json { in_seconds: Delay }
 fn set_start(coach: Coach, request: Request, id: Int, countdown: Countdown) -> Response {
   database.write(request, coach.caller, (state, tx) => {
     now = second_of(tx.now)
-    var contest = state.contest(id)
-    contest.start(now + countdown.in_seconds, last_setups(state))
+    var contest = state.contest(id), seats = state.seats_in(id)
+    contest.start(edit seats, now + countdown.in_seconds, last_setups(state))
 
     // Its setup may have changed since it was last reported.
-    if silent_machines(state, contest, now).min() is some(name) {
+    if silent_machines(state, seats, now).min() is some(name) {
       // A coach chose the name, and it's a Handle, so it's safe in the log.
       message = error.any_text("Workstation {name} hasn't checked in lately.")
       fail error.conflict(message, code: "silent_workstation")
     }
 
     state.contests.put(id, contest)
-    http.json_of(200, contest_view(id, contest, now))
+    state.put_seats(id, seats)
+    http.json_of(200, contest_view(state, id, now))
   })
 }
 
 // Returns the contestants' machines whose last check-in isn't dated in the past 30 seconds.
-fn silent_machines(state: State, contest: Contest, now: Second) -> List<Text> {
+fn silent_machines(state: State, seats: Map<Text, Seat>, now: Second) -> List<Text> {
   var silent = List<Text>()
-  for _, seat in contest.seats {
+  for _, seat in seats {
     name = seat.assignment?.workstation else continue
     workstation = state.workstations.get(name) else panic("a seated workstation is enrolled")
     if not workstation.was_heard_lately(now) { silent.push(name) }

@@ -37,7 +37,7 @@ inline fn write_as_judge(
     if tx.role != judge_role { panic("a Judge has a judge's role") }
 
     change(edit state, edit tx)
-    http.json_of(200, contest_view(id, state.contest(id), second_of(tx.now)))
+    http.json_of(200, contest_view(state, id, second_of(tx.now)))
   })
 }
 
@@ -63,10 +63,11 @@ inline fn judge_seat(
   contestant: Str,
   decide: fn(Contest, edit Seat, Str, Second) fails error.Error,
 ) -> Response {
-  judge_contest(by, request, id, (contest, judge, now) => {
-    var seat = error.found(contest.seats.get(contestant))
-    decide(contest, edit seat, judge, now)
-    contest.put_seat(contestant, seat)
+  write_as_judge(by, request, id, (state, tx) => {
+    contest = state.contest(id)
+    var seat = state.seat(id, contestant)
+    decide(contest, edit seat, tx.user_id, second_of(tx.now))
+    state.seats.put((id, contestant), seat)
   })
 }
 
@@ -90,8 +91,11 @@ fn LostTime.approved_by(self, judge: Str) -> Credit {
 }
 
 fn credit_room(by: Judge, request: Request, id: Int, lost: LostTime) -> Response {
-  judge_contest(by, request, id, (contest, judge, now) => {
-    contest.credit_room(lost.approved_by(judge), now)
+  write_as_judge(by, request, id, (state, tx) => {
+    var contest = state.contest(id), seats = state.seats_in(id)
+    contest.credit_room(edit seats, lost.approved_by(tx.user_id), second_of(tx.now))
+    state.contests.put(id, contest)
+    state.put_seats(id, seats)
   })
 }
 

@@ -29,10 +29,10 @@ spec fn is_heard_from(state: State, contest: Contest, seat: Seat, now: Second) -
 
 // A machine that hasn't checked in since its contestant's finish may have failed unnoticed, and the
 // contestant would then be owed time.
-fn are_all_heard_from(state: State, contest: Contest, now: Second) -> Bool {
-  claim result == every _, seat in contest.seats { is_heard_from(state, contest, seat, now) }
+fn are_all_heard_from(state: State, contest: Contest, seats: Map<Text, Seat>, now: Second) -> Bool {
+  claim result == every _, seat in seats { is_heard_from(state, contest, seat, now) }
 
-  for _, seat in contest.seats {
+  for _, seat in seats {
     assignment = seat.assignment else continue
     timer = contest.timer(seat, now) else panic("a finished contest has started")
     workstation =
@@ -43,21 +43,28 @@ fn are_all_heard_from(state: State, contest: Contest, now: Second) -> Bool {
   true
 }
 
+spec fn is_everyone_done(state: State, id: Int, contest: Contest, now: Second) -> Bool {
+  every who: Text {
+    if state.seats.row((id, who)) is some(seat) {
+      contest.is_over_for(seat, now) and is_heard_from(state, contest, seat, now)
+    }
+  }
+}
+
 fn close_contest(edit state: State, id: Int, now: Second) {
   // Nothing else holds up a release.
   claim succeeds
     == ((old state).contests.row(id) is some(was)
       and was.is_under_way()
       and was.pause is none
-      and every _, seat in was.seats {
-        was.is_over_for(seat, now) and is_heard_from(old state, was, seat, now)
-      })
+      and is_everyone_done(old state, id, was, now))
 
   claim if succeeds { state.contests.row(id)?.released_at == now }
 
   var contest = state.contest(id)
-  contest.release(now)
-  if not are_all_heard_from(state, contest, now) {
+  seats = state.seats_in(id)
+  contest.release(seats, now)
+  if not are_all_heard_from(state, contest, seats, now) {
     fail error.conflict(
       "A workstation hasn't checked in since its contestant's finish.",
       code: "not_locked",
@@ -71,7 +78,7 @@ fn release_solutions(coach: Coach, request: Request, id: Int) -> Response {
   database.write(request, coach.caller, (state, tx) => {
     now = second_of(tx.now)
     close_contest(edit state, id, now)
-    http.json_of(200, contest_view(id, state.contest(id), now))
+    http.json_of(200, contest_view(state, id, now))
   })
 }
 
@@ -95,9 +102,7 @@ fn send_solutions(_: SignedIn<Text>, request: Request) -> Solutions {
 
 spec fn is_room_done(state: State, now: Second) -> Bool {
   if state.contests.row(state.current_id) is some(latest) and latest.is_under_way() {
-    every _, seat in latest.seats {
-      latest.is_over_for(seat, now) and is_heard_from(state, latest, seat, now)
-    }
+    is_everyone_done(state, state.current_id, latest, now)
   }
 }
 
@@ -105,7 +110,8 @@ spec fn is_room_done(state: State, now: Second) -> Bool {
 fn may_time_remain(state: State, now: Second) -> Bool {
   contest = state.live_contest() else return false
   if contest.starts_at is none { return false }
-  not (contest.has_everyone_finished(now) and are_all_heard_from(state, contest, now))
+  seats = state.seats_in(state.current_id)
+  not (contest.has_everyone_finished(seats, now) and are_all_heard_from(state, contest, seats, now))
 }
 
 pub fn solutions_of(state: State, id: Int, is_for_staff: Bool, now: Second) -> Text {
@@ -120,7 +126,11 @@ pub fn solutions_of(state: State, id: Int, is_for_staff: Bool, now: Second) -> T
   // Nobody who is still competing could read them on a neighbor's screen.
   claim if succeeds and not is_for_staff {
     if state.contests.row(state.current_id) is some(latest) and latest.starts_at is not none {
-      every _, seat in latest.seats { latest.status(seat, now) is :finished }
+      every who: Text {
+        if state.seats.row((state.current_id, who)) is some(seat) {
+          latest.status(seat, now) is :finished
+        }
+      }
     }
   }
 

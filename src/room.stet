@@ -15,16 +15,14 @@ pub fn sitting_at(state: State, workstation: Str) -> Sitting? {
   claim match result {
     some(at) => state.contests.row(state.current_id) is some(current)
       and identical(at.contest, current)
-      and current.seats.get(at.contestant) == at.seat
+      and state.seats.row((state.current_id, at.contestant)) == at.seat
       and at.seat.is_at(workstation)
-    none => if state.contests.row(state.current_id) is some(current) {
-      current.has_nobody_at(workstation)
-    }
+    none => state.contests.row(state.current_id) is none
+      or state.has_nobody_at(state.current_id, workstation)
   }
 
   contest = try state.contests.get(state.current_id)
-  contestant = try contest.contestant_at(workstation)
-  seat = contest.seats[contestant]
+  (contestant, seat) = try state.seat_at(state.current_id, workstation)
   Sitting { contest, contestant, seat }
 }
 
@@ -37,16 +35,22 @@ pub fn status_of(state: State, workstation: Str, now: Second) -> Status {
 pub fn problems_for(state: State, workstation: Str, now: Second) -> Text {
   // A workstation gets the problems only while its contestant may work.
   claim if succeeds {
-    state.contests.row(state.current_id) is some(contest) and any _, seat in contest.seats {
-      seat.is_at(workstation) and contest.status(seat, now) is :working
+    state.contests.row(state.current_id) is some(contest) and any who: Text {
+      state.seats.row((state.current_id, who)) is some(seat)
+        and seat.is_at(workstation)
+        and contest.status(seat, now) is :working
     }
   }
 
   // And then it does get them, unless it has failed.
   claim if state.contests.row(state.current_id) is some(contest)
       and state.workstations.row(workstation)?.fault is none {
-    every _, seat in contest.seats {
-      if seat.is_at(workstation) and contest.status(seat, now) is :working { succeeds }
+    every who: Text {
+      if state.seats.row((state.current_id, who)) is some(seat)
+          and seat.is_at(workstation)
+          and contest.status(seat, now) is :working {
+        succeeds
+      }
     }
   }
 
@@ -98,13 +102,12 @@ pub fn receive(
 
   claim if result is :restored {
     sitting_at(old state, workstation) is some(at)
-      and state.contests.row(state.current_id) is some(current)
-      and current.seats.get(at.contestant) is some(seat)
+      and state.seats.row((state.current_id, at.contestant)) is some(seat)
       and seat.interruptions.last()?.restored_at == now
   }
 
   claim if result is :restored { state.has_recorded_silence(old state, workstation, now) }
-  claim if result is not :restored { identical(state.contests, old state.contests) }
+  claim if result is not :restored { identical(state.seats, old state.seats) }
   claim state.keeps_contests_of(old state, now) and state.has_moved_nobody(old state)
 
   sitting = sitting_at(state, workstation) else return :wrong_assignment
@@ -116,11 +119,9 @@ pub fn receive(
   if status is :restoring and sitting.seat.open_interruption() is some(interruption) {
     if snapshot.work() != saved { return :not_the_saved_work }
     if not assignment.allows(setup, interruption.needs) { return :wrong_setup }
-    var seat = copy sitting.seat
-    seat.end_interruption(now)
-    _ = state.contests.update(
-      state.current_id,
-      contest => contest.put_seat(sitting.contestant, seat),
+    _ = state.seats.update(
+      (state.current_id, sitting.contestant),
+      seat => seat.end_interruption(now),
     )
     return :restored
   }

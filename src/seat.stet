@@ -45,6 +45,7 @@ pub data Seat {
   lockouts: List<Span> = [],  // each from a finish to a credit that came after it
   needs: Setup? = none,       // fixed at the start or at admission, unless that predates this field
   placings: List<Placing> = [],
+  number: Int = 0,  // from 0 in each contest, to settle a tie in the queue for spares
 }
 
 // Returns the setup that a new interruption needs, given the one that its machine last reported.
@@ -58,10 +59,6 @@ pub fn Seat.needed_setup(self, reported: Setup) -> Setup {
 
 pub fn Seat.is_at(self, workstation: Str) -> Bool {
   @assignment is some(assignment) and assignment.workstation == workstation
-}
-
-pub fn Seat.shares_workstation(self, other: Seat) -> Bool {
-  @assignment is some(assignment) and other.is_at(assignment.workstation)
 }
 
 pub fn Seat.open_interruption(self) -> Interruption? {

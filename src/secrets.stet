@@ -72,9 +72,9 @@ pub fn hides_unopened_problems(
 ) -> ProofOnly<Bool> fails nothing {
   claim result
 
-  is_open = state.contests.get(id) is some(contest) and contest.seats.any((_, seat) => {
-    seat.is_at(asking.workstation) and contest.status(seat, asking.now) is :working
-  })
+  is_open = state.contests.get(id) is some(contest)
+    and state.seat_at(id, asking.workstation) is some((_, seat))
+    and contest.status(seat, asking.now) is :working
 
   if id == state.current_id and is_open { return proof_only(true) }
 
@@ -94,9 +94,7 @@ pub fn hides_work_of_others(
 ) -> ProofOnly<Bool> fails nothing {
   claim result
 
-  is_own = state.contests.get(id) is some(contest)
-    and contest.seats.get(contestant) is some(seat)
-    and seat.is_at(asking.workstation)
+  is_own = state.seats.get((id, contestant)) is some(seat) and seat.is_at(asking.workstation)
 
   if id == state.current_id and is_own { return proof_only(true) }
 

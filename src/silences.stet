@@ -1,6 +1,5 @@
 // Recording an outage that nobody reported, once the machine is heard from again.
 import ./clock { Second }
-import ./machine { silent_after_seconds }
 import ./seat { Interruption }
 import ./state { State }
 
@@ -11,11 +10,11 @@ pub fn record_gap(edit state: State, name: Str, now: Second) {
   claim state.keeps_contests_of(old state, now) and state.has_moved_nobody(old state)
 
   last = state.workstations.get(name)?.last_contact else return
-  if now - last.at <= silent_after_seconds { return }  // Most check-ins needn't copy the contest.
+  contest = state.contests.get(state.current_id) else return
+  (contestant, found) = state.seat_at(state.current_id, name) else return
+  if not contest.is_charged_for_silence(found, last.at, now) { return }
 
-  var contest = state.contests.get(state.current_id) else return
-  contestant = contest.charged_for_silence(name, last.at, now) else return
-  var seat = copy contest.seats[contestant]
+  var seat = found
   seat.add_past_interruption(Interruption {
     workstation: name,
     reason: "silent",
@@ -24,6 +23,5 @@ pub fn record_gap(edit state: State, name: Str, now: Second) {
     restored_at: now,
   })
 
-  contest.put_seat(contestant, seat)
-  state.contests.put(state.current_id, contest)
+  state.seats.put((state.current_id, contestant), seat)
 }

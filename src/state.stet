@@ -1,7 +1,8 @@
 // The stored data, and the rules that every change to it has to pass.
-part state_rules, state_transfers
+part state_rules, state_seats, state_transfers
 
 import error
+import server/rules
 import server/saved_state { Tx }
 import server/store
 import ./access { judge_role }
@@ -17,10 +18,13 @@ pub type State {
   pub workstations: store.Table<Text, Workstation, store.InMemory, WorkstationIndexes> =
     store.Table(),
   pub contests: store.Table<Int, Contest> = store.Table(),
+  // By contest and contestant. Each is a row, so that a check-in costs the same in any room.
+  pub seats: store.Table<(Int, Text), Seat, store.InMemory, SeatIndexes> = store.Table(),
   pub papers: store.Table<Int, Papers> = store.Table(),      // by contest
   pub work: store.Table<(Int, Text), Work> = store.Table(),  // by contest and contestant
   // The latest contest, which is the one that the workstations follow. It's 0 before the first.
   pub current_id: Int = 0,
+  upgrades: Int = 0,  // how many contests `move_old_seats` has taken seats from
 }
 
 pub State is store.Tables
@@ -73,8 +77,23 @@ pub State is saved_state.Stored {
 
   fn rules(before: State, after: State, edit tx: Tx) {
     // A new table won't compile until it's listed here.
-    State { work: _, contests: _, papers: _, workstations: _, current_id: _ } = after
+    State {
+      work: _,
+      contests: _,
+      seats: _,
+      papers: _,
+      workstations: _,
+      current_id: _,
+      upgrades: _,
+    } = after
+
+    if after.upgrades != before.upgrades { return }  // Seats were only moved to their table.
     now = second_of(tx.now)
+
+    // The unique index checks this as the server runs.
+    if not tx.skips_proof {
+      proved require if before.shares_no_workstation() { after.shares_no_workstation() }
+    }
 
     kept_source = tx.keeps_rule(
       "work comes from its contestant's open workstation",

@@ -14,17 +14,23 @@ fn State.hear_from(edit self, name: Str, at: Second) {
 
 fn all_with(setup: Setup) -> Map<Text, Setup> { Map.of_pairs([("pc-1", setup), ("pc-2", setup)]) }
 
-// Zofia is at pc-1 from second 1000 to 1600, and has saved revision 2.
-fn running_state() -> State {
-  var contest = Contest("Day 1", 600), state = State { current_id: 1 }
-  contest.seat("zofia", "Zofia", Assignment { id: "a", workstation: "pc-1" })
-  contest.start(1000, all_with(needed))
+// Zofia is at pc-1, and has saved revision 2.
+fn seated_state() -> State {
+  var state = State { current_id: 1 }
   state.hear_from("pc-1", 1090)
-  state.contests.insert(1, contest)
+  state.contests.insert(1, Contest("Day 1", 600))
+  state.add_seat(1, "zofia", Seat {
+    name: "Zofia",
+    assignment: Assignment { id: "a", workstation: "pc-1" },
+  })
+
   state.papers.insert(1, Papers("Problems", "Solutions"))
   state.work.insert((1, "zofia"), Work { revision: 2 })
   state
 }
+
+// The same, in a contest that runs from second 1000 to 1600.
+fn running_state() -> State { seated_state().with_start(needed) }
 
 // Returns the name of the first rule that the change breaks, or "" if it's allowed.
 fn broken_rule(before: State, after: State, who: Str, second: Int, role: Int = 0) -> Text {
@@ -116,9 +122,7 @@ fn heard_state(at: Second = 1600) -> State {
 }
 
 fn released_state(heard_at: Second = 1600) -> State {
-  var state = heard_state(heard_at)
-  _ = state.contests.update(1, contest => contest.release(1600))
-  state
+  heard_state(heard_at).with_room((contest, seats) => contest.release(seats, 1600))
 }
 
 test "a release waits until nobody has or may be owed time" {
@@ -138,6 +142,12 @@ test "a release waits until each contestant's machine has checked in since their
 test "a released contest never changes" {
   expect broken_rule(released_state(), heard_state(), "judge:piotr", 1600, judge_role)
     == "a released contest never changes"
+  expect broken_rule(
+    released_state(),
+    released_state().with_seat(seat => seat.interrupt(smoke)),
+    "pc-1",
+    1600,
+  ) == "a released contest never changes"
 }
 
 fn may_add_contest(before: State, current_id: Int) -> Bool {
@@ -174,9 +184,22 @@ fn State.changed<E>(self, change: fn(edit Contest) fails E) -> State {
 
 // The same, with Zofia's seat changed.
 fn State.with_seat<E>(self, change: fn(edit Seat) fails E) -> State {
-  var seat = copy @contest(1).seats["zofia"]
-  change(edit seat)
-  @changed(contest => contest.put_seat("zofia", seat))
+  var state = copy self
+  _ = state.seats.update((1, "zofia"), change)
+  state
+}
+
+// The same, with its contest and all of the seats changed.
+fn State.with_room<E>(self, change: fn(edit Contest, edit Map<Text, Seat>) fails E) -> State {
+  var state = copy self, contest = @contest(1), seats = @seats_in(1)
+  change(edit contest, edit seats)
+  state.contests.put(1, contest)
+  state.put_seats(1, seats)
+  state
+}
+
+fn State.with_start(self, setup: Setup, at: Second = 1000) -> State {
+  @with_room((contest, seats) => contest.start(edit seats, at, all_with(setup)))
 }
 
 fn State.with_spare(self, spare: Assignment) -> State {
@@ -192,7 +215,7 @@ fn State.with_credit(self, credit: Credit, now: Second) -> State {
 }
 
 fn State.with_room_credit(self, credit: Credit, now: Second) -> State {
-  @changed(contest => contest.credit_room(credit, now))
+  @with_room((contest, seats) => contest.credit_room(edit seats, credit, now))
 }
 
 fn interrupted_state(interruption: Interruption = smoke) -> State {
@@ -221,26 +244,13 @@ test "a check-in doesn't erase a silence for which its contestant was charged" {
 
 const rescue = Setup { image: "rescue", keyboard: "us" }
 
-fn seated_state() -> State {
-  running_state().changed(contest => {
-    contest = Contest("Day 1", 600)
-    contest.seat("zofia", "Zofia", Assignment { id: "a", workstation: "pc-1" })
-  })
-}
-
 test "setting the start fixes the setup that each contestant needs" {
   waiting =
     seated_state().with_seat(seat => seat.interrupt(Interruption { ..smoke, needs: rescue }))
-  expect allows(
-    waiting,
-    waiting.changed(it => it.start(1000, all_with(needed))),
-    "coach:anna",
-    1090,
-    2,
-  )
+  expect allows(waiting, waiting.with_start(needed), "coach:anna", 1090, 2)
   expect allows(seated_state(), running_state(), "coach:anna", 1090, 2)
 
-  mismatched = seated_state().changed(it => it.start(1000, all_with(rescue)))
+  mismatched = seated_state().with_start(rescue)
   expect broken_rule(seated_state(), mismatched, "coach:anna", 1090, 2).contains("fixes the setup")
 }
 
@@ -252,7 +262,7 @@ test "the start is set only while each contestant's machine has checked in latel
 
 test "a contestant needs the same setup for the whole contest" {
   after = each(
-    seated_state().changed(it => it.start(1000, all_with(rescue))),
+    seated_state().with_start(rescue),
     interrupted_state(Interruption { ..smoke, needs: rescue }),
   )
 
@@ -294,19 +304,19 @@ test "not even a judge drops or shortens an interruption, or changes a ruling" {
 }
 
 test "not even a judge changes a contest's details or contestants once its start is set" {
-  change = each(0..6)
-  var contest =
-    Contest(if change == 0 { "Day 2" } else { "Day 1" }, if change == 1 { 599 } else { 600 })
-  name = if change == 2 { "Zosia" } else { "Zofia" }
-  contest.seat("zofia", name, Assignment { id: "a", workstation: "pc-1" })
-  if change == 3 {
-    contest.seat("jan", "Jan", Assignment { id: "b", workstation: "pc-2" })
+  change = each(0..7)
+  var seated = seated_state()
+  match change {
+    0 => seated.contests.put(1, Contest("Day 2", 600))
+    1 => seated.contests.put(1, Contest("Day 1", 599))
+    2 => seated = seated.with_seat(seat => { seat.name = "Zosia" })
+    3 => seated.add_seat(1, "jan", Seat { name: "Jan", assignment: second_desk })
+    else => {}
   }
 
-  contest.start(if change == 4 { 999 } else { 1000 }, all_with(needed))
-
-  var after = running_state()
-  if change == 5 { after.contests.remove(1) } else { after.contests.put(1, contest) }
+  var after = seated.with_start(needed, if change == 4 { 999 } else { 1000 })
+  if change == 5 { after.contests.remove(1) }
+  if change == 6 { after.remove_seat(1, "zofia") }
   expect not are_details_fixed(running_state(), after)
   expect not allows(running_state(), after, "judge:piotr", 1100, judge_role)
 }
@@ -354,7 +364,9 @@ fn State.placed(self, placing: Placing, assignment: Assignment = second_desk) ->
 }
 
 fn State.with_latecomer(self, placing: Placing) -> State {
-  @changed(it => it.put_seat("ola", it.late_seat("Ola", second_desk, placing)))
+  @with_room((contest, seats) => {
+    seats["ola"] = contest.late_seat("Ola", second_desk, placing)
+  })
 }
 
 fn broken_by_judge(before: State, after: State) -> Text {

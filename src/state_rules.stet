@@ -4,7 +4,7 @@ part of state
 fn is_work_from_own_machine(before: State, after: State, caller: Str, now: Second) -> Bool {
   after.work.all_changes(before.work, ((id, contestant), _, _) => {
     before.contests.get(id) is some(contest)
-      and contest.seats.get(contestant) is some(seat)
+      and before.seats.get((id, contestant)) is some(seat)
       and seat.is_at(caller)
       and contest.status(seat, now) is :working
   })
@@ -30,36 +30,35 @@ fn are_silences_recorded(before: State, after: State, now: Second) -> Bool {
     if new_machine?.last_contact == last or now - last.at <= 30 { return true }
     if machine.fault is not none { return true }  // Its failure took its contestant away.
 
-    was = before.contests.get(before.current_id) else return true
-    who = was.charged_for_silence(name, last.at, now) else return true
-    after.has_pending_gap(was, who, last.at, now)
+    contest = before.contests.get(before.current_id) else return true
+    (who, was) = before.seat_at(before.current_id, name) else return true
+    if not contest.is_charged_for_silence(was, last.at, now) { return true }
+    after.seats.get((after.current_id, who)) is some(seat)
+      and has_pending_gap(was, seat, last.at, now)
   })
 }
 
 // Whether the contestant's next interruption leaves the time from then until now for a judge.
-fn State.has_pending_gap(self, was: Contest, who: Str, from: Second, now: Second) -> Bool {
-  was.seats.get(who) is some(old_seat)
-    and @contests.get(@current_id) is some(contest)
-    and contest.seats.get(who) is some(seat)
-    and seat.interruptions.get(old_seat.interruptions.size) is some(lost)
+fn has_pending_gap(was: Seat, seat: Seat, from: Second, now: Second) -> Bool {
+  seat.interruptions.get(was.interruptions.size) is some(lost)
     and lost.from == from
     and (lost.restored_at else now) == now
     and lost.ruling is :pending
 }
 
 fn is_release_after_finish(before: State, after: State, now: Second) -> Bool {
-  after.contests.all_changes(before.contests, (_, _, new_contest) => {
+  after.contests.all_changes(before.contests, (id, _, new_contest) => {
     contest = new_contest else return true
-    contest.released_at is none or contest.seats.all((_, seat) => {
+    contest.released_at is none or after.seats_in(id).all((_, seat) => {
       contest.seconds_left(seat, now) == 0 and contest.pending_seconds(seat, now) == 0
     })
   })
 }
 
 fn is_release_after_check_ins(before: State, after: State, now: Second) -> Bool {
-  after.contests.all_changes(before.contests, (_, _, new_contest) => {
+  after.contests.all_changes(before.contests, (id, _, new_contest) => {
     contest = new_contest else return true
-    contest.released_at is none or contest.seats.all((_, seat) => {
+    contest.released_at is none or after.seats_in(id).all((_, seat) => {
       assignment = seat.assignment else return true
       after.workstations.get(assignment.workstation)?.last_contact is some(contact)
         and contest.timer(seat, now) is some(timer)
@@ -70,6 +69,9 @@ fn is_release_after_check_ins(before: State, after: State, now: Second) -> Bool 
 
 fn is_release_final(before: State, after: State) -> Bool {
   after.contests.all_old_rows(before.contests, contest => contest.released_at is none)
+    and after.seats.all_changes(before.seats, ((id, _), _, _) => {
+      before.contests.read(id, contest => contest.released_at is none) == true
+    })
 }
 
 fn is_one_contest_at_a_time(before: State, after: State) -> Bool {
@@ -85,22 +87,52 @@ fn are_papers_fixed(before: State, after: State) -> Bool {
   after.papers.all_changes(before.papers, (id, _, _) => before.contests.get(id)?.starts_at is none)
 }
 
+fn State.has_start(self, id: Int) -> Bool {
+  @contests.read(id, contest => contest.starts_at is not none) == true
+}
+
 // Tests each edited contest whose start was already set, before and after. None may be removed.
 inline fn all_started_contests(
   before: State,
   after: State,
-  rule: fn(Contest, Contest) -> Bool,
+  rule: fn(Int, Contest, Contest) -> Bool,
 ) -> Bool {
-  after.contests.all_changes(before.contests, (_, old_contest, new_contest) => {
+  after.contests.all_changes(before.contests, (id, old_contest, new_contest) => {
     was = old_contest else return true
-    was.starts_at is none or (new_contest is some(contest) and rule(was, contest))
+    was.starts_at is none or (new_contest is some(contest) and rule(id, was, contest))
   })
 }
 
-// The same, for each seat in those contests.
-inline fn all_started_seats(before: State, after: State, rule: fn(Seat, Seat) -> Bool) -> Bool {
-  all_started_contests(before, after, (was, contest) => {
-    was.seats.all((who, old_seat) => contest.seats.get(who) is some(seat) and rule(old_seat, seat))
+// The same, for each edited seat in a contest whose start was already set.
+inline fn all_started_seats(
+  before: State,
+  after: State,
+  rule: fn(Int, Seat, Seat) -> Bool,
+) -> Bool {
+  after.seats.all_changes(before.seats, ((id, _), old_seat, new_seat) => {
+    was = old_seat else return true
+    not before.has_start(id) or (new_seat is some(seat) and rule(id, was, seat))
+  })
+}
+
+// Tests each seat that's new or edited, along with what it was.
+inline fn all_edited_seats(
+  before: State,
+  after: State,
+  rule: fn(Int, Seat?, Seat) -> Bool,
+) -> Bool {
+  after.seats.all_changes(before.seats, ((id, _), was, new_seat) => {
+    seat = new_seat else return true
+    rule(id, was, seat)
+  })
+}
+
+// Tests each seat of a contest whose start has just been set.
+inline fn all_seats_at_start(before: State, after: State, rule: fn(Seat) -> Bool) -> Bool {
+  after.contests.all_changes(before.contests, (id, was, contest) => {
+    contest?.starts_at is none
+      or was?.starts_at is not none
+      or after.seats_in(id).all((_, seat) => rule(seat))
   })
 }
 
@@ -108,7 +140,7 @@ fn are_interruptions_kept(before: State, after: State, is_judge: Bool) -> Bool {
   all_started_seats(
     before,
     after,
-    (was, seat) => keeps_interruptions(was.interruptions, seat.interruptions, is_judge),
+    (_, was, seat) => keeps_interruptions(was.interruptions, seat.interruptions, is_judge),
   )
 }
 
@@ -126,13 +158,9 @@ fn is_same_interruption(was: Interruption, lost: Interruption, is_judge: Bool) -
 }
 
 fn are_new_interruptions_begun(before: State, after: State, now: Second) -> Bool {
-  after.contests.all_changes(before.contests, (_, old_contest, new_contest) => {
-    was = old_contest else return true
-    contest = new_contest else return true
-    was.seats.all((who, old_seat) => {
-      seat = contest.seats.get(who) else return true
-      adds_only_begun(old_seat.interruptions, seat.interruptions, now)
-    })
+  all_edited_seats(before, after, (_, old_seat, seat) => {
+    was = old_seat else return true
+    adds_only_begun(was.interruptions, seat.interruptions, now)
   })
 }
 
@@ -141,7 +169,7 @@ fn adds_only_begun(was: [Interruption], all: [Interruption], now: Second) -> Boo
 }
 
 fn are_restores_from_own_machine(before: State, after: State, caller: Str, now: Second) -> Bool {
-  all_started_seats(before, after, (was, seat) => {
+  all_started_seats(before, after, (_, was, seat) => {
     every i, lost in seat.interruptions {
       lost.restored_at == was.interruptions.get(i)?.restored_at
         or (was.is_at(caller) and lost.restored_at == now)
@@ -150,32 +178,24 @@ fn are_restores_from_own_machine(before: State, after: State, caller: Str, now: 
 }
 
 fn are_needs_set_at_start(before: State, after: State) -> Bool {
-  after.contests.all_changes(before.contests, (_, old_contest, new_contest) => {
-    contest = new_contest else return true
-    if contest.starts_at is none or old_contest?.starts_at is not none { return true }
-    contest.seats.all((_, seat) => {
-      if seat.open_interruption() is some(open) { return seat.needs == open.needs }
-      seat.assignment is some(assignment)
-        and before.workstations.get(assignment.workstation)?.last_contact is some(contact)
-        and seat.needs == contact.setup
-    })
+  all_seats_at_start(before, after, seat => {
+    if seat.open_interruption() is some(open) { return seat.needs == open.needs }
+    seat.assignment is some(assignment)
+      and before.workstations.get(assignment.workstation)?.last_contact is some(contact)
+      and seat.needs == contact.setup
   })
 }
 
 fn is_start_after_check_ins(before: State, after: State, now: Second) -> Bool {
-  after.contests.all_changes(before.contests, (_, old_contest, new_contest) => {
-    contest = new_contest else return true
-    if contest.starts_at is none or old_contest?.starts_at is not none { return true }
-    contest.seats.all((_, seat) => {
-      assignment = seat.assignment else return true
-      before.workstations.get(assignment.workstation)?.last_contact is some(contact)
-        and now - 30 <= contact.at <= now
-    })
+  all_seats_at_start(before, after, seat => {
+    assignment = seat.assignment else return true
+    before.workstations.get(assignment.workstation)?.last_contact is some(contact)
+      and now - 30 <= contact.at <= now
   })
 }
 
 fn are_needs_kept(before: State, after: State) -> Bool {
-  all_started_seats(before, after, (was, seat) => keeps_needs(was, seat))
+  all_started_seats(before, after, (_, was, seat) => keeps_needs(was, seat))
 }
 
 fn keeps_needs(was: Seat, seat: Seat) -> Bool {
@@ -186,42 +206,21 @@ fn keeps_needs(was: Seat, seat: Seat) -> Bool {
   }
 }
 
-fn are_moves_to_fit_spares(before: State, after: State, now: Second) -> Bool {
-  after.contests.all_changes(before.contests, (_, old_contest, new_contest) => {
-    was = old_contest else return true
-    contest = new_contest else return true
-    after.has_fit_spares(was, contest, now)
-  })
-}
-
 // Once the start is set, a move also needs an open interruption, or the contestant could carry on
 // without their work being restored.
-pub fn State.has_fit_spares(self, was: Contest, contest: Contest, now: Second) -> Bool {
-  contest.seats.all((contestant, seat) => {
+fn are_moves_to_fit_spares(before: State, after: State, now: Second) -> Bool {
+  all_edited_seats(before, after, (id, was, seat) => {
     spare = seat.assignment else return true
-    if was.seats.get(contestant)?.assignment == spare { return true }
-    interruption = seat.open_interruption() else return was.starts_at is none
-    @workstations.get(spare.workstation) is some(machine)
+    if was?.assignment == spare { return true }
+    interruption = seat.open_interruption() else return not before.has_start(id)
+    after.workstations.get(spare.workstation) is some(machine)
       and (machine.can_stand_in(interruption.needs, now)
         or (spare.accepted is some(accepted) and machine.can_stand_in(accepted, now)))
   })
 }
 
-// Tests each seat of each edited contest, along with what it was, unless it's new.
-inline fn all_edited_seats(
-  before: State,
-  after: State,
-  rule: fn(read Seat?, Seat) -> Bool,
-) -> Bool {
-  after.contests.all_changes(before.contests, (_, old_contest, new_contest) => {
-    contest = new_contest else return true
-    was = old_contest else return contest.seats.all((_, seat) => rule(none, seat))
-    contest.seats.all((who, seat) => rule(was.seats.get(who), seat))
-  })
-}
-
 fn are_absentees_only_placed(before: State, after: State) -> Bool {
-  all_edited_seats(before, after, (was, seat) => {
+  all_edited_seats(before, after, (_, was, seat) => {
     seat.open_interruption()?.ruling is not some(:rejected(_))
       or seat.assignment is none
       or seat.assignment == was?.assignment
@@ -230,7 +229,7 @@ fn are_absentees_only_placed(before: State, after: State) -> Bool {
 }
 
 fn are_acceptances_on_record(before: State, after: State) -> Bool {
-  all_edited_seats(before, after, (was, seat) => {
+  all_edited_seats(before, after, (_, was, seat) => {
     seat.assignment?.accepted is none
       or seat.assignment == was?.assignment
       or seat.placings.size > (was?.placings.size else 0)
@@ -244,7 +243,7 @@ fn are_new_placings_true(
   is_judge: Bool,
   now: Second,
 ) -> Bool {
-  all_edited_seats(before, after, (was, seat) => {
+  all_edited_seats(before, after, (_, was, seat) => {
     count = was?.placings.size else 0
     placing = seat.placings.get(count) else return true
     seat.placings.size == count + 1
@@ -258,28 +257,35 @@ fn are_new_placings_true(
 }
 
 fn are_placings_kept(before: State, after: State) -> Bool {
-  all_started_seats(before, after, (was, seat) => begins_with(seat.placings, was.placings))
+  all_started_seats(before, after, (_, was, seat) => begins_with(seat.placings, was.placings))
 }
 
 fn are_clocks_unchanged(before: State, after: State, now: Second) -> Bool {
-  all_started_contests(before, after, (was, contest) => has_same_clocks(was, contest, now))
-}
-
-fn has_same_clocks(was: Contest, contest: Contest, now: Second) -> Bool {
-  was.seats.all((contestant, old_seat) => {
-    contest.seats.get(contestant) is some(seat)
+  keeps_personal = all_started_seats(before, after, (id, old_seat, seat) => {
+    before.contests.get(id) is some(was)
+      and after.contests.get(id) is some(contest)
       and contest.timer(seat, now) == was.timer(old_seat, now)
+  })
+
+  keeps_personal and all_started_contests(before, after, (id, was, contest) => {
+    before.seats_in(id).all((_, seat) => contest.timer(seat, now) == was.timer(seat, now))
   })
 }
 
 fn are_details_fixed(before: State, after: State) -> Bool {
-  all_started_contests(before, after, (was, contest) => {
-    contest.title == was.title
-      and contest.length == was.length
-      and contest.starts_at == was.starts_at
-      and contest.seats.all((who, seat) => was.seats.has(who) or is_newly_admitted(seat, was))
-      and was.seats.all((who, seat) => contest.seats.get(who)?.name == seat.name)
+  keeps_names = all_started_seats(before, after, (_, was, seat) => seat.name == was.name)
+  adds_only_latecomers = all_edited_seats(before, after, (id, was, seat) => {
+    if was is not none or not before.has_start(id) { return true }
+    before.contests.get(id) is some(contest) and is_newly_admitted(seat, contest)
   })
+
+  keeps_names
+    and adds_only_latecomers
+    and all_started_contests(before, after, (_, was, contest) => {
+      contest.title == was.title
+        and contest.length == was.length
+        and contest.starts_at == was.starts_at
+    })
 }
 
 // A latecomer has a placing, needs its setup, and has been given no time yet.
@@ -297,11 +303,11 @@ fn is_newly_admitted(seat: Seat, contest: Contest) -> Bool {
 }
 
 fn are_credits_kept(before: State, after: State, now: Second) -> Bool {
-  keeps_personal = all_started_seats(before, after, (was, seat) => {
+  keeps_personal = all_started_seats(before, after, (_, was, seat) => {
     begins_with(seat.credits, was.credits) and begins_with(seat.lockouts, was.lockouts)
   })
 
-  keeps_personal and all_started_contests(before, after, (was, contest) => {
+  keeps_personal and all_started_contests(before, after, (_, was, contest) => {
     begins_with(contest.room_credits, was.room_credits) and keeps_pause(was, contest, now)
   })
 }

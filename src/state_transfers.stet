@@ -1,46 +1,38 @@
 // What the steps of a transfer claim, so that a change made of several is proved to keep the rules.
 part of state
 
-// Whether the contests are unchanged, but for transfers in the current one while it's live.
+// Whether the contests are unchanged, and so are the seats, but for transfers in the live contest.
 pub spec fn State.keeps_contests_of(self, earlier: State, now: Second) -> Bool {
   @current_id == earlier.current_id
-    and (identical(@contests, earlier.contests)
-      or (@contests.differs_only_at(earlier.contests, @current_id)
-        and earlier.contests.row(@current_id) is some(was)
-        and was.released_at is none
-        and @contests.row(@current_id) is some(contest)
-        and has_only_transfers(was, contest, now)))
+    and identical(@contests, earlier.contests)
+    and every key: (Int, Text) {
+      @seats.row(key) == earlier.seats.row(key)
+        or (key.0 == @current_id
+          and @contests.row(@current_id) is some(contest)
+          and contest.released_at is none
+          and earlier.seats.row(key) is some(was)
+          and @seats.row(key) is some(seat)
+          and has_only_transfers(was, seat, now))
+    }
 }
 
 // Whether all that has happened is that machines failed or were silent, spares were given and work
 // was restored.
-pub spec fn has_only_transfers(was: Contest, contest: Contest, now: Second) -> Bool {
-  keeps_history(was, contest, now) and every who, old_seat in was.seats {
-    contest.seats.get(who) is some(seat)
-      and seat.placings == old_seat.placings
-      and (seat.assignment?.accepted is none or seat.assignment == old_seat.assignment)
-  }
+pub spec fn has_only_transfers(was: Seat, seat: Seat, now: Second) -> Bool {
+  keeps_history(was, seat, now)
+    and seat.placings == was.placings
+    and (seat.assignment?.accepted is none or seat.assignment == was.assignment)
 }
 
-// Whether the details, contestants and clocks are the same, and interruptions only began or ended.
-pub spec fn keeps_history(was: Contest, contest: Contest, now: Second) -> Bool {
-  contest.title == was.title
-    and contest.length == was.length
-    and contest.starts_at == was.starts_at
-    and contest.pause == was.pause
-    and contest.room_credits == was.room_credits
-    and contest.released_at == was.released_at
-    and every who, _ in contest.seats { was.seats.has(who) }
-    and every who, old_seat in was.seats {
-      contest.seats.get(who) is some(seat)
-        and seat.name == old_seat.name
-        and seat.credits == old_seat.credits
-        and seat.lockouts == old_seat.lockouts
-        and keeps_needs(old_seat, seat)
-        and keeps_interruptions(old_seat.interruptions, seat.interruptions, is_judge: false)
-        and adds_only_begun(old_seat.interruptions, seat.interruptions, now)
-        and ends_only_now(old_seat.interruptions, seat.interruptions, now)
-    }
+// Whether the contestant and their clock are the same, and interruptions only began or ended.
+pub spec fn keeps_history(was: Seat, seat: Seat, now: Second) -> Bool {
+  seat.name == was.name
+    and seat.credits == was.credits
+    and seat.lockouts == was.lockouts
+    and keeps_needs(was, seat)
+    and keeps_interruptions(was.interruptions, seat.interruptions, is_judge: false)
+    and adds_only_begun(was.interruptions, seat.interruptions, now)
+    and ends_only_now(was.interruptions, seat.interruptions, now)
 }
 
 spec fn ends_only_now(was: [Interruption], all: [Interruption], now: Second) -> Bool {
@@ -50,18 +42,23 @@ spec fn ends_only_now(was: [Interruption], all: [Interruption], now: Second) -> 
   }
 }
 
-// Whether nobody in the current contest has been given a machine.
+// Whether nobody has been given a machine.
 pub spec fn State.has_moved_nobody(self, earlier: State) -> Bool {
-  if @contests.row(@current_id) is some(contest) {
-    earlier.contests.row(@current_id) is some(was) and every who, seat in contest.seats {
-      seat.assignment is none or was.seats.get(who)?.assignment == seat.assignment
-    }
+  every key: (Int, Text) {
+    if @seats.row(key)?.assignment is some(held) { earlier.seats.row(key)?.assignment == held }
   }
 }
 
+// Whether each new machine is a spare that matches, for someone who is interrupted and still here.
 pub spec fn State.has_only_fit_moves(self, earlier: State, now: Second) -> Bool {
-  if @contests.row(@current_id) is some(contest) {
-    earlier.contests.row(@current_id) is some(was) and @has_fit_spares(was, contest, now)
+  every key: (Int, Text) {
+    if @seats.row(key) is some(seat) and seat.assignment is some(spare) {
+      earlier.seats.row(key)?.assignment == spare
+        or (seat.open_interruption() is some(open)
+          and open.ruling is not :rejected(_)
+          and @workstations.row(spare.workstation) is some(machine)
+          and machine.can_stand_in(open.needs, now))
+    }
   }
 }
 
@@ -70,9 +67,14 @@ pub spec fn State.has_recorded_silence(self, earlier: State, name: Str, now: Sec
   if earlier.workstations.row(name) is some(machine)
       and machine.fault is none
       and machine.last_contact is some(last)
-      and earlier.contests.row(earlier.current_id) is some(was)
-      and was.charged_for_silence(name, last.at, now) returns some(who) {
-    @has_pending_gap(was, who, last.at, now)
+      and earlier.contests.row(earlier.current_id) is some(contest) {
+    every who: Text {
+      if earlier.seats.row((earlier.current_id, who)) is some(was)
+          and was.is_at(name)
+          and contest.is_charged_for_silence(was, last.at, now) returns true {
+        @seats.row((@current_id, who)) is some(seat) and has_pending_gap(was, seat, last.at, now)
+      }
+    }
   }
 }
 
@@ -103,6 +105,7 @@ pub proof fn transfers_keep_silence(
   require second.current_id == first.current_id and third.keeps_contests_of(second, now)
   require second.has_recorded_silence(first, name, now)
     or (identical(second.contests, first.contests)
+      and identical(second.seats, first.seats)
       and identical(second.workstations, first.workstations)
       and third.has_recorded_silence(second, name, now))
   claim third.has_recorded_silence(first, name, now) by {

@@ -6,7 +6,7 @@ import ./contest { Contest }
 import ./machine { Setup, Workstation }
 import ./names { Label }
 import ./seat { Assignment, Interruption, Seat }
-import ./state { State, has_only_transfers }
+import ./state { State }
 
 // The contestant has lost their machine, and is interrupted from its last check-in, unless they
 // were already.
@@ -43,13 +43,15 @@ pub fn take_out_of_service(edit state: State, name: Str, reason: Label, now: Sec
       and machine.fault is none
       and (old state).contests.row(state.current_id) is some(was)
       and was.released_at is none {
-    state.contests.row(state.current_id) is some(later) and every who, old_seat in was.seats {
-      later.seats.get(who) is some(seat)
-        and if old_seat.is_at(name) {
-          is_cut_off(old_seat, seat, machine, now)
-        } else {
-          seat == old_seat
-        }
+    every who: Text {
+      if (old state).seats.row((state.current_id, who)) is some(old_seat) {
+        state.seats.row((state.current_id, who)) is some(seat)
+          and if old_seat.is_at(name) {
+            is_cut_off(old_seat, seat, machine, now)
+          } else {
+            seat == old_seat
+          }
+      }
     }
   }
 
@@ -58,10 +60,10 @@ pub fn take_out_of_service(edit state: State, name: Str, reason: Label, now: Sec
   workstation.fault = reason
   state.workstations.put(name, workstation)
 
-  var contest = state.live_contest() else return
-  contestant = contest.contestant_at(name) else return
+  if state.live_contest() is none { return }
+  (contestant, found) = state.seat_at(state.current_id, name) else return
   contact = workstation.last_contact else panic("a seated workstation has checked in")
-  var seat = copy contest.seats[contestant]
+  var seat = found
   seat.interrupt(Interruption {
     workstation: name,
     reason,
@@ -69,24 +71,57 @@ pub fn take_out_of_service(edit state: State, name: Str, reason: Label, now: Sec
     from: min(contact.at, now),  // The server's clock may have been set back.
   })
 
-  contest.put_seat(contestant, seat)
-  state.contests.put(state.current_id, contest)
+  state.seats.put((state.current_id, contestant), seat)
+}
+
+// A contestant who is due a spare, with their seat's number and their open interruption.
+data Waiting { contestant: Text, number: Int, interruption: Interruption }
+
+// Returns who needs a spare and why, starting with the longest wait.
+fn queue_for_spares(state: State, contest: Contest, now: Second) -> List<Waiting> {
+  claim every one in result {
+    state.seats.row((state.current_id, one.contestant)) is some(theirs)
+      and contest.wait_for_spare(theirs, now) == one.interruption
+  }
+
+  claim every who: Text {
+    if state.seats.row((state.current_id, who)) is some(theirs)
+        and contest.wait_for_spare(theirs, now) is some(open) {
+      result.has(Waiting { contestant: who, number: theirs.number, interruption: open })
+    }
+  }
+
+  claim every i in 1..result.size {
+    result[i - 1].interruption.from <= result[i].interruption.from
+  }
+
+  var waiting = List<Waiting>()
+  for ((_, contestant), seat) in state.seats
+      .all_with_key(it => it.without_machine, state.current_id)
+      .to_list() {
+    interruption = contest.wait_for_spare(seat, now) else continue
+    waiting.push(Waiting { contestant, number: seat.number, interruption })
+  }
+
+  waiting.sorted_by(one => (one.interruption.from, one.number))
 }
 
 // Returns the machines that have no contestant, in the order of their names.
-fn free_machines(state: State, contest: Contest) -> List<(Text, Workstation)> {
+fn free_machines(state: State) -> List<(Text, Workstation)> {
   claim every (name, machine) in result {
-    state.workstations.row(name) == machine and contest.has_nobody_at(name)
+    state.workstations.row(name) == machine and state.has_nobody_at(state.current_id, name)
   }
 
   claim every name: Text {
-    if state.workstations.row(name) is some(machine) and contest.has_nobody_at(name) {
+    if state.workstations.row(name) is some(machine)
+        and state.has_nobody_at(state.current_id, name) {
       result.has((name, machine))
     }
   }
 
-  taken = contest.taken_workstations()
-  state.workstations.all().to_list().filter(((name, _)) => not taken.has(name))
+  state.workstations.all()
+    .to_list()
+    .filter(((name, _)) => not state.is_taken(state.current_id, name))
 }
 
 spec fn is_best_spare(
@@ -128,27 +163,24 @@ pub fn assign_spares(edit state: State, edit tx: Tx) {
   claim state.has_only_fit_moves(old state, second_of(tx.now))
 
   now = second_of(tx.now)
-  var contest = state.live_contest() else return
-  queue = contest.queue_for_spares(now)
+  contest = state.live_contest() else return
+  queue = queue_for_spares(state, contest, now)
   if queue.is_empty() { return }
 
-  // Every writer waits for this, so the seats are searched once, however long the queue is.
-  var free = free_machines(state, contest), has_moved = false
-  spec earlier = contest
-  for (contestant, interruption) in queue {
+  // Every writer waits for this, so the machines are searched once, however long the queue is.
+  var free = free_machines(state)
+  for waiting in queue {
     // Handing out spares keeps everyone's clock, interruptions and needed setup.
-    invariant has_only_transfers(earlier, contest, now)
-    invariant state.has_fit_spares(earlier, contest, now)
+    invariant state.keeps_contests_of(old state, now) and state.has_only_fit_moves(old state, now)
     invariant every (name, machine) in free {
-      state.workstations.row(name) == machine and contest.has_nobody_at(name)
+      state.workstations.row(name) == machine and state.has_nobody_at(state.current_id, name)
     }
 
-    workstation = pick_spare(free, interruption.needs, now) else continue
+    workstation = pick_spare(free, waiting.interruption.needs, now) else continue
     free.retain(((name, _)) => name != workstation)
-    assignment = Assignment { id: tx.new_id(), workstation }
-    contest.put_seat(contestant, Seat { ..contest.seats[contestant], assignment })
-    has_moved = true
+    spare = Assignment { id: tx.new_id(), workstation }
+    _ = state.seats.update((state.current_id, waiting.contestant), seat => {
+      seat.assignment = spare
+    })
   }
-
-  if has_moved { state.contests.put(state.current_id, contest) }
 }

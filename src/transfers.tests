@@ -63,6 +63,21 @@ test "a contestant whom no spare matches doesn't hold up the next in the queue" 
   })
 }
 
+test "of equal waits, the first to be seated is served first" {
+  with_server(() => {
+    _ = seated_room()
+    _ = sit("ala", "pc-3")
+    _ = sit("zofia", "pc-1")  // She keeps her place.
+    is_unseated = each(false, true)
+    if is_unseated { _ = coach().delete("/contests/1/contestants/zofia") }
+    _ = begin(0)
+    for name in ["pc-1", "pc-2", "pc-3"] { _ = report_failure(name) }
+
+    served = ["pc-4", "pc-5"].map(name => check_in(add_machine(name)).text_at("contestant.id"))
+    expect served.join(" ") == if is_unseated { "ala jan" } else { "zofia jan" }
+  })
+}
+
 test "a silent spare isn't picked until it checks in, and goes to the longest wait" {
   with_server(() => {
     pcs = started_room()

@@ -5,6 +5,7 @@ import ./clock { Second, timestamp }
 import ./contest { Contest }
 import ./machine { Setup }
 import ./seat { Credit, Interruption, Placing, Seat }
+import ./state { State }
 import ./status { Status }
 
 pub data ContestView is Json {
@@ -46,9 +47,10 @@ pub data CreditView { from: Timestamp, to: Timestamp, judge: Text, reason: Text 
 
 pub data PlacingView { at: Timestamp, judge: Text, workstation: Text, reason: Text, setup: Setup }
 
-pub fn contest_view(id: Int, contest: Contest, now: Second) -> ContestView {
+pub fn contest_view(state: State, id: Int, now: Second) -> ContestView {
+  contest = state.contest(id)
   contestants =
-    contest.seats.map((contestant, seat) => contestant_view(contest, contestant, seat, now))
+    state.seats_in(id).map((contestant, seat) => contestant_view(contest, contestant, seat, now))
   ContestView {
     id,
     title: contest.title,
@@ -57,7 +59,7 @@ pub fn contest_view(id: Int, contest: Contest, now: Second) -> ContestView {
     paused_since: contest.pause.map(pause => timestamp(pause.since)),
     released_at: contest.released_at.map(at => timestamp(at)),
     room_credits: contest.room_credits.map(credit_view),
-    contestants: contestants.sorted_by(contestant => contestant.id),
+    contestants,  // in the order of their ids
   }
 }
 

@@ -1,0 +1,104 @@
+// Finding and saving the contestants' seats.
+part of state
+
+pub data SeatIndexes {
+  workstation: store.Index<(Int, Text)>,  // by contest and name
+  without_machine: store.Index<Int>,      // by contest
+}
+
+SeatIndexes is store.Indexes<(Int, Text), Seat> {
+  fn add_keys(edit self, key: (Int, Text), seat: Seat) {
+    match seat.assignment {
+      some(assignment) => @workstation.add_unique((key.0, assignment.workstation))
+      none => @without_machine.add(key.0)
+    }
+  }
+}
+
+// No two contestants share a workstation.
+pub spec fn State.shares_no_workstation(self) -> Bool {
+  every id: Int {
+    every one: Text {
+      every other: Text {
+        if @seats.row((id, one))?.assignment is some(held)
+            and @seats.row((id, other)) is some(seat) {
+          one == other or not seat.is_at(held.workstation)
+        }
+      }
+    }
+  }
+}
+
+pub proof fn new_state_shares_nothing() { claim State {}.shares_no_workstation() }
+
+pub spec fn State.has_nobody_at(self, id: Int, workstation: Str) -> Bool {
+  every who: Text {
+    if @seats.row((id, who)) is some(seat) { not seat.is_at(workstation) }
+  }
+}
+
+pub fn State.seat(self, id: Int, contestant: Str) -> Seat {
+  error.found(@seats.get((id, contestant)))
+}
+
+// Returns the contestant who has this workstation, and their seat.
+pub fn State.seat_at(self, id: Int, workstation: Str) -> (Text, Seat)? {
+  claim every who: Text {
+    (result?.0 == who) == (@seats.row((id, who)) is some(theirs) and theirs.is_at(workstation))
+  }
+
+  claim if result is some((who, theirs)) { identical(@seats.row((id, who)), some(theirs)) }
+
+  ((_, contestant), seat) = try @seats.find(it => it.workstation, (id, workstation))
+  (contestant, seat)
+}
+
+pub fn State.is_taken(self, id: Int, workstation: Str) -> Bool {
+  claim result == not @has_nobody_at(id, workstation)
+
+  @seats.count_by(it => it.workstation, (id, workstation)) > 0
+}
+
+// Returns a copy of a contest's seats, by contestant. It takes too long for a check-in.
+pub fn State.seats_in(self, id: Int) -> Map<Text, Seat> {
+  claim every who: Text { identical(result.get(who), @seats.row((id, who))) }
+
+  var seats = Map<Text, Seat>()
+  for ((_, contestant), seat) in @seats.all().under(id).to_list() { seats[contestant] = seat }
+  seats
+}
+
+pub fn State.put_seats(edit self, id: Int, seats: Map<Text, Seat>) {
+  for contestant, seat in seats { @seats.put((id, contestant), seat) }
+}
+
+// Gives the contestant the next number, or else lets them keep their own.
+pub fn State.add_seat(edit self, id: Int, contestant: Str, take seat: Seat) {
+  seat.number = @seats.get((id, contestant))?.number else @seats.count_under(id)
+  @seats.put((id, contestant), seat)
+}
+
+// Passes the contestant's number on to whoever has the highest.
+pub fn State.remove_seat(edit self, id: Int, contestant: Str) {
+  number = @seat(id, contestant).number
+  @seats.remove((id, contestant))
+  seats = @seats_in(id)
+  for who, seat in seats {
+    if seat.number == seats.size { @seats.put((id, who), Seat { ..seat, number }) }
+  }
+}
+
+// Moves the seats that an earlier version stored inside each contest. Call this before serving.
+pub fn move_old_seats() {
+  for (id, stored) in database.state().contests.all().to_list() {
+    var contest = stored
+    seats = contest.take_old_seats()
+    if seats.is_empty() { continue }
+
+    database.change(rules.no_caller(), (state, _) => {
+      for contestant, seat in seats { state.add_seat(id, contestant, seat) }
+      state.contests.put(id, contest)
+      state.upgrades += 1
+    })
+  }
+}
