@@ -124,6 +124,11 @@ pub fn Contest.revise(edit self, title: Label, length: Length) {
 
 // Also fixes the setup that each contestant needs, given what each workstation last reported.
 pub fn Contest.start(edit self, edit seats: Map<Text, Seat>, at: Second, setups: Map<Text, Setup>) {
+  claim every who: Text {
+    seats.get(who)?.assignment == (old seats).get(who)?.assignment
+  }
+
+  claim every who: Text { seats.has(who) == (old seats).has(who) }
   claim if succeeds {
     every _, theirs in seats {
       match theirs.open_interruption() {

@@ -156,11 +156,19 @@ fn set_start(coach: Coach, request: Request, id: Int, countdown: Countdown) -> R
 
 // Returns the contestants' machines whose last check-in isn't dated in the past 30 seconds.
 fn silent_machines(state: State, seats: Map<Text, Seat>, now: Second) -> List<Text> {
+  claim every name: Text {
+    result.has(name) == any _, theirs in seats {
+      theirs.is_at(name)
+        and not (state.workstations.row(name)?.last_contact is some(last)
+          and now - 30 <= last.at <= now)
+    }
+  }
+
   var silent = List<Text>()
   for _, seat in seats {
-    name = seat.assignment?.workstation else continue
-    workstation = state.workstations.get(name) else panic("a seated workstation is enrolled")
-    if not workstation.was_heard_lately(now) { silent.push(name) }
+    held = seat.assignment?.workstation else continue
+    workstation = state.workstations.get(held) else panic("a seated workstation is enrolled")
+    if not workstation.was_heard_lately(now) { silent.push(held) }
   }
 
   silent

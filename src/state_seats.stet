@@ -64,12 +64,37 @@ pub fn State.seats_in(self, id: Int) -> Map<Text, Seat> {
   claim every who: Text { identical(result.get(who), @seats.row((id, who))) }
 
   var seats = Map<Text, Seat>()
-  for ((_, contestant), seat) in @seats.all().under(id).to_list() { seats[contestant] = seat }
+  rows = @seats.all().under(id).to_list()
+  for done, ((_, contestant), seat) in rows {
+    invariant every who, theirs in seats { identical(@seats.row((id, who)), some(theirs)) }
+    invariant every i in 0..done { seats.has(rows[i].0.1) }
+
+    seats[contestant] = seat
+  }
+
   seats
 }
 
 pub fn State.put_seats(edit self, id: Int, seats: Map<Text, Seat>) {
-  for contestant, seat in seats { @seats.put((id, contestant), seat) }
+  claim every key: (Int, Text) {
+    if key.0 == id and seats.get(key.1) is some(given) {
+      identical(@seats.row(key), some(given))
+    } else {
+      identical(@seats.row(key), (old @seats).row(key))
+    }
+  }
+
+  for contestant, seat in seats {
+    invariant every key: (Int, Text) {
+      if key.0 == id and seats.get(key.1) is some(given) and not _rest.has(key.1) {
+        identical(@seats.row(key), some(given))
+      } else {
+        identical(@seats.row(key), (old @seats).row(key))
+      }
+    }
+
+    @seats.put((id, contestant), seat)
+  }
 }
 
 // Gives the contestant the next number, or else lets them keep their own.
@@ -82,10 +107,8 @@ pub fn State.add_seat(edit self, id: Int, contestant: Str, take seat: Seat) {
 pub fn State.remove_seat(edit self, id: Int, contestant: Str) {
   number = @seat(id, contestant).number
   @seats.remove((id, contestant))
-  seats = @seats_in(id)
-  for who, seat in seats {
-    if seat.number == seats.size { @seats.put((id, who), Seat { ..seat, number }) }
-  }
+  (last, _) = @seats.all().under(id).to_list().max_by(((_, seat)) => seat.number) else return
+  _ = @seats.update(last, seat => { seat.number = min(seat.number, number) })
 }
 
 // Moves the seats that an earlier version stored inside each contest. Call this before serving.

@@ -95,12 +95,24 @@ fn queue_for_spares(state: State, contest: Contest, now: Second) -> List<Waiting
     result[i - 1].interruption.from <= result[i].interruption.from
   }
 
+  unseated = state.seats.all_with_key(it => it.without_machine, state.current_id).to_list()
   var waiting = List<Waiting>()
-  for ((_, contestant), seat) in state.seats
-      .all_with_key(it => it.without_machine, state.current_id)
-      .to_list() {
+  for ((_, contestant), seat) in unseated {
     interruption = contest.wait_for_spare(seat, now) else continue
     waiting.push(Waiting { contestant, number: seat.number, interruption })
+  }
+
+  // This keeps the proof of the loop apart from that of the sort.
+  prove every (key, theirs) in unseated {
+    if contest.wait_for_spare(theirs, now) is some(open) {
+      waiting.has(Waiting { contestant: key.1, number: theirs.number, interruption: open })
+    }
+  }
+
+  prove every who: Text {
+    if state.seats.row((state.current_id, who)) is some(theirs) and theirs.assignment is none {
+      unseated.has(((state.current_id, who), theirs))
+    }
   }
 
   waiting.sorted_by(one => (one.interruption.from, one.number))
@@ -161,6 +173,7 @@ pub fn assign_spares(edit state: State, edit tx: Tx) {
   claim identical(state.work, old state.work)
     and state.keeps_contests_of(old state, second_of(tx.now))
   claim state.has_only_fit_moves(old state, second_of(tx.now))
+  claim if (old state).shares_no_workstation() { state.shares_no_workstation() }
 
   now = second_of(tx.now)
   contest = state.live_contest() else return
@@ -172,6 +185,12 @@ pub fn assign_spares(edit state: State, edit tx: Tx) {
   for waiting in queue {
     // Handing out spares keeps everyone's clock, interruptions and needed setup.
     invariant state.keeps_contests_of(old state, now) and state.has_only_fit_moves(old state, now)
+    invariant if (old state).shares_no_workstation() { state.shares_no_workstation() }
+    invariant every one in queue {
+      state.seats.row((state.current_id, one.contestant)) is some(theirs)
+        and theirs.interruptions.last() == one.interruption
+    }
+
     invariant every (name, machine) in free {
       state.workstations.row(name) == machine and state.has_nobody_at(state.current_id, name)
     }
