@@ -1,6 +1,6 @@
 // Outages that nobody reports. Times are seconds from the start.
 import tasks
-import server/scenarios { kill, move_clock, start }
+import server/scenarios { kill, move_clock, power_loss, start }
 import ./scene {
   assignment_of, begin, check_in, coach, credit, decide, finish_of, interruptions_of, offer,
   pause_room, plan, refusal, release_contest, report_own_fault, resume_room, run_until, seated_room,
@@ -119,6 +119,24 @@ test "a gap adds nothing to the interruption of a failure" {
     if each(false, true) { expect told(pcs.spare) == "wait restoring" }
     expect offer(pcs.spare, assignment, 0, "") == "restored"
     expect interruptions_of("zofia") == ["Smoke 10 to 90"]
+  })
+}
+
+test "each outage adds one interruption, which outlasts a power loss once a reply has shown it" {
+  with_server(() => {
+    pcs = room_in_countdown(600)
+    run_until(0, [pcs.zofia, pcs.jan])
+    var gaps = List<Text>()
+    for outage in 1..=7 {
+      power_loss()
+      run_until(35 * outage - 3, [])
+      start([])
+      expect interruptions_of("zofia") == gaps and interruptions_of("jan") == gaps
+
+      run_until(35 * outage, [pcs.jan])
+      expect check_in(pcs.zofia).int_at("contestant.interruptions.size") == outage
+      gaps.push("silent {35 * (outage - 1)} to {35 * outage}")
+    }
   })
 }
 
