@@ -4,13 +4,6 @@
 
 Each has the answer that the program gives today.
 
-- **May a workstation read an earlier contest's solutions during a later contest?** It may not. The
-  ticket for `GET /contests/:id/solutions` gives them to anyone with a token, but SPEC.md and rule 3
-  say that no machine gets solutions while someone has time left, and the ticket doesn't lift that.
-  To allow it, rule 3 would have to speak only of the contest that the solutions belong to.
-- **Should that refusal cover staff too, or begin once someone is seated?** It does neither. Rule 3
-  speaks of machines, and the server can't tell where a member of staff is sitting. Nobody has a
-  finish until the start is set, so a coach can seat tomorrow's contestants while the room reads.
 - **Does rule 15 lift the limit on a check-in's size?** It doesn't. A body over 8 MiB still gets 413,
   so that no machine can fill the server's memory. That takes a `fault` of about 2 MiB at the least.
 - **Does rule 16 cover a machine that was reported before the start?** It doesn't. Its contestant has no
@@ -50,6 +43,7 @@ Each has the answer that the program gives today.
 - A workstation is silent once it hasn't checked in for over 30 seconds, and isn't picked as a spare.
 - Silence alone never moves anyone or takes a machine out of service. A person, or the machine
   itself, reports a failure, and the lost time counts from its last check-in before the report.
+  So if a broken machine went on checking in, a judge has to credit the earlier time by hand.
 - Between the start and the release, a gap of over 30 seconds between two check-ins of a
   contestant's machine becomes their next interruption, if they were charged for a second of it.
   None is added if they're interrupted already, or if the later check-in reports a fault.
@@ -61,7 +55,8 @@ Each has the answer that the program gives today.
   Even there, what a contestant needs doesn't change while they're under a judge's acceptance.
 - Of the spares that match, the one that checked in last is picked, or the first by name of those
   in the same second. The contestant who has waited longest is served first, and one who has
-  finished isn't given a spare.
+  finished isn't given a spare. Equal waits go in the order of seating, in which the last to be seated
+  takes the place of anyone who is unseated.
 - A machine stays with its contestant until its failure is reported or a judge moves them, even if
   they have finished, or it's a spare that has gone silent or changed its setup. To free one, report
   it and then repair it.
@@ -84,7 +79,7 @@ Each has the answer that the program gives today.
 - Rejecting an open interruption waives all of it, until the work is restored. It's meant for
   someone who has gone home, and a judge can still credit the time.
 - An approval that comes after the contestant's finish gives them the lost seconds from the moment
-  of the ruling.
+  of the ruling. There's no countdown, so they run before the machine next checks in.
 - A contestant whose time runs out while a ruling could give them more waits, and can't work.
 - A credit has to lie between the start and now. Fractions of a second are dropped from its ends.
 - Every reply that says `outdated` carries the saved work, even if that check-in reported a fault.
@@ -96,11 +91,15 @@ Each has the answer that the program gives today.
 - Staff can't read a contest's solutions before its release either. After it, they always can by the
   contest's id. So can any workstation, except while rule 3 forbids it (403 `time_remaining`).
 - There's one contest at a time, and the next can be created only once the last one's solutions are
-  released. A contest can't be called off, and no credit is taken back.
+  released. A contest can't be called off, and no credit is taken back. Old contests and their work
+  can't be removed, and stay in memory.
 - A coach can't reseat anyone once the start is set. A machine has to have checked in before anyone
   is seated at it.
+- During a later contest, a workstation gets no earlier contest's solutions. That refusal doesn't
+  cover staff, and doesn't begin before the later contest's start is set.
 - A check-in that's still waiting when its workstation's token is replaced gets 401.
-- A workstation may have 8 calls open at once, and a member of staff 8,000. One more gets 429.
+- A workstation may have 8 calls open at once, and a member of staff 8,000. One more gets 429. A
+  stalled upload counts as open for a minute.
 - A coach can't act as a judge, or a judge as a coach. The server won't start if they share a token.
 - Time is the server's clock, which keeps running while the server is down. Setting it changes the
   time left, but never reopens a released contest. After a step back of up to a minute, check-ins

@@ -133,11 +133,11 @@ seconds. The message gives the silent machine whose name sorts first. `already_s
 
 After a room-wide outage, each contestant has a `silent` interruption. One room credit can settle
 them all, since an interruption that would add no time doesn't hold up the release. Machines check in
-at different moments, so credit from the earliest `from` to the latest `restored_at`.
+at different moments, so credit from the earliest `from` to the latest `restored_at`. If the outage
+began in the countdown, credit from the start.
 
-Each recorded gap saves the whole contest again. With 1,000 contestants, catching up takes about 10
-seconds after the first room-wide outage and 4 more after each later one. From about the seventh in
-one contest, that delay is itself over 30 seconds, and goes on adding interruptions.
+Each outage of over 30 seconds adds one interruption for each contestant. Recording a gap saves only
+that contestant's seat, so a room of 1,000 is answered as quickly after the seventh as after the first.
 
 **Reject an open interruption only for someone who has gone home.** That waives all of it, including
 whatever they lose from then until their work is restored, even if a spare fails too. None of that
@@ -200,6 +200,9 @@ move or admission.
 - An interruption begins no later than it's reported.
 - Only a judge adds a placing. It has their name, the time, the machine that they have just given and
   the setup that it had last reported.
+- Someone whose open interruption is rejected is given a machine only with a new placing.
+- The start is set only while each contestant who has a machine has one whose last check-in is dated
+  in the past 30 seconds.
 - A contest is released only when nobody has time left or would gain any from a pending
   interruption, and the last check-in of each contestant's machine is dated between their finish
   and now. It never changes after that, and the next can't be created before it.
@@ -224,7 +227,7 @@ move or admission.
   once if any pause or credit covers it. The wait between a finish and a later credit or approval is
   left out too. `pending_seconds` counts the charged seconds that a pending interruption covers.
 - An approval or a credit adds to the time left exactly the seconds in it that the contestant had
-  been charged for, even if it comes after their finish. A personal one gives nobody else anything.
+  been charged for, even if it comes after their finish.
 - A failure takes away the contestant's machine, and interrupts them from its last check-in or from
   now, whichever is earlier, unless they're interrupted already. A snapshot ends the interruption
   only if it equals the saved work, and comes with the needed or the accepted setup.
@@ -236,8 +239,11 @@ move or admission.
 - A snapshot that's answered `saved` is stored exactly, and the answer `outdated` comes with its
   contestant's saved work. The choice among answers other than `saved` and `restored` is only tested,
   so it isn't proved that work answered `already_saved` is really stored.
-- The queue for spares has each interrupted contestant who needs one, with the longest wait first.
-  If a free machine matches, one is picked, and none that matches has checked in later.
+- The queue for spares has each interrupted contestant who needs one, unless that interruption is
+  rejected, with the longest wait first. If a free machine matches, one is picked, and none that
+  matches has checked in later.
+- The machines that hold up the start are exactly the contestants' silent ones. Which of them the
+  reply names is only tested.
 - A workstation gets the problems only while its contestant may work, and anyone gets a contest's
   solutions only once it's released. Each is the text that's stored for that contest.
 - Staff always get a released contest's solutions by id. So does a workstation, except between the
@@ -255,13 +261,13 @@ time that they're given. A workstation is whoever has its token, so two computer
 count as one. A check-in that a fast clock dated counts again once the corrected clock reaches that
 date. The proofs say nothing of a call that panics or passes one of the server's limits, of how long
 a reply takes, or of how it's written as JSON. That each route passes the right values to the
-functions in the second list, and saves or sends what they return, is only tested.
+functions in the second list, and saves or sends what they return, is only tested. The rules don't
+apply to the change that moves an earlier version's seats into their own table as the server starts.
 
 ## What's checked at run time, or only tested
 
-The rules in the first list are checked on every change as well, except the one against sharing a
-workstation, which is checked as the store opens. One more is checked on every change and isn't
-proved: once the start is set, only the contestant's own machine ends an interruption.
+The rules in the first list are checked on every change as well. One more is checked on every change
+and isn't proved: once the start is set, only the contestant's own machine ends an interruption.
 
 The rest is only tested. That includes who may call each route, that the papers are stored as the
 coach sent them, that spares are handed out in the queue's order as soon as there is one, that a
@@ -270,8 +276,13 @@ instruction and saved work a machine is sent, what staff are shown, and that no 
 away the papers before the release. That asking for solutions changes nothing is tested too, and the
 compiler checks that those routes save nothing.
 
+Also only tested are that a personal credit or a ruling changes nobody else's seat, that a long fault
+is cut short and its work saved, that a short staff token is refused, that a check-in saves no
+bystander's seat, and that an earlier version's data opens.
+
 The tests compare generated contests with a model that counts each second, and compare the replies in
 two worlds that differ in a secret. They search for a request that panics, and try races, crashes,
 disk faults and a clock that's set back. Scripts run the built server with 1,000 machines, half of
-which fail, with the largest texts, and with a workstation that never reads its replies. One in slow/, which
-is run by hand, takes 1,000 contestants through an outage of the server.
+which fail, with the largest texts, with a workstation that never reads its replies, with short tokens
+and with an earlier version's data. Two in slow/, which are run by hand, take 1,000 contestants through
+outages of the server. One of them checks that no check-in waits over 10 seconds after any of seven.

@@ -1,5 +1,8 @@
 # Reviews
 
+The owner has decided every question below. The first review's 1 and 2 and the second's 2, 3 and 4 were
+mended, and the rest stay as the program behaves. NOTES.md and README.md have today's rules.
+
 ## 2027-01-08, at 97d9f2c
 
 **No new bug was found.** The gaps below can hurt a contestant, and are for the owner to decide.
