@@ -108,7 +108,5 @@ pub proof fn transfers_keep_silence(
       and identical(second.seats, first.seats)
       and identical(second.workstations, first.workstations)
       and third.has_recorded_silence(second, name, now))
-  claim third.has_recorded_silence(first, name, now) by {
-    cases second.has_recorded_silence(first, name, now)
-  }
+  claim third.has_recorded_silence(first, name, now)
 }
