@@ -1,15 +1,5 @@
 # Notes
 
-## Open questions
-
-Each has the answer that the program gives today.
-
-- **Does rule 15 lift the limit on a check-in's size?** It doesn't. A body over 8 MiB still gets 413,
-  so that no machine can fill the server's memory. That takes a `fault` of about 2 MiB at the least.
-- **Does rule 16 cover a machine that was reported before the start?** It doesn't. Its contestant has no
-  machine, so doesn't hold up the start, and keeps the setup that they were waiting for, however old
-  that is. If the room has a new image, the coach should seat them at another machine first.
-
 ## Rules that must always hold
 
 1. Every second that a judge credits is given back once, however many interruptions and pauses
@@ -35,8 +25,10 @@ Each has the answer that the program gives today.
 12. The solutions sent for a contest's id are exactly the text that was stored for that contest.
 13. Asking for solutions changes nothing.
 14. Nobody is given a spare automatically while their open interruption stands rejected.
-15. A fault's length never costs a contestant the work that came with it.
-16. The start fixes no setup from a machine that's silent.
+15. A fault's length never costs a contestant the work that came with it, so long as the whole
+    check-in fits in 8 MiB.
+16. The start fixes no setup from a contestant's machine that's silent. Someone whose machine was
+    reported before the start keeps the setup that they were waiting for, however old it is.
 
 ## Other rules
 

@@ -130,6 +130,8 @@ Setting the start fixes the setup that each contestant needs. So it gets 409 `si
 and changes nothing, unless every contestant's machine has a last check-in dated in the past 30
 seconds. The message gives the silent machine whose name sorts first. `already_started` and
 `no_contestants` come before it. Silent spares, and contestants who have no machine, don't hold it up.
+Someone whose machine was reported keeps the setup that they were waiting for, so if the room has a
+new image, reseat them first.
 
 After a room-wide outage, each contestant has a `silent` interruption. One room credit can settle
 them all, since an interruption that would add no time doesn't hold up the release. Machines check in
