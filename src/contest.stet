@@ -20,16 +20,15 @@ pub type Contest {
   pub readonly starts_at: Second? = none,
   pub readonly pause: Pause? = none,  // the one in progress
   pub readonly room_credits: List<Credit> = [],
-  pub readonly released_at: Second? = none,  // Nothing changes after this.
-  old_seats: Map<Text, Seat> = Map(),        // An earlier version stored them here, by contestant.
+  pub readonly released_at: Second? = none,         // Nothing changes after this.
+  pub readonly old_seats: Map<Text, Seat> = Map(),  // only for state_upgrade.stet
 }
   claim @released_at is none or (@starts_at is not none and @pause is none)
 
 pub Contest is store.Row { old_seats as "seats" }
+pub fn Contest.without_old_seats(self) -> Contest { Contest { ..self, old_seats: Map() } }
 
 pub fn Contest.new(title: Label, length: Length) -> Contest { Contest { title, length } }
-
-pub fn Contest.take_old_seats(edit self) -> Map<Text, Seat> { replace(edit @old_seats, Map()) }
 
 spec fn covers(credits: [Credit], second: Int) -> Bool {
   any credit in credits { credit.span.from <= second < credit.span.to }

@@ -13,7 +13,7 @@ import ./contests
 import ./judging
 import ./release
 import ./secrets
-import ./state { database, move_old_seats }
+import ./state { database, upgrade_old_data }
 import ./workstations
 
 fn add_routes(edit router: http.Router<Text>) {
@@ -34,7 +34,7 @@ pub fn main() {
   // Check the settings first, since opening the data may upgrade it, and that can't be undone.
   http_config.validate(host)
   with saved_state.Store = database.open() {
-    move_old_seats()
+    upgrade_old_data()
     cores.each(config.core_count(port), _ => {
       http.serve(
         host,

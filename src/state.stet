@@ -1,5 +1,5 @@
 // The stored data, and the rules that every change to it has to pass.
-part state_rules, state_seats, state_transfers
+part state_rules, state_seats, state_transfers, state_upgrade
 
 import error
 import server/rules
@@ -24,7 +24,7 @@ pub type State {
   pub work: store.Table<(Int, Text), Work> = store.Table(),  // by contest and contestant
   // The latest contest, which is the one that the workstations follow. It's 0 before the first.
   pub current_id: Int = 0,
-  upgrades: Int = 0,  // how many contests `move_old_seats` has taken seats from
+  upgrades: Int = 0,  // only for state_upgrade.stet
 }
 
 pub State is store.Tables
@@ -87,7 +87,7 @@ pub State is saved_state.Stored {
       upgrades: _,
     } = after
 
-    if after.upgrades != before.upgrades { return }  // Seats were only moved to their table.
+    if is_upgrade(before, after) { return check_upgrade(before, after, edit tx) }
     now = second_of(tx.now)
 
     // The unique index checks this as the server runs.

@@ -110,18 +110,3 @@ pub fn State.remove_seat(edit self, id: Int, contestant: Str) {
   (last, _) = @seats.all().under(id).to_list().max_by(((_, seat)) => seat.number) else return
   _ = @seats.update(last, seat => { seat.number = min(seat.number, number) })
 }
-
-// Moves the seats that an earlier version stored inside each contest. Call this before serving.
-pub fn move_old_seats() {
-  for (id, stored) in database.state().contests.all().to_list() {
-    var contest = stored
-    seats = contest.take_old_seats()
-    if seats.is_empty() { continue }
-
-    database.change(rules.no_caller(), (state, _) => {
-      for contestant, seat in seats { state.add_seat(id, contestant, seat) }
-      state.contests.put(id, contest)
-      state.upgrades += 1
-    })
-  }
-}
