@@ -1,5 +1,7 @@
 // The stored data, and the rules that every change to it has to pass.
-part state_rules, state_seats, state_transfers, state_upgrade
+part state_seats, state_transfers, state_upgrade
+part state_rules, state_rules_check_ins, state_rules_lost_time, state_rules_moves
+part state_rules_release, state_rules_start
 
 import error
 import server/rules
@@ -87,138 +89,13 @@ pub State is saved_state.Stored {
       upgrades: _,
     } = after
 
-    if is_upgrade(before, after) { return check_upgrade(before, after, edit tx) }
+    if is_upgrade(before, after) { return keep_upgrade_rules(before, after, edit tx) }
+
     now = second_of(tx.now)
-
-    // The unique index checks this as the server runs.
-    if not tx.skips_proof {
-      proved require if before.shares_no_workstation() { after.shares_no_workstation() }
-    }
-
-    kept_source = tx.keeps_rule(
-      "work comes from its contestant's open workstation",
-      is_work_from_own_machine(before, after, tx.user_id, now),
-    )
-    proved require kept_source
-
-    kept_work =
-      tx.keeps_rule("saved work gives way only to a later revision", is_work_newer(before, after))
-    proved require kept_work
-
-    kept_check_ins = tx.keeps_rule(
-      "only a workstation's own request records its check-in",
-      are_check_ins_from_own_machine(before, after, tx.user_id, now),
-    )
-    proved require kept_check_ins
-
-    kept_silences = tx.keeps_rule(
-      "a check-in doesn't erase a silence for which its contestant was charged",
-      are_silences_recorded(before, after, now),
-    )
-    proved require kept_silences
-
-    kept_release = tx.keeps_rule(
-      "a release waits until nobody has or may be owed time",
-      is_release_after_finish(before, after, now),
-    )
-    proved require kept_release
-
-    kept_heard = tx.keeps_rule(
-      "a release waits until each contestant's machine has checked in since their finish",
-      is_release_after_check_ins(before, after, now),
-    )
-    proved require kept_heard
-
-    kept_final = tx.keeps_rule("a released contest never changes", is_release_final(before, after))
-    proved require kept_final
-
-    kept_turns = tx.keeps_rule(
-      "a contest begins only after the last one's release",
-      is_one_contest_at_a_time(before, after),
-    )
-    proved require kept_turns
-
-    kept_papers =
-      tx.keeps_rule("the papers are fixed once the start is set", are_papers_fixed(before, after))
-    proved require kept_papers
-
-    kept_interruptions = tx.keeps_rule(
-      "an interruption stays pending until a judge rules on it, and the ruling is final",
-      are_interruptions_kept(before, after, tx.role == judge_role),
-    )
-    proved require kept_interruptions
-
-    kept_begun = tx.keeps_rule(
-      "an interruption begins no later than it's reported",
-      are_new_interruptions_begun(before, after, now),
-    )
-    proved require kept_begun
-
-    tx.guard_rule(
-      "only the contestant's own machine ends an interruption",
-      are_restores_from_own_machine(before, after, tx.user_id, now),
-    )
-
-    kept_first_needs = tx.keeps_rule(
-      "setting the start fixes the setup that each contestant needs",
-      are_needs_set_at_start(before, after),
-    )
-    proved require kept_first_needs
-
-    kept_fresh = tx.keeps_rule(
-      "the start is set only while each contestant's machine has checked in lately",
-      is_start_after_check_ins(before, after, now),
-    )
-    proved require kept_fresh
-
-    kept_needs = tx.keeps_rule(
-      "a contestant needs the same setup for the whole contest",
-      are_needs_kept(before, after),
-    )
-    proved require kept_needs
-
-    kept_spares = tx.keeps_rule(
-      "a contestant is moved only to a working spare that matches or is accepted",
-      are_moves_to_fit_spares(before, after, now),
-    )
-    proved require kept_spares
-
-    kept_absences = tx.keeps_rule(
-      "only a placing gives a machine to someone whose open interruption is rejected",
-      are_absentees_only_placed(before, after),
-    )
-    proved require kept_absences
-
-    kept_acceptances = tx.keeps_rule(
-      "another setup is accepted only with a placing",
-      are_acceptances_on_record(before, after),
-    )
-    proved require kept_acceptances
-
-    kept_new_placings = tx.keeps_rule(
-      "a placing records the machine that a judge has just given",
-      are_new_placings_true(before, after, tx.user_id, tx.role == judge_role, now),
-    )
-    proved require kept_new_placings
-
-    kept_placings =
-      tx.keeps_rule("no placing is changed or removed", are_placings_kept(before, after))
-    proved require kept_placings
-
-    kept_clocks = tx.keeps_rule(
-      "only a judge moves a finish",
-      tx.role == judge_role or are_clocks_unchanged(before, after, now),
-    )
-    proved require kept_clocks
-
-    kept_details = tx.keeps_rule(
-      "a contest's details and contestants are fixed once its start is set, but for admissions",
-      are_details_fixed(before, after),
-    )
-    proved require kept_details
-
-    kept_credits =
-      tx.keeps_rule("no pause or credit is taken back", are_credits_kept(before, after, now))
-    proved require kept_credits
+    keep_check_in_rules(before, after, edit tx, now)
+    keep_release_rules(before, after, edit tx, now)
+    keep_start_rules(before, after, edit tx, now)
+    keep_lost_time_rules(before, after, edit tx, now)
+    keep_move_rules(before, after, edit tx, now)
   }
 }
