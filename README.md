@@ -230,6 +230,7 @@ move or admission.
   left out too. `pending_seconds` counts the charged seconds that a pending interruption covers.
 - An approval or a credit adds to the time left exactly the seconds in it that the contestant had
   been charged for, even if it comes after their finish.
+- A personal credit or a ruling changes nobody else's seat, and none of the room's pauses or credits.
 - A failure takes away the contestant's machine, and interrupts them from its last check-in or from
   now, whichever is earlier, unless they're interrupted already. A snapshot ends the interruption
   only if it equals the saved work, and comes with the needed or the accepted setup.
@@ -278,7 +279,7 @@ instruction and saved work a machine is sent, what staff are shown, and that no 
 away the papers before the release. That asking for solutions changes nothing is tested too, and the
 compiler checks that those routes save nothing.
 
-Also only tested are that a personal credit or a ruling changes nobody else's seat, that a long fault
+Also only tested are that a long fault
 is cut short and its work saved, that a short staff token is refused, that a check-in saves no
 bystander's seat, and that an earlier version's data opens.
 

@@ -8,12 +8,13 @@ import server/verbs { Verbs }
 import ./access { Judge, judge_role }
 import ./clock { Second, Span, second_of }
 import ./contest { Contest, Pause }
+import ./credits { Decision }
+import ./machine { Setup }
 import ./names { Handle, Label }
 import ./placings { Choice }
-import ./seat { Assignment, Credit, Seat }
+import ./seat { Assignment, Credit }
 import ./state { State, database }
 import ./views { contest_view }
-import ./machine { Setup }
 
 pub fn add_routes(edit router: http.Router<Text>) {
   router.write("POST /contests/:id/pause", pause)
@@ -55,22 +56,6 @@ inline fn judge_contest(
   })
 }
 
-// The same for an edit of one contestant's seat alone.
-inline fn judge_seat(
-  by: Judge,
-  request: Request,
-  id: Int,
-  contestant: Str,
-  decide: fn(Contest, edit Seat, Str, Second) fails error.Error,
-) -> Response {
-  write_as_judge(by, request, id, (state, tx) => {
-    contest = state.contest(id)
-    var seat = state.seat(id, contestant)
-    decide(contest, edit seat, tx.user_id, second_of(tx.now))
-    state.seats.put((id, contestant), seat)
-  })
-}
-
 data Explained is Json { reason: Label }
 
 fn pause(by: Judge, request: Request, id: Int, why: Explained) -> Response {
@@ -106,14 +91,14 @@ fn credit_contestant(
   contestant: Handle,
   lost: LostTime,
 ) -> Response {
-  judge_seat(by, request, id, contestant, (contest, seat, judge, now) => {
-    contest.credit_contestant(edit seat, lost.approved_by(judge), now)
+  write_as_judge(by, request, id, (state, tx) => {
+    credit = lost.approved_by(tx.user_id)
+    credits.credit_contestant(edit state, id, contestant, credit, second_of(tx.now))
   })
 }
 
 // A contestant's interruptions are numbered from 1.
 type Ordinal = Int where it >= 1
-type Decision = approve | reject
 data Verdict is Json { decision: Decision }
 
 fn rule_on(
@@ -124,9 +109,9 @@ fn rule_on(
   number: Ordinal,
   verdict: Verdict,
 ) -> Response {
-  judge_seat(by, request, id, contestant, (contest, seat, judge, now) => match verdict.decision {
-    :approve => contest.approve(edit seat, number - 1, judge, now)
-    :reject => contest.reject(edit seat, number - 1, judge)
+  write_as_judge(by, request, id, (state, tx) => {
+    now = second_of(tx.now)
+    credits.rule_on(edit state, id, contestant, number - 1, verdict.decision, tx.user_id, now)
   })
 }
 
