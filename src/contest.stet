@@ -9,7 +9,7 @@ import ./clock {
 }
 import ./machine { Setup, silent_after_seconds }
 import ./names { Label }
-import ./seat { Assignment, Credit, Interruption, Placing, Ruling, Seat }
+import ./seat { Assignment, Credit, Interruption, Placing, Ruling, Seat, SeatKey }
 import ./status { Status }
 
 pub data Pause { since: Second, judge: Text, reason: Label }
@@ -121,39 +121,8 @@ pub fn Contest.revise(edit self, title: Label, length: Length) {
   @length = length
 }
 
-// Also fixes the setup that each contestant needs, given what each workstation last reported.
-pub fn Contest.start(edit self, edit seats: Map<Text, Seat>, at: Second, setups: Map<Text, Setup>) {
-  claim every who: Text {
-    seats.get(who)?.assignment == (old seats).get(who)?.assignment
-  }
-
-  claim every who: Text { seats.has(who) == (old seats).has(who) }
-  claim if succeeds {
-    every _, theirs in seats {
-      match theirs.open_interruption() {
-        some(open) => theirs.needs == open.needs
-        none => theirs.assignment is some(held)
-          and setups.get(held.workstation) is some(setup)
-          and theirs.needs == setup
-      }
-    }
-  }
-
+pub fn Contest.start(edit self, at: Second) {
   @check_unstarted()
-  if seats.is_empty() {
-    fail error.conflict("Nobody is seated.", code: "no_contestants")
-  }
-
-  for _, edit seat in seats {
-    seat.needs = match seat.open_interruption() {
-      some(interruption) => interruption.needs
-      none => {
-        assignment = seat.assignment else panic("only an interruption takes a machine away")
-        setups.get(assignment.workstation) else panic("a seated workstation has checked in")
-      }
-    }
-  }
-
   @starts_at = at
 }
 
@@ -234,11 +203,11 @@ proof fn absence_is_pending(contest: Contest, seat: Seat, now: Second) {
   }
 }
 
-pub fn Contest.has_everyone_finished(self, seats: Map<Text, Seat>, now: Second) -> Bool {
-  seats.all((_, seat) => @status(seat, now) is :finished)
+pub fn Contest.has_everyone_finished(self, seats: [(SeatKey, Seat)], now: Second) -> Bool {
+  seats.all(((_, seat)) => @status(seat, now) is :finished)
 }
 
-pub fn Contest.release(edit self, seats: Map<Text, Seat>, now: Second) {
+pub fn Contest.release(edit self, seats: [(SeatKey, Seat)], now: Second) {
   _ = @check_under_way()
   if @pause is not none { fail error.conflict("The room is paused.", code: "paused") }
   if not @has_everyone_finished(seats, now) {

@@ -43,28 +43,12 @@ pub fn Contest.credit_contestant(self, edit seat: Seat, credit: Credit, now: Sec
   @add_credit(edit seat, credit, now)
 }
 
-pub fn Contest.credit_room(edit self, edit seats: Map<Text, Seat>, credit: Credit, now: Second) {
+// Each seat needs its lockout as well, so call this through `credits.credit_room`.
+pub fn Contest.add_room_credit(edit self, credit: Credit, now: Second) {
   claim succeeds == ((old self).is_under_way() and (old self).has_passed(credit.span, now))
-  claim if succeeds {
-    every contestant, seat in old seats {
-      (old self).timer(seat, now) is some(was)
-        and @seconds_left(seats[contestant], now)
-          == was.seconds_left(now) + was.refund([credit.span], now)
-    }
-  }
 
   @check_passed(credit.span, now)
-  spec earlier = self
-  spec earlier_seats = seats
-  seats = @with_lockouts(seats, now)
   @room_credits.push(credit)
-  prove every contestant, seat in earlier_seats {
-    earlier.timer(seat, now) is some(was)
-      and @seconds_left(seats[contestant], now)
-        == was.seconds_left(now) + was.refund([credit.span], now)
-  } by {
-    credit_is_given_back(earlier, seat, self, seats[contestant], credit, now)
-  }
 }
 
 pub spec fn Contest.awaiting_ruling(self, seat: Seat, index: Int) -> Interruption? {
@@ -135,7 +119,7 @@ fn Contest.add_credit(self, edit seat: Seat, credit: Credit, now: Second) {
 }
 
 // Returns the seat with its clock stopped since its finish, if that has passed.
-fn Contest.with_lockout(self, take seat: Seat, now: Second) -> Seat {
+pub fn Contest.with_lockout(self, take seat: Seat, now: Second) -> Seat {
   claim has_only_more_lockouts(old seat, result)
   claim if @timer(old seat, now) is some(timer) {
     adds_lockout(old seat, result, timer.finish(), now)
@@ -148,30 +132,13 @@ fn Contest.with_lockout(self, take seat: Seat, now: Second) -> Seat {
   seat
 }
 
-fn Contest.with_lockouts(self, seats: Map<Text, Seat>, now: Second) -> Map<Text, Seat> {
-  claim every contestant, _ in result { seats.has(contestant) }
-  claim every contestant, seat in seats {
-    result.get(contestant) is some(locked) and has_only_more_lockouts(seat, locked)
-  }
-
-  claim every contestant, seat in seats {
-    if @timer(seat, now) is some(timer) {
-      adds_lockout(seat, result[contestant], timer.finish(), now)
-    }
-  }
-
-  var locked_out = Map<Text, Seat>()
-  for contestant, seat in seats { locked_out[contestant] = @with_lockout(seat, now) }
-  locked_out
-}
-
-spec fn has_only_more_lockouts(was: Seat, seat: Seat) -> Bool {
+pub spec fn has_only_more_lockouts(was: Seat, seat: Seat) -> Bool {
   identical(seat, Seat { ..was, lockouts: seat.lockouts })
     and was.lockouts.size <= seat.lockouts.size
     and every i, lockout in was.lockouts { seat.lockouts[i] == lockout }
 }
 
-spec fn adds_lockout(old_seat: Seat, seat: Seat, finish: Int, now: Int) -> Bool {
+pub spec fn adds_lockout(old_seat: Seat, seat: Seat, finish: Int, now: Int) -> Bool {
   every second: Int {
     is_stopped(seat.lockouts, second)
       == (is_stopped(old_seat.lockouts, second) or finish <= second < now)
@@ -179,7 +146,7 @@ spec fn adds_lockout(old_seat: Seat, seat: Seat, finish: Int, now: Int) -> Bool 
 }
 
 // It makes no difference whether the credit went to the room or to the contestant.
-proof fn credit_is_given_back(
+pub proof fn credit_is_given_back(
   earlier: Contest,
   old_seat: Seat,
   later: Contest,

@@ -5,12 +5,12 @@ import time { Timestamp }
 import server/http { Created, Request, Response }
 import server/verbs { Verbs }
 import ./access { Coach, Official }
-import ./clock { Length, Second, second_of, timestamp }
+import ./clock { Length, second_of, timestamp }
 import ./contest { Contest }
-import ./machine { Setup }
 import ./names { Handle, Label }
 import ./papers { Document, Papers, max_document_bytes }
 import ./seat { Assignment, Seat }
+import ./starting
 import ./state { State, database }
 import ./views { ContestView, contest_view }
 import ./work { Work }
@@ -138,51 +138,7 @@ data Countdown is Json { in_seconds: Delay }
 fn set_start(coach: Coach, request: Request, id: Int, countdown: Countdown) -> Response {
   database.write(request, coach.caller, (state, tx) => {
     now = second_of(tx.now)
-    var contest = state.contest(id), seats = state.seats_in(id)
-    contest.start(edit seats, now + countdown.in_seconds, last_setups(state))
-
-    // Its setup may have changed since it was last reported.
-    if silent_machines(state, seats, now).min() is some(name) {
-      // A coach chose the name, and it's a Handle, so it's safe in the log.
-      message = error.any_text("Workstation {name} hasn't checked in lately.")
-      fail error.conflict(message, code: "silent_workstation")
-    }
-
-    state.contests.put(id, contest)
-    state.put_seats(id, seats)
+    starting.set_start(edit state, id, now + countdown.in_seconds, now)
     http.json_of(200, contest_view(state, id, now))
   })
-}
-
-// Returns the contestants' machines whose last check-in isn't dated in the past 30 seconds.
-fn silent_machines(state: State, seats: Map<Text, Seat>, now: Second) -> List<Text> {
-  claim every name: Text {
-    result.has(name) == any _, theirs in seats {
-      theirs.is_at(name)
-        and not (state.workstations.row(name)?.last_contact is some(last)
-          and now - 30 <= last.at <= now)
-    }
-  }
-
-  var silent = List<Text>()
-  for _, seat in seats {
-    held = seat.assignment?.workstation else continue
-    workstation = state.workstations.get(held) else panic("a seated workstation is enrolled")
-    if not workstation.was_heard_lately(now) { silent.push(held) }
-  }
-
-  silent
-}
-
-fn last_setups(state: State) -> Map<Text, Setup> {
-  claim every its_name, setup in result {
-    state.workstations.row(its_name)?.last_contact?.setup == setup
-  }
-
-  var setups = Map<Text, Setup>()
-  for (name, workstation) in state.workstations.all().to_list() {
-    if workstation.last_contact is some(contact) { setups[name] = contact.setup }
-  }
-
-  setups
 }

@@ -77,10 +77,7 @@ fn LostTime.approved_by(self, judge: Str) -> Credit {
 
 fn credit_room(by: Judge, request: Request, id: Int, lost: LostTime) -> Response {
   write_as_judge(by, request, id, (state, tx) => {
-    var contest = state.contest(id), seats = state.seats_in(id)
-    contest.credit_room(edit seats, lost.approved_by(tx.user_id), second_of(tx.now))
-    state.contests.put(id, contest)
-    state.put_seats(id, seats)
+    credits.credit_room(edit state, id, lost.approved_by(tx.user_id), second_of(tx.now))
   })
 }
 

@@ -7,7 +7,7 @@ import ./access { Coach, is_official }
 import ./clock { Second, second_of }
 import ./contest { Contest }
 import ./papers { document_reply_cpu }
-import ./seat { Seat }
+import ./seat { Seat, SeatKey }
 import ./state { State, database }
 import ./views { contest_view }
 
@@ -29,10 +29,15 @@ spec fn is_heard_from(state: State, contest: Contest, seat: Seat, now: Second) -
 
 // A machine that hasn't checked in since its contestant's finish may have failed unnoticed, and the
 // contestant would then be owed time.
-fn are_all_heard_from(state: State, contest: Contest, seats: Map<Text, Seat>, now: Second) -> Bool {
-  claim result == every _, seat in seats { is_heard_from(state, contest, seat, now) }
+fn are_all_heard_from(
+  state: State,
+  contest: Contest,
+  seats: [(SeatKey, Seat)],
+  now: Second,
+) -> Bool {
+  claim result == every (_, seat) in seats { is_heard_from(state, contest, seat, now) }
 
-  for _, seat in seats {
+  for (_, seat) in seats {
     assignment = seat.assignment else continue
     timer = contest.timer(seat, now) else panic("a finished contest has started")
     workstation =

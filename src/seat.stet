@@ -37,6 +37,8 @@ pub data Interruption {
 // The record of a judge's move or admission, with the setup that the machine had last reported.
 pub data Placing { at: Second, judge: Text, workstation: Text, reason: Label, setup: Setup }
 
+pub type SeatKey = (Int, Text)  // the ids of the contest and the contestant
+
 pub data Seat {
   name: Label,
   assignment: Assignment?,                 // none while there's no spare for them
@@ -46,6 +48,14 @@ pub data Seat {
   needs: Setup? = none,       // fixed at the start or at admission, unless that predates this field
   placings: List<Placing> = [],
   number: Int = 0,  // from 0 in each contest, to settle a tie in the queue for spares
+}
+
+// Fixes the setup that they need for the whole contest, given what their machine last reported.
+pub fn Seat.fix_needs(edit self, reported: Setup?) {
+  @needs = match @open_interruption() {
+    some(interruption) => interruption.needs
+    none => reported else panic("only an interruption takes a machine away")
+  }
 }
 
 // Returns the setup that a new interruption needs, given the one that its machine last reported.

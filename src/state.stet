@@ -12,7 +12,7 @@ import ./clock { Second, Span, second_of }
 import ./contest { Contest }
 import ./machine { Workstation }
 import ./papers { Papers }
-import ./seat { Interruption, Seat }
+import ./seat { Interruption, Seat, SeatKey }
 import ./work { Work }
 
 pub type State {
@@ -90,6 +90,12 @@ pub State is saved_state.Stored {
     } = after
 
     if is_upgrade(before, after) { return keep_upgrade_rules(before, after, edit tx) }
+
+    // The unique index checks this as the server runs. Keep it here: a function passes its helpers'
+    // `proved require` lines on to its callers only if it has one of its own.
+    if not tx.skips_proof {
+      proved require if before.shares_no_workstation() { after.shares_no_workstation() }
+    }
 
     now = second_of(tx.now)
     keep_check_in_rules(before, after, edit tx, now)

@@ -2,6 +2,7 @@
 // weakened.
 import ./clock { Span }
 import ./contest { Pause }
+import ./credits
 import ./machine { Contact, Setup }
 import ./seat { Assignment, Credit, Interruption, Placing }
 
@@ -11,8 +12,6 @@ fn State.hear_from(edit self, name: Str, at: Second) {
   contact = Contact { at, setup: needed }
   @workstations.put(name, Workstation { token_hash: "hash of {name}", last_contact: contact })
 }
-
-fn all_with(setup: Setup) -> Map<Text, Setup> { Map.of_pairs([("pc-1", setup), ("pc-2", setup)]) }
 
 // Zofia is at pc-1, and has saved revision 2.
 fn seated_state() -> State {
@@ -122,7 +121,8 @@ fn heard_state(at: Second = 1600) -> State {
 }
 
 fn released_state(heard_at: Second = 1600) -> State {
-  heard_state(heard_at).with_room((contest, seats) => contest.release(seats, 1600))
+  heard = heard_state(heard_at)
+  heard.changed(contest => contest.release(heard.seats_in(1), 1600))
 }
 
 test "a release waits until nobody has or may be owed time" {
@@ -189,17 +189,10 @@ fn State.with_seat<E>(self, change: fn(edit Seat) fails E) -> State {
   state
 }
 
-// The same, with its contest and all of the seats changed.
-fn State.with_room<E>(self, change: fn(edit Contest, edit Map<Text, Seat>) fails E) -> State {
-  var state = copy self, contest = @contest(1), seats = @seats_in(1)
-  change(edit contest, edit seats)
-  state.contests.put(1, contest)
-  state.put_seats(1, seats)
-  state
-}
-
 fn State.with_start(self, setup: Setup, at: Second = 1000) -> State {
-  @with_room((contest, seats) => contest.start(edit seats, at, all_with(setup)))
+  var state = @changed(contest => contest.start(at))
+  for key in @seats.all().keys() { _ = state.seats.update(key, seat => seat.fix_needs(setup)) }
+  state
 }
 
 fn State.with_spare(self, spare: Assignment) -> State {
@@ -215,7 +208,9 @@ fn State.with_credit(self, credit: Credit, now: Second) -> State {
 }
 
 fn State.with_room_credit(self, credit: Credit, now: Second) -> State {
-  @with_room((contest, seats) => contest.credit_room(edit seats, credit, now))
+  var state = copy self
+  credits.credit_room(edit state, 1, credit, now)
+  state
 }
 
 fn interrupted_state(interruption: Interruption = smoke) -> State {
@@ -364,9 +359,9 @@ fn State.placed(self, placing: Placing, assignment: Assignment = second_desk) ->
 }
 
 fn State.with_latecomer(self, placing: Placing) -> State {
-  @with_room((contest, seats) => {
-    seats["ola"] = contest.late_seat("Ola", second_desk, placing)
-  })
+  var state = copy self
+  state.add_seat(1, "ola", @contest(1).late_seat("Ola", second_desk, placing))
+  state
 }
 
 fn broken_by_judge(before: State, after: State) -> Text {

@@ -1,7 +1,7 @@
 // The rules about what a check-in records: the work, the machine's contact and any silence.
 part of state
 
-inline fn keep_check_in_rules(before: State, after: State, edit tx: Tx, now: Second) {
+fn keep_check_in_rules(before: State, after: State, edit tx: Tx, now: Second) {
   kept_source = tx.keeps_rule(
     "work comes from its contestant's open workstation",
     is_work_from_own_machine(before, after, tx.user_id, now),

@@ -1,7 +1,7 @@
 // The rules about lost time: how it's recorded, and who may give it back.
 part of state
 
-inline fn keep_lost_time_rules(before: State, after: State, edit tx: Tx, now: Second) {
+fn keep_lost_time_rules(before: State, after: State, edit tx: Tx, now: Second) {
   kept_begun = tx.keeps_rule(
     "an interruption begins no later than it's reported",
     are_new_interruptions_begun(before, after, now),
@@ -79,7 +79,7 @@ fn are_clocks_unchanged(before: State, after: State, now: Second) -> Bool {
   })
 
   keeps_personal and all_started_contests(before, after, (id, was, contest) => {
-    before.seats_in(id).all((_, seat) => contest.timer(seat, now) == was.timer(seat, now))
+    before.seats_in(id).all(((_, seat)) => contest.timer(seat, now) == was.timer(seat, now))
   })
 }
 

@@ -1,12 +1,7 @@
 // The rules about which machine a contestant is given, and the record of a judge's choice.
 part of state
 
-inline fn keep_move_rules(before: State, after: State, edit tx: Tx, now: Second) {
-  // The unique index checks this as the server runs.
-  if not tx.skips_proof {
-    proved require if before.shares_no_workstation() { after.shares_no_workstation() }
-  }
-
+fn keep_move_rules(before: State, after: State, edit tx: Tx, now: Second) {
   kept_spares = tx.keeps_rule(
     "a contestant is moved only to a working spare that matches or is accepted",
     are_moves_to_fit_spares(before, after, now),

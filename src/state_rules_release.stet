@@ -1,7 +1,7 @@
 // The rules about when a contest is released, and what may follow that.
 part of state
 
-inline fn keep_release_rules(before: State, after: State, edit tx: Tx, now: Second) {
+fn keep_release_rules(before: State, after: State, edit tx: Tx, now: Second) {
   kept_release = tx.keeps_rule(
     "a release waits until nobody has or may be owed time",
     is_release_after_finish(before, after, now),
@@ -27,7 +27,7 @@ inline fn keep_release_rules(before: State, after: State, edit tx: Tx, now: Seco
 fn is_release_after_finish(before: State, after: State, now: Second) -> Bool {
   after.contests.all_changes(before.contests, (id, _, new_contest) => {
     contest = new_contest else return true
-    contest.released_at is none or after.seats_in(id).all((_, seat) => {
+    contest.released_at is none or after.seats_in(id).all(((_, seat)) => {
       contest.seconds_left(seat, now) == 0 and contest.pending_seconds(seat, now) == 0
     })
   })
@@ -36,7 +36,7 @@ fn is_release_after_finish(before: State, after: State, now: Second) -> Bool {
 fn is_release_after_check_ins(before: State, after: State, now: Second) -> Bool {
   after.contests.all_changes(before.contests, (id, _, new_contest) => {
     contest = new_contest else return true
-    contest.released_at is none or after.seats_in(id).all((_, seat) => {
+    contest.released_at is none or after.seats_in(id).all(((_, seat)) => {
       assignment = seat.assignment else return true
       after.workstations.get(assignment.workstation)?.last_contact is some(contact)
         and contest.timer(seat, now) is some(timer)

@@ -1,7 +1,7 @@
 // The rules about when a contest's start is set, and what's fixed from then on.
 part of state
 
-inline fn keep_start_rules(before: State, after: State, edit tx: Tx, now: Second) {
+fn keep_start_rules(before: State, after: State, edit tx: Tx, now: Second) {
   kept_fresh = tx.keeps_rule(
     "the start is set only while each contestant's machine has checked in lately",
     is_start_after_check_ins(before, after, now),
@@ -36,7 +36,7 @@ inline fn all_seats_at_start(before: State, after: State, rule: fn(Seat) -> Bool
   after.contests.all_changes(before.contests, (id, was, contest) => {
     contest?.starts_at is none
       or was?.starts_at is not none
-      or after.seats_in(id).all((_, seat) => rule(seat))
+      or after.seats_in(id).all(((_, seat)) => rule(seat))
   })
 }
 

@@ -59,42 +59,18 @@ pub fn State.is_taken(self, id: Int, workstation: Str) -> Bool {
   @seats.count_by(it => it.workstation, (id, workstation)) > 0
 }
 
-// Returns a copy of a contest's seats, by contestant. It takes too long for a check-in.
-pub fn State.seats_in(self, id: Int) -> Map<Text, Seat> {
-  claim every who: Text { identical(result.get(who), @seats.row((id, who))) }
-
-  var seats = Map<Text, Seat>()
-  rows = @seats.all().under(id).to_list()
-  for done, ((_, contestant), seat) in rows {
-    invariant every who, theirs in seats { identical(@seats.row((id, who)), some(theirs)) }
-    invariant every i in 0..done { seats.has(rows[i].0.1) }
-
-    seats[contestant] = seat
+// Whether these are all of a contest's seats, each with its key.
+pub spec fn State.are_seats_of(self, id: Int, rows: [(SeatKey, Seat)]) -> Bool {
+  every (key, seat) in rows { key.0 == id and @seats.row(key) == seat } and every who: Text {
+    if @seats.row((id, who)) is some(theirs) { rows.has(((id, who), theirs)) }
   }
-
-  seats
 }
 
-pub fn State.put_seats(edit self, id: Int, seats: Map<Text, Seat>) {
-  claim every key: (Int, Text) {
-    if key.0 == id and seats.get(key.1) is some(given) {
-      identical(@seats.row(key), some(given))
-    } else {
-      identical(@seats.row(key), (old @seats).row(key))
-    }
-  }
+// Returns a contest's rows, in the order of their contestants. It takes too long for a check-in.
+pub fn State.seats_in(self, id: Int) -> List<(SeatKey, Seat)> {
+  claim @are_seats_of(id, result)
 
-  for contestant, seat in seats {
-    invariant every key: (Int, Text) {
-      if key.0 == id and seats.get(key.1) is some(given) and not _rest.has(key.1) {
-        identical(@seats.row(key), some(given))
-      } else {
-        identical(@seats.row(key), (old @seats).row(key))
-      }
-    }
-
-    @seats.put((id, contestant), seat)
-  }
+  @seats.all().under(id).to_list()
 }
 
 // Gives the contestant the next number, or else lets them keep their own.

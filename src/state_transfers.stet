@@ -5,7 +5,7 @@ part of state
 pub spec fn State.keeps_contests_of(self, earlier: State, now: Second) -> Bool {
   @current_id == earlier.current_id
     and identical(@contests, earlier.contests)
-    and every key: (Int, Text) {
+    and every key: SeatKey {
       @seats.row(key) == earlier.seats.row(key)
         or (key.0 == @current_id
           and @contests.row(@current_id) is some(contest)
@@ -44,14 +44,14 @@ spec fn ends_only_now(was: [Interruption], all: [Interruption], now: Second) -> 
 
 // Whether nobody has been given a machine.
 pub spec fn State.has_moved_nobody(self, earlier: State) -> Bool {
-  every key: (Int, Text) {
+  every key: SeatKey {
     if @seats.row(key)?.assignment is some(held) { earlier.seats.row(key)?.assignment == held }
   }
 }
 
 // Whether each new machine is a spare that matches, for someone who is interrupted and still here.
 pub spec fn State.has_only_fit_moves(self, earlier: State, now: Second) -> Bool {
-  every key: (Int, Text) {
+  every key: SeatKey {
     if @seats.row(key) is some(seat) and seat.assignment is some(spare) {
       earlier.seats.row(key)?.assignment == spare
         or (seat.open_interruption() is some(open)

@@ -19,7 +19,7 @@ fn is_upgrade(before: State, after: State) -> Bool { after.upgrades != before.up
 
 // The everyday rules would take a seat that's moved for a new contestant's. So an upgrade has these
 // two in their place, which let it do nothing else.
-inline fn keep_upgrade_rules(before: State, after: State, edit tx: Tx) {
+fn keep_upgrade_rules(before: State, after: State, edit tx: Tx) {
   kept_the_rest = tx.keeps_rule(
     "an upgrade changes only contests and seats",
     are_other_tables_unchanged(before, after),

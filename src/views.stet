@@ -49,8 +49,8 @@ pub data PlacingView { at: Timestamp, judge: Text, workstation: Text, reason: Te
 
 pub fn contest_view(state: State, id: Int, now: Second) -> ContestView {
   contest = state.contest(id)
-  contestants =
-    state.seats_in(id).map((contestant, seat) => contestant_view(contest, contestant, seat, now))
+  rows = state.seats.all().under(id)
+  contestants = rows.map(row => contestant_view(contest, row.key().1, row.value(), now))
   ContestView {
     id,
     title: contest.title,
