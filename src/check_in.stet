@@ -72,7 +72,7 @@ fn answer(machine: Machine, request: Request, report: Report) -> Response {
 fn record_report(edit state: State, name: Str, report: Report, now: Second) -> Outcome? {
   claim state.workstations.differs_only_at(old state.workstations, name)
   claim if succeeds {
-    state.keeps_contests_of(old state, now)
+    state.differs_only_by_transfers(old state, now)
       and state.has_moved_nobody(old state)
       and state.has_recorded_silence(old state, name, now)
   }

@@ -108,7 +108,7 @@ pub fn receive(
 
   claim if result is :restored { state.has_recorded_silence(old state, workstation, now) }
   claim if result is not :restored { identical(state.seats, old state.seats) }
-  claim state.keeps_contests_of(old state, now) and state.has_moved_nobody(old state)
+  claim state.differs_only_by_transfers(old state, now) and state.has_moved_nobody(old state)
 
   sitting = sitting_at(state, workstation) else return :wrong_assignment
   assignment = sitting.seat.assignment else panic("whoever is at a workstation was assigned to it")

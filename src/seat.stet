@@ -1,5 +1,6 @@
 // One contestant's place in a contest.
 import error
+import server/store
 import ./clock { Second, Span, is_stopped }
 import ./machine { Setup }
 import ./names { Label }
@@ -47,8 +48,10 @@ pub data Seat {
   lockouts: List<Span> = [],  // each from a finish to a credit that came after it
   needs: Setup? = none,       // fixed at the start or at admission, unless that predates this field
   placings: List<Placing> = [],
-  number: Int = 0,  // from 0 in each contest, to settle a tie in the queue for spares
+  tie_rank: Int = 0,  // Of those who have waited equally long for a spare, the lowest goes first.
 }
+
+pub Seat is store.Row { tie_rank as "number" }
 
 // Fixes the setup that they need for the whole contest, given what their machine last reported.
 pub fn Seat.fix_needs(edit self, reported: Setup?) {

@@ -1,5 +1,6 @@
 // Recording an outage that nobody reported, once the machine is heard from again.
 import ./clock { Second }
+import ./room { sitting_at }
 import ./seat { Interruption }
 import ./state { State }
 
@@ -7,14 +8,13 @@ import ./state { State }
 // contestant's clock ran. Call this before the new check-in is recorded.
 pub fn record_gap(edit state: State, name: Str, now: Second) {
   claim state.has_recorded_silence(old state, name, now)
-  claim state.keeps_contests_of(old state, now) and state.has_moved_nobody(old state)
+  claim state.differs_only_by_transfers(old state, now) and state.has_moved_nobody(old state)
 
   last = state.workstations.get(name)?.last_contact else return
-  contest = state.contests.get(state.current_id) else return
-  (contestant, found) = state.seat_at(state.current_id, name) else return
-  if not contest.is_charged_for_silence(found, last.at, now) { return }
+  sitting = sitting_at(state, name) else return
+  if not sitting.contest.is_charged_for_silence(sitting.seat, last.at, now) { return }
 
-  var seat = found
+  var seat = sitting.seat
   seat.add_past_interruption(Interruption {
     workstation: name,
     reason: "silent",
@@ -23,5 +23,5 @@ pub fn record_gap(edit state: State, name: Str, now: Second) {
     restored_at: now,
   })
 
-  state.seats.put((state.current_id, contestant), seat)
+  state.seats.put((state.current_id, sitting.contestant), seat)
 }

@@ -73,16 +73,17 @@ pub fn State.seats_in(self, id: Int) -> List<(SeatKey, Seat)> {
   @seats.all().under(id).to_list()
 }
 
-// Gives the contestant the next number, or else lets them keep their own.
+// Puts a new contestant last in the order that breaks ties. One who is reseated keeps their place.
 pub fn State.add_seat(edit self, id: Int, contestant: Str, take seat: Seat) {
-  seat.number = @seats.get((id, contestant))?.number else @seats.count_under(id)
+  seat.tie_rank = @seats.get((id, contestant))?.tie_rank else @seats.count_under(id)
   @seats.put((id, contestant), seat)
 }
 
-// Passes the contestant's number on to whoever has the highest.
+// Whoever is ranked last takes over the contestant's rank. `add_seat` uses the count of seats as
+// the next rank, so if this left a gap, two contestants would get the same one.
 pub fn State.remove_seat(edit self, id: Int, contestant: Str) {
-  number = @seat(id, contestant).number
+  freed = @seat(id, contestant).tie_rank
   @seats.remove((id, contestant))
-  (last, _) = @seats.all().under(id).to_list().max_by(((_, seat)) => seat.number) else return
-  _ = @seats.update(last, seat => { seat.number = min(seat.number, number) })
+  (last, _) = @seats_in(id).max_by(((_, seat)) => seat.tie_rank) else return
+  _ = @seats.update(last, seat => { seat.tie_rank = min(seat.tie_rank, freed) })
 }

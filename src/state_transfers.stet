@@ -2,7 +2,7 @@
 part of state
 
 // Whether the contests are unchanged, and so are the seats, but for transfers in the live contest.
-pub spec fn State.keeps_contests_of(self, earlier: State, now: Second) -> Bool {
+pub spec fn State.differs_only_by_transfers(self, earlier: State, now: Second) -> Bool {
   @current_id == earlier.current_id
     and identical(@contests, earlier.contests)
     and every key: SeatKey {
@@ -79,15 +79,15 @@ pub spec fn State.has_recorded_silence(self, earlier: State, name: Str, now: Sec
 }
 
 pub proof fn transfers_add_up(first: State, second: State, third: State, now: Second) {
-  require second.keeps_contests_of(first, now) and second.has_moved_nobody(first)
-  require third.keeps_contests_of(second, now)
-  claim third.keeps_contests_of(first, now)
+  require second.differs_only_by_transfers(first, now) and second.has_moved_nobody(first)
+  require third.differs_only_by_transfers(second, now)
+  claim third.differs_only_by_transfers(first, now)
   claim if third.has_moved_nobody(second) { third.has_moved_nobody(first) }
   claim if third.has_only_fit_moves(second, now) { third.has_only_fit_moves(first, now) }
 }
 
 pub proof fn transfers_keep_interruptions(before: State, after: State, now: Second) {
-  require after.keeps_contests_of(before, now)
+  require after.differs_only_by_transfers(before, now)
   claim are_interruptions_kept(before, after, is_judge: false)
   claim are_interruptions_kept(before, after, is_judge: true)
   claim are_new_interruptions_begun(before, after, now)
@@ -102,7 +102,7 @@ pub proof fn transfers_keep_silence(
   name: Str,
   now: Second,
 ) {
-  require second.current_id == first.current_id and third.keeps_contests_of(second, now)
+  require second.current_id == first.current_id and third.differs_only_by_transfers(second, now)
   require second.has_recorded_silence(first, name, now)
     or (identical(second.contests, first.contests)
       and identical(second.seats, first.seats)

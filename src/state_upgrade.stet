@@ -42,12 +42,12 @@ fn are_other_tables_unchanged(before: State, after: State) -> Bool {
     and current_id == before.current_id
 }
 
-// Each edited contest has lost just its old seats, which are now rows, numbered in their order.
+// Each edited contest has lost just its old seats, which are now rows, ranked in their order.
 fn are_old_seats_moved(before: State, after: State) -> Bool {
   after.contests.all_changes(before.contests, (id, old_contest, contest) => {
     was = old_contest else return false
-    contest == was.without_old_seats() and every number, who in was.old_seats.keys() {
-      after.seats.read((id, who), seat => seat == Seat { ..was.old_seats[who], number }) == true
+    contest == was.without_old_seats() and every tie_rank, who in was.old_seats.keys() {
+      after.seats.read((id, who), seat => seat == Seat { ..was.old_seats[who], tie_rank }) == true
     }
   })
 }

@@ -48,7 +48,7 @@ test "an upgrade doesn't lose, add, edit or reorder a seat" {
   (who, seat) = each(("ola", old_seat("Ola", "pc-3")), ("jan", old_seat("Jan", "pc-3")))
   expect broken_by_upgrade(state => state.add_seat(1, who, seat)) == only_moves
 
-  ahead = Seat { ..old_seat("Jan", "pc-2"), number: 0 }
+  ahead = Seat { ..old_seat("Jan", "pc-2"), tie_rank: 0 }
   expect broken_by_upgrade(state => state.seats.put((1, "jan"), ahead)) == only_moves
 }
 

@@ -33,7 +33,7 @@ pub spec fn settled_needs(seat: Seat) -> Setup? {
 // A second report of the same failure changes nothing. Call `assign_spares` next, unless a judge
 // has chosen the contestant's next machine.
 pub fn take_out_of_service(edit state: State, name: Str, reason: Label, now: Second) {
-  claim identical(state.work, old state.work) and state.keeps_contests_of(old state, now)
+  claim identical(state.work, old state.work) and state.differs_only_by_transfers(old state, now)
   claim state.has_moved_nobody(old state)
   claim state.workstations.differs_only_at(old state.workstations, name)
   claim state.has_recorded_silence(old state, name, now)
@@ -74,8 +74,8 @@ pub fn take_out_of_service(edit state: State, name: Str, reason: Label, now: Sec
   state.seats.put((state.current_id, contestant), seat)
 }
 
-// A contestant who is due a spare, with their seat's number and their open interruption.
-data Waiting { contestant: Text, number: Int, interruption: Interruption }
+// A contestant who is due a spare, with their rank in a tie and their open interruption.
+data Waiting { contestant: Text, tie_rank: Int, interruption: Interruption }
 
 // Returns who needs a spare and why, starting with the longest wait.
 fn queue_for_spares(state: State, contest: Contest, now: Second) -> List<Waiting> {
@@ -87,7 +87,7 @@ fn queue_for_spares(state: State, contest: Contest, now: Second) -> List<Waiting
   claim every who: Text {
     if state.seats.row((state.current_id, who)) is some(theirs)
         and contest.wait_for_spare(theirs, now) is some(open) {
-      result.has(Waiting { contestant: who, number: theirs.number, interruption: open })
+      result.has(Waiting { contestant: who, tie_rank: theirs.tie_rank, interruption: open })
     }
   }
 
@@ -99,13 +99,13 @@ fn queue_for_spares(state: State, contest: Contest, now: Second) -> List<Waiting
   var waiting = List<Waiting>()
   for ((_, contestant), seat) in unseated {
     interruption = contest.wait_for_spare(seat, now) else continue
-    waiting.push(Waiting { contestant, number: seat.number, interruption })
+    waiting.push(Waiting { contestant, tie_rank: seat.tie_rank, interruption })
   }
 
   // This keeps the proof of the loop apart from that of the sort.
   prove every (key, theirs) in unseated {
     if contest.wait_for_spare(theirs, now) is some(open) {
-      waiting.has(Waiting { contestant: key.1, number: theirs.number, interruption: open })
+      waiting.has(Waiting { contestant: key.1, tie_rank: theirs.tie_rank, interruption: open })
     }
   }
 
@@ -115,7 +115,7 @@ fn queue_for_spares(state: State, contest: Contest, now: Second) -> List<Waiting
     }
   }
 
-  waiting.sorted_by(one => (one.interruption.from, one.number))
+  waiting.sorted_by(one => (one.interruption.from, one.tie_rank))
 }
 
 // Returns the machines that have no contestant, in the order of their names.
@@ -171,7 +171,7 @@ fn pick_spare(free: [(Text, Workstation)], needs: Setup, now: Second) -> Text? {
 // Gives a spare to each contestant for whom there is one, starting with the longest wait.
 pub fn assign_spares(edit state: State, edit tx: Tx) {
   claim identical(state.work, old state.work)
-    and state.keeps_contests_of(old state, second_of(tx.now))
+    and state.differs_only_by_transfers(old state, second_of(tx.now))
   claim state.has_only_fit_moves(old state, second_of(tx.now))
   claim if (old state).shares_no_workstation() { state.shares_no_workstation() }
 
@@ -184,7 +184,8 @@ pub fn assign_spares(edit state: State, edit tx: Tx) {
   var free = free_machines(state)
   for waiting in queue {
     // Handing out spares keeps everyone's clock, interruptions and needed setup.
-    invariant state.keeps_contests_of(old state, now) and state.has_only_fit_moves(old state, now)
+    invariant state.differs_only_by_transfers(old state, now)
+      and state.has_only_fit_moves(old state, now)
     invariant if (old state).shares_no_workstation() { state.shares_no_workstation() }
     invariant every one in queue {
       state.seats.row((state.current_id, one.contestant)) is some(theirs)
