@@ -7,8 +7,8 @@ import server/auth
 import server/config
 import server/http { SignedIn }
 import server/verbs { NoDatabase }
-import ./machine { max_workstations }
 import ./state { database }
+import ./workstation { max_workstations }
 
 const workstation_role = 0
 pub const judge_role = 1
@@ -108,12 +108,12 @@ pub Official is verbs.Caller<Text> {
   }
 }
 
-pub check Machine { pub caller: SignedIn<Text> }
+pub check WorkstationCaller { pub caller: SignedIn<Text> }
 
-pub Machine is verbs.Caller<Text> {
+pub WorkstationCaller is verbs.Caller<Text> {
   checks = ["workstation"]
-  fn admit(take by: SignedIn<Text>, _given: (), edit _tx: NoDatabase) -> Machine {
+  fn admit(take by: SignedIn<Text>, _given: (), edit _tx: NoDatabase) -> WorkstationCaller {
     if by.role != workstation_role { fail error.forbidden("Only a workstation may do this.") }
-    Machine { caller: by }
+    WorkstationCaller { caller: by }
   }
 }

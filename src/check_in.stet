@@ -4,9 +4,9 @@ import time { Timestamp }
 import server/http { Request, Response }
 import server/rules
 import server/verbs { Verbs }
-import ./access { Machine }
+import ./access { WorkstationCaller }
 import ./clock { Second, second_of, timestamp }
-import ./machine { Contact, Setup, check_in_seconds }
+import ./workstation as machine { Contact, Setup, check_in_seconds }
 import ./names { Fault, label_of }
 import ./papers { document_reply_cpu }
 import ./room
@@ -45,9 +45,9 @@ pub data Orders is Json {
   contestant: ContestantView? = none,
 }
 
-fn answer(machine: Machine, request: Request, report: Report) -> Response {
+fn answer(by: WorkstationCaller, request: Request, report: Report) -> Response {
   // A stored reply would be out of date, and a check-in does no harm when it's repeated.
-  caller = rules.caller(machine.caller).ignore_idempotency_key()
+  caller = rules.caller(by.caller).ignore_idempotency_key()
   database.write(request, caller, (state, tx) => {
     now = second_of(tx.now)
     spec at_first = state
@@ -132,8 +132,8 @@ pub fn orders_for(state: State, workstation: Str, outcome: Outcome?, now: Second
 
 data Problems is Json { problems: Text }
 
-fn send_problems(machine: Machine, request: Request) -> Problems {
+fn send_problems(by: WorkstationCaller, request: Request) -> Problems {
   now = second_of(Clock.now())
-  name = copy machine.caller.id
+  name = copy by.caller.id
   Problems { problems: database.read(request, state => room.problems_for(state, name, now)) }
 }

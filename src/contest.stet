@@ -7,10 +7,10 @@ import server/store
 import ./clock {
   Length, Second, Span, Timer, all_is_charged_in, is_stopped, refund_is_given_back, running,
 }
-import ./machine { Setup, silent_after_seconds }
 import ./names { Label }
 import ./seat { Assignment, Credit, Interruption, Placing, Ruling, Seat, SeatKey }
 import ./status { Status }
+import ./workstation { Setup, silent_after_seconds }
 
 pub data Pause { since: Second, judge: Text, reason: Label }
 

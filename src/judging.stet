@@ -9,12 +9,12 @@ import ./access { Judge, judge_role }
 import ./clock { Second, Span, second_of }
 import ./contest { Contest, Pause }
 import ./credits { Decision }
-import ./machine { Setup }
 import ./names { Handle, Label }
 import ./placings { Choice }
 import ./seat { Assignment, Credit }
 import ./state { State, database }
 import ./views { contest_view }
+import ./workstation { Setup }
 
 pub fn add_routes(edit router: http.Router<Text>) {
   router.write("POST /contests/:id/pause", pause)

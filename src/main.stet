@@ -9,17 +9,17 @@ import server/http
 import server/saved_state
 import ./access
 import ./check_in
-import ./contests
+import ./contest_routes
 import ./judging
 import ./release
 import ./secrets
 import ./state { database, upgrade_old_data }
-import ./workstations
+import ./workstation_routes
 
 fn add_routes(edit router: http.Router<Text>) {
-  workstations.add_routes(edit router)
+  workstation_routes.add_routes(edit router)
   check_in.add_routes(edit router)
-  contests.add_routes(edit router)
+  contest_routes.add_routes(edit router)
   judging.add_routes(edit router)
   release.add_routes(edit router)
 }

@@ -1,13 +1,13 @@
 // Runs generated contests on the server and on a model that has no spans or finishes. The model
 // keeps a list of the seconds that each contestant was charged for, and a credit strikes some out.
 import server/scenarios { Reply, TestClient, checkpoint, kill, move_clock, start, wait }
-import ./machine { Setup }
 import ./scene {
   admit_at, begin, check_in, coach, credit, decide, interruptions_of, move_to, offer, pause_room,
   placings_of, plan, polish, refusal, release_contest, repair, report_failure, report_own_fault,
   rescue, restore, resume_room, saved_work, seated_room, snapshot_report, time_of_day, with_fault,
   with_server,
 }
+import ./workstation { Setup }
 
 with scenarios
 
@@ -67,10 +67,10 @@ fn Outage.describe(self) -> Text {
   if @to is some(to) { "{@reason} {@from} to {to}" } else { "{@reason} {@from} onward" }
 }
 
-fn Player.left(self) -> Int { @length - @charged.size }
+fn Player.seconds_left(self) -> Int { @length - @charged.size }
 fn Player.is_cut_off(self) -> Bool { @outages.any(outage => outage.to is none) }
-fn Player.has_left(self) -> Bool { @outages.any(it => it.to is none and not it.is_pending) }
-fn Player.is_done(self) -> Bool { @left() == 0 and @owed() == 0 }
+fn Player.has_gone_home(self) -> Bool { @outages.any(it => it.to is none and not it.is_pending) }
+fn Player.is_done(self) -> Bool { @seconds_left() == 0 and @owed() == 0 }
 
 fn Player.strike_out(edit self, from: Int, to: Int) {
   @charged.retain(second => not (from <= second < to))
@@ -89,7 +89,7 @@ fn code_of(who: Who, revision: Int) -> Text {
 fn Model.present(self) -> List<Who> { Who.all.filter(who => Int(who) < @players.size) }
 
 fn Model.may_work(self, player: Player) -> Bool {
-  player.left() > 0 and not player.is_cut_off() and not @is_paused
+  player.seconds_left() > 0 and not player.is_cut_off() and not @is_paused
 }
 
 fn Model.pass(edit self, seconds: Int) {
@@ -97,7 +97,7 @@ fn Model.pass(edit self, seconds: Int) {
   for second in @now..@now + seconds {
     if not @is_paused { @room_seconds.push(second) }
     for edit player in @players {
-      if not @is_paused and player.left() > 0 { player.charged.push(second) }
+      if not @is_paused and player.seconds_left() > 0 { player.charged.push(second) }
     }
   }
 
@@ -226,7 +226,7 @@ fn Model.act(edit self, pcs: [TestClient], action: Action) {
       objection = @objection_to_move(@players[Int(who)], pc, accepted)
       expect_answer(move_to(who.name, "pc-{pc + 1}", accepted), objection)
       if objection is not none { return }
-      if @players[Int(who)].pc is some(left) { @break_down(left, "Leak") }
+      if @players[Int(who)].pc is some(vacated) { @break_down(vacated, "Leak") }
       @place(who, pc, accepted)
     }
     :admit(pc, silence) => {
@@ -331,7 +331,8 @@ fn Model.compare(edit self, pcs: [TestClient]) {
       who = Who.from_name(orders.text_at("contestant.id")) else panic("an unknown contestant")
       expect (@players[Int(who)].pc else number) == number
       if @players[Int(who)].pc is none {
-        expect @setups[number] == @players[Int(who)].needs and not @players[Int(who)].has_left()
+        expect @setups[number] == @players[Int(who)].needs
+          and not @players[Int(who)].has_gone_home()
       }
 
       @players[Int(who)].pc = number
@@ -346,14 +347,14 @@ fn Model.compare(edit self, pcs: [TestClient]) {
   shown = coach().get("/contests/1")
   for who in @present() {
     player = @players[Int(who)]
-    expect shown.int_at("contestants.{Int(who)}.seconds_left") == player.left()
+    expect shown.int_at("contestants.{Int(who)}.seconds_left") == player.seconds_left()
     expect shown.int_at("contestants.{Int(who)}.pending_seconds") == player.owed()
     expect interruptions_of(who.name) == player.outages.map(outage => outage.describe())
     expect saved_work(who.name).starts_with("{player.revision} ")
     expect placings_of(who.name) == player.placings
 
     has_spare = [0, 1, 2].any(pc => @objection_to(pc) is none and @setups[pc] == player.needs)
-    expect player.pc is not none or player.is_done() or player.has_left() or not has_spare
+    expect player.pc is not none or player.is_done() or player.has_gone_home() or not has_spare
     expect player.is_done() or not @is_released
   }
 

@@ -1,7 +1,7 @@
 // Putting a contestant at a machine that a judge chose, once the start is set.
 import error
 import ./clock { Second }
-import ./machine { Setup }
+import ./workstation as machine { Setup }
 import ./names { Label }
 import ./seat { Assignment, Placing, Seat }
 import ./state { State, keeps_history }
@@ -41,7 +41,7 @@ fn placing_for(state: State, id: Int, choice: Choice, now: Second) -> Placing {
     fail error.conflict("A contestant has that workstation.", code: "workstation_taken")
   }
 
-  if not machine.was_heard_lately(now) {
+  if not machine.has_recent_check_in(now) {
     fail error.conflict("That workstation hasn't checked in lately.", code: "silent_workstation")
   }
 
@@ -100,9 +100,9 @@ pub fn move_contestant(edit state: State, id: Int, contestant: Str, choice: Choi
   }
 
   placing = placing_for(state, id, choice, now)
-  if seat.assignment is some(left) {
-    if not state.workstations.has(left.workstation) { panic("a seated workstation is enrolled") }
-    transfers.take_out_of_service(edit state, left.workstation, choice.reason, now)
+  if seat.assignment is some(held) {
+    if not state.workstations.has(held.workstation) { panic("a seated workstation is enrolled") }
+    transfers.take_out_of_service(edit state, held.workstation, choice.reason, now)
   }
 
   // If the setup is refused, the store undoes the report too.

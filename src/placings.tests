@@ -1,6 +1,6 @@
 // A judge's moves and admissions. Times are seconds from the start, and the contest lasts 100.
 import server/scenarios { TestClient, kill, move_clock, start }
-import ./machine { Setup }
+import ./workstation as machine { Setup }
 import ./scene {
   add_machine, add_workstation, admit_at, assignment_of, begin, check_in, coach, credit, decide,
   finish_of, interruptions_of, judge, move_to, offer, pause_room, placings_of, plan, polish,

@@ -2,7 +2,7 @@
 import error
 import ./clock { Second }
 import ./contest { Contest }
-import ./machine { Setup }
+import ./workstation as machine { Setup }
 import ./seat { Seat }
 import ./state { State }
 import ./status { Status }

@@ -2,7 +2,7 @@
 import json
 import time
 import server/scenarios { Reply, TestClient, as_user, checkpoint, wait }
-import ./machine { Setup }
+import ./workstation as machine { Setup }
 import ./main
 import ./work { Revision, Snapshot }
 

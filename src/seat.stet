@@ -2,7 +2,7 @@
 import error
 import server/store
 import ./clock { Second, Span, is_stopped }
-import ./machine { Setup }
+import ./workstation as machine { Setup }
 import ./names { Label }
 
 // A contestant's turn at a workstation. Its id is never used again, so it tells this contestant's

@@ -3,7 +3,7 @@
 import error
 import ./check_in { Orders }
 import ./clock { Second }
-import ./machine { Setup }
+import ./workstation as machine { Setup }
 import ./papers { Document, Papers }
 import ./release
 import ./room

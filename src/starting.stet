@@ -1,7 +1,7 @@
 // Setting a contest's start, which fixes the setup that each contestant needs.
 import error
 import ./clock { Second }
-import ./machine { Setup }
+import ./workstation as machine { Setup }
 import ./seat { Seat, SeatKey }
 import ./state { State }
 
@@ -15,7 +15,7 @@ fn recent_setup(state: State, name: Str, now: Second) -> Setup {
   claim if succeeds { state.workstations.row(name)?.last_contact?.setup == result }
 
   workstation = state.workstations.get(name) else panic("a seated workstation is enrolled")
-  if workstation.was_heard_lately(now) and workstation.last_contact is some(contact) {
+  if workstation.has_recent_check_in(now) and workstation.last_contact is some(contact) {
     return contact.setup
   }
 

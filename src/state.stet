@@ -10,7 +10,7 @@ import server/store
 import ./access { judge_role }
 import ./clock { Second, Span, second_of }
 import ./contest { Contest }
-import ./machine { Workstation }
+import ./workstation as machine { Workstation }
 import ./papers { Papers }
 import ./seat { Interruption, Seat, SeatKey }
 import ./work { Work }

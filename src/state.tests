@@ -3,7 +3,7 @@
 import ./clock { Span }
 import ./contest { Pause }
 import ./credits
-import ./machine { Contact, Setup }
+import ./workstation as machine { Contact, Setup }
 import ./seat { Assignment, Credit, Interruption, Placing }
 
 const needed = Setup { image: "oi-2027", keyboard: "pl" }

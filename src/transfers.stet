@@ -3,7 +3,7 @@ import error
 import server/saved_state { Tx }
 import ./clock { Second, second_of }
 import ./contest { Contest }
-import ./machine { Setup, Workstation }
+import ./workstation as machine { Setup, Workstation }
 import ./names { Label }
 import ./seat { Assignment, Interruption, Seat }
 import ./state { State }
@@ -95,15 +95,15 @@ fn queue_for_spares(state: State, contest: Contest, now: Second) -> List<Waiting
     result[i - 1].interruption.from <= result[i].interruption.from
   }
 
-  unseated = state.seats.all_with_key(it => it.without_machine, state.current_id).to_list()
+  without_machine = state.seats.all_with_key(it => it.without_machine, state.current_id).to_list()
   var waiting = List<Waiting>()
-  for ((_, contestant), seat) in unseated {
+  for ((_, contestant), seat) in without_machine {
     interruption = contest.wait_for_spare(seat, now) else continue
     waiting.push(Waiting { contestant, tie_rank: seat.tie_rank, interruption })
   }
 
   // This keeps the proof of the loop apart from that of the sort.
-  prove every (key, theirs) in unseated {
+  prove every (key, theirs) in without_machine {
     if contest.wait_for_spare(theirs, now) is some(open) {
       waiting.has(Waiting { contestant: key.1, tie_rank: theirs.tie_rank, interruption: open })
     }
@@ -111,7 +111,7 @@ fn queue_for_spares(state: State, contest: Contest, now: Second) -> List<Waiting
 
   prove every who: Text {
     if state.seats.row((state.current_id, who)) is some(theirs) and theirs.assignment is none {
-      unseated.has(((state.current_id, who), theirs))
+      without_machine.has(((state.current_id, who), theirs))
     }
   }
 

@@ -3,10 +3,10 @@ import json { Json }
 import time { Timestamp }
 import ./clock { Second, timestamp }
 import ./contest { Contest }
-import ./machine { Setup }
 import ./seat { Credit, Interruption, Placing, Seat }
 import ./state { State }
 import ./status { Status }
+import ./workstation { Setup }
 
 pub data ContestView is Json {
   id: Int,

@@ -8,7 +8,7 @@ import server/http { Created, Request, Response }
 import server/verbs { Verbs }
 import ./access { Coach, Official }
 import ./clock { Second, second_of, timestamp }
-import ./machine { Setup, Workstation, max_workstations }
+import ./workstation as machine { Setup, Workstation, max_workstations }
 import ./names { Handle, Label }
 import ./room
 import ./state { State, database, transfers_add_up, transfers_keep_interruptions }
@@ -98,7 +98,7 @@ fn view(state: State, name: Str, now: Second) -> WorkstationView {
     fault: workstation.fault,
     setup: workstation.last_contact?.setup,
     last_check_in: workstation.last_contact.map(contact => timestamp(contact.at)),
-    is_silent: workstation.is_silent(now),
+    is_silent: workstation.is_listed_as_silent(now),
   }
 }
 
