@@ -3,7 +3,7 @@ import tasks
 import server/scenarios { TestClient, anonymous, main_host, served_routes, start_command, wait }
 import ./main
 import ./scene {
-  assignment_of, check_in, coach, judge, snapshot_report, started_room, told, with_server,
+  assignment_of, check_in, coach, judge, polish, snapshot_report, started_room, told, with_server,
   with_token,
 }
 

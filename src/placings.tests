@@ -2,15 +2,13 @@
 import server/scenarios { TestClient, kill, move_clock, start }
 import ./workstation as machine { Setup }
 import ./scene {
-  add_machine, add_workstation, admit_at, assignment_of, begin, check_in, coach, credit, decide,
-  finish_of, interruptions_of, judge, move_to, offer, pause_room, placings_of, plan, polish,
+  add_machine, add_workstation, admit_at, american, assignment_of, begin, check_in, coach, credit,
+  decide, finish_of, interruptions_of, judge, move_to, offer, pause_room, placings_of, plan, polish,
   refusal, release_contest, repair, report_failure, rescue, restore, resume_room, run_until,
   saved_work, shown_for, sit, snapshot_report, time_of_day, told, with_server,
 }
 
 with scenarios
-
-const american = Setup { ..polish, keyboard: "us" }
 
 // Seats Ala at the first of three machines.
 fn room_with_ala() -> (TestClient, TestClient, TestClient) {
@@ -168,8 +166,8 @@ test "a move needs a contest that's under way, and a contestant who hasn't finis
     expect refusal(move_to("ala", "pc-9")) == "409 not_started"
     expect move_to("ola", "pc-2").status() == 404
     count_down()
+    expect move_to("ala", "pc-2", contest: 2).status() == 404
     path = "/contests/2/contestants/ala/move"
-    expect judge().post(path, `{"workstation":"pc-2","reason":"Leak"}`).status() == 404
     expect judge().post(path, `{"workstation":"pc-2","reason":""}`).status() == 400
     expect move_to("ala", "PC 2").status() == 400
 
@@ -353,8 +351,8 @@ test "an admission needs a contest that's under way, and an id that isn't in it"
     for who in ["ala", "ola"] { expect refusal(admit_at(who, "pc-2")) == "409 not_started" }
     count_down()
     expect refusal(admit_at("ala", "pc-9")) == "409 already_seated"
+    expect admit_at("ola", "pc-2", contest: 2).status() == 404
     body = `{"name":"Ola","workstation":"pc-2","reason":"Late bus"}`
-    expect judge().post("/contests/2/contestants/ola/admit", body).status() == 404
     expect judge().post("/contests/1/contestants/ola/admit", body.replace("Ola", "")).status()
       == 400
 

@@ -121,7 +121,7 @@ test "a second contest has its own papers and its own work" {
     expect refusal(pcs.zofia.get("/solutions")) == "403 not_released"
 
     expect offer(pcs.zofia, assignment_of(pcs.zofia), 1, "day two") == "saved"
-    expect coach().get("/contests/2/contestants/zofia/work").text_at("content") == "day two"
+    expect saved_work("zofia", contest: 2) == "1 day two"
     expect saved_work("zofia") == "0 "
 
     // Jan isn't in this contest, so his machine is a spare.
@@ -130,7 +130,7 @@ test "a second contest has its own papers and its own work" {
     expect restore(pcs.jan) == "restored"
 
     run_until(660, [pcs.jan])
-    expect coach().post("/contests/2/release", "").status() == 200
+    expect release_contest(2).status() == 200
     expect pcs.jan.get("/solutions").text_at("solutions") == "Second solutions"
   })
 }
@@ -154,10 +154,6 @@ fn start_day(day: Int) {
   expect begin(0, contest: day).status() == 200
 }
 
-fn release_day(day: Int) {
-  expect coach().post("/contests/{day}/release", "").status() == 200
-}
-
 // Has Ala sit contest 1 until 09:01:00, and returns her machine and a spare.
 fn finish_day_one() -> (TestClient, TestClient) {
   (pc1, pc2) = (add_machine("pc-1"), add_machine("pc-2"))
@@ -170,7 +166,7 @@ fn finish_day_one() -> (TestClient, TestClient) {
 // The same, with contest 1 released and contest 2 just created.
 fn reach_evening() -> (TestClient, TestClient) {
   pcs = finish_day_one()
-  release_day(1)
+  expect release_contest().status() == 200
   add_day(2)
   pcs
 }
@@ -179,7 +175,7 @@ test "nobody gets a contest's solutions by its id until it's released" {
   with_server(() => {
     (pc1, _) = finish_day_one()
     for client in [pc1, coach(), judge()] { expect ask(client, 1) == "403 not_released" }
-    release_day(1)
+    expect release_contest().status() == 200
     for client in [pc1, coach(), judge()] { expect ask(client, 1) == day_one }
   })
 }
@@ -202,7 +198,7 @@ test "each contest's solutions outlast a restart, and go even to a failed or an 
     (pc1, pc2) = reach_evening()
     start_day(2)
     run_until(120, [pc1])
-    release_day(2)
+    expect release_contest(2).status() == 200
     kill()
     start([])
     expect ask(pc1, 1) == day_one and ask(pc1, 2) == day_two
@@ -217,7 +213,7 @@ test "each contest's solutions outlast a restart, and go even to a failed or an 
 test "asking for solutions needs a contest that exists and a valid token" {
   with_server(() => {
     (pc1, _) = finish_day_one()
-    release_day(1)
+    expect release_contest().status() == 200
     for id in ["2", "0", "-1", "{Int.max_value()}", "first"] {
       expect pc1.get("/contests/{id}/solutions").status() == 404
     }
@@ -281,8 +277,7 @@ test "no machine gets earlier solutions while one contestant may be owed time, o
     expect told(pc2) == "lock finished" and told(pc1) == "wait awaiting_ruling"
     expect_only_staff_get_day_one([pc1, pc2])
 
-    ruling = "/contests/2/contestants/ala/interruptions/1/ruling"
-    expect judge().post(ruling, `{"decision":"approve"}`).status() == 200
+    expect decide("ala", "approve", contest: 2).status() == 200
     run_until(159, [pc1])
     expect_only_staff_get_day_one([pc1, pc2])
     run_until(160, [pc1])
@@ -296,7 +291,7 @@ test "a pause holds back earlier solutions only if someone has time left" {
     start_day(2)
     left = each(0, 1)
     run_until(120 - left, [pc1])
-    expect judge().post("/contests/2/pause", `{"reason":"Fire alarm"}`).status() == 200
+    expect pause_room(contest: 2).status() == 200
     run_until(130, [pc1])
     expect ask(pc2, 1) == if left == 0 { day_one } else { "403 time_remaining" }
   })

@@ -29,6 +29,7 @@ pub fn add_workstation(name: Str) -> Reply {
 pub fn refusal(reply: Reply) -> Text { "{reply.status()} {reply.text_at("error")}" }
 
 pub const polish = Setup { image: "oi-2027", keyboard: "pl" }
+pub const american = Setup { ..polish, keyboard: "us" }
 pub const rescue = Setup { image: "rescue", keyboard: "us" }
 
 pub fn check_in(pc: TestClient, setup: Setup = polish) -> Reply {
@@ -142,19 +143,22 @@ pub fn offer(
 }
 
 // Returns a contestant's revision and content, such as "2 int main".
-pub fn saved_work(contestant: Str) -> Text {
-  reply = judge().get("/contests/1/contestants/{contestant}/work")
+pub fn saved_work(contestant: Str, contest: Int = 1) -> Text {
+  reply = judge().get("/contests/{contest}/contestants/{contestant}/work")
   "{reply.int_at("revision")} {reply.text_at("content")}"
 }
 
-pub fn pause_room() -> Reply { judge().post("/contests/1/pause", `{"reason":"Fire alarm"}`) }
-pub fn resume_room() -> Reply { judge().post("/contests/1/resume", "") }
+pub fn pause_room(contest: Int = 1) -> Reply {
+  judge().post("/contests/{contest}/pause", `{"reason":"Fire alarm"}`)
+}
+
+pub fn resume_room(contest: Int = 1) -> Reply { judge().post("/contests/{contest}/resume", "") }
 
 // Credits a contestant, or with none the whole room, for the time between two times of day.
-pub fn credit(contestant: Str?, from: Str, to: Str) -> Reply {
+pub fn credit(contestant: Str?, from: Str, to: Str, contest: Int = 1) -> Reply {
   whose = if contestant is some(id) { "/contestants/{id}" } else { "" }
   body = json.object().put("from", "2027-03-01T{from}Z").put("to", "2027-03-01T{to}Z")
-  judge().post("/contests/1{whose}/credits", body.put("reason", "Noise").finish())
+  judge().post("/contests/{contest}{whose}/credits", body.put("reason", "Noise").finish())
 }
 
 fn path_to(contestant: Str, contest: Reply) -> Text {
@@ -187,8 +191,8 @@ pub fn interruptions_of(contestant: Str) -> List<Text> {
 
 fn second_at(reply: Reply, path: Str) -> Int { (moment_of(reply.text_at(path)) - nine()).seconds() }
 
-pub fn report_own_fault(pc: TestClient, setup: Setup = polish) -> Reply {
-  pc.post("/check-in", json.object().put("setup", setup).put("fault", "Smoke").finish())
+pub fn report_own_fault(pc: TestClient, setup: Setup = polish, fault: Str = "Smoke") -> Reply {
+  pc.post("/check-in", with_fault(json.object().put("setup", setup).finish(), fault))
 }
 
 pub fn report_failure(workstation: Str) -> Reply {
@@ -205,8 +209,8 @@ pub fn restore(spare: TestClient, setup: Setup = polish) -> Text {
 }
 
 // Rules on a contestant's first interruption, unless another is named.
-pub fn decide(contestant: Str, decision: Str, number: Int = 1) -> Reply {
-  path = "/contests/1/contestants/{contestant}/interruptions/{number}/ruling"
+pub fn decide(contestant: Str, decision: Str, number: Int = 1, contest: Int = 1) -> Reply {
+  path = "/contests/{contest}/contestants/{contestant}/interruptions/{number}/ruling"
   judge().post(path, json.object().put("decision", decision).finish())
 }
 
@@ -219,16 +223,23 @@ pub fn interrupt_zofia(pcs: Room, lost: Duration) {
   expect restore(pcs.spare) == "restored"
 }
 
-pub fn move_to(contestant: Str, workstation: Str, accepted: Setup? = none) -> Reply {
+pub fn move_to(
+  contestant: Str,
+  workstation: Str,
+  accepted: Setup? = none,
+  contest: Int = 1,
+) -> Reply {
   var body = json.object().put("workstation", workstation).put("reason", "Leak")
   if accepted is some(setup) { body = body.put("accept_setup", setup) }
-  judge().post("/contests/1/contestants/{contestant}/move", body.finish())
+  judge().post("/contests/{contest}/contestants/{contestant}/move", body.finish())
 }
 
-pub fn admit_at(contestant: Str, workstation: Str) -> Reply {
+pub fn admit_at(contestant: Str, workstation: Str, contest: Int = 1) -> Reply {
   body = json.object().put("name", "Uczeń {contestant}").put("workstation", workstation)
-  judge()
-    .post("/contests/1/contestants/{contestant}/admit", body.put("reason", "Late bus").finish())
+  judge().post(
+    "/contests/{contest}/contestants/{contestant}/admit",
+    body.put("reason", "Late bus").finish(),
+  )
 }
 
 // Returns such texts as "pc-3 at 22 with pl", which ends with the machine's keyboard.
@@ -242,4 +253,6 @@ pub fn placings_of(contestant: Str) -> List<Text> {
   })
 }
 
-pub fn release_contest() -> Reply { coach().post("/contests/1/release", "") }
+pub fn release_contest(contest: Int = 1) -> Reply {
+  coach().post("/contests/{contest}/release", "")
+}

@@ -1,19 +1,21 @@
 import server/scenarios { kill, start, wait }
 import ./scene {
-  add_machine, add_workstation, assignment_of, begin, check_in, coach, decide, interruptions_of,
-  move_to, offer, polish, refusal, repair, report_failure, report_own_fault, rescue, restore,
-  run_until, saved_work, seated_room, shown_for, sit, snapshot_report, started_room, told,
-  with_fault, with_server,
+  add_machine, add_workstation, american, assignment_of, begin, check_in, coach, decide,
+  interruptions_of, move_to, offer, polish, refusal, repair, report_failure, report_own_fault,
+  rescue, restore, run_until, saved_work, seated_room, shown_for, sit, snapshot_report,
+  started_room, told, with_fault, with_server,
 }
 
 with scenarios
+
+const upgraded = Setup { ..polish, image: "oi-2028" }
 
 test "a failed workstation locks, and its contestant moves to a spare that matches" {
   with_server(() => {
     pcs = started_room()
     assignment = assignment_of(pcs.zofia)
     wait(10s)
-    _ = add_machine("pc-4", Setup { ..polish, keyboard: "us" })
+    _ = add_machine("pc-4", american)
     _ = add_machine("pc-5", Setup { ..polish, image: "oi-2019" })
     expect report_failure("pc-1").text_at("status") == "out_of_service"
     expect report_failure("pc-1").status() == 200 and report_failure("pc-9").status() == 404
@@ -34,7 +36,7 @@ test "of the spares that match, the one that checked in last is picked" {
     wait(1s)
     _ = check_in(spares[last])
     wait(1s)
-    _ = add_machine("pc-6", Setup { ..polish, keyboard: "us" })
+    _ = add_machine("pc-6", american)
     _ = add_workstation("pc-7")
     _ = report_failure("pc-1")
     expect shown_for("zofia", "workstation") == "pc-{last + 3}"
@@ -53,7 +55,7 @@ test "of spares that checked in during the same second, the first by name is pic
 test "a contestant whom no spare matches doesn't hold up the next in the queue" {
   with_server(() => {
     pcs = seated_room()
-    _ = check_in(pcs.zofia, Setup { ..polish, keyboard: "us" })
+    _ = check_in(pcs.zofia, american)
     _ = begin(0)
     wait(1s)
     _ = check_in(pcs.jan)
@@ -99,8 +101,7 @@ test "a spare that reports a fault is replaced within the same interruption" {
     pcs = started_room()
     _ = report_failure("pc-1")
     other = add_machine("pc-4")
-    report = `{"setup":{"image":"oi-2027","keyboard":"pl"},"fault":"Disk errors"}`
-    expect pcs.spare.post("/check-in", report).text_at("status") == "out_of_service"
+    expect report_own_fault(pcs.spare, fault: "Disk errors").text_at("status") == "out_of_service"
     expect told(other) == "wait restoring" and shown_for("zofia", "interruptions.size") == "1"
     expect coach().get("/workstations").text_at("workstations.2.fault") == "Disk errors"
   })
@@ -112,10 +113,7 @@ test "a machine that reports its own fault is owed the time since the check-in b
     wait(10s)
     _ = check_in(pcs.zofia)
     wait(15s)
-    _ = pcs.zofia.post(
-      "/check-in",
-      `{"setup":{"image":"rescue","keyboard":"us"},"fault":"No disk"}`,
-    )
+    _ = report_own_fault(pcs.zofia, rescue, "No disk")
     expect shown_for("zofia", "pending_seconds") == "15"
     expect shown_for("zofia", "workstation") == "pc-3"
   })
@@ -146,8 +144,7 @@ test "an interruption lasts until the spare holds exactly the saved work" {
     assignment = assignment_of(pcs.spare)
     expect offer(pcs.spare, assignment, 8, "left over") == "not_the_saved_work"
     expect offer(pcs.spare, assignment, 7, "int mai") == "not_the_saved_work"
-    reconfigured = snapshot_report(assignment, 7, "int main").replace(`"pl"`, `"us"`)
-    expect pcs.spare.post("/check-in", reconfigured).text_at("snapshot") == "wrong_setup"
+    expect offer(pcs.spare, assignment, 7, "int main", american) == "wrong_setup"
     expect refusal(pcs.spare.get("/problems")) == "403 not_open"
 
     wait(45s)
@@ -162,7 +159,7 @@ test "a failing machine's last snapshot is the one that's restored" {
   with_server(() => {
     pcs = started_room()
     report = snapshot_report(assignment_of(pcs.zofia), 1, "last words")
-    _ = pcs.zofia.post("/check-in", report.replace(`"setup"`, `"fault":"Overheating","setup"`))
+    _ = pcs.zofia.post("/check-in", with_fault(report, "Overheating"))
     expect check_in(pcs.spare).text_at("restore.content") == "last words"
   })
 }
@@ -171,7 +168,6 @@ test "a spare that fails as it restores the work passes on the setup that was ne
   with_server(() => {
     pcs = started_room()
     _ = report_failure("pc-1")
-    american = Setup { ..polish, keyboard: "us" }
     _ = add_machine("pc-4", american)
     _ = add_machine("pc-5")
     assignment = check_in(pcs.spare, american).text_at("assignment")
@@ -201,8 +197,6 @@ test "a repaired machine can't bring back what it held before" {
     expect saved_work("zofia") == "1 newer" and shown_for("zofia", "interruptions.size") == "2"
   })
 }
-
-const upgraded = Setup { ..polish, image: "oi-2028" }
 
 test "a contestant needs the setup that their machine had when the start was set" {
   with_server(() => {
