@@ -60,7 +60,7 @@ test "the start waits for seated machines that are silent, and then fixes today'
     expect refused.text_at("message").contains("pc-1") and not refused.contains("pc-2")
     expect not judge().get("/contests/1").contains("starts_at")
 
-    for pc in [pcs.zofia, pcs.jan, pcs.spare] { _ = check_in(pc, rescue) }
+    for pc in pcs.machines() { _ = check_in(pc, rescue) }
     expect begin(0).status() == 200
     _ = report_failure("pc-1")
     expect shown_for("zofia", "workstation") == "pc-3"

@@ -6,8 +6,8 @@ import server/scenarios { move_clock }
 import ./scene {
   add_contest, add_machine, admit_at, assignment_of, begin, check_in, coach, credit, decide,
   finish_of, interrupt_zofia, judge, move_to, offer, pause_room, plan, release_contest, repair,
-  report_failure, restore, resume_room, saved_work, seated_room, shown_for, sit, snapshot_report,
-  started_room, with_server,
+  report_failure, restore, resume_room, saved_work, shown_for, sit, snapshot_report, started_room,
+  with_server,
 }
 
 with scenarios
@@ -73,9 +73,7 @@ test "of a move, an admission and a failure that race, only one gets the last sp
 
 test "of a credit and a release that race, only one succeeds" {
   with_server(() => {
-    pcs = seated_room()
-    _ = coach().put("/contests/1", plan(20))
-    _ = begin(0)
+    pcs = started_room(20)
     move_clock(20s)
     for pc in [pcs.zofia, pcs.jan] { _ = check_in(pc) }
     statuses = simulate(only: [], () => {

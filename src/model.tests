@@ -2,9 +2,9 @@
 // keeps a list of the seconds that each contestant was charged for, and a credit strikes some out.
 import server/scenarios { Reply, TestClient, checkpoint, kill, move_clock, start, wait }
 import ./scene {
-  admit_at, begin, check_in, coach, credit, decide, interruptions_of, move_to, offer, pause_room,
-  placings_of, plan, polish, refusal, release_contest, repair, report_failure, report_own_fault,
-  rescue, restore, resume_room, saved_work, seated_room, snapshot_report, time_of_day, with_fault,
+  admit_at, check_in, coach, credit, decide, interruptions_of, move_to, offer, pause_room,
+  placings_of, polish, refusal, release_contest, repair, report_failure, report_own_fault, rescue,
+  restore, resume_room, saved_work, snapshot_report, started_room, time_of_day, with_fault,
   with_server,
 }
 import ./workstation { Setup }
@@ -365,10 +365,7 @@ fn Model.compare(edit self, pcs: [TestClient]) {
 
 fn play(length: Int, actions: [Action]) {
   with_server(() => {
-    room = seated_room()
-    pcs = [room.zofia, room.jan, room.spare]
-    _ = coach().put("/contests/1", plan(length))
-    _ = begin(0)
+    pcs = started_room(length).machines()
     began = checkpoint().at
     var model = Model { players: [Player { length, pc: 1 }, Player { length, pc: 0 }] }
     model.compare(pcs)

@@ -5,38 +5,31 @@ import ./scene {
   add_machine, add_workstation, admit_at, american, assignment_of, begin, check_in, coach, credit,
   decide, finish_of, interruptions_of, judge, move_to, offer, pause_room, placings_of, plan, polish,
   refusal, release_contest, repair, report_failure, rescue, restore, resume_room, run_until,
-  saved_work, shown_for, sit, snapshot_report, time_of_day, told, with_server,
+  saved_work, seated_room, shown_for, sit, snapshot_report, started_room, time_of_day, told,
+  with_server,
 }
 
 with scenarios
 
-// Seats Ala at the first of three machines.
-fn room_with_ala() -> (TestClient, TestClient, TestClient) {
-  move_clock(-60s)
-  pcs = (add_machine("pc-1"), add_machine("pc-2"), add_machine("pc-3"))
-  expect coach().post("/contests", plan(100)).status() == 201 and sit("ala", "pc-1").status() == 200
-  pcs
+fn expect_unfit(workstation: Str, code: Str) {
+  expect refusal(move_to("ala", workstation)) == "409 {code}"
+  expect refusal(admit_at("ola", workstation)) == "409 {code}"
+  expect not judge().get("/contests/1").contains(`"ola"`)
 }
 
-fn count_down() {
-  expect begin(60).text_at("starts_at") == "2027-03-01T09:00:00Z"
-}
-
-// Lets time pass, while these machines check in at every multiple of five and at no other time.
-fn reach(second: Int, pcs: [TestClient]) {
-  run_until(second - second.floor_mod(5), pcs)
-  run_until(second, [])
+fn clock_of(who: Str) -> Text {
+  (left, pending) = (shown_for(who, "seconds_left"), shown_for(who, "pending_seconds"))
+  "{shown_for(who, "status")}, {left} left, {pending} pending"
 }
 
 test "a move locks the old machine, and the chosen one carries on from the saved work" {
   with_server(() => {
-    (pc1, pc2, pc3) = room_with_ala()
-    count_down()
-    reach(20, [pc1, pc2, pc3])
+    [pc1, pc2, pc3] = started_room(100, ["ala"], countdown: 60).machines()
+    run_until(20, [pc1, pc2, pc3])
     first = assignment_of(pc1)
     expect offer(pc1, first, 3, "three") == "saved"
 
-    reach(22, [])
+    run_until(22, [])
     moved = move_to("ala", "pc-3")
     expect moved.status() == 200 and moved.text_at("contestants.0.status") == "restoring"
     expect moved.text_at("contestants.0.workstation") == "pc-3"
@@ -47,15 +40,15 @@ test "a move locks the old machine, and the chosen one carries on from the saved
     expect interruptions_of("ala") == ["Leak 20 onward"]
     expect judge().get("/workstations").text_at("workstations.0.fault") == "Leak"
 
-    reach(23, [])
+    run_until(23, [])
     late = pc1.post("/check-in", snapshot_report(first, 4, "four"))
     expect late.text_at("snapshot") == "wrong_assignment" and not late.contains(`"restore"`)
     expect late.text_at("status") == "out_of_service"
 
-    reach(25, [pc1, pc2, pc3])
+    run_until(25, [pc1, pc2, pc3])
     expect check_in(pc3).json_at("restore") == `{"revision":3,"content":"three"}`
     expect offer(pc3, first, 3, "three") == "wrong_assignment" and restore(pc3) == "restored"
-    reach(30, [pc1, pc2, pc3])
+    run_until(30, [pc1, pc2, pc3])
     _ = decide("ala", "approve")
     expect finish_of("ala") == time_of_day(105) and saved_work("ala") == "3 three"
   })
@@ -63,17 +56,18 @@ test "a move locks the old machine, and the chosen one carries on from the saved
 
 test "a move from a spare that never answered goes on with the same interruption and ruling" {
   with_server(() => {
-    (pc1, pc2, pc3) = room_with_ala()
-    count_down()
-    reach(12, [pc1, pc2, pc3])
+    [pc1, pc2, pc3] = started_room(100, ["ala"], countdown: 60).machines()
+    run_until(10, [pc1, pc2, pc3])
+    run_until(12, [])
     _ = report_failure("pc-1")
     expect shown_for("ala", "workstation") == "pc-2" and placings_of("ala").is_empty()
     is_rejected = each(false, true)
     if is_rejected { _ = decide("ala", "reject") }
 
-    reach(51, [pc1, pc3])
+    run_until(50, [pc1, pc3])
+    run_until(51, [])
     _ = move_to("ala", "pc-3")
-    reach(55, [pc1, pc3])
+    run_until(55, [pc1, pc3])
     expect restore(pc3) == "restored" and told(pc2) == "lock out_of_service"
     expect placings_of("ala") == ["pc-3 at 51 with pl"]
     expect interruptions_of("ala") == ["No picture 10 to 55"]
@@ -83,19 +77,19 @@ test "a move from a spare that never answered goes on with the same interruption
 
 test "a move from a silent machine during a pause makes one interruption" {
   with_server(() => {
-    (pc1, pc2, _) = room_with_ala()
-    count_down()
-    reach(10, [pc1, pc2])
-    reach(40, [pc2])
+    [pc1, pc2, _] = started_room(100, ["ala"], countdown: 60).machines()
+    run_until(10, [pc1, pc2])
+    run_until(40, [pc2])
     _ = pause_room()
-    reach(51, [pc2])
+    run_until(50, [pc2])
+    run_until(51, [])
     _ = move_to("ala", "pc-2")
-    reach(55, [pc2])
+    run_until(55, [pc2])
     expect restore(pc2) == "restored" and told(pc2) == "wait paused"
 
-    reach(60, [pc2])
+    run_until(60, [pc2])
     _ = resume_room()
-    reach(70, [pc1, pc2])
+    run_until(70, [pc1, pc2])
     expect interruptions_of("ala") == ["Leak 10 to 55"]
     expect shown_for("ala", "pending_seconds") == "30" and finish_of("ala") == time_of_day(120)
     _ = decide("ala", "approve")
@@ -105,10 +99,8 @@ test "a move from a silent machine during a pause makes one interruption" {
 
 test "a move takes the chosen machine though someone else is waiting for one" {
   with_server(() => {
-    (pc1, pc2, _) = room_with_ala()
-    _ = sit("jan", "pc-2")
-    count_down()
-    reach(10, [pc1, pc2])
+    [pc1, pc2, _] = started_room(100, ["ala", "jan"], countdown: 60).machines()
+    run_until(10, [pc1, pc2])
     _ = report_failure("pc-2")
     _ = repair("pc-2")
     expect move_to("ala", "pc-2").status() == 200
@@ -119,18 +111,19 @@ test "a move takes the chosen machine though someone else is waiting for one" {
 
 test "a placing is refused for the first thing that's wrong with the machine, and changes nothing" {
   with_server(() => {
-    (pc1, pc2, pc3) = room_with_ala()
+    move_clock(-60s)
+    [pc1, pc2, pc3] = seated_room(100, ["ala"]).machines()
     _ = sit("jan", "pc-3")
-    count_down()
+    expect begin(60).text_at("starts_at") == "2027-03-01T09:00:00Z"
     first = assignment_of(pc1)
-    reach(10, [pc1, pc2, pc3])
+    run_until(10, [pc1, pc2, pc3])
     _ = check_in(pc2, american)
     _ = add_workstation("pc-4")
     _ = report_failure("pc-4")
-    reach(40, [pc1])
+    run_until(40, [pc1])
     expect refusal(move_to("ala", "pc-2")) == "409 wrong_setup"
 
-    reach(41, [])
+    run_until(41, [])
     expect_unfit("pc-9", "unknown_workstation")
     expect_unfit("pc-4", "unknown_workstation")
     expect_unfit("pc-1", "workstation_taken")
@@ -144,17 +137,10 @@ test "a placing is refused for the first thing that's wrong with the machine, an
   })
 }
 
-fn expect_unfit(workstation: Str, code: Str) {
-  expect refusal(move_to("ala", workstation)) == "409 {code}"
-  expect refusal(admit_at("ola", workstation)) == "409 {code}"
-  expect not judge().get("/contests/1").contains(`"ola"`)
-}
-
 test "nobody is placed at a machine whose last check-in is dated in the future" {
   with_server(() => {
-    (pc1, pc2, _) = room_with_ala()
-    count_down()
-    reach(80, [pc1, pc2])
+    [pc1, pc2, _] = started_room(100, ["ala"], countdown: 60).machines()
+    run_until(80, [pc1, pc2])
     move_clock(-70s)
     expect_unfit("pc-2", "silent_workstation")
   })
@@ -162,16 +148,18 @@ test "nobody is placed at a machine whose last check-in is dated in the future" 
 
 test "a move needs a contest that's under way, and a contestant who hasn't finished" {
   with_server(() => {
-    (pc1, pc2, _) = room_with_ala()
+    move_clock(-60s)
+    [pc1, pc2, _] = seated_room(100, ["ala"]).machines()
     expect refusal(move_to("ala", "pc-9")) == "409 not_started"
     expect move_to("ola", "pc-2").status() == 404
-    count_down()
+    expect begin(60).text_at("starts_at") == "2027-03-01T09:00:00Z"
     expect move_to("ala", "pc-2", contest: 2).status() == 404
     path = "/contests/2/contestants/ala/move"
     expect judge().post(path, `{"workstation":"pc-2","reason":""}`).status() == 400
     expect move_to("ala", "PC 2").status() == 400
 
-    reach(101, [pc1, pc2])
+    run_until(100, [pc1, pc2])
+    run_until(101, [])
     for name in ["pc-2", "pc-9"] { expect refusal(move_to("ala", name)) == "409 finished" }
     expect release_contest().status() == 200
     expect refusal(move_to("ala", "pc-2")) == "409 released"
@@ -182,12 +170,13 @@ test "a move needs a contest that's under way, and a contestant who hasn't finis
 
 test "an accepted setup survives a restart, and lasts for that assignment alone" {
   with_server(() => {
-    (pc1, pc2, _) = room_with_ala()
-    count_down()
-    reach(12, [pc1])
+    [pc1, pc2, _] = started_room(100, ["ala"], countdown: 60).machines()
+    run_until(10, [pc1])
+    run_until(12, [])
     _ = check_in(pc2, american)
     _ = report_failure("pc-1")
-    reach(21, [pc1])
+    run_until(20, [pc1])
+    run_until(21, [])
     for accepted in [none, some(Setup { ..polish, keyboard: "de" })] {
       expect refusal(move_to("ala", "pc-2", accepted)) == "409 wrong_setup"
     }
@@ -195,12 +184,12 @@ test "an accepted setup survives a restart, and lasts for that assignment alone"
     expect move_to("ala", "pc-2", american).status() == 200
     kill()
     start([])
-    reach(30, [pc1])
+    run_until(30, [pc1])
     expect restore(pc2, rescue) == "wrong_setup" and restore(pc2, american) == "restored"
 
-    reach(50, [pc1])
+    run_until(50, [pc1])
     _ = check_in(pc2, american)
-    reach(52, [])
+    run_until(52, [])
     _ = report_failure("pc-2")
     _ = repair("pc-2")
     _ = check_in(pc2, american)
@@ -218,8 +207,7 @@ test "an accepted setup survives a restart, and lasts for that assignment alone"
 
 test "whichever of the two setups a machine had at the move, it may restore with either" {
   with_server(() => {
-    (_, pc2, _) = room_with_ala()
-    count_down()
+    [_, pc2, _] = started_room(100, ["ala"], countdown: 60).machines()
     reported = each(polish, american)
     _ = check_in(pc2, reported)
     _ = move_to("ala", "pc-2", american)
@@ -230,13 +218,12 @@ test "whichever of the two setups a machine had at the move, it may restore with
 
 test "a second move needs its own acceptance, and adds its own placing" {
   with_server(() => {
-    (_, pc2, pc3) = room_with_ala()
-    count_down()
+    [_, pc2, pc3] = started_room(100, ["ala"], countdown: 60).machines()
     for pc in [pc2, pc3] { _ = check_in(pc, american) }
     _ = move_to("ala", "pc-2", american)
     if each(false, true) { expect restore(pc2, american) == "restored" }
 
-    reach(-55, [])
+    run_until(-55, [])
     expect refusal(move_to("ala", "pc-3")) == "409 wrong_setup"
     expect move_to("ala", "pc-3", american).status() == 200
     expect placings_of("ala") == ["pc-2 at -60 with us", "pc-3 at -55 with us"]
@@ -245,16 +232,15 @@ test "a second move needs its own acceptance, and adds its own placing" {
 
 test "a latecomer's clock counts from the start, and approving gives them the full length" {
   with_server(() => {
-    (pc1, _, pc3) = room_with_ala()
-    count_down()
-    reach(10, [pc1])
+    [pc1, _, pc3] = started_room(100, ["ala"], countdown: 60).machines()
+    run_until(10, [pc1])
     _ = pause_room()
-    reach(20, [pc1])
+    run_until(20, [pc1])
     _ = resume_room()
-    reach(30, [pc1])
+    run_until(30, [pc1])
     _ = check_in(pc3, american)
 
-    reach(31, [])
+    run_until(31, [])
     expect refusal(sit("ola", "pc-3")) == "409 already_started"
     admitted = admit_at("ola", "pc-3")
     expect admitted.status() == 200 and admitted.text_at("contestants.1.name") == "Uczeń ola"
@@ -264,13 +250,13 @@ test "a latecomer's clock counts from the start, and approving gives them the fu
     expect shown_for("ola", "interruptions.0.workstation") == "pc-3"
     expect shown_for("ola", "interruptions.0.needs") == `{image:oi-2027,keyboard:us}`
 
-    reach(35, [pc1])
+    run_until(35, [pc1])
     expect check_in(pc3, american).json_at("restore") == `{"revision":0,"content":""}`
     expect restore(pc3) == "wrong_setup" and refusal(pc3.get("/problems")) == "403 not_open"
     expect restore(pc3, american) == "restored" and pc3.get("/problems").status() == 200
     expect shown_for("ola", "status") == "working"
 
-    reach(40, [pc1])
+    run_until(40, [pc1])
     expect finish_of("ola") == time_of_day(110)
     (decision, finish) = each(("approve", 135), ("reject", 110))
     expect decide("ola", decision).status() == 200
@@ -278,24 +264,19 @@ test "a latecomer's clock counts from the start, and approving gives them the fu
   })
 }
 
-fn clock_of(who: Str) -> Text {
-  (left, pending) = (shown_for(who, "seconds_left"), shown_for(who, "pending_seconds"))
-  "{shown_for(who, "status")}, {left} left, {pending} pending"
-}
-
 test "someone admitted after the others have finished holds up the release" {
   with_server(() => {
-    (pc1, _, pc3) = room_with_ala()
-    count_down()
-    reach(111, [pc1, pc3])
+    [pc1, _, pc3] = started_room(100, ["ala"], countdown: 60).machines()
+    run_until(110, [pc1, pc3])
+    run_until(111, [])
     expect refusal(admit_at("ola", "pc-1")) == "409 workstation_taken"
     _ = admit_at("ola", "pc-3")
     expect clock_of("ola") == "restoring, 0 left, 100 pending"
     expect refusal(release_contest()) == "409 time_remaining"
 
-    reach(115, [pc1, pc3])
+    run_until(115, [pc1, pc3])
     expect restore(pc3) == "restored" and told(pc3) == "wait awaiting_ruling"
-    reach(120, [pc1, pc3])
+    run_until(120, [pc1, pc3])
     _ = decide("ola", "approve")
     expect told(pc3) == "open working" and finish_of("ola") == time_of_day(220)
   })
@@ -303,26 +284,26 @@ test "someone admitted after the others have finished holds up the release" {
 
 test "someone admitted during the countdown needs no ruling" {
   with_server(() => {
-    (pc1, _, pc3) = room_with_ala()
-    count_down()
-    reach(-19, [pc1, pc3])
+    [pc1, _, pc3] = started_room(100, ["ala"], countdown: 60).machines()
+    run_until(-20, [pc1, pc3])
+    run_until(-19, [])
     _ = admit_at("ola", "pc-3")
-    reach(-15, [pc1, pc3])
+    run_until(-15, [pc1, pc3])
     expect restore(pc3) == "restored" and clock_of("ola") == "before_start, 100 left, 0 pending"
     expect interruptions_of("ola") == ["Late bus -19 to -15"]
 
-    reach(106, [pc1, pc3])
+    run_until(105, [pc1, pc3])
+    run_until(106, [])
     expect finish_of("ola") == time_of_day(100) and release_contest().status() == 200
   })
 }
 
 test "a room credit that came after the finish still leaves a latecomer the full length" {
   with_server(() => {
-    (pc1, _, pc3) = room_with_ala()
-    count_down()
-    reach(120, [pc1, pc3])
+    [pc1, _, pc3] = started_room(100, ["ala"], countdown: 60).machines()
+    run_until(120, [pc1, pc3])
     _ = credit(none, time_of_day(10), time_of_day(20))
-    reach(125, [pc1, pc3])
+    run_until(125, [pc1, pc3])
     _ = admit_at("ola", "pc-3")
     expect restore(pc3) == "restored" and clock_of("ola") == "awaiting_ruling, 0 left, 100 pending"
     _ = decide("ola", "approve")
@@ -332,8 +313,7 @@ test "a room credit that came after the finish still leaves a latecomer the full
 
 test "a latecomer needs their first machine's setup for the whole contest" {
   with_server(() => {
-    (_, _, pc3) = room_with_ala()
-    count_down()
+    [_, _, pc3] = started_room(100, ["ala"], countdown: 60).machines()
     _ = check_in(pc3, american)
     _ = admit_at("ola", "pc-3")
     expect restore(pc3, american) == "restored"
@@ -347,16 +327,17 @@ test "a latecomer needs their first machine's setup for the whole contest" {
 
 test "an admission needs a contest that's under way, and an id that isn't in it" {
   with_server(() => {
-    (pc1, pc2, _) = room_with_ala()
+    move_clock(-60s)
+    [pc1, pc2, _] = seated_room(100, ["ala"]).machines()
     for who in ["ala", "ola"] { expect refusal(admit_at(who, "pc-2")) == "409 not_started" }
-    count_down()
+    expect begin(60).text_at("starts_at") == "2027-03-01T09:00:00Z"
     expect refusal(admit_at("ala", "pc-9")) == "409 already_seated"
     expect admit_at("ola", "pc-2", contest: 2).status() == 404
     body = `{"name":"Ola","workstation":"pc-2","reason":"Late bus"}`
     expect judge().post("/contests/1/contestants/ola/admit", body.replace("Ola", "")).status()
       == 400
 
-    reach(100, [pc1, pc2])
+    run_until(100, [pc1, pc2])
     expect release_contest().status() == 200
     for who in ["ala", "ola"] { expect refusal(admit_at(who, "pc-2")) == "409 released" }
   })

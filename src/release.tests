@@ -1,6 +1,6 @@
 import server/scenarios { TestClient, anonymous, kill, move_clock, start, stored_rows, wait }
 import ./scene {
-  add_contest, add_machine, add_workstation, assignment_of, begin, check_in, coach, credit, decide,
+  add_contest, add_workstation, assignment_of, begin, check_in, coach, credit, decide,
   interrupt_zofia, judge, offer, pause_room, plan, refusal, release_contest, report_failure,
   restore, resume_room, run_until, saved_work, seated_room, sit, solutions, started_room, told,
   with_server, with_token,
@@ -141,24 +141,12 @@ fn ask(client: TestClient, id: Int) -> Text {
   if reply.status() == 200 { reply.body } else { refusal(reply) }
 }
 
-const day_one = `{"solutions":"Dzień 1"}`
+const day_one = `{"solutions":"Rozwiązanie: dwa wskaźniki"}`
 const day_two = `{"solutions":"Dzień 2"}`
-
-// Adds a contest that lasts a minute.
-fn add_day(day: Int) {
-  expect coach().post("/contests", plan(60, answered: "Dzień {day}")).int_at("id") == day
-}
-
-fn start_day(day: Int) {
-  expect sit("ala", "pc-1", contest: day).status() == 200
-  expect begin(0, contest: day).status() == 200
-}
 
 // Has Ala sit contest 1 until 09:01:00, and returns her machine and a spare.
 fn finish_day_one() -> (TestClient, TestClient) {
-  (pc1, pc2) = (add_machine("pc-1"), add_machine("pc-2"))
-  add_day(1)
-  start_day(1)
+  [pc1, pc2, _] = started_room(60, ["ala"]).machines()
   run_until(60, [pc1])
   (pc1, pc2)
 }
@@ -167,7 +155,7 @@ fn finish_day_one() -> (TestClient, TestClient) {
 fn reach_evening() -> (TestClient, TestClient) {
   pcs = finish_day_one()
   expect release_contest().status() == 200
-  add_day(2)
+  expect add_contest(60, answered: "Dzień 2").int_at("id") == 2
   pcs
 }
 
@@ -196,7 +184,8 @@ test "the room can read today's solutions once tomorrow's contest is created" {
 test "each contest's solutions outlast a restart, and go even to a failed or an unheard machine" {
   with_server(() => {
     (pc1, pc2) = reach_evening()
-    start_day(2)
+    expect sit("ala", "pc-1", contest: 2).status() == 200
+    expect begin(0, contest: 2).status() == 200
     run_until(120, [pc1])
     expect release_contest(2).status() == 200
     kill()
@@ -205,8 +194,8 @@ test "each contest's solutions outlast a restart, and go even to a failed or an 
     expect pc1.get("/solutions").body == day_two
 
     expect report_failure("pc-2").status() == 200
-    pc3 = with_token("pc-3", add_workstation("pc-3").text_at("token"))
-    for pc in [pc2, pc3] { expect ask(pc, 1) == day_one }
+    unheard = with_token("pc-4", add_workstation("pc-4").text_at("token"))
+    for pc in [pc2, unheard] { expect ask(pc, 1) == day_one }
   })
 }
 
@@ -226,7 +215,11 @@ test "asking for solutions needs a contest that exists and a valid token" {
 test "asking for solutions changes nothing" {
   with_server(() => {
     (pc1, pc2) = reach_evening()
-    if each(false, true) { start_day(2) }
+    if each(false, true) {
+      expect sit("ala", "pc-1", contest: 2).status() == 200
+      expect begin(0, contest: 2).status() == 200
+    }
+
     wait(40s)
     rows = stored_rows()
     for client in [pc1, pc2, coach(), judge()] {
@@ -271,7 +264,8 @@ test "no machine gets earlier solutions while one contestant may be owed time, o
   with_server(() => {
     (pc1, pc2) = reach_evening()
     expect sit("jan", "pc-2", contest: 2).status() == 200 and told(pc2) == "wait before_start"
-    start_day(2)
+    expect sit("ala", "pc-1", contest: 2).status() == 200
+    expect begin(0, contest: 2).status() == 200
     run_until(80, [pc1, pc2])
     run_until(120, [pc2])
     expect told(pc2) == "lock finished" and told(pc1) == "wait awaiting_ruling"
@@ -288,7 +282,8 @@ test "no machine gets earlier solutions while one contestant may be owed time, o
 test "a pause holds back earlier solutions only if someone has time left" {
   with_server(() => {
     (pc1, pc2) = reach_evening()
-    start_day(2)
+    expect sit("ala", "pc-1", contest: 2).status() == 200
+    expect begin(0, contest: 2).status() == 200
     left = each(0, 1)
     run_until(120 - left, [pc1])
     expect pause_room(contest: 2).status() == 200

@@ -1,7 +1,7 @@
 // Helpers for the tests that run the whole server on a simulated network, disk and clock.
 import json
 import time
-import server/scenarios { Reply, TestClient, as_user, checkpoint, wait }
+import server/scenarios { Reply, TestClient, as_user, checkpoint, move_clock, wait }
 import ./workstation as machine { Setup }
 import ./main
 import ./work { Revision, Snapshot }
@@ -60,8 +60,9 @@ pub fn plan(
     .finish()
 }
 
-// Adds a contest that lasts ten minutes.
-pub fn add_contest() -> Reply { coach().post("/contests", plan(600)) }
+pub fn add_contest(seconds: Int = 600, answered: Str = solutions) -> Reply {
+  coach().post("/contests", plan(seconds, answered: answered))
+}
 
 pub fn sit(contestant: Str, workstation: Str, contest: Int = 1) -> Reply {
   body = json.object().put("name", "Uczeń {contestant}").put("workstation", workstation).finish()
@@ -78,20 +79,28 @@ pub fn told(pc: TestClient) -> Text {
   "{reply.text_at("instruction")} {reply.text_at("status")}"
 }
 
+// The machines pc-1, pc-2 and pc-3, named for who has them unless a test seats others.
 pub data Room { zofia: TestClient, jan: TestClient, spare: TestClient }
 
-// Seats Zofia at pc-1 and Jan at pc-2, with pc-3 to spare.
-pub fn seated_room() -> Room {
+pub fn Room.machines(self) -> [TestClient; 3] { [@zofia, @jan, @spare] }
+
+// Adds contest 1, and seats its contestants in order from pc-1. The other machines are spares.
+pub fn seated_room(seconds: Int = 600, contestants: [Str] = ["zofia", "jan"]) -> Room {
   room = Room { zofia: add_machine("pc-1"), jan: add_machine("pc-2"), spare: add_machine("pc-3") }
-  expect add_contest().status() == 201
-  expect sit("zofia", "pc-1").status() == 200 and sit("jan", "pc-2").status() == 200
+  expect add_contest(seconds).status() == 201
+  for i, contestant in contestants { expect sit(contestant, "pc-{i + 1}").status() == 200 }
   room
 }
 
-// The same, in a contest that runs from 09:00:00 to 09:10:00.
-pub fn started_room() -> Room {
-  room = seated_room()
-  expect begin(0).text_at("starts_at") == "2027-03-01T09:00:00Z"
+// The same, with the start set for 09:00:00, which is `countdown` seconds away.
+pub fn started_room(
+  seconds: Int = 600,
+  contestants: [Str] = ["zofia", "jan"],
+  countdown: Int = 0,
+) -> Room {
+  move_clock(Duration.from_seconds(-countdown))
+  room = seated_room(seconds, contestants)
+  expect begin(countdown).text_at("starts_at") == "2027-03-01T09:00:00Z"
   room
 }
 

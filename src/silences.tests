@@ -2,32 +2,22 @@
 import tasks
 import server/scenarios { kill, move_clock, power_loss, start }
 import ./scene {
-  assignment_of, begin, check_in, coach, credit, decide, finish_of, interruptions_of, offer,
-  pause_room, plan, refusal, release_contest, report_own_fault, resume_room, run_until, seated_room,
-  shown_for, snapshot_report, time_of_day, told, with_server,
+  assignment_of, check_in, credit, decide, finish_of, interruptions_of, offer, pause_room, refusal,
+  release_contest, report_own_fault, resume_room, run_until, shown_for, snapshot_report,
+  started_room, time_of_day, told, with_server,
 }
 
 with scenarios
 
-// The countdown is a minute, and every machine checked in as it began.
-fn room_in_countdown(length: Int) -> scene.Room {
-  move_clock(-120s)
-  pcs = seated_room()
-  _ = coach().put("/contests/1", plan(length))
-  run_until(-60, [pcs.zofia, pcs.jan, pcs.spare])
-  expect begin(60).text_at("starts_at") == "2027-03-01T09:00:00Z"
-  pcs
-}
-
 // Runs until just before the check-in that ends a gap in Zofia's.
 fn leave_gap(pcs: scene.Room, from: Int, to: Int) {
-  run_until(from, [pcs.zofia, pcs.jan, pcs.spare])
+  run_until(from, pcs.machines())
   run_until(to, [pcs.jan, pcs.spare])
 }
 
 test "a gap of over 30 seconds becomes an interruption, and moves nobody" {
   with_server(() => {
-    pcs = room_in_countdown(100)
+    pcs = started_room(100, countdown: 60)
     assignment = assignment_of(pcs.zofia)
     leave_gap(pcs, 10, 40)
     expect check_in(pcs.zofia).int_at("contestant.interruptions.size") == 0
@@ -50,7 +40,7 @@ test "a gap of over 30 seconds becomes an interruption, and moves nobody" {
 
 test "time when the server was down holds up the release until a judge rules on it" {
   with_server(() => {
-    pcs = room_in_countdown(60)
+    pcs = started_room(60, countdown: 60)
     run_until(20, [pcs.zofia, pcs.jan])
     run_until(22, [])
     kill()
@@ -77,7 +67,7 @@ test "time when the server was down holds up the release until a judge rules on 
 
 test "a gap counts only if the contestant was charged for a second of it" {
   with_server(() => {
-    pcs = room_in_countdown(100)
+    pcs = started_room(100, countdown: 60)
     leave_gap(pcs, -50, 0)
     _ = check_in(pcs.zofia)
 
@@ -97,7 +87,7 @@ test "a gap counts only if the contestant was charged for a second of it" {
 
 test "a gap from before the start to after the finish is owed the whole contest" {
   with_server(() => {
-    pcs = room_in_countdown(8)
+    pcs = started_room(8, countdown: 60)
     leave_gap(pcs, -5, 35)
     expect told(pcs.zofia) == "wait awaiting_ruling"
     expect interruptions_of("zofia") == ["silent -5 to 35"]
@@ -108,7 +98,7 @@ test "a gap from before the start to after the finish is owed the whole contest"
 
 test "a gap adds nothing to the interruption of a failure" {
   with_server(() => {
-    pcs = room_in_countdown(100)
+    pcs = started_room(100, countdown: 60)
     leave_gap(pcs, 10, 50)
     _ = report_own_fault(pcs.zofia)
     expect interruptions_of("zofia") == ["Smoke 10 onward"]
@@ -124,7 +114,7 @@ test "a gap adds nothing to the interruption of a failure" {
 
 test "each outage adds one interruption, which outlasts a power loss once a reply has shown it" {
   with_server(() => {
-    pcs = room_in_countdown(600)
+    pcs = started_room(600, countdown: 60)
     run_until(0, [pcs.zofia, pcs.jan])
     var gaps = List<Text>()
     for outage in 1..=7 {
@@ -142,7 +132,7 @@ test "each outage adds one interruption, which outlasts a power loss once a repl
 
 test "one room credit settles a room-wide outage" {
   with_server(() => {
-    pcs = room_in_countdown(100)
+    pcs = started_room(100, countdown: 60)
     both = [pcs.zofia, pcs.jan]
     run_until(10, both)
     run_until(49, [])
@@ -163,9 +153,7 @@ test "one room credit settles a room-wide outage" {
 
 test "check-ins that race the release add one interruption each, and the release is refused" {
   with_server(() => {
-    pcs = seated_room()
-    _ = coach().put("/contests/1", plan(8))
-    _ = begin(0)
+    pcs = started_room(8)
     move_clock(35s)
     machines = [pcs.zofia, pcs.jan, pcs.zofia]
     (_, status) = simulate(only: [], () => {

@@ -10,10 +10,9 @@ with scenarios
 
 fn room_with_corrected_clock() -> scene.Room {
   pcs = started_room()
-  all = [pcs.zofia, pcs.jan, pcs.spare]
-  run_until(600, all)
+  run_until(600, pcs.machines())
   move_clock(50m)
-  for pc in all { _ = check_in(pc) }
+  for pc in pcs.machines() { _ = check_in(pc) }
   move_clock(-1h)
   pcs
 }
