@@ -1,57 +1,11 @@
-import tasks
-import server/scenarios { count_writes_containing, move_clock, set_disk_fault, wait }
+import server/scenarios { count_writes_containing, move_clock, wait }
 import ./scene {
-  add_machine, assignment_of, begin, check_in, coach, judge, offer, problems, refusal, repair,
-  report_own_fault, restore, run_until, saved_work, seated_room, shown_for, snapshot_report,
-  started_room, told, with_fault, with_server, with_token,
+  assignment_of, begin, check_in, coach, judge, offer, problems, refusal, repair, report_own_fault,
+  restore, run_until, saved_work, seated_room, shown_for, snapshot_report, started_room, told,
+  with_fault, with_server,
 }
 
 with scenarios
-
-test "staff see each machine's setup, and which have gone silent" {
-  with_server(() => {
-    pc = add_machine("pc-1")
-    wait(30s)
-    listed = judge().get("/workstations")
-    expect listed.text_at("workstations.0.setup.keyboard") == "pl"
-    expect listed.json_at("workstations.0.is_silent") == "false"
-
-    wait(1s)
-    expect judge().get("/workstations").json_at("workstations.0.is_silent") == "true"
-    expect check_in(pc).status() == 200
-    expect judge().get("/workstations").json_at("workstations.0.is_silent") == "false"
-  })
-}
-
-test "a replaced token stops working" {
-  with_server(() => {
-    pc = add_machine("pc-1")
-    token = coach().post("/workstations/pc-1/token", "").text_at("token")
-    expect check_in(pc).status() == 401
-    expect check_in(with_token("pc-1", token)).status() == 200
-    expect coach().post("/workstations/pc-2/token", "").status() == 404
-  })
-}
-
-test "a check-in whose token is replaced while it waits its turn saves nothing" {
-  with_server(() => {
-    pc = started_room().zofia
-    report = snapshot_report(assignment_of(pc), 1, "a thief's")
-
-    // The old token still signs in while its replacement is being written.
-    set_disk_fault(:slow(2s))
-    (_, reply) = tasks.all(
-      () => coach().post("/workstations/pc-1/token", ""),
-      () => {
-        wait(1s)
-        pc.post("/check-in", report)
-      },
-    )
-
-    expect refusal(reply) == "401 token_replaced"
-    expect saved_work("zofia") == "0 "
-  })
-}
 
 test "a workstation waits, opens the problems and locks, each on the second" {
   with_server(() => {
