@@ -1,8 +1,8 @@
 import server/scenarios { kill, start, wait }
 import ./scene {
-  assignment_of, check_in, credit, decide, finish_of, interrupt_zofia, offer, pause_room, refusal,
-  report_failure, restore, resume_room, run_until, seated_room, shown_for, started_room, told,
-  with_server,
+  assignment_of, check_in, clock_of, credit, decide, finish_of, interrupt_zofia, interruptions_of,
+  offer, pause_room, refusal, report_failure, restore, resume_room, run_until, seated_room,
+  shown_for, started_room, time_of_day, told, with_server,
 }
 
 with scenarios
@@ -57,6 +57,19 @@ test "time that's credited after the finish can still be used" {
     wait(60s)
     _ = credit(none, "09:01:10", "09:01:30")
     expect finish_of("zofia") == "09:16:10" and finish_of("jan") == "09:16:20"
+  })
+}
+
+test "time that's credited after the finish runs at once, even if the machine never hears of it" {
+  with_server(() => {
+    [pc1, pc2, pc3] = started_room(20, ["ala", "jan"]).machines()
+    run_until(20, [pc1, pc2, pc3])
+    run_until(21, [])
+    _ = credit("ala", time_of_day(5), time_of_day(8))
+    expect clock_of("ala") == "working, 3 left, 0 pending" and finish_of("ala") == time_of_day(24)
+
+    run_until(25, [])
+    expect told(pc1) == "lock finished" and interruptions_of("ala").is_empty()
   })
 }
 

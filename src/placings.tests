@@ -2,9 +2,9 @@
 import server/scenarios { TestClient, kill, move_clock, start }
 import ./workstation as machine { Setup }
 import ./scene {
-  add_machine, add_workstation, admit_at, american, assignment_of, begin, check_in, coach, credit,
-  decide, finish_of, interruptions_of, judge, move_to, offer, pause_room, placings_of, plan, polish,
-  refusal, release_contest, repair, report_failure, rescue, restore, resume_room, run_until,
+  add_machine, add_workstation, admit_at, american, assignment_of, begin, check_in, clock_of, coach,
+  credit, decide, finish_of, interruptions_of, judge, move_to, offer, pause_room, placings_of, plan,
+  polish, refusal, release_contest, repair, report_failure, rescue, restore, resume_room, run_until,
   saved_work, seated_room, shown_for, sit, snapshot_report, started_room, time_of_day, told,
   with_server,
 }
@@ -15,11 +15,6 @@ fn expect_unfit(workstation: Str, code: Str) {
   expect refusal(move_to("ala", workstation)) == "409 {code}"
   expect refusal(admit_at("ola", workstation)) == "409 {code}"
   expect not judge().get("/contests/1").contains(`"ola"`)
-}
-
-fn clock_of(who: Str) -> Text {
-  (left, pending) = (shown_for(who, "seconds_left"), shown_for(who, "pending_seconds"))
-  "{shown_for(who, "status")}, {left} left, {pending} pending"
 }
 
 test "a move locks the old machine, and the chosen one carries on from the saved work" {

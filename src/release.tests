@@ -1,9 +1,9 @@
 import server/scenarios { TestClient, anonymous, kill, move_clock, start, stored_rows, wait }
 import ./scene {
-  add_contest, add_workstation, assignment_of, begin, check_in, coach, credit, decide,
-  interrupt_zofia, judge, offer, pause_room, plan, refusal, release_contest, report_failure,
-  restore, resume_room, run_until, saved_work, seated_room, sit, solutions, started_room, told,
-  with_server, with_token,
+  add_contest, add_workstation, assignment_of, begin, check_in, clock_of, coach, credit, decide,
+  interrupt_zofia, interruptions_of, judge, offer, pause_room, plan, refusal, release_contest,
+  repair, report_failure, restore, resume_room, run_until, saved_work, seated_room, shown_for, sit,
+  solutions, started_room, time_of_day, told, with_server, with_token,
 }
 
 with scenarios
@@ -67,6 +67,31 @@ test "an unheard machine holds up the release though another contestant has none
   })
 }
 
+test "a broken machine that still checked in holds up the release only if a judge credits it" {
+  with_server(() => {
+    pcs = started_room(20, ["ala", "jan"])
+    run_until(25, pcs.machines())
+    run_until(26, [])
+    _ = report_failure("pc-1")
+    expect clock_of("ala") == "finished, 0 left, 0 pending"
+    expect interruptions_of("ala") == ["No picture 25 onward"]
+    expect shown_for("ala", "interruptions.0.ruling") == "pending"
+    expect told(pcs.spare) == "wait spare"
+
+    is_credited = each(false, true)
+    if is_credited {
+      run_until(27, [])
+      _ = credit("ala", time_of_day(10), time_of_day(20))
+      expect clock_of("ala") == "needs_spare, 10 left, 0 pending"
+      expect_withheld(pcs, "time_remaining")
+      run_until(30, pcs.machines())
+      expect told(pcs.spare) == "wait restoring" and shown_for("ala", "workstation") == "pc-3"
+    } else {
+      expect release_contest().status() == 200
+    }
+  })
+}
+
 fn released_room() -> scene.Room {
   pcs = started_room()
   run_until(600, [pcs.zofia, pcs.jan])
@@ -83,6 +108,20 @@ test "nobody gets time back after the release, even if the clock is set back" {
     expect refusal(credit(each(none, some("jan")), "09:01:00", "09:02:00")) == "409 released"
     expect refusal(pause_room()) == "409 released" and refusal(release_contest()) == "409 released"
     expect report_failure("pc-1").status() == 200 and told(pcs.spare) == "wait spare"
+  })
+}
+
+test "after the release, a report and a repair leave a machine with its contestant" {
+  with_server(() => {
+    [pc1, pc2, pc3] = started_room(20, ["ala", "jan"]).machines()
+    run_until(20, [pc1, pc2, pc3])
+    released = release_contest()
+    expect report_failure("pc-1").text_at("status") == "out_of_service"
+    expect repair("pc-1").text_at("status") == "finished"
+    expect check_in(pc1).text_at("contestant.id") == "ala"
+    expect coach().get("/contests/1").body == released.body
+
+    expect add_contest().int_at("id") == 2 and told(pc1) == "wait spare"
   })
 }
 

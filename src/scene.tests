@@ -30,6 +30,7 @@ pub fn refusal(reply: Reply) -> Text { "{reply.status()} {reply.text_at("error")
 
 pub const polish = Setup { image: "oi-2027", keyboard: "pl" }
 pub const american = Setup { ..polish, keyboard: "us" }
+pub const upgraded = Setup { ..polish, image: "oi-2028" }
 pub const rescue = Setup { image: "rescue", keyboard: "us" }
 
 pub fn check_in(pc: TestClient, setup: Setup = polish) -> Reply {
@@ -184,6 +185,12 @@ pub fn shown_for(contestant: Str, field: Str) -> Text {
 // Returns a time of day, such as "09:10:00".
 pub fn finish_of(contestant: Str) -> Text {
   shown_for(contestant, "finishes_at").trim_prefix("2027-03-01T").trim_suffix("Z")
+}
+
+// Returns such texts as "working, 3 left, 0 pending", in seconds.
+pub fn clock_of(who: Str) -> Text {
+  (left, pending) = (shown_for(who, "seconds_left"), shown_for(who, "pending_seconds"))
+  "{shown_for(who, "status")}, {left} left, {pending} pending"
 }
 
 // Returns such texts as "Smoke 10 to 90" or "Smoke 10 onward", in seconds after 09:00:00.

@@ -151,6 +151,27 @@ test "one room credit settles a room-wide outage" {
   })
 }
 
+test "an outage that began in the countdown is credited from the start" {
+  with_server(() => {
+    pcs = started_room(100, ["ala", "jan"], countdown: 10)
+    run_until(-5, pcs.machines())
+    kill()
+    run_until(28, [])
+    start([])
+    run_until(30, pcs.machines())
+    for who in ["ala", "jan"] {
+      expect interruptions_of(who) == ["silent -5 to 30"]
+      expect shown_for(who, "pending_seconds") == "30"
+    }
+
+    expect refusal(credit(none, "08:59:55", time_of_day(30))) == "400 bad_span"
+    expect credit(none, time_of_day(0), time_of_day(30)).status() == 200
+    for who in ["ala", "jan"] {
+      expect shown_for(who, "pending_seconds") == "0" and finish_of(who) == time_of_day(130)
+    }
+  })
+}
+
 test "check-ins that race the release add one interruption each, and the release is refused" {
   with_server(() => {
     pcs = started_room(8)

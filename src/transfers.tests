@@ -1,14 +1,12 @@
 import server/scenarios { kill, start, wait }
 import ./scene {
-  add_machine, add_workstation, american, assignment_of, begin, check_in, coach, decide,
+  add_machine, add_workstation, admit_at, american, assignment_of, begin, check_in, coach, decide,
   interruptions_of, move_to, offer, polish, refusal, repair, report_failure, report_own_fault,
   rescue, restore, run_until, saved_work, seated_room, shown_for, sit, snapshot_report,
-  started_room, told, with_fault, with_server,
+  started_room, told, upgraded, with_fault, with_server,
 }
 
 with scenarios
-
-const upgraded = Setup { ..polish, image: "oi-2028" }
 
 test "a failed workstation locks, and its contestant moves to a spare that matches" {
   with_server(() => {
@@ -77,6 +75,24 @@ test "of equal waits, the first to be seated is served first" {
 
     served = ["pc-4", "pc-5"].map(name => check_in(add_machine(name)).text_at("contestant.id"))
     expect served.join(" ") == if is_unseated { "ala jan" } else { "zofia jan" }
+  })
+}
+
+test "of equal waits, a latecomer is served last, even after a restart" {
+  with_server(() => {
+    _ = started_room(20, ["ala", "jan"])
+    run_until(2, [])
+    expect admit_at("adam", "pc-3").status() == 200
+    for name in ["pc-3", "pc-2", "pc-1"] { _ = report_failure(name) }
+    for who in ["ala", "jan", "adam"] {
+      expect shown_for(who, "interruptions.0.from") == "2027-03-01T09:00:00Z"
+    }
+
+    kill()
+    start([])
+    for (name, who) in [("pc-4", "ala"), ("pc-5", "jan"), ("pc-6", "adam")] {
+      expect check_in(add_machine(name)).text_at("contestant.id") == who
+    }
   })
 }
 
