@@ -10,9 +10,9 @@ import server/verbs { NoDatabase }
 import ./state { database }
 import ./workstation { max_workstations }
 
-const workstation_role = 0
+pub const workstation_role = 0
 pub const judge_role = 1
-const coach_role = 2
+pub const coach_role = 2
 
 // How many calls may be open at once, so that no contestant can fill the server's memory.
 pub const calls_per_workstation = 8
