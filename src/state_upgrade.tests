@@ -21,11 +21,10 @@ fn old_state() -> State {
 // Returns the rule that's broken by an upgrade that does this too, or "" if it's allowed.
 fn broken_by_upgrade(also: fn(edit State)) -> Text {
   before = old_state()
-  var after = copy before, tx = saved_state.fake_tx("", Moment.epoch(), 0)
+  var after = copy before
   after.move_old_seats(1, before.contest(1))
   also(edit after)
-  saved_state.run_rules(before, after, edit tx)
-  tx.broken_rule.map(rule => "{rule.text()}") else ""
+  broken_rule(before, after, who: "", role: 0, second: 0)
 }
 
 test "an upgrade may move the old seats" {
