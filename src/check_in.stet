@@ -6,7 +6,6 @@ import server/rules
 import server/verbs { Verbs }
 import ./access { WorkstationCaller }
 import ./clock { Second, second_of, timestamp }
-import ./workstation as machine { Contact, Setup, check_in_seconds }
 import ./names { Fault, label_of }
 import ./papers { document_reply_cpu }
 import ./room
@@ -18,6 +17,7 @@ import ./status { Instruction, Status }
 import ./transfers
 import ./views { ContestantView, contestant_view }
 import ./work { Outcome, Receipt, Snapshot, Work }
+import ./workstation { Contact, Setup, check_in_seconds }
 
 pub fn add_routes(edit router: http.Router<Text>) {
   router.with(

@@ -1,11 +1,11 @@
 // Putting a contestant at a machine that a judge chose, once the start is set.
 import error
 import ./clock { Second }
-import ./workstation as machine { Setup }
 import ./names { Label }
 import ./seat { Assignment, Placing, Seat }
 import ./state { State, keeps_history }
 import ./transfers { is_cut_off, settled_needs }
+import ./workstation { Setup }
 
 // Where a judge wants someone, and why.
 pub data Choice { judge: Text, reason: Label, assignment: Assignment }

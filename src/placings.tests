@@ -1,6 +1,5 @@
 // A judge's moves and admissions. Times are seconds from the start, and the contest lasts 100.
 import server/scenarios { TestClient, kill, move_clock, start }
-import ./workstation as machine { Setup }
 import ./scene {
   add_machine, add_workstation, admit_at, american, assignment_of, begin, check_in, clock_of, coach,
   credit, decide, finish_of, interruptions_of, judge, move_to, offer, pause_room, placings_of, plan,
@@ -8,6 +7,7 @@ import ./scene {
   saved_work, seated_room, shown_for, sit, snapshot_report, started_room, time_of_day, told,
   with_server,
 }
+import ./workstation { Setup }
 
 with scenarios
 

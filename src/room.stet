@@ -2,11 +2,11 @@
 import error
 import ./clock { Second }
 import ./contest { Contest }
-import ./workstation as machine { Setup }
 import ./seat { Seat }
 import ./state { State }
 import ./status { Status }
 import ./work { Outcome, Receipt, Snapshot, Work }
+import ./workstation { Setup }
 
 // A workstation's part in the current contest.
 pub data Sitting { contest: Contest, contestant: Text, seat: Seat }

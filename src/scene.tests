@@ -2,9 +2,9 @@
 import json
 import time
 import server/scenarios { Reply, TestClient, as_user, checkpoint, move_clock, wait }
-import ./workstation as machine { Setup }
 import ./main
 import ./work { Revision, Snapshot }
+import ./workstation { Setup }
 
 const coach_token = "coach-token-0123456789"
 const judge_token = "judge-token-0123456789"

@@ -2,8 +2,8 @@
 import error
 import server/store
 import ./clock { Second, Span, is_stopped }
-import ./workstation as machine { Setup }
 import ./names { Label }
+import ./workstation { Setup }
 
 // A contestant's turn at a workstation. Its id is never used again, so it tells this contestant's
 // work from whatever else the machine has held.

@@ -3,12 +3,12 @@
 import error
 import ./check_in { Orders }
 import ./clock { Second }
-import ./workstation as machine { Setup }
 import ./papers { Document, Papers }
 import ./release
 import ./room
 import ./state { State }
 import ./work { Outcome, Snapshot, Work }
+import ./workstation { Setup }
 
 // Each part of a reply to a workstation. Add a case for each new route that one may call.
 pub type Question =

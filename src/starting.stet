@@ -1,9 +1,9 @@
 // Setting a contest's start, which fixes the setup that each contestant needs.
 import error
 import ./clock { Second }
-import ./workstation as machine { Setup }
 import ./seat { Seat, SeatKey }
 import ./state { State }
+import ./workstation { Setup }
 
 spec fn has_checked_in_lately(state: State, name: Str, now: Second) -> Bool {
   state.workstations.row(name)?.last_contact is some(last) and now - 30 <= last.at <= now

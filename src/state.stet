@@ -10,10 +10,10 @@ import server/store
 import ./access { judge_role }
 import ./clock { Second, Span, second_of }
 import ./contest { Contest }
-import ./workstation as machine { Workstation }
 import ./papers { Papers }
 import ./seat { Interruption, Seat, SeatKey }
 import ./work { Work }
+import ./workstation { Workstation }
 
 pub type State {
   // By name.

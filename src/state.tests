@@ -4,8 +4,8 @@ import ./access { coach_role, workstation_role }
 import ./clock { Span }
 import ./contest { Pause }
 import ./credits
-import ./workstation as machine { Contact, Setup }
 import ./seat { Assignment, Credit, Interruption, Placing }
+import ./workstation { Contact, Setup }
 
 const needed = Setup { image: "oi-2027", keyboard: "pl" }
 const rescue = Setup { image: "rescue", keyboard: "us" }

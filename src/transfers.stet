@@ -3,10 +3,10 @@ import error
 import server/saved_state { Tx }
 import ./clock { Second, second_of }
 import ./contest { Contest }
-import ./workstation as machine { Setup, Workstation }
 import ./names { Label }
 import ./seat { Assignment, Interruption, Seat }
 import ./state { State }
+import ./workstation { Setup, Workstation }
 
 // The contestant has lost their machine, and is interrupted from its last check-in, unless they
 // were already.

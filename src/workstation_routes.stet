@@ -8,12 +8,12 @@ import server/http { Created, Request, Response }
 import server/verbs { Verbs }
 import ./access { Coach, Official }
 import ./clock { Second, second_of, timestamp }
-import ./workstation as machine { Setup, Workstation, max_workstations }
 import ./names { Handle, Label }
 import ./room
 import ./state { State, database, transfers_add_up, transfers_keep_interruptions }
 import ./status { Status }
 import ./transfers
+import ./workstation { Setup, Workstation, max_workstations }
 
 pub fn add_routes(edit router: http.Router<Text>) {
   router.read("GET /workstations", list)
