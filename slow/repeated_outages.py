@@ -8,20 +8,22 @@ import sys
 import tempfile
 import threading
 import time
+from contextlib import contextmanager
 from http.client import HTTPException
 from pathlib import Path
 
 sys.path.insert(0, str(Path(__file__).resolve().parent.parent / "test"))
-from built_server import COACH, JUDGE, call, check_in, start_server
+from built_server import (
+    JUDGE, add_machine, call, check_in, create_contest, running_server, seat_and_start,
+)
 
 SEATS, OUTAGES, MAX_WAIT = 1000, 7, 10
-is_over = threading.Event()
 is_up = threading.Event()
 answered_at, waits, errors = {}, [], []
 
 
 def keep_checking_in(token):
-    while not is_over.is_set():
+    while True:
         began, was_up = time.time(), is_up.is_set()
         try:
             check_in(token)
@@ -32,19 +34,22 @@ def keep_checking_in(token):
                 errors.append(error)
         except (AssertionError, TimeoutError) as error:
             errors.append(error)
-        is_over.wait(began + 5 - time.time())
+        time.sleep(max(began + 5 - time.time(), 0))
 
 
-def start_contest():
-    plan = {"title": "Day 1", "duration_seconds": 18000, "problems": "…", "solutions": "…"}
-    call(COACH, "POST", "/contests", plan, 201)
-    for n in range(SEATS):
-        token = call(COACH, "POST", "/workstations", {"name": f"pc-{n}"}, 201)["token"]
-        check_in(token)
-        call(COACH, "PUT", f"/contests/1/contestants/c-{n}", {"name": "Ala", "workstation": f"pc-{n}"})
-        threading.Thread(target=keep_checking_in, args=[token], daemon=True).start()
+def switch_on(number):
+    token = add_machine(number)
+    threading.Thread(target=keep_checking_in, args=[token], daemon=True).start()
+    return token
 
-    call(COACH, "POST", "/contests/1/start", {"in_seconds": 0})
+
+@contextmanager
+def serving_check_ins():
+    """Runs the server, and meanwhile counts a lost connection as an error."""
+    with running_server():
+        is_up.set()
+        yield
+        is_up.clear()
 
 
 def wait_for_every_reply():
@@ -63,26 +68,17 @@ def expect_recovery(outages):
 
 folder = tempfile.TemporaryDirectory()
 os.chdir(folder.name)
-server = start_server()
-is_up.set()
-try:
-    start_contest()
+with serving_check_ins():
+    seat_and_start(create_contest(), [switch_on(n) for n in range(SEATS)])
     wait_for_every_reply()
-    for outage in range(1, OUTAGES + 1):
-        is_up.clear()
-        server.kill()
-        server.wait()
-        time.sleep(32)
-        waits.clear()
-        server = start_server()
-        is_up.set()
+
+for outage in range(1, OUTAGES + 1):
+    time.sleep(32)
+    waits.clear()
+    with serving_check_ins():
         wait_for_every_reply()
         print(f"after outage {outage}, the longest wait was {max(waits):.2f} s", flush=True)
         expect_recovery(outage)
-
-    time.sleep(60)
-    expect_recovery(OUTAGES)
-finally:
-    is_over.set()
-    server.kill()
-    server.wait()
+        if outage == OUTAGES:
+            time.sleep(60)
+            expect_recovery(outage)

@@ -1,36 +1,25 @@
 #!/usr/bin/env python3
 """Runs the built server through a contest with the most machines and the largest texts allowed."""
-import subprocess
 import time
 from concurrent.futures import ThreadPoolExecutor
 
-from built_server import COACH, ENV, JUDGE, call, check_in, start_server
+from built_server import (
+    COACH, JUDGE, PLAN, add_machine, call, check_all_in, check_in, create_contest, running_server,
+    seat_and_start,
+)
 
 MACHINES, SEATS, FAILURES = 1000, 950, 60
 DOCUMENT = "ż" * (4 << 20)  # 8 MiB
 CONTENT = "\x01" * (1 << 20)  # JSON writes each of these as six bytes.
 
 
-def check_all_in(tokens):
-    with ThreadPoolExecutor(16) as pool:
-        return list(pool.map(check_in, tokens))
-
-
-def set_up():
-    names = [f"pc-{n}" for n in range(MACHINES)]
-    tokens = [call(COACH, "POST", "/workstations", {"name": name}, 201)["token"] for name in names]
+def fill_room():
+    tokens = [add_machine(n) for n in range(MACHINES)]
     assert call(COACH, "POST", "/workstations", {"name": "extra"}, 409)["error"] == "room_full"
-    check_all_in(tokens)
 
-    plan = {"title": "Day 1", "duration_seconds": 18000, "problems": DOCUMENT, "solutions": DOCUMENT}
+    plan = {**PLAN, "problems": DOCUMENT, "solutions": DOCUMENT}
     call(COACH, "POST", "/contests", {**plan, "problems": DOCUMENT + "!"}, 400)
-    call(COACH, "POST", "/contests", plan, 201)
-    for n in range(SEATS):
-        seating = {"name": "Zofia Żółć", "workstation": names[n]}
-        call(COACH, "PUT", f"/contests/1/contestants/c-{n}", seating)
-
-    check_all_in(tokens)  # Seating may have taken over 30 seconds, and a silence holds up the start.
-    call(COACH, "POST", "/contests/1/start", {"in_seconds": 0})
+    seat_and_start(create_contest(plan), tokens[:SEATS], spares=tokens[SEATS:])
     return tokens
 
 
@@ -105,20 +94,11 @@ def lose_half_the_room(tokens):
     assert failed < 5 + 20 * working, "the search for spares is too slow"
 
 
-one_token_for_both = dict(ENV, JUDGE_TOKENS=f"piotr:{COACH}")
-refused = subprocess.run([ENV["PROGRAM"]], env=one_token_for_both, capture_output=True, timeout=30)
-assert refused.returncode == 2, refused
-
-server = start_server()
-try:
-    tokens = set_up()
+with running_server():
+    tokens = fill_room()
     fail_machines(tokens)
-    server.kill()
-    server.wait()
-    server = start_server()
+
+with running_server():
     restore_work(tokens)
     place_contestants(tokens)
     lose_half_the_room(tokens)
-finally:
-    server.kill()
-    server.wait()

@@ -2,24 +2,13 @@
 """Has one workstation hold calls open on a small server, while the others have to be served."""
 import socket
 
-from built_server import COACH, ENV, call, check_in, start_server
+from built_server import (
+    ENV, PLAN, add_machine, call, create_contest, running_server, seat_and_start,
+)
 
 ENV["STET_MEMORY"] = "512M"
 PROBLEMS = "x" * (8 << 20)
 HELD_CALLS = 600
-
-
-def start_contest():
-    plan = {"title": "Day 1", "duration_seconds": 18000, "problems": PROBLEMS, "solutions": "…"}
-    call(COACH, "POST", "/contests", plan, 201)
-    tokens = []
-    for name in ["pc-1", "pc-2"]:
-        tokens.append(call(COACH, "POST", "/workstations", {"name": name}, 201)["token"])
-        check_in(tokens[-1])
-        call(COACH, "PUT", f"/contests/1/contestants/at-{name}", {"name": "Jan", "workstation": name})
-
-    call(COACH, "POST", "/contests/1/start", {"in_seconds": 0})
-    return tokens
 
 
 def hold_call(token, route):
@@ -32,13 +21,10 @@ def hold_call(token, route):
     return held
 
 
-server = start_server()
-try:
-    greedy, neighbor = start_contest()
+with running_server():
+    greedy, neighbor = add_machine(0), add_machine(1)
+    seat_and_start(create_contest({**PLAN, "problems": PROBLEMS}), [greedy, neighbor])
     held = []
     while len(held) < HELD_CALLS:
         held += [hold_call(greedy, "GET /problems") for _ in range(20)]
         assert call(neighbor, "GET", "/problems")["problems"] == PROBLEMS
-finally:
-    server.kill()
-    server.wait()

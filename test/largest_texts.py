@@ -1,9 +1,12 @@
 #!/usr/bin/env python3
-"""Sends the largest texts that NOTES.md allows through each route, however JSON spells them."""
+"""Sends the largest texts that the server allows through each route, however JSON spells them."""
 import json
 import time
 
-from built_server import COACH, JUDGE, call, check_in, start_server
+from built_server import (
+    COACH, JUDGE, add_machine, call, check_in, create_contest, running_server,
+    seat_and_start,
+)
 
 MIB = 1 << 20
 
@@ -20,31 +23,25 @@ def send(token, method, path, body=None, status=200):
     return call(token, method, path, body, status, ascii_only=True)
 
 
-def create_contest(character, seconds):
+def start_largest_contest(pc, character, seconds, released):
     plan = {
         "title": character * 200,
         "duration_seconds": seconds,
         "problems": "P" + fill(character, 8 * MIB - 1),
         "solutions": "S" + fill(character, 8 * MIB - 1),
     }
-    return f"/contests/{send(COACH, 'POST', '/contests', plan, 201)['id']}", plan
-
-
-def start_contest(pc, character, seconds, released):
-    path, plan = create_contest(character, seconds)
+    path = create_contest(plan, ascii_only=True)
     for earlier, solutions in released:
         assert send(pc, "GET", earlier) == {"solutions": solutions}
 
     send(COACH, "PUT", path, plan)
     send(COACH, "PUT", path, {**plan, "solutions": plan["solutions"] + "!"}, 400)
-    send(COACH, "PUT", f"{path}/contestants/zofia", {"name": character * 200, "workstation": "pc-1"})
-    check_in(pc)  # If the uploads took over 30 seconds, that silence would hold up the start.
-    send(COACH, "POST", f"{path}/start", {"in_seconds": 0})
+    seat_and_start(path, [pc], name=character * 200, ascii_only=True)
     return path, plan
 
 
 def release_solutions(pc, character, released):
-    path, plan = start_contest(pc, character, 1, released)
+    path, plan = start_largest_contest(pc, character, 1, released)
     while check_in(pc)["status"] != "finished":
         time.sleep(0.1)
 
@@ -54,7 +51,7 @@ def release_solutions(pc, character, released):
 
 
 def move_work(pc, spare, released):
-    path, plan = start_contest(pc, CHARACTERS[-1], 18000, released)
+    path, plan = start_largest_contest(pc, CHARACTERS[-1], 18000, released)
     assert send(pc, "GET", "/problems")["problems"] == plan["problems"]
 
     assignment = check_in(pc)["assignment"]
@@ -63,32 +60,29 @@ def move_work(pc, spare, released):
         work = {"revision": revision, "content": fill(character, MIB)}
         report = {"setup": setup, "snapshot": {"assignment": assignment, **work}}
         assert send(pc, "POST", "/check-in", report)["snapshot"] == "saved"
-        assert send(JUDGE, "GET", f"{path}/contestants/zofia/work") == work
+        assert send(JUDGE, "GET", f"{path}/contestants/c-0/work") == work
         no_files = {"assignment": assignment, "revision": 0, "content": ""}
         assert check_in(pc, snapshot=no_files)["restore"] == work
 
     check_in(spare)  # It may have been silent for over 30 seconds, and then it wouldn't be picked.
-    last = {**report, "fault": "😀" * 200}
+    last_work = {**work, "revision": work["revision"] + 1}
+    last = {**report, "snapshot": {"assignment": assignment, **last_work}, "fault": "😀" * 200}
     last["fault"] += "x" * (8 * MIB - len(json.dumps(last)))  # This fills the largest body.
-    send(pc, "POST", "/check-in", last)
+    listed = send(JUDGE, "GET", "/workstations")
+    send(pc, "POST", "/check-in", {**last, "fault": last["fault"] + "x"}, 413)
+    assert send(JUDGE, "GET", "/workstations") == listed
+    assert send(JUDGE, "GET", f"{path}/contestants/c-0/work") == work
+
+    told = send(pc, "POST", "/check-in", last)
+    assert (told["snapshot"], told["status"]) == ("saved", "out_of_service")
     assert send(JUDGE, "GET", "/workstations")["workstations"][0]["fault"] == "😀" * 200
-    assert check_in(spare, setup=setup)["restore"] == work
+    assert check_in(spare, setup=setup)["restore"] == last_work
 
 
-def add_machine(name):
-    token = send(COACH, "POST", "/workstations", {"name": name}, 201)["token"]
-    check_in(token)
-    return token
-
-
-server = start_server()
-try:
-    pc, spare = add_machine("pc-1"), add_machine("pc-2")
+with running_server():
+    pc, spare = add_machine(0), add_machine(1)
     released = []
     for character in CHARACTERS:
         released.append(release_solutions(pc, character, released))
 
     move_work(pc, spare, released)
-finally:
-    server.kill()
-    server.wait()

@@ -8,7 +8,7 @@ import json
 import tarfile
 from pathlib import Path
 
-from built_server import COACH, ENV, call, check_in, start_server
+from built_server import COACH, ENV, call, check_in, running_server
 
 with tarfile.open(Path(__file__).resolve().parent / "old_data.tar.gz") as archive:
     archive.extractall("old")
@@ -16,14 +16,10 @@ with tarfile.open(Path(__file__).resolve().parent / "old_data.tar.gz") as archiv
 ENV["DATA"] = "old/data"
 shown = json.loads(Path("old/shown.json").read_text())
 for is_upgraded in [False, True]:
-    server = start_server()
-    try:
+    with running_server():
         for path, reply in shown.items():
             assert call(COACH, "GET", path) == reply, path
 
         if is_upgraded:
             spare = call(COACH, "POST", "/workstations", {"name": "pc-5"}, 201)["token"]
             assert check_in(spare)["contestant"]["id"] == "zofia"
-    finally:
-        server.kill()
-        server.wait()
