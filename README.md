@@ -1,106 +1,112 @@
 # Contest Workstation Clocks
 
-An HTTP service that moves olympiad workstations through a contest, transfers contestants from
-failed machines and works out the time each is owed. [NOTES.md](NOTES.md) has the rules that it
-keeps, and the choices that it makes where [SPEC.md](SPEC.md) is silent.
+This HTTP service runs timed programming contests in a room of unreliable computers. It tells each
+workstation when to wait, open the problems and lock, and it stores each contestant's latest work.
+When a machine fails, it moves the contestant to a matching spare and works out the time that they're
+owed. It keeps the solutions back until nobody has time left.
 
-## Running it
+Coaches set up, start and release a contest, and judges give back lost time. The service doesn't come
+with a program for the workstations, but [What a workstation does](#what-a-workstation-does) says what
+one has to send. [SPEC.md](SPEC.md) is the owner's brief, and [NOTES.md](NOTES.md) has the rules that
+must always hold, along with some finer points.
+
+## Terms
+
+- A *workstation*, or machine, calls the service every 5 seconds, which is a *check-in*. It's *silent*
+  once it hasn't checked in for over 30 seconds.
+- A machine's *setup* is its `image` and its `keyboard`. A *spare* is a working machine that has no
+  contestant, and it *matches* a contestant if it has the setup that they need.
+- An *assignment* is one contestant's turn at one machine, and a *snapshot* is the work that the
+  machine sends during it.
+- A contestant is *charged* for each second that comes off their time. A judge's *credit* gives such
+  seconds back, once each, however many credits and pauses cover them.
+- An *interruption* records time that a contestant may have lost. It's *open* until their work is
+  restored on a machine. It's *pending* until a judge approves or rejects it, which is a *ruling*.
+- A *placing* records that a judge moved a contestant or admitted a latecomer.
+- A contest's *papers* are its problems and its solutions. Its *release* closes it for good, and lets
+  everyone read the solutions.
+
+## Running a contest
+
+Run this example in bash, from the project's folder. It needs openssl, python3 and curl 7.82 or later.
+The first part builds the server and starts it, with its log in server.log. Its data goes in a
+temporary folder here, so choose a lasting one for a real contest.
 
     stet build
     COACH=$(openssl rand -hex 16) JUDGE=$(openssl rand -hex 16)
-    COACH_TOKENS=anna:$COACH JUDGE_TOKENS=piotr:$JUDGE tmp/main &
+    COACH_TOKENS=anna:$COACH JUDGE_TOKENS=piotr:$JUDGE PORT=8080 DATA=$(mktemp -d) tmp/main 2>server.log &
+    SERVER=$!
+    curl -s -o /dev/null --retry 5 --retry-connrefused 127.0.0.1:8080
 
-Each list of tokens is `name:token` pairs with commas between them. **A token needs at least 16
-bytes,** and should be random. If one is shorter, the server names the setting and exits with status
-2, without touching the data.
-
-The server listens on `HOST` and `PORT` (127.0.0.1:8080), and keeps its data in `DATA` (data/). It
-speaks plain HTTP, so put a TLS proxy in front of it on a network that contestants can watch. Back up
-`DATA` before an upgrade, since an earlier version may refuse what a later one has written.
-
-This starts a contest, has a machine fail, and restores the work on a spare:
-
-    api() { curl -s "127.0.0.1:8080$2" -X "${METHOD:-POST}" -H "authorization: Bearer $1" --json "$3"; echo; }
+    api() { curl -s "127.0.0.1:8080$3" -X "$2" -H "authorization: Bearer $1" ${4:+--json "$4"}; echo; }
     field() { python3 -c "import json, sys; print(json.load(sys.stdin)['$1'])"; }
-    SETUP='"setup": {"image": "oi-2027", "keyboard": "pl"}'
-
-    PC1=$(api $COACH /workstations '{"name": "pc-1"}' | field token)
-    PC2=$(api $COACH /workstations '{"name": "pc-2"}' | field token)
-    api $PC1 /check-in "{$SETUP}"    # wait
-    api $COACH /contests '{"title": "Day 1", "duration_seconds": 18000, "problems": "…", "solutions": "…"}'
-    METHOD=PUT api $COACH /contests/1/contestants/zofia '{"name": "Zofia Żółć", "workstation": "pc-1"}'
-    api $COACH /contests/1/start '{"in_seconds": 0}'
-
+    check_in() { api $1 POST /check-in '{"setup": {"image": "oi-2027", "keyboard": "pl"}'"$2}"; }
     save() {
-      assignment=$(api $1 /check-in "{$SETUP}" | field assignment)
-      api $1 /check-in "{$SETUP, \"snapshot\": {\"assignment\": \"$assignment\", \"revision\": 1, \"content\": \"int main\"}}"
+      id=$(check_in $1 | field assignment)
+      check_in $1 ', "snapshot": {"assignment": "'$id'", "revision": 1, "content": "int main"}'
     }
-    save $PC1                        # open, saved
-    api $JUDGE /workstations/pc-1/failure '{"reason": "No picture"}'
-    sleep 3; save $PC2               # open, restored
-    api $JUDGE /contests/1/contestants/zofia/interruptions/1/ruling '{"decision": "approve"}'
 
-## What a workstation does
+The coach enrolls two machines, creates a contest that lasts ten seconds, seats Zofia and starts it.
 
-Every 5 seconds, and whenever its contestant saves, it sends `POST /check-in` with:
+    PC1=$(api $COACH POST /workstations '{"name": "pc-1"}' | field token)
+    PC2=$(api $COACH POST /workstations '{"name": "pc-2"}' | field token)
+    check_in $PC1 | field instruction    # wait
+    api $COACH POST /contests '{"title": "Day 1", "duration_seconds": 10, "problems": "Frogs", "solutions": "Greedy"}'
+    api $COACH PUT /contests/1/contestants/zofia '{"name": "Zofia Żółć", "workstation": "pc-1"}'
+    api $COACH POST /contests/1/start '{"in_seconds": 0}'
 
-- `setup`: its `image` and `keyboard`. What it had last reported when the coach set the start is what
-  its contestant needs on a spare, for the whole contest.
-- `snapshot`, if it has a contestant: the `assignment` that it was given, a `revision` that starts
-  at 1 and rises with each save, and the `content`, which is any text of up to 1 MiB. A larger one
-  gets the whole check-in a 400, so the machine should then check in without it.
-- `fault`, to report its own failure. Only its first 200 characters are kept.
+She saves her work, and then her machine fails. The spare restores that work three seconds later, and
+the judge gives her the time back.
 
-**A 400 records nothing of the check-in:** not the work, the fault or that the machine was heard. An
-empty `fault` gets one, and so does a body that isn't UTF-8. A body over 8 MiB gets 413, and records
-nothing either. That leaves nearly 2 MiB for a `fault` beside the largest work.
+    api $PC1 GET /problems               # {"problems":"Frogs"}
+    save $PC1 | field snapshot           # saved
+    api $JUDGE POST /workstations/pc-1/failure '{"reason": "No picture"}'
+    sleep 3
+    save $PC2 | field snapshot           # restored
+    api $JUDGE POST /contests/1/contestants/zofia/interruptions/1/ruling '{"decision": "approve"}'
 
-The reply has an `instruction`, the `status` behind it, and the contestant's clock.
+Once her time is up and her machine has locked, the coach releases the solutions.
 
-| `instruction` | `status` |
-|-|-|
-| `wait` | `spare`, `before_start`, `paused`, `restoring`, `awaiting_ruling` |
-| `open` | `working`. It may now `GET /problems` |
-| `lock` | `finished`, `out_of_service` |
+    sleep 11
+    check_in $PC2 | field instruction    # lock
+    api $COACH POST /contests/1/release
+    api $PC2 GET /solutions              # {"solutions":"Greedy"}
+    kill $SERVER
 
-A machine that's `restoring` is sent the saved work as `restore`. It loads that, and sends it back as
-its snapshot under the new `assignment`, which ends the interruption. Once `has_solutions` is true,
-anyone with a token may `GET /solutions`.
+## Settings
 
-The reply's `snapshot` says what became of the one that was sent: `saved`, `already_saved`,
-`outdated`, `not_open` or `wrong_assignment`, or on a spare `restored`, `not_the_saved_work` or
-`wrong_setup`.
+`COACH_TOKENS` and `JUDGE_TOKENS` each hold `name:token` pairs with commas between them. **A token
+needs at least 16 bytes,** and should be random. Neither role can act as the other. If a token is too
+short, or a coach and a judge share one, the server names the setting and exits with status 2, without
+touching the data.
 
-A reply that says `outdated` also has the saved work as `restore`. The server can't tell lost files
-from a late message, so the rest is up to the machine:
+The server listens on `HOST` and `PORT`, which default to 127.0.0.1 and 8080. It speaks plain HTTP, so
+put a TLS proxy in front of it on a network that contestants can watch. It keeps its data in the folder
+`DATA`, which defaults to data/. Back that up before an upgrade, since an earlier version may refuse
+what a later one has written.
 
-- One that has no files sends revision 0 with empty content.
-- It loads this `restore` only if the outdated snapshot was its latest work.
-- One that ignores it can still overwrite the saved work, once its own revision is higher.
+## Limits
 
-A contestant's machine that checks in over 30 seconds after its previous check-in gives them an
-interruption for that gap, if they were charged for any of it. Time when the server was down counts
-too. It has the reason `silent`, and is already restored, so they stay where they are. A judge rules
-on it like any other. **A gap of 30 seconds or less isn't noticed.**
-
-**Setting the server's clock back can hide a gap,** which is measured between the dates of the two
-check-ins. If the earlier one is still dated in the future when the machine is back, there's no
-interruption and the release doesn't wait. A judge has to credit that time by hand.
-
-## Reading an earlier contest's solutions
-
-`GET /solutions` and `has_solutions` speak of the latest contest alone. `GET /contests/:id/solutions`
-sends any released contest's, in the same form: `{"solutions": "…"}`. It's for anyone with a token,
-including a spare and a machine that's out of service. A call without a valid token gets 401, an
-unknown contest 404, and one that hasn't been released 403 `not_released`, for staff too.
-
-**During a later contest, every workstation gets 403 `time_remaining`,** since no machine gets
-solutions while someone has time left. That begins when the coach sets its start, and holds while
-anyone has time left or would gain some from a ruling, or their machine hasn't checked in since their
-finish. Creating a contest and seating its contestants hold nothing back. Staff can read earlier
-solutions throughout.
+- Time that's given after a contestant's finish runs at once, up to 5 seconds before their machine
+  hears of it.
+- A broken machine that still checks in is owed nothing, since lost time counts from its last check-in.
+  A judge has to credit that time before the release.
+- A contest can't be called off. The room holds one at a time, and the next can be created only after
+  the release.
+- Old contests can't be removed, and stay in memory. With 512 MB, and 30 MiB of work in each contest,
+  saves failed in the twelfth.
+- Eight stalled uploads shut their machine out for a minute, which becomes an interruption.
+- After the release, a report and a repair leave a contestant's machine `finished`, and not `spare`.
+  It becomes a spare when the next contest is created.
+- A gap of 30 seconds or less between a machine's check-ins isn't noticed.
+- Setting the server's clock back can hide a longer gap, which is measured between the dates of the two
+  check-ins. There's then no interruption and the release doesn't wait, so a judge has to credit the
+  time by hand.
 
 ## What staff do
+
+Every call carries the header `authorization: Bearer TOKEN`. Bodies are JSON, and times are RFC 3339. A
+refusal looks like `{"error": "time_remaining", "message": "…"}`.
 
 | Who | Route | Body, or what it does |
 |-|-|-|
@@ -122,24 +128,31 @@ solutions throughout.
 | Judge | `POST /contests/:id/contestants/:who/admit` | `name`, `workstation`, `reason` |
 | Coach | `POST /contests/:id/release` | Releases the solutions, and closes the contest for good |
 
-Times are RFC 3339. A contestant's `finishes_at` and `seconds_left` count what has been approved, and
-`pending_seconds` is what approving the rest would add. One who has no machine is `needs_spare`. A
-refusal looks like `{"error": "time_remaining", "message": "…"}`.
+### Setting the start
 
-Setting the start fixes the setup that each contestant needs. So it gets 409 `silent_workstation`,
-and changes nothing, unless every contestant's machine has a last check-in dated in the past 30
-seconds. The message gives the silent machine whose name sorts first. `already_started` and
-`no_contestants` come before it. Silent spares, and contestants who have no machine, don't hold it up.
-Someone whose machine was reported keeps the setup that they were waiting for, so if the room has a
-new image, reseat them first.
+A coach can revise a contest and reseat its contestants until its start is set. A machine has to have
+checked in before anyone is seated at it.
 
-After a room-wide outage, each contestant has a `silent` interruption. One room credit can settle
-them all, since an interruption that would add no time doesn't hold up the release. Machines check in
-at different moments, so credit from the earliest `from` to the latest `restored_at`. If the outage
-began in the countdown, credit from the start.
+Setting the start fixes the setup that each contestant needs for the whole contest, which is the one
+that their machine last reported. So it gets 409 `silent_workstation`, and changes nothing, unless
+every contestant's machine has a last check-in dated in the past 30 seconds. Of those that don't, the
+message gives the first by name. The refusals `already_started` and `no_contestants` come before that
+one. Silent spares, and contestants who have no machine, don't hold up the start.
 
-Each outage of over 30 seconds adds one interruption for each contestant. Recording a gap saves only
-that contestant's seat, so a room of 1,000 is answered as quickly after the seventh as after the first.
+Someone whose machine was reported before the start keeps the setup that they were waiting for, however
+old it is. **If the room has a new image, reseat them before you set the start.**
+
+### Giving back lost time
+
+When staff or the machine itself report a failure, the machine goes out of service, and its contestant
+is interrupted from its last check-in before the report. They get a spare that matches and isn't
+silent, and their status is `needs_spare` until there is one.
+
+A contestant's `finishes_at` and `seconds_left` count what has been approved, and `pending_seconds` is
+what approving the rest would add. If their time runs out while a ruling could give them more, they're
+`awaiting_ruling`, and can't work. A judge can approve an interruption once the work is restored, and
+can reject one at any time after the start is set. A ruling is final. To give a different amount,
+credit that and then reject the interruption. A credit has to lie between the start and now.
 
 **Reject an open interruption only for someone who has gone home.** That waives all of it, including
 whatever they lose from then until their work is restored, even if a spare fails too. None of that
@@ -148,7 +161,17 @@ machine that they already have, but get no spare automatically, even if nobody e
 without one they're `needs_spare` until they finish or a judge moves them. Once their work is
 restored, a later failure is treated like anyone's.
 
-## Placing a contestant
+Silence alone moves nobody, and takes no machine out of service. But a contestant's machine that checks
+in over 30 seconds after its previous check-in gives them an interruption for that gap, if they were
+charged for any of it. Time when the server was down counts too. That interruption has the reason
+`silent` and is never open, and a judge rules on it like any other.
+
+After a room-wide outage, each contestant has a `silent` interruption. One room credit can settle
+them all, since an interruption that would add no time doesn't hold up the release. Machines check in
+at different moments, so credit from the earliest `from` to the latest `restored_at`. If the outage
+began in the countdown, credit from the start.
+
+### Moving a contestant, or admitting a latecomer
 
 From when the start is set until the release, even during a pause, a judge can put someone at a chosen
 machine, whoever else is waiting for it. The reply is the contest.
@@ -184,13 +207,70 @@ contestant, gets 404. Otherwise it's 409, with the first of these that applies:
 6. `silent_workstation`, unless its last check-in is dated in the past 30 seconds.
 7. `wrong_setup`, for a move.
 
+### Releasing the solutions
+
+The release is refused with 409 while the room is `paused`, or while anyone has time left or would gain
+some from a ruling (`time_remaining`). It's also refused while a contestant's machine hasn't checked in
+since their finish (`not_locked`). If that machine failed, report it and rule on the interruption. If
+it was only switched off, switch it on.
+
+## What a workstation does
+
+Every 5 seconds, and whenever its contestant saves, a workstation sends `POST /check-in` with the token
+that it was enrolled with. The body has these fields:
+
+- `setup` has its `image` and `keyboard`.
+- `snapshot` is sent if it has a contestant. It has the `assignment` that the machine was given, a
+  `revision` that starts at 1 and rises with each save, and the `content`, which is any text of up to
+  1 MiB. A larger one gets the whole check-in a 400, so the machine should then check in without it.
+- `fault` reports the machine's own failure. Only its first 200 characters are kept.
+
+**A 400 records nothing of the check-in:** not the work, the fault or that the machine was heard. An
+empty `fault` gets one, and so does a body that isn't UTF-8. A body over 8 MiB gets 413, and records
+nothing either. That leaves nearly 2 MiB for a `fault` beside the largest work.
+
+The reply has an `instruction`, the `status` behind it, and the contestant's clock.
+
+| `instruction` | `status` |
+|-|-|
+| `wait` | `spare`, `before_start`, `paused`, `restoring`, `awaiting_ruling` |
+| `open` | `working`. It may now `GET /problems` |
+| `lock` | `finished`, `out_of_service` |
+
+A machine that's `restoring` is sent the saved work as `restore`. It loads that, and sends it back as
+its snapshot under the new `assignment`, which ends the interruption.
+
+The reply's `snapshot` says what became of the one that was sent: `saved`, `already_saved`,
+`outdated`, `not_open` or `wrong_assignment`, or on a spare `restored`, `not_the_saved_work` or
+`wrong_setup`.
+
+A reply that says `outdated` also has the saved work as `restore`. The server can't tell lost files
+from a late message, so the rest is up to the machine:
+
+- One that has no files sends revision 0 with empty content.
+- It loads this `restore` only if the outdated snapshot was its latest work.
+- One that ignores it can still overwrite the saved work, once its own revision is higher.
+
+## Reading the solutions
+
+Once the latest contest is released, a check-in's `has_solutions` is true, and `GET /solutions` sends
+`{"solutions": "…"}`. `GET /contests/:id/solutions` sends any released contest's in the same form. Both
+are for anyone with a token, including a spare and a machine that's out of service. A call without a
+valid token gets 401, and an unknown contest gets 404. One that hasn't been released gets 403
+`not_released`, even for staff.
+
+**During a later contest, every workstation gets 403 `time_remaining`,** since no machine gets
+solutions while someone has time left. That begins when the coach sets its start, and holds while
+anyone has time left or would gain some from a ruling, or their machine hasn't checked in since their
+finish. Creating a contest and seating its contestants hold nothing back. Staff can read earlier
+solutions throughout.
+
 ## What's proved
 
-A contestant is *charged* for each second that comes off their time. An interruption is *open* until
-the work is restored, and *pending* until a judge rules on it. A *placing* is the record of a judge's
-move or admission.
+`stet prove --thorough` checks the proofs.
 
-**Whatever the route,** including any that's added later (the rules in src/state.stet):
+**These hold whatever the route,** including any that's added later. They're the store's rules, which
+begin at `State.rules` in src/state.stet:
 
 - A contestant's work changes only at the request of the one workstation that's assigned to them,
   and only to a later revision. The contest has to have begun and not be paused, and they have to
@@ -223,7 +303,7 @@ move or admission.
     whose last check-in is dated in the past 30 seconds. Either it matches, or its setup is accepted
     for that assignment and a new placing records it.
 
-**Of the functions that make each decision:**
+**These are proved of the functions that make each decision:**
 
 - The finish and the time left are what counting second by second gives, where a second is left out
   once if any pause or credit covers it. The wait between a finish and a later credit or approval is
@@ -238,15 +318,16 @@ move or admission.
   else. The machine that they leave goes out of service, and they're interrupted as by a failure.
 - When a latecomer is admitted, their time left and their pending seconds add up to the full length.
 - A move or an admission is refused exactly when the contest or the contestant to move is unknown, or
-  one of the seven reasons above applies. Which one the reply names is only tested.
+  one of the seven reasons listed for them applies. Which one the reply names is only tested.
 - A snapshot that's answered `saved` is stored exactly, and the answer `outdated` comes with its
   contestant's saved work. The choice among answers other than `saved` and `restored` is only tested,
   so it isn't proved that work answered `already_saved` is really stored.
 - The queue for spares has each interrupted contestant who needs one, unless that interruption is
   rejected, with the longest wait first. If a free machine matches, one is picked, and none that
   matches has checked in later.
-- The machines that hold up the start are exactly the contestants' silent ones. Which of them the
-  reply names is only tested.
+- Setting the start is refused exactly when the contest is unknown, has a start already, has no
+  contestants, or has one whose machine's last check-in isn't dated in the past 30 seconds. Which
+  reason and which machine the reply names is only tested.
 - A workstation gets the problems only while its contestant may work, and anyone gets a contest's
   solutions only once it's released. Each is the text that's stored for that contest.
 - Staff always get a released contest's solutions by id. So does a workstation, except between the
@@ -257,31 +338,41 @@ move or admission.
   solutions, on problems that aren't open to it, or on another contestant's work (src/secrets.stet).
 - A valid snapshot, restore, pause, resume, credit, ruling, release or request for the papers isn't
   refused.
-- A check-in that's still waiting when its workstation's token is replaced is refused.
+- A check-in that's still waiting when its workstation's token is replaced is refused. That it gets
+  401 is only tested.
 
 **Where the proofs stop.** They take the store library on trust, and start from the caller and the
 time that they're given. A workstation is whoever has its token, so two computers that share one
 count as one. A check-in that a fast clock dated counts again once the corrected clock reaches that
 date. The proofs say nothing of a call that panics or passes one of the server's limits, of how long
 a reply takes, or of how it's written as JSON. That each route passes the right values to the
-functions in the second list, and saves or sends what they return, is only tested. The rules don't
-apply to the change that moves an earlier version's seats into their own table as the server starts.
+functions in the second list, and saves or sends what they return, is only tested.
 
-## What's checked at run time, or only tested
+## What's checked at run time
 
-The rules in the first list are checked on every change as well. One more is checked on every change
-and isn't proved: once the start is set, only the contestant's own machine ends an interruption.
+The rules in the first list are checked on every route's change as well. One more is checked there and
+isn't proved: once the start is set, only the contestant's own machine ends an interruption.
 
-The rest is only tested. That includes who may call each route, that the papers are stored as the
-coach sent them, that spares are handed out in the queue's order as soon as there is one, that a
-silence takes away nobody's machine and that no other gap becomes an interruption, which
-instruction and saved work a machine is sent, what staff are shown, and that no reply to staff gives
-away the papers before the release. That asking for solutions changes nothing is tested too, and the
-compiler checks that those routes save nothing.
+As the server starts, it upgrades data from the versions that stored seats inside their contests. That
+change has two rules in place of all the others. It's proved and checked to leave the work, the papers
+and the workstations alone, and it's checked to do nothing to contests and seats but move the seats to
+their own table.
 
-Also only tested are that a long fault
-is cut short and its work saved, that a short staff token is refused, that a check-in saves no
-bystander's seat, and that an earlier version's data opens.
+## What's only tested
+
+`stet test --thorough --scripts` runs the tests. Whatever isn't listed above is only tested, including
+that:
+
+- Each route admits only its own callers, and a short or shared staff token is refused.
+- The papers are stored as the coach sent them, and no reply to staff gives them away before the
+  release.
+- Spares are handed out in the queue's order, as soon as there is one.
+- A silence takes away nobody's machine, and no other gap becomes an interruption.
+- A machine is sent the right instruction and saved work, and staff are shown the right clocks.
+- Asking for solutions changes nothing. The compiler also checks that those routes save nothing.
+- A long fault is cut short, and the work that came with it is saved.
+- A check-in saves no bystander's seat, so it stays quick in a full room.
+- An earlier version's data opens.
 
 The tests compare generated contests with a model that counts each second, and compare the replies in
 two worlds that differ in a secret. They search for a request that panics, and try races, crashes,
