@@ -156,7 +156,7 @@ credit that and then reject the interruption. A credit has to lie between the st
 
 **Reject an open interruption only for someone who has gone home.** That waives all of it, including
 whatever they lose from then until their work is restored, even if a spare fails too. None of that
-time holds up the release. The ruling is final, but a judge can still credit the time. They keep a
+time holds up the release. A judge can still credit the time afterward. The contestant keeps a
 machine that they already have, but get no spare automatically, even if nobody else is waiting. So
 without one they're `needs_spare` until they finish or a judge moves them. Once their work is
 restored, a later failure is treated like anyone's.

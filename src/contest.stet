@@ -26,7 +26,12 @@ pub type Contest {
   claim @released_at is none or (@starts_at is not none and @pause is none)
 
 pub Contest is store.Row { old_seats as "seats" }
-pub fn Contest.without_old_seats(self) -> Contest { Contest { ..self, old_seats: Map() } }
+
+pub fn Contest.without_old_seats(self) -> Contest {
+  claim result.old_seats.is_empty() and identical(self, Contest { ..result, old_seats: @old_seats })
+
+  Contest { ..self, old_seats: Map() }
+}
 
 pub fn Contest.new(title: Label, length: Length) -> Contest { Contest { title, length } }
 
